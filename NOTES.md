@@ -1,0 +1,32 @@
+# Notes
+
+## Open questions
+The brief leaves these open. Each has the answer that the app gives today.
+
+1. **Does an item that the office issues have to be accepted too?** Yes. It stays with the office until the person accepts, so nothing gets onto anyone's list without their say. A return is accepted by a manager in the same way.
+2. **What if a leaver has gone, and can't hand anything back in the app?** A manager can take an item back without an offer, or retire it as lost. The item's history says who did.
+3. **Who may know a last day?** Only that person and the managers, since it may not have been announced. So until the day is over, colleagues can still offer a leaver something, and she then stops showing as cleared.
+4. **May a manager confirm her own return?** Yes, since a small office has only one manager. The history shows that she did.
+5. **May employees look up who has any item?** No. They see only their own equipment and handovers.
+
+## Rules that always hold
+Who may see and do what:
+- A **visitor** can only sign in or reset a password. Nobody joins without an invitation.
+- An **employee** sees what she holds, the offers to and from her, her own past handovers, her own last day, and her colleagues' names and work addresses. She can offer what she holds to a colleague or back to the office, withdraw her offer, and accept or decline one that's made to her.
+- An **office manager** also sees every item, handover and last day. She lists, edits, issues, takes back and retires equipment, answers for the office, and can withdraw anyone's offer. She enters last days, and invites and disables employees. She can't accept or decline for anyone else.
+- An **admin** is an office manager who also gives roles, and can demote or disable other managers and admins.
+
+Equipment:
+- Every issued item has exactly one holder.
+- An item stays on the giver's list until the receiver accepts it, unless a manager takes it back to the office.
+- Nothing gets onto my list unless I accept it.
+- Only an item's holder can offer it, and to one receiver at a time.
+- An offer that has been withdrawn, declined or accepted is closed for good. It can't be accepted from an old screen, even if the same item has been offered to me again.
+- A retired item is on nobody's list, and can't be offered.
+- No two items have the same asset tag.
+- No item or offer is ever deleted, and an item's history is never rewritten.
+
+Leavers:
+- Only a manager enters, changes or removes a last day.
+- A leaver shows as cleared exactly when she holds nothing and has no open offers in either direction.
+- Colleagues can't find out my last day before it's over.
