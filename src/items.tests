@@ -1,5 +1,5 @@
 import server/scenarios
-import ./account { joined, signed_in }
+import ./account { signed_in }
 import ./main { play }
 
 with scenarios

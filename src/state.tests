@@ -14,13 +14,13 @@ fn is_allowed(user_id: Str, role: Int = 0, make_edit: fn(edit State)) -> Bool {
 test "only staff can set someone else's name" {
   expect is_allowed("ann", current => current.names.put("ann", "Ann"))
   expect not is_allowed("bo", current => current.names.put("ann", "Ann"))
-  expect is_allowed("bo", Role.staff.rank(), current => current.names.put("ann", "Ann"))
+  expect is_allowed("bo", Role.manager.rank(), current => current.names.put("ann", "Ann"))
 }
 
 fn laptop(tag: Tag) -> Item { Item { details: Details { tag, name: "ThinkPad" } } }
 
 test "only a manager lists equipment" {
   id = each("1", "2")
-  expect is_allowed("meg", Role.staff.rank(), current => current.items.put(id, laptop("LT-2")))
+  expect is_allowed("meg", Role.manager.rank(), current => current.items.put(id, laptop("LT-2")))
   expect not is_allowed("ann", current => current.items.put(id, laptop("LT-2")))
 }

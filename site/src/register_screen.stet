@@ -1,12 +1,11 @@
 // Every item that the company owns.
 import ../../src/items
-import ./layout { Layout }
+import ./layout { Shell }
 
-view RegisterScreen() at "/" in Layout {
+view RegisterScreen() at "/" in Shell {
   live listed = await Server.items.list()
 
   <h1>"Register"</h1>
-  <button on.click={Server.sign_out("/")}>"Sign out"</button>
   <ul class="list">
     for item in @listed { <li>{item.details.name}</li> }
   </ul>
