@@ -14,7 +14,7 @@ export query list(_manager: Staff, db: State) -> List<ListedItem> {
 export mutation add(_manager: Staff, edit db: State, edit tx: Tx, details: Details) -> Text {
   id = tx.new_id()
   check_tag_is_free(db, details.tag, id)
-  db.items.insert(id, Item { details })
+  db.items.insert(id, Item { details, since: tx.now })
   id
 }
 

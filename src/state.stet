@@ -1,5 +1,6 @@
-// What the server saves, and the rules that it follows. Rows are held in memory, and each change is
-// synced to a log on disk before the reply is sent.
+// What the server saves. rules.stet has the rules that every change to it has to follow.
+part rules
+
 import unicode
 import server/members
 import server/saved_state
@@ -19,26 +20,71 @@ pub type ItemName = Text
 
 pub type Serial = Text where it.char_count() <= 60, "Keep the serial number to 60 characters."
 
+pub type Note = Text where it.char_count() <= 300, "Keep the note to 300 characters."
+
 // What a manager types about an item.
 pub data Details { tag: Tag, name: ItemName, kind: Kind = :laptop, serial: Serial = "" }
 
-pub data Item { details: Details }
+// Someone who can hold an item. The office holds whatever isn't issued, and managers act for it.
+pub type Party = office | person(Text)
 
-pub data ItemIndexes { tag: store.Index<Text> }
+// An item has one `holder` field, so it can't have two holders, or none. `since` is when it got
+// there.
+pub data Item { details: Details, holder: Party = :office, since: Moment, is_retired: Bool = false }
+  where not is_retired or holder == :office
+
+pub data ItemIndexes { tag: store.Index<Text>, holder: store.Index<Text> }
 
 pub ItemIndexes is store.Indexes<Text, Item> {
-  fn add_keys(edit self, _id: Text, item: Item) { @tag.add_unique(tag_key(item.details.tag)) }
+  fn add_keys(edit self, _id: Text, item: Item) {
+    @tag.add_unique(tag_key(item.details.tag))
+    if item.holder is :person(id) { @holder.add(id) }
+  }
 }
 
 // Tags are read off stickers and typed by hand, so "lt-01" is the same tag as "LT-01".
 pub fn tag_key(tag: Str) -> Text { unicode.name_key(tag) }
 
+pub type OfferStatus = open | accepted | declined | withdrawn
+
+// Offering an item again makes a new offer with a new id, so an old screen can't answer it.
+pub data Offer {
+  item_id: Text,
+  giver: Party,
+  receiver: Party,
+  note: Note,
+  made_at: Moment,
+  status: OfferStatus = :open,
+} where giver != receiver
+
+// Only open offers are indexed.
+pub data OfferIndexes {
+  item: store.Index<Text>,
+  giver: store.Index<Text>,
+  receiver: store.Index<Text>,
+}
+
+pub OfferIndexes is store.Indexes<Text, Offer> {
+  fn add_keys(edit self, _id: Text, offer: Offer) {
+    if offer.status != :open { return }
+    @item.add_unique(offer.item_id)
+    if offer.giver is :person(id) { @giver.add(id) }
+    if offer.receiver is :person(id) { @receiver.add(id) }
+  }
+}
+
 pub type State {
   pub names: store.Table<Text, UserName> = store.Table(),  // by account id
   pub items: store.Table<Text, Item, store.InMemory, ItemIndexes> = store.Table(),
+  pub offers: store.Table<Text, Offer, store.InMemory, OfferIndexes> = store.Table(),
 }
 
 pub State is store.Tables
+
+// Returns an item's open offer and that offer's id. The index allows only one.
+pub fn State.open_offer(self, item_id: Str) -> (Text, Offer)? {
+  @offers.find(it => it.item, item_id)
+}
 
 pub const database = saved_state.Database<State>.new()
 
@@ -51,29 +97,4 @@ pub const store_options: saved_state.Options = saved_state.Options {
     // the rest, so say that in your README.
     top_role: Role.admin.rank(),
   },
-}
-
-pub State is saved_state.Stored {
-  keeps_members = true
-  keeps_jobs = true
-  staff_role = Role.manager.rank()  // The lowest rank for an export that takes `Staff`.
-
-  // This runs after every change, whichever mutation, job or sign-up made it. If a rule is broken,
-  // nothing is saved. To add a rule, copy one of these, and test it in state.tests.
-  fn rules(before: State, after: State, edit tx: saved_state.Tx) {
-    // A new table won't compile until it's listed here. Give it a rule, or write `name: _`.
-    State { names, items } = after
-
-    only_own_name = names.all_changes(before.names, (member_id, _, _) => member_id == tx.user_id)
-    tx.guard_rule(
-      "only staff can set someone else's name",
-      only_own_name or tx.role >= Role.manager.rank(),
-    )
-
-    no_items_changed = items.all_changes(before.items, (_, _, _) => false)
-    tx.guard_rule(
-      "only a manager lists equipment",
-      no_items_changed or tx.role >= Role.manager.rank(),
-    )
-  }
 }
