@@ -3,11 +3,11 @@ import server/scenarios { anonymous }
 import server/two_worlds
 import ./account { signed_in }
 import ./main { play }
+import ./office { hire, the_manager }
 import ./people { invited }
 
-// This fails if a user can see or change what's another's, or use what's only for staff. It finds
-// each export by itself, so keep it when you replace the example. If the app is meant to share
-// something, list that here.
+// This fails if someone can see or change what's another's, or use what's only for managers. It
+// finds each export by itself.
 test "each route keeps users apart" with scenarios {
   set_time_limit(5m)
   access_test.run(play, set_up_users, [:shared("/_calls/reset/*")])
@@ -35,18 +35,22 @@ const only_for_admins = """
   /_calls/people/set_disabled
   """
 
-// This is called for each of two users, on one server. If the test can't make an export work, it
-// prints a line to add here, and a release waits for that.
+// This is called for each of two employees, on one server. Each holds items, and has an open offer
+// in each direction.
 fn set_up_users(name: Str) -> Customer {
-  (user, signed_out, admin) = (invited(name).0, invited("old-{name}").0, signed_in("admin"))
+  (admin, user, signed_out) = (the_manager(), hire(name), hire("old-{name}").client)
   expect signed_out.post("/_calls/sign_out", "").status() == 204
-  ((clerk, _), (leaver, leaver_id)) =
-    (invited("clerk-{name}", :manager), invited("left-{name}", :manager))
+  (manager, leaver) = (hire("manager-{name}", :manager), hire("left-{name}", :manager))
+
+  _ = admin.equip(user, "{name}-1", "{name}'s laptop")
+  _ = user.pass_on(admin.equip(user, "{name}-2", "{name}'s phone"), manager, "From {name}")
+  _ = admin.issue(admin.buy("{name}-3", "{name}'s tablet"), user)
+
   Customer {
-    people: [user],
-    staff: [copy admin, copy clerk],  // They may see every user's data.
-    staff_only: ["/_calls/people/*", "/_calls/items/*"],
-    refused: [(signed_out, "/_calls/account/me"), (clerk, only_for_admins)],
-    leavers: [(leaver, admin.new_call(Server.people.set_disabled(leaver_id, true)))],
+    people: [user.client],
+    staff: [admin.client, manager.client],  // They may see everyone's equipment.
+    staff_only: ["/_calls/people/*", "/_calls/items/*", "/_calls/offers/issue"],
+    refused: [(signed_out, "/_calls/account/me"), (manager.client, only_for_admins)],
+    leavers: [(leaver.client, admin.client.new_call(Server.people.set_disabled(leaver.id, true)))],
   }
 }

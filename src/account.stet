@@ -1,6 +1,7 @@
 // Signing in, and a user's own account.
 import calls
 import server/backend { Password, Session, User }
+import ./access
 import ./roles { Role }
 import ./state { database, State }
 
@@ -14,7 +15,7 @@ export query me(user: User, db: State) -> Me {
   Me {
     id: user.id,
     name: name_of(db, user.id),
-    is_manager: user.role >= Role.manager.rank(),
+    is_manager: access.is_manager(user),
     is_admin: user.role >= Role.admin.rank(),
   }
 }

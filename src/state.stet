@@ -81,6 +81,9 @@ pub type State {
 
 pub State is store.Tables
 
+// For an id that's saved in another row. Items are never deleted.
+pub fn State.item(self, id: Str) -> Item { @items.get(id) else panic("a saved id has no item") }
+
 // Returns an item's open offer and that offer's id. The index allows only one.
 pub fn State.open_offer(self, item_id: Str) -> (Text, Offer)? {
   @offers.find(it => it.item, item_id)

@@ -1,0 +1,58 @@
+// Who may see and do what. An export that any employee can call gets its rows from here, and one
+// that's only for managers takes `Staff`.
+import calls
+import server/backend { User }
+import ./roles { Role }
+import ./state { Item, Offer, Party, State }
+
+pub fn is_manager(user: User) -> Bool { user.role >= Role.manager.rank() }
+
+pub fn may_answer(user: User, offer: Offer) -> Bool {
+  // Not even a manager can put something on another person's list.
+  claim if offer.receiver is :person(id) { result == (id == user.id) }
+
+  match offer.receiver {
+    :office => is_manager(user)
+    :person(id) => id == user.id
+  }
+}
+
+pub fn may_withdraw(user: User, offer: Offer) -> Bool {
+  is_manager(user) or offer.giver == :person(user.id)
+}
+
+pub fn check_may_see_person(user: User, person_id: Str) {
+  if person_id != user.id and not is_manager(user) { fail calls.not_found() }
+}
+
+// Someone else's item is refused in the same words as one that doesn't exist.
+pub fn own_item(db: State, user: User, id: Str) -> Item {
+  if db.items.get(id) is some(item) and item.holder == :person(user.id) { return item }
+  fail calls.not_found("That item is no longer on your list.")
+}
+
+pub fn offer_to_answer(db: State, user: User, id: Str) -> Offer {
+  offer = visible_offer(db, user, id)
+  if not may_answer(user, offer) {
+    fail calls.forbidden("Only its receiver can answer an offer.")
+  }
+
+  offer
+}
+
+pub fn offer_to_withdraw(db: State, user: User, id: Str) -> Offer {
+  offer = visible_offer(db, user, id)
+  if not may_withdraw(user, offer) {
+    fail calls.forbidden("Only its giver or a manager can do that to an offer.")
+  }
+
+  offer
+}
+
+fn visible_offer(db: State, user: User, id: Str) -> Offer {
+  if db.offers.get(id) is some(offer) and (may_answer(user, offer) or may_withdraw(user, offer)) {
+    return offer
+  }
+
+  fail calls.not_found("There's no such offer.")
+}

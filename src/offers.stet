@@ -1,0 +1,124 @@
+// Making, answering and withdrawing offers. Passing an item on, giving it back and issuing it are
+// all offers, which differ only in who gives and who receives.
+import calls
+import server/backend { Staff, Tx, User }
+import ./access
+import ./shown
+import ./state { Item, Offer, OfferStatus, Party, State }
+
+pub type Note = state.Note
+
+// ## Making an offer
+// Each of these returns the new offer's id.
+
+export mutation pass_on(
+  user: User,
+  edit db: State,
+  edit tx: Tx,
+  item_id: Text,
+  person_id: Text,
+  note: Note,
+) -> Text {
+  item = access.own_item(db, user, item_id)
+  if person_id == user.id {
+    fail calls.invalid("You already have it.", field: "person_id")
+  }
+
+  check_can_receive(db, tx, person_id)
+  make(edit db, edit tx, item_id, item.holder, :person(person_id), note)
+}
+
+export mutation give_back(
+  user: User,
+  edit db: State,
+  edit tx: Tx,
+  item_id: Text,
+  note: Note,
+) -> Text {
+  item = access.own_item(db, user, item_id)
+  make(edit db, edit tx, item_id, item.holder, :office, note)
+}
+
+export mutation issue(
+  _manager: Staff,
+  edit db: State,
+  edit tx: Tx,
+  item_id: Text,
+  person_id: Text,
+  note: Note,
+) -> Text {
+  item = db.items.get(item_id) else fail calls.not_found("There's no such item.")
+  if item.is_retired { fail calls.invalid("That item has been retired.") }
+  if item.holder != :office {
+    fail calls.invalid(
+      "{shown.who(db, item.holder).name} has it now, so the office can't issue it."
+    )
+  }
+
+  check_can_receive(db, tx, person_id)
+  make(edit db, edit tx, item_id, :office, :person(person_id), note)
+}
+
+fn check_can_receive(db: State, tx: Tx, person_id: Str) {
+  member = tx.members.get(person_id) else fail calls.invalid("That person isn't on the staff list.")
+  if member.disabled {
+    fail calls.invalid(
+      "{shown.who(db, :person(person_id)).name} has left, and can't take on equipment."
+    )
+  }
+}
+
+fn make(
+  edit db: State,
+  edit tx: Tx,
+  item_id: Str,
+  giver: Party,
+  receiver: Party,
+  note: Note,
+) -> Text {
+  if db.open_offer(item_id) is some((_, open)) {
+    fail calls.invalid(
+      "It's already on offer to {shown.who(db, open.receiver).name}. Withdraw that offer first."
+    )
+  }
+
+  id = tx.new_id()
+  offer = Offer { item_id, giver, receiver, note, made_at: tx.now }
+  db.offers.insert(id, offer)
+  id
+}
+
+// ## Closing an offer
+// An offer's terms never change, so its id says exactly what was on the person's screen.
+
+export mutation accept(user: User, edit db: State, edit tx: Tx, id: Text) {
+  offer = access.offer_to_answer(db, user, id)
+  close(edit db, id, offer, :accepted)
+  item = db.item(offer.item_id)
+  db.items.put(offer.item_id, Item { details: item.details, holder: offer.receiver, since: tx.now })
+}
+
+export mutation decline(user: User, edit db: State, id: Text) {
+  offer = access.offer_to_answer(db, user, id)
+  close(edit db, id, offer, :declined)
+}
+
+export mutation withdraw(user: User, edit db: State, id: Text) {
+  offer = access.offer_to_withdraw(db, user, id)
+  close(edit db, id, offer, :withdrawn)
+}
+
+fn close(edit db: State, id: Str, offer: Offer, status: OfferStatus) {
+  check_is_open(offer)
+  db.offers.put(id, Offer { ..offer, status })
+}
+
+fn check_is_open(offer: Offer) {
+  match offer.status {
+    :open => {}
+    :accepted =>
+      fail calls.invalid("That offer has already been accepted, and the item has changed hands.")
+    :declined => fail calls.invalid("That offer has already been declined.")
+    :withdrawn => fail calls.invalid("That offer has been withdrawn, so nothing has changed hands.")
+  }
+}

@@ -1,0 +1,130 @@
+// These call the server directly, as anyone could.
+import tasks
+import server/scenarios { anonymous, kill, start }
+import ./main { play }
+import ./office { hire, the_manager }
+import ./people
+
+with scenarios
+
+test "an item stays on the giver's list until the receiver accepts it" {
+  play(() => {
+    (meg, ann, bo) = (the_manager(), hire("Ann"), hire("Bo"))
+    laptop = meg.equip(ann, "LT-1")
+    bo.decline(ann.pass_on(laptop, bo))
+    expect ann.held() == ["LT-1"] and bo.held() == [] and bo.offered() == []
+
+    offer = ann.pass_on(laptop, bo)
+    expect ann.held() == ["LT-1"] and bo.held() == [] and bo.offered() == ["LT-1"]
+    bo.accept(offer)
+    expect ann.held() == [] and bo.held() == ["LT-1"] and bo.offered() == []
+    expect ann.withdraw(offer) fails e and e.message.contains("already been accepted")
+    expect ann.give_back(laptop) fails e and e.message == "That item is no longer on your list."
+
+    returning = bo.give_back(laptop)
+    expect bo.accept(returning) fails e and e.kind is :forbidden
+    expect bo.held() == ["LT-1"]
+    meg.accept(returning)
+    expect bo.held() == [] and meg.held() == []
+  })
+}
+
+test "a withdrawn offer can't be accepted, even after a new one and a restart" {
+  play(() => {
+    (meg, ann, bo) = (the_manager(), hire("Ann"), hire("Bo"))
+    laptop = meg.equip(ann, "LT-1")
+    first = ann.pass_on(laptop, bo)
+    ann.withdraw(first)
+    second = ann.pass_on(laptop, bo)
+    kill()
+    start([])
+    expect bo.accept(first) fails e and e.message.contains("has been withdrawn")
+    expect ann.held() == ["LT-1"] and bo.held() == []
+    bo.accept(second)
+    expect bo.held() == ["LT-1"]
+  })
+}
+
+test "an item is on offer to one receiver at a time, who has to work here" {
+  play(() => {
+    (meg, ann, bo, cy) = (the_manager(), hire("Ann"), hire("Bo"), hire("Cy"))
+    laptop = meg.equip(ann, "LT-1")
+    meg.client.send(Server.people.set_disabled(cy.id, true))
+    expect ann.pass_on(laptop, cy) fails e
+      and e.message == "Cy has left, and can't take on equipment."
+    expect ann.pass_on(laptop, ann) fails e and e.message == "You already have it."
+    expect ann.client.send(Server.offers.pass_on(laptop, "nobody", "")) fails e
+      and e.message == "That person isn't on the staff list."
+    expect meg.issue(laptop, bo) fails e and e.message.starts_with("Ann has it now")
+
+    _ = ann.pass_on(laptop, bo)
+    expect ann.pass_on(laptop, meg) fails e and e.message.contains("already on offer to Bo")
+    expect ann.give_back(laptop) fails e and e.message.contains("already on offer to Bo")
+  })
+}
+
+test "nobody offers, answers or withdraws for someone else" {
+  play(() => {
+    (meg, ann, bo, mal) = (the_manager(), hire("Ann"), hire("Bo"), hire("Mal"))
+    (laptop, spare) = (meg.equip(ann, "LT-1"), meg.buy("LT-2"))
+    expect mal.pass_on(laptop, bo) fails e and e.kind is :not_found
+    expect meg.pass_on(laptop, bo) fails e and e.kind is :not_found
+    expect mal.issue(spare, mal) fails e and e.kind is :forbidden
+
+    offer = ann.pass_on(laptop, bo)
+    expect mal.accept(offer) fails e and e.kind is :not_found
+    expect mal.decline(offer) fails e and e.kind is :not_found
+    expect mal.withdraw(offer) fails e and e.kind is :not_found
+    expect ann.accept(offer) fails e and e.kind is :forbidden
+    expect meg.accept(offer) fails e and e.kind is :forbidden
+    expect meg.decline(offer) fails e and e.kind is :forbidden
+    expect bo.withdraw(offer) fails e and e.kind is :forbidden
+    expect anonymous().send(Server.offers.accept(offer)) fails e and e.kind is :signed_out
+    expect ann.held() == ["LT-1"] and bo.offered() == ["LT-1"]
+  })
+}
+
+test "when an acceptance races a withdrawal, one wins, and the lists agree with it" {
+  play(() => {
+    (meg, ann, bo) = (the_manager(), hire("Ann"), hire("Bo"))
+    offer = ann.pass_on(meg.equip(ann, "LT-1"), bo)
+    accepts_at = each(0, 1)
+    simulate(only: [], () => {
+      succeeded = tasks.map_index(2, i => {
+        if i == accepts_at {
+          not (bo.accept(offer) fails _)
+        } else {
+          not (ann.withdraw(offer) fails _)
+        }
+      })
+
+      expect succeeded[0] != succeeded[1]
+      expect (ann.held().size, bo.held().size)
+        == if succeeded[accepts_at] { (0, 1) } else { (1, 0) }
+    })
+  })
+}
+
+test "when two managers issue the same item at once, one person is offered it" {
+  play(() => {
+    (managers, staff) = ([the_manager(), hire("Max", :manager)], [hire("Ann"), hire("Bo")])
+    laptop = managers[0].buy("LT-1")
+    simulate(only: [], () => {
+      refused = tasks.map_index(2, i => managers[i].issue(laptop, staff[i]) fails _)
+      expect refused[0] != refused[1]
+      for i in 0..2 { expect staff[i].offered().is_empty() == refused[i] }
+    })
+  })
+}
+
+test "an item is on exactly one list, even if the server crashes while it's accepted" {
+  play(() => {
+    (meg, ann, bo) = (the_manager(), hire("Ann"), hire("Bo"))
+    accepting = Server.offers.accept(ann.pass_on(meg.equip(ann, "LT-1"), bo))
+    same_call = bo.client.with_header("idempotency-key", "accepting")
+    _ = simulate(() => same_call.post_call(accepting))
+    expect ann.held() + bo.held() == ["LT-1"]
+    same_call.send(accepting)
+    expect ann.held() == [] and bo.held() == ["LT-1"]
+  })
+}

@@ -1,0 +1,67 @@
+// The small office that the scenes share.
+import server/scenarios { TestClient }
+import ../share/kinds { Kind }
+import ./account { signed_in }
+import ./holdings
+import ./items
+import ./offers
+import ./people { invited }
+import ./roles { Role }
+import ./state { Details }
+
+pub data Worker { client: TestClient, id: Text }
+
+// The first admin, who is also a manager.
+pub fn the_manager() -> Worker {
+  client = signed_in("admin")
+  Worker { client, id: client.send(Server.account.me()).id }
+}
+
+pub fn hire(name: Str, role: Role = :employee) -> Worker {
+  (client, id) = invited(name, role)
+  Worker { client, id }
+}
+
+// Lists an item, and returns its id.
+pub fn Worker.buy(self, tag: Str, name: Str = "ThinkPad", kind: Kind = :laptop) -> Text {
+  @client.send(Server.items.add(Details { tag, name, kind }))
+}
+
+// Lists an item and issues it to someone, who accepts it. Returns its id.
+pub fn Worker.equip(
+  self,
+  holder: Worker,
+  tag: Str,
+  name: Str = "ThinkPad",
+  kind: Kind = :laptop,
+) -> Text {
+  item_id = @buy(tag, name, kind)
+  holder.accept(@issue(item_id, holder))
+  item_id
+}
+
+pub fn Worker.issue(self, item_id: Str, receiver: Worker) -> Text {
+  @client.send(Server.offers.issue(item_id, receiver.id, ""))
+}
+
+pub fn Worker.pass_on(self, item_id: Str, receiver: Worker, note: Str = "") -> Text {
+  @client.send(Server.offers.pass_on(item_id, receiver.id, note))
+}
+
+pub fn Worker.give_back(self, item_id: Str) -> Text {
+  @client.send(Server.offers.give_back(item_id, ""))
+}
+
+pub fn Worker.accept(self, offer_id: Str) { @client.send(Server.offers.accept(offer_id)) }
+pub fn Worker.decline(self, offer_id: Str) { @client.send(Server.offers.decline(offer_id)) }
+pub fn Worker.withdraw(self, offer_id: Str) { @client.send(Server.offers.withdraw(offer_id)) }
+
+// The tags of what they hold.
+pub fn Worker.held(self) -> List<Text> {
+  @client.send(Server.holdings.mine()).items.map(item => Text(item.details.tag))
+}
+
+// The tags of what awaits their answer.
+pub fn Worker.offered(self) -> List<Text> {
+  @client.send(Server.holdings.mine()).incoming.map(offer => Text(offer.details.tag))
+}
