@@ -10,7 +10,10 @@ import ./people { invited }
 // finds each export by itself.
 test "each route keeps users apart" with scenarios {
   set_time_limit(5m)
-  access_test.run(play, set_up_users, [:shared("/_calls/reset/*")])
+  access_test.run(play, set_up_users, [
+    :shared("/_calls/reset/*"),
+    :shared_input("/_calls/account/change_password", "new_password"),  // Any text can be one.
+  ])
 }
 
 // The test above lets a `:shared` route send anything. This one plays a scene twice, changing only

@@ -1,6 +1,7 @@
 // The register, which only managers see and change.
 import calls
 import server/backend { Staff, Tx }
+import ./history
 import ./state { Item, State }
 
 pub type Details = state.Details
@@ -15,6 +16,7 @@ export mutation add(_manager: Staff, edit db: State, edit tx: Tx, details: Detai
   id = tx.new_id()
   check_tag_is_free(db, details.tag, id)
   db.items.insert(id, Item { details, since: tx.now })
+  history.record(edit db, edit tx, id, :listed)
   id
 }
 

@@ -3,6 +3,7 @@
 import calls
 import server/backend { Staff, Tx, User }
 import ./access
+import ./history
 import ./shown
 import ./state { Item, Offer, OfferStatus, Party, State }
 
@@ -85,6 +86,7 @@ fn make(
   id = tx.new_id()
   offer = Offer { item_id, giver, receiver, note, made_at: tx.now }
   db.offers.insert(id, offer)
+  history.record(edit db, edit tx, item_id, :offered, giver, receiver, note)
   id
 }
 
@@ -96,16 +98,19 @@ export mutation accept(user: User, edit db: State, edit tx: Tx, id: Text) {
   close(edit db, id, offer, :accepted)
   item = db.item(offer.item_id)
   db.items.put(offer.item_id, Item { details: item.details, holder: offer.receiver, since: tx.now })
+  history.record(edit db, edit tx, offer.item_id, :accepted, offer.giver, offer.receiver)
 }
 
-export mutation decline(user: User, edit db: State, id: Text) {
+export mutation decline(user: User, edit db: State, edit tx: Tx, id: Text, note: Note) {
   offer = access.offer_to_answer(db, user, id)
   close(edit db, id, offer, :declined)
+  history.record(edit db, edit tx, offer.item_id, :declined, offer.giver, offer.receiver, note)
 }
 
-export mutation withdraw(user: User, edit db: State, id: Text) {
+export mutation withdraw(user: User, edit db: State, edit tx: Tx, id: Text) {
   offer = access.offer_to_withdraw(db, user, id)
   close(edit db, id, offer, :withdrawn)
+  history.record(edit db, edit tx, offer.item_id, :withdrawn, offer.giver, offer.receiver)
 }
 
 fn close(edit db: State, id: Str, offer: Offer, status: OfferStatus) {

@@ -53,7 +53,7 @@ pub fn Worker.give_back(self, item_id: Str) -> Text {
 }
 
 pub fn Worker.accept(self, offer_id: Str) { @client.send(Server.offers.accept(offer_id)) }
-pub fn Worker.decline(self, offer_id: Str) { @client.send(Server.offers.decline(offer_id)) }
+pub fn Worker.decline(self, offer_id: Str) { @client.send(Server.offers.decline(offer_id, "")) }
 pub fn Worker.withdraw(self, offer_id: Str) { @client.send(Server.offers.withdraw(offer_id)) }
 
 // The tags of what they hold.

@@ -8,7 +8,7 @@ pub State is saved_state.Stored {
   staff_role = Role.manager.rank()  // The lowest rank for an export that takes `Staff`.
 
   fn rules(before: State, after: State, edit tx: saved_state.Tx) {
-    State { names, items, offers } = after
+    State { names, items, offers, events } = after
     (user_id, is_manager) = (copy tx.user_id, tx.role >= Role.manager.rank())
 
     same_names = names.all_changes(before.names, (_, _, _) => false)
@@ -63,6 +63,9 @@ pub State is saved_state.Stored {
     })
 
     tx.guard_rule("whoever accepts an item holds it", acceptance_moves_item)
+
+    history_is_fixed = events.all_old_rows(before.events, _ => false)
+    tx.guard_rule("the history is never rewritten", history_is_fixed)
   }
 
   // That an open offer is from the item's holder takes two rules, since a change to either the

@@ -73,10 +73,43 @@ pub OfferIndexes is store.Indexes<Text, Offer> {
   }
 }
 
+pub type EventKind =
+  | listed
+  | edited
+  | offered
+  | accepted
+  | declined
+  | withdrawn
+  | taken_back
+  | retired
+  | restored
+
+// One line of an item's history. A side that no person was on is the office.
+pub data Event {
+  item_id: Text,
+  kind: EventKind,
+  at: Moment,
+  actor_id: Text,
+  giver: Party,
+  receiver: Party,
+  note: Text,
+}
+
+pub data EventIndexes { item: store.Index<Text>, person: store.Index<Text> }
+
+pub EventIndexes is store.Indexes<Text, Event> {
+  fn add_keys(edit self, _id: Text, event: Event) {
+    @item.add(event.item_id)
+    if event.giver is :person(id) { @person.add(id) }
+    if event.receiver is :person(id) { @person.add(id) }
+  }
+}
+
 pub type State {
   pub names: store.Table<Text, UserName> = store.Table(),  // by account id
   pub items: store.Table<Text, Item, store.InMemory, ItemIndexes> = store.Table(),
   pub offers: store.Table<Text, Offer, store.InMemory, OfferIndexes> = store.Table(),
+  pub events: store.Table<Text, Event, store.InMemory, EventIndexes> = store.Table(),
 }
 
 pub State is store.Tables

@@ -9,7 +9,20 @@ fn sample_state() -> State {
   sample.items.insert("phone", item_with(:person("ann"), "PH-1"))
   sample.offers.insert("first", Offer { ..offer_to_bo("laptop"), status: :withdrawn })
   sample.offers.insert("second", offer_to_bo("laptop"))
+  sample.events.insert("listing", event_with("New"))
   sample
+}
+
+fn event_with(note: Str) -> Event {
+  Event {
+    item_id: "laptop",
+    kind: :listed,
+    at: Moment.epoch(),
+    actor_id: "meg",
+    giver: :office,
+    receiver: :office,
+    note,
+  }
 }
 
 fn item_with(holder: Party, tag: Tag) -> Item {
@@ -98,4 +111,10 @@ test "an offer can't be swapped for another, and nothing is deleted" {
   expect not is_allowed(user_id, db => db.offers.put("second", offer_to_bo("phone")))
   expect not is_allowed(user_id, db => db.offers.remove(each("first", "second")))
   expect not is_allowed(user_id, db => db.items.remove("phone"))
+}
+
+test "the history grows, and is never rewritten" {
+  expect is_allowed("meg", db => db.events.put("another", event_with("Used")))
+  expect not is_allowed("meg", db => db.events.put("listing", event_with("Used")))
+  expect not is_allowed("meg", db => db.events.remove("listing"))
 }

@@ -1,0 +1,61 @@
+// What has happened to each item.
+import server/backend { Tx, User }
+import ./access
+import ./shown { Who }
+import ./state { Details, Event, EventKind, Party, State }
+
+pub data ShownEvent {
+  key id: Text,
+  kind: EventKind,
+  details: Details,
+  at: Moment,
+  actor: Who,
+  giver: Who,
+  receiver: Who,
+  note: Text,
+}
+
+const recent_count = 20
+
+pub fn record(
+  edit db: State,
+  edit tx: Tx,
+  item_id: Str,
+  kind: EventKind,
+  giver: Party = :office,
+  receiver: Party = :office,
+  note: Str = "",
+) {
+  event = Event { item_id, kind, at: tx.now, actor_id: tx.user_id, giver, receiver, note }
+  db.events.insert(tx.new_id(), event)
+}
+
+export query mine(user: User, db: State) -> List<ShownEvent> { of_person(db, user, user.id) }
+
+// The latest events in which they were the giver or the receiver, newest first.
+pub fn of_person(db: State, user: User, person_id: Str) -> List<ShownEvent> {
+  access.check_may_see_person(user, person_id)
+  recent = db.events.all_with_key(it => it.person, person_id).reversed().limit(recent_count)
+  recent.map(row => show(db, row.key(), row.value()))
+}
+
+// An item's whole history, newest first.
+pub fn of_item(db: State, item_id: Str) -> List<ShownEvent> {
+  db.events
+    .all_with_key(it => it.item, item_id)
+    .reversed()
+    .map(row => show(db, row.key(), row.value()))
+}
+
+fn show(db: State, id: Str, event: Event) -> ShownEvent {
+  ShownEvent {
+    id,
+    kind: event.kind,
+    details: db.item(event.item_id).details,
+    at: event.at,
+    actor: shown.who(db, :person(event.actor_id)),
+    giver: shown.who(db, event.giver),
+    receiver: shown.who(db, event.receiver),
+    note: event.note,
+  }
+}
