@@ -29,4 +29,47 @@
 .sign-in-again[open] { display: grid; gap: 1rem }
 .sign-in-again > .row { order: -1 }
 .sign-in-again::backdrop { background: var(--background) }
-fieldset[name=code] { display: contents }
+
+/* Items */
+.kind { display: inline-grid; place-items: center; flex: none; width: 2.8em; height: 2.8em; border-radius: .7em; background: light-dark(oklch(94% .04 var(--hue)), oklch(32% .06 var(--hue))); color: light-dark(oklch(45% .14 var(--hue)), oklch(85% .1 var(--hue))) }
+.kind svg { width: 1.4em; height: 1.4em }
+.kind-laptop { --hue: 262 }
+.kind-phone { --hue: 160 }
+.kind-tablet { --hue: 305 }
+.kind-monitor { --hue: 215 }
+.kind-headset { --hue: 355 }
+.kind-camera { --hue: 40 }
+.kind-pass { --hue: 120 }
+.kind-other { --hue: 70 }
+.tag { display: inline-block; padding: 0 .4em; border: 1px solid var(--border); border-radius: 4px; background: var(--background); color: var(--muted-foreground); font: 500 .75rem/1.6 ui-monospace, monospace; vertical-align: .08em }
+.item-title { display: flex; flex: 1 1 14rem; align-items: start; gap: .8rem; min-width: 0; overflow-wrap: anywhere }
+form > .item-title { flex: none }
+.item-title small, .timeline small { display: block; color: var(--muted-foreground) }
+.item-name { font-weight: 600 }
+.item-name a { color: inherit; text-decoration: none }
+.item-name a:hover { text-decoration: underline }
+q { display: block; font-style: italic; overflow-wrap: anywhere }
+
+.held { display: grid; grid-template-columns: repeat(auto-fill, minmax(min(19rem, 100%), 1fr)); gap: 1rem; padding: 0; list-style: none }
+.held > li { display: grid; grid-template-rows: 1fr auto; gap: 0; padding: 0; overflow: hidden }
+.held > li > .item-title { padding: 1rem }
+.held > li > .row { gap: .4rem; padding: .6rem 1rem; border-top: 1px solid var(--border) }
+.held > .on-offer, .held > .on-offer > .row { border-color: var(--waiting-edge) }
+.held > .on-offer > .row { background: var(--waiting) }
+.waiting-for { flex-basis: 100%; font-size: .875rem; font-weight: 500 }
+
+/* Offers */
+.offers { display: grid; gap: .6rem; padding: 0; list-style: none }
+.offers > li { display: flex; flex-wrap: wrap; align-items: center; gap: .6rem 1rem; padding: .8rem; border: 1px solid var(--waiting-edge); border-radius: var(--radius); background: var(--waiting) }
+.offers > li > .row { gap: .4rem; margin-inline-start: auto }
+.route { color: var(--foreground) }
+
+/* History */
+.timeline { padding: 0; list-style: none; overflow-wrap: anywhere }
+.timeline li { position: relative; margin: 0; margin-inline-start: 5px; padding-block-end: .9rem; padding-inline-start: 1.2rem; border-inline-start: 2px solid var(--border) }
+.timeline li:last-child { border-color: transparent }
+.timeline li > * { position: relative; top: -.35rem }
+.timeline li::before { content: ""; position: absolute; inset-inline-start: -6px; width: 10px; height: 10px; border-radius: 50%; background: var(--dot, #98a1b3); outline: 3px solid var(--background) }
+.event-offered { --dot: #e0a81c }
+.event-accepted, .event-taken_back { --dot: #2a9d63 }
+.event-declined, .event-retired { --dot: #d6493f }

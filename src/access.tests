@@ -1,10 +1,10 @@
 import server/access_test { Customer }
 import server/scenarios { anonymous }
 import server/two_worlds
-import ./account { signed_in }
 import ./main { play }
 import ./office { hire, the_manager }
 import ./people { invited }
+import ./offers
 
 // This fails if someone can see or change what's another's, or use what's only for managers. It
 // finds each export by itself.
@@ -12,22 +12,24 @@ test "each route keeps users apart" with scenarios {
   set_time_limit(5m)
   access_test.run(play, set_up_users, [
     :shared("/_calls/reset/*"),
+    :shared_reply("/_calls/colleagues/list"),
+    :shared_input("/_calls/offers/pass_on", "person_id"),
     :shared_input("/_calls/account/change_password", "new_password"),  // Any text can be one.
   ])
 }
 
-// The test above lets a `:shared` route send anything. This one plays a scene twice, changing only
-// a secret, and fails if any route then sends an outsider something different. Copy it for each
-// thing that your app hides, such as a private title or a bid.
-test "only staff can tell what a member's email address is" with scenarios {
+// This plays a scene twice, changing only a secret, and fails if any route then sends an outsider
+// something different.
+test "colleagues can't tell what someone has been issued" with scenarios {
   set_time_limit(5m)
   two_worlds.run(play, worlds => {
-    (admin, (bo, _)) = (signed_in("admin"), invited("bo"))
+    (meg, ann, bo) = (the_manager(), hire("Ann"), hire("Bo"))
+    (laptop, phone, _) = (meg.buy("LT-1"), meg.buy("PH-1", "Pixel"), meg.equip(bo, "LT-2"))
     _ = worlds.secretly_either(
-      owner: admin,
-      outsiders: [bo, anonymous()],
-      () => admin.post_call(Server.people.invite("Ann", "ann@example.com", :employee)),
-      () => admin.post_call(Server.people.invite("Ann", "amy@example.com", :employee)),
+      owner: ann.client,
+      outsiders: [bo.client, anonymous()],
+      () => meg.client.post_call(Server.offers.issue(laptop, ann.id, "")),
+      () => meg.client.post_call(Server.offers.issue(phone, ann.id, "")),
     )
   })
 }
@@ -48,6 +50,7 @@ fn set_up_users(name: Str) -> Customer {
   _ = admin.equip(user, "{name}-1", "{name}'s laptop")
   _ = user.pass_on(admin.equip(user, "{name}-2", "{name}'s phone"), manager, "From {name}")
   _ = admin.issue(admin.buy("{name}-3", "{name}'s tablet"), user)
+  admin.client.send(Server.people.invite("new-{name}", "new-{name}@example.com", :employee))
 
   Customer {
     people: [user.client],

@@ -5,6 +5,7 @@ import router
 import widgets/dialog
 import widgets/toasts
 import ../../src/account
+import ../../src/holdings
 import ./sign_in { SignInAgain }
 
 // Goes around every screen.
@@ -25,6 +26,7 @@ pub view Narrow(children: view()) in Layout { <main class="flow narrow">children
 // Goes around the screens that need an account.
 pub view Shell(children: view()) in Layout {
   live me = await Server.account.me()
+  live mine = await Server.holdings.mine()
 
   // Keeps every screen up to date with what colleagues do.
   task live { await Server.follow_changes() }
@@ -36,7 +38,12 @@ pub view Shell(children: view()) in Layout {
         "Who Has It Now"
       </a>
       <nav>
-        <NavLink section="" icon={icons.backpack} label="My equipment"/>
+        <NavLink
+          section=""
+          icon={icons.backpack}
+          label="My equipment"
+          waiting={@mine.incoming.size}
+        />
         if @me.is_manager {
           <NavLink section="people" icon={icons.users} label="People"/>
         }

@@ -1,5 +1,65 @@
 // Small views that several screens share.
+import icons { Icon }
+import ../../share/kinds { Kind }
+import ../../src/items { Details }
+import ../../src/shown { Who }
 
 // An input and its label. If what's typed is refused, Stet puts the reason after the label, inside
 // the div.
 pub view Field(label: Str, ...input) {<div><label>{label} <input .../></label></div>}
+
+pub view NoteField(label: Str, ...textarea) {
+  <div><label>{label} <textarea name="note" rows="2" ...></textarea></label></div>
+}
+
+pub view FormButtons(submit: Str, on.cancel) {
+  <footer>
+    <button type="button" on.click={on.cancel()}>"Cancel"</button>
+    <button class="primary">{submit}</button>
+  </footer>
+}
+
+table icon_for(kind: Kind) -> icons.Drawing {
+  :laptop  => icons.laptop
+  :phone   => icons.smartphone
+  :tablet  => icons.tablet
+  :monitor => icons.monitor
+  :headset => icons.headset
+  :camera  => icons.camera
+  :pass    => icons.key_round
+  :other   => icons.package
+}
+
+pub view KindIcon(kind: Kind) {
+  <span class="kind kind-{kind.name}"><Icon name={icon_for(kind)}/></span>
+}
+
+// An item's icon, name and tag, with `children` under them. Only managers can follow `link_id`.
+pub view ItemTitle(details: Details, link_id: Text? = none, children: view()) {
+  <div class="item-title">
+    <KindIcon kind={details.kind}/>
+    <div>
+      <p class="item-name">
+        if link_id is some(id) {
+          <a href="/register/{id}">{details.name}</a>
+        } else {
+          {details.name}
+        }
+        " "
+        <span class="tag">{details.tag}</span>
+      </p>
+      children()
+    </div>
+  </div>
+}
+
+// Their name in the middle of a sentence that the person with `reader_id` reads.
+pub fn called(who: Who, reader_id: Str) -> Text {
+  if who.id == reader_id { "you" } else { who.name }
+}
+
+// The same, at the start of a sentence.
+pub fn subject(who: Who, reader_id: Str) -> Text {
+  id = who.id else return "The office"
+  if id == reader_id { "You" } else { who.name }
+}

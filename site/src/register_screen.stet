@@ -2,7 +2,7 @@
 import ../../src/items
 import ./layout { Shell }
 
-view RegisterScreen() at "/" in Shell {
+view RegisterScreen() at "/register" in Shell {
   live listed = await Server.items.list()
 
   <h1>"Register"</h1>

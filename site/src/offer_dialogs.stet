@@ -1,0 +1,95 @@
+// The dialogs that make an offer or decline one.
+import locale
+import text_search
+import widgets/combobox
+import widgets/dialog
+import ../../src/colleagues
+import ../../src/offers
+import ../../src/shown { ShownItem, ShownOffer }
+import ./parts { FormButtons, ItemTitle, NoteField }
+
+pub view PassOnDialog(item: ShownItem, on.close) {
+  <dialog.Dialog aria-label="Pass to a colleague" on.close={on.close()}>
+    <form
+      on.submit={
+        _ = await Server.offers.pass_on(item.id, form)
+        await on.close()
+      }
+    >
+      <h2>"Pass to a colleague"</h2>
+      <ItemTitle details={item.details}>
+        <small>"It stays on your list until they accept."</small>
+      </ItemTitle>
+      <PersonPicker except_id={item.holder.id}/>
+      <NoteField label="Note (optional)" placeholder="It's on your desk, with the charger."/>
+      <FormButtons submit="Send offer" on.cancel={on.close()}/>
+    </form>
+  </dialog.Dialog>
+}
+
+pub view GiveBackDialog(item: ShownItem, on.close) {
+  <dialog.Dialog aria-label="Return to the office" on.close={on.close()}>
+    <form
+      on.submit={
+        _ = await Server.offers.give_back(item.id, form)
+        await on.close()
+      }
+    >
+      <h2>"Return to the office"</h2>
+      <ItemTitle details={item.details}>
+        <small>"It stays on your list until a manager accepts it."</small>
+      </ItemTitle>
+      <NoteField label="Note (optional)" placeholder="I left it at reception."/>
+      <FormButtons submit="Return it" on.cancel={on.close()}/>
+    </form>
+  </dialog.Dialog>
+}
+
+pub view DeclineDialog(offer: ShownOffer, on.close) {
+  <dialog.Dialog aria-label="Decline this offer" on.close={on.close()}>
+    <form on.submit={await Server.offers.decline(offer.id, form)}>
+      <h2>"Decline this offer"</h2>
+      <ItemTitle details={offer.details}>
+        <small>"It will stay with {offer.giver.name}."</small>
+      </ItemTitle>
+      <NoteField label="Reason (optional)" placeholder="It never reached me."/>
+      <FormButtons submit="Decline it" on.cancel={on.close()}/>
+    </form>
+  </dialog.Dialog>
+}
+
+const max_suggestions = 100
+
+view PersonPicker(except_id: Text?) {
+  live everyone = Server.colleagues.list()
+  var typed = ""
+  live options = @everyone.map(listed => suggestions(listed, except_id, @typed))
+
+  <div>
+    <label>
+      "Who gets it?"
+      <combobox.SearchableSelect
+        name="person_id"
+        options={@options}
+        on.search={@typed = value}
+        not_an_option="Choose someone from the list."
+        placeholder="Start typing a name"
+        required
+      />
+    </label>
+  </div>
+}
+
+fn suggestions(
+  everyone: [colleagues.Colleague],
+  except_id: Text?,
+  typed: Str,
+) -> List<combobox.Option> {
+  var options = everyone
+    .filter(person => person.id != except_id)
+    .map(person => combobox.Option { value: person.id, label: "{person.name} ({person.email})" })
+  options.retain(option => text_search.contains(option.label, typed))
+  locale.sort_by(edit options, option => option.label)
+  options.truncate(max_suggestions)
+  options
+}

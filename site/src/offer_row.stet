@@ -1,0 +1,69 @@
+// An open offer, with the buttons that the server allows this person.
+import widgets/relative_time { RelativeTime }
+import widgets/toasts
+import ../../src/offers
+import ../../src/shown { ShownOffer }
+import ./offer_dialogs { DeclineDialog }
+import ./parts { ItemTitle, called }
+import ../../src/account { Me }
+
+pub view OfferList(open: List<ShownOffer>, me: Me) {
+  <ul class="offers">
+    for offer in open { <OfferRow offer={offer} me={me}/> }
+  </ul>
+}
+
+view OfferRow(offer: ShownOffer, me: Me) {
+  <li>
+    <ItemTitle details={offer.details} link_id={if me.is_manager { offer.item_id } else { none }}>
+      <small>
+        <span class="route">
+          "From {called(offer.giver, me.id)} to {called(offer.receiver, me.id)}"
+        </span>
+        " · "
+        <RelativeTime at={offer.made_at} is_past={true}/>
+      </small>
+      if not offer.note.is_blank() { <q>{offer.note}</q> }
+    </ItemTitle>
+    <div class="row">
+      if offer.may_answer {
+        <AnswerButtons offer={offer}/>
+      } else if offer.may_withdraw {
+        <GiverButtons offer={offer}/>
+      }
+    </div>
+  </li>
+}
+
+view AnswerButtons(offer: ShownOffer) {
+  var is_declining = false
+
+  <button aria-label="Decline {offer.details.tag}" on.click={@is_declining = true}>
+    "Decline"
+  </button>
+  <button
+    class="primary"
+    aria-label="Accept {offer.details.tag}"
+    on.click={
+      place = if offer.receiver.id is none { "back in stock" } else { "now on your list" }
+      done = "{offer.details.name} is {place}."
+      await Server.offers.accept(offer.id)
+      toasts.show(done, kind: :success)
+    }
+  >
+    "Accept"
+  </button>
+  if @is_declining {
+    <DeclineDialog offer={offer} on.close={@is_declining = false}/>
+  }
+}
+
+pub view GiverButtons(offer: ShownOffer) {
+  <button
+    class="small"
+    aria-label="Withdraw {offer.details.tag}"
+    on.click={await Server.offers.withdraw(offer.id)}
+  >
+    "Withdraw"
+  </button>
+}

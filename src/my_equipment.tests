@@ -1,0 +1,112 @@
+// Employees at their own screens.
+import test_tabs { BrowserTab, css }
+import server/scenarios { becomes_true, wait }
+import ./main { play }
+import ./office { hire, the_manager }
+
+with scenarios, test_tabs
+
+fn held(tab: BrowserTab) -> List<Text> { tab.texts(css(".held .item-name")) }
+
+test "Ann passes her laptop to Bo, and both screens follow" {
+  play(() => {
+    (meg, ann, bo) = (the_manager(), hire("Ann"), hire("Bo"))
+    _ = (meg.equip(ann, "LT-1"), meg.equip(ann, "PH-1", "Pixel"))
+    (anns, bos) = (ann.client.open_tab("/"), bo.client.open_tab("/"))
+    expect bos.is_visible("You don't hold any company equipment.")
+
+    anns.click("Pass on LT-1")
+    anns.type("Who gets it?", "example")
+    expect anns.texts(css("[role=option]")) == ["Admin (admin@example.com)", "Bo (bo@example.com)"]
+    anns.click("Bo (bo@example.com)")
+    anns.type("Note (optional)", "On your desk")
+    anns.click("Send offer")
+    expect held(anns) == ["ThinkPad LT-1", "Pixel PH-1"]
+      and anns.is_visible("Yours until Bo accepts")
+    expect anns.is_visible("You hold 2 items, and nothing awaits your answer.")
+    expect anns.texts(css("nav .count")) == []
+    expect becomes_true(15s, () => bos.is_visible("From Ann to you"))
+    expect bos.is_visible("On your desk") and bos.texts(css("nav .count")) == ["1"]
+    expect bos.is_visible("You hold 0 items, and 1 offer awaits your answer.")
+
+    bos.click("Accept LT-1")
+    expect held(bos) == ["ThinkPad LT-1"] and bos.is_visible("ThinkPad is now on your list.")
+    expect bos.texts(css(".timeline p"))
+      == ["You accepted ThinkPad (LT-1) from Ann", "Ann offered ThinkPad (LT-1) to you"]
+    expect becomes_true(15s, () => held(anns) == ["Pixel PH-1"])
+  })
+}
+
+test "an item is someone's from the day they accept it" {
+  play(() => {
+    (meg, ann) = (the_manager(), hire("Ann"))
+    offer = meg.issue(meg.buy("LT-1"), ann)
+    wait(48h)
+    ann.accept(offer)
+    expect ann.client.open_tab("/").is_visible("Yours since Mar 3, 2027")
+  })
+}
+
+test "Ann sees why Bo declined, returns the item, and changes her mind" {
+  play(() => {
+    (meg, ann, bo) = (the_manager(), hire("Ann"), hire("Bo"))
+    _ = ann.pass_on(meg.equip(ann, "LT-1"), bo)
+    bos = bo.client.open_tab("/")
+    bos.click("Decline LT-1")
+    bos.type("Reason (optional)", "It never came")
+    bos.click("Decline it")
+    expect bos.is_visible("You hold 0 items, and nothing awaits your answer.")
+
+    anns = ann.client.open_tab("/")
+    expect anns.is_visible("Bo declined ThinkPad (LT-1), so it stayed with you")
+    expect anns.is_visible("It never came")
+    anns.click("Return LT-1")
+    anns.click("Return it")
+    expect anns.is_visible("Yours until the office accepts")
+    anns.click("Withdraw LT-1")
+    expect anns.is_visible("Pass on LT-1")
+  })
+}
+
+test "a name that's nobody's isn't guessed at" {
+  play(() => {
+    (meg, ann) = (the_manager(), hire("Ann"))
+    _ = meg.equip(ann, "LT-1")
+    tab = ann.client.open_tab("/")
+    tab.click("Pass on LT-1")
+    tab.type("Who gets it?", "Zed")
+    tab.click("Send offer")
+    expect tab.is_visible("Choose someone from the list.")
+  })
+}
+
+test "Accept on an old screen says that the offer was withdrawn" {
+  play(() => {
+    (meg, ann, bo) = (the_manager(), hire("Ann"), hire("Bo"))
+    laptop = meg.equip(ann, "LT-1")
+    offer = ann.pass_on(laptop, bo)
+    tab = bo.client.open_tab("/")
+    tab.set_network(:late_request(2s))
+    tab.click("Accept LT-1")
+    ann.withdraw(offer)
+    if each(false, true) { _ = ann.pass_on(laptop, bo) }
+    expect becomes_true(
+      15s,
+      () => tab.is_visible("That offer has been withdrawn, so nothing has changed hands."),
+    )
+    expect held(tab) == [] and ann.held() == ["LT-1"]
+  })
+}
+
+test "an acceptance counts once, whatever the network does" {
+  play(() => {
+    (meg, ann) = (the_manager(), hire("Ann"))
+    _ = meg.issue(meg.buy("LT-1"), ann)
+    tab = ann.client.open_tab("/")
+    tab.set_network(each(:lost_request(1), :lost_reply(1), :repeat(5s)))
+    tab.click("Accept LT-1")
+    wait(45s)
+    expect held(tab) == ["ThinkPad LT-1"] and tab.count(css(".timeline li")) == 2
+    expect not tab.has_text(css("body"), "already")
+  })
+}
