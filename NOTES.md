@@ -30,3 +30,8 @@ Leavers:
 - Only a manager enters, changes or removes a last day.
 - A leaver shows as cleared exactly when she holds nothing and has no open offers in either direction.
 - Colleagues can't find out my last day before it's over.
+
+## Other rules
+- Taking an item back or retiring it needs a reason, which its holder can read, and withdraws any open offer of it. A retired item can be put back in stock.
+- Asset tags that differ only in case, or in spaces at their ends, are the same tag.
+- A person's own history shows her latest 20 events. An item's shows them all.

@@ -50,6 +50,7 @@ fn set_up_users(name: Str) -> Customer {
   _ = admin.equip(user, "{name}-1", "{name}'s laptop")
   _ = user.pass_on(admin.equip(user, "{name}-2", "{name}'s phone"), manager, "From {name}")
   _ = admin.issue(admin.buy("{name}-3", "{name}'s tablet"), user)
+  admin.retire(admin.equip(user, "{name}-4", "{name}'s camera"))
   admin.client.send(Server.people.invite("new-{name}", "new-{name}@example.com", :employee))
 
   Customer {

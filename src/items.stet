@@ -1,15 +1,33 @@
 // The register, which only managers see and change.
-import calls
-import server/backend { Staff, Tx }
-import ./history
-import ./state { Item, State }
+import calls { Edit, Seen }
+import server/backend { Staff, Tx, User }
+import ./history { ShownEvent }
+import ./shown { ShownItem }
+import ./state { Item, Offer, Party, State }
 
 pub type Details = state.Details
 
-pub data ListedItem { key id: Text, details: Details }
+pub type Reason = Text
+  where not it.is_blank() and it.char_count() <= 300, "Say why, in up to 300 characters."
 
-export query list(_manager: Staff, db: State) -> List<ListedItem> {
-  db.items.all().map(row => ListedItem { id: row.key(), details: row.value().details })
+// What a manager goes by when she takes an item back or retires it. If it has changed hands or been
+// offered since she looked, she's told, and nothing is saved.
+pub data Whereabouts { key id: Text, holder: Party, offer_id: Text? }
+
+pub data ItemRecord { item: ShownItem, whereabouts: Whereabouts, events: List<ShownEvent> }
+
+export query list(manager: Staff, db: State) -> List<ShownItem> {
+  user = User.of_staff(manager)
+  db.items.all().map(row => shown.item(db, user, row.key(), row.value()))
+}
+
+export query one(manager: Staff, db: State, id: Text) -> ItemRecord {
+  item = find(db, id)
+  ItemRecord {
+    item: shown.item(db, User.of_staff(manager), id, item),
+    whereabouts: whereabouts(db, id, item),
+    events: history.of_item(db, id),
+  }
 }
 
 export mutation add(_manager: Staff, edit db: State, edit tx: Tx, details: Details) -> Text {
@@ -20,6 +38,90 @@ export mutation add(_manager: Staff, edit db: State, edit tx: Tx, details: Detai
   id
 }
 
+export mutation update(
+  _manager: Staff,
+  edit db: State,
+  edit tx: Tx,
+  id: Text,
+  change: Edit<Details>,
+) -> Details {
+  item = find(db, id)
+  details = change.over(item.details)
+  if details == item.details { return details }
+
+  check_tag_is_free(db, details.tag, id)
+  db.items.put(id, Item { ..item, details })
+  history.record(edit db, edit tx, id, :edited, note: "It was {describe(item.details)}.")
+  details
+}
+
+// For an item that's in the manager's hands, and whose holder didn't return it in the app.
+export mutation take_back(
+  _manager: Staff,
+  edit db: State,
+  edit tx: Tx,
+  seen: Seen<Whereabouts>,
+  note: Reason,
+) {
+  (id, item) = (copy seen.value.id, as_seen(db, seen))
+  if item.holder == :office { fail calls.invalid("The office already has it.") }
+
+  withdraw_any_offer(edit db, edit tx, id)
+  db.items.put(id, Item { details: item.details, since: tx.now })
+  history.record(edit db, edit tx, id, :taken_back, giver: item.holder, note: note)
+}
+
+// For an item that's lost, broken or sold. It comes off its holder's list.
+export mutation retire(
+  _manager: Staff,
+  edit db: State,
+  edit tx: Tx,
+  seen: Seen<Whereabouts>,
+  note: Reason,
+) {
+  (id, item) = (copy seen.value.id, as_seen(db, seen))
+  if item.is_retired { fail calls.invalid("That item has already been retired.") }
+
+  withdraw_any_offer(edit db, edit tx, id)
+  db.items.put(id, Item { details: item.details, since: tx.now, is_retired: true })
+  history.record(edit db, edit tx, id, :retired, giver: item.holder, note: note)
+}
+
+export mutation restore(_manager: Staff, edit db: State, edit tx: Tx, id: Text) {
+  item = find(db, id)
+  if not item.is_retired { fail calls.invalid("That item is already back in use.") }
+
+  db.items.put(id, Item { ..item, since: tx.now, is_retired: false })
+  history.record(edit db, edit tx, id, :restored)
+}
+
+pub fn find(db: State, id: Str) -> Item {
+  db.items.get(id) else fail calls.not_found("There's no such item.")
+}
+
+fn whereabouts(db: State, id: Str, item: Item) -> Whereabouts {
+  Whereabouts {
+    id,
+    holder: item.holder,
+    offer_id: db.open_offer(id).map(((offer_id, _)) => offer_id),
+  }
+}
+
+fn as_seen(db: State, seen: Seen<Whereabouts>) -> Item {
+  item = find(db, seen.value.id)
+  seen.check_unchanged(
+    whereabouts(db, seen.value.id, item),
+    message: "This item's holder or offer has changed since you saw it. Check it, and try again.",
+  )
+  item
+}
+
+fn withdraw_any_offer(edit db: State, edit tx: Tx, item_id: Str) {
+  (offer_id, offer) = db.open_offer(item_id) else return
+  db.offers.put(offer_id, Offer { ..offer, status: :withdrawn })
+  history.record(edit db, edit tx, item_id, :withdrawn, offer.giver, offer.receiver)
+}
+
 fn check_tag_is_free(db: State, tag: Str, item_id: Str) {
   (other_id, other) = db.items.find(it => it.tag, state.tag_key(tag)) else return
   if other_id != item_id {
@@ -28,4 +130,9 @@ fn check_tag_is_free(db: State, tag: Str, item_id: Str) {
       field: "tag",
     )
   }
+}
+
+fn describe(details: Details) -> Text {
+  serial: Text = if details.serial.is_blank() { "no serial" } else { "serial {details.serial}" }
+  "{details.name} ({details.kind.label}, {details.tag}, {serial})"
 }

@@ -1,6 +1,7 @@
 import server/scenarios
 import ./account { signed_in }
 import ./main { play }
+import ./office { hire, the_manager }
 
 with scenarios
 
@@ -14,5 +15,64 @@ test "no two items have the same tag, however it's typed" {
     }
 
     expect manager.send(Server.items.list()).size == 1
+  })
+}
+
+test "an edit keeps an item's holder, and can't take another's tag or undo a newer edit" {
+  play(() => {
+    (meg, ann) = (the_manager(), hire("Ann"))
+    (laptop, _) = (meg.equip(ann, "LT-1"), meg.buy("LT-2"))
+    original = Details { tag: "LT-1", name: "ThinkPad" }
+    expect meg.client.send(Server.items.update(laptop, retagged(original, "lt-2"))) fails e
+      and e.message.contains("already the tag")
+    _ = meg.client.send(Server.items.update(laptop, retagged(original, "LT-3")))
+    expect meg.client.send(Server.items.update(laptop, retagged(original, "LT-4"))) fails e
+      and e.code == "changed_elsewhere"
+    expect ann.held() == ["LT-3"]
+  })
+}
+
+fn retagged(details: Details, tag: Str) -> Edit<Details> {
+  Edit.of(details, Details { ..details, tag })
+}
+
+test "taking an item back or retiring it withdraws its offer" {
+  play(() => {
+    (meg, ann, bo) = (the_manager(), hire("Ann"), hire("Bo"))
+    laptop = meg.equip(ann, "LT-1")
+    offer = ann.pass_on(laptop, bo)
+    if each(true, false) { meg.take_back(laptop) } else { meg.retire(laptop) }
+    expect bo.accept(offer) fails e and e.message.contains("has been withdrawn")
+    expect ann.held() == [] and bo.held() == [] and bo.offered() == []
+  })
+}
+
+test "an item that has changed hands isn't taken back or retired from an old screen" {
+  play(() => {
+    (meg, ann, bo) = (the_manager(), hire("Ann"), hire("Bo"))
+    laptop = meg.equip(ann, "LT-1")
+    seen = meg.look_at(laptop)
+    expect ann.client.send(Server.items.take_back(seen, "Done")) fails e and e.kind is :forbidden
+    expect ann.client.send(Server.items.retire(seen, "Lost")) fails e and e.kind is :forbidden
+    bo.accept(ann.pass_on(laptop, bo))
+    expect meg.client.send(Server.items.take_back(seen, "Found")) fails e
+      and e.message.contains("since you saw it")
+    expect meg.client.send(Server.items.retire(seen, "Lost")) fails e
+      and e.message.contains("since you saw it")
+    expect bo.held() == ["LT-1"]
+  })
+}
+
+test "a retired item can't be issued until it's restored" {
+  play(() => {
+    (meg, ann) = (the_manager(), hire("Ann"))
+    laptop = meg.buy("LT-1")
+    meg.retire(laptop)
+    expect meg.issue(laptop, ann) fails e and e.message == "That item has been retired."
+    meg.client.send(Server.items.restore(laptop))
+    ann.accept(meg.issue(laptop, ann))
+    expect meg.client.send(Server.items.restore(laptop)) fails e
+      and e.message.contains("already back")
+    expect ann.held() == ["LT-1"]
   })
 }

@@ -4,6 +4,7 @@ import calls
 import server/backend { Staff, Tx, User }
 import ./access
 import ./history
+import ./items
 import ./shown
 import ./state { Item, Offer, OfferStatus, Party, State }
 
@@ -48,7 +49,7 @@ export mutation issue(
   person_id: Text,
   note: Note,
 ) -> Text {
-  item = db.items.get(item_id) else fail calls.not_found("There's no such item.")
+  item = items.find(db, item_id)
   if item.is_retired { fail calls.invalid("That item has been retired.") }
   if item.holder != :office {
     fail calls.invalid(

@@ -1,4 +1,5 @@
 // The small office that the scenes share.
+import calls { Seen }
 import server/scenarios { TestClient }
 import ../share/kinds { Kind }
 import ./account { signed_in }
@@ -64,4 +65,17 @@ pub fn Worker.held(self) -> List<Text> {
 // The tags of what awaits their answer.
 pub fn Worker.offered(self) -> List<Text> {
   @client.send(Server.holdings.mine()).incoming.map(offer => Text(offer.details.tag))
+}
+
+// What a manager's screen would show of an item now.
+pub fn Worker.look_at(self, item_id: Str) -> Seen<items.Whereabouts> {
+  Seen.of(@client.send(Server.items.one(item_id)).whereabouts)
+}
+
+pub fn Worker.take_back(self, item_id: Str) {
+  @client.send(Server.items.take_back(@look_at(item_id), "Left on a desk"))
+}
+
+pub fn Worker.retire(self, item_id: Str) {
+  @client.send(Server.items.retire(@look_at(item_id), "Lost"))
 }
