@@ -73,3 +73,9 @@ q { display: block; font-style: italic; overflow-wrap: anywhere }
 .event-offered { --dot: #e0a81c }
 .event-accepted, .event-taken_back { --dot: #2a9d63 }
 .event-declined, .event-retired { --dot: #d6493f }
+
+/* Forms and tables */
+.field-pair { display: grid; grid-template-columns: 1fr 1fr; gap: 1rem; align-items: start }
+.with-picture { display: flex; align-items: center; gap: .7rem; font-weight: 600 }
+.with-picture .kind { font-size: .75rem }
+.under { display: block; color: var(--muted-foreground); font-weight: 400 }

@@ -45,6 +45,7 @@ pub view Shell(children: view()) in Layout {
           waiting={@mine.incoming.size}
         />
         if @me.is_manager {
+          <NavLink section="register" icon={icons.laptop} label="Register"/>
           <NavLink section="people" icon={icons.users} label="People"/>
         }
       </nav>

@@ -60,6 +60,10 @@ pub fn called(who: Who, reader_id: Str) -> Text {
 
 // The same, at the start of a sentence.
 pub fn subject(who: Who, reader_id: Str) -> Text {
-  id = who.id else return "The office"
-  if id == reader_id { "You" } else { who.name }
+  if who.id == reader_id { "You" } else { heading(who) }
+}
+
+// Their name by itself.
+pub fn heading(who: Who) -> Text {
+  if who.id is none { "The office" } else { who.name }
 }
