@@ -1,9 +1,10 @@
 // A manager at the register's screens.
 import test_tabs { css }
-import server/scenarios
+import server/scenarios { becomes_true }
 import ./items
 import ./main { play }
 import ./office { hire, the_manager }
+import ./holdings
 
 with scenarios, test_tabs
 
@@ -56,5 +57,61 @@ test "an employee can't open the register" {
     expect tab.texts(css("nav a")) == ["My equipment"]
     tab.visit("/register")
     expect tab.is_visible("Go to my equipment") and not tab.has_text(css("body"), "LT-1")
+  })
+}
+
+test "an item's screen says who has it, and tells its whole story" {
+  play(() => {
+    (meg, ann, bo) = (the_manager(), hire("Ann"), hire("Bo"))
+    (laptop, _) = (meg.buy("LT-1"), meg.equip(bo, "LT-2"))
+    tab = meg.client.open_tab("/register/{laptop}")
+    tab.click("Edit")
+    tab.type("Make and model", "ThinkPad X1")
+    tab.click("Save")
+    tab.click("Issue")
+    tab.type("Who gets it?", "ann")
+    tab.click("Ann (ann@example.com)")
+    tab.click("Issue it")
+    expect tab.is_visible("The office has it now") and tab.is_visible("From the office to Ann")
+
+    ann.accept(ann.client.send(Server.holdings.mine()).incoming[0].id)
+    _ = ann.pass_on(laptop, bo)
+    expect becomes_true(15s, () => tab.is_visible("From Ann to Bo"))
+      and tab.is_visible("Ann has it now")
+    tab.click("Take back")
+    tab.type("Reason", "Left at reception")
+    tab.click("Take it back")
+    tab.click("Retire")
+    tab.type("Reason", "Cracked")
+    tab.click("Retire it")
+    expect tab.is_visible("It's out of use")
+    tab.click("Put back in stock")
+    expect tab.texts(css(".timeline p")) == [
+      "You put it back in stock",
+      "You retired it",
+      "You took it back from Ann",
+      "You withdrew the offer of it to Bo",
+      "Ann offered it to Bo",
+      "Ann accepted it from the office",
+      "You issued it to Ann",
+      "You edited it",
+      "You listed it",
+    ]
+    expect tab.texts(css(".timeline q"))
+      == ["Cracked", "Left at reception", "It was ThinkPad (Laptop, LT-1, no serial)."]
+  })
+}
+
+test "Take back is stopped if the item changes hands while its dialog is open" {
+  play(() => {
+    (meg, ann, bo) = (the_manager(), hire("Ann"), hire("Bo"))
+    laptop = meg.equip(ann, "LT-1")
+    tab = meg.client.open_tab("/register/{laptop}")
+    tab.click("Take back")
+    tab.type("Reason", "Ann has left")
+    bo.accept(ann.pass_on(laptop, bo))
+    expect becomes_true(15s, () => tab.has_text(css("dialog"), "Bo's list"))
+    tab.click("Take it back")
+    expect tab.has_text(css("dialog"), "changed since you opened it") and bo.held() == ["LT-1"]
   })
 }

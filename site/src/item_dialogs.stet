@@ -1,10 +1,12 @@
 // The dialogs in which a manager changes the register.
+import calls
 import editing { Draft }
 import router
 import widgets/dialog
 import ../../share/kinds { Kind }
-import ../../src/items { Details }
-import ./parts { Field, FormButtons }
+import ../../src/items { Details, ItemRecord }
+import ../../src/shown { ShownItem }
+import ./parts { Field, FormButtons, ItemTitle, NoteField }
 
 pub view NewItemDialog(on.close) {
   var draft = Draft<Details>.blank()
@@ -23,6 +25,74 @@ pub view NewItemDialog(on.close) {
       <FormButtons submit="Add to the register" on.cancel={on.close()}/>
     </form>
   </dialog.Dialog>
+}
+
+pub view EditItemDialog(item: ShownItem, on.close) {
+  var draft = Draft.of(item.details)
+
+  <dialog.Dialog aria-label="Edit this item" on.close={on.close()}>
+    <form
+      edits={edit @draft}
+      key={item.id}
+      on.submit={
+        await Server.items.update(item.id, form)
+        await on.close()
+      }
+    >
+      <h2>"Edit this item"</h2>
+      <DetailsFields details={edit @draft}/>
+      <FormButtons submit="Save" on.cancel={on.close()}/>
+    </form>
+  </dialog.Dialog>
+}
+
+pub view TakeBackDialog(record: ItemRecord, on.close) {
+  live decision = calls.deciding_on(record.whereabouts)
+
+  <dialog.Dialog aria-label="Take this item back" on.close={on.close()}>
+    <form
+      on.submit={
+        await Server.items.take_back(@decision.seen, form)
+        await on.close()
+      }
+    >
+      <h2>"Take this item back"</h2>
+      <p>"Only do this if the item is in your hands."</p>
+      <Consequences item={record.item}/>
+      <NoteField label="Reason" placeholder="Left on her desk." required/>
+      <FormButtons submit="Take it back" on.cancel={on.close()}/>
+    </form>
+  </dialog.Dialog>
+}
+
+pub view RetireDialog(record: ItemRecord, on.close) {
+  live decision = calls.deciding_on(record.whereabouts)
+
+  <dialog.Dialog aria-label="Retire this item" on.close={on.close()}>
+    <form
+      on.submit={
+        await Server.items.retire(@decision.seen, form)
+        await on.close()
+      }
+    >
+      <h2>"Retire this item"</h2>
+      <p>"This is for equipment that's lost, broken or sold. Its history is kept."</p>
+      <Consequences item={record.item}/>
+      <NoteField label="Reason" placeholder="Lost on a train." required/>
+      <FormButtons submit="Retire it" on.cancel={on.close()}/>
+    </form>
+  </dialog.Dialog>
+}
+
+view Consequences(item: ShownItem) {
+  <ItemTitle details={item.details}>
+    if item.holder.id is not none {
+      <small>"It comes off {item.holder.name}'s list, and they can read your reason."</small>
+    }
+    if item.offer is some(offer) {
+      <small>"The offer to {offer.receiver.name} is withdrawn."</small>
+    }
+  </ItemTitle>
 }
 
 view DetailsFields(edit details: Draft<Details>) {

@@ -27,6 +27,25 @@ pub view PassOnDialog(item: ShownItem, on.close) {
   </dialog.Dialog>
 }
 
+pub view IssueDialog(item: ShownItem, on.close) {
+  <dialog.Dialog aria-label="Issue this item" on.close={on.close()}>
+    <form
+      on.submit={
+        _ = await Server.offers.issue(item.id, form)
+        await on.close()
+      }
+    >
+      <h2>"Issue this item"</h2>
+      <ItemTitle details={item.details}>
+        <small>"It stays with the office until they accept."</small>
+      </ItemTitle>
+      <PersonPicker except_id={none}/>
+      <NoteField label="Note (optional)" placeholder="Collect it from reception."/>
+      <FormButtons submit="Issue it" on.cancel={on.close()}/>
+    </form>
+  </dialog.Dialog>
+}
+
 pub view GiveBackDialog(item: ShownItem, on.close) {
   <dialog.Dialog aria-label="Return to the office" on.close={on.close()}>
     <form
