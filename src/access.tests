@@ -56,7 +56,9 @@ fn set_up_users(name: Str) -> Customer {
   Customer {
     people: [user.client],
     staff: [admin.client, manager.client],  // They may see everyone's equipment.
-    staff_only: ["/_calls/people/*", "/_calls/items/*", "/_calls/offers/issue"],
+    staff_only: [
+      "/_calls/people/*", "/_calls/items/*", "/_calls/offers/issue", "/_calls/offers/all_open",
+    ],
     refused: [(signed_out, "/_calls/account/me"), (manager.client, only_for_admins)],
     leavers: [(leaver.client, admin.client.new_call(Server.people.set_disabled(leaver.id, true)))],
   }

@@ -5,10 +5,27 @@ import server/backend { Staff, Tx, User }
 import ./access
 import ./history
 import ./items
-import ./shown
+import ./shown { ShownOffer }
 import ./state { Item, Offer, OfferStatus, Party, State }
 
 pub type Note = state.Note
+
+// Oldest first, which is the order of their ids.
+export query all_open(manager: Staff, db: State) -> List<ShownOffer> {
+  user = User.of_staff(manager)
+  open = db.offers.all_by(it => it.item).map(row => shown.offer(db, user, row.key(), row.value()))
+  open.sorted_by(offer => offer.id[..])
+}
+
+pub data Waiting { for_me: Int, for_office: Int }
+
+// How many offers this person could answer.
+export query waiting(user: User, db: State) -> Waiting {
+  for_me = db.offers.count_by(it => it.receiver, user.id)
+  if not access.is_manager(user) { return Waiting { for_me, for_office: 0 } }
+  open = db.offers.all_by(it => it.item).values()
+  Waiting { for_me, for_office: open.count(offer => offer.receiver == :office) }
+}
 
 // ## Making an offer
 // Each of these returns the new offer's id.

@@ -115,3 +115,20 @@ test "Take back is stopped if the item changes hands while its dialog is open" {
     expect tab.has_text(css("dialog"), "changed since you opened it") and bo.held() == ["LT-1"]
   })
 }
+
+test "a manager sees open offers oldest first, and confirms a return" {
+  play(() => {
+    (meg, ann, bo) = (the_manager(), hire("Ann"), hire("Bo"))
+    ids = [1, 2, 3, 4].map(n => meg.equip(ann, "LT-{n}"))
+    _ = (ann.pass_on(ids[1], bo), ann.pass_on(ids[0], bo), ann.give_back(ids[2]))
+    ann.withdraw(ann.give_back(ids[3]))
+
+    tab = meg.client.open_tab("/handovers")
+    expect tab.texts(css("#returns .tag")) == ["LT-3"] and tab.texts(css("nav .count")) == ["1"]
+    expect tab.texts(css("#others .tag")) == ["LT-2", "LT-1"] and not tab.is_visible("Accept LT-1")
+    tab.click("Accept LT-3")
+    tab.click("Withdraw LT-2")
+    expect tab.is_visible("Nobody is returning anything.") and tab.texts(css("nav .count")) == []
+    expect ann.held() == ["LT-1", "LT-2", "LT-4"] and bo.offered() == ["LT-1"]
+  })
+}

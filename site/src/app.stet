@@ -4,6 +4,7 @@ import site
 import ./layout { Layout }
 import ./account_screen
 import ./register_screen
+import ./handovers_screen
 import ./item_screen
 import ./my_equipment_screen
 import ./people_screen

@@ -5,7 +5,7 @@ import router
 import widgets/dialog
 import widgets/toasts
 import ../../src/account
-import ../../src/holdings
+import ../../src/offers
 import ./sign_in { SignInAgain }
 
 // Goes around every screen.
@@ -26,7 +26,7 @@ pub view Narrow(children: view()) in Layout { <main class="flow narrow">children
 // Goes around the screens that need an account.
 pub view Shell(children: view()) in Layout {
   live me = await Server.account.me()
-  live mine = await Server.holdings.mine()
+  live waiting = await Server.offers.waiting()
 
   // Keeps every screen up to date with what colleagues do.
   task live { await Server.follow_changes() }
@@ -38,14 +38,15 @@ pub view Shell(children: view()) in Layout {
         "Who Has It Now"
       </a>
       <nav>
-        <NavLink
-          section=""
-          icon={icons.backpack}
-          label="My equipment"
-          waiting={@mine.incoming.size}
-        />
+        <NavLink section="" icon={icons.backpack} label="My equipment" waiting={@waiting.for_me}/>
         if @me.is_manager {
           <NavLink section="register" icon={icons.laptop} label="Register"/>
+          <NavLink
+            section="handovers"
+            icon={icons.handshake}
+            label="Handovers"
+            waiting={@waiting.for_office}
+          />
           <NavLink section="people" icon={icons.users} label="People"/>
         }
       </nav>
