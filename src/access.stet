@@ -2,8 +2,9 @@
 // that's only for managers takes `Staff`.
 import calls
 import server/backend { User }
+import server/private_rows
 import ./roles { Role }
-import ./state { Item, Offer, Party, State }
+import ./state { Item, LastDay, Offer, Party, State }
 
 pub fn is_manager(user: User) -> Bool { user.role >= Role.manager.rank() }
 
@@ -23,6 +24,15 @@ pub fn may_withdraw(user: User, offer: Offer) -> Bool {
 
 pub fn check_may_see_person(user: User, person_id: Str) {
   if person_id != user.id and not is_manager(user) { fail calls.not_found() }
+}
+
+// Returns none if they have no last day, or if the user may not know it.
+pub fn last_day(db: State, user: User, person_id: Str) -> LastDay? {
+  claim if result is not none { person_id == user.id or user.role >= Role.manager.rank() }
+
+  if person_id != user.id and not is_manager(user) { return none }
+  stored = try db.last_days.get(person_id)
+  stored.read(private_rows.read_as(person_id))
 }
 
 // Someone else's item is refused in the same words as one that doesn't exist.

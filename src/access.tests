@@ -2,9 +2,10 @@ import server/access_test { Customer }
 import server/scenarios { anonymous }
 import server/two_worlds
 import ./main { play }
-import ./office { hire, the_manager }
+import ./office { hire, march, the_manager }
 import ./people { invited }
 import ./offers
+import ./last_days
 
 // This fails if someone can see or change what's another's, or use what's only for managers. It
 // finds each export by itself.
@@ -24,13 +25,28 @@ test "colleagues can't tell what someone has been issued" with scenarios {
   set_time_limit(5m)
   two_worlds.run(play, worlds => {
     (meg, ann, bo) = (the_manager(), hire("Ann"), hire("Bo"))
-    (laptop, phone, _) = (meg.buy("LT-1"), meg.buy("PH-1", "Pixel"), meg.equip(bo, "LT-2"))
+    (laptop, phone, bos_laptop) = (meg.buy("LT-1"), meg.buy("PH-1", "Pixel"), meg.equip(bo, "LT-2"))
     _ = worlds.secretly_either(
       owner: ann.client,
       outsiders: [bo.client, anonymous()],
       () => meg.client.post_call(Server.offers.issue(laptop, ann.id, "")),
       () => meg.client.post_call(Server.offers.issue(phone, ann.id, "")),
     )
+    bo.withdraw(bo.pass_on(bos_laptop, ann))
+  })
+}
+
+test "colleagues can't tell that someone is leaving" with scenarios {
+  set_time_limit(5m)
+  two_worlds.run(play, worlds => {
+    (meg, ann, bo) = (the_manager(), hire("Ann"), hire("Bo"))
+    laptop = meg.equip(bo, "LT-1")
+    _ = worlds.secretly(
+      owner: ann.client,
+      outsiders: [bo.client, anonymous()],
+      () => meg.client.post_call(Server.last_days.add("UTC", ann.id, march(19))),
+    )
+    bo.withdraw(bo.pass_on(laptop, ann))
   })
 }
 
@@ -50,6 +66,7 @@ fn set_up_users(name: Str) -> Customer {
   _ = admin.equip(user, "{name}-1", "{name}'s laptop")
   _ = user.pass_on(admin.equip(user, "{name}-2", "{name}'s phone"), manager, "From {name}")
   _ = admin.issue(admin.buy("{name}-3", "{name}'s tablet"), user)
+  admin.set_last_day(user, march(10 + name.size))
   admin.retire(admin.equip(user, "{name}-4", "{name}'s camera"))
   admin.client.send(Server.people.invite("new-{name}", "new-{name}@example.com", :employee))
 
@@ -57,7 +74,12 @@ fn set_up_users(name: Str) -> Customer {
     people: [user.client],
     staff: [admin.client, manager.client],  // They may see everyone's equipment.
     staff_only: [
-      "/_calls/people/*", "/_calls/items/*", "/_calls/offers/issue", "/_calls/offers/all_open",
+      "/_calls/people/*",
+      "/_calls/items/*",
+      "/_calls/offers/issue",
+      "/_calls/offers/all_open",
+      "/_calls/leavers/*",
+      "/_calls/last_days/* except /_calls/last_days/mine",
     ],
     refused: [(signed_out, "/_calls/account/me"), (manager.client, only_for_admins)],
     leavers: [(leaver.client, admin.client.new_call(Server.people.set_disabled(leaver.id, true)))],

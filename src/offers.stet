@@ -80,7 +80,7 @@ export mutation issue(
 
 fn check_can_receive(db: State, tx: Tx, person_id: Str) {
   member = tx.members.get(person_id) else fail calls.invalid("That person isn't on the staff list.")
-  if member.disabled {
+  if member.disabled or db.has_left(person_id, tx.now) {
     fail calls.invalid(
       "{shown.who(db, :person(person_id)).name} has left, and can't take on equipment."
     )
@@ -114,6 +114,10 @@ fn make(
 export mutation accept(user: User, edit db: State, edit tx: Tx, id: Text) {
   offer = access.offer_to_answer(db, user, id)
   close(edit db, id, offer, :accepted)
+  if offer.receiver is :person(receiver_id) and db.has_left(receiver_id, tx.now) {
+    fail calls.invalid("Your last day is over, so you can't take on equipment. Please decline it.")
+  }
+
   item = db.item(offer.item_id)
   db.items.put(offer.item_id, Item { details: item.details, holder: offer.receiver, since: tx.now })
   history.record(edit db, edit tx, offer.item_id, :accepted, offer.giver, offer.receiver)

@@ -1,5 +1,6 @@
 // The small office that the scenes share.
 import calls { Seen }
+import time
 import server/scenarios { TestClient }
 import ../share/kinds { Kind }
 import ./account { signed_in }
@@ -8,7 +9,8 @@ import ./items
 import ./offers
 import ./people { invited }
 import ./roles { Role }
-import ./state { Details }
+import ./state { Details, WorkingDay }
+import ./last_days
 
 pub data Worker { client: TestClient, id: Text }
 
@@ -78,4 +80,13 @@ pub fn Worker.take_back(self, item_id: Str) {
 
 pub fn Worker.retire(self, item_id: Str) {
   @client.send(Server.items.retire(@look_at(item_id), "Lost"))
+}
+
+// A scene starts on Monday, March 1, 2027.
+pub fn march(day: Int) -> WorkingDay {
+  time.Date.of(2027, 3, day) else panic("March has no such day")
+}
+
+pub fn Worker.set_last_day(self, leaver: Worker, date: WorkingDay) {
+  @client.send(Server.last_days.add("UTC", leaver.id, date))
 }

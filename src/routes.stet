@@ -7,6 +7,8 @@ import ./colleagues
 import ./history
 import ./holdings
 import ./items
+import ./last_days
+import ./leavers
 import ./offers
 import ./people
 import ./reset
@@ -25,6 +27,8 @@ pub fn add(edit router: backend.Router) {
   history.add_routes(edit router)
   holdings.add_routes(edit router)
   items.add_routes(edit router)
+  last_days.add_routes(edit router)
+  leavers.add_routes(edit router)
   offers.add_routes(edit router)
   people.add_routes(edit router)
   reset.add_routes(edit router)

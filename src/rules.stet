@@ -8,8 +8,8 @@ pub State is saved_state.Stored {
   staff_role = Role.manager.rank()  // The lowest rank for an export that takes `Staff`.
 
   fn rules(before: State, after: State, edit tx: saved_state.Tx) {
-    State { names, items, offers, events } = after
-    (user_id, is_manager) = (copy tx.user_id, tx.role >= Role.manager.rank())
+    State { names, items, offers, events, last_days } = after
+    (user_id, is_manager, now) = (copy tx.user_id, tx.role >= Role.manager.rank(), tx.now)
 
     same_names = names.all_changes(before.names, (_, _, _) => false)
     tx.guard_rule("only a manager names people", is_manager or same_names)
@@ -66,6 +66,17 @@ pub State is saved_state.Stored {
 
     history_is_fixed = events.all_old_rows(before.events, _ => false)
     tx.guard_rule("the history is never rewritten", history_is_fixed)
+
+    same_last_days = last_days.all_changes(before.last_days, (_, _, _) => false)
+    tx.guard_rule("only a manager changes a last day", is_manager or same_last_days)
+
+    receiver_is_here = offers.all_changes(before.offers, (_, _, new_offer) => {
+      offer = new_offer else return true
+      :person(receiver_id) = offer.receiver else return true
+      offer.status is :declined | :withdrawn or not before.has_left(receiver_id, now)
+    })
+
+    tx.guard_rule("nobody is offered or accepts anything after their last day", receiver_is_here)
   }
 
   // That an open offer is from the item's holder takes two rules, since a change to either the

@@ -1,8 +1,10 @@
 // What the server saves. rules.stet has the rules that every change to it has to follow.
 part rules
 
+import time
 import unicode
 import server/members
+import server/private_rows { Private }
 import server/saved_state
 import server/store
 import ../share/kinds { Kind }
@@ -105,11 +107,18 @@ pub EventIndexes is store.Indexes<Text, Event> {
   }
 }
 
+// The limits catch a year that was mistyped, such as 27.
+pub type WorkingDay = time.Date where 2000 <= it.year <= 2099, "Check the year."
+
+// `ends` is the midnight that follows `date` at the office.
+pub data LastDay { date: WorkingDay, ends: Moment }
+
 pub type State {
   pub names: store.Table<Text, UserName> = store.Table(),  // by account id
   pub items: store.Table<Text, Item, store.InMemory, ItemIndexes> = store.Table(),
   pub offers: store.Table<Text, Offer, store.InMemory, OfferIndexes> = store.Table(),
   pub events: store.Table<Text, Event, store.InMemory, EventIndexes> = store.Table(),
+  pub last_days: store.Table<Text, Private<LastDay>> = store.Table(),  // by account id
 }
 
 pub State is store.Tables
@@ -120,6 +129,12 @@ pub fn State.item(self, id: Str) -> Item { @items.get(id) else panic("a saved id
 // Returns an item's open offer and that offer's id. The index allows only one.
 pub fn State.open_offer(self, item_id: Str) -> (Text, Offer)? {
   @offers.find(it => it.item, item_id)
+}
+
+// A last day stops being a secret once it's over, so anyone may be told this.
+pub fn State.has_left(self, person_id: Str, now: Moment) -> Bool {
+  stored = @last_days.get(person_id) else return false
+  stored.read(private_rows.read_as(person_id)) is some(last_day) and now >= last_day.ends
 }
 
 pub const database = saved_state.Database<State>.new()

@@ -2,7 +2,7 @@
 // would notice if one were weakened or removed. Meg is a manager, and the others are employees.
 
 // Ann holds a laptop and a phone. She withdrew her first offer of the laptop to Bo, and her second
-// is open.
+// is open. Di's last day is over.
 fn sample_state() -> State {
   var sample = State {}
   sample.items.insert("laptop", item_with(:person("ann"), "LT-1"))
@@ -10,7 +10,13 @@ fn sample_state() -> State {
   sample.offers.insert("first", Offer { ..offer_to_bo("laptop"), status: :withdrawn })
   sample.offers.insert("second", offer_to_bo("laptop"))
   sample.events.insert("listing", event_with("New"))
+  end_employment(edit sample, "di")
   sample
+}
+
+fn end_employment(edit db: State, person_id: Str) {
+  date = time.Date.of(2020, 1, 31) else panic("that's a date")
+  db.last_days.put(person_id, Private(person_id, LastDay { date, ends: Moment.epoch() }))
 }
 
 fn event_with(note: Str) -> Event {
@@ -117,4 +123,15 @@ test "the history grows, and is never rewritten" {
   expect is_allowed("meg", db => db.events.put("another", event_with("Used")))
   expect not is_allowed("meg", db => db.events.put("listing", event_with("Used")))
   expect not is_allowed("meg", db => db.events.remove("listing"))
+}
+
+test "only a manager changes a last day" {
+  user_id = each("ann", "di", "meg")
+  expect is_allowed(user_id, db => end_employment(edit db, "ann")) == (user_id == "meg")
+  expect is_allowed(user_id, db => db.last_days.remove("di")) == (user_id == "meg")
+}
+
+test "nothing is offered to someone whose last day is over" {
+  offer = Offer { ..offer_to_bo("phone"), receiver: :person("di") }
+  expect not is_allowed("ann", db => db.offers.put("new", offer))
 }

@@ -1,0 +1,68 @@
+// People's last working days.
+import calls { Edit, Seen }
+import time
+import tzdata
+import server/backend { Staff, Tx, User }
+import server/private_rows { Private }
+import ./access
+import ./account
+import ./state { LastDay, State }
+
+pub type WorkingDay = state.WorkingDay
+
+export query mine(user: User, db: State) -> time.Date? { access.last_day(db, user, user.id)?.date }
+
+// `zone` is the time zone of the manager's browser, which is taken to be the office's.
+export mutation add(
+  manager: Staff,
+  edit db: State,
+  edit tx: Tx,
+  zone: Text,
+  person_id: Text,
+  date: WorkingDay,
+) {
+  if tx.members.get(person_id) is none {
+    fail calls.invalid("That person isn't on the staff list.")
+  }
+
+  if access.last_day(db, User.of_staff(manager), person_id) is not none {
+    fail calls.invalid(
+      "{account.name_of(db, person_id)} already has a last day. You can change it under Leavers."
+    )
+  }
+
+  save(edit db, person_id, date, zone)
+}
+
+export mutation change(
+  manager: Staff,
+  edit db: State,
+  zone: Text,
+  person_id: Text,
+  date: Edit<WorkingDay>,
+) -> WorkingDay {
+  new_date = date.over(saved_date(db, manager, person_id))
+  save(edit db, person_id, new_date, zone)
+  new_date
+}
+
+// For someone who is staying after all.
+export mutation remove(manager: Staff, edit db: State, person_id: Text, seen: Seen<WorkingDay>) {
+  seen.check_unchanged(saved_date(db, manager, person_id))
+  db.last_days.remove(person_id)
+}
+
+fn saved_date(db: State, manager: Staff, person_id: Str) -> WorkingDay {
+  access.last_day(db, User.of_staff(manager), person_id)?.date
+    else fail calls.not_found("That person is no longer listed as leaving.")
+}
+
+fn save(edit db: State, person_id: Str, date: WorkingDay, zone: Str) {
+  db.last_days.put(person_id, Private(person_id, LastDay { date, ends: end_of_day(date, zone) }))
+}
+
+// A browser may hide its zone, or know a newer one, and that mustn't stop the manager.
+fn end_of_day(date: WorkingDay, zone: Str) -> Moment {
+  next_day = date.plus_days(1) else panic("a working day is far from the calendar's end")
+  tzdata.load(zone)?.start_of_day(next_day) else next_day.start_of_day()
+}
