@@ -79,3 +79,21 @@ q { display: block; font-style: italic; overflow-wrap: anywhere }
 .with-picture { display: flex; align-items: center; gap: .7rem; font-weight: 600 }
 .with-picture .kind { font-size: .75rem }
 .under { display: block; color: var(--muted-foreground); font-weight: 400 }
+
+/* The item or the person that a screen or a card is about */
+.subject { display: flex; flex: 1 1 auto; align-items: center; gap: .9rem; min-width: 0 }
+.subject > hgroup { flex: 1; min-width: 0; overflow-wrap: anywhere }
+.subject > .avatar { flex: none; width: 2.8rem; height: 2.8rem; font-size: 1rem }
+.subject h2 a { color: inherit; text-decoration: none }
+.subject h2 a:hover { text-decoration: underline }
+header .subject > .kind { font-size: 1.25rem }
+
+/* Leavers */
+.leaver { display: grid; gap: 1rem }
+.leaver-overdue { border-color: var(--destructive) }
+.holdings { display: flex; flex-wrap: wrap; gap: 1.2rem 2rem }
+.leaver .holdings { padding-top: 1rem; border-top: 1px solid var(--border) }
+.holdings > :first-child { flex: 2 1 16rem; min-width: 0 }
+.holdings > :last-child { flex: 3 1 28rem; min-width: 0 }
+.holdings h3 { margin-bottom: .7rem; color: var(--muted-foreground); font-size: .85rem }
+.to-return { display: grid; gap: .7rem; padding: 0; list-style: none }

@@ -78,8 +78,8 @@ fn set_up_users(name: Str) -> Customer {
       "/_calls/items/*",
       "/_calls/offers/issue",
       "/_calls/offers/all_open",
-      "/_calls/leavers/*",
-      "/_calls/last_days/* except /_calls/last_days/mine",
+      "/_calls/leavers/* except /_calls/leavers/mine",
+      "/_calls/last_days/*",
     ],
     refused: [(signed_out, "/_calls/account/me"), (manager.client, only_for_admins)],
     leavers: [(leaver.client, admin.client.new_call(Server.people.set_disabled(leaver.id, true)))],

@@ -10,8 +10,6 @@ import ./state { LastDay, State }
 
 pub type WorkingDay = state.WorkingDay
 
-export query mine(user: User, db: State) -> time.Date? { access.last_day(db, user, user.id)?.date }
-
 // `zone` is the time zone of the manager's browser, which is taken to be the office's.
 export mutation add(
   manager: Staff,

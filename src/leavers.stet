@@ -21,6 +21,8 @@ export query list(manager: Staff, db: State, now: Now) -> List<Leaver> {
   leavers.sorted_by(leaver => leaver.last_day)
 }
 
+export query mine(user: User, db: State, now: Now) -> Leaver? { find(db, user, user.id, now) }
+
 // Returns none unless they have a last day that the user may know.
 pub fn find(db: State, user: User, person_id: Str, now: Moment) -> Leaver? {
   last_day = try access.last_day(db, user, person_id)

@@ -75,6 +75,6 @@ test "only a manager changes a last day, and not from an old screen" {
     _ = meg.client.send(Server.last_days.change("Nowhere", ann.id, Edit.of(march(5), march(9))))
     expect meg.client.send(moving) fails e and e.code == "changed_elsewhere"
     expect meg.client.send(removing) fails e and e.code == "changed_elsewhere"
-    expect ann.client.send(Server.last_days.mine()) == march(9)
+    expect ann.client.send(Server.leavers.mine())?.last_day == march(9)
   })
 }

@@ -6,6 +6,7 @@ import ./account_screen
 import ./register_screen
 import ./handovers_screen
 import ./item_screen
+import ./leavers_screen
 import ./my_equipment_screen
 import ./people_screen
 import ./reset_screens

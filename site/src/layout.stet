@@ -47,6 +47,7 @@ pub view Shell(children: view()) in Layout {
             label="Handovers"
             waiting={@waiting.for_office}
           />
+          <NavLink section="leavers" icon={icons.door_open} label="Leavers"/>
           <NavLink section="people" icon={icons.users} label="People"/>
         }
       </nav>

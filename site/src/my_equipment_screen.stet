@@ -4,7 +4,9 @@ import locale
 import ../../src/account
 import ../../src/history
 import ../../src/holdings { Holdings }
+import ../../src/leavers { Leaver }
 import ../../src/shown { ShownItem }
+import ./last_day { LastDay }
 import ./layout { Shell }
 import ./offer_dialogs { GiveBackDialog, PassOnDialog }
 import ./offer_row { GiverButtons, OfferList }
@@ -15,9 +17,11 @@ view MyEquipmentScreen() at "/" in Shell {
   live me = await Server.account.me()
   live mine = await Server.holdings.mine()
   live events = await Server.history.mine()
+  live leaving = await Server.leavers.mine()
 
   <title>"My equipment"</title>
   <header><hgroup><h1>"My equipment"</h1><p>{summary(@mine)}</p></hgroup></header>
+  if @leaving is some(leaver) { <LeavingNotice leaver={leaver}/> }
   if not @mine.incoming.is_empty() {
     <section>
       <hgroup>
@@ -50,6 +54,22 @@ fn summary(mine: Holdings) -> Text {
   }
 
   "You hold {mine.items.size.with_noun("item", "items")}, and {waiting} your answer."
+}
+
+view LeavingNotice(leaver: Leaver) {
+  <div class="alert" class.success={leaver.is_cleared} class.primary={not leaver.is_cleared}>
+    <Icon name={if leaver.is_cleared { icons.circle_check } else { icons.door_open }}/>
+    <div>
+      <strong>"Your last working day: " <LastDay date={leaver.last_day}/></strong>
+      <p>
+        if leaver.is_cleared {
+          "You're cleared. You hold nothing, and have no open offers."
+        } else {
+          "You aren't cleared yet. Everything on your list has to be accepted by a colleague or the office, and every offer to you needs an answer."
+        }
+      </p>
+    </div>
+  </div>
 }
 
 view HeldCard(item: ShownItem) {

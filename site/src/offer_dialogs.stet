@@ -7,6 +7,7 @@ import ../../src/colleagues
 import ../../src/offers
 import ../../src/shown { ShownItem, ShownOffer }
 import ./parts { FormButtons, ItemTitle, NoteField }
+import ./person_picker { PersonPicker }
 
 pub view PassOnDialog(item: ShownItem, on.close) {
   <dialog.Dialog aria-label="Pass to a colleague" on.close={on.close()}>
@@ -20,7 +21,7 @@ pub view PassOnDialog(item: ShownItem, on.close) {
       <ItemTitle details={item.details}>
         <small>"It stays on your list until they accept."</small>
       </ItemTitle>
-      <PersonPicker except_id={item.holder.id}/>
+      <ReceiverPicker except_id={item.holder.id}/>
       <NoteField label="Note (optional)" placeholder="It's on your desk, with the charger."/>
       <FormButtons submit="Send offer" on.cancel={on.close()}/>
     </form>
@@ -39,7 +40,7 @@ pub view IssueDialog(item: ShownItem, on.close) {
       <ItemTitle details={item.details}>
         <small>"It stays with the office until they accept."</small>
       </ItemTitle>
-      <PersonPicker except_id={none}/>
+      <ReceiverPicker except_id={none}/>
       <NoteField label="Note (optional)" placeholder="Collect it from reception."/>
       <FormButtons submit="Issue it" on.cancel={on.close()}/>
     </form>
@@ -77,38 +78,9 @@ pub view DeclineDialog(offer: ShownOffer, on.close) {
   </dialog.Dialog>
 }
 
-const max_suggestions = 100
-
-view PersonPicker(except_id: Text?) {
+view ReceiverPicker(except_id: Text?) {
   live everyone = Server.colleagues.list()
-  var typed = ""
-  live options = @everyone.map(listed => suggestions(listed, except_id, @typed))
+  live others = @everyone.map(listed => listed.filter(person => person.id != except_id))
 
-  <div>
-    <label>
-      "Who gets it?"
-      <combobox.SearchableSelect
-        name="person_id"
-        options={@options}
-        on.search={@typed = value}
-        not_an_option="Choose someone from the list."
-        placeholder="Start typing a name"
-        required
-      />
-    </label>
-  </div>
-}
-
-fn suggestions(
-  everyone: [colleagues.Colleague],
-  except_id: Text?,
-  typed: Str,
-) -> List<combobox.Option> {
-  var options = everyone
-    .filter(person => person.id != except_id)
-    .map(person => combobox.Option { value: person.id, label: "{person.name} ({person.email})" })
-  options.retain(option => text_search.contains(option.label, typed))
-  locale.sort_by(edit options, option => option.label)
-  options.truncate(max_suggestions)
-  options
+  <PersonPicker label="Who gets it?" people={@others}/>
 }
