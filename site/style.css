@@ -15,7 +15,10 @@
 .logo svg { width: 1.1em; height: 1.1em; color: inherit }
 .signed-in { flex-wrap: nowrap; justify-content: space-between }
 .signed-in a { display: flex; align-items: center; gap: .5rem; min-width: 0; color: inherit; text-decoration: none }
-.count { margin-inline-start: auto; min-width: 1.4rem; padding: 0 .4rem; border-radius: 1rem; background: #f5c542; color: #3b2c00; font-size: .78rem; font-weight: 700; line-height: 1.4rem; text-align: center }
+nav a { position: relative }
+.count { position: absolute; inset-block-start: .3rem; inset-inline-end: .4rem; min-width: 1.4rem; padding: 0 .4rem; border-radius: 1rem; background: #f5c542; color: #3b2c00; font-size: .78rem; font-weight: 700; line-height: 1.4rem; text-align: center }
+.flow > section { padding-top: 0; border-top: 0 }
+.stats { grid-template-columns: none; grid-auto-flow: column; grid-auto-columns: 1fr; margin-bottom: 1.5rem }
 .short-form { max-width: 28rem }
 
 /* Signing in */
@@ -45,7 +48,7 @@
 .item-title { display: flex; flex: 1 1 14rem; align-items: start; gap: .8rem; min-width: 0; overflow-wrap: anywhere }
 form > .item-title { flex: none }
 .item-title small, .timeline small { display: block; color: var(--muted-foreground) }
-.item-name { font-weight: 600 }
+.item-name { margin: 0; font-weight: 600 }
 .item-name a { color: inherit; text-decoration: none }
 .item-name a:hover { text-decoration: underline }
 q { display: block; font-style: italic; overflow-wrap: anywhere }
@@ -56,25 +59,27 @@ q { display: block; font-style: italic; overflow-wrap: anywhere }
 .held > li > .row { gap: .4rem; padding: .6rem 1rem; border-top: 1px solid var(--border) }
 .held > .on-offer, .held > .on-offer > .row { border-color: var(--waiting-edge) }
 .held > .on-offer > .row { background: var(--waiting) }
-.waiting-for { flex-basis: 100%; font-size: .875rem; font-weight: 500 }
+.waiting-for { margin: 0; flex-basis: 100%; font-size: .875rem; font-weight: 500 }
 
 /* Offers */
 .offers { display: grid; gap: .6rem; padding: 0; list-style: none }
 .offers > li { display: flex; flex-wrap: wrap; align-items: center; gap: .6rem 1rem; padding: .8rem; border: 1px solid var(--waiting-edge); border-radius: var(--radius); background: var(--waiting) }
 .offers > li > .row { gap: .4rem; margin-inline-start: auto }
+.offers time { white-space: nowrap }
 .route { color: var(--foreground) }
 
 /* History */
-.timeline { padding: 0; list-style: none; overflow-wrap: anywhere }
+.timeline { padding: .6rem 0 0; list-style: none; overflow-wrap: anywhere }
 .timeline li { position: relative; margin: 0; margin-inline-start: 5px; padding-block-end: .9rem; padding-inline-start: 1.2rem; border-inline-start: 2px solid var(--border) }
 .timeline li:last-child { border-color: transparent }
-.timeline li > * { position: relative; top: -.35rem }
+.timeline li > * { position: relative; top: -.35rem; margin: 0 }
 .timeline li::before { content: ""; position: absolute; inset-inline-start: -6px; width: 10px; height: 10px; border-radius: 50%; background: var(--dot, #98a1b3); outline: 3px solid var(--background) }
 .event-offered { --dot: #e0a81c }
 .event-accepted, .event-taken_back { --dot: #2a9d63 }
 .event-declined, .event-retired { --dot: #d6493f }
 
 /* Forms and tables */
+dialog [role=combobox] { width: 100% }
 .field-pair { display: grid; grid-template-columns: 1fr 1fr; gap: 1rem; align-items: start }
 .with-picture { display: flex; align-items: center; gap: .7rem; font-weight: 600 }
 .with-picture .kind { font-size: .75rem }
@@ -89,10 +94,9 @@ q { display: block; font-style: italic; overflow-wrap: anywhere }
 header .subject > .kind { font-size: 1.25rem }
 
 /* Leavers */
-.leaver { display: grid; gap: 1rem }
 .leaver-overdue { border-color: var(--destructive) }
 .holdings { display: flex; flex-wrap: wrap; gap: 1.2rem 2rem }
-.leaver .holdings { padding-top: 1rem; border-top: 1px solid var(--border) }
+.leaver .holdings { margin-top: 1rem; padding-top: 1rem; border-top: 1px solid var(--border) }
 .holdings > :first-child { flex: 2 1 16rem; min-width: 0 }
 .holdings > :last-child { flex: 3 1 28rem; min-width: 0 }
 .holdings h3 { margin-bottom: .7rem; color: var(--muted-foreground); font-size: .85rem }

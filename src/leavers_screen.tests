@@ -31,7 +31,7 @@ test "a manager enters a last day, and watches the leaver's list empty" {
     expect becomes_true(15s, () => tab.is_visible("Accept PH-1"))
     tab.click("Accept PH-1")
     expect tab.texts(css("h3")) == ["Still to come back (0)", "Unconfirmed handovers (1)"]
-    expect tab.texts(css(".leaver .badge")) == ["Not cleared"]
+    expect tab.texts(css(".leaver .badge")) == ["Not cleared yet"]
     ann.decline(incoming)
     expect becomes_true(15s, () => tab.texts(css(".leaver .badge")) == ["Cleared"])
   })
@@ -51,10 +51,11 @@ test "leavers are counted, and listed with the most urgent first" {
 
     wait(48h)
     tab = meg.client.open_tab("/leavers")
-    expect tab.texts(css(".stats dt")) == ["Overdue", "Not cleared", "Cleared"]
+    expect tab.texts(css(".stats dt")) == ["Overdue", "Not cleared yet", "Cleared"]
     expect tab.texts(css(".stats dd")) == ["1", "2", "3"]
     expect tab.texts(css(".leaver h2")) == ["Cy", "Di", "Ann", "Ed", "Flo", "Bo"]
-    expect tab.texts(css(".leaver .badge"))[0..3] == ["Overdue", "Not cleared", "Not cleared"]
+    expect tab.texts(css(".leaver .badge"))[0..3]
+      == ["Overdue", "Not cleared yet", "Not cleared yet"]
   })
 }
 

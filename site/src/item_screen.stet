@@ -42,7 +42,7 @@ view ItemScreen(id: Text) at "/register/{id}" in Shell {
 }
 
 view HolderCard(item: ShownItem) {
-  <div class="card subject has-it">
+  <div class="card subject">
     if item.holder.id is none {
       <span class="kind kind-other">
         <Icon name={if item.is_retired { icons.archive } else { icons.building_2 }}/>

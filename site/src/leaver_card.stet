@@ -10,7 +10,7 @@ import ./parts { ItemTitle }
 
 pub table Standing | label: Str | tone: Literal {
   overdue     | "Overdue"     | "danger"
-  not_cleared | "Not cleared" | "warning"
+  not_cleared | "Not cleared yet" | "warning"
   cleared     | "Cleared"     | "success"
 }
 
