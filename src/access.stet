@@ -2,6 +2,7 @@
 // that's only for managers takes `Staff`.
 import calls
 import server/backend { User }
+import server/members { Member }
 import server/private_rows
 import ./roles { Role }
 import ./state { Item, LastDay, Offer, Party, State }
@@ -20,6 +21,16 @@ pub fn may_answer(user: User, offer: Offer) -> Bool {
 
 pub fn may_withdraw(user: User, offer: Offer) -> Bool {
   is_manager(user) or offer.giver == :person(user.id)
+}
+
+pub fn may_change_account(user: User, member: Member) -> Bool {
+  member.role < user.role or (user.role >= Role.admin.rank() and member.id != user.id)
+}
+
+pub fn check_may_rename(user: User, member: Member) {
+  if member.id != user.id and not may_change_account(user, member) {
+    fail calls.forbidden("Only an admin can rename another manager.")
+  }
 }
 
 pub fn check_may_see_person(user: User, person_id: Str) {

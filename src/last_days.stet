@@ -1,6 +1,5 @@
 // People's last working days.
 import calls { Edit, Seen }
-import time
 import tzdata
 import server/backend { Staff, Tx, User }
 import server/private_rows { Private }

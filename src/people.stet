@@ -1,16 +1,19 @@
-// What staff and admins do to other people's accounts. Each can change those of a lower rank, and
-// admins can also demote or disable each other. Nobody can change their own, so an admin is always
-// left.
+// What managers and admins do to other people's accounts. Each can change those of a lower rank,
+// and admins can also demote or disable each other. Nobody can change their own, so an admin is
+// always left.
 //
 // Nothing here sets a password or an address, since whoever can do that can sign in as anyone, and
 // read what's private to them. People choose their own passwords, by a link that's mailed to them.
-import server/backend { After, Staff, Tx }
+import calls { Edit }
+import server/backend { After, Now, Staff, Tx, User }
 import server/members
 import server/password_reset
-import ./account
+import ./access
 import ./account { UserName }
 import ./account_mail
-import ./roles
+import ./history { ShownEvent }
+import ./holdings { Holdings }
+import ./leavers { Leaver }
 import ./roles { Role }
 import ./state { database, State }
 
@@ -28,25 +31,68 @@ pub fn add_first_admin() {
 
 pub data Person {
   key id: Text,
-  name: Text,
+  name: UserName,
   email: Text,
   role: Role,
   is_invited: Bool,
   is_disabled: Bool,
+  has_left: Bool,
+  held_count: Int,
+  incoming_count: Int,
   may_change: Bool,
 }
 
-export query list(staff: Staff) -> List<Person> {
-  database.members().list().items.map(member => Person {
+pub data PersonRecord {
+  person: Person,
+  holdings: Holdings,
+  leaving: Leaver?,
+  events: List<ShownEvent>,
+}
+
+export query list(staff: Staff, now: Now) -> List<Person> {
+  (db, user) = (database.state(), User.of_staff(staff))
+  database.members().list().items.map(member => describe(db, user, member, now))
+}
+
+export query one(staff: Staff, now: Now, id: Text) -> PersonRecord {
+  member =
+    database.members().get(id) else fail calls.not_found("That person isn't on the staff list.")
+  (db, user) = (database.state(), User.of_staff(staff))
+  PersonRecord {
+    person: describe(db, user, member, now),
+    holdings: holdings.of_person(db, user, id),
+    leaving: leavers.find(db, user, id, now),
+    events: history.of_person(db, user, id),
+  }
+}
+
+fn describe(db: State, user: User, member: members.Member, now: Moment) -> Person {
+  Person {
     id: member.id,
-    name: account.name_of(database.state(), member.id),
+    name: account.name_of(db, member.id),
     email: member.name,
     role: roles.with_rank(member.role),
     is_invited: member.invited,
     is_disabled: member.disabled,
-    may_change: member.role < staff.role
-      or (member.role == staff.role and staff.role >= Role.admin.rank() and member.id != staff.id),
-  })
+    has_left: db.has_left(member.id, now),
+    held_count: db.items.count_by(it => it.holder, member.id),
+    incoming_count: db.offers.count_by(it => it.receiver, member.id),
+    may_change: access.may_change_account(user, member),
+  }
+}
+
+export mutation rename(
+  staff: Staff,
+  edit db: State,
+  edit tx: Tx,
+  id: Text,
+  name: Edit<UserName>,
+) -> UserName {
+  member = tx.members.get(id) else fail calls.not_found("That person isn't on the staff list.")
+  access.check_may_rename(User.of_staff(staff), member)
+  new_name = name.over(account.name_of(db, id))
+  db.names.put(id, new_name)
+  new_name
 }
 
 // Adds a member, and mails them a link. Until they've used it, inviting them again sends a new one.
@@ -68,10 +114,15 @@ Invitation is backend.Change {
   }
 }
 
-// Removes someone who hasn't accepted, which ends their link and frees their address.
+// Removes someone who hasn't accepted, which ends their link and frees their address. Their name
+// stays, since an item's history may mention them.
 export mutation withdraw(staff: Staff, edit db: State, edit tx: Tx, id: Text) {
   members.withdraw_invitation(edit tx, id, members.as_staff(staff), database)
-  db.names.remove(id)
+  if not leavers.is_cleared(db, id) {
+    fail calls.invalid("Equipment is on offer to them. Withdraw those offers first.")
+  }
+
+  db.last_days.remove(id)
 }
 
 export mutation set_role(staff: Staff, edit _db: State, edit tx: Tx, id: Text, role: Role) {

@@ -1,10 +1,13 @@
-import test_tabs { open_tab }
+import test_tabs { css }
 import server/scenarios { TestClient, anonymous, checkpoint }
 import ./account { address_of, mailed_code, signed_in }
 import ./main { play }
+import ./office { hire, march, the_manager }
 import ./people
 import ./reset
 import ./roles { Role }
+import ./offers
+import ./last_days
 
 // Returns someone whom the admin has invited, and their account's id.
 pub fn invited(name: Str, role: Role = :employee) -> (TestClient, Text) {
@@ -23,6 +26,7 @@ test "an admin invites a manager, demotes them, and disables them" with scenario
   play(() => {
     (office, since) = (signed_in("admin").open_tab("/account"), checkpoint())
     office.click("People")
+    office.click("Invite someone")
     office.type("Their name", "ann")
     office.type("Their email", "ann@example.com")
     office.type("Their role", "manager")
@@ -31,9 +35,13 @@ test "an admin invites a manager, demotes them, and disables them" with scenario
 
     ann = signed_in("ann")
     expect ann.send(Server.people.list()).size == 2
-    office.click("Make ann@example.com employee")
+    office.click(css("a[aria-label=ann]"))
+    office.click("Manage account")
+    office.click("Make employee")
     expect ann.send(Server.people.list()) fails e and e.kind is :forbidden
-    office.click("Disable ann@example.com")
+    office.click("Manage account")
+    office.click("Disable account")
+    office.click("Disable")
     expect ann.send(Server.people.list()) fails e and e.kind is :signed_out
   })
 }
@@ -55,5 +63,57 @@ test "an admin can disable another, even the first, but not themselves" with sce
     ann.send(Server.people.set_disabled(id_of(ann, "admin"), true))
     expect first.send(Server.people.list()) fails e and e.kind is :signed_out
     expect ann.send(Server.people.set_disabled(ann_id, true)) fails e and e.kind is :forbidden
+  })
+}
+
+test "a manager sees how much each person holds, and corrects a name" with scenarios, test_tabs {
+  play(() => {
+    (meg, ann, bo) = (the_manager(), hire("Ann"), hire("Bo"))
+    _ = (meg.equip(ann, "LT-1"), ann.pass_on(meg.equip(ann, "PH-1"), bo))
+    meg.set_last_day(ann, march(1).plus_days(-3) else panic("that's a date"))
+    tab = meg.client.open_tab("/people")
+    expect tab.texts(css("td:nth-child(3)")) == ["Active", "Left, but can sign in", "Active"]
+    expect tab.texts(css("td:nth-child(4)")) == ["0", "2", "0"]
+    expect tab.texts(css("td:nth-child(5)")) == ["0", "0", "1"]
+
+    tab.visit("/people/{ann.id}")
+    expect tab.texts(css(".to-return .tag")) == ["LT-1", "PH-1"]
+    expect tab.texts(css(".alert")) == ["Overdue. Last day Feb 26, 2027 (3 days ago)."]
+    tab.click("Manage account")
+    tab.click("Change name")
+    tab.type("Name", "Anne")
+    tab.click("Save")
+    expect tab.texts(css(".route")) == ["From Anne to Bo"]
+  })
+}
+
+test "an employee can't rename anyone, and a manager can't rename an admin" with scenarios {
+  play(() => {
+    (admin, meg, ann) = (the_manager(), hire("Meg", :manager), hire("Ann"))
+    expect ann.client.send(Server.people.rename(ann.id, Edit.of("Ann", "Meg"))) fails e
+      and e.kind is :forbidden
+    expect meg.client.send(Server.people.rename(admin.id, Edit.of("Admin", "Meg"))) fails e
+      and e.kind is :forbidden
+  })
+}
+
+test "an invitation isn't withdrawn while equipment is on offer to the invitee"
+    with scenarios, test_tabs {
+  play(() => {
+    meg = the_manager()
+    meg.client.send(Server.people.invite("Ann", "ann@example.com", :employee))
+    id = id_of(meg.client, "Ann")
+    _ = meg.client.send(Server.offers.issue(meg.buy("LT-1"), id, ""))
+    meg.client.send(Server.last_days.add("UTC", id, march(5)))
+
+    tab = meg.client.open_tab("/people/{id}")
+    tab.click("Manage account")
+    tab.click("Withdraw invitation")
+    expect tab.is_visible("Equipment is on offer to them. Withdraw those offers first.")
+    tab.click("Withdraw LT-1")
+    tab.click("Manage account")
+    tab.click("Withdraw invitation")
+    expect tab.address() == "/people" and tab.count(css("tbody tr")) == 1
+    expect meg.client.send(Server.leavers.list()).is_empty()
   })
 }

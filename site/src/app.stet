@@ -9,6 +9,7 @@ import ./item_screen
 import ./leavers_screen
 import ./my_equipment_screen
 import ./people_screen
+import ./person_screen
 import ./reset_screens
 import ./sign_in { Welcome }
 

@@ -38,7 +38,12 @@ pub view AddLeaverDialog(leaver_ids: List<Text>, on.close) {
   })
 
   <dialog.Dialog aria-label="Someone is leaving" on.close={on.close()}>
-    <form on.submit={await Server.last_days.add(zone(), form); await on.close()}>
+    <form
+      on.submit={
+        await Server.last_days.add(zone(), form)
+        await on.close()
+      }
+    >
       <h2>"Someone is leaving"</h2>
       <p class="muted">"Only they and the managers will see this date."</p>
       <PersonPicker label="Who is leaving?" people={@staying}/>
@@ -56,12 +61,19 @@ pub view ChangeLastDayDialog(leaver: Leaver, on.close) {
     <form
       edits={edit @draft}
       key={leaver.id}
-      on.submit={await Server.last_days.change(zone(), leaver.id, form); await on.close()}
+      on.submit={
+        await Server.last_days.change(zone(), leaver.id, form)
+        await on.close()
+      }
     >
       <h2>"{leaver.name}'s last day"</h2>
       <Field label="Last working day" type="date" value={edit @draft} required/>
       <p>
-        <button type="button" class="link" on.click={await Server.last_days.remove(leaver.id, @decision.seen)}>
+        <button
+          type="button"
+          class="link"
+          on.click={await Server.last_days.remove(leaver.id, @decision.seen)}
+        >
           "They're staying after all"
         </button>
       </p>

@@ -8,10 +8,10 @@ import ./last_day { ChangeLastDayDialog, LastDay }
 import ./offer_row { OfferList }
 import ./parts { ItemTitle }
 
-pub table Standing | label: Str | tone: Literal {
-  overdue     | "Overdue"     | "danger"
-  not_cleared | "Not cleared yet" | "warning"
-  cleared     | "Cleared"     | "success"
+pub table Standing | label: Str        | tone: Literal {
+  overdue          | "Overdue"         | "danger"
+  not_cleared      | "Not cleared yet" | "warning"
+  cleared          | "Cleared"         | "success"
 }
 
 pub fn standing_of(leaver: Leaver) -> Standing {
@@ -33,7 +33,13 @@ pub view LeaverCard(leaver: Leaver, me: Me) {
         <p>
           <span class="last-day">"Last day " <LastDay date={leaver.last_day}/></span>
           " · "
-          <button class="link" aria-label="Change {leaver.name}'s last day" on.click={@is_changing = true}>"Change"</button>
+          <button
+            class="link"
+            aria-label="Change {leaver.name}'s last day"
+            on.click={@is_changing = true}
+          >
+            "Change"
+          </button>
         </p>
       </hgroup>
       <span class="badge {@standing.tone}">
@@ -44,7 +50,9 @@ pub view LeaverCard(leaver: Leaver, me: Me) {
     if not leaver.is_cleared {
       <HoldingsColumns holdings={leaver.holdings} heading="Still to come back" me={me}/>
     }
-    if @is_changing { <ChangeLastDayDialog leaver={leaver} on.close={@is_changing = false}/> }
+    if @is_changing {
+      <ChangeLastDayDialog leaver={leaver} on.close={@is_changing = false}/>
+    }
   </article>
 }
 
@@ -60,7 +68,11 @@ pub view HoldingsColumns(holdings: Holdings, heading: Str, me: Me) {
           <li>
             <ItemTitle details={item.details} link_id={item.id}>
               <small>
-                if item.offer is some(offer) { "Offered to {offer.receiver.name}" } else { "Not offered to anyone" }
+                if item.offer is some(offer) {
+                  "Offered to {offer.receiver.name}"
+                } else {
+                  "Not offered to anyone"
+                }
               </small>
             </ItemTitle>
           </li>
@@ -69,7 +81,11 @@ pub view HoldingsColumns(holdings: Holdings, heading: Str, me: Me) {
     </div>
     <div>
       <h3>"Unconfirmed handovers ({@open.size})"</h3>
-      if @open.is_empty() { <p class="muted">"None."</p> } else { <OfferList open={@open} me={me}/> }
+      if @open.is_empty() {
+        <p class="muted">"None."</p>
+      } else {
+        <OfferList open={@open} me={me}/>
+      }
     </div>
   </div>
 }

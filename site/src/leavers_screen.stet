@@ -17,7 +17,9 @@ view LeaversScreen() at "/leavers" in Shell {
       <h1>"Leavers"</h1>
       <p>"Someone is cleared once they hold nothing and have no open offers, to or from them."</p>
     </hgroup>
-    <button class="primary" on.click={@is_adding = true}><Icon name={icons.calendar_plus}/>"Enter a last day"</button>
+    <button class="primary" on.click={@is_adding = true}>
+      <Icon name={icons.calendar_plus}/>"Enter a last day"
+    </button>
   </header>
   if @everyone.is_empty() {
     <p class="empty">"Nobody is leaving. Enter a last day to see what has to come back."</p>

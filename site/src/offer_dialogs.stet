@@ -1,7 +1,4 @@
 // The dialogs that make an offer or decline one.
-import locale
-import text_search
-import widgets/combobox
 import widgets/dialog
 import ../../src/colleagues
 import ../../src/offers

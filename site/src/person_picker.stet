@@ -27,7 +27,8 @@ pub view PersonPicker(label: Str, people: List<Colleague>?) {
 }
 
 fn suggestions(people: [Colleague], typed: Str) -> List<Option> {
-  var options = people.map(person => Option { value: person.id, label: "{person.name} ({person.email})" })
+  var options =
+    people.map(person => Option { value: person.id, label: "{person.name} ({person.email})" })
   options.retain(option => text_search.contains(option.label, typed))
   locale.sort_by(edit options, option => option.label)
   options.truncate(max_suggestions)
