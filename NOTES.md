@@ -37,3 +37,7 @@ Leavers:
 - Asset tags that differ only in case, or in spaces at their ends, are the same tag.
 - A person's own history shows her latest 20 events. An item's shows them all.
 - A last day ends at midnight in the time zone of the manager who entered it, or in UTC if her browser's zone isn't known. It may be in the past, in any year from 2000 to 2099.
+- A person is emailed when she's offered something, and when her offer is declined. The giver or a manager can send a reminder once the last mail is a day old. Returns send no mail, and show under Handovers.
+- A last day doesn't close an account. A manager disables it, after which the person can't sign in or be offered anything. What she holds stays on her list, and her offers stay open.
+- Equipment can be offered to someone who hasn't yet used her invitation, which then can't be withdrawn until those offers are.
+- Only managers change names: their own, and those of people whose accounts they may disable.

@@ -2,9 +2,12 @@
 // all offers, which differ only in who gives and who receives.
 import calls
 import server/backend { Staff, Tx, User }
+import server/jobs { Queue }
+import ../share/reminders
 import ./access
 import ./history
 import ./items
+import ./offer_mail
 import ./shown { ShownOffer }
 import ./state { Item, Offer, OfferStatus, Party, State }
 
@@ -105,7 +108,22 @@ fn make(
   offer = Offer { item_id, giver, receiver, note, made_at: tx.now }
   db.offers.insert(id, offer)
   history.record(edit db, edit tx, item_id, :offered, giver, receiver, note)
+  offer_mail.Offered {}.add(edit tx, item_id, id)
   id
+}
+
+// Whoever may withdraw an offer may also chase it.
+export mutation remind(user: User, edit db: State, edit tx: Tx, id: Text) {
+  offer = access.offer_to_withdraw(db, user, id)
+  check_is_open(offer)
+  :person(receiver_id) = offer.receiver else fail calls.invalid("The office isn't sent reminders.")
+  check_can_receive(db, tx, receiver_id)
+  if not reminders.may_remind(offer.mailed_at(), tx.now) {
+    fail calls.invalid("They were emailed about this less than a day ago.")
+  }
+
+  db.offers.put(id, Offer { ..offer, reminded_at: tx.now })
+  offer_mail.Offered {}.add(edit tx, offer.item_id, id)
 }
 
 // ## Closing an offer
@@ -127,6 +145,7 @@ export mutation decline(user: User, edit db: State, edit tx: Tx, id: Text, note:
   offer = access.offer_to_answer(db, user, id)
   close(edit db, id, offer, :declined)
   history.record(edit db, edit tx, offer.item_id, :declined, offer.giver, offer.receiver, note)
+  offer_mail.Declined {}.add(edit tx, offer.item_id, id)
 }
 
 export mutation withdraw(user: User, edit db: State, edit tx: Tx, id: Text) {

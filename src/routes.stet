@@ -9,6 +9,7 @@ import ./holdings
 import ./items
 import ./last_days
 import ./leavers
+import ./offer_mail
 import ./offers
 import ./people
 import ./reset
@@ -34,6 +35,7 @@ pub fn add(edit router: backend.Router) {
   reset.add_routes(edit router)
   backend.add_sign_out(edit router, database)
   router.background(() => account_mail.send_links(database))
+  offer_mail.add_senders(edit router)
 }
 
 // Says who sent each request.

@@ -15,6 +15,7 @@ pub data ShownOffer {
   receiver: Who,
   note: Text,
   made_at: Moment,
+  mailed_at: Moment,
   may_answer: Bool,
   may_withdraw: Bool,
 }
@@ -44,6 +45,7 @@ pub fn offer(db: State, user: User, id: Str, saved: Offer) -> ShownOffer {
     receiver: who(db, saved.receiver),
     note: saved.note,
     made_at: saved.made_at,
+    mailed_at: saved.mailed_at(),
     may_answer: access.may_answer(user, saved),
     may_withdraw: access.may_withdraw(user, saved),
   }

@@ -56,8 +56,11 @@ pub data Offer {
   receiver: Party,
   note: Note,
   made_at: Moment,
+  reminded_at: Moment? = none,
   status: OfferStatus = :open,
 } where giver != receiver
+
+pub fn Offer.mailed_at(self) -> Moment { @reminded_at else @made_at }
 
 // Only open offers are indexed.
 pub data OfferIndexes {

@@ -8,23 +8,14 @@ import ../../src/colleagues { Colleague }
 import ../../src/last_days
 import ../../src/leavers { Leaver }
 import ../../src/people
+import ./clock
 import ./parts { Field, FormButtons }
 import ./person_picker { PersonPicker }
-
-var now = Clock.now()
-
-// A screen may be left open overnight.
-task keep_time {
-  loop {
-    await sleep(1m)
-    @now = Clock.now()
-  }
-}
 
 // As in "Mar 5, 2027 (in 4 days)".
 pub view LastDay(date: time.Date) {
   {locale.date(date)}
-  if locale.local_date(@now) is some(today) { " ({locale.relative_date(date, today)})" }
+  if locale.local_date(clock.now) is some(today) { " ({locale.relative_date(date, today)})" }
 }
 
 fn zone() -> Text { locale.zone_name() else "UTC" }

@@ -1,11 +1,13 @@
 // An open offer, with the buttons that the server allows this person.
 import widgets/relative_time { RelativeTime }
 import widgets/toasts
+import ../../share/reminders
+import ../../src/account { Me }
 import ../../src/offers
 import ../../src/shown { ShownOffer }
+import ./clock
 import ./offer_dialogs { DeclineDialog }
 import ./parts { ItemTitle, called }
-import ../../src/account { Me }
 
 pub view OfferList(open: List<ShownOffer>, me: Me) {
   <ul class="offers">
@@ -59,6 +61,18 @@ view AnswerButtons(offer: ShownOffer) {
 }
 
 pub view GiverButtons(offer: ShownOffer) {
+  if offer.receiver.id is not none and reminders.may_remind(offer.mailed_at, clock.now) {
+    <button
+      class="small"
+      aria-label="Send a reminder about {offer.details.tag}"
+      on.click={
+        await Server.offers.remind(offer.id)
+        toasts.show("A reminder is on its way.", kind: :success)
+      }
+    >
+      "Remind"
+    </button>
+  }
   <button
     class="small"
     aria-label="Withdraw {offer.details.tag}"

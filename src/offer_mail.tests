@@ -1,0 +1,58 @@
+import test_tabs
+import server/scenarios { Checkpoint, checkpoint, last_as_reply, wait }
+import ./account { address_of }
+import ./main { play }
+import ./office { hire, march, the_manager }
+import ./offers
+
+with scenarios
+
+fn mail_count(name: Str, since: Checkpoint) -> Int {
+  wait(20s)
+  since.outgoing_calls("MAIL {address_of(name)}").size
+}
+
+fn last_mail(name: Str, since: Checkpoint) -> Text {
+  Text(last_as_reply(since.outgoing_calls("MAIL {address_of(name)}")).body)
+}
+
+test "the receiver is emailed about an offer, and the giver if it's declined" {
+  play(() => {
+    (meg, ann, bo) = (the_manager(), hire("Ann"), hire("Bo"))
+    laptop = meg.equip(ann, "LT-1")
+    wait(20s)
+    since = checkpoint()
+    offer = ann.pass_on(laptop, bo)
+    expect mail_count("Bo", since) == 1 and mail_count("Ann", since) == 0
+    expect last_mail("Bo", since).starts_with("ThinkPad (LT-1) has been offered to you by Ann.")
+    expect last_mail("Bo", since).contains("https://app.example")
+
+    bo.decline(offer)
+    expect mail_count("Bo", since) == 1 and mail_count("Ann", since) == 1
+    expect last_mail("Ann", since).starts_with("ThinkPad (LT-1) was declined by Bo.")
+  })
+}
+
+test "a receiver can be reminded once a day, while they could still accept" with test_tabs {
+  play(() => {
+    (meg, ann, bo, mal) = (the_manager(), hire("Ann"), hire("Bo"), hire("Mal"))
+    since = checkpoint()
+    offer = ann.pass_on(meg.equip(ann, "LT-1"), bo)
+    reminding = Server.offers.remind(offer)
+    expect ann.client.send(reminding) fails e and e.message.contains("less than a day ago")
+
+    wait(24h)
+    expect mal.client.send(reminding) fails e and e.kind is :not_found
+    tab = ann.client.open_tab("/")
+    tab.click("Send a reminder about LT-1")
+    expect mail_count("Bo", since) == 2 and not tab.is_visible("Send a reminder about LT-1")
+    expect meg.client.send(reminding) fails e and e.message.contains("less than a day ago")
+    tab.close()
+
+    wait(24h)
+    meg.set_last_day(bo, march(2))
+    expect ann.client.send(reminding) fails e and e.message.starts_with("Bo has left")
+    ann.withdraw(offer)
+    expect ann.client.send(reminding) fails e and e.message.contains("has been withdrawn")
+  })
+}
