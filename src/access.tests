@@ -1,8 +1,8 @@
 import server/access_test { Customer }
-import server/scenarios { anonymous }
+import server/scenarios { anonymous, wait }
 import server/two_worlds
 import ./main { play }
-import ./office { hire, march, the_manager }
+import ./office { Worker, hire, march, the_manager }
 import ./people { invited }
 import ./offers
 import ./last_days
@@ -32,7 +32,7 @@ test "colleagues can't tell what someone has been issued" with scenarios {
       () => meg.client.post_call(Server.offers.issue(laptop, ann.id, "")),
       () => meg.client.post_call(Server.offers.issue(phone, ann.id, "")),
     )
-    bo.withdraw(bo.pass_on(bos_laptop, ann))
+    probe_with_offer(bo, bos_laptop, ann)
   })
 }
 
@@ -46,8 +46,16 @@ test "colleagues can't tell that someone is leaving" with scenarios {
       outsiders: [bo.client, anonymous()],
       () => meg.client.post_call(Server.last_days.add("UTC", ann.id, march(19))),
     )
-    bo.withdraw(bo.pass_on(laptop, ann))
+    probe_with_offer(bo, laptop, ann)
   })
+}
+
+// These are the calls in which the server looks at the receiver on an outsider's behalf.
+fn probe_with_offer(outsider: Worker, item_id: Str, receiver: Worker) {
+  offer = outsider.pass_on(item_id, receiver)
+  wait(24h)
+  outsider.client.send(Server.offers.remind(offer))
+  outsider.withdraw(offer)
 }
 
 // List what a lower role may use after `except`, so that a route that's added later is refused too.
@@ -69,6 +77,7 @@ fn set_up_users(name: Str) -> Customer {
   admin.set_last_day(user, march(10 + name.size))
   admin.retire(admin.equip(user, "{name}-4", "{name}'s camera"))
   admin.client.send(Server.people.invite("new-{name}", "new-{name}@example.com", :employee))
+  wait(24h)  // The offers are then old enough for a reminder.
 
   Customer {
     people: [user.client],
