@@ -31,6 +31,10 @@ export query one(manager: Staff, db: State, id: Text) -> ItemRecord {
 }
 
 export mutation add(_manager: Staff, edit db: State, edit tx: Tx, details: Details) -> Text {
+  list_new(edit db, edit tx, details)
+}
+
+pub fn list_new(edit db: State, edit tx: Tx, details: Details) -> Text {
   id = tx.new_id()
   check_tag_is_free(db, details.tag, id)
   db.items.insert(id, Item { details, since: tx.now })

@@ -13,6 +13,7 @@ import ./offer_mail
 import ./offers
 import ./people
 import ./reset
+import ./spreadsheet
 import ./state { database }
 
 pub fn config() -> http.Config {
@@ -33,6 +34,8 @@ pub fn add(edit router: backend.Router) {
   offers.add_routes(edit router)
   people.add_routes(edit router)
   reset.add_routes(edit router)
+  spreadsheet.add_routes(edit router)
+  spreadsheet.add_download(edit router)
   backend.add_sign_out(edit router, database)
   router.background(() => account_mail.send_links(database))
   offer_mail.add_senders(edit router)

@@ -6,7 +6,7 @@ import extra/data_table { DataTable, FilterOption, Query }
 import ../../share/kinds { Kind }
 import ../../src/items
 import ../../src/shown { ShownItem }
-import ./item_dialogs { NewItemDialog }
+import ./item_dialogs { ImportDialog, NewItemDialog }
 import ./item_status { Status, StatusBadge, status_of }
 import ./layout { Shell }
 import ./parts { KindIcon }
@@ -84,13 +84,22 @@ view RegisterScreen(
     on.query: (@search, @filter, @sort, @page, @page_size) = value.parts(),
   )
   var is_adding = false
+  var is_importing = false
 
   <title>"Register"</title>
   <header>
     <hgroup><h1>"Register"</h1><p>"All company equipment, and who has it now."</p></hgroup>
-    <button class="primary" on.click={@is_adding = true}>
-      <Icon name={icons.plus}/>"Add an item"
-    </button>
+    <div class="row">
+      <a class="button ghost" href="/register.csv" download="register.csv">
+        <Icon name={icons.download}/>"Export"
+      </a>
+      <button class="ghost" on.click={@is_importing = true}>
+        <Icon name={icons.clipboard_paste}/>"Import"
+      </button>
+      <button class="primary" on.click={@is_adding = true}>
+        <Icon name={icons.plus}/>"Add an item"
+      </button>
+    </div>
   </header>
   <dl class="stats">
     for status in Status.all {
@@ -100,6 +109,7 @@ view RegisterScreen(
   <DataTable table={@table} label="Equipment" empty="Nothing is listed yet. Add your first item.">
     view cell(row, field) { <Cell row={row} field={field}/> }
   </DataTable>
+  if @is_importing { <ImportDialog on.close={@is_importing = false}/> }
   if @is_adding { <NewItemDialog on.close={@is_adding = false}/> }
 }
 

@@ -1,0 +1,52 @@
+import test_tabs { css }
+import server/scenarios { anonymous }
+import ./main { play }
+import ./office { hire, the_manager }
+
+test "rows are read as a spreadsheet copies them" {
+  pasted = "Asset tag\tModel\tType\tSerial\r\nMN-1\tDell 27\", black\tmonitor\t 007 \r\n\t\t\t\r\nX-1\tDrill\tTool\t\r\n"
+  expect read_rows(pasted) == [
+    Details { tag: "MN-1", name: `Dell 27", black`, kind: :monitor, serial: "007" },
+    Details { tag: "X-1", name: "Drill", kind: :other },
+  ]
+}
+
+expect read_rows("PH-1,Pixel,Phone\nLT-1,ThinkPad").map(details => details.kind)
+  == [Kind.phone, Kind.other]
+
+expect read_rows("LT-1\tThinkPad\nLT-2\t") fails e and e.message.starts_with("Row 2 needs a name")
+expect read_rows("LT-1\t\"ThinkPad\nLT-2\tMac") fails e and e.message.contains("quotation marks")
+expect read_rows(each("", " \n", "Tag,Name")) fails e and e.message == "Paste at least one row."
+
+test "any text is either read or refused" (pasted: Text) {
+  listed = read_rows(pasted) catch _ { return }
+  expect not listed.is_empty()
+}
+
+test "a paste lists all of its rows, or none" with scenarios, test_tabs {
+  play(() => {
+    meg = the_manager()
+    tab = meg.client.open_tab("/register")
+    tab.click("Import")
+    tab.type("Rows", "LT-1\tThinkPad\nlt-1\tPixel")
+    tab.click("Add them all")
+    expect tab.has_text(css("dialog"), "LT-1 is already the tag of ThinkPad.")
+    expect meg.client.send(Server.items.list()).is_empty()
+
+    tab.type("Rows", "LT-1\tThinkPad\nPH-1\tPixel")
+    tab.click("Add them all")
+    expect tab.is_visible("Added 2 items.") and tab.texts(css("td .tag")) == ["LT-1", "PH-1"]
+  })
+}
+
+test "only a manager downloads the register" with scenarios {
+  play(() => {
+    (meg, ann, bo) = (the_manager(), hire("Ann"), hire("Bo"))
+    meg.retire(meg.buy("PH-1", "Pixel", :phone))
+    _ = ann.pass_on(meg.equip(ann, "LT-1"), bo)
+    sheet = meg.client.get("/register.csv")
+    expect sheet.contains("LT-1,ThinkPad,Laptop,,Ann,Bo\r\nPH-1,Pixel,Phone,,retired,\r\n")
+    expect ann.client.get("/register.csv").status() == 403
+    expect anonymous().get("/register.csv").status() == 401
+  })
+}
