@@ -3,7 +3,7 @@ import server/backend { Now, Staff, User }
 import ./access
 import ./account
 import ./holdings { Holdings }
-import ./state { State, WorkingDay }
+import ./state { Offer, Party, State, WorkingDay }
 
 pub data Leaver {
   key id: Text,
@@ -16,8 +16,12 @@ pub data Leaver {
 
 // Earliest last day first.
 export query list(manager: Staff, db: State, now: Now) -> List<Leaver> {
-  user = User.of_staff(manager)
-  leavers = db.last_days.all().keys().filter_map(id => find(db, user, id, now))
+  claim if succeeds {
+    every leaver in result { leaver.is_cleared == is_settled(db, leaver.id) }
+  }
+
+  (user, unsettled) = (User.of_staff(manager), unsettled_parties(db))
+  leavers = db.last_days.all().keys().filter_map(id => describe(db, user, id, now, unsettled))
   leavers.sorted_by(leaver => leaver.last_day)
 }
 
@@ -25,6 +29,13 @@ export query mine(user: User, db: State, now: Now) -> Leaver? { find(db, user, u
 
 // Returns none unless they have a last day that the user may know.
 pub fn find(db: State, user: User, person_id: Str, now: Moment) -> Leaver? {
+  claim if succeeds and result is some(leaver) { leaver.is_cleared == is_settled(db, person_id) }
+
+  if not db.last_days.has(person_id) { return none }  // This spares most people the walk.
+  describe(db, user, person_id, now, unsettled_parties(db))
+}
+
+fn describe(db: State, user: User, person_id: Str, now: Moment, unsettled: [Party]) -> Leaver? {
   last_day = try access.last_day(db, user, person_id)
   Leaver {
     id: person_id,
@@ -32,13 +43,52 @@ pub fn find(db: State, user: User, person_id: Str, now: Moment) -> Leaver? {
     last_day: last_day.date,
     has_left: db.has_left(person_id, now),
     holdings: holdings.of_person(db, user, person_id),
-    is_cleared: is_cleared(db, person_id),
+    is_cleared: not unsettled.has(:person(person_id)),
   }
 }
 
-// Being cleared is never saved, so it can't go out of date.
-pub fn is_cleared(db: State, person_id: Str) -> Bool {
-  db.items.count_by(it => it.holder, person_id) == 0
-    and db.offers.count_by(it => it.giver, person_id) == 0
-    and db.offers.count_by(it => it.receiver, person_id) == 0
+// Everyone who holds an item or is on either side of an open offer. It's worked out from the rows
+// each time, so being cleared can't go out of date.
+fn unsettled_parties(db: State) -> List<Party> {
+  claim every party: Party {
+    result.has(party) == (holds_item(db, party) or has_open_offer(db, party))
+  }
+
+  holders = db.items.all().values().map(item => item.holder)
+  offers = db.offers.all().values()
+  open = offers.filter(offer => offer.status == :open)
+  (givers, receivers) = (open.map(offer => offer.giver), open.map(offer => offer.receiver))
+  prove every party: Party { holders.has(party) == holds_item(db, party) }
+  prove every party: Party {
+    (givers.has(party) or receivers.has(party))
+      == any offer in offers { is_open_with(offer, party) }
+  }
+
+  prove every party: Party {
+    (any offer in offers { is_open_with(offer, party) }) == has_open_offer(db, party)
+  }
+
+  prove every party: Party {
+    (givers.has(party) or receivers.has(party)) == has_open_offer(db, party)
+  }
+
+  holders + givers + receivers
+}
+
+spec fn is_settled(db: State, person_id: Text) -> Bool {
+  not holds_item(db, :person(person_id)) and not has_open_offer(db, :person(person_id))
+}
+
+spec fn holds_item(db: State, party: Party) -> Bool {
+  any id: Text { db.items.row(id) is some(item) and item.holder == party }
+}
+
+spec fn has_open_offer(db: State, party: Party) -> Bool {
+  any id: Text {
+    db.offers.row(id) is some(offer) and is_open_with(offer, party)
+  }
+}
+
+spec fn is_open_with(offer: Offer, party: Party) -> Bool {
+  offer.status == :open and (offer.giver == party or offer.receiver == party)
 }

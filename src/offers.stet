@@ -130,14 +130,18 @@ export mutation remind(user: User, edit db: State, edit tx: Tx, id: Text) {
 // An offer's terms never change, so its id says exactly what was on the person's screen.
 
 export mutation accept(user: User, edit db: State, edit tx: Tx, id: Text) {
+  // Nobody is told that they've accepted an offer that was withdrawn.
+  claim if (old db).offers.row(id)?.status == :withdrawn { fails }
+
   offer = access.offer_to_answer(db, user, id)
   close(edit db, id, offer, :accepted)
   if offer.receiver is :person(receiver_id) and db.has_left(receiver_id, tx.now) {
     fail calls.invalid("Your last day is over, so you can't take on equipment. Please decline it.")
   }
 
+  if db.open_offer(offer.item_id) is not none { panic("an item had two open offers") }
   item = db.item(offer.item_id)
-  db.items.put(offer.item_id, Item { details: item.details, holder: offer.receiver, since: tx.now })
+  db.items.put(offer.item_id, Item { ..item, holder: offer.receiver, since: tx.now })
   history.record(edit db, edit tx, offer.item_id, :accepted, offer.giver, offer.receiver)
 }
 

@@ -118,7 +118,7 @@ Invitation is backend.Change {
 // stays, since an item's history may mention them.
 export mutation withdraw(staff: Staff, edit db: State, edit tx: Tx, id: Text) {
   members.withdraw_invitation(edit tx, id, members.as_staff(staff), database)
-  if not leavers.is_cleared(db, id) {
+  if db.offers.count_by(it => it.receiver, id) > 0 {
     fail calls.invalid("Equipment is on offer to them. Withdraw those offers first.")
   }
 

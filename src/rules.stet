@@ -12,11 +12,14 @@ pub State is saved_state.Stored {
     (user_id, is_manager, now) = (copy tx.user_id, tx.role >= Role.manager.rank(), tx.now)
 
     same_names = names.all_changes(before.names, (_, _, _) => false)
-    tx.guard_rule("only a manager names people", is_manager or same_names)
+    kept_names = tx.keeps_rule("only a manager names people", is_manager or same_names)
+    proved require kept_names
 
     listed_by_manager =
       items.all_new_values(before.items, item => (item.details, item.is_retired), _ => is_manager)
-    tx.guard_rule("only a manager lists, edits or retires equipment", listed_by_manager)
+    kept_listed_by_manager =
+      tx.keeps_rule("only a manager lists, edits or retires equipment", listed_by_manager)
+    proved require kept_listed_by_manager
 
     moved_by_acceptance = items.all_changes(before.items, (id, old_item, new_item) => {
       item = new_item else return false
@@ -26,10 +29,11 @@ pub State is saved_state.Stored {
         or is_accepted_by(item.holder, id, before, after)
     })
 
-    tx.guard_rule(
+    kept_moved_by_acceptance = tx.keeps_rule(
       "an item stays with its holder until it's accepted or taken back",
       moved_by_acceptance,
     )
+    proved require kept_moved_by_acceptance
 
     made_by_giver = offers.all_changes(before.offers, (_, old_offer, new_offer) => {
       offer = new_offer else return false
@@ -38,10 +42,14 @@ pub State is saved_state.Stored {
       has_same_terms(previous, offer)
     })
 
-    tx.guard_rule("an offer is made by its giver, and never altered or deleted", made_by_giver)
+    kept_made_by_giver =
+      tx.keeps_rule("an offer is made by its giver, and never altered or deleted", made_by_giver)
+    proved require kept_made_by_giver
 
     stays_closed = offers.all_old_rows(before.offers, offer => offer.status == :open)
-    tx.guard_rule("an offer that's been withdrawn or answered is closed for good", stays_closed)
+    kept_stays_closed =
+      tx.keeps_rule("an offer that's been withdrawn or answered is closed for good", stays_closed)
+    proved require kept_stays_closed
 
     closed_by_party = offers.all_changes(before.offers, (_, _, new_offer) => {
       offer = new_offer else return true
@@ -52,23 +60,29 @@ pub State is saved_state.Stored {
       }
     })
 
-    tx.guard_rule(
+    kept_closed_by_party = tx.keeps_rule(
       "only its receiver answers an offer, and its giver or a manager withdraws it",
       closed_by_party,
     )
+    proved require kept_closed_by_party
 
     acceptance_moves_item = offers.all_changes(before.offers, (_, _, new_offer) => {
       offer = new_offer else return true
       offer.status != :accepted or items.get(offer.item_id)?.holder == offer.receiver
     })
 
-    tx.guard_rule("whoever accepts an item holds it", acceptance_moves_item)
+    kept_acceptance_moves_item =
+      tx.keeps_rule("whoever accepts an item holds it", acceptance_moves_item)
+    proved require kept_acceptance_moves_item
 
     history_is_fixed = events.all_old_rows(before.events, _ => false)
-    tx.guard_rule("the history is never rewritten", history_is_fixed)
+    kept_history_is_fixed = tx.keeps_rule("the history is never rewritten", history_is_fixed)
+    proved require kept_history_is_fixed
 
     same_last_days = last_days.all_changes(before.last_days, (_, _, _) => false)
-    tx.guard_rule("only a manager changes a last day", is_manager or same_last_days)
+    kept_last_days =
+      tx.keeps_rule("only a manager changes a last day", is_manager or same_last_days)
+    proved require kept_last_days
 
     receiver_is_here = offers.all_changes(before.offers, (_, _, new_offer) => {
       offer = new_offer else return true
@@ -76,7 +90,9 @@ pub State is saved_state.Stored {
       offer.status is :declined | :withdrawn or not before.has_left(receiver_id, now)
     })
 
-    tx.guard_rule("nobody is offered or accepts anything after their last day", receiver_is_here)
+    kept_receiver_is_here =
+      tx.keeps_rule("nobody is offered or accepts anything after their last day", receiver_is_here)
+    proved require kept_receiver_is_here
   }
 
   // That an open offer is from the item's holder takes two rules, since a change to either the
@@ -84,20 +100,23 @@ pub State is saved_state.Stored {
   fn invariants(before: State, after: State, edit checks: saved_state.Checks) {
     State { items, offers, .. } = after
 
-    offered_by_holder = offers.all_changes(before.offers, (_, _, new_offer) => {
-      offer = new_offer else return true
-      offer.status != :open
-        or (items.get(offer.item_id) is some(item) and can_give(offer.giver, item))
-    })
+    offered_by_holder = offers.all_new_values(
+      before.offers,
+      offer => (offer.status, offer.item_id, offer.giver),
+      ((status, item_id, giver)) => status != :open or can_give(giver, items.get(item_id)),
+    )
+    kept_offered_by_holder =
+      checks.keeps_rule("an open offer is from the item's holder", offered_by_holder)
+    proved require kept_offered_by_holder
 
-    checks.guard_rule("an open offer is from the item's holder", offered_by_holder)
-
-    stays_with_giver = items.all_changes(before.items, (id, _, new_item) => {
+    stays_with_giver = items.all_changes(before.items, (id, old_item, new_item) => {
       (_, offer) = after.open_offer(id) else return true
-      new_item is some(item) and can_give(offer.giver, item)
+      can_give(offer.giver, new_item) or not can_give(offer.giver, old_item)
     })
 
-    checks.guard_rule("an item that's on offer stays with its giver", stays_with_giver)
+    kept_stays_with_giver =
+      checks.keeps_rule("an item that's on offer stays with its giver", stays_with_giver)
+    proved require kept_stays_with_giver
   }
 }
 
@@ -108,7 +127,9 @@ fn acts_for(party: Party, user_id: Str, is_manager: Bool) -> Bool {
   }
 }
 
-fn can_give(giver: Party, item: Item) -> Bool { item.holder == giver and not item.is_retired }
+fn can_give(giver: Party, stored: Item?) -> Bool {
+  stored is some(item) and item.holder == giver and not item.is_retired
+}
 
 fn has_same_terms(first: Offer, second: Offer) -> Bool {
   first.item_id == second.item_id

@@ -29,6 +29,7 @@ pub view AddLeaverDialog(leaver_ids: List<Text>, on.close) {
   })
 
   <dialog.Dialog aria-label="Someone is leaving" on.close={on.close()}>
+    // allow(unchecked-edit): The fields start blank, and replace nothing.
     <form
       on.submit={
         await Server.last_days.add(zone(), form)

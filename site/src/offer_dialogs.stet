@@ -8,6 +8,7 @@ import ./person_picker { PersonPicker }
 
 pub view PassOnDialog(item: ShownItem, on.close) {
   <dialog.Dialog aria-label="Pass to a colleague" on.close={on.close()}>
+    // allow(unchecked-edit): The fields start blank, and replace nothing.
     <form
       on.submit={
         _ = await Server.offers.pass_on(item.id, form)
@@ -27,6 +28,7 @@ pub view PassOnDialog(item: ShownItem, on.close) {
 
 pub view IssueDialog(item: ShownItem, on.close) {
   <dialog.Dialog aria-label="Issue this item" on.close={on.close()}>
+    // allow(unchecked-edit): The fields start blank, and replace nothing.
     <form
       on.submit={
         _ = await Server.offers.issue(item.id, form)
@@ -46,6 +48,7 @@ pub view IssueDialog(item: ShownItem, on.close) {
 
 pub view GiveBackDialog(item: ShownItem, on.close) {
   <dialog.Dialog aria-label="Return to the office" on.close={on.close()}>
+    // allow(unchecked-edit): The fields start blank, and replace nothing.
     <form
       on.submit={
         _ = await Server.offers.give_back(item.id, form)
@@ -64,6 +67,7 @@ pub view GiveBackDialog(item: ShownItem, on.close) {
 
 pub view DeclineDialog(offer: ShownOffer, on.close) {
   <dialog.Dialog aria-label="Decline this offer" on.close={on.close()}>
+    // allow(unchecked-edit): The fields start blank, and replace nothing.
     <form on.submit={await Server.offers.decline(offer.id, form)}>
       <h2>"Decline this offer"</h2>
       <ItemTitle details={offer.details}>
