@@ -7,92 +7,55 @@ pub State is saved_state.Stored {
   keeps_jobs = true
   staff_role = Role.manager.rank()  // The lowest rank for an export that takes `Staff`.
 
-  fn rules(before: State, after: State, edit tx: saved_state.Tx) {
-    State { names, items, offers, events, last_days } = after
-    (user_id, is_manager, now) = (copy tx.user_id, tx.role >= Role.manager.rank(), tx.now)
+  fn rules(before: State, after: State, edit tx: Tx) {
+    // A new table won't compile until it's listed here.
+    State { offers, events, names: _, items: _, last_days: _ } = after
 
-    same_names = names.all_changes(before.names, (_, _, _) => false)
-    kept_names = tx.keeps_rule("only a manager names people", is_manager or same_names)
-    proved require kept_names
-
-    listed_by_manager =
-      items.all_new_values(before.items, item => (item.details, item.is_retired), _ => is_manager)
-    kept_listed_by_manager =
-      tx.keeps_rule("only a manager lists, edits or retires equipment", listed_by_manager)
-    proved require kept_listed_by_manager
-
-    moved_by_acceptance = items.all_changes(before.items, (id, old_item, new_item) => {
-      item = new_item else return false
-      previous = old_item else return item.holder == :office
-      item.holder == previous.holder
-        or (item.holder == :office and is_manager)
-        or is_accepted_by(item.holder, id, before, after)
-    })
-
-    kept_moved_by_acceptance = tx.keeps_rule(
-      "an item stays with its holder until it's accepted or taken back",
-      moved_by_acceptance,
+    kept_by_manager = tx.keeps_rule(
+      "only a manager changes names, last days and items' details",
+      is_manager(tx) or has_same_records(before, after),
     )
-    proved require kept_moved_by_acceptance
+    proved require kept_by_manager
 
-    made_by_giver = offers.all_changes(before.offers, (_, old_offer, new_offer) => {
-      offer = new_offer else return false
-      previous =
-        old_offer else return offer.status == :open and acts_for(offer.giver, user_id, is_manager)
-      has_same_terms(previous, offer)
-    })
-
-    kept_made_by_giver =
-      tx.keeps_rule("an offer is made by its giver, and never altered or deleted", made_by_giver)
-    proved require kept_made_by_giver
-
-    stays_closed = offers.all_old_rows(before.offers, offer => offer.status == :open)
-    kept_stays_closed =
-      tx.keeps_rule("an offer that's been withdrawn or answered is closed for good", stays_closed)
-    proved require kept_stays_closed
-
-    closed_by_party = offers.all_changes(before.offers, (_, _, new_offer) => {
-      offer = new_offer else return true
-      match offer.status {
-        :open => true
-        :accepted | :declined => acts_for(offer.receiver, user_id, is_manager)
-        :withdrawn => is_manager or offer.giver == :person(user_id)
-      }
-    })
-
-    kept_closed_by_party = tx.keeps_rule(
-      "only its receiver answers an offer, and its giver or a manager withdraws it",
-      closed_by_party,
+    kept_holders = tx.keeps_rule(
+      "an item stays put until it's accepted or taken back",
+      holders_change_properly(before, after, tx),
     )
-    proved require kept_closed_by_party
+    proved require kept_holders
 
-    acceptance_moves_item = offers.all_changes(before.offers, (_, _, new_offer) => {
-      offer = new_offer else return true
-      offer.status != :accepted or items.get(offer.item_id)?.holder == offer.receiver
-    })
+    kept_terms = tx.keeps_rule(
+      "an offer is made by its giver, and never altered or deleted",
+      offers_are_genuine(before, after, tx),
+    )
+    proved require kept_terms
 
-    kept_acceptance_moves_item =
-      tx.keeps_rule("whoever accepts an item holds it", acceptance_moves_item)
-    proved require kept_acceptance_moves_item
+    kept_closed = tx.keeps_rule(
+      "a withdrawn or answered offer is closed for good",
+      offers.all_old_rows(before.offers, offer => offer.status == :open),
+    )
+    proved require kept_closed
 
-    history_is_fixed = events.all_old_rows(before.events, _ => false)
-    kept_history_is_fixed = tx.keeps_rule("the history is never rewritten", history_is_fixed)
-    proved require kept_history_is_fixed
+    kept_answers = tx.keeps_rule(
+      "the receiver answers, and the giver or a manager withdraws",
+      offers_are_closed_properly(before, after, tx),
+    )
+    proved require kept_answers
 
-    same_last_days = last_days.all_changes(before.last_days, (_, _, _) => false)
-    kept_last_days =
-      tx.keeps_rule("only a manager changes a last day", is_manager or same_last_days)
-    proved require kept_last_days
+    kept_moves =
+      tx.keeps_rule("whoever accepts an item holds it", accepted_items_move(before, after))
+    proved require kept_moves
 
-    receiver_is_here = offers.all_changes(before.offers, (_, _, new_offer) => {
-      offer = new_offer else return true
-      :person(receiver_id) = offer.receiver else return true
-      offer.status is :declined | :withdrawn or not before.has_left(receiver_id, now)
-    })
+    kept_receivers = tx.keeps_rule(
+      "nobody takes on anything after their last day",
+      receivers_are_here(before, after, tx.now),
+    )
+    proved require kept_receivers
 
-    kept_receiver_is_here =
-      tx.keeps_rule("nobody is offered or accepts anything after their last day", receiver_is_here)
-    proved require kept_receiver_is_here
+    kept_history = tx.keeps_rule(
+      "the history is never rewritten",
+      events.all_old_rows(before.events, _ => false),
+    )
+    proved require kept_history
   }
 
   // That an open offer is from the item's holder takes two rules, since a change to either the
@@ -120,11 +83,69 @@ pub State is saved_state.Stored {
   }
 }
 
-fn acts_for(party: Party, user_id: Str, is_manager: Bool) -> Bool {
+fn is_manager(tx: Tx) -> Bool { tx.role >= Role.manager.rank() }
+
+fn acts_for(party: Party, tx: Tx) -> Bool {
   match party {
-    :office => is_manager
-    :person(id) => id == user_id
+    :office => is_manager(tx)
+    :person(id) => id == tx.user_id
   }
+}
+
+// The rules are inline so that their proofs can follow a row through a loop, as in an import.
+
+inline fn has_same_records(before: State, after: State) -> Bool {
+  after.names.all_changes(before.names, (_, _, _) => false)
+    and after.last_days.all_changes(before.last_days, (_, _, _) => false)
+    and after.items.all_new_values(
+      before.items,
+      item => (item.details, item.is_retired),
+      _ => false,
+    )
+}
+
+inline fn holders_change_properly(before: State, after: State, tx: Tx) -> Bool {
+  after.items.all_changes(before.items, (id, old_item, new_item) => {
+    item = new_item else return false
+    previous = old_item else return item.holder == :office
+    item.holder == previous.holder
+      or (item.holder == :office and is_manager(tx))
+      or is_accepted_by(item.holder, id, before, after)
+  })
+}
+
+inline fn offers_are_genuine(before: State, after: State, tx: Tx) -> Bool {
+  after.offers.all_changes(before.offers, (_, old_offer, new_offer) => {
+    offer = new_offer else return false
+    previous = old_offer else return offer.status == :open and acts_for(offer.giver, tx)
+    has_same_terms(previous, offer)
+  })
+}
+
+inline fn offers_are_closed_properly(before: State, after: State, tx: Tx) -> Bool {
+  after.offers.all_changes(before.offers, (_, _, new_offer) => {
+    offer = new_offer else return true
+    match offer.status {
+      :open => true
+      :accepted | :declined => acts_for(offer.receiver, tx)
+      :withdrawn => is_manager(tx) or acts_for(offer.giver, tx)
+    }
+  })
+}
+
+inline fn accepted_items_move(before: State, after: State) -> Bool {
+  after.offers.all_changes(before.offers, (_, _, new_offer) => {
+    offer = new_offer else return true
+    offer.status != :accepted or after.items.get(offer.item_id)?.holder == offer.receiver
+  })
+}
+
+inline fn receivers_are_here(before: State, after: State, now: Moment) -> Bool {
+  after.offers.all_changes(before.offers, (_, _, new_offer) => {
+    offer = new_offer else return true
+    :person(receiver_id) = offer.receiver else return true
+    offer.status is :declined | :withdrawn or not before.has_left(receiver_id, now)
+  })
 }
 
 fn can_give(giver: Party, stored: Item?) -> Bool {

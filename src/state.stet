@@ -5,7 +5,7 @@ import time
 import unicode
 import server/members
 import server/private_rows { Private }
-import server/saved_state
+import server/saved_state { Tx }
 import server/store
 import ../share/kinds { Kind }
 import ./roles { Role }
