@@ -1,0 +1,64 @@
+#!/usr/bin/env python3
+"""Imports a large register into the built server, kills it, and reads the register back."""
+import http.cookiejar
+import json
+import os
+import subprocess
+import time
+import urllib.request
+import uuid
+from contextlib import contextmanager
+
+ITEM_COUNT = 5_000
+ISSUED_COUNT = 100
+URL = os.environ["URL"].rstrip("/")
+ADMIN = {"email": "admin@example.com", "password": "a-long-test-password"}
+
+browser = urllib.request.build_opener(
+    urllib.request.ProxyHandler({}),
+    urllib.request.HTTPCookieProcessor(http.cookiejar.CookieJar()),
+)
+
+
+def call(export, **arguments):
+    headers = {"content-type": "application/json", "idempotency-key": str(uuid.uuid4())}
+    request = urllib.request.Request(f"{URL}/_calls/{export}", json.dumps(arguments).encode(), headers)
+    return json.load(browser.open(request, timeout=60))
+
+
+def wait_until_serving():
+    for _ in range(300):
+        try:
+            return browser.open(f"{URL}/healthz", timeout=5)
+        except OSError:
+            time.sleep(0.1)
+    raise SystemExit("The server didn't start.")
+
+
+@contextmanager
+def server():
+    settings = {"ADMIN_EMAIL": ADMIN["email"], "ADMIN_PASSWORD": ADMIN["password"]}
+    process = subprocess.Popen([os.environ["PROGRAM"]], env=os.environ | settings)
+    try:
+        wait_until_serving()
+        yield
+    finally:
+        process.kill()
+        process.wait()
+
+
+with server():
+    call("account/sign_in", **ADMIN)
+    me = call("account/me")["id"]
+    rows = "\n".join(f"LT-{n}\tThinkPad X1 Carbon\tLaptop\tPF{n:08}" for n in range(ITEM_COUNT))
+    assert call("spreadsheet/add_rows", pasted=rows) == ITEM_COUNT
+    for item in call("items/list")[:ISSUED_COUNT]:
+        call("offers/accept", id=call("offers/issue", item_id=item["id"], person_id=me, note=""))
+    call("last_days/add", zone="UTC", person_id=me, date="2099-01-01")
+
+with server():
+    assert len(call("items/list")) == ITEM_COUNT
+    [leaver] = call("leavers/list")
+    assert len(leaver["holdings"]["items"]) == ISSUED_COUNT and not leaver["is_cleared"]
+    sheet = browser.open(f"{URL}/register.csv", timeout=60).read()
+    assert len(sheet.splitlines()) == ITEM_COUNT + 1
