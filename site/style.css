@@ -17,6 +17,7 @@
 .signed-in a { display: flex; align-items: center; gap: .5rem; min-width: 0; color: inherit; text-decoration: none }
 nav a { position: relative }
 .count { position: absolute; inset-block-start: .3rem; inset-inline-end: .4rem; min-width: 1.4rem; padding: 0 .4rem; border-radius: 1rem; background: #f5c542; color: #3b2c00; font-size: .78rem; font-weight: 700; line-height: 1.4rem; text-align: center }
+@media (max-width: 40rem) { .count { inset-block-start: .1rem; inset-inline-end: calc(50% - 2rem) } }
 .flow > section { padding-top: 0; border-top: 0 }
 .stats { grid-template-columns: none; grid-auto-flow: column; grid-auto-columns: 1fr; margin-bottom: 1.5rem }
 .short-form { max-width: 28rem }
