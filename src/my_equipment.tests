@@ -110,3 +110,18 @@ test "an acceptance counts once, whatever the network does" {
     expect not tab.has_text(css("body"), "already")
   })
 }
+
+test "a holder is told why an item came off her list" {
+  play(() => {
+    (meg, ann) = (the_manager(), hire("Ann"))
+    (laptop, phone) = (meg.equip(ann, "LT-1"), meg.equip(ann, "PH-1", "Pixel"))
+    meg.take_back(laptop)
+    meg.retire(phone)
+    tab = ann.client.open_tab("/")
+    expect tab.texts(css(".timeline p"))[0..2] == [
+      "Admin retired Pixel (PH-1) while you held it",
+      "Admin took ThinkPad (LT-1) back from you",
+    ]
+    expect tab.texts(css(".timeline q")) == ["Lost", "Left on a desk"]
+  })
+}

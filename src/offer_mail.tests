@@ -4,6 +4,7 @@ import ./account { address_of }
 import ./main { play }
 import ./office { hire, march, the_manager }
 import ./offers
+import ./people
 
 with scenarios
 
@@ -54,5 +55,17 @@ test "a receiver can be reminded once a day, while they could still accept" with
     expect ann.client.send(reminding) fails e and e.message.starts_with("Bo has left")
     ann.withdraw(offer)
     expect ann.client.send(reminding) fails e and e.message.contains("has been withdrawn")
+  })
+}
+
+test "a disabled account gets no mail" {
+  play(() => {
+    (meg, ann, bo) = (the_manager(), hire("Ann"), hire("Bo"))
+    offer = ann.pass_on(meg.equip(ann, "LT-1"), bo)
+    meg.client.send(Server.people.set_disabled(ann.id, true))
+    wait(20s)
+    since = checkpoint()
+    bo.decline(offer)
+    expect mail_count("Ann", since) == 0
   })
 }

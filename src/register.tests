@@ -23,6 +23,7 @@ test "the register counts each status, and shows the giver as the holder of what
     tab.type(css("input[type=search]"), "Ann")
     expect tab.texts(css("td .tag")) == ["A-1", "A-2"]
     expect tab.texts(css("td .holder")) == ["Ann", "The office"]
+    expect tab.texts(css("td:nth-child(6)")) == ["Mar 1, 2027", "Mar 1, 2027"]
     expect tab.texts(css("td .under")) == ["Offered to Bo", "Offered to Ann"]
   })
 }

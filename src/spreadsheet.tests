@@ -39,7 +39,7 @@ test "a paste lists all of its rows, or none" with scenarios, test_tabs {
   })
 }
 
-test "only a manager downloads the register" with scenarios {
+test "only a manager downloads the register" with scenarios, test_tabs {
   play(() => {
     (meg, ann, bo) = (the_manager(), hire("Ann"), hire("Bo"))
     meg.retire(meg.buy("PH-1", "Pixel", :phone))
@@ -48,5 +48,11 @@ test "only a manager downloads the register" with scenarios {
     expect sheet.contains("LT-1,ThinkPad,Laptop,,Ann,Bo\r\nPH-1,Pixel,Phone,,retired,\r\n")
     expect ann.client.get("/register.csv").status() == 403
     expect anonymous().get("/register.csv").status() == 401
+
+    tab = meg.client.open_tab("/register")
+
+    // A test tab does not follow a download link, so this checks where it leads.
+    tab.click("Export")
+    expect tab.address() == "/register" and tab.attribute("Export", "href") == "/register.csv"
   })
 }
