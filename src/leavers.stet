@@ -3,6 +3,7 @@ import server/backend { Now, Staff, User }
 import ./access
 import ./account
 import ./holdings { Holdings }
+import ./roles { Role }
 import ./state { Offer, Party, State, WorkingDay }
 
 pub data Leaver {
@@ -20,16 +21,44 @@ export query list(manager: Staff, db: State, now: Now) -> List<Leaver> {
     every leaver in result { leaver.is_cleared == is_settled(db, leaver.id) }
   }
 
+  // No leaver is left out. The prover isn't told that `Staff` has a manager's rank in a query.
+  claim if manager.role >= Role.manager.rank() {
+    succeeds and every id: Text {
+      is_leaving(db, id) == any leaver in result { leaver.id == id }
+    }
+  }
+
   (user, unsettled) = (User.of_staff(manager), unsettled_parties(db))
-  leavers = db.last_days.all().keys().filter_map(id => describe(db, user, id, now, unsettled))
+  ids = db.last_days.all().keys()
+  leavers = ids.filter_map(id => describe(db, user, id, now, unsettled))
+  prove every id: Text {
+    if is_leaving(db, id) { ids.has(id) }
+  }
+
+  prove every leaver in leavers { is_leaving(db, leaver.id) }
+  prove if manager.role >= Role.manager.rank() {
+    every id in ids {
+      if is_leaving(db, id) {
+        any leaver in leavers { leaver.id == id }
+      }
+    }
+  }
+
   leavers.sorted_by(leaver => leaver.last_day)
 }
 
-export query mine(user: User, db: State, now: Now) -> Leaver? { find(db, user, user.id, now) }
+export query mine(user: User, db: State, now: Now) -> Leaver? {
+  claim succeeds and is_true_of(db, user.id, result)
+
+  find(db, user, user.id, now)
+}
 
 // Returns none unless they have a last day that the user may know.
 pub fn find(db: State, user: User, person_id: Str, now: Moment) -> Leaver? {
   claim if succeeds and result is some(leaver) { leaver.is_cleared == is_settled(db, person_id) }
+  claim if person_id == user.id or user.role >= Role.manager.rank() {
+    succeeds and is_true_of(db, person_id, result)
+  }
 
   if not db.last_days.has(person_id) { return none }  // This spares most people the walk.
   describe(db, user, person_id, now, unsettled_parties(db))
@@ -73,6 +102,19 @@ fn unsettled_parties(db: State) -> List<Party> {
   }
 
   holders + givers + receivers
+}
+
+// What a reply about one person has to say: whether she's leaving, and if so whether she's cleared.
+pub spec fn is_true_of(db: State, person_id: Text, leaving: Leaver?) -> Bool {
+  leaver = leaving else return not is_leaving(db, person_id)
+  is_leaving(db, person_id)
+    and leaver.id == person_id
+    and leaver.is_cleared == is_settled(db, person_id)
+}
+
+// rules.stet sees to it that each last day's owner is its key.
+spec fn is_leaving(db: State, person_id: Text) -> Bool {
+  db.last_days.row(person_id)?.owner == person_id
 }
 
 spec fn is_settled(db: State, person_id: Text) -> Bool {

@@ -4,6 +4,7 @@ import ./main { play }
 import ./office { Worker, hire, march, the_manager }
 import ./last_days
 import ./colleagues
+import ./people
 
 with scenarios
 
@@ -35,6 +36,28 @@ test "a leaver is cleared just while she holds nothing and has no open offers" {
     expect cleared_names(meg) == []
     if each(true, false) { ann.decline(incoming) } else { meg.withdraw(incoming) }
     expect cleared_names(meg) == ["Ann"]
+  })
+}
+
+// Whether she's cleared, by the list of leavers, by her page under People, and by her own screen.
+fn verdicts(manager: Worker, leaver: Worker) -> List<Bool?> {
+  [
+    manager.client.send(Server.leavers.list()).first_where(it => it.id == leaver.id)?.is_cleared,
+    manager.client.send(Server.people.one(leaver.id)).leaving?.is_cleared,
+    leaver.client.send(Server.leavers.mine())?.is_cleared,
+  ]
+}
+
+test "every screen gives the same verdict, before her last day and after it" {
+  play(() => {
+    (meg, ann, bo, cy) = (the_manager(), hire("Ann"), hire("Bo"), hire("Cy"))
+    _ = (meg.equip(ann, "LT-1"), meg.issue(meg.buy("LT-2"), bo))
+    for leaver in [ann, bo, cy] { meg.set_last_day(leaver, march(1)) }
+    wait(each(0h, 24h))
+    expect verdicts(meg, ann) == [false, false, false]
+    expect verdicts(meg, bo) == [false, false, false]
+    expect verdicts(meg, cy) == [true, true, true]
+    expect verdicts(meg, meg) == [none, none, none]
   })
 }
 

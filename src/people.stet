@@ -8,6 +8,7 @@ import calls { Edit }
 import server/backend { After, Now, Staff, Tx, User }
 import server/members
 import server/password_reset
+import server/saved_state { Database }
 import ./access
 import ./account { UserName }
 import ./account_mail
@@ -55,6 +56,11 @@ export query list(staff: Staff, now: Now) -> List<Person> {
 }
 
 export query one(staff: Staff, now: Now, id: Text) -> PersonRecord {
+  claim if succeeds and staff.role >= Role.manager.rank() {
+    last Database<State>.state returned saved
+      and leavers.is_true_of(saved.value, id, result.leaving)
+  }
+
   member =
     database.members().get(id) else fail calls.not_found("That person isn't on the staff list.")
   (db, user) = (database.state(), User.of_staff(staff))

@@ -61,7 +61,7 @@ pub State is saved_state.Stored {
   // That an open offer is from the item's holder takes two rules, since a change to either the
   // offer or the item could break it.
   fn invariants(before: State, after: State, edit checks: saved_state.Checks) {
-    State { items, offers, .. } = after
+    State { items, offers, last_days, .. } = after
 
     offered_by_holder = offers.all_new_values(
       before.offers,
@@ -80,6 +80,14 @@ pub State is saved_state.Stored {
     kept_stays_with_giver =
       checks.keeps_rule("an item that's on offer stays with its giver", stays_with_giver)
     proved require kept_stays_with_giver
+
+    // A last day that had another owner couldn't be read, and its leaver would drop off the list.
+    owned_by_leaver = last_days.all_changes(before.last_days, (person_id, _, stored) => {
+      stored is none or stored?.owner == person_id
+    })
+
+    kept_owned_by_leaver = checks.keeps_rule("a last day belongs to its leaver", owned_by_leaver)
+    proved require kept_owned_by_leaver
   }
 }
 

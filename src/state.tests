@@ -131,6 +131,11 @@ test "only a manager changes a last day" {
   expect is_allowed(user_id, db => db.last_days.remove("di")) == (user_id == "meg")
 }
 
+test "a last day is saved under its own leaver" {
+  dis_last_day = sample_state().last_days.get("di") else panic("it's in the sample")
+  expect not is_allowed("meg", db => db.last_days.put("ann", dis_last_day))
+}
+
 test "nothing is offered to someone whose last day is over" {
   offer = Offer { ..offer_to_bo("phone"), receiver: :person("di") }
   expect not is_allowed("ann", db => db.offers.put("new", offer))
