@@ -17,11 +17,21 @@ pub data Whereabouts { key id: Text, holder: Party, offer_id: Text? }
 pub data ItemRecord { item: ShownItem, whereabouts: Whereabouts, events: List<ShownEvent> }
 
 export query list(manager: Staff, db: State) -> List<ShownItem> {
+  claim succeeds and every item in result { names_its_holder(db, item) }
+  claim succeeds and every id: Text {
+    if db.items.row(id) is not none {
+      any item in result { item.id == id }
+    }
+  }
+
   user = User.of_staff(manager)
   db.items.all().map(row => shown.item(db, user, row.key(), row.value()))
 }
 
 export query one(manager: Staff, db: State, id: Text) -> ItemRecord {
+  claim succeeds == (db.items.row(id) is not none)
+  claim if succeeds { result.item.id == id and names_its_holder(db, result.item) }
+
   item = find(db, id)
   ItemRecord {
     item: shown.item(db, User.of_staff(manager), id, item),
@@ -139,4 +149,9 @@ fn check_tag_is_free(db: State, tag: Str, item_id: Str) {
 fn describe(details: Details) -> Text {
   serial: Text = if details.serial.is_blank() { "no serial" } else { "serial {details.serial}" }
   "{details.name} ({details.kind.label}, {details.tag}, {serial})"
+}
+
+spec fn names_its_holder(db: State, item: ShownItem) -> Bool {
+  holder: Party = if item.holder.id is some(person_id) { :person(person_id) } else { :office }
+  db.items.row(item.id)?.holder == holder
 }

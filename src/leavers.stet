@@ -18,7 +18,7 @@ pub data Leaver {
 // Earliest last day first.
 export query list(manager: Staff, db: State, now: Now) -> List<Leaver> {
   claim if succeeds {
-    every leaver in result { leaver.is_cleared == is_settled(db, leaver.id) }
+    every leaver in result { is_true_of(db, leaver.id, leaver) }
   }
 
   // No leaver is left out. The prover isn't told that `Staff` has a manager's rank in a query.
@@ -104,12 +104,14 @@ fn unsettled_parties(db: State) -> List<Party> {
   holders + givers + receivers
 }
 
-// What a reply about one person has to say: whether she's leaving, and if so whether she's cleared.
+// What a reply about one person has to say: whether she's leaving, and if so whether she's cleared
+// and what she has yet to settle.
 pub spec fn is_true_of(db: State, person_id: Text, leaving: Leaver?) -> Bool {
   leaver = leaving else return not is_leaving(db, person_id)
   is_leaving(db, person_id)
     and leaver.id == person_id
     and leaver.is_cleared == is_settled(db, person_id)
+    and holdings.is_true_of(db, person_id, leaver.holdings)
 }
 
 // rules.stet sees to it that each last day's owner is its key.

@@ -59,6 +59,7 @@ export query one(staff: Staff, now: Now, id: Text) -> PersonRecord {
   claim if succeeds and staff.role >= Role.manager.rank() {
     last Database<State>.state returned saved
       and leavers.is_true_of(saved.value, id, result.leaving)
+      and holdings.is_true_of(saved.value, id, result.holdings)
   }
 
   member =

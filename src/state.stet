@@ -131,6 +131,15 @@ pub fn State.item(self, id: Str) -> Item { @items.get(id) else panic("a saved id
 
 // Returns an item's open offer and that offer's id. The index allows only one.
 pub fn State.open_offer(self, item_id: Str) -> (Text, Offer)? {
+  // The rules and the mutations both call this, so they'd share any mistake in the index.
+  claim if result is some((id, offer)) {
+    @offers.row(id) == offer and offer.status == :open and offer.item_id == item_id
+  } else {
+    every id: Text {
+      @offers.row(id)?.status != :open or @offers.row(id)?.item_id != item_id
+    }
+  }
+
   @offers.find(it => it.item, item_id)
 }
 
