@@ -141,6 +141,7 @@ export mutation accept(user: User, edit db: State, edit tx: Tx, id: Text) {
 
   if db.open_offer(offer.item_id) is not none { panic("an item had two open offers") }
   item = db.item(offer.item_id)
+  if item.holder != offer.giver { panic("an open offer wasn't from the item's holder") }
   db.items.put(offer.item_id, Item { ..item, holder: offer.receiver, since: tx.now })
   history.record(edit db, edit tx, offer.item_id, :accepted, offer.giver, offer.receiver)
 }

@@ -56,6 +56,30 @@ pub State is saved_state.Stored {
       events.all_old_rows(before.events, _ => false),
     )
     proved require kept_history
+
+    kept_item_lines = tx.keeps_rule(
+      "whatever happens to an item is in its history",
+      listings_are_recorded(before, after) and item_changes_are_recorded(before, after),
+    )
+    proved require kept_item_lines
+
+    kept_offer_lines = tx.keeps_rule(
+      "each offer and its outcome is in the history",
+      offers_are_recorded(before, after),
+    )
+    proved require kept_offer_lines
+
+    kept_true_lines = tx.keeps_rule(
+      "the history says who acted and when, and invents no handover",
+      events_are_genuine(before, after, tx),
+    )
+    proved require kept_true_lines
+
+    kept_reasons = tx.keeps_rule(
+      "taking an item back or retiring it needs a reason",
+      reasons_are_given(before, after),
+    )
+    proved require kept_reasons
   }
 
   // That an open offer is from the item's holder takes two rules, since a change to either the
@@ -156,6 +180,89 @@ inline fn receivers_are_here(before: State, after: State, now: Moment) -> Bool {
   })
 }
 
+// Each item has exactly one line that says it was listed.
+inline fn listings_are_recorded(before: State, after: State) -> Bool {
+  after.events.totals_match(
+    before.events,
+    key: event => event.item_id,
+    amount: event => if event.kind == :listed { 1 } else { 0 },
+    totals: after.items,
+    totals_before: before.items,
+    total: _ => 1,
+  )
+}
+
+inline fn item_changes_are_recorded(before: State, after: State) -> Bool {
+  after.items.all_changes(before.items, (id, old_item, new_item) => {
+    (some(previous), some(item)) = (old_item, new_item) else return true
+    (from, to) = (previous.holder, item.holder)
+    (item.details == previous.details or adds_line(before, after, id, :edited, :office, :office))
+      and match (previous.is_retired, item.is_retired) {
+        (false, true) => adds_line(before, after, id, :retired, from, to)
+        (true, false) => adds_line(before, after, id, :restored, from, to)
+        else => from == to
+          or adds_line(before, after, id, :accepted, from, to)
+          or adds_line(before, after, id, :taken_back, from, to)
+      }
+  })
+}
+
+inline fn offers_are_recorded(before: State, after: State) -> Bool {
+  after.offers.all_changes(before.offers, (_, old_offer, new_offer) => {
+    offer = new_offer else return true
+    kind: EventKind = match offer.status {
+      :open => :offered
+      :accepted => :accepted
+      :declined => :declined
+      :withdrawn => :withdrawn
+    }
+
+    old_offer?.status == offer.status
+      or adds_line(before, after, offer.item_id, kind, offer.giver, offer.receiver)
+  })
+}
+
+inline fn events_are_genuine(before: State, after: State, tx: Tx) -> Bool {
+  after.events.all_changes(before.events, (_, _, new_event) => {
+    event = new_event else return true
+    Event { item_id, giver, receiver, .. } = event
+    has_moved =
+      before.items.get(item_id)?.holder == giver and after.items.get(item_id)?.holder == receiver
+    event.actor_id == tx.user_id and event.at == tx.now and match event.kind {
+      :accepted => has_moved and is_accepted_by(receiver, item_id, before, after)
+      :taken_back | :retired => has_moved
+      else => true
+    }
+  })
+}
+
+inline fn reasons_are_given(before: State, after: State) -> Bool {
+  after.events.all_changes(before.events, (_, _, new_event) => {
+    event = new_event else return true
+    event.kind is not :taken_back | :retired or not event.note.is_blank()
+  })
+}
+
+// Whether this change adds such a line to the history. It reads only the change's own lines.
+inline fn adds_line(
+  before: State,
+  after: State,
+  item_id: Str,
+  kind: EventKind,
+  giver: Party,
+  receiver: Party,
+) -> Bool {
+  added = after.events.total_change(before.events, event => {
+    is_match = event.item_id == item_id
+      and event.kind == kind
+      and event.giver == giver
+      and event.receiver == receiver
+    if is_match { 1 } else { 0 }
+  })
+
+  added > 0
+}
+
 fn can_give(giver: Party, stored: Item?) -> Bool {
   stored is some(item) and item.holder == giver and not item.is_retired
 }
@@ -165,6 +272,7 @@ fn has_same_terms(first: Offer, second: Offer) -> Bool {
     and first.giver == second.giver
     and first.receiver == second.receiver
     and first.note == second.note
+    and first.made_at == second.made_at
 }
 
 // Whether this change accepts the offer of the item to `receiver` that was open before it.

@@ -14,7 +14,15 @@ import ./state { database, Details, ItemName, Serial, State, Tag }
 // Lists every pasted row, or none if one is wrong. Returns how many there were.
 export mutation add_rows(_manager: Staff, edit db: State, edit tx: Tx, pasted: Text) -> Int {
   listed = read_rows(pasted)
-  for details in listed { _ = items.list_new(edit db, edit tx, details) }
+  for details in listed {
+    // An import leaves the existing items alone, so it owes their histories nothing.
+    invariant every id: Text {
+      if (old db).items.row(id) is some(item) { db.items.row(id) == item }
+    }
+
+    _ = items.list_new(edit db, edit tx, details)
+  }
+
   listed.size
 }
 

@@ -1,15 +1,28 @@
 // These tests break each rule in rules.stet on purpose. The mutations never do, so nothing else
-// would notice if one were weakened or removed. Meg is a manager, and the others are employees.
+// would notice if one were weakened or removed. Each test names the rule that has to object, or
+// another could hide its loss. Meg is a manager, and the others are employees.
+
+const records_rule = "only a manager changes names, last days and items' details"
+const holders_rule = "an item stays put until it's accepted or taken back"
+const terms_rule = "an offer is made by its giver, and never altered or deleted"
+const answers_rule = "the receiver answers, and the giver or a manager withdraws"
+const item_lines_rule = "whatever happens to an item is in its history"
+const offer_lines_rule = "each offer and its outcome is in the history"
+const true_lines_rule = "the history says who acted and when, and invents no handover"
+
+const ann = Party.person("ann")
+const bo = Party.person("bo")
+const cy = Party.person("cy")
 
 // Ann holds a laptop and a phone. She withdrew her first offer of the laptop to Bo, and her second
 // is open. Di's last day is over.
 fn sample_state() -> State {
   var sample = State {}
-  sample.items.insert("laptop", item_with(:person("ann"), "LT-1"))
-  sample.items.insert("phone", item_with(:person("ann"), "PH-1"))
+  sample.items.insert("laptop", item_with(ann, "LT-1"))
+  sample.items.insert("phone", item_with(ann, "PH-1"))
   sample.offers.insert("first", Offer { ..offer_to_bo("laptop"), status: :withdrawn })
   sample.offers.insert("second", offer_to_bo("laptop"))
-  sample.events.insert("listing", event_with("New"))
+  sample.events.insert("listing", line("meg", :listed, "laptop"))
   end_employment(edit sample, "di")
   sample
 }
@@ -19,30 +32,24 @@ fn end_employment(edit db: State, person_id: Str) {
   db.last_days.put(person_id, Private(person_id, LastDay { date, ends: Moment.epoch() }))
 }
 
-fn event_with(note: Str) -> Event {
-  Event {
-    item_id: "laptop",
-    kind: :listed,
-    at: Moment.epoch(),
-    actor_id: "meg",
-    giver: :office,
-    receiver: :office,
-    note,
-  }
+fn line(
+  actor_id: Str,
+  kind: EventKind,
+  item_id: Str,
+  giver: Party = :office,
+  receiver: Party = :office,
+) -> Event {
+  Event { item_id, kind, at: Moment.epoch(), actor_id, giver, receiver, note: "A reason" }
 }
+
+fn record(edit db: State, event: Event) { db.events.insert("{db.events.size()}", event) }
 
 fn item_with(holder: Party, tag: Tag) -> Item {
   Item { details: Details { tag, name: "A device" }, holder, since: Moment.epoch() }
 }
 
 fn offer_to_bo(item_id: Str, giver_id: Str = "ann") -> Offer {
-  Offer {
-    item_id,
-    giver: :person(giver_id),
-    receiver: :person("bo"),
-    note: "",
-    made_at: Moment.epoch(),
-  }
+  Offer { item_id, giver: :person(giver_id), receiver: bo, note: "", made_at: Moment.epoch() }
 }
 
 fn move_item(edit db: State, id: Str, holder: Party) {
@@ -54,89 +61,187 @@ fn set_status(edit db: State, id: Str, status: OfferStatus) {
   _ = db.offers.update(id, offer => { offer.status = status })
 }
 
-fn give_laptop(edit db: State, offer_id: Str, holder_id: Str) {
+fn give_laptop(edit db: State, offer_id: Str, holder: Party) {
   set_status(edit db, offer_id, :accepted)
-  move_item(edit db, "laptop", :person(holder_id))
+  move_item(edit db, "laptop", holder)
 }
 
-fn is_allowed(user_id: Str, make_edit: fn(edit State)) -> Bool {
-  before = sample_state()
+fn retire_phone(edit db: State) {
+  db.items.put("phone", Item { ..item_with(:office, "PH-1"), is_retired: true })
+}
+
+// The first rule that's broken by a change that makes an edit and adds `lines` to the history.
+fn broken_by(
+  user_id: Str,
+  make_edit: fn(edit State),
+  lines: [Event] = [],
+  before: State = sample_state(),
+) -> Text? {
   role = if user_id == "meg" { Role.manager } else { Role.employee }
   var after = copy before, tx = saved_state.fake_tx(user_id, Moment.epoch(), role.rank())
   make_edit(edit after)
+  for event in lines { record(edit after, event) }
   saved_state.run_rules(before, after, edit tx)
-  tx.broken_rule is none
+  tx.broken_rule.map(rule => Text(rule.text()))
 }
 
 test "only a manager names people" {
-  expect is_allowed("meg", db => db.names.put("ann", "Ann"))
-  expect not is_allowed(each("ann", "bo"), db => db.names.put("ann", "Ann"))
+  expect broken_by("meg", db => db.names.put("ann", "Ann")) is none
+  expect broken_by(each("ann", "bo"), db => db.names.put("ann", "Ann")) == records_rule
 }
 
-test "only a manager lists or edits equipment, and a new item starts at the office" {
-  expect is_allowed("meg", db => db.items.put("new", item_with(:office, "LT-2")))
-  expect not is_allowed("ann", db => db.items.put("new", item_with(:office, "LT-2")))
-  expect not is_allowed("ann", db => db.items.put("phone", item_with(:person("ann"), "PH-2")))
-  expect not is_allowed("meg", db => db.items.put("new", item_with(:person("ann"), "LT-2")))
+test "only a manager lists, edits or retires equipment, and a new item starts at the office" {
+  listing = line("meg", :listed, "new")
+  expect broken_by("meg", db => db.items.put("new", item_with(:office, "LT-2")), [listing]) is none
+  expect broken_by("ann", db => db.items.put("new", item_with(:office, "LT-2"))) == records_rule
+  expect broken_by("ann", db => db.items.put("phone", item_with(ann, "PH-2"))) == records_rule
+  expect broken_by("ann", retire_phone) == records_rule
+  expect broken_by("meg", db => db.items.put("new", item_with(ann, "LT-2"))) == holders_rule
 }
 
 test "an item moves to a person just when they accept it" {
-  expect is_allowed("bo", db => give_laptop(edit db, "second", "bo"))
-  expect not is_allowed(each("ann", "meg", "cy"), db => give_laptop(edit db, "second", "bo"))
-  expect not is_allowed("bo", db => give_laptop(edit db, "second", "cy"))
-  expect not is_allowed("bo", db => set_status(edit db, "second", :accepted))
-  expect not is_allowed(each("ann", "bo", "meg"), db => move_item(edit db, "phone", :person("bo")))
+  accepting = line("bo", :accepted, "laptop", ann, bo)
+  expect broken_by("bo", db => give_laptop(edit db, "second", bo), [accepting]) is none
+  expect broken_by(each("ann", "meg", "cy"), db => give_laptop(edit db, "second", bo))
+    == answers_rule
+  expect broken_by("bo", db => give_laptop(edit db, "second", cy)) == holders_rule
+  expect broken_by("bo", db => set_status(edit db, "second", :accepted))
+    == "whoever accepts an item holds it"
+  expect broken_by(each("ann", "bo", "meg"), db => move_item(edit db, "phone", bo)) == holders_rule
 }
 
 test "only a manager takes an item back, and not while its offer is open" {
-  expect is_allowed("meg", db => move_item(edit db, "phone", :office))
-  expect not is_allowed("ann", db => move_item(edit db, "phone", :office))
-  expect not is_allowed("meg", db => move_item(edit db, "laptop", :office))
+  (phone, laptop) =
+    (line("meg", :taken_back, "phone", ann), line("meg", :taken_back, "laptop", ann))
+  expect broken_by("meg", db => move_item(edit db, "phone", :office), [phone]) is none
+  expect broken_by("ann", db => move_item(edit db, "phone", :office)) == holders_rule
+  expect broken_by("meg", db => move_item(edit db, "laptop", :office), [laptop])
+    == "an item that's on offer stays with its giver"
 }
 
 test "only its holder offers an item" {
-  expect is_allowed("ann", db => db.offers.put("new", offer_to_bo("phone")))
-  expect not is_allowed(each("bo", "meg"), db => db.offers.put("new", offer_to_bo("phone")))
-  expect not is_allowed("cy", db => db.offers.put("new", offer_to_bo("phone", "cy")))
+  (anns, cys) = (line("ann", :offered, "phone", ann, bo), line("cy", :offered, "phone", cy, bo))
+  expect broken_by("ann", db => db.offers.put("new", offer_to_bo("phone")), [anns]) is none
+  expect broken_by(each("bo", "meg"), db => db.offers.put("new", offer_to_bo("phone")))
+    == terms_rule
+  expect broken_by("cy", db => db.offers.put("new", offer_to_bo("phone", "cy")), [cys])
+    == "an open offer is from the item's holder"
 }
 
 test "a withdrawn offer is closed for good" {
-  expect not is_allowed("bo", db => give_laptop(edit db, "first", "bo"))
-  expect not is_allowed("bo", db => set_status(edit db, "first", :declined))
+  expect broken_by("bo", db => give_laptop(edit db, "first", bo)) == holders_rule
+  expect broken_by("bo", db => set_status(edit db, "first", :declined))
+    == "a withdrawn or answered offer is closed for good"
 }
 
 test "the receiver declines an offer, and the giver or a manager withdraws it" {
   user_id = each("ann", "bo", "cy", "meg")
-  expect is_allowed(user_id, db => set_status(edit db, "second", :declined)) == (user_id == "bo")
-  expect is_allowed(user_id, db => set_status(edit db, "second", :withdrawn))
-    == (user_id is "ann" | "meg")
+  declining = line(user_id, :declined, "laptop", ann, bo)
+  expect broken_by(user_id, db => set_status(edit db, "second", :declined), [declining])
+    == if user_id == "bo" { none } else { answers_rule }
+
+  withdrawing = line(user_id, :withdrawn, "laptop", ann, bo)
+  expect broken_by(user_id, db => set_status(edit db, "second", :withdrawn), [withdrawing])
+    == if user_id is "ann" | "meg" { none } else { answers_rule }
 }
 
 test "an offer can't be swapped for another, and nothing is deleted" {
-  user_id = each("ann", "meg")
-  expect not is_allowed(user_id, db => db.offers.put("second", offer_to_bo("phone")))
-  expect not is_allowed(user_id, db => db.offers.remove(each("first", "second")))
-  expect not is_allowed(user_id, db => db.items.remove("phone"))
+  (user_id, offer) = (each("ann", "meg"), offer_to_bo("laptop"))
+  for other in [
+    Offer { ..offer, item_id: "phone" },
+    Offer { ..offer, giver: cy },
+    Offer { ..offer, receiver: cy },
+    Offer { ..offer, note: "It's cracked" },
+    Offer { ..offer, made_at: offer.made_at + 1h },
+  ] {
+    expect broken_by(user_id, db => db.offers.put("second", other)) == terms_rule
+  }
+
+  expect broken_by(user_id, db => db.offers.remove(each("first", "second"))) == terms_rule
+  expect broken_by(user_id, db => db.items.remove("phone")) == holders_rule
 }
 
 test "the history grows, and is never rewritten" {
-  expect is_allowed("meg", db => db.events.put("another", event_with("Used")))
-  expect not is_allowed("meg", db => db.events.put("listing", event_with("Used")))
-  expect not is_allowed("meg", db => db.events.remove("listing"))
+  (editing, rule) = (line("meg", :edited, "laptop"), "the history is never rewritten")
+  expect broken_by("meg", db => record(edit db, editing)) is none
+  expect broken_by("meg", db => db.events.put("listing", editing)) == rule
+  expect broken_by("meg", db => db.events.remove("listing")) == rule
+}
+
+test "an item doesn't change hands without a line that names it and both sides" {
+  expect broken_by("bo", db => give_laptop(edit db, "second", bo)) == item_lines_rule
+  expect broken_by("meg", db => move_item(edit db, "phone", :office)) == item_lines_rule
+  for wrong in [
+    line("meg", :edited, "phone", ann),
+    line("meg", :taken_back, "laptop", ann),
+    line("meg", :taken_back, "phone", bo),
+    line("meg", :taken_back, "phone", ann, bo),
+  ] {
+    expect broken_by("meg", db => move_item(edit db, "phone", :office), [wrong]) == item_lines_rule
+  }
+}
+
+test "an item isn't listed, edited, retired or restored without a line" {
+  expect broken_by("meg", db => db.items.put("new", item_with(:office, "LT-2"))) == item_lines_rule
+  expect broken_by("meg", db => db.items.put("phone", item_with(ann, "PH-2"))) == item_lines_rule
+  expect broken_by("meg", retire_phone) == item_lines_rule
+
+  var before = sample_state()
+  retire_phone(edit before)
+  expect broken_by("meg", db => db.items.put("phone", item_with(:office, "PH-1")), [], before)
+    == item_lines_rule
+}
+
+test "an offer isn't made, declined or withdrawn without a line" {
+  expect broken_by("ann", db => db.offers.put("new", offer_to_bo("phone"))) == offer_lines_rule
+  expect broken_by("bo", db => set_status(edit db, "second", :declined)) == offer_lines_rule
+  expect broken_by("ann", db => set_status(edit db, "second", :withdrawn)) == offer_lines_rule
+}
+
+test "a line can't blame someone else, be misdated or tell of a handover that didn't happen" {
+  taking = line("meg", :taken_back, "phone", ann)
+  for forged in [
+    Event { ..taking, actor_id: "ann" },
+    Event { ..taking, at: taking.at + 1h },
+    Event { ..taking, kind: :accepted },
+  ] {
+    expect broken_by("meg", db => move_item(edit db, "phone", :office), [forged]) == true_lines_rule
+  }
+
+  invented = Event { ..taking, kind: each(:accepted, :taken_back, :retired) }
+  expect broken_by("meg", db => record(edit db, invented)) == true_lines_rule
+}
+
+test "an item isn't taken back or retired without a reason" {
+  rule = "taking an item back or retiring it needs a reason"
+  retiring = line("meg", :retired, "phone", ann)
+  expect broken_by("meg", retire_phone, [retiring]) is none
+
+  blank = Event { ..retiring, note: each("", " ") }
+  expect broken_by("meg", retire_phone, [blank]) == rule
+  taking = Event { ..blank, kind: :taken_back }
+  expect broken_by("meg", db => move_item(edit db, "phone", :office), [taking]) == rule
 }
 
 test "only a manager changes a last day" {
   user_id = each("ann", "di", "meg")
-  expect is_allowed(user_id, db => end_employment(edit db, "ann")) == (user_id == "meg")
-  expect is_allowed(user_id, db => db.last_days.remove("di")) == (user_id == "meg")
+  expected = if user_id == "meg" { none } else { some(records_rule) }
+  expect broken_by(user_id, db => end_employment(edit db, "ann")) == expected
+  expect broken_by(user_id, db => db.last_days.remove("di")) == expected
 }
 
 test "a last day is saved under its own leaver" {
   dis_last_day = sample_state().last_days.get("di") else panic("it's in the sample")
-  expect not is_allowed("meg", db => db.last_days.put("ann", dis_last_day))
+  expect broken_by("meg", db => db.last_days.put("ann", dis_last_day))
+    == "a last day belongs to its leaver"
 }
 
-test "nothing is offered to someone whose last day is over" {
+test "nothing is offered to or accepted by someone whose last day is over" {
+  rule = "nobody takes on anything after their last day"
   offer = Offer { ..offer_to_bo("phone"), receiver: :person("di") }
-  expect not is_allowed("ann", db => db.offers.put("new", offer))
+  expect broken_by("ann", db => db.offers.put("new", offer)) == rule
+
+  var before = sample_state()
+  end_employment(edit before, "bo")
+  expect broken_by("bo", db => give_laptop(edit db, "second", bo), [], before) == rule
 }
