@@ -37,6 +37,22 @@ test "colleagues can't tell what someone has been issued" with scenarios {
   })
 }
 
+// A count, such as that of the office's returns, would differ here though it doesn't above.
+test "colleagues can't tell whether someone is returning an item or passing it on" with scenarios {
+  set_time_limit(5m)
+  two_worlds.run(play, worlds => {
+    (meg, ann, bo) = (the_manager(), hire("Ann"), hire("Bo"))
+    (laptop, bos_laptop) = (meg.equip(ann, "LT-1"), meg.equip(bo, "LT-2"))
+    _ = worlds.secretly_either(
+      owner: ann.client,
+      outsiders: [bo.client, anonymous()],
+      () => ann.client.post_call(Server.offers.give_back(laptop, "")),
+      () => ann.client.post_call(Server.offers.pass_on(laptop, meg.id, "")),
+    )
+    probe_with_offer(bo, bos_laptop, ann)
+  })
+}
+
 test "colleagues can't tell that someone is leaving" with scenarios {
   set_time_limit(5m)
   two_worlds.run(play, worlds => {

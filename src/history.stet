@@ -30,7 +30,13 @@ pub fn record(
   db.events.insert(tx.new_id(), event)
 }
 
-export query mine(user: User, db: State) -> List<ShownEvent> { of_person(db, user, user.id) }
+export query mine(user: User, db: State) -> List<ShownEvent> {
+  // Nobody is shown a handover between two others.
+  claim succeeds
+    and every event in result { event.giver.id == user.id or event.receiver.id == user.id }
+
+  of_person(db, user, user.id)
+}
 
 // The latest events in which they were the giver or the receiver, newest first.
 pub fn of_person(db: State, user: User, person_id: Str) -> List<ShownEvent> {
