@@ -1,127 +1,213 @@
-// Three people try things at random, allowed or not, and often on offers that are long closed.
-// After each step, the server has to agree with a plain model of the brief.
-import random
-import server/scenarios
+// Three people try things at random, allowed or not, and often on offers that are long closed,
+// while the days go by. After each step, the server has to agree with model.tests.
+import calls { Edit, Seen }
+import server/scenarios { wait }
+import ./account { signed_in }
+import ./colleagues
+import ./history { ShownEvent }
+import ./holdings { Holdings }
+import ./items
+import ./last_days
+import ./leavers { Leaver }
 import ./main { play }
+import ./model { Line, Model, Step, item_count, manager, the_office }
+import ./offers
 import ./office { Worker, hire, march, the_manager }
-import ./leavers
+import ./people
+import ./random_steps { plan, seed_count }
+import ./shown { Who }
+import ./state { WorkingDay }
 
-// People and items go by their positions. The first person is the manager.
-const manager = 0
-const the_office = 3
-const tags: List<Text> = ["LT-1", "LT-2"]
+const names: List<Text> = ["Admin", "Ann", "Bo"]
 
-type Move = pass_on | give_back | issue | accept | decline | withdraw | take_back
-
-data Step { move: Move, actor: Int, item: Int, receiver: Int, offer: Int }
-data ModelOffer { item: Int, giver: Int, receiver: Int, is_open: Bool = true }
-data Model { holders: List<Int>, offers: List<ModelOffer> }
-
-// Returns whether the step is allowed.
-fn Model.apply(edit self, step: Step) -> Bool {
-  Step { move, actor, item, receiver, .. } = step
-  offer = copy @offers[step.offer]
-  is_receiver = offer.receiver == actor or (offer.receiver == the_office and actor == manager)
-  match move {
-    :pass_on => @open(item, actor, receiver)
-    :give_back => @open(item, actor, the_office)
-    :issue => actor == manager and @open(item, the_office, receiver)
-    :decline => is_receiver and @close(step.offer)
-    :withdraw => (actor == offer.giver or actor == manager) and @close(step.offer)
-    :accept => is_receiver and offer.is_open and @hand_to(offer.item, offer.receiver)
-    :take_back => actor == manager and @hand_to(item, the_office)
-  }
+data Scene {
+  workers: List<Worker>,
+  item_ids: List<Text>,
+  offer_ids: List<Text> = [],
+  model: Model = Model(),
 }
 
-fn Model.open(edit self, item: Int, giver: Int, receiver: Int) -> Bool {
-  if @holders[item] != giver or giver == receiver { return false }
-  if @offers.any(offer => offer.is_open and offer.item == item) { return false }
-  @offers.push(ModelOffer { item, giver, receiver })
-  true
-}
-
-fn Model.close(edit self, offer: Int) -> Bool { replace(edit @offers[offer].is_open, false) }
-
-fn Model.hand_to(edit self, item: Int, holder: Int) -> Bool {
-  if @holders[item] == holder { return false }
-  @holders[item] = holder
-  for edit offer in @offers {
-    if offer.item == item { offer.is_open = false }
-  }
-
-  true
-}
-
-data Scene { workers: List<Worker>, item_ids: List<Text>, offer_ids: List<Text> }
-
-fn Scene.send(edit self, step: Step) {
-  (actor, receiver) = (copy @workers[step.actor], copy @workers[step.receiver])
-  (item_id, offer_id) = (copy @item_ids[step.item], copy @offer_ids[step.offer])
-  match step.move {
-    :pass_on => @offer_ids.push(actor.pass_on(item_id, receiver))
-    :give_back => @offer_ids.push(actor.give_back(item_id))
-    :issue => @offer_ids.push(actor.issue(item_id, receiver))
-    :accept => actor.accept(offer_id)
-    :decline => actor.decline(offer_id)
-    :withdraw => actor.withdraw(offer_id)
-    :take_back => actor.take_back(item_id)
-  }
-}
-
-// Returns whether the server allowed the step. A refusal mustn't be an error of the server's.
-fn Scene.apply(edit self, step: Step) -> Bool {
-  @send(step) catch refusal {
-    expect refusal.kind is :invalid | :forbidden | :not_found
-    return false
-  }
-
-  true
-}
-
-fn Scene.compare_with(self, model: Model) {
-  leavers = @workers[manager].client.send(Server.leavers.list())
-  expect leavers.map(leaver => leaver.id) == @workers.map(worker => worker.id)
-  open = model.offers.filter(offer => offer.is_open)
-  for person, leaver in leavers {
-    held = [0, 1].filter(item => model.holders[item] == person).map(item => tags[item])
-    incoming = open.filter(offer => offer.receiver == person).map(offer => tags[offer.item])
-    outgoing = open.filter(offer => offer.giver == person).map(offer => tags[offer.item])
-    expect leaver.holdings.items.map(item => Text(item.details.tag)) == held
-    expect leaver.holdings.incoming.map(offer => Text(offer.details.tag)) == incoming
-    expect leaver.holdings.outgoing.map(offer => Text(offer.details.tag)) == outgoing
-    expect leaver.is_cleared == (held + incoming + outgoing).is_empty()
-  }
-}
+fn date(day: Int) -> WorkingDay { march(1).plus_days(day) else panic("a scene is short") }
 
 test "the server agrees with a plain model" with scenarios {
-  set_time_limit(3m)
-  seed = each(0..8)
+  set_time_limit(5m)
+  seed = each(0..seed_count)
   play(() => {
-    workers: List<Worker> = [the_manager(), hire("Ann"), hire("Bo")]
-    for position, worker in workers { workers[manager].set_last_day(worker, march(10 + position)) }
-    item_ids = tags.map(tag => workers[manager].buy(tag))
-    first_offer = workers[manager].issue(item_ids[0], workers[1])
-
-    var scene = Scene { workers, item_ids, offer_ids: [first_offer] }, dice = random.new(seed)
-    var model = Model {
-      holders: [the_office, the_office],
-      offers: [ModelOffer { item: 0, giver: the_office, receiver: 1 }],
-    }
-
-    for _ in 0..400 {
-      step = Step {
-        move: Move.all[dice.below(Move.all.size)],
-        actor: dice.below(3),
-        item: dice.below(2),
-        receiver: dice.below(3),
-        offer: max(0, model.offers.size - 1 - dice.below(3)),
+    workers: List<Worker> = [the_manager(), hire(names[1]), hire(names[2])]
+    item_ids = List.filled_by(item_count, item => workers[manager].buy("{item}"))
+    var scene = Scene { workers, item_ids }
+    for steps in plan(seed) {
+      for step in steps {
+        scene.apply(step)
+        scene.compare()
       }
 
-      (was_allowed, is_allowed) = (scene.apply(step), model.apply(step))
-      expect was_allowed == is_allowed
-      scene.compare_with(model)
+      wait(24h)
+      scene.model.today += 1
+      scene.compare()
     }
 
-    expect model.offers.size >= 5
+    scene.compare_item_histories()
+    expect scene.model.offers.size >= 15
   })
+}
+
+// ## Taking a step
+
+// A refusal mustn't be an error of the server's.
+fn Scene.apply(edit self, step: Step) {
+  var was_allowed = true
+  @send(step) catch refusal {
+    was_allowed = false
+    if @model.people[step.actor].is_disabled {
+      expect refusal.kind is :signed_out
+    } else {
+      expect refusal.kind is :invalid | :forbidden | :not_found
+    }
+  }
+
+  is_allowed = @model.apply(step)
+  expect was_allowed == is_allowed
+}
+
+fn Scene.send(edit self, step: Step) {
+  (actor, person) = (copy @workers[step.actor], copy @workers[step.person])
+  (client, item_id) = (actor.client, copy @item_ids[step.item])
+  old_date = date(@model.people[step.person].last_day else 0)
+  match step.move {
+    :pass_on => @offer_ids.push(actor.pass_on(item_id, person))
+    :give_back => @offer_ids.push(actor.give_back(item_id))
+    :issue => @offer_ids.push(actor.issue(item_id, person))
+    :accept => actor.accept(@offer_ids[step.offer])
+    :decline => actor.decline(@offer_ids[step.offer])
+    :withdraw => actor.withdraw(@offer_ids[step.offer])
+    :remind => client.send(Server.offers.remind(@offer_ids[step.offer]))
+    :take_back => client.send(Server.items.take_back(@workers[manager].look_at(item_id), "Found"))
+    :retire => client.send(Server.items.retire(@workers[manager].look_at(item_id), "Lost"))
+    :restore => client.send(Server.items.restore(item_id))
+    :add_last_day => actor.set_last_day(person, date(step.day))
+    :change_last_day =>
+      _ = client.send(Server.last_days.change("UTC", person.id, Edit.of(old_date, date(step.day))))
+    :remove_last_day => client.send(Server.last_days.remove(person.id, Seen.of(old_date)))
+    :disable => client.send(Server.people.set_disabled(person.id, true))
+    :enable => {
+      client.send(Server.people.set_disabled(person.id, false))
+      if @model.people[step.person].is_disabled {
+        @workers[step.person].client = signed_in(names[step.person])
+      }
+    }
+  }
+}
+
+// ## Comparing every list
+
+fn Scene.compare(self) {
+  @compare_register()
+  client = @workers[manager].client
+  expect client.send(Server.offers.all_open()).map(offer => offer.id) == @open_ids(_ => true)
+
+  listed = client.send(Server.leavers.list())
+  expect listed.map(leaver => leaver.last_day)
+    == @model.people.filter_map(person => person.last_day).sorted().map(date)
+  for person, worker in @workers {
+    @compare_leaver(person, listed.first_where(leaver => leaver.id == worker.id))
+    @compare_record(person, client.send(Server.people.one(worker.id)))
+    if not @model.people[person].is_disabled { @compare_own_screen(person) }
+  }
+}
+
+fn Scene.compare_register(self) {
+  register = @workers[manager].client.send(Server.items.list())
+  expect register.map(item => item.id) == @item_ids
+  for position, item in register {
+    expect model.Item { holder: @party(item.holder), is_retired: item.is_retired }
+      == @model.items[position]
+    expect item.offer?.id == @open_ids(offer => offer.item == position).first()
+  }
+}
+
+fn Scene.compare_item_histories(self) {
+  for item, id in @item_ids {
+    events = @workers[manager].client.send(Server.items.one(id)).events
+    expect @lines(events) == @model.history.filter(line => line.item == item)
+  }
+}
+
+fn Scene.compare_record(self, person: Int, record: people.PersonRecord) {
+  @compare_holdings(person, record.holdings)
+  @compare_leaver(person, record.leaving)
+  @compare_history(person, record.events)
+  expect record.person.is_disabled == @model.people[person].is_disabled
+  expect record.person.has_left == @model.has_left(person)
+  expect record.person.held_count == record.holdings.items.size
+  expect record.person.incoming_count == record.holdings.incoming.size
+}
+
+fn Scene.compare_own_screen(self, person: Int) {
+  client = @workers[person].client
+  @compare_holdings(person, client.send(Server.holdings.mine()))
+  @compare_leaver(person, client.send(Server.leavers.mine()))
+  @compare_history(person, client.send(Server.history.mine()))
+  expect client.send(Server.offers.waiting()) == offers.Waiting {
+    for_me: @open_ids(offer => offer.receiver == person).size,
+    for_office: @open_ids(offer => offer.receiver == the_office and person == manager).size,
+  }
+
+  receivers = client.send(Server.colleagues.list()).map(colleague => colleague.id)
+  for other, worker in @workers {
+    expect receivers.has(worker.id) == @model.can_be_offered(other)
+  }
+}
+
+fn Scene.compare_holdings(self, person: Int, lists: Holdings) {
+  var held = List<Text>()
+  for item, id in @item_ids {
+    if @model.items[item].holder == person { held.push(id) }
+  }
+
+  expect lists.items.map(item => item.id) == held
+  expect lists.incoming.map(offer => offer.id) == @open_ids(offer => offer.receiver == person)
+  expect lists.outgoing.map(offer => offer.id) == @open_ids(offer => offer.giver == person)
+}
+
+fn Scene.compare_leaver(self, person: Int, leaving: Leaver?) {
+  expect leaving?.last_day == @model.people[person].last_day.map(date)
+  leaver = leaving else return
+  @compare_holdings(person, leaver.holdings)
+  expect leaver.has_left == @model.has_left(person)
+
+  holds_nothing = @model.items.all(item => item.holder != person)
+  open = @open_ids(offer => offer.giver == person or offer.receiver == person)
+  expect leaver.is_cleared == (holds_nothing and open.is_empty())
+}
+
+fn Scene.compare_history(self, person: Int, events: [ShownEvent]) {
+  var expected = @model.history.filter(line => line.giver == person or line.receiver == person)
+  expected.truncate(20)
+  expect @lines(events) == expected
+}
+
+// The ids of the model's open offers that match, oldest first.
+fn Scene.open_ids(self, matches: fn(model.Offer) -> Bool) -> List<Text> {
+  var ids = List<Text>()
+  for position, offer in @model.offers {
+    if offer.is_open and matches(offer) { ids.push(@offer_ids[position]) }
+  }
+
+  ids
+}
+
+fn Scene.lines(self, events: [ShownEvent]) -> List<Line> {
+  events.map(event => Line {
+    kind: event.kind.name,
+    actor: @party(event.actor),
+    item: event.details.tag.to_int() else panic("an item's tag is its position"),
+    giver: @party(event.giver),
+    receiver: @party(event.receiver),
+  })
+}
+
+fn Scene.party(self, who: Who) -> Int {
+  id = who.id else return the_office
+  @workers.find_where(worker => worker.id == id) else panic("nobody else works here")
 }
