@@ -42,7 +42,10 @@ pub data Model {
 
 pub fn Model.new() -> Model {
   var model = Model {}
-  for item in 0..item_count { model.record("listed", manager, item, the_office, the_office) }
+  for item in 0..item_count {
+    model.record("listed", manager, item, the_office, the_office)
+  }
+
   model
 }
 

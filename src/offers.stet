@@ -8,6 +8,7 @@ import ./access
 import ./history
 import ./items
 import ./offer_mail
+import ./roles { Role }
 import ./shown { ShownOffer }
 import ./state { Item, Offer, OfferStatus, Party, State }
 
@@ -41,6 +42,12 @@ export mutation pass_on(
   person_id: Text,
   note: Note,
 ) -> Text {
+  claim succeeds
+    == (can_offer(old db, item_id, :person(user.id))
+      and person_id != user.id
+      and works_here(old db, old tx, person_id))
+  claim if succeeds { is_on_offer(db, result, item_id, :person(person_id)) }
+
   item = access.own_item(db, user, item_id)
   if person_id == user.id {
     fail calls.invalid("You already have it.", field: "person_id")
@@ -57,6 +64,9 @@ export mutation give_back(
   item_id: Text,
   note: Note,
 ) -> Text {
+  claim succeeds == can_offer(old db, item_id, :person(user.id))
+  claim if succeeds { is_on_offer(db, result, item_id, :office) }
+
   item = access.own_item(db, user, item_id)
   make(edit db, edit tx, item_id, item.holder, :office, note)
 }
@@ -69,6 +79,9 @@ export mutation issue(
   person_id: Text,
   note: Note,
 ) -> Text {
+  claim succeeds == (can_offer(old db, item_id, :office) and works_here(old db, old tx, person_id))
+  claim if succeeds { is_on_offer(db, result, item_id, :person(person_id)) }
+
   item = items.find(db, item_id)
   if item.is_retired { fail calls.invalid("That item has been retired.") }
   if item.holder != :office {
@@ -132,6 +145,11 @@ export mutation remind(user: User, edit db: State, edit tx: Tx, id: Text) {
 export mutation accept(user: User, edit db: State, edit tx: Tx, id: Text) {
   // Nobody is told that they've accepted an offer that was withdrawn.
   claim if (old db).offers.row(id)?.status == :withdrawn { fails }
+  claim succeeds
+    == ((old db).offers.row(id) is some(saved)
+      and awaits_answer(saved, user)
+      and not (saved.receiver != :office and (old db).has_left(user.id, tx.now)))
+  claim if succeeds { db.offers.row(id)?.status == :accepted }
 
   offer = access.offer_to_answer(db, user, id)
   close(edit db, id, offer, :accepted)
@@ -147,6 +165,9 @@ export mutation accept(user: User, edit db: State, edit tx: Tx, id: Text) {
 }
 
 export mutation decline(user: User, edit db: State, edit tx: Tx, id: Text, note: Note) {
+  claim succeeds == ((old db).offers.row(id) is some(saved) and awaits_answer(saved, user))
+  claim if succeeds { db.offers.row(id)?.status == :declined }
+
   offer = access.offer_to_answer(db, user, id)
   close(edit db, id, offer, :declined)
   history.record(edit db, edit tx, offer.item_id, :declined, offer.giver, offer.receiver, note)
@@ -154,6 +175,14 @@ export mutation decline(user: User, edit db: State, edit tx: Tx, id: Text, note:
 }
 
 export mutation withdraw(user: User, edit db: State, edit tx: Tx, id: Text) {
+  claim succeeds
+    == ((old db).offers.row(id) is some(saved)
+      and saved.status == :open
+      and (saved.giver == :person(user.id) or user.role >= Role.manager.rank()))
+
+  // Whoever is told that she has withdrawn an offer can rely on it.
+  claim if succeeds { db.offers.row(id)?.status == :withdrawn }
+
   offer = access.offer_to_withdraw(db, user, id)
   close(edit db, id, offer, :withdrawn)
   history.record(edit db, edit tx, offer.item_id, :withdrawn, offer.giver, offer.receiver)
@@ -172,4 +201,29 @@ fn check_is_open(offer: Offer) {
     :declined => fail calls.invalid("That offer has already been declined.")
     :withdrawn => fail calls.invalid("That offer has been withdrawn, so nothing has changed hands.")
   }
+}
+
+// ## When each call has to succeed
+// A server that refused everything would keep all of rules.stet.
+
+spec fn can_offer(db: State, item_id: Text, giver: Party) -> Bool {
+  item = db.items.row(item_id) else return false
+  item.holder == giver and not item.is_retired and every id: Text {
+    if db.offers.row(id) is some(offer) and offer.item_id == item_id { offer.status != :open }
+  }
+}
+
+spec fn works_here(db: State, tx: Tx, person_id: Text) -> Bool {
+  tx.members.get(person_id)?.disabled == false and not db.has_left(person_id, tx.now)
+}
+
+spec fn is_on_offer(db: State, id: Text, item_id: Text, receiver: Party) -> Bool {
+  offer = db.offers.row(id) else return false
+  offer.status == :open and offer.item_id == item_id and offer.receiver == receiver
+}
+
+spec fn awaits_answer(offer: Offer, user: User) -> Bool {
+  offer.status == :open
+    and (offer.receiver == :person(user.id)
+      or (offer.receiver == :office and user.role >= Role.manager.rank()))
 }

@@ -149,6 +149,16 @@ pub fn State.has_left(self, person_id: Str, now: Moment) -> Bool {
   stored.read(private_rows.read_as(person_id)) is some(last_day) and now >= last_day.ends
 }
 
+// The rules and the mutations both call `has_left`, so only this proof would notice a slip in it.
+pub fn leaves_as_last_day_ends(edit db: State, id: Str, last_day: LastDay, now: Moment) -> Bool {
+  claim result
+
+  db.last_days.remove(id)
+  if db.has_left(id, now) { return false }
+  db.last_days.put(id, Private(id, last_day))
+  db.has_left(id, now) == (now >= last_day.ends)
+}
+
 pub const database = saved_state.Database<State>.new()
 
 // Users sign in with an email address that they've shown is theirs. Their session is in a cookie.
