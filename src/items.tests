@@ -63,6 +63,25 @@ test "an item that has changed hands isn't taken back or retired from an old scr
   })
 }
 
+test "an item that has since been offered isn't taken back or retired from an old screen" {
+  play(() => {
+    (meg, ann, bo) = (the_manager(), hire("Ann"), hire("Bo"))
+    laptop = meg.equip(ann, "LT-1")
+    seen = meg.look_at(laptop)
+    _ = ann.pass_on(laptop, bo)
+    expect meg.client.send(Server.items.take_back(seen, "Found")) fails e
+      and e.message.contains("since you saw it")
+    expect meg.client.send(Server.items.retire(seen, "Lost")) fails e
+      and e.message.contains("since you saw it")
+    expect ann.held() == ["LT-1"] and bo.offered() == ["LT-1"]
+  })
+}
+
+test "a reason isn't blank, and has up to 300 characters" {
+  expect Reason.of(each("", " ", "\n\t", "\u{a0}")) is none
+  expect Reason.of("é".repeat(300)) is not none and Reason.of("é".repeat(301)) is none
+}
+
 test "a retired item can't be issued until it's restored" {
   play(() => {
     (meg, ann) = (the_manager(), hire("Ann"))

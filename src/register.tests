@@ -117,6 +117,21 @@ test "Take back is stopped if the item changes hands while its dialog is open" {
   })
 }
 
+test "an item isn't taken back or retired until a reason is given" {
+  play(() => {
+    (meg, ann) = (the_manager(), hire("Ann"))
+    tab = meg.client.open_tab("/register/{meg.equip(ann, "LT-1")}")
+    (opener, button) = each(("Take back", "Take it back"), ("Retire", "Retire it"))
+    tab.click(opener)
+    tab.type("Reason", "  ")
+    tab.click(button)
+    expect tab.is_visible("Say why, in up to 300 characters.") and ann.held() == ["LT-1"]
+    tab.type("Reason", "Broken")
+    tab.click(button)
+    expect ann.held() == []
+  })
+}
+
 test "a manager sees open offers oldest first, and confirms a return" {
   play(() => {
     (meg, ann, bo) = (the_manager(), hire("Ann"), hire("Bo"))

@@ -18,6 +18,18 @@ expect read_rows("LT-1\tThinkPad\nLT-2\t") fails e and e.message.starts_with("Ro
 expect read_rows("LT-1\t\"ThinkPad\nLT-2\tMac") fails e and e.message.contains("quotation marks")
 expect read_rows(each("", " \n", "Tag,Name")) fails e and e.message == "Paste at least one row."
 
+// Only the first row can be a heading.
+expect read_rows("Tag,Name\nTag,Luggage tag")
+  == [Details { tag: "Tag", name: "Luggage tag", kind: :other }]
+
+test "a cell that's too long is refused, and not cut short" {
+  (tag, name, serial) = ("t".repeat(30), "n".repeat(80), "s".repeat(60))
+  expect read_rows("{tag},{name},Laptop,{serial}") == [Details { tag, name, serial }]
+  expect read_rows("{tag}t,{name}") fails e and e.message.contains("needs a tag")
+  expect read_rows("{tag},{name}n") fails e and e.message.contains("needs a name")
+  expect read_rows("{tag},{name},Laptop,{serial}s") fails e and e.message.contains("serial number")
+}
+
 test "any text is either read or refused" (pasted: Text) {
   listed = read_rows(pasted) catch _ { return }
   expect not listed.is_empty()
