@@ -89,3 +89,19 @@ test "a leaver is told her last day, and when she's cleared" {
     expect becomes_true(15s, () => tab.has_text(css(".alert"), "You're cleared."))
   })
 }
+
+test "a leaver whose last day is over isn't shown as cleared while she holds a laptop" {
+  play(() => {
+    (meg, ann) = (the_manager(), hire("Ann"))
+    laptop = meg.equip(ann, "LT-1")
+    meg.set_last_day(ann, march(1))
+    wait(24h)
+    (anns, megs) = (ann.client.open_tab("/"), meg.client.open_tab("/people/{ann.id}"))
+    expect anns.has_text(css(".alert"), "You aren't cleared yet.")
+    expect megs.texts(css(".alert strong")) == ["Overdue."]
+
+    meg.accept(ann.give_back(laptop))
+    expect becomes_true(15s, () => anns.has_text(css(".alert"), "You're cleared."))
+    expect becomes_true(15s, () => megs.texts(css(".alert strong")) == ["Cleared."])
+  })
+}
