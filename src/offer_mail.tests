@@ -1,5 +1,5 @@
 import test_tabs
-import server/scenarios { Checkpoint, checkpoint, last_as_reply, wait }
+import server/scenarios { Checkpoint, checkpoint, last_as_reply, set_peer, wait }
 import ./account { address_of }
 import ./main { play }
 import ./office { hire, march, the_manager }
@@ -42,7 +42,10 @@ test "a receiver can be reminded once a day, while they could still accept" with
     reminding = Server.offers.remind(offer)
     expect ann.client.send(reminding) fails e and e.message.contains("less than a day ago")
 
-    wait(24h)
+    wait(23h + 59m)
+    expect ann.client.send(reminding) fails e and e.message.contains("less than a day ago")
+
+    wait(1m)
     expect mal.client.send(reminding) fails e and e.kind is :not_found
     tab = ann.client.open_tab("/")
     tab.click("Send a reminder about LT-1")
@@ -67,5 +70,37 @@ test "a disabled account gets no mail" {
     since = checkpoint()
     bo.decline(offer)
     expect mail_count("Ann", since) == 0
+  })
+}
+
+test "a return sends no mail" {
+  play(() => {
+    (meg, ann) = (the_manager(), hire("Ann"))
+    laptop = meg.equip(ann, "LT-1")
+    wait(20s)
+    since = checkpoint()
+    returning = ann.give_back(laptop)
+    wait(20s)
+    meg.accept(returning)
+    expect mail_count("Admin", since) == 0 and mail_count("Ann", since) == 0
+  })
+}
+
+test "a mail that was held up is sent only if it's still true" {
+  play(() => {
+    (meg, ann, bo, cy) = (the_manager(), hire("Ann"), hire("Bo"), hire("Cy"))
+    (laptop, phone) = (meg.equip(ann, "LT-1"), meg.equip(ann, "PH-1", "Pixel"))
+    wait(20s)
+    set_peer("smtp", :down)
+    bo.decline(ann.pass_on(laptop, bo))
+    meg.take_back(laptop)
+    _ = ann.pass_on(phone, cy)
+    wait(1m)
+
+    since = checkpoint()
+    set_peer("smtp", :ok)
+    wait(1h)
+    expect mail_count("Ann", since) == 0 and mail_count("Bo", since) == 0
+    expect mail_count("Cy", since) == 1
   })
 }

@@ -117,3 +117,35 @@ test "an invitation isn't withdrawn while equipment is on offer to the invitee"
     expect meg.client.send(Server.leavers.list()).is_empty()
   })
 }
+
+test "a manager renames herself and employees, but not another manager" with scenarios {
+  play(() => {
+    (meg, mo, ann) = (hire("Meg", :manager), hire("Mo", :manager), hire("Ann"))
+    _ = meg.client.send(Server.people.rename(meg.id, Edit.of("Meg", "Megan")))
+    _ = meg.client.send(Server.people.rename(ann.id, Edit.of("Ann", "Anne")))
+    expect meg.client.send(Server.people.rename(mo.id, Edit.of("Mo", "Moe"))) fails e
+      and e.kind is :forbidden
+
+    // Inviting someone again sets their name and their role too.
+    the_manager().client.send(Server.people.invite("Cy", "cy@example.com", :manager))
+    expect meg.client.send(Server.people.invite("Sy", "cy@example.com", :employee)) fails e
+      and e.kind is :forbidden
+    expect meg.client.send(Server.people.list()).map(person => Text(person.name))
+      == ["Admin", "Megan", "Mo", "Anne", "Cy"]
+  })
+}
+
+test "a manager invites and disables employees, who then can't sign in" with scenarios {
+  play(() => {
+    (meg, since) = (hire("Meg", :manager), checkpoint())
+    meg.client.send(Server.people.invite("Ann", "ann@example.com", :employee))
+    anonymous().send(Server.reset.set_password(mailed_code("Ann", since), "a-password"))
+    (id, signing_in) =
+      (id_of(meg.client, "Ann"), Server.account.sign_in("ann@example.com", "a-password"))
+
+    meg.client.send(Server.people.set_disabled(id, true))
+    expect anonymous().send(signing_in) fails e and e.message == "That account has been disabled."
+    meg.client.send(Server.people.set_disabled(id, false))
+    expect signed_in("Ann").send(Server.account.me()).id == id
+  })
+}
