@@ -36,7 +36,9 @@ pub data Item { details: Details, holder: Party = :office, since: Moment, is_ret
   where not is_retired or holder == :office
 
 // A retired item is on nobody's list. This fails if the `where` is loosened.
-claim every item: Item { if item.holder is :person(_) { not item.is_retired } }
+claim every item: Item {
+  if item.holder is :person(_) { not item.is_retired }
+}
 
 pub data ItemIndexes { tag: store.Index<Text>, holder: store.Index<Text> }
 
