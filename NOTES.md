@@ -25,6 +25,7 @@ Equipment:
 - A retired item is on nobody's list, and can't be offered.
 - No two items have the same asset tag.
 - No item or offer is ever deleted, and an item's history is never rewritten.
+- Whatever happens to an item is in its history, with who did it and when. Reminders are left out.
 
 Leavers:
 - Only a manager enters, changes or removes a last day.

@@ -19,26 +19,41 @@ Open the address that it prints, sign in, and invite your colleagues under Peopl
     stet accept    # after changing a saved type
 
 ## What's proved
-These hold for every mutation, including any that's added later (src/rules.stet). The proofs take Stet's store on trust.
+These hold for every mutation, including any that's added later (src/rules.stet). Each is also checked as a change is saved.
 - An item gets onto someone's list only when that person accepts an offer of it that's still open, and whoever accepts an item then holds it. It otherwise leaves a list only by a manager moving it to the office.
-- An offer is made by the item's holder, or by a manager for the office, and the item stays with that holder while the offer is open.
-- An offer that's been withdrawn or answered never changes again, and a call to accept a withdrawn one is refused.
+- An offer is made by the item's holder, or by a manager for the office, and the item stays with that holder while the offer is open. A retired item can't be offered.
+- An offer that's been withdrawn or answered never changes again.
 - Only its receiver answers an offer, and only its giver or a manager withdraws it.
+- Nobody is offered or accepts anything from the moment that's saved as the end of their last day.
 - Only managers list, edit and retire items, and change names and last days.
 - No item or offer is deleted, and no line of history is changed.
+- An item's history gets a line whenever it changes hands or is listed, edited, retired or restored, and whenever an offer of it is made or closed. Each line says who acted and when. One that says it changed hands is true, and names both sides.
+- An item isn't taken back or retired with a blank reason.
 
-It's also proved that the server calls a leaver cleared exactly when she holds nothing and has no open offers in either direction (src/leavers.stet).
+These are about the exports that there are today. A new one needs its own claim.
+- A leaver is called cleared exactly when she holds nothing and has no open offers in either direction. That's proved of all three replies that say so: the list of leavers, her page under People, and her own. The list leaves no leaver out (src/leavers.stet).
+- A person's lists have all the items that she holds and all her open offers, and nobody else's (src/holdings.stet). The register has every item, each with its true holder (src/items.stet). Her own history has no handover that she wasn't a side of.
+- A call to make, accept, decline or withdraw an offer is refused exactly when the rules forbid it, and otherwise does what was asked. So a withdrawn offer can't be accepted, and a valid one can (src/offers.stet).
+- A colleague's last day that isn't yet over makes no difference to any query that an employee may call, or to whether and how any of her handovers or reminders is refused (src/privacy.stet).
 
-An item has exactly one holder because its type has room for no other number. That tags are unique, and that an item has at most one open offer, is checked on every call.
+Where the proofs stop:
+- They take Stet's store and sign-in on trust, including that only managers get into an export that takes `Staff`.
+- They're about calls that return. A call can still panic, or fail to be saved.
+- They end at the server's reply, and go by ids. The names, dates, order and counts in a reply aren't proved, and nor is it proved that no row comes twice.
+- The proof about last days compares one call at a time. It doesn't cover timing, mail, signing in, or what a mutation saves for a later reply.
+
+## What's checked at run time
+An item has exactly one holder because its type has room for no other number. That tags are unique, that an item has at most one open offer, and that a retired item is on nobody's list, are checked on every change. Lengths, and a last day's year, are checked as they come in.
 
 ## What's only tested
-- That what's allowed succeeds, and that each list has the right rows. Random handovers are compared with a plain model, and other tests cover races, old screens, lost replies and crashes.
-- When a last day ends. Nobody is offered or accepts anything once the server counts them as having left, which is proved, but working out that moment is only tested.
-- That employees can't see other people's equipment or last days. Last days are also private rows, which the compiler lets only two functions read.
-- What the screens show, what the history records, mail, import, export and accounts. The largest register that's tested has 5,000 items.
+- The rest of what's allowed, and of each reply. The server is compared with a plain model over random handovers, reminders, take-backs, retirements, last days that pass and accounts that are disabled. Other tests cover races, old screens, lost replies and crashes.
+- Working out the moment at which a last day ends, and which tags count as the same.
+- That a person's history shows her latest 20 events, and an item's shows them all.
+- That an employee can't learn of other people's equipment from a count or a refusal, or of their last days over several calls. Last days are also private rows, which the compiler lets only two functions read.
+- What the screens show, mail, import, export and accounts. The largest register that's tested has 5,000 items.
 
 ## Reading the code
-Start with src/state.stet, src/rules.stet and src/access.stet, and then src/offers.stet and src/leavers.stet. Each screen is a file in site/src/, and src/office.tests has the tests' helpers.
+Start with src/state.stet, src/rules.stet and src/access.stet, and then src/offers.stet and src/leavers.stet. Each screen is a file in site/src/. src/office.tests has the tests' helpers, and src/model.tests has the plain model.
 
 The page uses Stet's look, data table, dialogs, combobox, menus, toasts, avatars and icons. It doesn't use `uploads`, since an import is pasted, which works from any spreadsheet without saving a file. Nor does it use tabs or shortcuts, since each screen has one job and few actions.
 
