@@ -99,44 +99,69 @@ pub fn colleagues_dont_tell(
   colleagues.among(staff, first, now) == colleagues.among(staff, second, now)
 }
 
-// Add a case for each new mutation of the register that an employee may call.
-pub type Mutation =
-  | pass_on(item_id: Text, person_id: Text, note: Note)
-  | give_back(item_id: Text, note: Note)
-  | remind(id: Text)
-  | accept(id: Text)
-  | decline(id: Text, note: Note)
-  | withdraw(id: Text)
+// ## Mutations
+// Each that an employee may call has its own proof, since one for all of them takes a long search.
+// A new offer's id is random, so only the refusals are compared.
 
-pub fn no_mutation_tells(
-  db: State,
-  secret: Secret,
-  user: User,
-  tx: Tx,
-  mutation: Mutation,
+pub fn pass_on_doesnt_tell(
+  trial: Trial,
+  item_id: Text,
+  person_id: Text,
+  note: Note,
 ) -> ProofOnly<Bool> fails nothing {
   claim result
 
-  if not secret.is_kept_from(user, tx.now) { return proof_only(true) }
-  (first, second) = secret.both_states(db)
-  prove every id: Text { first.has_left(id, tx.now) == second.has_left(id, tx.now) }
-  agree(first, second, it => {
-    var draft = copy it, draft_tx = copy tx
-
-    // allow(lost-edit): This is a dry run, of which only the reply matters.
-    run(mutation, user, edit draft, edit draft_tx)
+  trial.ends_alike((db, tx) => {
+    _ = offers.pass_on(trial.user, edit db, edit tx, item_id, person_id, note)
   })
 }
 
-// A new offer's id is random, so it isn't compared.
-fn run(mutation: Mutation, user: User, edit db: State, edit tx: Tx) {
-  match mutation {
-    :pass_on(item_id, person_id, note) =>
-      _ = offers.pass_on(user, edit db, edit tx, item_id, person_id, note)
-    :give_back(item_id, note) => _ = offers.give_back(user, edit db, edit tx, item_id, note)
-    :remind(id) => offers.remind(user, edit db, edit tx, id)
-    :accept(id) => offers.accept(user, edit db, edit tx, id)
-    :decline(id, note) => offers.decline(user, edit db, edit tx, id, note)
-    :withdraw(id) => offers.withdraw(user, edit db, edit tx, id)
-  }
+pub fn give_back_doesnt_tell(trial: Trial, item_id: Text, note: Note) -> ProofOnly<Bool>
+    fails nothing {
+  claim result
+
+  trial.ends_alike((db, tx) => {
+    _ = offers.give_back(trial.user, edit db, edit tx, item_id, note)
+  })
+}
+
+pub fn remind_doesnt_tell(trial: Trial, id: Text) -> ProofOnly<Bool> fails nothing {
+  claim result
+
+  trial.ends_alike((db, tx) => offers.remind(trial.user, edit db, edit tx, id))
+}
+
+pub fn accept_doesnt_tell(trial: Trial, id: Text) -> ProofOnly<Bool> fails nothing {
+  claim result
+
+  trial.ends_alike((db, tx) => offers.accept(trial.user, edit db, edit tx, id))
+}
+
+pub fn decline_doesnt_tell(trial: Trial, id: Text, note: Note) -> ProofOnly<Bool> fails nothing {
+  claim result
+
+  trial.ends_alike((db, tx) => offers.decline(trial.user, edit db, edit tx, id, note))
+}
+
+pub fn withdraw_doesnt_tell(trial: Trial, id: Text) -> ProofOnly<Bool> fails nothing {
+  claim result
+
+  trial.ends_alike((db, tx) => offers.withdraw(trial.user, edit db, edit tx, id))
+}
+
+pub data Trial { db: State, secret: Secret, user: User, tx: Tx }
+
+inline fn Trial.ends_alike<E>(self, mutation: fn(edit State, edit Tx) fails E) -> ProofOnly<Bool>
+    fails nothing {
+  if not @secret.is_kept_from(@user, @tx.now) { return proof_only(true) }
+  (first, second) = @secret.both_states(@db)
+
+  // This is all that a mutation asks about someone else's last day. It speeds up the proofs above.
+  prove every id: Text { first.has_left(id, @tx.now) == second.has_left(id, @tx.now) }
+  agree(first, second, it => {
+    var draft = copy it, draft_tx = copy @tx
+
+    // allow(lost-edit): This is a dry run, of which only the reply matters.
+    mutation(edit draft, edit draft_tx)
+  })
 }
