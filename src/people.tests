@@ -1,5 +1,5 @@
 import test_tabs { css }
-import server/scenarios { TestClient, anonymous, checkpoint }
+import server/scenarios { TestClient, anonymous, checkpoint, wait }
 import ./account { address_of, mailed_code, signed_in }
 import ./main { play }
 import ./office { hire, march, the_manager }
@@ -147,5 +147,24 @@ test "a manager invites and disables employees, who then can't sign in" with sce
     expect anonymous().send(signing_in) fails e and e.message == "That account has been disabled."
     meg.client.send(Server.people.set_disabled(id, false))
     expect signed_in("Ann").send(Server.account.me()).id == id
+  })
+}
+
+test "a new invitation from an old screen doesn't make someone an admin again"
+    with scenarios, test_tabs {
+  play(() => {
+    (admin, other_admin) = (the_manager().client, hire("Bea", :admin).client)
+    admin.send(Server.people.invite("Cy", "cy@example.com", :admin))
+    id = id_of(admin, "Cy")
+    tab = admin.open_tab("/people/{id}")
+    tab.click("Manage account")
+    tab.set_network(:late_request(2s))
+    since = checkpoint()
+    tab.click("Send a new invitation")
+    other_admin.send(Server.people.set_role(id, :employee))
+    wait(20s)
+
+    anonymous().send(Server.reset.set_password(mailed_code("Cy", since), "a-password"))
+    expect not signed_in("Cy").send(Server.account.me()).is_manager
   })
 }
