@@ -1,4 +1,4 @@
-import test_tabs { css }
+import test_tabs { BrowserTab, css }
 import server/scenarios { TestClient, anonymous, checkpoint, wait }
 import ./account { address_of, mailed_code, signed_in }
 import ./main { play }
@@ -166,5 +166,55 @@ test "a new invitation from an old screen doesn't make someone an admin again"
 
     anonymous().send(Server.reset.set_password(mailed_code("Cy", since), "a-password"))
     expect not signed_in("Cy").send(Server.account.me()).is_manager
+  })
+}
+
+table AccountChange | menu_item: Str {
+  make_employee     | "Make employee"
+  make_admin        | "Make admin"
+  disable           | "Disable account"
+  invite_again      | "Send a new invitation"
+  withdraw          | "Withdraw invitation"
+}
+
+data Account { name: Text, role: Role, is_disabled: Bool = false }
+
+// What a menu item says that it does. None means that there's no such account.
+fn AccountChange.promised(self, before: Account?) -> Account? {
+  found = try before
+  match self {
+    :make_employee => Account { ..found, role: :employee }
+    :make_admin => Account { ..found, role: :admin }
+    :disable => Account { ..found, is_disabled: true }
+    :invite_again => found
+    :withdraw => none
+  }
+}
+
+fn AccountChange.choose(self, tab: BrowserTab) {
+  tab.click("Manage account")
+  tab.click(@menu_item)
+  if self is :disable { tab.click("Disable") }
+}
+
+test "each item of an account's menu does just what it says, whatever has changed meanwhile"
+    with scenarios, test_tabs {
+  set_time_limit(5m)
+  late = AccountChange.all[each(0..AccountChange.all.size)]
+  meanwhile = AccountChange.all[each(0..AccountChange.all.size)]
+  play(() => {
+    (admin, other_admin) = (the_manager().client, hire("Bea", :admin).client)
+    admin.send(Server.people.invite("Cy", "cy@example.com", :manager))
+    id = id_of(admin, "Cy")
+    (slow_tab, other_tab) = (admin.open_tab("/people/{id}"), other_admin.open_tab("/people/{id}"))
+    slow_tab.set_network(:late_request(1s))
+    late.choose(slow_tab)
+    _ = other_admin.send(Server.people.rename(id, Edit.of("Cy", "Cyd")))
+    meanwhile.choose(other_tab)
+    wait(5s)
+
+    listed = admin.send(Server.people.list()).first_where(it => it.email == "cy@example.com")
+    expect listed.map(it => Account { name: it.name, role: it.role, is_disabled: it.is_disabled })
+      == late.promised(meanwhile.promised(Account { name: "Cyd", role: :manager }))
   })
 }
