@@ -78,7 +78,7 @@ fn probe_with_offer(outsider: Worker, item_id: Str, receiver: Worker) {
 // List what a lower role may use after `except`, so that a route that's added later is refused too.
 const only_for_admins = """
   /_calls/people/* except /_calls/people/list /_calls/people/invite /_calls/people/withdraw
-  /_calls/people/set_disabled /_calls/people/one /_calls/people/rename
+  /_calls/people/set_disabled /_calls/people/one /_calls/people/rename /_calls/people/send_new_link
   """
 
 // This is called for each of two employees, on one server. Each holds items, and has an open offer

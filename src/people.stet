@@ -121,6 +121,23 @@ Invitation is backend.Change {
   }
 }
 
+// Takes only an id, so that an old screen can't bring back a role, a name or a withdrawn
+// invitation.
+export mutation send_new_link(_: Staff, id: Text) -> After<NewLink, ()> {
+  account_mail.check_can_send()
+  After(NewLink { id })
+}
+
+data NewLink { id: Text }
+
+NewLink is backend.Change {
+  fn save(self, staff: Staff, edit _db: State, edit tx: Tx) {
+    member = tx.members.get(@id) else fail calls.not_found("That person isn't on the staff list.")
+    if not member.invited { fail calls.invalid("They've already used their invitation.") }
+    _ = password_reset.invite(edit tx, member.name, members.as_staff(staff), database)
+  }
+}
+
 // Removes someone who hasn't accepted, which ends their link and frees their address. Their name
 // stays, since an item's history may mention them.
 export mutation withdraw(staff: Staff, edit db: State, edit tx: Tx, id: Text) {

@@ -169,6 +169,23 @@ test "a new invitation from an old screen doesn't make someone an admin again"
   })
 }
 
+test "a new link ends the old one, and only goes to an invitee whom the sender outranks"
+    with scenarios {
+  play(() => {
+    (admin, meg, since) = (the_manager().client, hire("Meg", :manager).client, checkpoint())
+    admin.send(Server.people.invite("Bo", "bo@example.com", :manager))
+    expect meg.send(Server.people.send_new_link(id_of(meg, "Bo"))) fails e and e.kind is :forbidden
+
+    admin.send(Server.people.invite("Cy", "cy@example.com", :employee))
+    (old_code, sending) = (mailed_code("Cy", since), Server.people.send_new_link(id_of(meg, "Cy")))
+    since_first = checkpoint()
+    meg.send(sending)
+    expect anonymous().send(Server.reset.set_password(old_code, "a-password")) fails _
+    anonymous().send(Server.reset.set_password(mailed_code("Cy", since_first), "a-password"))
+    expect meg.send(sending) fails e and e.message == "They've already used their invitation."
+  })
+}
+
 table AccountChange | menu_item: Str {
   make_employee     | "Make employee"
   make_admin        | "Make admin"

@@ -95,7 +95,7 @@ action disable(person: Person) {
 action invite_again(person: Person) {
   skip if running
 
-  await Server.people.invite(person.name, person.email, person.role)
+  await Server.people.send_new_link(person.id)
   toasts.show("A new invitation is on its way.", kind: :success)
 }
 
