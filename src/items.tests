@@ -1,7 +1,8 @@
 import server/scenarios
 import ./account { signed_in }
+import ./leavers
 import ./main { play }
-import ./office { hire, the_manager }
+import ./office { hire, march, the_manager }
 
 with scenarios
 
@@ -74,6 +75,20 @@ test "an item that has since been offered isn't taken back or retired from an ol
     expect meg.client.send(Server.items.retire(seen, "Lost")) fails e
       and e.message.contains("since you saw it")
     expect ann.held() == ["LT-1"] and bo.offered() == ["LT-1"]
+  })
+}
+
+test "an item that has been issued to the same person again isn't taken back from an old screen" {
+  play(() => {
+    (meg, mo, ann) = (the_manager(), hire("Mo", :manager), hire("Ann"))
+    laptop = meg.equip(ann, "LT-1")
+    meg.set_last_day(ann, march(19))
+    taking_back = Server.items.take_back(meg.look_at(laptop), "Left on a desk")
+    mo.take_back(laptop)
+    ann.accept(mo.issue(laptop, ann))
+
+    expect meg.client.send(taking_back) fails e and e.message.contains("since you saw it")
+    expect ann.client.send(Server.leavers.mine())?.is_cleared == false
   })
 }
 
