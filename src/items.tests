@@ -1,8 +1,9 @@
+import random
 import server/scenarios
 import ./account { signed_in }
 import ./leavers
 import ./main { play }
-import ./office { hire, march, the_manager }
+import ./office { Worker, hire, march, the_manager }
 
 with scenarios
 
@@ -89,6 +90,48 @@ test "an item that has been issued to the same person again isn't taken back fro
 
     expect meg.client.send(taking_back) fails e and e.message.contains("since you saw it")
     expect ann.client.send(Server.leavers.mine())?.is_cleared == false
+  })
+}
+
+type Happening = edit_details | issue | give_back | accept | withdraw | take_back | retire | restore
+
+// Fails if it can't happen to the item as it stands.
+fn Happening.happen(self, meg: Worker, id: Str) {
+  item = copy meg.client.send(Server.items.one(id)).item
+  other_tag = if item.details.tag == "LT-1" { "LT-2" } else { "LT-1" }
+  match self {
+    :edit_details => _ = meg.client.send(Server.items.update(id, retagged(item.details, other_tag)))
+    :issue => _ = meg.issue(id, meg)
+    :give_back => _ = meg.give_back(id)
+    :accept => meg.accept(item.offer?.id else fail calls.not_found())
+    :withdraw => meg.withdraw(item.offer?.id else fail calls.not_found())
+    :take_back => meg.take_back(id)
+    :retire => meg.retire(id)
+    :restore => meg.client.send(Server.items.restore(id))
+  }
+}
+
+test "once anything has happened to an item, no earlier screen can decide about it" {
+  seed = each(0..4)
+  play(() => {
+    meg = the_manager()
+    laptop = meg.buy("LT-1")
+    var dice = random.new(seed), old_screens = List<Seen<Whereabouts>>()
+    for _ in 0..30 {
+      latest = meg.look_at(laptop)
+      Happening.all[dice.below(Happening.all.size)].happen(meg, laptop) catch _ { continue }
+      old_screens.push(latest)
+      for seen in old_screens {
+        expect meg.client.send(Server.items.take_back(seen, "Found")) fails e
+          and e.code == "changed_elsewhere"
+        expect meg.client.send(Server.items.retire(seen, "Lost")) fails e
+          and e.code == "changed_elsewhere"
+        expect meg.client.send(Server.items.restore(seen.value.id)) fails e
+          and e.code == "changed_elsewhere"
+      }
+    }
+
+    expect old_screens.size >= 8
   })
 }
 
