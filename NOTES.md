@@ -34,7 +34,7 @@ Leavers:
 - Colleagues can't find out my last day before it's over.
 
 ## Other rules
-- Taking an item back or retiring it needs a reason, which its holder can read, and withdraws any open offer of it. A retired item can be put back in stock.
+- Taking an item back or retiring it needs a reason, which its holder can read, and withdraws any open offer of it. A retired item can be put back in stock. All three are refused if anything has happened to the item since the manager's screen showed it.
 - Asset tags that differ only in case, or in spaces at their ends, are the same tag.
 - A person's own history shows her latest 20 events. An item's shows them all.
 - A last day ends at midnight in the time zone of the manager who entered it, or in UTC if her browser's zone isn't known. It may be in the past, in any year from 2000 to 2099.

@@ -10,9 +10,10 @@ pub type Details = state.Details
 pub type Reason = Text
   where not it.is_blank() and it.char_count() <= 300, "Say why, in up to 300 characters."
 
-// What a manager goes by when she takes an item back or retires it. If it has changed hands or been
-// offered since she looked, she's told, and nothing is saved.
-pub data Whereabouts { key id: Text, holder: Party, offer_id: Text? }
+// What a manager goes by when she takes an item back, retires it or restores it. If anything has
+// happened to it since she looked, she's told, and nothing is saved. Its history only grows, so
+// `event_count` shows even a change that has been undone.
+pub data Whereabouts { key id: Text, holder: Party, event_count: Int }
 
 pub data ItemRecord { item: ShownItem, whereabouts: Whereabouts, events: List<ShownEvent> }
 
@@ -101,8 +102,8 @@ export mutation retire(
   history.record(edit db, edit tx, id, :retired, giver: item.holder, note: note)
 }
 
-export mutation restore(_manager: Staff, edit db: State, edit tx: Tx, id: Text) {
-  item = find(db, id)
+export mutation restore(_manager: Staff, edit db: State, edit tx: Tx, seen: Seen<Whereabouts>) {
+  (id, item) = (copy seen.value.id, as_seen(db, seen))
   if not item.is_retired { fail calls.invalid("That item is already back in use.") }
 
   db.items.put(id, Item { ..item, since: tx.now, is_retired: false })
@@ -114,18 +115,14 @@ pub fn find(db: State, id: Str) -> Item {
 }
 
 fn whereabouts(db: State, id: Str, item: Item) -> Whereabouts {
-  Whereabouts {
-    id,
-    holder: item.holder,
-    offer_id: db.open_offer(id).map(((offer_id, _)) => offer_id),
-  }
+  Whereabouts { id, holder: item.holder, event_count: db.events.count_by(it => it.item, id) }
 }
 
 fn as_seen(db: State, seen: Seen<Whereabouts>) -> Item {
   item = find(db, seen.value.id)
   seen.check_unchanged(
     whereabouts(db, seen.value.id, item),
-    message: "This item's holder or offer has changed since you saw it. Check it, and try again.",
+    message: "This item has changed since you saw it. Check it, and try again.",
   )
   item
 }

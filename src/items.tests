@@ -107,7 +107,7 @@ fn Happening.happen(self, meg: Worker, id: Str) {
     :withdraw => meg.withdraw(item.offer?.id else fail calls.not_found())
     :take_back => meg.take_back(id)
     :retire => meg.retire(id)
-    :restore => meg.client.send(Server.items.restore(id))
+    :restore => meg.restore(id)
   }
 }
 
@@ -126,8 +126,7 @@ test "once anything has happened to an item, no earlier screen can decide about 
           and e.code == "changed_elsewhere"
         expect meg.client.send(Server.items.retire(seen, "Lost")) fails e
           and e.code == "changed_elsewhere"
-        expect meg.client.send(Server.items.restore(seen.value.id)) fails e
-          and e.code == "changed_elsewhere"
+        expect meg.client.send(Server.items.restore(seen)) fails e and e.code == "changed_elsewhere"
       }
     }
 
@@ -146,10 +145,9 @@ test "a retired item can't be issued until it's restored" {
     laptop = meg.buy("LT-1")
     meg.retire(laptop)
     expect meg.issue(laptop, ann) fails e and e.message == "That item has been retired."
-    meg.client.send(Server.items.restore(laptop))
+    meg.restore(laptop)
     ann.accept(meg.issue(laptop, ann))
-    expect meg.client.send(Server.items.restore(laptop)) fails e
-      and e.message.contains("already back")
+    expect meg.restore(laptop) fails e and e.message.contains("already back")
     expect ann.held() == ["LT-1"]
   })
 }

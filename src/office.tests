@@ -82,6 +82,8 @@ pub fn Worker.retire(self, item_id: Str) {
   @client.send(Server.items.retire(@look_at(item_id), "Lost"))
 }
 
+pub fn Worker.restore(self, item_id: Str) { @client.send(Server.items.restore(@look_at(item_id))) }
+
 // A scene starts on Monday, March 1, 2027.
 pub fn march(day: Int) -> WorkingDay {
   time.Date.of(2027, 3, day) else panic("March has no such day")

@@ -84,7 +84,7 @@ fn Scene.send(edit self, step: Step) {
     :remind => client.send(Server.offers.remind(@offer_ids[step.offer]))
     :take_back => client.send(Server.items.take_back(@workers[manager].look_at(item_id), "Found"))
     :retire => client.send(Server.items.retire(@workers[manager].look_at(item_id), "Lost"))
-    :restore => client.send(Server.items.restore(item_id))
+    :restore => client.send(Server.items.restore(@workers[manager].look_at(item_id)))
     :add_last_day => actor.set_last_day(person, date(step.day))
     :change_last_day =>
       _ = client.send(Server.last_days.change("UTC", person.id, Edit.of(old_date, date(step.day))))

@@ -1,5 +1,6 @@
 // One item, for a manager: who has it now, and everyone who had it before.
 import avatar { Avatar }
+import calls
 import icons { Icon }
 import locale
 import ../../src/account
@@ -71,12 +72,13 @@ type OpenDialog = editing | issuing | taking_back | retiring
 
 view ItemButtons(record: ItemRecord) {
   live item = record.item
+  live decision = calls.deciding_on(record.whereabouts)
   var open: OpenDialog? = none
 
   <div class="row">
     <button class="ghost" on.click={@open = :editing}><Icon name={icons.pencil}/>"Edit"</button>
     if @item.is_retired {
-      <button on.click={await Server.items.restore(@item.id)}>"Put back in stock"</button>
+      <button on.click={await Server.items.restore(@decision.seen)}>"Put back in stock"</button>
     } else {
       <button class="ghost" on.click={@open = :retiring}>
         <Icon name={icons.archive}/>"Retire"
