@@ -3,6 +3,7 @@ import test_tabs { BrowserTab, css }
 import server/scenarios { becomes_true, wait }
 import ./main { play }
 import ./office { hire, the_manager }
+import ./state { Details }
 
 with scenarios, test_tabs
 
@@ -95,6 +96,20 @@ test "Accept on an old screen says that the offer was withdrawn" {
       () => tab.is_visible("That offer has been withdrawn, so nothing has changed hands."),
     )
     expect held(tab) == [] and ann.held() == ["LT-1"]
+  })
+}
+
+test "Accept on an old screen doesn't take on an item that has been edited into another" {
+  play(() => {
+    (meg, ann) = (the_manager(), hire("Ann"))
+    item_id = meg.buy("HS-1", "Jabra", :headset)
+    _ = meg.issue(item_id, ann)
+    tab = ann.client.open_tab("/")
+    tab.set_network(:late_request(2s))
+    tab.click("Accept HS-1")
+    meg.set_details(item_id, Details { tag: "LT-9", name: "MacBook" })
+    wait(5s)
+    expect ann.held() == [] and ann.offered() == ["LT-9"]
   })
 }
 

@@ -1,5 +1,5 @@
 // The small office that the scenes share.
-import calls { Seen }
+import calls { Edit, Seen }
 import time
 import server/scenarios { TestClient }
 import ../share/kinds { Kind }
@@ -72,6 +72,11 @@ pub fn Worker.offered(self) -> List<Text> {
 // What a manager's screen would show of an item now.
 pub fn Worker.look_at(self, item_id: Str) -> Seen<items.Whereabouts> {
   Seen.of(@client.send(Server.items.one(item_id)).whereabouts)
+}
+
+pub fn Worker.set_details(self, item_id: Str, details: Details) {
+  saved = copy @client.send(Server.items.one(item_id)).item.details
+  _ = @client.send(Server.items.update(item_id, Edit.of(saved, details)))
 }
 
 pub fn Worker.take_back(self, item_id: Str) {
