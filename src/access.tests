@@ -71,7 +71,7 @@ test "colleagues can't tell that someone is leaving" with scenarios {
 fn probe_with_offer(outsider: Worker, item_id: Str, receiver: Worker) {
   offer = outsider.pass_on(item_id, receiver)
   wait(24h)
-  outsider.client.send(Server.offers.remind(offer))
+  outsider.client.send(Server.offers.remind(offer.id))
   outsider.withdraw(offer)
 }
 

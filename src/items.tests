@@ -103,8 +103,8 @@ fn Happening.happen(self, meg: Worker, id: Str) {
     :edit_details => _ = meg.client.send(Server.items.update(id, retagged(item.details, other_tag)))
     :issue => _ = meg.issue(id, meg)
     :give_back => _ = meg.give_back(id)
-    :accept => meg.accept(item.offer?.id else fail calls.not_found())
-    :withdraw => meg.withdraw(item.offer?.id else fail calls.not_found())
+    :accept => meg.accept(item.offer else fail calls.not_found())
+    :withdraw => meg.withdraw(item.offer else fail calls.not_found())
     :take_back => meg.take_back(id)
     :retire => meg.retire(id)
     :restore => meg.restore(id)

@@ -39,7 +39,7 @@ test "a receiver can be reminded once a day, while they could still accept" with
     (meg, ann, bo, mal) = (the_manager(), hire("Ann"), hire("Bo"), hire("Mal"))
     since = checkpoint()
     offer = ann.pass_on(meg.equip(ann, "LT-1"), bo)
-    reminding = Server.offers.remind(offer)
+    reminding = Server.offers.remind(offer.id)
     expect ann.client.send(reminding) fails e and e.message.contains("less than a day ago")
 
     wait(23h + 59m)

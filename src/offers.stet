@@ -1,6 +1,6 @@
 // Making, answering and withdrawing offers. Passing an item on, giving it back and issuing it are
 // all offers, which differ only in who gives and who receives.
-import calls
+import calls { Seen }
 import server/backend { Staff, Tx, User }
 import server/jobs { Queue }
 import ../share/reminders
@@ -10,7 +10,7 @@ import ./items
 import ./offer_mail
 import ./roles { Role }
 import ./shown { ShownOffer }
-import ./state { Item, Offer, OfferStatus, Party, State }
+import ./state { Details, Item, Offer, OfferStatus, Party, State }
 
 pub type Note = state.Note
 
@@ -140,9 +140,15 @@ export mutation remind(user: User, edit db: State, edit tx: Tx, id: Text) {
 }
 
 // ## Closing an offer
-// An offer's terms never change, so its id says exactly what was on the person's screen.
+// An offer's terms never change, so its id says which handover was on the person's screen. The item
+// can be edited, so whoever accepts also sends the details that she was shown.
 
-export mutation accept(user: User, edit db: State, edit tx: Tx, id: Text) {
+export mutation accept(user: User, edit db: State, edit tx: Tx, id: Text, seen: Seen<Details>) {
+  // Nobody takes on anything but what she was shown.
+  claim if succeeds {
+    db.offers.row(id) is some(saved) and db.items.row(saved.item_id)?.details == seen.value
+  }
+
   // Nobody is told that they've accepted an offer that was withdrawn.
   claim if (old db).offers.row(id)?.status == :withdrawn { fails }
   claim succeeds

@@ -79,7 +79,8 @@ test "nobody offers, answers or withdraws for someone else" {
     expect meg.accept(offer) fails e and e.kind is :forbidden
     expect meg.decline(offer) fails e and e.kind is :forbidden
     expect bo.withdraw(offer) fails e and e.kind is :forbidden
-    expect anonymous().send(Server.offers.accept(offer)) fails e and e.kind is :signed_out
+    expect anonymous().send(Server.offers.accept(offer.id, Seen.of(offer.details))) fails e
+      and e.kind is :signed_out
     expect ann.held() == ["LT-1"] and bo.offered() == ["LT-1"]
   })
 }
@@ -120,7 +121,8 @@ test "when two managers issue the same item at once, one person is offered it" {
 test "an item is on exactly one list, even if the server crashes while it's accepted" {
   play(() => {
     (meg, ann, bo) = (the_manager(), hire("Ann"), hire("Bo"))
-    accepting = Server.offers.accept(ann.pass_on(meg.equip(ann, "LT-1"), bo))
+    offer = ann.pass_on(meg.equip(ann, "LT-1"), bo)
+    accepting = Server.offers.accept(offer.id, Seen.of(offer.details))
     same_call = bo.client.with_header("idempotency-key", "accepting")
     _ = simulate(() => same_call.post_call(accepting))
     expect ann.held() + bo.held() == ["LT-1"]

@@ -9,6 +9,7 @@ import ./items
 import ./offers
 import ./people { invited }
 import ./roles { Role }
+import ./shown { ShownOffer }
 import ./state { Details, WorkingDay }
 import ./last_days
 
@@ -43,21 +44,32 @@ pub fn Worker.equip(
   item_id
 }
 
-pub fn Worker.issue(self, item_id: Str, receiver: Worker) -> Text {
-  @client.send(Server.offers.issue(item_id, receiver.id, ""))
+// These three return the new offer, as a screen would show it now.
+pub fn Worker.issue(self, item_id: Str, receiver: Worker) -> ShownOffer {
+  id = @client.send(Server.offers.issue(item_id, receiver.id, ""))
+  offer_in(@client.send(Server.offers.all_open()), id)
 }
 
-pub fn Worker.pass_on(self, item_id: Str, receiver: Worker, note: Str = "") -> Text {
-  @client.send(Server.offers.pass_on(item_id, receiver.id, note))
+pub fn Worker.pass_on(self, item_id: Str, receiver: Worker, note: Str = "") -> ShownOffer {
+  id = @client.send(Server.offers.pass_on(item_id, receiver.id, note))
+  offer_in(@client.send(Server.holdings.mine()).outgoing, id)
 }
 
-pub fn Worker.give_back(self, item_id: Str) -> Text {
-  @client.send(Server.offers.give_back(item_id, ""))
+pub fn Worker.give_back(self, item_id: Str) -> ShownOffer {
+  id = @client.send(Server.offers.give_back(item_id, ""))
+  offer_in(@client.send(Server.holdings.mine()).outgoing, id)
 }
 
-pub fn Worker.accept(self, offer_id: Str) { @client.send(Server.offers.accept(offer_id)) }
-pub fn Worker.decline(self, offer_id: Str) { @client.send(Server.offers.decline(offer_id, "")) }
-pub fn Worker.withdraw(self, offer_id: Str) { @client.send(Server.offers.withdraw(offer_id)) }
+fn offer_in(open: [ShownOffer], id: Str) -> ShownOffer {
+  open.first_where(offer => offer.id == id) else panic("a new offer wasn't listed")
+}
+
+pub fn Worker.accept(self, offer: ShownOffer) {
+  @client.send(Server.offers.accept(offer.id, Seen.of(offer.details)))
+}
+
+pub fn Worker.decline(self, offer: ShownOffer) { @client.send(Server.offers.decline(offer.id, "")) }
+pub fn Worker.withdraw(self, offer: ShownOffer) { @client.send(Server.offers.withdraw(offer.id)) }
 
 // The tags of what they hold.
 pub fn Worker.held(self) -> List<Text> {

@@ -1,5 +1,6 @@
 // Proves that an employee can't find out a colleague's last day before it's over. Nothing calls
 // this code. access.tests tries the same on the whole server, and finds new exports by itself.
+import calls { Seen }
 import server/backend { Now, Tx, User }
 import server/members { Member }
 import server/private_rows { Private }
@@ -10,7 +11,7 @@ import ./holdings
 import ./leavers
 import ./offers
 import ./roles { Role }
-import ./state { LastDay, Note, State }
+import ./state { Details, LastDay, Note, State }
 
 // Two things that might be saved about one person. None means that they're staying.
 pub data Secret { person_id: Text, first: LastDay?, second: LastDay? }
@@ -131,10 +132,11 @@ pub fn remind_doesnt_tell(trial: Trial, id: Text) -> ProofOnly<Bool> fails nothi
   trial.ends_alike((db, tx) => offers.remind(trial.user, edit db, edit tx, id))
 }
 
-pub fn accept_doesnt_tell(trial: Trial, id: Text) -> ProofOnly<Bool> fails nothing {
+pub fn accept_doesnt_tell(trial: Trial, id: Text, seen: Seen<Details>) -> ProofOnly<Bool>
+    fails nothing {
   claim result
 
-  trial.ends_alike((db, tx) => offers.accept(trial.user, edit db, edit tx, id))
+  trial.ends_alike((db, tx) => offers.accept(trial.user, edit db, edit tx, id, seen))
 }
 
 pub fn decline_doesnt_tell(trial: Trial, id: Text, note: Note) -> ProofOnly<Bool> fails nothing {

@@ -15,7 +15,7 @@ import ./offers
 import ./office { Worker, hire, march, the_manager }
 import ./people
 import ./random_steps { plan, seed_count }
-import ./shown { Who }
+import ./shown { ShownOffer, Who }
 import ./state { WorkingDay }
 
 const names: List<Text> = ["Admin", "Ann", "Bo"]
@@ -23,7 +23,7 @@ const names: List<Text> = ["Admin", "Ann", "Bo"]
 data Scene {
   workers: List<Worker>,
   item_ids: List<Text>,
-  offer_ids: List<Text> = [],
+  shown_offers: List<ShownOffer> = [],
   model: Model = Model(),
 }
 
@@ -75,13 +75,13 @@ fn Scene.send(edit self, step: Step) {
   (client, item_id) = (actor.client, copy @item_ids[step.item])
   old_date = date(@model.people[step.person].last_day else 0)
   match step.move {
-    :pass_on => @offer_ids.push(actor.pass_on(item_id, person))
-    :give_back => @offer_ids.push(actor.give_back(item_id))
-    :issue => @offer_ids.push(actor.issue(item_id, person))
-    :accept => actor.accept(@offer_ids[step.offer])
-    :decline => actor.decline(@offer_ids[step.offer])
-    :withdraw => actor.withdraw(@offer_ids[step.offer])
-    :remind => client.send(Server.offers.remind(@offer_ids[step.offer]))
+    :pass_on => @shown_offers.push(actor.pass_on(item_id, person))
+    :give_back => @shown_offers.push(actor.give_back(item_id))
+    :issue => @shown_offers.push(actor.issue(item_id, person))
+    :accept => actor.accept(@shown_offers[step.offer])
+    :decline => actor.decline(@shown_offers[step.offer])
+    :withdraw => actor.withdraw(@shown_offers[step.offer])
+    :remind => client.send(Server.offers.remind(@shown_offers[step.offer].id))
     :take_back => client.send(Server.items.take_back(@workers[manager].look_at(item_id), "Found"))
     :retire => client.send(Server.items.retire(@workers[manager].look_at(item_id), "Lost"))
     :restore => client.send(Server.items.restore(@workers[manager].look_at(item_id)))
@@ -191,7 +191,7 @@ fn Scene.compare_history(self, person: Int, events: [ShownEvent]) {
 fn Scene.open_ids(self, matches: fn(model.Offer) -> Bool) -> List<Text> {
   var ids = List<Text>()
   for position, offer in @model.offers {
-    if offer.is_open and matches(offer) { ids.push(@offer_ids[position]) }
+    if offer.is_open and matches(offer) { ids.push(@shown_offers[position].id) }
   }
 
   ids

@@ -75,7 +75,7 @@ test "an item's screen says who has it, and tells its whole story" {
     tab.click("Issue it")
     expect tab.is_visible("The office has it now") and tab.is_visible("From the office to Ann")
 
-    ann.accept(ann.client.send(Server.holdings.mine()).incoming[0].id)
+    ann.accept(ann.client.send(Server.holdings.mine()).incoming[0])
     _ = ann.pass_on(laptop, bo)
     expect becomes_true(15s, () => tab.is_visible("From Ann to Bo"))
       and tab.is_visible("Ann has it now")

@@ -53,7 +53,8 @@ with server():
     rows = "\n".join(f"LT-{n}\tThinkPad X1 Carbon\tLaptop\tPF{n:08}" for n in range(ITEM_COUNT))
     assert call("spreadsheet/add_rows", pasted=rows) == ITEM_COUNT
     for item in call("items/list")[:ISSUED_COUNT]:
-        call("offers/accept", id=call("offers/issue", item_id=item["id"], person_id=me, note=""))
+        offer = call("offers/issue", item_id=item["id"], person_id=me, note="")
+        call("offers/accept", id=offer, seen=item["details"])
     call("last_days/add", zone="UTC", person_id=me, date="2099-01-01")
 
 with server():

@@ -1,4 +1,5 @@
 // An open offer, with the buttons that the server allows this person.
+import calls
 import widgets/relative_time { RelativeTime }
 import widgets/toasts
 import ../../share/reminders
@@ -38,6 +39,7 @@ view OfferRow(offer: ShownOffer, me: Me) {
 }
 
 view AnswerButtons(offer: ShownOffer) {
+  live decision = calls.deciding_on(offer.details)
   var is_declining = false
 
   <button aria-label="Decline {offer.details.tag}" on.click={@is_declining = true}>
@@ -49,7 +51,7 @@ view AnswerButtons(offer: ShownOffer) {
     on.click={
       place = if offer.receiver.id is none { "back in stock" } else { "now on your list" }
       done = "{offer.details.name} is {place}."
-      await Server.offers.accept(offer.id)
+      await Server.offers.accept(offer.id, @decision.seen)
       toasts.show(done, kind: :success)
     }
   >
