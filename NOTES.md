@@ -19,7 +19,7 @@ Who may see and do what:
 Equipment:
 - Every issued item has exactly one holder.
 - An item stays on the giver's list until the receiver accepts it, unless a manager takes it back to the office.
-- Nothing gets onto my list unless I accept it.
+- Nothing gets onto my list unless I accept it. If the item has been edited since my screen showed it, I'm told, and have to accept again.
 - Only an item's holder can offer it, and to one receiver at a time.
 - An offer that has been withdrawn, declined or accepted is closed for good. It can't be accepted from an old screen, even if the same item has been offered to me again.
 - A retired item is on nobody's list, and can't be offered.

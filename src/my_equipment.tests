@@ -110,6 +110,11 @@ test "Accept on an old screen doesn't take on an item that has been edited into 
     meg.set_details(item_id, Details { tag: "LT-9", name: "MacBook" })
     wait(5s)
     expect ann.held() == [] and ann.offered() == ["LT-9"]
+    expect tab.has_text(css("body"), "This item has been edited since you saw it.")
+
+    tab.set_network(:ok)
+    tab.click("Accept LT-9")
+    expect ann.held() == ["LT-9"]
   })
 }
 

@@ -154,6 +154,7 @@ export mutation accept(user: User, edit db: State, edit tx: Tx, id: Text, seen: 
   claim succeeds
     == ((old db).offers.row(id) is some(saved)
       and awaits_answer(saved, user)
+      and (old db).items.row(saved.item_id)?.details == seen.value
       and not (saved.receiver != :office and (old db).has_left(user.id, tx.now)))
   claim if succeeds { db.offers.row(id)?.status == :accepted }
 
@@ -166,6 +167,10 @@ export mutation accept(user: User, edit db: State, edit tx: Tx, id: Text, seen: 
   if db.open_offer(offer.item_id) is not none { panic("an item had two open offers") }
   item = db.item(offer.item_id)
   if item.holder != offer.giver { panic("an open offer wasn't from the item's holder") }
+  seen.check_unchanged(
+    item.details,
+    message: "This item has been edited since you saw it. Check it, and try again.",
+  )
   db.items.put(offer.item_id, Item { ..item, holder: offer.receiver, since: tx.now })
   history.record(edit db, edit tx, offer.item_id, :accepted, offer.giver, offer.receiver)
 }
