@@ -5,6 +5,7 @@ import ./main { play }
 import ./office { hire, march, the_manager }
 import ./offers
 import ./people
+import ./items
 
 with scenarios
 
@@ -58,6 +59,25 @@ test "a receiver can be reminded once a day, while they could still accept" with
     expect ann.client.send(reminding) fails e and e.message.starts_with("Bo has left")
     ann.withdraw(offer)
     expect ann.client.send(reminding) fails e and e.message.contains("has been withdrawn")
+  })
+}
+
+test "offering and withdrawing over and over doesn't flood a colleague, or the item's history" {
+  play(() => {
+    (meg, ann, bo) = (the_manager(), hire("Ann"), hire("Bo"))
+    (laptop, since) = (meg.equip(ann, "LT-1"), checkpoint())
+    for _ in 0..50 {
+      offer = ann.pass_on(laptop, bo) catch refusal {
+        expect refusal.message.starts_with("You've offered this item 20 times")
+        continue
+      }
+
+      wait(5s)
+      ann.withdraw(offer)
+    }
+
+    expect mail_count("Bo", since) == 20
+    expect meg.client.send(Server.items.one(laptop)).events.size == 43
   })
 }
 
