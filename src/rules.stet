@@ -51,6 +51,12 @@ pub State is saved_state.Stored {
     )
     proved require kept_receivers
 
+    kept_pace = tx.keeps_rule(
+      "nobody offers an item over and over in one day",
+      offers_are_paced(before, after, tx.now),
+    )
+    proved require kept_pace
+
     kept_history = tx.keeps_rule(
       "the history is never rewritten",
       events.all_old_rows(before.events, _ => false),
@@ -177,6 +183,14 @@ inline fn receivers_are_here(before: State, after: State, now: Moment) -> Bool {
     offer = new_offer else return true
     :person(receiver_id) = offer.receiver else return true
     offer.status is :declined | :withdrawn or not before.has_left(receiver_id, now)
+  })
+}
+
+inline fn offers_are_paced(before: State, after: State, now: Moment) -> Bool {
+  after.offers.all_changes(before.offers, (_, old_offer, new_offer) => {
+    (none, some(offer)) = (old_offer, new_offer) else return true
+    offer.giver == :office
+      or before.daily_offer_count(offer.item_id, offer.giver, now) < max_daily_offers
   })
 }
 

@@ -148,6 +148,16 @@ pub fn State.open_offer(self, item_id: Str) -> (Text, Offer)? {
   @offers.find(it => it.item, item_id)
 }
 
+// Each offer sends a mail and is kept for good, so one person mustn't be able to make any number.
+// The limit is for each item, so that a leaver can hand over all that she holds in a day.
+pub const max_daily_offers = 20
+
+// How often `giver` has offered the item in the last 24 hours.
+pub fn State.daily_offer_count(self, item_id: Str, giver: Party, now: Moment) -> Int {
+  lines = @events.all_with_key(it => it.item, item_id).values()
+  lines.count(event => event.kind == :offered and event.giver == giver and now - event.at < 24h)
+}
+
 // A last day stops being a secret once it's over, so anyone may be told this.
 pub fn State.has_left(self, person_id: Str, now: Moment) -> Bool {
   stored = @last_days.get(person_id) else return false

@@ -245,3 +245,11 @@ test "nothing is offered to or accepted by someone whose last day is over" {
   end_employment(edit before, "bo")
   expect broken_by("bo", db => give_laptop(edit db, "second", bo), [], before) == rule
 }
+
+test "a person offers an item at most 20 times a day" {
+  (earlier_count, offering) = (each(19, 20), line("ann", :offered, "phone", ann, bo))
+  var before = sample_state()
+  for _ in 0..earlier_count { record(edit before, offering) }
+  expect broken_by("ann", db => db.offers.put("new", offer_to_bo("phone")), [offering], before)
+    == if earlier_count == 19 { none } else { "nobody offers an item over and over in one day" }
+}
