@@ -22,6 +22,7 @@ Equipment:
 - Nothing gets onto my list unless I accept it. If the item has been edited since my screen showed it, I'm told, and have to accept again.
 - Only an item's holder can offer it, and to one receiver at a time.
 - An offer that has been withdrawn, declined or accepted is closed for good. It can't be accepted from an old screen, even if the same item has been offered to me again.
+- A person offers any one item at most 20 times in 24 hours, returns included. The office has no limit.
 - A retired item is on nobody's list, and can't be offered.
 - No two items have the same asset tag.
 - No item or offer is ever deleted, and an item's history is never rewritten.

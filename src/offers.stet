@@ -10,7 +10,7 @@ import ./items
 import ./offer_mail
 import ./roles { Role }
 import ./shown { ShownOffer }
-import ./state { Details, Item, Offer, OfferStatus, Party, State }
+import ./state { Details, Item, Offer, OfferStatus, Party, State, max_daily_offers }
 
 pub type Note = state.Note
 
@@ -43,7 +43,7 @@ export mutation pass_on(
   note: Note,
 ) -> Text {
   claim succeeds
-    == (can_offer(old db, item_id, :person(user.id))
+    == (can_offer(old db, item_id, :person(user.id), tx.now)
       and person_id != user.id
       and works_here(old db, old tx, person_id))
   claim if succeeds { is_on_offer(db, result, item_id, :person(person_id)) }
@@ -64,7 +64,7 @@ export mutation give_back(
   item_id: Text,
   note: Note,
 ) -> Text {
-  claim succeeds == can_offer(old db, item_id, :person(user.id))
+  claim succeeds == can_offer(old db, item_id, :person(user.id), tx.now)
   claim if succeeds { is_on_offer(db, result, item_id, :office) }
 
   item = access.own_item(db, user, item_id)
@@ -79,7 +79,8 @@ export mutation issue(
   person_id: Text,
   note: Note,
 ) -> Text {
-  claim succeeds == (can_offer(old db, item_id, :office) and works_here(old db, old tx, person_id))
+  claim succeeds
+    == (can_offer(old db, item_id, :office, tx.now) and works_here(old db, old tx, person_id))
   claim if succeeds { is_on_offer(db, result, item_id, :person(person_id)) }
 
   item = items.find(db, item_id)
@@ -114,6 +115,12 @@ fn make(
   if db.open_offer(item_id) is some((_, open)) {
     fail calls.invalid(
       "It's already on offer to {shown.who(db, open.receiver).name}. Withdraw that offer first."
+    )
+  }
+
+  if giver != :office and db.daily_offer_count(item_id, giver, tx.now) >= max_daily_offers {
+    fail calls.invalid(
+      "You've offered this item {max_daily_offers} times in a day. Try tomorrow, or ask a manager."
     )
   }
 
@@ -217,8 +224,9 @@ fn check_is_open(offer: Offer) {
 // ## When each call has to succeed
 // A server that refused everything would keep all of rules.stet.
 
-spec fn can_offer(db: State, item_id: Text, giver: Party) -> Bool {
+spec fn can_offer(db: State, item_id: Text, giver: Party, now: Moment) -> Bool {
   item = db.items.row(item_id) else return false
+  if giver != :office and db.daily_offer_count(item_id, giver, now) >= 20 { return false }
   item.holder == giver and not item.is_retired and every id: Text {
     if db.offers.row(id) is some(offer) and offer.item_id == item_id { offer.status != :open }
   }

@@ -1,6 +1,6 @@
 // These call the server directly, as anyone could.
 import tasks
-import server/scenarios { anonymous, kill, start }
+import server/scenarios { anonymous, kill, start, wait }
 import ./main { play }
 import ./office { hire, the_manager }
 import ./people
@@ -60,6 +60,25 @@ test "an item is on offer to one receiver at a time, who has to work here" {
     _ = ann.pass_on(laptop, bo)
     expect ann.pass_on(laptop, meg) fails e and e.message.contains("already on offer to Bo")
     expect ann.give_back(laptop) fails e and e.message.contains("already on offer to Bo")
+  })
+}
+
+test "the daily limit holds up just that giver and that item, and only for 24 hours" {
+  play(() => {
+    (meg, ann, bo) = (the_manager(), hire("Ann"), hire("Bo"))
+    (laptop, phone) = (meg.buy("LT-1"), meg.equip(ann, "PH-1"))
+    for _ in 0..20 { meg.withdraw(meg.issue(laptop, ann)) }
+    ann.accept(meg.issue(laptop, ann))
+    for _ in 0..19 { ann.withdraw(ann.give_back(laptop)) }
+    bo.accept(ann.pass_on(laptop, bo))
+    ann.accept(bo.pass_on(laptop, ann))
+
+    wait(23h + 59m)
+    expect ann.give_back(laptop) fails e and e.message.contains("20 times in a day")
+    meg.accept(ann.give_back(phone))
+    wait(1m)
+    meg.accept(ann.give_back(laptop))
+    expect ann.held() == []
   })
 }
 

@@ -55,11 +55,13 @@ with server():
     for item in call("items/list")[:ISSUED_COUNT]:
         offer = call("offers/issue", item_id=item["id"], person_id=me, note="")
         call("offers/accept", id=offer, seen=item["details"])
+        call("offers/give_back", item_id=item["id"], note="")
     call("last_days/add", zone="UTC", person_id=me, date="2099-01-01")
 
 with server():
     assert len(call("items/list")) == ITEM_COUNT
     [leaver] = call("leavers/list")
     assert len(leaver["holdings"]["items"]) == ISSUED_COUNT and not leaver["is_cleared"]
+    assert len(leaver["holdings"]["outgoing"]) == ISSUED_COUNT
     sheet = browser.open(f"{URL}/register.csv", timeout=60).read()
     assert len(sheet.splitlines()) == ITEM_COUNT + 1
