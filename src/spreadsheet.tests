@@ -22,6 +22,16 @@ expect read_rows(each("", " \n", "Tag,Name")) fails e and e.message == "Paste at
 expect read_rows("Tag,Name\nTag,Luggage tag")
   == [Details { tag: "Tag", name: "Luggage tag", kind: :other }]
 
+test "a heading under an empty row isn't listed as an item" {
+  expect read_rows("\t\t\nTag\tName\tKind\nLT-1\tMac\tLaptop")
+    == [Details { tag: "LT-1", name: "Mac" }]
+}
+
+test "a name isn't split at its own commas" {
+  expect read_rows(each("LT-1;Dell, 16 GB, black", `LT-1, "Dell, 16 GB, black"`))
+    == [Details { tag: "LT-1", name: "Dell, 16 GB, black", kind: :other }]
+}
+
 test "a cell that's too long is refused, and not cut short" {
   (tag, name, serial) = ("t".repeat(30), "n".repeat(80), "s".repeat(60))
   expect read_rows("{tag},{name},Laptop,{serial}") == [Details { tag, name, serial }]
