@@ -40,6 +40,62 @@ test "a cell that's too long is refused, and not cut short" {
   expect read_rows("{tag},{name},Laptop,{serial}s") fails e and e.message.contains("serial number")
 }
 
+table Piece | text: Str {
+  word      | "Dell"
+  number    | "27"
+  space     | " "
+  comma     | ","
+  semicolon | ";"
+  bar       | "|"
+  quote     | "\""
+}
+
+table Format | separator: Str {
+  tabs       | "\t"
+  commas     | ","
+  typed      | ", "
+  semicolons | ";"
+  bars       | "|"
+}
+
+data DrawnRow { tag: List<Piece>, name: List<Piece>, kind: Kind?, follows_gap: Bool }
+
+fn spell(pieces: [Piece], max_size: Size) -> Text {
+  "A{pieces.map(piece => Text(piece.text)).join("").first_bytes(max_size)}Z"
+}
+
+fn quoted_if_it_has(marks: Str, text: Str) -> Text {
+  if text.bytes.any(byte => marks.bytes.has(byte)) {
+    `"` + text.replace(`"`, `""`) + `"`
+  } else {
+    text
+  }
+}
+
+// A tag is quoted if it has any separator, since "A;1,Dell" could mean two things.
+test "a sheet is read as exactly its items" (
+  format: Format,
+  has_heading: Bool,
+  rows: List<DrawnRow>,
+) {
+  var lines = List<Text>(), expected = List<Details>()
+  for index, row in rows {
+    (tag, name) = ("{spell(row.tag, 10)}{index}", spell(row.name, 70))
+    expected.push(Details { tag, name, kind: row.kind else :other })
+
+    if row.follows_gap { lines.push(format.separator) }
+    if index == 0 and has_heading { lines.push("Tag{format.separator}Name") }
+    var cells: List<Text> = [
+      quoted_if_it_has(`",;|`, tag),
+      quoted_if_it_has(`"` + format.separator.trim(), name),
+    ]
+    if row.kind is some(kind) { cells.push(kind.label) }
+    lines.push(cells.join(format.separator))
+  }
+
+  if not rows.is_empty() { expect read_rows(lines.join("\n")) == expected }
+}
+
 test "any text is either read or refused" (pasted: Text) {
   listed = read_rows(pasted) catch _ { return }
   expect not listed.is_empty()
