@@ -43,4 +43,5 @@ Leavers:
 - A last day doesn't close an account. A manager disables it, after which the person can't sign in or be offered anything. What she holds stays on her list, and her offers stay open.
 - Equipment can be offered to someone who hasn't yet used her invitation, which then can't be withdrawn until those offers are.
 - Only managers change names: their own, and those of people whose accounts they may disable.
-- An import lists all of its rows or none, and they start in stock. A first row that begins with "Tag" or "Asset tag" is a heading, and a kind that the app doesn't know becomes Other.
+- An import lists all of its rows or none, and they start in stock. Empty rows are skipped. The first of the rest is a heading if its first cell is just "Tag" or "Asset tag". A kind that the app doesn't know becomes Other.
+- An import is split at tabs if it has any, and otherwise at the comma, semicolon or bar that ends its first cell. No cell may have a line break, even in a column that's ignored.

@@ -28,24 +28,42 @@ export mutation add_rows(_manager: Staff, edit db: State, edit tx: Tx, pasted: T
 
 // The columns are the tag, the name, the kind and the serial number, and any others are ignored.
 fn read_rows(pasted: Str) -> List<Details> {
-  separator = if pasted.has('\t') { '\t' } else { csv.guess_separator(pasted) }
+  separator = separator_of(pasted)
 
   // A spreadsheet copies a name such as `Dell 27"` without quoting it, which `repair` puts right.
-  repaired = csv.repair(pasted, separator, csv.Leniency { quotes: :allow_bare })
+  repaired =
+    csv.repair(pasted, separator, csv.Leniency { quotes: :allow_bare, trim_around_quotes: true })
   rows = csv.rows(repaired, separator) catch problem {
     fail calls.invalid("Line {problem.line} can't be read. Check its quotation marks.")
   }
 
+  first_filled = rows.find_where(cells => not is_blank_row(cells))
   var listed = List<Details>()
   for index, cells in rows {
-    is_heading = index == 0 and unicode.name_key(cell(cells, 0)) is "tag" | "asset tag"
-    if is_heading or cells.all(text => text.is_blank()) { continue }
+    is_heading = first_filled == index and unicode.name_key(cell(cells, 0)) is "tag" | "asset tag"
+    if is_heading or is_blank_row(cells) { continue }
     listed.push(read_row(cells, index + 1))
   }
 
   if listed.is_empty() { fail calls.invalid("Paste at least one row.") }
   listed
 }
+
+// Unless there are tabs, it's whatever ends the first cell. Counting them would be misled by a name
+// such as "Dell, 16 GB, black".
+fn separator_of(pasted: Str) -> csv.Separator {
+  if pasted.has('\t') { return '\t' }
+
+  var is_quoted = false
+  for byte in pasted.bytes {
+    if byte == '"' { is_quoted = not is_quoted }
+    if byte is ',' | ';' | '|' and not is_quoted { return byte }
+  }
+
+  ','
+}
+
+fn is_blank_row(cells: [Text]) -> Bool { cells.all(text => text.is_blank()) }
 
 fn read_row(cells: [Text], number: Int) -> Details {
   // A quotation mark that's never closed would otherwise swallow the rows after it.
