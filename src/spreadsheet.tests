@@ -18,6 +18,9 @@ expect read_rows("LT-1\tThinkPad\nLT-2\t") fails e and e.message.starts_with("Ro
 expect read_rows("LT-1\t\"ThinkPad\nLT-2\tMac") fails e and e.message.contains("quotation marks")
 expect read_rows(each("", " \n", "Tag,Name")) fails e and e.message == "Paste at least one row."
 
+// A row's number counts the empty lines above it, as a spreadsheet does.
+expect read_rows("LT-1,Mac\n\n\nLT-2,") fails e and e.message.starts_with("Row 4 needs a name")
+
 // Only the first row can be a heading.
 expect read_rows("Tag,Name\nTag,Luggage tag")
   == [Details { tag: "Tag", name: "Luggage tag", kind: :other }]
