@@ -33,16 +33,12 @@ fn read_rows(pasted: Str) -> List<Details> {
   // A spreadsheet copies a name such as `Dell 27"` without quoting it, which `repair` puts right.
   repaired =
     csv.repair(pasted, separator, csv.Leniency { quotes: :allow_bare, trim_around_quotes: true })
-  rows = csv.rows(repaired, separator) catch problem {
-    fail calls.invalid("Line {problem.line} can't be read. Check its quotation marks.")
-  }
-
-  first_filled = rows.find_where(cells => not is_blank_row(cells))
-  var listed = List<Details>()
-  for index, cells in rows {
-    is_heading = first_filled == index and unicode.name_key(cell(cells, 0)) is "tag" | "asset tag"
-    if is_heading or is_blank_row(cells) { continue }
-    listed.push(read_row(cells, index + 1))
+  var reader = csv.reader(repaired, separator), listed = List<Details>(), is_first = true
+  while next_row(edit reader) {
+    if reader.row.all(text => text.is_blank()) { continue }
+    is_heading = is_first and unicode.name_key(cell(reader.row, 0)) is "tag" | "asset tag"
+    is_first = false
+    if not is_heading { listed.push(read_row(reader.row, reader.row_number)) }
   }
 
   if listed.is_empty() { fail calls.invalid("Paste at least one row.") }
@@ -63,7 +59,11 @@ fn separator_of(pasted: Str) -> csv.Separator {
   ','
 }
 
-fn is_blank_row(cells: [Text]) -> Bool { cells.all(text => text.is_blank()) }
+fn next_row(edit reader: csv.Reader) -> Bool {
+  reader.next() catch problem {
+    fail calls.invalid("Line {problem.line} can't be read. Check its quotation marks.")
+  }
+}
 
 fn read_row(cells: [Text], number: Int) -> Details {
   // A quotation mark that's never closed would otherwise swallow the rows after it.

@@ -21,6 +21,10 @@ expect read_rows(each("", " \n", "Tag,Name")) fails e and e.message == "Paste at
 // A row's number counts the empty lines above it, as a spreadsheet does.
 expect read_rows("LT-1,Mac\n\n\nLT-2,") fails e and e.message.starts_with("Row 4 needs a name")
 
+// An exported file starts with a byte order mark.
+expect read_rows("\u{feff}\"Tag\",\"Name\"\r\n\"'007\",\"Mac\",\"Laptop\"\r\n")
+  == [Details { tag: "007", name: "Mac" }]
+
 // Only the first row can be a heading.
 expect read_rows("Tag,Name\nTag,Luggage tag")
   == [Details { tag: "Tag", name: "Luggage tag", kind: :other }]
