@@ -2,18 +2,17 @@
 import calls
 import editing { Draft }
 import router
-import widgets/dialog
 import widgets/toasts
 import ../../share/kinds { Kind }
 import ../../src/items { Details, ItemRecord }
 import ../../src/shown { ShownItem }
 import ../../src/spreadsheet
-import ./parts { Field, FormButtons, ItemTitle, NoteField }
+import ./parts { Field, FormButtons, FormDialog, ItemTitle, NoteField }
 
 pub view NewItemDialog(on.close) {
   var draft = Draft<Details>.blank()
 
-  <dialog.Dialog aria-label="New item" on.close={on.close()}>
+  <FormDialog label="New item" on.close={on.close()}>
     <form
       edits={edit @draft}
       key={1}
@@ -26,11 +25,11 @@ pub view NewItemDialog(on.close) {
       <DetailsFields details={edit @draft}/>
       <FormButtons submit="Add to the register" on.cancel={on.close()}/>
     </form>
-  </dialog.Dialog>
+  </FormDialog>
 }
 
 pub view ImportDialog(on.close) {
-  <dialog.Dialog aria-label="Import from a spreadsheet" on.close={on.close()}>
+  <FormDialog label="Import from a spreadsheet" on.close={on.close()}>
     <form
       on.submit={
         count = await Server.spreadsheet.add_rows(form)
@@ -55,13 +54,13 @@ pub view ImportDialog(on.close) {
       </div>
       <FormButtons submit="Add them all" on.cancel={on.close()}/>
     </form>
-  </dialog.Dialog>
+  </FormDialog>
 }
 
 pub view EditItemDialog(item: ShownItem, on.close) {
   var draft = Draft.of(item.details)
 
-  <dialog.Dialog aria-label="Edit this item" on.close={on.close()}>
+  <FormDialog label="Edit this item" on.close={on.close()}>
     <form
       edits={edit @draft}
       key={item.id}
@@ -74,13 +73,13 @@ pub view EditItemDialog(item: ShownItem, on.close) {
       <DetailsFields details={edit @draft}/>
       <FormButtons submit="Save" on.cancel={on.close()}/>
     </form>
-  </dialog.Dialog>
+  </FormDialog>
 }
 
 pub view TakeBackDialog(record: ItemRecord, on.close) {
   live decision = calls.deciding_on(record.whereabouts)
 
-  <dialog.Dialog aria-label="Take this item back" on.close={on.close()}>
+  <FormDialog label="Take this item back" on.close={on.close()}>
     <form
       on.submit={
         await Server.items.take_back(@decision.seen, form)
@@ -93,13 +92,13 @@ pub view TakeBackDialog(record: ItemRecord, on.close) {
       <NoteField label="Reason" placeholder="Left on her desk." required/>
       <FormButtons submit="Take it back" on.cancel={on.close()}/>
     </form>
-  </dialog.Dialog>
+  </FormDialog>
 }
 
 pub view RetireDialog(record: ItemRecord, on.close) {
   live decision = calls.deciding_on(record.whereabouts)
 
-  <dialog.Dialog aria-label="Retire this item" on.close={on.close()}>
+  <FormDialog label="Retire this item" on.close={on.close()}>
     <form
       on.submit={
         await Server.items.retire(@decision.seen, form)
@@ -112,7 +111,7 @@ pub view RetireDialog(record: ItemRecord, on.close) {
       <NoteField label="Reason" placeholder="Lost on a train." required/>
       <FormButtons submit="Retire it" on.cancel={on.close()}/>
     </form>
-  </dialog.Dialog>
+  </FormDialog>
 }
 
 view Consequences(item: ShownItem) {

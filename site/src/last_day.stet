@@ -3,13 +3,12 @@ import calls
 import editing { Draft }
 import locale
 import time
-import widgets/dialog
 import ../../src/colleagues { Colleague }
 import ../../src/last_days
 import ../../src/leavers { Leaver }
 import ../../src/people
 import ./clock
-import ./parts { Field, FormButtons }
+import ./parts { Field, FormButtons, FormDialog }
 import ./person_picker { PersonPicker }
 
 // As in "Mar 5, 2027 (in 4 days)".
@@ -28,7 +27,7 @@ pub view AddLeaverDialog(leaver_ids: List<Text>, on.close) {
       .map(person => Colleague { id: person.id, name: person.name, email: person.email })
   })
 
-  <dialog.Dialog aria-label="Someone is leaving" on.close={on.close()}>
+  <FormDialog label="Someone is leaving" on.close={on.close()}>
     // allow(unchecked-edit): The fields start blank, and replace nothing.
     <form
       on.submit={
@@ -42,14 +41,14 @@ pub view AddLeaverDialog(leaver_ids: List<Text>, on.close) {
       <Field label="Last working day" name="date" type="date" required/>
       <FormButtons submit="Save" on.cancel={on.close()}/>
     </form>
-  </dialog.Dialog>
+  </FormDialog>
 }
 
 pub view ChangeLastDayDialog(leaver: Leaver, on.close) {
   var draft = Draft.of(leaver.last_day)
   live decision = calls.deciding_on(leaver.last_day)
 
-  <dialog.Dialog aria-label="Change a last day" on.close={on.close()}>
+  <FormDialog label="Change a last day" on.close={on.close()}>
     <form
       edits={edit @draft}
       key={leaver.id}
@@ -71,5 +70,5 @@ pub view ChangeLastDayDialog(leaver: Leaver, on.close) {
       </p>
       <FormButtons submit="Save" on.cancel={on.close()}/>
     </form>
-  </dialog.Dialog>
+  </FormDialog>
 }

@@ -1,13 +1,12 @@
 // The dialogs that make an offer or decline one.
-import widgets/dialog
 import ../../src/colleagues
 import ../../src/offers
 import ../../src/shown { ShownItem, ShownOffer }
-import ./parts { FormButtons, ItemTitle, NoteField }
+import ./parts { FormButtons, FormDialog, ItemTitle, NoteField }
 import ./person_picker { PersonPicker }
 
 pub view PassOnDialog(item: ShownItem, on.close) {
-  <dialog.Dialog aria-label="Pass to a colleague" on.close={on.close()}>
+  <FormDialog label="Pass to a colleague" on.close={on.close()}>
     // allow(unchecked-edit): The fields start blank, and replace nothing.
     <form
       on.submit={
@@ -23,11 +22,11 @@ pub view PassOnDialog(item: ShownItem, on.close) {
       <NoteField label="Note (optional)" placeholder="It's on your desk, with the charger."/>
       <FormButtons submit="Send offer" on.cancel={on.close()}/>
     </form>
-  </dialog.Dialog>
+  </FormDialog>
 }
 
 pub view IssueDialog(item: ShownItem, on.close) {
-  <dialog.Dialog aria-label="Issue this item" on.close={on.close()}>
+  <FormDialog label="Issue this item" on.close={on.close()}>
     // allow(unchecked-edit): The fields start blank, and replace nothing.
     <form
       on.submit={
@@ -43,11 +42,11 @@ pub view IssueDialog(item: ShownItem, on.close) {
       <NoteField label="Note (optional)" placeholder="Collect it from reception."/>
       <FormButtons submit="Issue it" on.cancel={on.close()}/>
     </form>
-  </dialog.Dialog>
+  </FormDialog>
 }
 
 pub view GiveBackDialog(item: ShownItem, on.close) {
-  <dialog.Dialog aria-label="Return to the office" on.close={on.close()}>
+  <FormDialog label="Return to the office" on.close={on.close()}>
     // allow(unchecked-edit): The fields start blank, and replace nothing.
     <form
       on.submit={
@@ -62,11 +61,11 @@ pub view GiveBackDialog(item: ShownItem, on.close) {
       <NoteField label="Note (optional)" placeholder="I left it at reception."/>
       <FormButtons submit="Return it" on.cancel={on.close()}/>
     </form>
-  </dialog.Dialog>
+  </FormDialog>
 }
 
 pub view DeclineDialog(offer: ShownOffer, on.close) {
-  <dialog.Dialog aria-label="Decline this offer" on.close={on.close()}>
+  <FormDialog label="Decline this offer" on.close={on.close()}>
     // allow(unchecked-edit): The fields start blank, and replace nothing.
     <form on.submit={await Server.offers.decline(offer.id, form)}>
       <h2>"Decline this offer"</h2>
@@ -76,7 +75,7 @@ pub view DeclineDialog(offer: ShownOffer, on.close) {
       <NoteField label="Reason (optional)" placeholder="It never reached me."/>
       <FormButtons submit="Decline it" on.cancel={on.close()}/>
     </form>
-  </dialog.Dialog>
+  </FormDialog>
 }
 
 view ReceiverPicker(except_id: Text?) {

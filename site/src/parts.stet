@@ -1,5 +1,6 @@
 // Small views that several screens share.
 import icons { Icon }
+import widgets/dialog
 import ../../share/kinds { Kind }
 import ../../src/items { Details }
 import ../../src/shown { Who }
@@ -10,6 +11,13 @@ pub view Field(label: Str, ...input) {<div><label>{label} <input .../></label></
 
 pub view NoteField(label: Str, ...textarea) {
   <div><label>{label} <textarea name="note" rows="2" ...></textarea></label></div>
+}
+
+// Unlike a plain Dialog, this stays open at a click outside, which would lose what's been typed.
+pub view FormDialog(label: Str, on.close, children: view()) {
+  <dialog.AlertDialog role="dialog" aria-label={label} on.close={on.close()}>
+    children()
+  </dialog.AlertDialog>
 }
 
 pub view FormButtons(submit: Str, on.cancel) {

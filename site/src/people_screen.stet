@@ -3,13 +3,12 @@ import avatar { Avatar }
 import fields
 import icons { Icon }
 import extra/data_table { DataTable }
-import widgets/dialog
 import widgets/toasts
 import ../../src/account
 import ../../src/people { Person }
 import ../../src/roles { Role }
 import ./layout { Shell }
-import ./parts { Field, FormButtons }
+import ./parts { Field, FormButtons, FormDialog }
 
 pub table role_label(role: Role) -> Str {
   :employee => "Employee"
@@ -91,7 +90,7 @@ view PeopleScreen() at "/people" in Shell {
 }
 
 view InviteDialog(is_admin: Bool, on.close) {
-  <dialog.Dialog aria-label="New invitation" on.close={on.close()}>
+  <FormDialog label="New invitation" on.close={on.close()}>
     <form
       on.submit={
         await Server.people.invite(form)
@@ -115,5 +114,5 @@ view InviteDialog(is_admin: Bool, on.close) {
       }
       <FormButtons submit="Invite" on.cancel={on.close()}/>
     </form>
-  </dialog.Dialog>
+  </FormDialog>
 }

@@ -11,7 +11,7 @@ import ../../src/people { Person }
 import ./last_day { LastDay }
 import ./layout { Shell }
 import ./leaver_card { HoldingsColumns, standing_of }
-import ./parts { Field, FormButtons }
+import ./parts { Field, FormButtons, FormDialog }
 import ./people_screen { account_label, role_label }
 import ./timeline { Timeline }
 import ../../src/roles
@@ -109,7 +109,7 @@ action withdraw_invitation(person: Person) {
 view RenameDialog(person: Person, on.close) {
   var draft = Draft.of(person.name)
 
-  <dialog.Dialog aria-label="Change a name" on.close={on.close()}>
+  <FormDialog label="Change a name" on.close={on.close()}>
     <form
       edits={edit @draft}
       key={person.id}
@@ -122,5 +122,5 @@ view RenameDialog(person: Person, on.close) {
       <Field label="Name" value={edit @draft} required/>
       <FormButtons submit="Save" on.cancel={on.close()}/>
     </form>
-  </dialog.Dialog>
+  </FormDialog>
 }
