@@ -27,7 +27,7 @@ These hold for every mutation, including any that's added later (src/rules.stet)
 - Nobody is offered or accepts anything from the moment that's saved as the end of their last day.
 - Only managers list, edit and retire items, and change names and last days.
 - No item or offer is deleted, and no line of history is changed.
-- An item's history gets a line whenever it changes hands or is listed, edited, retired or restored, and whenever an offer of it is made or closed. Each line says who acted and when. One that says it changed hands is true, and names both sides.
+- An item's history gets a line whenever it changes hands or is listed, edited, retired or restored, and whenever an offer of it is made or closed. Each line says who acted and when, and what it tells of did happen. One about an offer or a change of hands names the right two sides. Its note isn't covered.
 - An item isn't taken back or retired with a blank reason.
 
 These are about the exports that there are today. A new one needs its own claim.

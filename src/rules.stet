@@ -76,7 +76,7 @@ pub State is saved_state.Stored {
     proved require kept_offer_lines
 
     kept_true_lines = tx.keeps_rule(
-      "the history says who acted and when, and invents no handover",
+      "the history says who acted and when, and invents nothing",
       events_are_genuine(before, after, tx),
     )
     proved require kept_true_lines
@@ -239,15 +239,37 @@ inline fn offers_are_recorded(before: State, after: State) -> Bool {
 inline fn events_are_genuine(before: State, after: State, tx: Tx) -> Bool {
   after.events.all_changes(before.events, (_, _, new_event) => {
     event = new_event else return true
-    Event { item_id, giver, receiver, .. } = event
-    has_moved =
-      before.items.get(item_id)?.holder == giver and after.items.get(item_id)?.holder == receiver
-    event.actor_id == tx.user_id and event.at == tx.now and match event.kind {
-      :accepted => has_moved and is_accepted_by(receiver, item_id, before, after)
-      :taken_back | :retired => has_moved
-      else => true
-    }
+    event.actor_id == tx.user_id and event.at == tx.now and has_happened(event, before, after)
   })
+}
+
+// Whether this change does what the line says.
+inline fn has_happened(event: Event, before: State, after: State) -> Bool {
+  Event { item_id, giver, receiver, .. } = event
+  (old_item, new_item) = (before.items.get(item_id), after.items.get(item_id))
+  has_moved = old_item?.holder == giver and new_item?.holder == receiver
+  match event.kind {
+    :listed => old_item is none and new_item is not none
+    :edited => old_item?.details != new_item?.details
+    :offered => after.open_offer(item_id) is some((id, offer))
+      and not before.offers.has(id)
+      and has_same_sides(event, offer)
+    :accepted => has_moved and closes_offer(event, :accepted, before, after)
+    :declined => closes_offer(event, :declined, before, after)
+    :withdrawn => closes_offer(event, :withdrawn, before, after)
+    :taken_back => has_moved and giver != :office and receiver == :office
+    :retired => has_moved and old_item?.is_retired == false and new_item?.is_retired == true
+    :restored => has_moved and old_item?.is_retired == true and new_item?.is_retired == false
+  }
+}
+
+fn closes_offer(event: Event, status: OfferStatus, before: State, after: State) -> Bool {
+  (id, offer) = before.open_offer(event.item_id) else return false
+  has_same_sides(event, offer) and after.offers.get(id)?.status == status
+}
+
+fn has_same_sides(event: Event, offer: Offer) -> Bool {
+  event.giver == offer.giver and event.receiver == offer.receiver
 }
 
 inline fn reasons_are_given(before: State, after: State) -> Bool {

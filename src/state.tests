@@ -8,7 +8,7 @@ const terms_rule = "an offer is made by its giver, and never altered or deleted"
 const answers_rule = "the receiver answers, and the giver or a manager withdraws"
 const item_lines_rule = "whatever happens to an item is in its history"
 const offer_lines_rule = "each offer and its outcome is in the history"
-const true_lines_rule = "the history says who acted and when, and invents no handover"
+const true_lines_rule = "the history says who acted and when, and invents nothing"
 
 const ann = Party.person("ann")
 const bo = Party.person("bo")
@@ -163,7 +163,7 @@ test "an offer can't be swapped for another, and nothing is deleted" {
 
 test "the history grows, and is never rewritten" {
   (editing, rule) = (line("meg", :edited, "laptop"), "the history is never rewritten")
-  expect broken_by("meg", db => record(edit db, editing)) is none
+  expect broken_by("meg", db => db.items.put("laptop", item_with(ann, "LT-2")), [editing]) is none
   expect broken_by("meg", db => db.events.put("listing", editing)) == rule
   expect broken_by("meg", db => db.events.remove("listing")) == rule
 }
@@ -210,6 +210,24 @@ test "a line can't blame someone else, be misdated or tell of a handover that di
 
   invented = Event { ..taking, kind: each(:accepted, :taken_back, :retired) }
   expect broken_by("meg", db => record(edit db, invented)) == true_lines_rule
+}
+
+test "no kind of line can be added when nothing has happened" {
+  invented = line("meg", EventKind.all[each(0..EventKind.all.size)], "laptop", ann, each(ann, bo))
+  expect broken_by("meg", db => record(edit db, invented))
+    == if invented.kind == :listed { item_lines_rule } else { true_lines_rule }
+}
+
+test "a true line about an offer can't have a false one beside it" {
+  withdrawing = line("ann", :withdrawn, "laptop", ann, bo)
+  for forged in [
+    Event { ..withdrawing, kind: :declined },
+    Event { ..withdrawing, giver: cy },
+    Event { ..withdrawing, receiver: cy },
+  ] {
+    expect broken_by("ann", db => set_status(edit db, "second", :withdrawn), [withdrawing, forged])
+      == true_lines_rule
+  }
 }
 
 test "an item isn't taken back or retired without a reason" {
