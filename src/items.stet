@@ -60,6 +60,11 @@ export mutation update(
   id: Text,
   change: Edit<Details>,
 ) -> Details {
+  // An edit takes nothing off anyone's list.
+  claim every other: Text {
+    db.items.row(other)?.holder == (old db).items.row(other)?.holder
+  }
+
   item = find(db, id)
   details = change.over(item.details)
   if details == item.details { return details }
@@ -78,6 +83,8 @@ export mutation take_back(
   seen: Seen<Whereabouts>,
   note: Reason,
 ) {
+  claim if succeeds { calls_in_just(old db, db, seen.value, is_retired: false) }
+
   (id, item) = (copy seen.value.id, as_seen(db, seen))
   if item.holder == :office { fail calls.invalid("The office already has it.") }
 
@@ -94,6 +101,8 @@ export mutation retire(
   seen: Seen<Whereabouts>,
   note: Reason,
 ) {
+  claim if succeeds { calls_in_just(old db, db, seen.value, is_retired: true) }
+
   (id, item) = (copy seen.value.id, as_seen(db, seen))
   if item.is_retired { fail calls.invalid("That item has already been retired.") }
 
@@ -151,4 +160,13 @@ fn describe(details: Details) -> Text {
 spec fn names_its_holder(db: State, item: ShownItem) -> Bool {
   holder: Party = if item.holder.id is some(person_id) { :person(person_id) } else { :office }
   db.items.row(item.id)?.holder == holder
+}
+
+// rules.stet lets a manager move any item to the office, which would clear its holder. So this says
+// that it's the item she chose, from the holder she saw, and no other.
+spec fn calls_in_just(before: State, after: State, seen: Whereabouts, is_retired: Bool) -> Bool {
+  before.items.row(seen.id)?.holder == seen.holder
+    and after.items.row(seen.id)?.holder == :office
+    and after.items.row(seen.id)?.is_retired == is_retired
+    and every id: Text { id == seen.id or after.items.row(id) == before.items.row(id) }
 }

@@ -18,6 +18,10 @@ export mutation add(
   person_id: Text,
   date: WorkingDay,
 ) {
+  claim if succeeds {
+    sets_just(old db, db, person_id, LastDay { date, ends: end_of_day(date, zone) })
+  }
+
   if tx.members.get(person_id) is none {
     fail calls.invalid("That person isn't on the staff list.")
   }
@@ -38,6 +42,10 @@ export mutation change(
   person_id: Text,
   date: Edit<WorkingDay>,
 ) -> WorkingDay {
+  claim if succeeds {
+    sets_just(old db, db, person_id, LastDay { date: result, ends: end_of_day(result, zone) })
+  }
+
   new_date = date.over(saved_date(db, manager, person_id))
   save(edit db, person_id, new_date, zone)
   new_date
@@ -45,6 +53,8 @@ export mutation change(
 
 // For someone who is staying after all.
 export mutation remove(manager: Staff, edit db: State, person_id: Text, seen: Seen<WorkingDay>) {
+  claim if succeeds { sets_just(old db, db, person_id, none) }
+
   seen.check_unchanged(saved_date(db, manager, person_id))
   db.last_days.remove(person_id)
 }
@@ -62,4 +72,12 @@ fn save(edit db: State, person_id: Str, date: WorkingDay, zone: Str) {
 fn end_of_day(date: WorkingDay, zone: Str) -> Moment {
   next_day = date.plus_days(1) else panic("a working day is far from the calendar's end")
   tzdata.load(zone)?.start_of_day(next_day) else next_day.start_of_day()
+}
+
+// rules.stet lets a manager change any last day, so this says that no other leaver is touched.
+spec fn sets_just(before: State, after: State, person_id: Text, last_day: LastDay?) -> Bool {
+  identical(after.last_days.row(person_id), last_day.map(day => Private(person_id, day)))
+    and every id: Text {
+      id == person_id or identical(after.last_days.row(id), before.last_days.row(id))
+    }
 }
