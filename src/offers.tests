@@ -125,6 +125,27 @@ test "when an acceptance races a withdrawal, one wins, and the lists agree with 
   })
 }
 
+test "when an acceptance races a take-back, one wins, and the lists agree with it" {
+  play(() => {
+    (meg, ann, bo) = (the_manager(), hire("Ann"), hire("Bo"))
+    offer = ann.pass_on(meg.equip(ann, "LT-1"), bo)
+    (taking_back, accepts_at) =
+      (Server.items.take_back(meg.look_at(offer.item_id), "Found"), each(0, 1))
+    simulate(only: [], () => {
+      refused = tasks.map_index(2, i => {
+        if i == accepts_at {
+          bo.accept(offer) fails _
+        } else {
+          meg.client.send(taking_back) fails _
+        }
+      })
+
+      expect refused[0] != refused[1]
+      expect ann.held() == [] and bo.held().is_empty() == refused[accepts_at]
+    })
+  })
+}
+
 test "when two managers issue the same item at once, one person is offered it" {
   play(() => {
     (managers, staff) = ([the_manager(), hire("Max", :manager)], [hire("Ann"), hire("Bo")])

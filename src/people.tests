@@ -1,3 +1,4 @@
+import tasks
 import test_tabs { BrowserTab, css }
 import server/scenarios { TestClient, anonymous, checkpoint, wait }
 import ./account { address_of, mailed_code, signed_in }
@@ -63,6 +64,42 @@ test "an admin can disable another, even the first, but not themselves" with sce
     ann.send(Server.people.set_disabled(id_of(ann, "admin"), true))
     expect first.send(Server.people.list()) fails e and e.kind is :signed_out
     expect ann.send(Server.people.set_disabled(ann_id, true)) fails e and e.kind is :forbidden
+  })
+}
+
+test "when two admins demote or disable each other at once, one is left" with scenarios {
+  play(() => {
+    (admins, is_demoting) = ([the_manager(), hire("Bea", :admin)], each(true, false))
+    simulate(only: [], () => {
+      refused = tasks.map_index(2, i => {
+        if is_demoting {
+          admins[i].client.send(Server.people.set_role(admins[1 - i].id, :manager)) fails _
+        } else {
+          admins[i].client.send(Server.people.set_disabled(admins[1 - i].id, true)) fails _
+        }
+      })
+
+      expect refused[0] != refused[1]
+    })
+  })
+}
+
+test "an item isn't issued to someone whose invitation is being withdrawn" with scenarios {
+  play(() => {
+    (meg, mo) = (the_manager(), hire("Mo", :manager))
+    meg.client.send(Server.people.invite("Cy", "cy@example.com", :employee))
+    (id, laptop, issues_at) = (id_of(meg.client, "Cy"), meg.buy("LT-1"), each(0, 1))
+    simulate(only: [], () => {
+      refused = tasks.map_index(2, i => {
+        if i == issues_at {
+          meg.client.send(Server.offers.issue(laptop, id, "")) fails _
+        } else {
+          mo.client.send(Server.people.withdraw(id)) fails _
+        }
+      })
+
+      expect refused[0] != refused[1]
+    })
   })
 }
 
