@@ -1,13 +1,17 @@
 # Notes
 
 ## Open questions
-The brief leaves these open. Each has the answer that the app gives today.
+The brief leaves these open. Each has the answer that the app gives today. Numbers 6 to 8 each allow a real harm, so they need the owner's answer before a release.
 
 1. **Does an item that the office issues have to be accepted too?** Yes. It stays with the office until the person accepts, so nothing gets onto anyone's list without their say. A return is accepted by a manager in the same way.
 2. **What if a leaver has gone, and can't hand anything back in the app?** A manager can take an item back without an offer, or retire it as lost. The item's history says who did.
 3. **Who may know a last day?** Only that person and the managers, since it may not have been announced. So until the day is over, colleagues can still offer a leaver something, and she then stops showing as cleared.
 4. **May a manager confirm her own return?** Yes, since a small office has only one manager. The history shows that she did.
 5. **May employees look up who has any item?** No. They see only their own equipment and handovers.
+6. **May a manager who is leaving clear herself?** Yes, even after her last day, until an admin disables her. She can confirm her own return, take back or retire her own laptop, and remove her own last day. She can also rename herself, and the history then shows the new name, even if it's a colleague's. The alternative is to need a second manager for these whenever there is one.
+7. **May a manager edit an item that someone holds?** Yes, including its tag and serial number. So a headset that Ann accepted can become a laptop on her list, and her own history then says that she accepted the laptop. Only managers see the edit. The alternatives are to show it to the holder, or to fix the tag and serial number while an item is issued.
+8. **Does an invitation outlive whoever sent it?** Yes. An admin who is leaving can invite an address of her own as an admin, and use that link for a week, even once she's disabled. It shows under People. The alternative is to withdraw her unused invitations when she's disabled or demoted.
+9. **Is 20 offers of one item a day the right limit for one person?** It keeps her from flooding a colleague's mail or the server. Someone who reaches it has to wait, or have a manager take the item back. Managers are trusted with no limit, though nothing that they list or import can be deleted.
 
 ## Rules that always hold
 Who may see and do what:
@@ -39,9 +43,10 @@ Leavers:
 - Asset tags that differ only in case, or in spaces at their ends, are the same tag.
 - A person's own history shows her latest 20 events. An item's shows them all.
 - A last day ends at midnight in the time zone of the manager who entered it, or in UTC if her browser's zone isn't known. It may be in the past, in any year from 2000 to 2099.
-- A person is emailed when she's offered something, and when her offer is declined. The giver or a manager can send a reminder once the last mail is a day old. Returns send no mail, and show under Handovers.
+- A person is emailed when she's offered something, and when her offer is declined. The giver or a manager can send a reminder once the last mail is a day old. The office gets no mail about a return, which shows under Handovers.
 - A last day doesn't close an account. A manager disables it, after which the person can't sign in or be offered anything. What she holds stays on her list, and her offers stay open.
 - Equipment can be offered to someone who hasn't yet used her invitation, which then can't be withdrawn until those offers are.
+- "Send a new invitation" only replaces the link. Inviting the same address again under People also sets the name and the role that are typed.
 - Only managers change names: their own, and those of people whose accounts they may disable.
 - An import lists all of its rows or none, and they start in stock. Empty rows are skipped. The first of the rest is a heading if its first cell is just "Tag" or "Asset tag". A kind that the app doesn't know becomes Other.
 - An import is split at tabs if it has any, and otherwise at the comma, semicolon or bar that ends its first cell. No cell may have a line break, even in a column that's ignored.

@@ -24,7 +24,8 @@ These hold for every mutation, including any that's added later (src/rules.stet)
 - An offer is made by the item's holder, or by a manager for the office, and the item stays with that holder while the offer is open. A retired item can't be offered.
 - An offer that's been withdrawn or answered never changes again.
 - Only its receiver answers an offer, and only its giver or a manager withdraws it.
-- Nobody is offered or accepts anything from the moment that's saved as the end of their last day.
+- Nobody is offered anything, or accepts it onto their own list, from the moment that's saved as the end of their last day. A manager can still accept for the office.
+- A person can't offer an item once 20 of her offers of it are counted in the last 24 hours. Counting them is only tested.
 - Only managers list, edit and retire items, and change names and last days.
 - No item or offer is deleted, and no line of history is changed.
 - An item's history gets a line whenever it changes hands or is listed, edited, retired or restored, and whenever an offer of it is made or closed. Each line says who acted and when, and what it tells of did happen. One about an offer or a change of hands names the right two sides. Its note isn't covered.
@@ -33,13 +34,14 @@ These hold for every mutation, including any that's added later (src/rules.stet)
 These are about the exports that there are today. A new one needs its own claim.
 - A leaver is called cleared exactly when she holds nothing and has no open offers in either direction. That's proved of all three replies that say so: the list of leavers, her page under People, and her own. The list leaves no leaver out (src/leavers.stet).
 - A person's lists have all the items that she holds and all her open offers, and nobody else's (src/holdings.stet). The register has every item, each with its true holder (src/items.stet). Her own history has no handover that she wasn't a side of.
-- A call to make, accept, decline or withdraw an offer is refused exactly when the rules forbid it, and otherwise does what was asked. So a withdrawn offer can't be accepted, and a valid one can (src/offers.stet).
+- A call to make, accept, decline or withdraw an offer is refused exactly when the rules forbid it, and otherwise does what was asked. So a withdrawn offer can't be accepted, and a valid one can. Whoever accepts gets an item with exactly the details that her page sent (src/offers.stet).
 - Taking an item back or retiring it moves just that item, and only from the holder whom the manager saw. An edit moves nothing (src/items.stet). Entering, changing or removing a last day does that for just that person (src/last_days.stet). When these calls have to succeed is only tested.
 - A colleague's last day that isn't yet over makes no difference to any query that an employee may call, or to whether and how any of her handovers or reminders is refused (src/privacy.stet).
 
 Where the proofs stop:
 - They take Stet's store and sign-in on trust, including that only managers get into an export that takes `Staff`.
 - They're about calls that return. A call can still panic, or fail to be saved.
+- They don't cover accounts and roles, or limit what a manager does to her own equipment, last day or name. NOTES.md has open questions about those.
 - They end at the server's reply, and go by ids. The names, dates, order and counts in a reply aren't proved, and nor is it proved that no row comes twice.
 - The proof about last days compares one call at a time. It doesn't cover timing, mail, signing in, or what a mutation saves for a later reply.
 
@@ -48,6 +50,7 @@ An item has exactly one holder because its type has room for no other number. Th
 
 ## What's only tested
 - The rest of what's allowed, and of each reply. The server is compared with a plain model over random handovers, reminders, take-backs, retirements, last days that pass and accounts that are disabled. Other tests cover races, old screens, lost replies and crashes.
+- That a take-back, a retirement or a restore is refused after any change that its screen hasn't shown, and that an invitation isn't withdrawn while something is on offer to the invitee.
 - Working out the moment at which a last day ends, and which tags count as the same.
 - That a person's history shows her latest 20 events, and an item's shows them all.
 - That an employee can't learn of other people's equipment from a count or a refusal, or of their last days over several calls. Last days are also private rows, which the compiler lets only two functions read.
