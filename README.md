@@ -35,7 +35,7 @@ These are about the exports that there are today. A new one needs its own claim.
 - A leaver is called cleared exactly when she holds nothing and has no open offers in either direction. That's proved of all three replies that say so: the list of leavers, her page under People, and her own. The list leaves no leaver out (src/leavers.stet).
 - A person's lists have all the items that she holds and all her open offers, and nobody else's (src/holdings.stet). The register has every item, each with its true holder (src/items.stet). Her own history has no handover that she wasn't a side of.
 - A call to make, accept, decline or withdraw an offer is refused exactly when the rules forbid it, and otherwise does what was asked. So a withdrawn offer can't be accepted, and a valid one can. Whoever accepts gets an item with exactly the details that her page sent (src/offers.stet).
-- Taking an item back or retiring it moves just that item, and only from the holder whom the manager saw. An edit moves nothing (src/items.stet). Entering, changing or removing a last day does that for just that person (src/last_days.stet). When these calls have to succeed is only tested.
+- Taking an item back or retiring it moves just that item, and only from the holder whom the manager saw. An edit moves nothing (src/items.stet). Entering, changing or removing a last day touches nobody else's (src/last_days.stet). When these calls have to succeed is only tested.
 - A colleague's last day that isn't yet over makes no difference to any query that an employee may call, or to whether and how any of her handovers or reminders is refused (src/privacy.stet).
 
 Where the proofs stop:
