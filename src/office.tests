@@ -1,13 +1,14 @@
 // The small office that the scenes share.
 import calls { Edit, Seen }
 import time
-import server/scenarios { TestClient }
+import server/scenarios { TestClient, anonymous, checkpoint }
 import ../share/kinds { Kind }
-import ./account { signed_in }
+import ./account { address_of, mailed_code, signed_in }
 import ./holdings
 import ./items
 import ./offers
-import ./people { invited }
+import ./people { id_of, invited }
+import ./reset
 import ./roles { Role }
 import ./shown { ShownOffer }
 import ./state { Details, WorkingDay }
@@ -25,6 +26,22 @@ pub fn hire(name: Str, role: Role = :employee) -> Worker {
   (client, id) = invited(name, role)
   Worker { client, id }
 }
+
+// Someone who has been mailed a link, and hasn't used it yet.
+pub data Invitee { name: Text, id: Text, code: Text }
+
+pub fn Worker.invite(self, name: Str, role: Role) -> Invitee {
+  since = checkpoint()
+  @client.send(Server.people.invite(name, address_of(name), role))
+  Invitee { name, id: id_of(@client, name), code: mailed_code(name, since) }
+}
+
+pub fn Invitee.join(self) -> Worker {
+  anonymous().send(Server.reset.set_password(@code, "a-password"))
+  Worker { client: signed_in(@name), id: @id }
+}
+
+pub fn Worker.disable(self, id: Str) { @client.send(Server.people.set_disabled(id, true)) }
 
 // Lists an item, and returns its id.
 pub fn Worker.buy(self, tag: Str, name: Str = "ThinkPad", kind: Kind = :laptop) -> Text {
@@ -105,6 +122,8 @@ pub fn Worker.restore(self, item_id: Str) { @client.send(Server.items.restore(@l
 pub fn march(day: Int) -> WorkingDay {
   time.Date.of(2027, 3, day) else panic("March has no such day")
 }
+
+pub fn last_friday() -> WorkingDay { march(1).plus_days(-3) else panic("that's a date") }
 
 pub fn Worker.set_last_day(self, leaver: Worker, date: WorkingDay) {
   @client.send(Server.last_days.add("UTC", leaver.id, date))
