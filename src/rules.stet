@@ -51,6 +51,13 @@ pub State is saved_state.Stored {
     )
     proved require kept_receivers
 
+    kept_second_manager = tx.keeps_rule(
+      "a manager leaves her own items, returns and last day to a second manager",
+      settles_nothing_of_her_own(before, after, tx.user_id)
+        or not before.has_second_manager(tx.members, tx.user_id, tx.now),
+    )
+    proved require kept_second_manager
+
     kept_pace = tx.keeps_rule(
       "nobody offers an item over and over in one day",
       offers_are_paced(before, after, tx.now),
@@ -184,6 +191,20 @@ inline fn receivers_are_here(before: State, after: State, now: Moment) -> Bool {
     :person(receiver_id) = offer.receiver else return true
     offer.status is :declined | :withdrawn or not before.has_left(receiver_id, now)
   })
+}
+
+// Whether the change leaves alone each item that's on the user's list, answers no offer of hers,
+// and keeps any last day that she has.
+inline fn settles_nothing_of_her_own(before: State, after: State, user_id: Str) -> Bool {
+  user = Party.person(user_id)
+  after.items.all_old_rows(before.items, item => item.holder != user)
+    and after.offers.all_changes(before.offers, (_, _, new_offer) => {
+      offer = new_offer else return true
+      offer.giver != user or offer.status is :open | :withdrawn
+    })
+    and after.last_days.all_changes(before.last_days, (person_id, old_day, _) => {
+      person_id != user_id or old_day is none
+    })
 }
 
 inline fn offers_are_paced(before: State, after: State, now: Moment) -> Bool {

@@ -3,7 +3,7 @@ part rules
 
 import time
 import unicode
-import server/members
+import server/members { Members }
 import server/private_rows { Private }
 import server/saved_state { Tx }
 import server/store
@@ -172,6 +172,15 @@ pub fn leaves_as_last_day_ends(edit db: State, id: Str, last_day: LastDay, now: 
   if db.has_left(id, now) { return false }
   db.last_days.put(id, Private(id, last_day))
   db.has_left(id, now) == (now >= last_day.ends)
+}
+
+// Whether someone besides `manager_id` could act for the office now.
+pub fn State.has_second_manager(self, accounts: Members, manager_id: Str, now: Moment) -> Bool {
+  accounts.list().items.any(other => {
+    other.id != manager_id
+      and other.role >= Role.manager.rank()
+      and not (other.invited or other.disabled or @has_left(other.id, now))
+  })
 }
 
 pub const database = saved_state.Database<State>.new()

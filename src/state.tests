@@ -1,6 +1,7 @@
 // These tests break each rule in rules.stet on purpose. The mutations never do, so nothing else
 // would notice if one were weakened or removed. Each test names the rule that has to object, or
 // another could hide its loss. Meg is a manager, and the others are employees.
+import system { FakeDisk }
 
 const records_rule = "only a manager changes names, last days and items' details"
 const holders_rule = "an item stays put until it's accepted or taken back"
@@ -13,6 +14,7 @@ const true_lines_rule = "the history says who acted and when, and invents nothin
 const ann = Party.person("ann")
 const bo = Party.person("bo")
 const cy = Party.person("cy")
+const meg = Party.person("meg")
 
 // Ann holds a laptop and a phone. She withdrew her first offer of the laptop to Bo, and her second
 // is open. Di's last day is over.
@@ -76,13 +78,24 @@ fn broken_by(
   make_edit: fn(edit State),
   lines: [Event] = [],
   before: State = sample_state(),
+  has_second_manager: Bool = false,
 ) -> Text? {
   role = if user_id == "meg" { Role.manager } else { Role.employee }
   var after = copy before, tx = saved_state.fake_tx(user_id, Moment.epoch(), role.rank())
+  if has_second_manager { add_manager(edit tx) }
   make_edit(edit after)
   for event in lines { record(edit after, event) }
   saved_state.run_rules(before, after, edit tx)
   tx.broken_rule.map(rule => Text(rule.text()))
+}
+
+fn add_manager(edit tx: Tx) {
+  // Hashing a password reads the store's options.
+  with saved_state.Store = database.open_in("data") {
+    password = members.hash_password("a-password", database)
+    id = members.add_account(edit tx, "mo", password, database).id
+    members.set_role(edit tx, id, Role.manager.rank(), members.allowed_by_app(), database)
+  }
 }
 
 test "only a manager names people" {
@@ -270,4 +283,58 @@ test "a person offers an item at most 20 times a day" {
   for _ in 0..earlier_count { record(edit before, offering) }
   expect broken_by("ann", db => db.offers.put("new", offer_to_bo("phone")), [offering], before)
     == if earlier_count == 19 { none } else { "nobody offers an item over and over in one day" }
+}
+
+test "a manager settles what's her own only if there's no second manager"
+    with Fs, Disk, FileInfo, FileControl = FakeDisk.new() {
+  var before = sample_state()
+  before.items.put("phone", item_with(meg, "PH-1"))
+  before.items.put("laptop", item_with(meg, "LT-1"))
+  before.offers.put("second", Offer { ..offer_to_bo("laptop", "meg"), receiver: :office })
+  end_employment(edit before, "meg")
+
+  has_second = each(false, true)
+  rule = "a manager leaves her own items, returns and last day to a second manager"
+  expected = if has_second { some(rule) } else { none }
+  accepting = line("meg", :accepted, "laptop", meg)
+  expect broken_by(
+    "meg",
+    db => give_laptop(edit db, "second", :office),
+    [accepting],
+    before,
+    has_second,
+  ) == expected
+  declining = line("meg", :declined, "laptop", meg)
+  expect broken_by(
+    "meg",
+    db => set_status(edit db, "second", :declined),
+    [declining],
+    before,
+    has_second,
+  ) == expected
+  taking = line("meg", :taken_back, "phone", meg)
+  expect broken_by("meg", db => move_item(edit db, "phone", :office), [taking], before, has_second)
+    == expected
+  retiring = line("meg", :retired, "phone", meg)
+  expect broken_by("meg", retire_phone, [retiring], before, has_second) == expected
+  editing = line("meg", :edited, "phone")
+  expect broken_by(
+    "meg",
+    db => db.items.put("phone", item_with(meg, "PH-2")),
+    [editing],
+    before,
+    has_second,
+  ) == expected
+  expect broken_by("meg", db => db.last_days.remove("meg"), [], before, has_second) == expected
+
+  withdrawing = line("meg", :withdrawn, "laptop", meg)
+  expect broken_by(
+    "meg",
+    db => set_status(edit db, "second", :withdrawn),
+    [withdrawing],
+    before,
+    has_second,
+  ) is none
+  expect broken_by("meg", db => end_employment(edit db, "meg"), has_second_manager: has_second)
+    is none
 }
