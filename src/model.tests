@@ -1,10 +1,11 @@
 // A plain model of SPEC.md and NOTES.md, which shares no code with the server.
 // random_handovers.tests compares the two.
 
-// People and items go by their positions. The first person is the manager.
-pub const manager = 0
-pub const person_count = 3
-pub const the_office = 3
+// People and items go by their positions. The first person is the admin, and the last a manager.
+pub const admin = 0
+pub const manager = 3
+pub const person_count = 4
+pub const the_office = 4
 pub const item_count = 2
 
 pub type Move =
@@ -15,6 +16,7 @@ pub type Move =
   | decline
   | withdraw
   | remind
+  | edit_details
   | take_back
   | retire
   | restore
@@ -28,7 +30,7 @@ pub type Move =
 pub data Step { move: Move, actor: Int, item: Int, person: Int, offer: Int, day: Int }
 
 pub data Person { last_day: Int? = none, is_disabled: Bool = false }
-pub data Item { holder: Int = the_office, is_retired: Bool = false }
+pub data Item { holder: Int = the_office, is_retired: Bool = false, edit_count: Int = 0 }
 pub data Offer { item: Int, giver: Int, receiver: Int, mailed_on: Int, is_open: Bool = true }
 pub data Line { kind: Text, actor: Int, item: Int, giver: Int, receiver: Int }
 
@@ -43,11 +45,13 @@ pub data Model {
 pub fn Model.new() -> Model {
   var model = Model {}
   for item in 0..item_count {
-    model.record("listed", manager, item, the_office, the_office)
+    model.record("listed", admin, item, the_office, the_office)
   }
 
   model
 }
+
+pub fn is_manager(person: Int) -> Bool { person == admin or person == manager }
 
 pub fn Model.has_left(self, party: Int) -> Bool {
   party != the_office and @people[party].last_day is some(day) and day < @today
@@ -57,37 +61,48 @@ pub fn Model.can_be_offered(self, party: Int) -> Bool {
   party == the_office or not (@has_left(party) or @people[party].is_disabled)
 }
 
+pub fn Model.has_second_manager(self, actor: Int) -> Bool {
+  is_manager(actor) and @can_be_offered(if actor == admin { manager } else { admin })
+}
+
+// Whether `actor` may decide for the office about what's `owner`'s.
+pub fn Model.may_settle(self, actor: Int, owner: Int) -> Bool {
+  is_manager(actor) and not (owner == actor and @has_second_manager(actor))
+}
+
 // Returns whether the step is allowed.
 pub fn Model.apply(edit self, step: Step) -> Bool {
   Step { move, actor, item, person, day, .. } = step
   if @people[actor].is_disabled { return false }
 
-  (is_manager, is_leaving) = (actor == manager, @people[person].last_day is not none)
+  Item { holder, is_retired, .. } = copy @items[item]
+  is_leaving = @people[person].last_day is not none
   match move {
     :pass_on => @open(actor, item, actor, person)
     :give_back => @open(actor, item, actor, the_office)
-    :issue => is_manager and @open(actor, item, the_office, person)
+    :issue => is_manager(actor) and @open(actor, item, the_office, person)
     :accept => @is_receiver(step) and @accept(actor, step.offer)
     :decline => @is_receiver(step) and @close("declined", actor, step.offer)
     :withdraw => @may_withdraw(step) and @close("withdrawn", actor, step.offer)
     :remind => @may_withdraw(step) and @remind(step.offer)
-    :take_back => is_manager and @items[item].holder != the_office and @call_in(item, false)
-    :retire => is_manager and not @items[item].is_retired and @call_in(item, true)
-    :restore => is_manager and @restore(item)
-    :add_last_day => is_manager and not is_leaving and @set_last_day(person, day)
-    :change_last_day => is_manager and is_leaving and @set_last_day(person, day)
-    :remove_last_day => is_manager and is_leaving and @set_last_day(person, none)
-    :disable | :enable => is_manager and person != actor and @set_disabled(person, move == :disable)
+    :edit_details => @may_settle(actor, holder) and @edit_details(actor, item)
+    :take_back => @may_settle(actor, holder) and holder != the_office and @call_in(actor, item, false)
+    :retire => @may_settle(actor, holder) and not is_retired and @call_in(actor, item, true)
+    :restore => is_manager(actor) and @restore(actor, item)
+    :add_last_day => is_manager(actor) and not is_leaving and @set_last_day(person, day)
+    :change_last_day => @may_settle(actor, person) and is_leaving and @set_last_day(person, day)
+    :remove_last_day => @may_settle(actor, person) and is_leaving and @set_last_day(person, none)
+    :disable | :enable => is_manager(actor) and person != actor and person != admin and @set_disabled(person, move == :disable)
   }
 }
 
 fn Model.is_receiver(self, step: Step) -> Bool {
-  receiver = @offers[step.offer].receiver
-  step.actor == if receiver == the_office { manager } else { receiver }
+  Offer { giver, receiver, .. } = @offers[step.offer]
+  if receiver == the_office { @may_settle(step.actor, giver) } else { step.actor == receiver }
 }
 
 fn Model.may_withdraw(self, step: Step) -> Bool {
-  step.actor == @offers[step.offer].giver or step.actor == manager
+  step.actor == @offers[step.offer].giver or is_manager(step.actor)
 }
 
 fn Model.open(edit self, actor: Int, item: Int, giver: Int, receiver: Int) -> Bool {
@@ -122,21 +137,27 @@ fn Model.remind(edit self, position: Int) -> Bool {
   true
 }
 
-fn Model.call_in(edit self, item: Int, is_retired: Bool) -> Bool {
-  if @offers.find_where(offer => offer.is_open and offer.item == item) is some(position) {
-    _ = @close("withdrawn", manager, position)
-  }
-
-  holder = @items[item].holder
-  @record(if is_retired { "retired" } else { "taken_back" }, manager, item, holder, the_office)
-  @items[item] = Item { is_retired }
+fn Model.edit_details(edit self, actor: Int, item: Int) -> Bool {
+  @record("edited", actor, item, the_office, the_office)
+  @items[item].edit_count += 1
   true
 }
 
-fn Model.restore(edit self, item: Int) -> Bool {
+fn Model.call_in(edit self, actor: Int, item: Int, is_retired: Bool) -> Bool {
+  if @offers.find_where(offer => offer.is_open and offer.item == item) is some(position) {
+    _ = @close("withdrawn", actor, position)
+  }
+
+  holder = @items[item].holder
+  @record(if is_retired { "retired" } else { "taken_back" }, actor, item, holder, the_office)
+  @items[item] = Item { ..@items[item], holder: the_office, is_retired }
+  true
+}
+
+fn Model.restore(edit self, actor: Int, item: Int) -> Bool {
   if not @items[item].is_retired { return false }
-  @items[item] = Item {}
-  @record("restored", manager, item, the_office, the_office)
+  @items[item].is_retired = false
+  @record("restored", actor, item, the_office, the_office)
   true
 }
 

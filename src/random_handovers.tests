@@ -1,4 +1,4 @@
-// Three people try things at random, allowed or not, and often on offers that are long closed,
+// Four people try things at random, allowed or not, and often on offers that are long closed,
 // while the days go by. After each step, the server has to agree with model.tests.
 import calls { Edit, Seen }
 import server/scenarios { wait }
@@ -10,15 +10,15 @@ import ./items
 import ./last_days
 import ./leavers { Leaver }
 import ./main { play }
-import ./model { Line, Model, Step, item_count, manager, the_office }
+import ./model { Line, Model, Step, admin, item_count, the_office }
 import ./offers
 import ./office { Worker, hire, march, the_manager }
 import ./people
 import ./random_steps { plan, seed_count }
 import ./shown { ShownOffer, Who }
-import ./state { WorkingDay }
+import ./state { Details, WorkingDay }
 
-const names: List<Text> = ["Admin", "Ann", "Bo"]
+const names: List<Text> = ["Admin", "Ann", "Bo", "Meg"]
 
 data Scene {
   workers: List<Worker>,
@@ -29,12 +29,24 @@ data Scene {
 
 fn date(day: Int) -> WorkingDay { march(1).plus_days(day) else panic("a scene is short") }
 
+// An item's tag is its position, and its name says how often it has been edited.
+fn details(item: Int, edit_count: Int) -> Details {
+  Details { tag: "{item}", name: "{edit_count}" }
+}
+
+fn edit_count_in(shown: Details) -> Int { shown.name.to_int() else panic("a name is a count") }
+
 test "the server agrees with a plain model" with scenarios {
   set_time_limit(5m)
   seed = each(0..seed_count)
   play(() => {
-    workers: List<Worker> = [the_manager(), hire(names[1]), hire(names[2])]
-    item_ids = List.filled_by(item_count, item => workers[manager].buy("{item}"))
+    workers: List<Worker> = [
+      the_manager(),
+      hire(names[1]),
+      hire(names[2]),
+      hire(names[3], :manager),
+    ]
+    item_ids = List.filled_by(item_count, item => workers[admin].buy("{item}", "0"))
     var scene = Scene { workers, item_ids }
     for steps in plan(seed) {
       for step in steps {
@@ -78,13 +90,22 @@ fn Scene.send(edit self, step: Step) {
     :pass_on => @shown_offers.push(actor.pass_on(item_id, person))
     :give_back => @shown_offers.push(actor.give_back(item_id))
     :issue => @shown_offers.push(actor.issue(item_id, person))
-    :accept => actor.accept(@shown_offers[step.offer])
+    :accept => {
+      item = @model.offers[step.offer].item
+      todays = details(item, @model.items[item].edit_count)
+      actor.accept(ShownOffer { ..@shown_offers[step.offer], details: todays })
+    }
     :decline => actor.decline(@shown_offers[step.offer])
     :withdraw => actor.withdraw(@shown_offers[step.offer])
     :remind => client.send(Server.offers.remind(@shown_offers[step.offer].id))
-    :take_back => client.send(Server.items.take_back(@workers[manager].look_at(item_id), "Found"))
-    :retire => client.send(Server.items.retire(@workers[manager].look_at(item_id), "Lost"))
-    :restore => client.send(Server.items.restore(@workers[manager].look_at(item_id)))
+    :edit_details => {
+      count = @model.items[step.item].edit_count
+      change = Edit.of(details(step.item, count), details(step.item, count + 1))
+      _ = client.send(Server.items.update(item_id, change))
+    }
+    :take_back => client.send(Server.items.take_back(@workers[admin].look_at(item_id), "Found"))
+    :retire => client.send(Server.items.retire(@workers[admin].look_at(item_id), "Lost"))
+    :restore => client.send(Server.items.restore(@workers[admin].look_at(item_id)))
     :add_last_day => actor.set_last_day(person, date(step.day))
     :change_last_day =>
       _ = client.send(Server.last_days.change("UTC", person.id, Edit.of(old_date, date(step.day))))
@@ -103,7 +124,7 @@ fn Scene.send(edit self, step: Step) {
 
 fn Scene.compare(self) {
   @compare_register()
-  client = @workers[manager].client
+  client = @workers[admin].client
   expect client.send(Server.offers.all_open()).map(offer => offer.id) == @open_ids(_ => true)
 
   listed = client.send(Server.leavers.list())
@@ -117,18 +138,22 @@ fn Scene.compare(self) {
 }
 
 fn Scene.compare_register(self) {
-  register = @workers[manager].client.send(Server.items.list())
+  register = @workers[admin].client.send(Server.items.list())
   expect register.map(item => item.id) == @item_ids
   for position, item in register {
-    expect model.Item { holder: @party(item.holder), is_retired: item.is_retired }
-      == @model.items[position]
+    expect model.Item {
+      holder: @party(item.holder),
+      is_retired: item.is_retired,
+      edit_count: edit_count_in(item.details),
+    } == @model.items[position]
+
     expect item.offer?.id == @open_ids(offer => offer.item == position).first()
   }
 }
 
 fn Scene.compare_item_histories(self) {
   for item, id in @item_ids {
-    events = @workers[manager].client.send(Server.items.one(id)).events
+    events = @workers[admin].client.send(Server.items.one(id)).events
     expect @lines(events) == @model.history.filter(line => line.item == item)
   }
 }
@@ -150,7 +175,9 @@ fn Scene.compare_own_screen(self, person: Int) {
   @compare_history(person, client.send(Server.history.mine()))
   expect client.send(Server.offers.waiting()) == offers.Waiting {
     for_me: @open_ids(offer => offer.receiver == person).size,
-    for_office: @open_ids(offer => offer.receiver == the_office and person == manager).size,
+    for_office: @open_ids(
+      offer => offer.receiver == the_office and @model.may_settle(person, offer.giver)
+    ).size,
   }
 
   receivers = client.send(Server.colleagues.list()).map(colleague => colleague.id)
