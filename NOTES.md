@@ -1,17 +1,10 @@
 # Notes
 
 ## Open questions
-The brief leaves these open. Each has the answer that the app gives today. Numbers 6 to 8 each allow a real harm, so they need the owner's answer before a release.
+TICKET.md answers these two, which are still to be mended.
 
-1. **Does an item that the office issues have to be accepted too?** Yes. It stays with the office until the person accepts, so nothing gets onto anyone's list without their say. A return is accepted by a manager in the same way.
-2. **What if a leaver has gone, and can't hand anything back in the app?** A manager can take an item back without an offer, or retire it as lost. The item's history says who did.
-3. **Who may know a last day?** Only that person and the managers, since it may not have been announced. So until the day is over, colleagues can still offer a leaver something, and she then stops showing as cleared.
-4. **May a manager confirm her own return?** Yes, since a small office has only one manager. The history shows that she did.
-5. **May employees look up who has any item?** No. They see only their own equipment and handovers.
-6. **May a manager who is leaving clear herself?** Yes, even after her last day, until an admin disables her. She can confirm her own return, take back or retire her own laptop, and remove her own last day. She can also rename herself, and the history then shows the new name, even if it's a colleague's. The alternative is to need a second manager for these whenever there is one.
 7. **May a manager edit an item that someone holds?** Yes, including its tag and serial number. So a headset that Ann accepted can become a laptop on her list, and her own history then says that she accepted the laptop. Only managers see the edit. The alternatives are to show it to the holder, or to fix the tag and serial number while an item is issued.
 8. **Does an invitation outlive whoever sent it?** Yes. An admin who is leaving can invite an address of her own as an admin, and use that link for a week, even once she's disabled. It shows under People. The alternative is to withdraw her unused invitations when she's disabled or demoted.
-9. **Is 20 offers of one item a day the right limit for one person?** It keeps her from flooding a colleague's mail or the server. Someone who reaches it has to wait, or have a manager take the item back. Managers are trusted with no limit, though nothing that they list or import can be deleted.
 
 ## Rules that always hold
 Who may see and do what:
@@ -20,10 +13,15 @@ Who may see and do what:
 - An **office manager** also sees every item, handover and last day. She lists, edits, issues, takes back and retires equipment, answers for the office, and can withdraw anyone's offer. She enters last days, and invites and disables employees. She can't accept or decline for anyone else.
 - An **admin** is an office manager who also gives roles, and can demote or disable other managers and admins.
 
+A manager's own affairs:
+- A **second manager** is any other manager or admin who has used her invitation (or needed none), isn't disabled, and whose last day isn't over.
+- While there's a second manager, nothing leaves a manager's list by her own act alone. She can't accept or decline her own return, take back, retire or edit an item on her list, or change or remove her last day. That goes for admins too, and is judged when she acts.
+- She can always withdraw her return, and enter a last day if she has none. With no second manager, she may do all of the above.
+
 Equipment:
 - Every issued item has exactly one holder.
 - An item stays on the giver's list until the receiver accepts it, unless a manager takes it back to the office.
-- Nothing gets onto my list unless I accept it. If the item has been edited since my screen showed it, I'm told, and have to accept again.
+- Nothing gets onto my list unless I accept it, even from the office. If the item has been edited since my screen showed it, I'm told, and have to accept again.
 - Only an item's holder can offer it, and to one receiver at a time.
 - An offer that has been withdrawn, declined or accepted is closed for good. It can't be accepted from an old screen, even if the same item has been offered to me again.
 - A person offers any one item at most 20 times in 24 hours, returns included. The office has no limit.
@@ -39,7 +37,7 @@ Leavers:
 - Colleagues can't find out my last day before it's over.
 
 ## Other rules
-- Taking an item back or retiring it needs a reason, which its holder can read, and withdraws any open offer of it. A retired item can be put back in stock. All three are refused if anything has happened to the item since the manager's screen showed it.
+- A manager can take an item back or retire it without an offer, as when its holder has gone. That needs a reason, which its holder can read, and withdraws any open offer of it. A retired item can be put back in stock. All three are refused if anything has happened to the item since the manager's screen showed it.
 - Asset tags that differ only in case, or in spaces at their ends, are the same tag.
 - A person's own history shows her latest 20 events. An item's shows them all.
 - A last day ends at midnight in the time zone of the manager who entered it, or in UTC if her browser's zone isn't known. It may be in the past, in any year from 2000 to 2099.

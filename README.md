@@ -6,6 +6,8 @@ A staff equipment register. Laptops and phones pass directly between colleagues,
 - **Office managers** list or import equipment, issue it, confirm returns and see each item's history. They enter last working days, and see what each leaver must still hand back or confirm.
 - **Admins** also give roles, and can demote or disable each other.
 
+A manager or an admin leaves her own items, returns and last day to a second manager. With no second manager she may settle them herself, so that a small office still works. **An admin can arrange that by disabling the other managers and admins,** and so can any manager, by giving them all a last day that's over.
+
 NOTES.md has the rules, and what was decided where the brief is silent.
 
 ## Starting it
@@ -21,6 +23,7 @@ Open the address that it prints, sign in, and invite your colleagues under Peopl
 ## What's proved
 These hold for every mutation, including any that's added later (src/rules.stet). Each is also checked as a change is saved.
 - An item gets onto someone's list only when that person accepts an offer of it that's still open, and whoever accepts an item then holds it. It otherwise leaves a list only by a manager moving it to the office.
+- While there's a second manager, nothing leaves a manager's list by her own act alone. Nor does she edit an item on it, answer her own return, or change or remove her last day. Who counts as a second manager is only tested.
 - An offer is made by the item's holder, or by a manager for the office, and the item stays with that holder while the offer is open. A retired item can't be offered.
 - An offer that's been withdrawn or answered never changes again.
 - Only its receiver answers an offer, and only its giver or a manager withdraws it.
@@ -41,7 +44,7 @@ These are about the exports that there are today. A new one needs its own claim.
 Where the proofs stop:
 - They take Stet's store and sign-in on trust, including that only managers get into an export that takes `Staff`.
 - They're about calls that return. A call can still panic, or fail to be saved.
-- They don't cover accounts and roles, or limit what a manager does to her own equipment, last day or name. NOTES.md has open questions about those.
+- They don't cover accounts and roles, and can't tell whether two accounts are one person's.
 - They end at the server's reply, and go by ids. The names, dates, order and counts in a reply aren't proved, and nor is it proved that no row comes twice.
 - The proof about last days compares one call at a time. It doesn't cover timing, mail, signing in, or what a mutation saves for a later reply.
 

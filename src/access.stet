@@ -1,14 +1,27 @@
 // Who may see and do what. An export that any employee can call gets its rows from here, and one
 // that's only for managers takes `Staff`.
 import calls
-import server/backend { User }
-import server/members { Member }
+import server/backend { Tx, User }
+import server/members { Member, Members }
 import server/private_rows
 import ./roles { Role }
 import ./state { Item, LastDay, Offer, Party, State }
 
 pub fn is_manager(user: User) -> Bool { user.role >= Role.manager.rank() }
 
+// Whether the user is a manager who has to leave her own items, returns and last day to another.
+pub fn has_second_manager(db: State, accounts: Members, user: User, now: Moment) -> Bool {
+  is_manager(user) and db.has_second_manager(accounts, user.id, now)
+}
+
+// For a manager who is deciding about `owner`'s item, return or last day.
+pub fn check_may_settle(db: State, tx: Tx, owner: Party) {
+  if owner == :person(tx.user_id) and db.has_second_manager(tx.members, tx.user_id, tx.now) {
+    fail calls.forbidden("Another manager has to do that, since it's your own.")
+  }
+}
+
+// A manager's own return also has to pass `check_may_settle`.
 pub fn may_answer(user: User, offer: Offer) -> Bool {
   // Not even a manager can put something on another person's list.
   claim if offer.receiver is :person(id) { result == (id == user.id) }
@@ -52,12 +65,13 @@ pub fn own_item(db: State, user: User, id: Str) -> Item {
   fail calls.not_found("That item is no longer on your list.")
 }
 
-pub fn offer_to_answer(db: State, user: User, id: Str) -> Offer {
+pub fn offer_to_answer(db: State, tx: Tx, user: User, id: Str) -> Offer {
   offer = visible_offer(db, user, id)
   if not may_answer(user, offer) {
     fail calls.forbidden("Only its receiver can answer an offer.")
   }
 
+  if offer.status == :open { check_may_settle(db, tx, offer.giver) }
   offer
 }
 

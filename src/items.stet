@@ -1,6 +1,7 @@
 // The register, which only managers see and change.
 import calls { Edit, Seen }
 import server/backend { Staff, Tx, User }
+import ./access
 import ./history { ShownEvent }
 import ./shown { ShownItem }
 import ./state { Item, Offer, Party, State }
@@ -66,6 +67,7 @@ export mutation update(
   }
 
   item = find(db, id)
+  access.check_may_settle(db, tx, item.holder)
   details = change.over(item.details)
   if details == item.details { return details }
 
@@ -85,6 +87,7 @@ export mutation take_back(
 ) {
   claim if succeeds { calls_in_just(old db, db, seen.value, is_retired: false) }
 
+  access.check_may_settle(db, tx, find(db, seen.value.id).holder)
   (id, item) = (copy seen.value.id, as_seen(db, seen))
   if item.holder == :office { fail calls.invalid("The office already has it.") }
 
@@ -103,6 +106,7 @@ export mutation retire(
 ) {
   claim if succeeds { calls_in_just(old db, db, seen.value, is_retired: true) }
 
+  access.check_may_settle(db, tx, find(db, seen.value.id).holder)
   (id, item) = (copy seen.value.id, as_seen(db, seen))
   if item.is_retired { fail calls.invalid("That item has already been retired.") }
 

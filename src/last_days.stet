@@ -11,7 +11,7 @@ pub type WorkingDay = state.WorkingDay
 
 // `zone` is the time zone of the manager's browser, which is taken to be the office's.
 export mutation add(
-  manager: Staff,
+  _manager: Staff,
   edit db: State,
   edit tx: Tx,
   zone: Text,
@@ -26,7 +26,7 @@ export mutation add(
     fail calls.invalid("That person isn't on the staff list.")
   }
 
-  if access.last_day(db, User.of_staff(manager), person_id) is not none {
+  if db.last_days.has(person_id) {
     fail calls.invalid(
       "{account.name_of(db, person_id)} already has a last day. You can change it under Leavers."
     )
@@ -38,6 +38,7 @@ export mutation add(
 export mutation change(
   manager: Staff,
   edit db: State,
+  edit tx: Tx,
   zone: Text,
   person_id: Text,
   date: Edit<WorkingDay>,
@@ -46,15 +47,23 @@ export mutation change(
     sets_just(old db, db, person_id, LastDay { date: result, ends: end_of_day(result, zone) })
   }
 
+  access.check_may_settle(db, tx, :person(person_id))
   new_date = date.over(saved_date(db, manager, person_id))
   save(edit db, person_id, new_date, zone)
   new_date
 }
 
 // For someone who is staying after all.
-export mutation remove(manager: Staff, edit db: State, person_id: Text, seen: Seen<WorkingDay>) {
+export mutation remove(
+  manager: Staff,
+  edit db: State,
+  edit tx: Tx,
+  person_id: Text,
+  seen: Seen<WorkingDay>,
+) {
   claim if succeeds { sets_just(old db, db, person_id, none) }
 
+  access.check_may_settle(db, tx, :person(person_id))
   seen.check_unchanged(saved_date(db, manager, person_id))
   db.last_days.remove(person_id)
 }

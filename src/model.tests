@@ -44,9 +44,7 @@ pub data Model {
 
 pub fn Model.new() -> Model {
   var model = Model {}
-  for item in 0..item_count {
-    model.record("listed", admin, item, the_office, the_office)
-  }
+  for item in 0..item_count { model.record("listed", admin, item, the_office, the_office) }
 
   model
 }
@@ -86,13 +84,17 @@ pub fn Model.apply(edit self, step: Step) -> Bool {
     :withdraw => @may_withdraw(step) and @close("withdrawn", actor, step.offer)
     :remind => @may_withdraw(step) and @remind(step.offer)
     :edit_details => @may_settle(actor, holder) and @edit_details(actor, item)
-    :take_back => @may_settle(actor, holder) and holder != the_office and @call_in(actor, item, false)
+    :take_back =>
+      @may_settle(actor, holder) and holder != the_office and @call_in(actor, item, false)
     :retire => @may_settle(actor, holder) and not is_retired and @call_in(actor, item, true)
     :restore => is_manager(actor) and @restore(actor, item)
     :add_last_day => is_manager(actor) and not is_leaving and @set_last_day(person, day)
     :change_last_day => @may_settle(actor, person) and is_leaving and @set_last_day(person, day)
     :remove_last_day => @may_settle(actor, person) and is_leaving and @set_last_day(person, none)
-    :disable | :enable => is_manager(actor) and person != actor and person != admin and @set_disabled(person, move == :disable)
+    :disable | :enable => is_manager(actor)
+      and person != actor
+      and person != admin
+      and @set_disabled(person, move == :disable)
   }
 }
 

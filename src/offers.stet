@@ -1,8 +1,10 @@
 // Making, answering and withdrawing offers. Passing an item on, giving it back and issuing it are
 // all offers, which differ only in who gives and who receives.
 import calls { Seen }
-import server/backend { Staff, Tx, User }
+import server/backend { Now, Staff, Tx, User }
 import server/jobs { Queue }
+import server/members { Members }
+import server/saved_state { Database }
 import ../share/reminders
 import ./access
 import ./history
@@ -10,7 +12,7 @@ import ./items
 import ./offer_mail
 import ./roles { Role }
 import ./shown { ShownOffer }
-import ./state { Details, Item, Offer, OfferStatus, Party, State, max_daily_offers }
+import ./state { database, Details, Item, Offer, OfferStatus, Party, State, max_daily_offers }
 
 pub type Note = state.Note
 
@@ -24,11 +26,27 @@ export query all_open(manager: Staff, db: State) -> List<ShownOffer> {
 pub data Waiting { for_me: Int, for_office: Int }
 
 // How many offers this person could answer.
-export query waiting(user: User, db: State) -> Waiting {
+export query waiting(user: User, now: Now) -> Waiting {
+  claim succeeds
+    and last Database<State>.state returned saved
+    and last Database<State>.members returned accounts
+    and result == count_waiting(saved.value, accounts.value, user, now)
+
+  count_waiting(database.state().value, database.members().value, user, now)
+}
+
+// This uses no port, so that privacy.stet can prove that it gives away no last day.
+pub fn count_waiting(db: State, accounts: Members, user: User, now: Moment) -> Waiting {
   for_me = db.offers.count_by(it => it.receiver, user.id)
   if not access.is_manager(user) { return Waiting { for_me, for_office: 0 } }
+
+  has_second_manager = access.has_second_manager(db, accounts, user, now)
   open = db.offers.all_by(it => it.item).values()
-  Waiting { for_me, for_office: open.count(offer => offer.receiver == :office) }
+  for_office = open.count(offer => {
+    offer.receiver == :office and not (has_second_manager and offer.giver == :person(user.id))
+  })
+
+  Waiting { for_me, for_office }
 }
 
 // ## Making an offer
@@ -160,12 +178,12 @@ export mutation accept(user: User, edit db: State, edit tx: Tx, id: Text, seen: 
   claim if (old db).offers.row(id)?.status == :withdrawn { fails }
   claim succeeds
     == ((old db).offers.row(id) is some(saved)
-      and awaits_answer(saved, user)
+      and awaits_answer(old db, old tx, saved, user)
       and (old db).items.row(saved.item_id)?.details == seen.value
       and not (saved.receiver != :office and (old db).has_left(user.id, tx.now)))
   claim if succeeds { db.offers.row(id)?.status == :accepted }
 
-  offer = access.offer_to_answer(db, user, id)
+  offer = access.offer_to_answer(db, tx, user, id)
   close(edit db, id, offer, :accepted)
   if offer.receiver is :person(receiver_id) and db.has_left(receiver_id, tx.now) {
     fail calls.invalid("Your last day is over, so you can't take on equipment. Please decline it.")
@@ -183,10 +201,11 @@ export mutation accept(user: User, edit db: State, edit tx: Tx, id: Text, seen: 
 }
 
 export mutation decline(user: User, edit db: State, edit tx: Tx, id: Text, note: Note) {
-  claim succeeds == ((old db).offers.row(id) is some(saved) and awaits_answer(saved, user))
+  claim succeeds
+    == ((old db).offers.row(id) is some(saved) and awaits_answer(old db, old tx, saved, user))
   claim if succeeds { db.offers.row(id)?.status == :declined }
 
-  offer = access.offer_to_answer(db, user, id)
+  offer = access.offer_to_answer(db, tx, user, id)
   close(edit db, id, offer, :declined)
   history.record(edit db, edit tx, offer.item_id, :declined, offer.giver, offer.receiver, note)
   offer_mail.Declined {}.add(edit tx, offer.item_id, id)
@@ -241,8 +260,10 @@ spec fn is_on_offer(db: State, id: Text, item_id: Text, receiver: Party) -> Bool
   offer.status == :open and offer.item_id == item_id and offer.receiver == receiver
 }
 
-spec fn awaits_answer(offer: Offer, user: User) -> Bool {
+spec fn awaits_answer(db: State, tx: Tx, offer: Offer, user: User) -> Bool {
   offer.status == :open
     and (offer.receiver == :person(user.id)
       or (offer.receiver == :office and user.role >= Role.manager.rank()))
+    and not (offer.giver == :person(tx.user_id)
+      and db.has_second_manager(tx.members, tx.user_id, tx.now))
 }

@@ -146,6 +146,7 @@ export mutation withdraw(staff: Staff, edit db: State, edit tx: Tx, id: Text) {
     fail calls.invalid("Equipment is on offer to them. Withdraw those offers first.")
   }
 
+  if id == tx.user_id { panic("an invitee can't sign in") }
   db.last_days.remove(id)
 }
 

@@ -2,7 +2,7 @@
 // this code. access.tests tries the same on the whole server, and finds new exports by itself.
 import calls { Seen }
 import server/backend { Now, Tx, User }
-import server/members { Member }
+import server/members { Member, Members }
 import server/private_rows { Private }
 import ./account
 import ./colleagues
@@ -58,6 +58,7 @@ pub fn no_query_tells(
   secret: Secret,
   user: User,
   now: Now,
+  accounts: Members,
   query: Query,
 ) -> ProofOnly<Bool> fails nothing {
   claim result
@@ -65,9 +66,9 @@ pub fn no_query_tells(
   if not secret.is_kept_from(user, now) { return proof_only(true) }
   (first, second) = secret.both_states(db)
   match query {
-    :me => agree(first, second, it => account.me(user, it))
+    :me => agree(first, second, it => account.describe(it, accounts, user, now))
     :holdings => agree(first, second, it => holdings.mine(user, it))
-    :waiting => agree(first, second, it => offers.waiting(user, it))
+    :waiting => agree(first, second, it => offers.count_waiting(it, accounts, user, now))
     :history => agree(first, second, it => history.mine(user, it))
     :leaving => agree(first, second, it => leavers.mine(user, it, now))
   }

@@ -78,3 +78,17 @@ test "Accept is refused if a second manager has joined since it was shown" {
     expect admin.held() == []
   })
 }
+
+test "a second manager counts until her last day is over, and an own return can be withdrawn" {
+  play(() => {
+    (admin, meg) = (the_manager(), hire("Meg", :manager))
+    laptop = admin.equip(admin, "LT-1")
+    admin.set_last_day(meg, march(1))
+    wait(14h + 59m)
+    admin.withdraw(admin.give_back(laptop))
+    expect admin.take_back(laptop) fails e and asks_for_another(e)
+    wait(1m)
+    admin.take_back(laptop)
+    expect admin.held() == []
+  })
+}
