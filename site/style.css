@@ -20,6 +20,7 @@ nav a { position: relative }
 @media (max-width: 40rem) { .count { inset-block-start: .1rem; inset-inline-end: calc(50% - 2rem) } }
 .flow > section { padding-top: 0; border-top: 0 }
 .stats { grid-template-columns: none; grid-auto-flow: column; grid-auto-columns: 1fr; margin-bottom: 1.5rem }
+.another-manager { color: var(--muted-foreground); font-size: .875rem }
 .short-form { max-width: 28rem }
 
 /* Signing in */

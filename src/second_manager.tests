@@ -1,7 +1,7 @@
 // What a manager has to leave to another manager, whenever there is one.
 import calls { Edit, Seen }
 import test_tabs { css }
-import server/scenarios { wait }
+import server/scenarios { becomes_true, wait }
 import ./last_days
 import ./leavers
 import ./main { play }
@@ -90,5 +90,60 @@ test "a second manager counts until her last day is over, and an own return can 
     wait(1m)
     admin.take_back(laptop)
     expect admin.held() == []
+  })
+}
+
+test "her screens say that another manager has to, in place of each button, while there is one" {
+  play(() => {
+    (admin, meg, ann) = (the_manager(), hire("Meg", :manager), hire("Ann"))
+    laptop = admin.equip(meg, "LT-1")
+    _ = (meg.give_back(laptop), ann.give_back(admin.equip(ann, "LT-2")))
+    for leaver in [meg, ann] { admin.set_last_day(leaver, march(5)) }
+
+    answering: List<Text> = ["Accept LT-1", "Decline LT-1"]
+    screens: List<(Text, Text, List<Text>)> = [
+      ("/", "accept or decline it", []),
+      ("/handovers", "accept or decline it", answering),
+      ("/people/{meg.id}", "accept or decline it", answering),
+      ("/leavers", "accept or decline it", answering),
+      ("/leavers", "change or remove it", ["Change Meg's last day"]),
+      ("/register/{laptop}", "accept or decline it", answering),
+      (
+        "/register/{laptop}",
+        "edit, retire or take back what you hold",
+        ["Edit", "Retire", "Take back"],
+      ),
+    ]
+
+    tab = meg.client.open_tab("/leavers")
+    expect tab.is_visible("Accept LT-2") and tab.is_visible("Change Ann's last day")
+    for (address, job, buttons) in screens {
+      tab.visit(address)
+      expect tab.is_visible("Another manager has to {job}.") and tab.is_visible("Withdraw LT-1")
+      expect not buttons.any(button => tab.is_visible(button))
+    }
+
+    admin.set_last_day(admin, last_friday())
+    expect becomes_true(5s, () => tab.is_visible("Take back"))
+    for (address, _, buttons) in screens {
+      tab.visit(address)
+      expect tab.count(css(".another-manager")) == 0
+      expect buttons.all(button => tab.is_visible(button))
+    }
+  })
+}
+
+test "her own return isn't among those for her to confirm" {
+  play(() => {
+    (admin, meg, ann) = (the_manager(), hire("Meg", :manager), hire("Ann"))
+    _ = (meg.give_back(admin.equip(meg, "LT-1")), ann.give_back(admin.equip(ann, "LT-2")))
+    tab = meg.client.open_tab("/handovers")
+    expect tab.texts(css("#returns .tag")) == ["LT-2"] and tab.texts(css("nav .count")) == ["1"]
+    expect tab.texts(css("#own-returns .tag")) == ["LT-1"]
+    tab.click("Accept LT-2")
+    expect tab.is_visible("Nobody else is returning anything.")
+      and tab.count(css("nav .count")) == 0
+    tab.click("Withdraw LT-1")
+    expect tab.is_visible("Nobody is returning anything.") and meg.held() == ["LT-1"]
   })
 }

@@ -3,7 +3,7 @@ import avatar { Avatar }
 import calls
 import icons { Icon }
 import locale
-import ../../src/account
+import ../../src/account { Me }
 import ../../src/items { ItemRecord }
 import ../../src/shown { ShownItem }
 import ./item_dialogs { EditItemDialog, RetireDialog, TakeBackDialog }
@@ -11,7 +11,7 @@ import ./item_status { StatusBadge, status_of }
 import ./layout { Shell }
 import ./offer_dialogs { IssueDialog }
 import ./offer_row { OfferList }
-import ./parts { KindIcon }
+import ./parts { AnotherManagerHasTo, KindIcon, needs_another_manager }
 import ./timeline { Timeline }
 
 view ItemScreen(id: Text) at "/register/{id}" in Shell {
@@ -32,7 +32,7 @@ view ItemScreen(id: Text) at "/register/{id}" in Shell {
         </p>
       </hgroup>
     </div>
-    <ItemButtons record={@record}/>
+    <ItemButtons record={@record} me={@me}/>
   </header>
   <HolderCard item={@record.item}/>
   if @record.item.offer is some(offer) { <OfferList open={[offer]} me={@me}/> }
@@ -70,25 +70,31 @@ view HolderCard(item: ShownItem) {
 
 type OpenDialog = editing | issuing | taking_back | retiring
 
-view ItemButtons(record: ItemRecord) {
+view ItemButtons(record: ItemRecord, me: Me) {
   live item = record.item
   live decision = calls.deciding_on(record.whereabouts)
   var open: OpenDialog? = none
 
   <div class="row">
-    <button class="ghost" on.click={@open = :editing}><Icon name={icons.pencil}/>"Edit"</button>
-    if @item.is_retired {
-      <button on.click={await Server.items.restore(@decision.seen)}>"Put back in stock"</button>
+    if needs_another_manager(me, @item.holder.id) {
+      <AnotherManagerHasTo job="edit, retire or take back what you hold"/>
     } else {
-      <button class="ghost" on.click={@open = :retiring}>
-        <Icon name={icons.archive}/>"Retire"
-      </button>
-    }
-    if @item.holder.id is not none {
-      <button on.click={@open = :taking_back}><Icon name={icons.undo_2}/>"Take back"</button>
-    }
-    if status_of(@item) == :in_stock {
-      <button class="primary" on.click={@open = :issuing}><Icon name={icons.send}/>"Issue"</button>
+      <button class="ghost" on.click={@open = :editing}><Icon name={icons.pencil}/>"Edit"</button>
+      if @item.is_retired {
+        <button on.click={await Server.items.restore(@decision.seen)}>"Put back in stock"</button>
+      } else {
+        <button class="ghost" on.click={@open = :retiring}>
+          <Icon name={icons.archive}/>"Retire"
+        </button>
+      }
+      if @item.holder.id is not none {
+        <button on.click={@open = :taking_back}><Icon name={icons.undo_2}/>"Take back"</button>
+      }
+      if status_of(@item) == :in_stock {
+        <button class="primary" on.click={@open = :issuing}>
+          <Icon name={icons.send}/>"Issue"
+        </button>
+      }
     }
   </div>
   match @open {

@@ -6,7 +6,7 @@ import ../../src/holdings { Holdings }
 import ../../src/leavers { Leaver }
 import ./last_day { ChangeLastDayDialog, LastDay }
 import ./offer_row { OfferList }
-import ./parts { ItemTitle }
+import ./parts { AnotherManagerHasTo, ItemTitle, needs_another_manager }
 
 pub table Standing | label: Str        | tone: Literal {
   overdue          | "Overdue"         | "danger"
@@ -33,13 +33,17 @@ pub view LeaverCard(leaver: Leaver, me: Me) {
         <p>
           <span class="last-day">"Last day " <LastDay date={leaver.last_day}/></span>
           " · "
-          <button
-            class="link"
-            aria-label="Change {leaver.name}'s last day"
-            on.click={@is_changing = true}
-          >
-            "Change"
-          </button>
+          if needs_another_manager(me, leaver.id) {
+            <AnotherManagerHasTo job="change or remove it"/>
+          } else {
+            <button
+              class="link"
+              aria-label="Change {leaver.name}'s last day"
+              on.click={@is_changing = true}
+            >
+              "Change"
+            </button>
+          }
         </p>
       </hgroup>
       <span class="badge {@standing.tone}">

@@ -1,7 +1,7 @@
 // Everyone's first screen: what awaits their answer, what they hold, and what has happened lately.
 import icons { Icon }
 import locale
-import ../../src/account
+import ../../src/account { Me }
 import ../../src/history
 import ../../src/holdings { Holdings }
 import ../../src/leavers { Leaver }
@@ -37,7 +37,7 @@ view MyEquipmentScreen() at "/" in Shell {
       <p class="empty">"You don't hold any company equipment."</p>
     } else {
       <ul class="held">
-        for item in @mine.items { <HeldCard item={item}/> }
+        for item in @mine.items { <HeldCard item={item} me={@me}/> }
       </ul>
     }
   </section>
@@ -72,7 +72,7 @@ view LeavingNotice(leaver: Leaver) {
   </div>
 }
 
-view HeldCard(item: ShownItem) {
+view HeldCard(item: ShownItem, me: Me) {
   var is_passing_on = false
   var is_giving_back = false
 
@@ -84,7 +84,7 @@ view HeldCard(item: ShownItem) {
     <div class="row">
       if item.offer is some(offer) {
         <p class="waiting-for">"Yours until {offer.receiver.name} accepts"</p>
-        <GiverButtons offer={offer}/>
+        <GiverButtons offer={offer} me={me}/>
       } else {
         <button aria-label="Pass on {item.details.tag}" on.click={@is_passing_on = true}>
           <Icon name={icons.send}/>"Pass on"

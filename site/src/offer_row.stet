@@ -8,12 +8,16 @@ import ../../src/offers
 import ../../src/shown { ShownOffer }
 import ./clock
 import ./offer_dialogs { DeclineDialog }
-import ./parts { ItemTitle, called }
+import ./parts { AnotherManagerHasTo, ItemTitle, called, needs_another_manager }
 
 pub view OfferList(open: List<ShownOffer>, me: Me) {
   <ul class="offers">
     for offer in open { <OfferRow offer={offer} me={me}/> }
   </ul>
+}
+
+pub fn awaits_another_manager(offer: ShownOffer, me: Me) -> Bool {
+  offer.receiver.id is none and needs_another_manager(me, offer.giver.id)
 }
 
 view OfferRow(offer: ShownOffer, me: Me) {
@@ -29,10 +33,10 @@ view OfferRow(offer: ShownOffer, me: Me) {
       if not offer.note.is_blank() { <q>{offer.note}</q> }
     </ItemTitle>
     <div class="row">
-      if offer.may_answer {
+      if offer.may_answer and not awaits_another_manager(offer, me) {
         <AnswerButtons offer={offer}/>
       } else if offer.may_withdraw {
-        <GiverButtons offer={offer}/>
+        <GiverButtons offer={offer} me={me}/>
       }
     </div>
   </li>
@@ -62,7 +66,8 @@ view AnswerButtons(offer: ShownOffer) {
   }
 }
 
-pub view GiverButtons(offer: ShownOffer) {
+pub view GiverButtons(offer: ShownOffer, me: Me) {
+  if awaits_another_manager(offer, me) { <AnotherManagerHasTo job="accept or decline it"/> }
   if offer.receiver.id is not none and reminders.may_remind(offer.mailed_at, clock.now) {
     <button
       class="small"

@@ -2,6 +2,7 @@
 import icons { Icon }
 import widgets/dialog
 import ../../share/kinds { Kind }
+import ../../src/account { Me }
 import ../../src/items { Details }
 import ../../src/shown { Who }
 
@@ -59,6 +60,16 @@ pub view ItemTitle(details: Details, link_id: Text? = none, children: view()) {
       children()
     </div>
   </div>
+}
+
+// Whether the reader has to leave this person's items, returns and last day to another manager.
+pub fn needs_another_manager(me: Me, owner_id: Text?) -> Bool {
+  me.has_second_manager and owner_id == me.id
+}
+
+// Stands in for the buttons that she'd otherwise have.
+pub view AnotherManagerHasTo(job: Str) {
+  <small class="another-manager">"Another manager has to {job}."</small>
 }
 
 // Their name in the middle of a sentence that the person with `reader_id` reads.
