@@ -1,3 +1,5 @@
+import calls { Edit }
+import test_tabs { css }
 import server/scenarios
 import ./main { play }
 import ./office { Worker, hire, the_manager }
@@ -30,5 +32,17 @@ test "a person's history has her latest 20 events, and an item's has them all" w
     expect recent.size == 20 and recent[1].note == "Try 11" and recent[19].note == "Try 2"
     expect meg.client.send(Server.people.one(bo.id)).events == recent
     expect meg.client.send(Server.items.one(laptop)).events.size == 25
+  })
+}
+
+test "a manager who takes a colleague's name is still known by her address"
+    with scenarios, test_tabs {
+  play(() => {
+    (admin, meg, _) = (the_manager(), hire("Meg", :manager), hire("Bo"))
+    laptop = admin.buy("LT-4")
+    meg.retire(laptop)
+    _ = meg.client.send(Server.people.rename(meg.id, Edit.of("Meg", "Bo")))
+    expect admin.client.open_tab("/register/{laptop}").texts(css(".timeline p"))
+      == ["Bo (meg@example.com) retired it", "You (admin@example.com) listed it"]
   })
 }
