@@ -1,6 +1,7 @@
 import calls { Edit }
 import test_tabs { css }
 import server/scenarios
+import ./account { address_of }
 import ./main { play }
 import ./office { Worker, hire, the_manager }
 import ./people
@@ -44,5 +45,33 @@ test "a manager who takes a colleague's name is still known by her address"
     _ = meg.client.send(Server.people.rename(meg.id, Edit.of("Meg", "Bo")))
     expect admin.client.open_tab("/register/{laptop}").texts(css(".timeline p"))
       == ["Bo (meg@example.com) retired it", "You (admin@example.com) listed it"]
+  })
+}
+
+test "every kind of line has its actor's address, even if all are called alike and have gone"
+    with scenarios, test_tabs {
+  play(() => {
+    (admin, meg, ann, bo) = (the_manager(), hire("Meg", :manager), hire("Ann"), hire("Bo"))
+    laptop = meg.equip(ann, "LT-1")
+    bo.decline(ann.pass_on(laptop, bo))
+    meg.withdraw(ann.give_back(laptop))
+    meg.set_details(laptop, Details { tag: "LT-2", name: "ThinkPad" })
+    meg.take_back(laptop)
+    meg.retire(laptop)
+    meg.restore(laptop)
+
+    var addresses = Map<Text?, Text>()
+    for (worker, name) in [(meg, "Meg"), (ann, "Ann"), (bo, "Bo")] {
+      _ = admin.client.send(Server.people.rename(worker.id, Edit.of(name, "Sam")))
+      admin.disable(worker.id)
+      addresses[worker.id] = address_of(name)
+    }
+
+    events = admin.client.send(Server.items.one(laptop)).events
+    expect EventKind.all.all(kind => events.any(event => event.kind == kind))
+    lines = admin.client.open_tab("/register/{laptop}").texts(css(".timeline p"))
+    for i, event in events {
+      expect lines[i].starts_with("Sam ({addresses[event.actor.id]}) ")
+    }
   })
 }
