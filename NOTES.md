@@ -29,6 +29,7 @@ Equipment:
 - No two items have the same asset tag.
 - No item or offer is ever deleted, and an item's history is never rewritten.
 - Whatever happens to an item is in its history, with who did it and when. Reminders are left out.
+- Each line of an item's history has the work address of whoever acted, beside the name that she has today. A person's own history has just the name.
 
 Leavers:
 - Only a manager enters, changes or removes a last day.

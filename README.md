@@ -55,7 +55,7 @@ An item has exactly one holder because its type has room for no other number. Th
 - The rest of what's allowed, and of each reply. The server is compared with a plain model over random handovers, reminders, take-backs, retirements, last days that pass and accounts that are disabled. Other tests cover races, old screens, lost replies and crashes.
 - That a take-back, a retirement or a restore is refused after any change that its screen hasn't shown, and that an invitation isn't withdrawn while something is on offer to the invitee.
 - Working out the moment at which a last day ends, and which tags count as the same.
-- That a person's history shows her latest 20 events, and an item's shows them all.
+- That a person's history shows her latest 20 events, and an item's shows them all, each with its actor's work address.
 - That an employee can't learn of other people's equipment from a count or a refusal, or of their last days over several calls. Last days are also private rows, which the compiler lets only two functions read.
 - What the screens show, mail, import, export and accounts. The largest register that's tested has 5,000 items.
 

@@ -1,5 +1,6 @@
 // What has happened to each item.
 import server/backend { Tx, User }
+import server/members { Members }
 import ./access
 import ./shown { Who }
 import ./state { Details, Event, EventKind, Party, State }
@@ -10,6 +11,7 @@ pub data ShownEvent {
   details: Details,
   at: Moment,
   actor: Who,
+  actor_email: Text? = none,  // only in an item's history
   giver: Who,
   receiver: Who,
   note: Text,
@@ -45,12 +47,13 @@ pub fn of_person(db: State, user: User, person_id: Str) -> List<ShownEvent> {
   recent.map(row => show(db, row.key(), row.value()))
 }
 
-// An item's whole history, newest first.
-pub fn of_item(db: State, item_id: Str) -> List<ShownEvent> {
-  db.events
-    .all_with_key(it => it.item, item_id)
-    .reversed()
-    .map(row => show(db, row.key(), row.value()))
+// An item's whole history, newest first. A name can be changed to a colleague's, but an address
+// can't, so each line has both.
+pub fn of_item(db: State, accounts: Members, item_id: Str) -> List<ShownEvent> {
+  db.events.all_with_key(it => it.item, item_id).reversed().map(row => {
+    event = row.value()
+    ShownEvent { ..show(db, row.key(), event), actor_email: accounts.get(event.actor_id)?.name }
+  })
 }
 
 fn show(db: State, id: Str, event: Event) -> ShownEvent {

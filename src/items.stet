@@ -1,10 +1,11 @@
 // The register, which only managers see and change.
 import calls { Edit, Seen }
 import server/backend { Staff, Tx, User }
+import server/saved_state { Database }
 import ./access
 import ./history { ShownEvent }
 import ./shown { ShownItem }
-import ./state { Item, Offer, Party, State }
+import ./state { database, Item, Offer, Party, State }
 
 pub type Details = state.Details
 
@@ -30,15 +31,21 @@ export query list(manager: Staff, db: State) -> List<ShownItem> {
   db.items.all().map(row => shown.item(db, user, row.key(), row.value()))
 }
 
-export query one(manager: Staff, db: State, id: Text) -> ItemRecord {
-  claim succeeds == (db.items.row(id) is not none)
-  claim if succeeds { result.item.id == id and names_its_holder(db, result.item) }
+export query one(manager: Staff, id: Text) -> ItemRecord {
+  claim last Database<State>.state returned saved
+    and succeeds == (saved.value.items.row(id) is not none)
+  claim if succeeds {
+    last Database<State>.state returned saved
+      and result.item.id == id
+      and names_its_holder(saved.value, result.item)
+  }
 
+  db = database.state()
   item = find(db, id)
   ItemRecord {
     item: shown.item(db, User.of_staff(manager), id, item),
     whereabouts: whereabouts(db, id, item),
-    events: history.of_item(db, id),
+    events: history.of_item(db, database.members(), id),
   }
 }
 

@@ -88,15 +88,15 @@ test "an item's screen says who has it, and tells its whole story" {
     expect tab.is_visible("It's out of use")
     tab.click("Put back in stock")
     expect tab.texts(css(".timeline p")) == [
-      "You put it back in stock",
-      "You retired it",
-      "You took it back from Ann",
-      "You withdrew the offer of it to Bo",
-      "Ann offered it to Bo",
-      "Ann accepted it from the office",
-      "You issued it to Ann",
-      "You edited it",
-      "You listed it",
+      "You (admin@example.com) put it back in stock",
+      "You (admin@example.com) retired it",
+      "You (admin@example.com) took it back from Ann",
+      "You (admin@example.com) withdrew the offer of it to Bo",
+      "Ann (ann@example.com) offered it to Bo",
+      "Ann (ann@example.com) accepted it from the office",
+      "You (admin@example.com) issued it to Ann",
+      "You (admin@example.com) edited it",
+      "You (admin@example.com) listed it",
     ]
     expect tab.texts(css(".timeline q"))
       == ["Cracked", "Left at reception", "It was ThinkPad (Laptop, LT-1, no serial)."]
