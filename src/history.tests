@@ -1,6 +1,6 @@
 import calls { Edit }
 import test_tabs { css }
-import server/scenarios
+import server/scenarios { kill, start }
 import ./account { address_of }
 import ./main { play }
 import ./office { Worker, hire, the_manager }
@@ -73,5 +73,36 @@ test "every kind of line has its actor's address, even if all are called alike a
     for i, event in events {
       expect lines[i].starts_with("Sam ({addresses[event.actor.id]}) ")
     }
+  })
+}
+
+fn own_lines(worker: Worker) -> List<Text> { worker.client.open_tab("/").texts(css(".timeline p")) }
+
+test "an edit doesn't change what anyone accepted, and only the holder is shown it"
+    with scenarios, test_tabs {
+  play(() => {
+    (meg, ann, bo) = (hire("Meg", :manager), hire("Ann"), hire("Bo"))
+    item_id = meg.equip(bo, "HS-1", "Headset")
+    ann.accept(bo.pass_on(item_id, ann))
+    meg.set_details(item_id, Details { tag: "LT-9", name: "MacBook Pro" })
+    if each(false, true) {
+      kill()
+      start([])
+    }
+
+    expect ann.client.open_tab("/").texts(css(".held .item-name")) == ["MacBook Pro LT-9"]
+    register = meg.client.open_tab("/register")
+    expect register.is_visible("MacBook Pro") and register.is_visible("LT-9")
+    expect own_lines(ann) == [
+      "Headset (HS-1): Meg changed the tag from HS-1 to LT-9 and the name from Headset to MacBook Pro",
+      "You accepted Headset (HS-1) from Bo",
+      "Bo offered Headset (HS-1) to you",
+    ]
+    expect own_lines(bo) == [
+      "Ann accepted Headset (HS-1) from you",
+      "You offered Headset (HS-1) to Ann",
+      "You accepted Headset (HS-1) from the office",
+      "Meg issued Headset (HS-1) to you",
+    ]
   })
 }
