@@ -9,6 +9,7 @@ pub data ShownEvent {
   key id: Text,
   kind: EventKind,
   details: Details,
+  edited_to: Details? = none,
   at: Moment,
   actor: Who,
   actor_email: Text? = none,  // only in an item's history
@@ -36,6 +37,7 @@ export query mine(user: User, db: State) -> List<ShownEvent> {
   // Nobody is shown a handover between two others.
   claim succeeds
     and every event in result { event.giver.id == user.id or event.receiver.id == user.id }
+  claim if succeeds { has_saved_details(db, result) }
 
   of_person(db, user, user.id)
 }
@@ -66,5 +68,15 @@ fn show(db: State, id: Str, event: Event) -> ShownEvent {
     giver: shown.who(db, event.giver),
     receiver: shown.who(db, event.receiver),
     note: event.note,
+  }
+}
+
+// Saved lines never change (rules.stet), so nor does what these say that an item was.
+pub spec fn has_saved_details(db: State, lines: [ShownEvent]) -> Bool {
+  every line in lines {
+    db.events.row(line.id) is some(saved)
+      and line.kind == saved.kind
+      and line.edited_to == saved.edited_to
+      and (saved.details is none or saved.details == line.details)
   }
 }

@@ -38,6 +38,7 @@ export query one(manager: Staff, id: Text) -> ItemRecord {
     last Database<State>.state returned saved
       and result.item.id == id
       and names_its_holder(saved.value, result.item)
+      and history.has_saved_details(saved.value, result.events)
   }
 
   db = database.state()

@@ -32,7 +32,7 @@ pub data Step { move: Move, actor: Int, item: Int, person: Int, offer: Int, day:
 pub data Person { last_day: Int? = none, is_disabled: Bool = false }
 pub data Item { holder: Int = the_office, is_retired: Bool = false, edit_count: Int = 0 }
 pub data Offer { item: Int, giver: Int, receiver: Int, mailed_on: Int, is_open: Bool = true }
-pub data Line { kind: Text, actor: Int, item: Int, giver: Int, receiver: Int }
+pub data Line { kind: Text, actor: Int, item: Int, edit_count: Int, giver: Int, receiver: Int }
 
 pub data Model {
   today: Int = 0,
@@ -140,7 +140,7 @@ fn Model.remind(edit self, position: Int) -> Bool {
 }
 
 fn Model.edit_details(edit self, actor: Int, item: Int) -> Bool {
-  @record("edited", actor, item, the_office, the_office)
+  @record("edited", actor, item, @items[item].holder, the_office)
   @items[item].edit_count += 1
   true
 }
@@ -174,5 +174,6 @@ fn Model.set_disabled(edit self, person: Int, is_disabled: Bool) -> Bool {
 }
 
 fn Model.record(edit self, kind: Str, actor: Int, item: Int, giver: Int, receiver: Int) {
-  @history.insert(0, Line { kind, actor, item, giver, receiver })
+  edit_count = @items[item].edit_count
+  @history.insert(0, Line { kind, actor, item, edit_count, giver, receiver })
 }

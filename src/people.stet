@@ -60,6 +60,7 @@ export query one(staff: Staff, now: Now, id: Text) -> PersonRecord {
     last Database<State>.state returned saved
       and leavers.is_true_of(saved.value, id, result.leaving)
       and holdings.is_true_of(saved.value, id, result.holdings)
+      and history.has_saved_details(saved.value, result.events)
   }
 
   member =

@@ -229,6 +229,7 @@ fn Scene.lines(self, events: [ShownEvent]) -> List<Line> {
     kind: event.kind.name,
     actor: @party(event.actor),
     item: event.details.tag.to_int() else panic("an item's tag is its position"),
+    edit_count: edit_count_in(event.details),
     giver: @party(event.giver),
     receiver: @party(event.receiver),
   })

@@ -88,6 +88,12 @@ pub State is saved_state.Stored {
     )
     proved require kept_true_lines
 
+    kept_details = tx.keeps_rule(
+      "a line of history says what the item was then",
+      details_are_recorded(before, after),
+    )
+    proved require kept_details
+
     kept_reasons = tx.keeps_rule(
       "taking an item back or retiring it needs a reason",
       reasons_are_given(before, after),
@@ -231,7 +237,7 @@ inline fn item_changes_are_recorded(before: State, after: State) -> Bool {
   after.items.all_changes(before.items, (id, old_item, new_item) => {
     (some(previous), some(item)) = (old_item, new_item) else return true
     (from, to) = (previous.holder, item.holder)
-    (item.details == previous.details or adds_line(before, after, id, :edited, :office, :office))
+    (item.details == previous.details or adds_line(before, after, id, :edited, from, :office))
       and match (previous.is_retired, item.is_retired) {
         (false, true) => adds_line(before, after, id, :retired, from, to)
         (true, false) => adds_line(before, after, id, :restored, from, to)
@@ -271,7 +277,8 @@ inline fn has_happened(event: Event, before: State, after: State) -> Bool {
   has_moved = old_item?.holder == giver and new_item?.holder == receiver
   match event.kind {
     :listed => old_item is none and new_item is not none
-    :edited => old_item?.details != new_item?.details
+    :edited =>
+      old_item?.details != new_item?.details and old_item?.holder == giver and receiver == :office
     :offered => after.open_offer(item_id) is some((id, offer))
       and not before.offers.has(id)
       and has_same_sides(event, offer)
@@ -291,6 +298,19 @@ fn closes_offer(event: Event, status: OfferStatus, before: State, after: State) 
 
 fn has_same_sides(event: Event, offer: Offer) -> Bool {
   event.giver == offer.giver and event.receiver == offer.receiver
+}
+
+inline fn details_are_recorded(before: State, after: State) -> Bool {
+  after.events.all_changes(before.events, (_, _, new_event) => {
+    event = new_event else return true
+    item = after.items.get(event.item_id) else return false
+    event.details == (before.items.get(event.item_id)?.details else item.details)
+      and if event.kind == :edited {
+        event.edited_to == item.details
+      } else {
+        event.edited_to is none
+      }
+  })
 }
 
 inline fn reasons_are_given(before: State, after: State) -> Bool {

@@ -94,7 +94,8 @@ pub type EventKind =
   | retired
   | restored
 
-// One line of an item's history. A side that no person was on is the office.
+// One line of an item's history. A side that no person was on is the office, and an edit's `giver`
+// is whoever held the item.
 pub data Event {
   item_id: Text,
   kind: EventKind,
@@ -103,6 +104,9 @@ pub data Event {
   giver: Party,
   receiver: Party,
   note: Text,
+  // What the item was then, or for an edit, until then. The first release didn't save this.
+  details: Details? = none,
+  edited_to: Details? = none,
 }
 
 pub data EventIndexes { item: store.Index<Text>, person: store.Index<Text> }

@@ -41,13 +41,26 @@ fn line(
   giver: Party = :office,
   receiver: Party = :office,
 ) -> Event {
-  Event { item_id, kind, at: Moment.epoch(), actor_id, giver, receiver, note: "A reason" }
+  details = tagged(tag_of(item_id))
+  Event { item_id, kind, at: Moment.epoch(), actor_id, giver, receiver, note: "A reason", details }
 }
+
+fn retagging(item_id: Str, holder: Party, tag: Tag) -> Event {
+  Event { ..line("meg", :edited, item_id, holder), edited_to: tagged(tag) }
+}
+
+table tag_of(item_id: Str) -> Tag {
+  "laptop" => "LT-1"
+  "phone"  => "PH-1"
+  else     => "LT-2"
+}
+
+fn tagged(tag: Tag) -> Details { Details { tag, name: "A device" } }
 
 fn record(edit db: State, event: Event) { db.events.insert("{db.events.size()}", event) }
 
 fn item_with(holder: Party, tag: Tag) -> Item {
-  Item { details: Details { tag, name: "A device" }, holder, since: Moment.epoch() }
+  Item { details: tagged(tag), holder, since: Moment.epoch() }
 }
 
 fn offer_to_bo(item_id: Str, giver_id: Str = "ann") -> Offer {
@@ -67,6 +80,8 @@ fn give_laptop(edit db: State, offer_id: Str, holder: Party) {
   set_status(edit db, offer_id, :accepted)
   move_item(edit db, "laptop", holder)
 }
+
+fn retag_phone(edit db: State) { db.items.put("phone", item_with(ann, "PH-2")) }
 
 fn retire_phone(edit db: State) {
   db.items.put("phone", Item { ..item_with(:office, "PH-1"), is_retired: true })
@@ -175,7 +190,7 @@ test "an offer can't be swapped for another, and nothing is deleted" {
 }
 
 test "the history grows, and is never rewritten" {
-  (editing, rule) = (line("meg", :edited, "laptop"), "the history is never rewritten")
+  (editing, rule) = (retagging("laptop", ann, "LT-2"), "the history is never rewritten")
   expect broken_by("meg", db => db.items.put("laptop", item_with(ann, "LT-2")), [editing]) is none
   expect broken_by("meg", db => db.events.put("listing", editing)) == rule
   expect broken_by("meg", db => db.events.remove("listing")) == rule
@@ -240,6 +255,36 @@ test "a true line about an offer can't have a false one beside it" {
   ] {
     expect broken_by("ann", db => set_status(edit db, "second", :withdrawn), [withdrawing, forged])
       == true_lines_rule
+  }
+}
+
+test "a line has the item's details as they were, and an edit's has the new ones too" {
+  rule = "a line of history says what the item was then"
+  accepting = line("bo", :accepted, "laptop", ann, bo)
+  for forged in [
+    Event { ..accepting, details: none },
+    Event { ..accepting, details: tagged("LT-9") },
+    Event { ..accepting, edited_to: tagged("LT-9") },
+  ] {
+    expect broken_by("bo", db => give_laptop(edit db, "second", bo), [forged]) == rule
+  }
+
+  editing = retagging("phone", ann, "PH-2")
+  for forged in [
+    Event { ..editing, details: tagged("PH-2") },
+    Event { ..editing, edited_to: none },
+    Event { ..editing, edited_to: tagged("PH-3") },
+  ] {
+    expect broken_by("meg", retag_phone, [forged]) == rule
+  }
+}
+
+test "an edit is in its holder's history, and in nobody else's" {
+  editing = retagging("phone", ann, "PH-2")
+  expect broken_by("meg", retag_phone, [editing]) is none
+  expect broken_by("meg", retag_phone, [Event { ..editing, giver: :office }]) == item_lines_rule
+  for extra in [Event { ..editing, giver: bo }, Event { ..editing, receiver: bo }] {
+    expect broken_by("meg", retag_phone, [editing, extra]) == true_lines_rule
   }
 }
 
@@ -317,7 +362,7 @@ test "a manager settles what's her own only if there's no second manager"
     == expected
   retiring = line("meg", :retired, "phone", meg)
   expect broken_by("meg", retire_phone, [retiring], before, has_second) == expected
-  editing = line("meg", :edited, "phone")
+  editing = retagging("phone", meg, "PH-2")
   expect broken_by(
     "meg",
     db => db.items.put("phone", item_with(meg, "PH-2")),
