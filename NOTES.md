@@ -1,15 +1,14 @@
 # Notes
 
 ## Open questions
-TICKET.md answers these two, which are still to be mended.
+TICKET.md answers this one, which is still to be mended.
 
-7. **May a manager edit an item that someone holds?** Yes, including its tag and serial number. So a headset that Ann accepted can become a laptop on her list, and her own history then says that she accepted the laptop. Only managers see the edit. The alternatives are to show it to the holder, or to fix the tag and serial number while an item is issued.
 8. **Does an invitation outlive whoever sent it?** Yes. An admin who is leaving can invite an address of her own as an admin, and use that link for a week, even once she's disabled. It shows under People. The alternative is to withdraw her unused invitations when she's disabled or demoted.
 
 ## Rules that always hold
 Who may see and do what:
 - A **visitor** can only sign in or reset a password. Nobody joins without an invitation.
-- An **employee** sees what she holds, the offers to and from her, her own past handovers, her own last day, and her colleagues' names and work addresses. She can offer what she holds to a colleague or back to the office, withdraw her offer, and accept or decline one that's made to her.
+- An **employee** sees what she holds, the offers to and from her, her own history, her own last day, and her colleagues' names and work addresses. She can offer what she holds to a colleague or back to the office, withdraw her offer, and accept or decline one that's made to her.
 - An **office manager** also sees every item, handover and last day. She lists, edits, issues, takes back and retires equipment, answers for the office, and can withdraw anyone's offer. She enters last days, and invites and disables employees. She can't accept or decline for anyone else.
 - An **admin** is an office manager who also gives roles, and can demote or disable other managers and admins.
 
@@ -29,6 +28,8 @@ Equipment:
 - No two items have the same asset tag.
 - No item or offer is ever deleted, and an item's history is never rewritten.
 - Whatever happens to an item is in its history, with who did it and when. Reminders are left out.
+- No edit changes what the history says that I accepted. Each line shows the item as it was then, while lists, open offers and the register show it as it is today. README.md has the limit for older lines.
+- An edit's line gives the old and the new value of each thing that changed. It's also in the history of whoever holds the item then, and in no other person's. No mail is sent.
 - Each line of an item's history has the work address of whoever acted, beside the name that she has today. A person's own history has just the name.
 
 Leavers:
@@ -40,7 +41,7 @@ Leavers:
 ## Other rules
 - A manager can take an item back or retire it without an offer, as when its holder has gone. That needs a reason, which its holder can read, and withdraws any open offer of it. A retired item can be put back in stock. All three are refused if anything has happened to the item since the manager's screen showed it.
 - Asset tags that differ only in case, or in spaces at their ends, are the same tag.
-- A person's own history shows her latest 20 events. An item's shows them all.
+- A person's own history shows her latest 20 events, edits included. An item's shows them all.
 - A last day ends at midnight in the time zone of the manager who entered it, or in UTC if her browser's zone isn't known. It may be in the past, in any year from 2000 to 2099.
 - A person is emailed when she's offered something, and when her offer is declined. The giver or a manager can send a reminder once the last mail is a day old. The office gets no mail about a return, which shows under Handovers.
 - A last day doesn't close an account. A manager disables it, after which the person can't sign in or be offered anything. What she holds stays on her list, and her offers stay open.

@@ -8,6 +8,8 @@ A staff equipment register. Laptops and phones pass directly between colleagues,
 
 A manager or an admin leaves her own items, returns and last day to a second manager. With no second manager she may settle them herself, so that a small office still works. **An admin can arrange that by disabling the other managers and admins,** and so can any manager, by giving them all a last day that's over.
 
+**Lines of history that the first release saved don't have the item's details.** They show today's, so an edit still changes how they read. An edit from that time has the old details in its note, and isn't in the holder's own history.
+
 NOTES.md has the rules, and what was decided where the brief is silent.
 
 ## Starting it
@@ -32,11 +34,13 @@ These hold for every mutation, including any that's added later (src/rules.stet)
 - Only managers list, edit and retire items, and change names and last days.
 - No item or offer is deleted, and no line of history is changed.
 - An item's history gets a line whenever it changes hands or is listed, edited, retired or restored, and whenever an offer of it is made or closed. Each line says who acted and when, and what it tells of did happen. One about an offer or a change of hands names the right two sides. Its note isn't covered.
+- Each new line keeps the item's tag, name, kind and serial number as they were then. An edit's line has the new ones too, and names the item's holder and no other person.
 - An item isn't taken back or retired with a blank reason.
 
 These are about the exports that there are today. A new one needs its own claim.
 - A leaver is called cleared exactly when she holds nothing and has no open offers in either direction. That's proved of all three replies that say so: the list of leavers, her page under People, and her own. The list leaves no leaver out (src/leavers.stet).
 - A person's lists have all the items that she holds and all her open offers, and nobody else's (src/holdings.stet). The register has every item, each with its true holder (src/items.stet). Her own history has no handover that she wasn't a side of.
+- Every history that's sent has each line's saved details, so no edit changes what it says that someone accepted (src/history.stet).
 - A call to make, accept, decline or withdraw an offer is refused exactly when the rules forbid it, and otherwise does what was asked. So a withdrawn offer can't be accepted, and a valid one can. Whoever accepts gets an item with exactly the details that her page sent (src/offers.stet).
 - Taking an item back or retiring it moves just that item, and only from the holder whom the manager saw. An edit moves nothing (src/items.stet). Entering, changing or removing a last day touches nobody else's (src/last_days.stet). When these calls have to succeed is only tested.
 - A colleague's last day that isn't yet over makes no difference to any query that an employee may call, or to whether and how any of her handovers or reminders is refused (src/privacy.stet).
@@ -52,7 +56,7 @@ Where the proofs stop:
 An item has exactly one holder because its type has room for no other number. That tags are unique, that an item has at most one open offer, and that a retired item is on nobody's list, are checked on every change. Lengths, and a last day's year, are checked as they come in.
 
 ## What's only tested
-- The rest of what's allowed, and of each reply. The server is compared with a plain model over random handovers, reminders, take-backs, retirements, last days that pass and accounts that are disabled. Other tests cover races, old screens, lost replies and crashes.
+- The rest of what's allowed, and of each reply. The server is compared with a plain model over random handovers, reminders, edits, take-backs, retirements, last days that pass and accounts that are disabled. Other tests cover races, old screens, lost replies and crashes.
 - That a take-back, a retirement or a restore is refused after any change that its screen hasn't shown, and that an invitation isn't withdrawn while something is on offer to the invitee.
 - Working out the moment at which a last day ends, and which tags count as the same.
 - That a person's history shows her latest 20 events, and an item's shows them all, each with its actor's work address.

@@ -9,7 +9,7 @@ pub data ShownEvent {
   key id: Text,
   kind: EventKind,
   details: Details,
-  edited_to: Details? = none,
+  edited_to: Details?,
   at: Moment,
   actor: Who,
   actor_email: Text? = none,  // only in an item's history
@@ -20,6 +20,7 @@ pub data ShownEvent {
 
 const recent_count = 20
 
+// The line keeps the details that the item has now, so record an edit before saving it.
 pub fn record(
   edit db: State,
   edit tx: Tx,
@@ -28,8 +29,21 @@ pub fn record(
   giver: Party = :office,
   receiver: Party = :office,
   note: Str = "",
+  edited_to: Details? = none,
 ) {
-  event = Event { item_id, kind, at: tx.now, actor_id: tx.user_id, giver, receiver, note }
+  details = db.item(item_id).details
+  event = Event {
+    item_id,
+    kind,
+    at: tx.now,
+    actor_id: tx.user_id,
+    giver,
+    receiver,
+    note,
+    details,
+    edited_to,
+  }
+
   db.events.insert(tx.new_id(), event)
 }
 
@@ -42,7 +56,7 @@ export query mine(user: User, db: State) -> List<ShownEvent> {
   of_person(db, user, user.id)
 }
 
-// The latest events in which they were the giver or the receiver, newest first.
+// The latest events in which they were the giver, the receiver or the holder, newest first.
 pub fn of_person(db: State, user: User, person_id: Str) -> List<ShownEvent> {
   access.check_may_see_person(user, person_id)
   recent = db.events.all_with_key(it => it.person, person_id).reversed().limit(recent_count)
@@ -62,7 +76,8 @@ fn show(db: State, id: Str, event: Event) -> ShownEvent {
   ShownEvent {
     id,
     kind: event.kind,
-    details: db.item(event.item_id).details,
+    details: event.details else db.item(event.item_id).details,
+    edited_to: event.edited_to,
     at: event.at,
     actor: shown.who(db, :person(event.actor_id)),
     giver: shown.who(db, event.giver),

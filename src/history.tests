@@ -1,6 +1,6 @@
 import calls { Edit }
 import test_tabs { css }
-import server/scenarios { kill, start }
+import server/scenarios { checkpoint, kill, start, wait }
 import ./account { address_of }
 import ./main { play }
 import ./office { Worker, hire, the_manager }
@@ -105,4 +105,39 @@ test "an edit doesn't change what anyone accepted, and only the holder is shown 
       "Meg issued Headset (HS-1) to you",
     ]
   })
+}
+
+test "an edit's line has just what changed, and no mail is sent" with scenarios, test_tabs {
+  play(() => {
+    (meg, ann) = (the_manager(), hire("Ann"))
+    item_id = meg.equip(ann, "HS-1", "Jabra", :headset)
+    wait(1m)
+    since = checkpoint()
+    meg.set_details(item_id, Details { tag: "PH-1", name: "Pixel", kind: :phone, serial: "X9" })
+    meg.set_details(item_id, Details { tag: "PH-1", name: "Pixel", kind: :phone })
+    expect own_lines(ann)[0..2] == [
+      "Pixel (PH-1): Admin changed the serial number from X9 to (blank)",
+      "Jabra (HS-1): Admin changed the tag from HS-1 to PH-1, the name from Jabra to Pixel, the kind from Headset to Phone and the serial number from (blank) to X9",
+    ]
+    wait(1m)
+    expect since.outgoing_calls("MAIL ann@example.com").is_empty()
+  })
+}
+
+test "a line that was saved without details shows today's" {
+  (todays, at) = (Details { tag: "LT-9", name: "MacBook Pro" }, Moment.epoch())
+  var db = State {}
+  db.items.insert("laptop", state.Item { details: todays, since: at })
+  saved = Event {
+    item_id: "laptop",
+    kind: :edited,
+    at,
+    actor_id: "meg",
+    giver: :office,
+    receiver: :office,
+    note: "It was a headset.",
+  }
+
+  line = show(db, "1", saved)
+  expect line.details == todays and line.edited_to is none and line.note == saved.note
 }

@@ -80,8 +80,8 @@ export mutation update(
   if details == item.details { return details }
 
   check_tag_is_free(db, details.tag, id)
+  history.record(edit db, edit tx, id, :edited, giver: item.holder, edited_to: details)
   db.items.put(id, Item { ..item, details })
-  history.record(edit db, edit tx, id, :edited, note: "It was {describe(item.details)}.")
   details
 }
 
@@ -162,11 +162,6 @@ fn check_tag_is_free(db: State, tag: Str, item_id: Str) {
       field: "tag",
     )
   }
-}
-
-fn describe(details: Details) -> Text {
-  serial: Text = if details.serial.is_blank() { "no serial" } else { "serial {details.serial}" }
-  "{details.name} ({details.kind.label}, {details.tag}, {serial})"
 }
 
 spec fn names_its_holder(db: State, item: ShownItem) -> Bool {

@@ -95,11 +95,10 @@ test "an item's screen says who has it, and tells its whole story" {
       "Ann (ann@example.com) offered it to Bo",
       "Ann (ann@example.com) accepted it from the office",
       "You (admin@example.com) issued it to Ann",
-      "You (admin@example.com) edited it",
+      "You (admin@example.com) changed the name from ThinkPad to ThinkPad X1",
       "You (admin@example.com) listed it",
     ]
-    expect tab.texts(css(".timeline q"))
-      == ["Cracked", "Left at reception", "It was ThinkPad (Laptop, LT-1, no serial)."]
+    expect tab.texts(css(".timeline q")) == ["Cracked", "Left at reception"]
   })
 }
 

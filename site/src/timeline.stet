@@ -1,6 +1,7 @@
 // Past events, told as sentences.
 import locale
 import ../../src/history { ShownEvent }
+import ../../src/items { Details }
 import ./parts { called, subject }
 
 pub view Timeline(events: List<ShownEvent>, reader_id: Str, names_items: Bool = true) {
@@ -10,6 +11,8 @@ pub view Timeline(events: List<ShownEvent>, reader_id: Str, names_items: Bool = 
       what = if names_items { "{past.details.name} ({past.details.tag})" } else { Text("it") }
       <li class="event-{past.kind.name}">
         <p>
+          // What an edit changed may not say which item it was.
+          if names_items and past.edited_to is not none { "{what}: " }
           <bdi>{subject(past.actor, reader_id)}</bdi>
           if past.actor_email is some(email) { " " <span class="muted">"({email})"</span> }
           " {deed(past, what, reader_id)}"
@@ -26,6 +29,7 @@ fn deed(past: ShownEvent, what: Str, reader_id: Str) -> Text {
   (giver, receiver) = (called(past.giver, reader_id), called(past.receiver, reader_id))
   match past.kind {
     :listed => "listed {what}"
+    :edited if past.edited_to is some(edited) => "changed {changes(past.details, edited)}"
     :edited => "edited {what}"
     :offered if past.giver.id is none => "issued {what} to {receiver}"
     :offered => "offered {what} to {receiver}"
@@ -38,4 +42,27 @@ fn deed(past: ShownEvent, what: Str, reader_id: Str) -> Text {
     :retired => "retired {what} while {giver} held it"
     :restored => "put {what} back in stock"
   }
+}
+
+fn changes(before: Details, after: Details) -> Text {
+  fields: [(Str, Str, Str)] = [
+    ("tag", before.tag, after.tag),
+    ("name", before.name, after.name),
+    ("kind", before.kind.label, after.kind.label),
+    ("serial number", before.serial, after.serial),
+  ]
+
+  var phrases = List<Text>()
+  for (label, from, to) in fields {
+    if from != to {
+      phrases.push("the {label} from {or_blank(from)} to {or_blank(to)}")
+    }
+  }
+
+  final = phrases.pop() else panic("an edit that changes nothing isn't recorded")
+  if phrases.is_empty() { final } else { "{phrases.join(", ")} and {final}" }
+}
+
+fn or_blank(value: Str) -> Str {
+  if value.is_blank() { "(blank)" } else { value }
 }
