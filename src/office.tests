@@ -36,12 +36,20 @@ pub fn Worker.invite(self, name: Str, role: Role) -> Invitee {
   Invitee { name, id: id_of(@client, name), code: mailed_code(name, since) }
 }
 
+pub fn Worker.send_new_link(self, invitee: Invitee) -> Invitee {
+  since = checkpoint()
+  @client.send(Server.people.send_new_link(invitee.id))
+  Invitee { ..invitee, code: mailed_code(invitee.name, since) }
+}
+
 pub fn Invitee.join(self) -> Worker {
   anonymous().send(Server.reset.set_password(@code, "a-password"))
   Worker { client: signed_in(@name), id: @id }
 }
 
 pub fn Worker.disable(self, id: Str) { @client.send(Server.people.set_disabled(id, true)) }
+pub fn Worker.enable(self, id: Str) { @client.send(Server.people.set_disabled(id, false)) }
+pub fn Worker.set_role(self, id: Str, role: Role) { @client.send(Server.people.set_role(id, role)) }
 
 // Lists an item, and returns its id.
 pub fn Worker.buy(self, tag: Str, name: Str = "ThinkPad", kind: Kind = :laptop) -> Text {
