@@ -1,9 +1,7 @@
 # Notes
 
 ## Open questions
-TICKET.md answers this one, which is still to be mended.
-
-8. **Does an invitation outlive whoever sent it?** Yes. An admin who is leaving can invite an address of her own as an admin, and use that link for a week, even once she's disabled. It shows under People. The alternative is to withdraw her unused invitations when she's disabled or demoted.
+None.
 
 ## Rules that always hold
 Who may see and do what:
@@ -16,6 +14,10 @@ A manager's own affairs:
 - A **second manager** is any other manager or admin who has used her invitation (or needed none), isn't disabled, and whose last day isn't over.
 - While there's a second manager, nothing leaves a manager's list by her own act alone. She can't accept or decline her own return, take back, retire or edit an item on her list, or change or remove her last day. That goes for admins too, and is judged when she acts.
 - She can always withdraw her return, and enter a last day if she has none. With no second manager, she may do all of the above.
+
+Invitations:
+- A disabled or demoted admin's unused invitations let nobody in as a manager or an admin, until an admin enables them. Each invitee whose present role of manager or admin was last given by her is disabled in the same step, and whoever did it is told their names.
+- Enabling her, or making her an admin again, doesn't enable them. Once enabled, they need a new link.
 
 Equipment:
 - Every issued item has exactly one holder.
@@ -47,6 +49,8 @@ Leavers:
 - A last day doesn't close an account. A manager disables it, after which the person can't sign in or be offered anything. What she holds stays on her list, and her offers stay open.
 - Equipment can be offered to someone who hasn't yet used her invitation, which then can't be withdrawn until those offers are.
 - "Send a new invitation" only replaces the link. Inviting the same address again under People also sets the name and the role that are typed.
+- An admin gives a role by inviting someone or by setting it, even to the role that they already have. Sending a new link or enabling an account gives none.
+- Disabling an admin who's already disabled does nothing to her invitees, but demoting her does. Invitees who were already disabled aren't named again.
 - Only managers change names: their own, and those of people whose accounts they may disable.
 - An import lists all of its rows or none, and they start in stock. Empty rows are skipped. The first of the rest is a heading if its first cell is just "Tag" or "Asset tag". A kind that the app doesn't know becomes Other.
 - An import is split at tabs if it has any, and otherwise at the comma, semicolon or bar that ends its first cell. No cell may have a line break, even in a column that's ignored.

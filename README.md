@@ -4,7 +4,7 @@ A staff equipment register. Laptops and phones pass directly between colleagues,
 
 - **Everyone** sees what they hold and what awaits their answer, and is emailed when they're offered something.
 - **Office managers** list or import equipment, issue it, confirm returns and see each item's history. They enter last working days, and see what each leaver must still hand back or confirm.
-- **Admins** also give roles, and can demote or disable each other.
+- **Admins** also give roles, and can demote or disable each other. That also disables anyone whom that admin made a manager or an admin, and who hasn't used their invitation. Roles that were given in the first release are left alone.
 
 A manager or an admin leaves her own items, returns and last day to a second manager. With no second manager she may settle them herself, so that a small office still works. **An admin can arrange that by disabling the other managers and admins,** and so can any manager, by giving them all a last day that's over.
 
@@ -53,11 +53,12 @@ Where the proofs stop:
 - The proof about last days compares one call at a time. It doesn't cover timing, mail, signing in, or what a mutation saves for a later reply.
 
 ## What's checked at run time
-An item has exactly one holder because its type has room for no other number. That tags are unique, that an item has at most one open offer, and that a retired item is on nobody's list, are checked on every change. Lengths, and a last day's year, are checked as they come in.
+An item has exactly one holder because its type has room for no other number. That tags are unique, that an item has at most one open offer, that a retired item is on nobody's list, and that whoever makes someone a manager or an admin is saved as the giver, are checked on every change. Lengths, and a last day's year, are checked as they come in.
 
 ## What's only tested
 - The rest of what's allowed, and of each reply. The server is compared with a plain model over random handovers, reminders, edits, take-backs, retirements, last days that pass and accounts that are disabled. Other tests cover races, old screens, lost replies and crashes.
 - That a take-back, a retirement or a restore is refused after any change that its screen hasn't shown, and that an invitation isn't withdrawn while something is on offer to the invitee.
+- That a disabled or demoted admin's unused invitations let nobody in. Accounts are compared with a plain model over random invitations, changes of role, disabling and enabling.
 - Working out the moment at which a last day ends, and which tags count as the same.
 - That a person's history shows her latest 20 events, and an item's shows them all, each with its actor's work address.
 - That an employee can't learn of other people's equipment from a count or a refusal, or of their last days over several calls. Last days are also private rows, which the compiler lets only two functions read.

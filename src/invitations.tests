@@ -1,4 +1,5 @@
 // What becomes of an admin's unused invitations when she's disabled or demoted.
+import tasks
 import test_tabs { css }
 import server/scenarios { anonymous, checkpoint, wait }
 import ./account { address_of, mailed_code }
@@ -26,8 +27,7 @@ fn Worker.disabled_names(self) -> List<Text> {
   @client.send(Server.people.list()).filter(it => it.is_disabled).map(it => Text(it.name))
 }
 
-const notice =
-  "Zed and Yan were disabled too. Ola gave them their role, and they hadn't used their invitation."
+const notice = "Zed and Yan were disabled as a result, since Ola gave them their role and they hadn't used their invitation."
 
 test "disabling an admin shuts out the invitees whom she made managers or admins" {
   play(() => {
@@ -73,5 +73,31 @@ test "demoting her does too, and each stays disabled until an admin enables them
 
     admin.set_role(ola.id, :admin)
     expect admin.disabled_names() == ["Zed"]
+  })
+}
+
+test "an invitation that races its sender's removal is refused or disabled" {
+  play(() => {
+    (admin, ola) = (the_manager(), hire("Ola", :admin))
+    (invites_at, is_demoting, since) = (each(0, 1), each(true, false), checkpoint())
+    simulate(only: [], () => {
+      refused = tasks.map_index(2, i => {
+        if i == invites_at {
+          ola.client.send(Server.people.invite("Zed", "zed@example.com", :admin)) fails _
+        } else if is_demoting {
+          admin.set_role(ola.id, :manager) fails _
+        } else {
+          admin.disable(ola.id) fails _
+        }
+      })
+
+      expect not refused[1 - invites_at]
+      expect admin.disabled_names().has("Zed") != refused[invites_at]
+      wait(20s)
+      if not since.outgoing_calls("MAIL zed@example.com").is_empty() {
+        expect anonymous()
+          .send(Server.reset.set_password(mailed_code("Zed", since), "a-password")) fails _
+      }
+    })
   })
 }

@@ -85,7 +85,7 @@ test "a disabled account gets no mail" {
   play(() => {
     (meg, ann, bo) = (the_manager(), hire("Ann"), hire("Bo"))
     offer = ann.pass_on(meg.equip(ann, "LT-1"), bo)
-    meg.client.send(Server.people.set_disabled(ann.id, true))
+    _ = meg.client.send(Server.people.set_disabled(ann.id, true))
     wait(20s)
     since = checkpoint()
     bo.decline(offer)

@@ -49,7 +49,7 @@ test "an item is on offer to one receiver at a time, who has to work here" {
   play(() => {
     (meg, ann, bo, cy) = (the_manager(), hire("Ann"), hire("Bo"), hire("Cy"))
     laptop = meg.equip(ann, "LT-1")
-    meg.client.send(Server.people.set_disabled(cy.id, true))
+    _ = meg.client.send(Server.people.set_disabled(cy.id, true))
     expect ann.pass_on(laptop, cy) fails e
       and e.message == "Cy has left, and can't take on equipment."
     expect ann.pass_on(laptop, ann) fails e and e.message == "You already have it."

@@ -47,9 +47,12 @@ pub fn Invitee.join(self) -> Worker {
   Worker { client: signed_in(@name), id: @id }
 }
 
-pub fn Worker.disable(self, id: Str) { @client.send(Server.people.set_disabled(id, true)) }
-pub fn Worker.enable(self, id: Str) { @client.send(Server.people.set_disabled(id, false)) }
-pub fn Worker.set_role(self, id: Str, role: Role) { @client.send(Server.people.set_role(id, role)) }
+pub fn Worker.disable(self, id: Str) { _ = @client.send(Server.people.set_disabled(id, true)) }
+pub fn Worker.enable(self, id: Str) { _ = @client.send(Server.people.set_disabled(id, false)) }
+
+pub fn Worker.set_role(self, id: Str, role: Role) {
+  _ = @client.send(Server.people.set_role(id, role))
+}
 
 // Lists an item, and returns its id.
 pub fn Worker.buy(self, tag: Str, name: Str = "ThinkPad", kind: Kind = :laptop) -> Text {

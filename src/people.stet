@@ -117,7 +117,7 @@ Invitation is backend.Change {
   fn save(self, staff: Staff, edit db: State, edit tx: Tx) {
     if @role is not :employee { roles.check_at_least(staff.role, :admin) }
     member = password_reset.invite(edit tx, @email, members.as_staff(staff), database)
-    members.set_role(edit tx, member.id, @role.rank(), members.as_staff(staff), database)
+    give_role(staff, edit db, edit tx, member.id, @role)
     db.names.put(member.id, @name)
   }
 }
@@ -149,24 +149,57 @@ export mutation withdraw(staff: Staff, edit db: State, edit tx: Tx, id: Text) {
 
   if id == tx.user_id { panic("an invitee can't sign in") }
   db.last_days.remove(id)
+  db.role_givers.remove(id)
 }
 
-export mutation set_role(staff: Staff, edit _db: State, edit tx: Tx, id: Text, role: Role) {
+// This and `set_disabled` return the names of the invitees who were disabled as a result.
+export mutation set_role(
+  staff: Staff,
+  edit db: State,
+  edit tx: Tx,
+  id: Text,
+  role: Role,
+) -> List<UserName> {
   roles.check_at_least(staff.role, :admin)
-  members.set_role(edit tx, id, role.rank(), members.as_staff(staff), database)
+  was_admin = tx.members.get(id)?.role == Role.admin.rank()
+  give_role(staff, edit db, edit tx, id, role)
+  if was_admin and role != :admin { disable_invitees_of(staff, db, edit tx, id) } else { [] }
 }
 
 // For someone who has left. They're signed out and can't sign in, and their rows stay.
 export mutation set_disabled(
   staff: Staff,
-  edit _db: State,
+  edit db: State,
   edit tx: Tx,
   id: Text,
   is_disabled: Bool,
-) {
-  if is_disabled {
-    members.disable(edit tx, id, members.as_staff(staff), database)
-  } else {
+) -> List<UserName> {
+  if not is_disabled {
     members.enable(edit tx, id, members.as_staff(staff), database)
+    return []
   }
+
+  // Disabling her again, as from an old screen, mustn't undo the enabling of an invitee.
+  was_admin =
+    tx.members.get(id) is some(member) and member.role == Role.admin.rank() and not member.disabled
+  members.disable(edit tx, id, members.as_staff(staff), database)
+  if was_admin { disable_invitees_of(staff, db, edit tx, id) } else { [] }
+}
+
+fn give_role(staff: Staff, edit db: State, edit tx: Tx, id: Str, role: Role) {
+  members.set_role(edit tx, id, role.rank(), members.as_staff(staff), database)
+  if role == :employee { db.role_givers.remove(id) } else { db.role_givers.put(id, tx.user_id) }
+}
+
+// An invitee whom an admin made a manager or an admin may be just another address of hers.
+fn disable_invitees_of(staff: Staff, db: State, edit tx: Tx, admin_id: Str) -> List<UserName> {
+  invitees = tx.members.list().items.filter(member => {
+    member.invited and not member.disabled and db.role_givers.get(member.id) == admin_id
+  })
+
+  for invitee in invitees {
+    members.disable(edit tx, invitee.id, members.as_staff(staff), database)
+  }
+
+  invitees.map(invitee => account.name_of(db, invitee.id))
 }

@@ -61,7 +61,7 @@ test "a manager can't give a role, or change their equals or an admin" with scen
 test "an admin can disable another, even the first, but not themselves" with scenarios {
   play(() => {
     ((ann, ann_id), first) = (invited("ann", :admin), signed_in("admin"))
-    ann.send(Server.people.set_disabled(id_of(ann, "admin"), true))
+    _ = ann.send(Server.people.set_disabled(id_of(ann, "admin"), true))
     expect first.send(Server.people.list()) fails e and e.kind is :signed_out
     expect ann.send(Server.people.set_disabled(ann_id, true)) fails e and e.kind is :forbidden
   })
@@ -180,9 +180,9 @@ test "a manager invites and disables employees, who then can't sign in" with sce
     (id, signing_in) =
       (id_of(meg.client, "Ann"), Server.account.sign_in("ann@example.com", "a-password"))
 
-    meg.client.send(Server.people.set_disabled(id, true))
+    _ = meg.client.send(Server.people.set_disabled(id, true))
     expect anonymous().send(signing_in) fails e and e.message == "That account has been disabled."
-    meg.client.send(Server.people.set_disabled(id, false))
+    _ = meg.client.send(Server.people.set_disabled(id, false))
     expect signed_in("Ann").send(Server.account.me()).id == id
   })
 }
@@ -198,7 +198,7 @@ test "a new invitation from an old screen doesn't make someone an admin again"
     tab.set_network(:late_request(2s))
     since = checkpoint()
     tab.click("Send a new invitation")
-    other_admin.send(Server.people.set_role(id, :employee))
+    _ = other_admin.send(Server.people.set_role(id, :employee))
     wait(20s)
 
     anonymous().send(Server.reset.set_password(mailed_code("Cy", since), "a-password"))

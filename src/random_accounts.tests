@@ -2,7 +2,7 @@
 // accounts have to agree with a plain model of NOTES.md, and so does whether a link lets anyone in.
 import random
 import server/scenarios
-import ./account { signed_in }
+import ./account { UserName, signed_in }
 import ./main { play }
 import ./office { Invitee, Worker, the_manager }
 import ./people
@@ -34,26 +34,34 @@ test "nobody joins on the word of an admin who has been disabled or demoted" wit
     var scene = Scene {}, dice = random.new(seed)
     invitee = Invitee { name: "Admin", id: the_manager().id, code: "" }
     scene.accounts["Admin"] = Account { invitee, role: :admin, role_giver: "", has_joined: true }
-    for name in ["Ola", "Zed"] {
+    for (name, invitee_name) in [("Ola", "Yan"), ("Zed", "Kit")] {
       scene.apply(:invite, "Admin", name, :admin)
       scene.apply(:join, "Admin", name, :admin)
+      scene.apply(:invite, name, invitee_name, :manager)
     }
 
     moves = Move.all[..] + [Move.invite, :set_role, :set_role, :enable, :enable]
     likely_roles = [Role.employee, :manager, :admin, :admin, :admin]
-    for step in 0..150 {
+    for step in 0..300 {
       admins = scene.names_where(it => it.role == :admin and it.has_joined and not it.is_disabled)
-      (actor, name) = (admins[dice.below(admins.size)], names[dice.below(names.size)])
+      targets = scene.likely_targets()
+      (actor, name) = (admins[dice.below(admins.size)], targets[dice.below(targets.size)])
       move = moves[dice.below(moves.size)]
 
       // Joining can't be undone, so it waits, or there would soon be no invitees left.
-      if actor == name or (move == :join and step < 100) { continue }
+      if actor == name or (move == :join and step < 200) { continue }
       scene.apply(move, actor, name, likely_roles[dice.below(likely_roles.size)])
       scene.compare(actor)
     }
 
     expect scene.shut_out_count > 0
   })
+}
+
+// Everyone, and then the givers of unused invitations again, who'd otherwise seldom be removed.
+fn Scene.likely_targets(self) -> List<Text> {
+  invitees = @names_where(it => not (it.has_joined or it.is_disabled))
+  names + invitees.flat_map(name => List.filled(2, @accounts[name].role_giver))
 }
 
 // Does nothing if the move doesn't suit the account as it stands.
@@ -73,13 +81,13 @@ fn Scene.apply(edit self, move: Move, actor: Str, name: Str, role: Role) {
       expect account.has_joined == account.has_live_link
     }
     :set_role => {
-      admin.set_role(id, role)
-      if account.role == :admin and role != :admin { @shut_out_invitees_of(name) }
+      told = admin.client.send(Server.people.set_role(id, role))
+      @follow_removal(name, account.role == :admin and role != :admin, told)
       account = Account { ..account, role, role_giver: actor }
     }
     :disable => {
-      admin.disable(id)
-      if account.role == :admin and not account.is_disabled { @shut_out_invitees_of(name) }
+      told = admin.client.send(Server.people.set_disabled(id, true))
+      @follow_removal(name, account.role == :admin and not account.is_disabled, told)
       account = Account { ..account, is_disabled: true, has_live_link: false }
       _ = @sessions.swap_remove(name)
     }
@@ -103,16 +111,21 @@ fn Scene.apply(edit self, move: Move, actor: Str, name: Str, role: Role) {
   @accounts[name] = account
 }
 
-fn Scene.shut_out_invitees_of(edit self, giver: Str) {
-  for name in @names_where(
-    it => it.role_giver == giver
+// If an admin was removed, this disables her invitees. The server has to have named just those.
+fn Scene.follow_removal(edit self, giver: Str, is_removed: Bool, told: [UserName]) {
+  shut_out = @names_where(it => {
+    is_removed
+      and it.role_giver == giver
       and it.role != :employee
-      and not it.has_joined
-      and not it.is_disabled
-  ) {
+      and not (it.has_joined or it.is_disabled)
+  })
+
+  expect told.map(name => Text(name)).sorted() == shut_out.sorted()
+  for name in shut_out {
     @accounts[name] = Account { ..@accounts[name], is_disabled: true, has_live_link: false }
-    @shut_out_count += 1
   }
+
+  @shut_out_count += shut_out.size
 }
 
 fn Scene.compare(edit self, reader: Str) {

@@ -110,9 +110,9 @@ fn Scene.send(edit self, step: Step) {
     :change_last_day =>
       _ = client.send(Server.last_days.change("UTC", person.id, Edit.of(old_date, date(step.day))))
     :remove_last_day => client.send(Server.last_days.remove(person.id, Seen.of(old_date)))
-    :disable => client.send(Server.people.set_disabled(person.id, true))
+    :disable => _ = client.send(Server.people.set_disabled(person.id, true))
     :enable => {
-      client.send(Server.people.set_disabled(person.id, false))
+      _ = client.send(Server.people.set_disabled(person.id, false))
       if @model.people[step.person].is_disabled {
         @workers[step.person].client = signed_in(names[step.person])
       }

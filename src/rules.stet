@@ -9,7 +9,7 @@ pub State is saved_state.Stored {
 
   fn rules(before: State, after: State, edit tx: Tx) {
     // A new table won't compile until it's listed here.
-    State { offers, events, names: _, items: _, last_days: _ } = after
+    State { offers, events, names: _, items: _, last_days: _, role_givers: _ } = after
 
     kept_by_manager = tx.keeps_rule(
       "only a manager changes names, last days and items' details",
@@ -99,6 +99,11 @@ pub State is saved_state.Stored {
       reasons_are_given(before, after),
     )
     proved require kept_reasons
+
+    tx.guard_rule(
+      "whoever makes someone a manager or an admin is saved as the giver",
+      role_givers_are_saved(after, tx),
+    )
   }
 
   // That an open offer is from the item's holder takes two rules, since a change to either the
@@ -317,6 +322,14 @@ inline fn reasons_are_given(before: State, after: State) -> Bool {
   after.events.all_changes(before.events, (_, _, new_event) => {
     event = new_event else return true
     event.kind is not :taken_back | :retired or not event.note.is_blank()
+  })
+}
+
+fn role_givers_are_saved(after: State, tx: Tx) -> Bool {
+  tx.members.new_roles().all(given => {
+    given.role < Role.manager.rank()
+      or given.id == tx.user_id  // That's the admin in ADMIN_EMAIL.
+      or after.role_givers.get(given.id) == tx.user_id
   })
 }
 

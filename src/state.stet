@@ -131,6 +131,10 @@ pub type State {
   pub offers: store.Table<Text, Offer, store.InMemory, OfferIndexes> = store.Table(),
   pub events: store.Table<Text, Event, store.InMemory, EventIndexes> = store.Table(),
   pub last_days: store.Table<Text, Private<LastDay>> = store.Table(),  // by account id
+
+  // The id of the admin who last gave each manager or admin her role, by account id. The first
+  // release didn't save this.
+  pub role_givers: store.Table<Text, Text> = store.Table(),
 }
 
 pub State is store.Tables

@@ -97,19 +97,21 @@ fn broken_by(
 ) -> Text? {
   role = if user_id == "meg" { Role.manager } else { Role.employee }
   var after = copy before, tx = saved_state.fake_tx(user_id, Moment.epoch(), role.rank())
-  if has_second_manager { add_manager(edit tx) }
+  if has_second_manager { after.role_givers.put(add_manager(edit tx), user_id) }
   make_edit(edit after)
   for event in lines { record(edit after, event) }
   saved_state.run_rules(before, after, edit tx)
   tx.broken_rule.map(rule => Text(rule.text()))
 }
 
-fn add_manager(edit tx: Tx) {
+// Returns her id.
+fn add_manager(edit tx: Tx) -> Text {
   // Hashing a password reads the store's options.
   with saved_state.Store = database.open_in("data") {
     password = members.hash_password("a-password", database)
     id = members.add_account(edit tx, "mo", password, database).id
     members.set_role(edit tx, id, Role.manager.rank(), members.allowed_by_app(), database)
+    id
   }
 }
 
@@ -382,4 +384,19 @@ test "a manager settles what's her own only if there's no second manager"
   ) is none
   expect broken_by("meg", db => end_employment(edit db, "meg"), has_second_manager: has_second)
     is none
+}
+
+test "nobody is made a manager without saving who did it"
+    with Fs, Disk, FileInfo, FileControl = FakeDisk.new() {
+  giver_id: Text? = each(none, some("ann"), some("meg"))
+  var after = State {}, tx = saved_state.fake_tx("meg", Moment.epoch(), Role.admin.rank())
+  id = add_manager(edit tx)
+  if giver_id is some(giver) { after.role_givers.put(id, giver) }
+  saved_state.run_rules(State {}, after, edit tx)
+  expect tx.broken_rule.map(rule => Text(rule.text()))
+    == if giver_id == "meg" {
+      none
+    } else {
+      "whoever makes someone a manager or an admin is saved as the giver"
+    }
 }

@@ -86,3 +86,9 @@ pub fn subject(who: Who, reader_id: Str) -> Text {
 pub fn heading(who: Who) -> Text {
   if who.id is none { "The office" } else { who.name }
 }
+
+// As in "Ann, Bo and Cy".
+pub fn joined_by_and(phrases: [Text]) -> Text {
+  if phrases.size < 2 { return phrases.join("") }
+  "{phrases[..phrases.size - 1].join(", ")} and {phrases[phrases.size - 1]}"
+}

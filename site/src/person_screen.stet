@@ -6,15 +6,15 @@ import router
 import widgets/dialog
 import widgets/menus { Menu, MenuItem }
 import widgets/toasts
-import ../../src/account
+import ../../src/account { UserName }
 import ../../src/people { Person }
 import ./last_day { LastDay }
 import ./layout { Shell }
 import ./leaver_card { HoldingsColumns, standing_of }
-import ./parts { Field, FormButtons, FormDialog }
+import ./parts { Field, FormButtons, FormDialog, joined_by_and }
 import ./people_screen { account_label, role_label }
 import ./timeline { Timeline }
-import ../../src/roles
+import ../../src/roles { Role }
 
 view PersonScreen(id: Text) at "/people/{id}" in Shell {
   live me = await Server.account.me()
@@ -55,13 +55,13 @@ view AccountMenu(person: Person, is_admin: Bool) {
     view label() { "Manage account" <Icon name={icons.chevron_down}/> }
     <MenuItem on.click={@is_renaming = true}>"Change name"</MenuItem>
     if person.may_change {
-      for role in roles.Role.all.filter(it => is_admin and it != person.role) key role {
-        <MenuItem on.click={await Server.people.set_role(person.id, role)}>
+      for role in Role.all.filter(it => is_admin and it != person.role) key role {
+        <MenuItem on.click={set_role(person, role)}>
           "Make {role_label(role).lower_ascii()}"
         </MenuItem>
       }
       if person.is_disabled {
-        <MenuItem on.click={await Server.people.set_disabled(person.id, false)}>
+        <MenuItem on.click={_ = await Server.people.set_disabled(person.id, false)}>
           "Enable account"
         </MenuItem>
       } else {
@@ -78,6 +78,13 @@ view AccountMenu(person: Person, is_admin: Bool) {
   }
 }
 
+action set_role(person: Person, role: Role) {
+  queue if running
+
+  invitees = await Server.people.set_role(person.id, role)
+  report_disabled(invitees, person)
+}
+
 action disable(person: Person) {
   skip if running
 
@@ -88,8 +95,20 @@ action disable(person: Person) {
     accept: "Disable",
     is_destructive: true,
   ) {
-    await Server.people.set_disabled(person.id, true)
+    invitees = await Server.people.set_disabled(person.id, true)
+    report_disabled(invitees, person)
   }
+}
+
+// The notice stays until it's dismissed.
+fn report_disabled(invitees: [UserName], admin: Person) {
+  if invitees.is_empty() { return }
+  who = "{joined_by_and(invitees.map(name => Text(name)))} {if invitees.size == 1 { "was" } else { "were" }}"
+  toasts.show(
+    "{who} disabled as a result, since {admin.name} gave them their role and they hadn't used their invitation.",
+    kind: :warning,
+    duration: 0s,
+  )
 }
 
 action invite_again(person: Person) {

@@ -2,7 +2,7 @@
 import locale
 import ../../src/history { ShownEvent }
 import ../../src/items { Details }
-import ./parts { called, subject }
+import ./parts { called, joined_by_and, subject }
 
 pub view Timeline(events: List<ShownEvent>, reader_id: Str, names_items: Bool = true) {
   if events.is_empty() { <p class="muted">"Nothing has changed hands yet."</p> }
@@ -59,8 +59,7 @@ fn changes(before: Details, after: Details) -> Text {
     }
   }
 
-  final = phrases.pop() else panic("an edit that changes nothing isn't recorded")
-  if phrases.is_empty() { final } else { "{phrases.join(", ")} and {final}" }
+  joined_by_and(phrases)
 }
 
 fn or_blank(value: Str) -> Str {
