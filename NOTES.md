@@ -1,7 +1,7 @@
 # Notes
 
 ## Open questions
-None.
+1. **May a manager give every other manager a last day that's over?** Today she can, since any manager enters anyone's last day, even an admin's and even in the past. She then has no second manager, can clear herself, and can remove those dates again. The item's history shows that she acted alone, but not how. The alternative is that only an admin sets another manager's last day.
 
 ## Rules that always hold
 Who may see and do what:

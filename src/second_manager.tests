@@ -147,3 +147,14 @@ test "her own return isn't among those for her to confirm" {
     expect tab.is_visible("Nobody is returning anything.") and meg.held() == ["LT-1"]
   })
 }
+
+// NOTES.md asks the owner whether this should be allowed.
+test "a manager who gives the only other one a past last day then has no second manager" {
+  play(() => {
+    (admin, meg) = (the_manager(), hire("Meg", :manager))
+    laptop = admin.equip(meg, "LT-1")
+    meg.set_last_day(admin, last_friday())
+    meg.retire(laptop)
+    expect meg.held() == []
+  })
+}
