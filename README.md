@@ -40,7 +40,7 @@ These hold for every mutation, including any that's added later (src/rules.stet)
 These are about the exports that there are today. A new one needs its own claim.
 - A leaver is called cleared exactly when she holds nothing and has no open offers in either direction. That's proved of all three replies that say so: the list of leavers, her page under People, and her own. The list leaves no leaver out (src/leavers.stet).
 - A person's lists have all the items that she holds and all her open offers, and nobody else's (src/holdings.stet). The register has every item, each with its true holder (src/items.stet). Her own history has no handover that she wasn't a side of.
-- Every history that's sent has each line's saved details, so no edit changes what it says that someone accepted (src/history.stet).
+- Every history that's sent has each line's saved details, so no edit changes what it says that someone accepted, apart from the first release's lines (src/history.stet). Putting those details into words is only tested.
 - A call to make, accept, decline or withdraw an offer is refused exactly when the rules forbid it, and otherwise does what was asked. So a withdrawn offer can't be accepted, and a valid one can. Whoever accepts gets an item with exactly the details that her page sent (src/offers.stet).
 - Taking an item back or retiring it moves just that item, and only from the holder whom the manager saw. An edit moves nothing (src/items.stet). Entering, changing or removing a last day touches nobody else's (src/last_days.stet). When these calls have to succeed is only tested.
 - A colleague's last day that isn't yet over makes no difference to any query that an employee may call, or to whether and how any of her handovers or reminders is refused (src/privacy.stet).
@@ -70,7 +70,7 @@ Start with src/state.stet, src/rules.stet and src/access.stet, and then src/offe
 The page uses Stet's look, data table, dialogs, combobox, menus, toasts, avatars and icons. It doesn't use `uploads`, since an import is pasted, which works from any spreadsheet without saving a file. Nor does it use tabs or shortcuts, since each screen has one job and few actions.
 
 ## Putting it online
-For a hosting service, run `stet release --verify --target x86_64-linux-gnu` and then `stet deploy docker`, which adds a Dockerfile and out/backup. Ship everything in out/, and give it these settings. `stet doc DEPLOY BACKUPS` has the rest.
+For a hosting service, run `stet release --verify --target x86_64-linux-gnu` and then `stet deploy docker`, which adds a Dockerfile and out/backup. Ship everything in out/, and give it these settings. `stet doc DEPLOY BACKUPS` has the rest. Take a backup before upgrading from the first release, which can't read what this one saves.
 - HOST=0.0.0.0 serves other machines, and PORT is 8080 by default. HOSTS lists the names that people call it by, separated by commas, such as notes.example.com or a router's nas.lan or nas.fritz.box. The server refuses any other, apart from an address or a local name such as localhost.
 - STET_BEHIND_PROXY=https says that a proxy in front of it handles TLS. With no proxy, as on a local network, set it to `none`. Passwords and cookies then travel unencrypted.
 - DATA is the folder that it saves in, which has to be on a disk that lasts. After the first start, set DATA_THERE=1, so that it won't start empty if that disk is missing. Back it up with `out/backup --from FOLDER --to NEW_FOLDER`, and never with cp.

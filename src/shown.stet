@@ -16,7 +16,7 @@ pub data ShownOffer {
   note: Text,
   made_at: Moment,
   mailed_at: Moment,
-  may_answer: Bool,
+  may_answer: Bool,  // For her own return, a manager also goes by `Me.has_second_manager`.
   may_withdraw: Bool,
 }
 
