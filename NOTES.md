@@ -1,7 +1,7 @@
 # Notes
 
 ## Open questions
-1. **May a manager give every other manager a last day that's over?** Today she can, since any manager enters anyone's last day, even an admin's and even in the past. She then has no second manager, can clear herself, and can remove those dates again. The item's history shows that she acted alone, but not how. The alternative is that only an admin sets another manager's last day.
+1. **Is "the office" a valid name for a new person?** The ticket gives those words a meaning only on a row with no address. Beside an unknown address they're a name like any other, so the import invites someone called "the office", as its preview shows. The alternative is to make that row a problem.
 
 ## Rules that always hold
 Who may see and do what:
@@ -23,6 +23,7 @@ Equipment:
 - Every issued item has exactly one holder.
 - An item stays on the giver's list until the receiver accepts it, unless a manager takes it back to the office.
 - Nothing gets onto my list unless I accept it, even from the office. If the item has been edited since my screen showed it, I'm told, and have to accept again.
+- Accepting together gives me exactly the items that I ticked, as I saw them, or none. If one couldn't be accepted singly, none is, and I'm told which and why. A return to the office is only answered singly.
 - Only an item's holder can offer it, and to one receiver at a time.
 - An offer that has been withdrawn, declined or accepted is closed for good. It can't be accepted from an old screen, even if the same item has been offered to me again.
 - A person offers any one item at most 20 times in 24 hours, returns included. The office has no limit.
@@ -34,8 +35,14 @@ Equipment:
 - An edit's line gives the old and the new value of each thing that changed. It's also in the history of whoever holds the item then, and in no other person's. No mail is sent.
 - Each line of an item's history has the work address of whoever acted, beside the name that she has today. A person's own history has just the name.
 
+Imports:
+- An import does exactly what its confirmed preview showed, or nothing at all. A preview saves and mails nothing, and one with a problem row can't be confirmed.
+- If anything that the preview showed would be different, the manager is told, and has to confirm the new one. Other changes don't stop her.
+- An import never changes anyone's list, an existing account, or an existing item's details.
+
 Leavers:
 - Only a manager enters, changes or removes a last day.
+- Only an admin enters or changes another manager's or admin's last day, even if that person is disabled or only invited. Any manager can remove it.
 - A leaver shows as cleared exactly when she holds nothing and has no open offers in either direction.
 - Nobody is offered or accepts equipment once her last day is over. She can still pass on, return and decline.
 - Colleagues can't find out my last day before it's over.
@@ -46,11 +53,18 @@ Leavers:
 - A person's own history shows her latest 20 events, edits included. An item's shows them all.
 - A last day ends at midnight in the time zone of the manager who entered it, or in UTC if her browser's zone isn't known. It may be in the past, in any year from 2000 to 2099.
 - A person is emailed when she's offered something, and when her offer is declined. The giver or a manager can send a reminder once the last mail is a day old. The office gets no mail about a return, which shows under Handovers.
+- An import sends each receiver one mail besides any invitation. It lists that import's offers to her that are still open when it's sent, and isn't sent if none is.
+- No offer starts ticked. A tick is for the offer as it was then, so if it's withdrawn or edited afterward, accepting together is refused even if the screen has caught up. A refusal clears the ticks, and pressing an offer's own Accept or Decline clears its tick.
 - A last day doesn't close an account. A manager disables it, after which the person can't sign in or be offered anything. What she holds stays on her list, and her offers stay open.
 - Equipment can be offered to someone who hasn't yet used her invitation, which then can't be withdrawn until those offers are.
 - "Send a new invitation" only replaces the link. Inviting the same address again under People also sets the name and the role that are typed.
 - An admin gives a role by inviting someone or by setting it, even to the role that they already have. Sending a new link or enabling an account gives none.
 - Disabling an admin who's already disabled does nothing to her invitees, but demoting her does. Invitees who were already disabled aren't named again.
 - Only managers change names: their own, and those of people whose accounts they may disable.
-- An import lists all of its rows or none, and they start in stock. Empty rows are skipped. The first of the rest is a heading if its first cell is just "Tag" or "Asset tag". A kind that the app doesn't know becomes Other.
+- The manager says whether an import has a heading, and which columns are the tag, name, kind, serial number, holder's address and holder's name. Tag and name are required, and no column serves twice. Until she chooses, the first four columns are the first four of those, and there's a heading if the first cell is just "Tag" or "Asset tag".
+- An import leaves out empty rows, even above the heading, but they count in a row's number, as the heading does. A kind that the app doesn't know becomes Other.
+- A row with a new tag lists it in stock, and with an address also issues it, as an ordinary offer from the office.
+- A row whose tag is in the register needs that item's name, ignoring case. It's skipped if it has no address, or that person holds the item or is being offered it, even if she has left. Otherwise it's issued, if it's in stock with no open offer. An import whose rows are all skipped can't be confirmed.
+- Addresses ignore case. An unknown one is invited once, as an employee, as it's first spelled, and under the first nonblank holder's name beside it. If that name is too long, a later one doesn't take its place. Names beside a known address are ignored.
+- Any other row is a problem, and so is a cell that's missing or too long, each row of a repeated tag, an invalid address, an unknown one with no valid name, a holder's name with no address (except "the office", in any case), and issuing to someone who's disabled or whose last day is over. A row shows one reason at a time.
 - An import is split at tabs if it has any, and otherwise at the comma, semicolon or bar that ends its first cell. No cell may have a line break, even in a column that's ignored.
