@@ -11,7 +11,7 @@ pub type WorkingDay = state.WorkingDay
 
 // `zone` is the time zone of the manager's browser, which is taken to be the office's.
 export mutation add(
-  _manager: Staff,
+  manager: Staff,
   edit db: State,
   edit tx: Tx,
   zone: Text,
@@ -26,6 +26,7 @@ export mutation add(
     fail calls.invalid("That person isn't on the staff list.")
   }
 
+  access.check_may_set_last_day(tx, User.of_staff(manager), person_id)
   if db.last_days.has(person_id) {
     fail calls.invalid(
       "{account.name_of(db, person_id)} already has a last day. You can change it under Leavers."
@@ -48,6 +49,7 @@ export mutation change(
   }
 
   access.check_may_settle(db, tx, :person(person_id))
+  access.check_may_set_last_day(tx, User.of_staff(manager), person_id)
   new_date = date.over(saved_date(db, manager, person_id))
   save(edit db, person_id, new_date, zone)
   new_date

@@ -51,6 +51,11 @@ pub fn Model.new() -> Model {
 
 pub fn is_manager(person: Int) -> Bool { person == admin or person == manager }
 
+// Whether `actor`'s role lets her enter or change `leaver`'s last day.
+fn may_date(actor: Int, leaver: Int) -> Bool {
+  actor == admin or (actor == manager and leaver != admin)
+}
+
 pub fn Model.has_left(self, party: Int) -> Bool {
   party != the_office and @people[party].last_day is some(day) and day < @today
 }
@@ -88,8 +93,8 @@ pub fn Model.apply(edit self, step: Step) -> Bool {
       @may_settle(actor, holder) and holder != the_office and @call_in(actor, item, false)
     :retire => @may_settle(actor, holder) and not is_retired and @call_in(actor, item, true)
     :restore => is_manager(actor) and @restore(actor, item)
-    :add_last_day => is_manager(actor) and not is_leaving and @set_last_day(person, day)
-    :change_last_day => @may_settle(actor, person) and is_leaving and @set_last_day(person, day)
+    :add_last_day => may_date(actor, person) and not is_leaving and @set_last_day(person, day)
+    :change_last_day => may_date(actor, person) and @may_settle(actor, person) and is_leaving and @set_last_day(person, day)
     :remove_last_day => @may_settle(actor, person) and is_leaving and @set_last_day(person, none)
     :disable | :enable => is_manager(actor)
       and person != actor

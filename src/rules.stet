@@ -58,6 +58,12 @@ pub State is saved_state.Stored {
     )
     proved require kept_second_manager
 
+    kept_for_admins = tx.keeps_rule(
+      "only an admin enters or changes another manager's last day",
+      tx.role >= Role.admin.rank() or sets_no_other_managers_last_day(before, after, tx),
+    )
+    proved require kept_for_admins
+
     kept_pace = tx.keeps_rule(
       "nobody offers an item over and over in one day",
       offers_are_paced(before, after, tx.now),
@@ -216,6 +222,13 @@ inline fn settles_nothing_of_her_own(before: State, after: State, user_id: Str) 
     and after.last_days.all_changes(before.last_days, (person_id, old_day, _) => {
       person_id != user_id or old_day is none
     })
+}
+
+inline fn sets_no_other_managers_last_day(before: State, after: State, tx: Tx) -> Bool {
+  after.last_days.all_changes(before.last_days, (person_id, _, new_day) => {
+    leaver = tx.members.get(person_id) else return true
+    new_day is none or person_id == tx.user_id or leaver.role < Role.manager.rank()
+  })
 }
 
 inline fn offers_are_paced(before: State, after: State, now: Moment) -> Bool {

@@ -7,7 +7,7 @@ import ./leavers
 import ./main { play }
 import ./offers
 import ./office { Invitee, Worker, hire, last_friday, march, the_manager }
-import ./state { Details }
+import ./state { Details, WorkingDay }
 
 with scenarios, test_tabs
 
@@ -148,13 +148,45 @@ test "her own return isn't among those for her to confirm" {
   })
 }
 
-// NOTES.md asks the owner whether this should be allowed.
-test "a manager who gives the only other one a past last day then has no second manager" {
+fn asks_for_an_admin(refusal: calls.CallError) -> Bool {
+  refusal.kind is :forbidden and refusal.message.starts_with("Only an admin can enter or change")
+}
+
+fn Worker.move_last_day(self, leaver: Worker, from: WorkingDay, to: WorkingDay) {
+  _ = @client.send(Server.last_days.change("UTC", leaver.id, Edit.of(from, to)))
+}
+
+test "a manager can't be rid of her second manager by giving her a last day" {
+  play(() => {
+    (admin, meg, ann) = (the_manager(), hire("Meg", :manager), hire("Ann"))
+    returning = meg.give_back(admin.equip(meg, "LT-1"))
+    meg.set_last_day(meg, last_friday())
+    next_year: WorkingDay = march(1).plus_days(366) else panic("that's a date")
+    for date in [last_friday(), next_year] {
+      expect meg.set_last_day(admin, date) fails e and asks_for_an_admin(e)
+    }
+
+    expect meg.accept(returning) fails e and asks_for_another(e)
+
+    admin.set_last_day(admin, next_year)
+    expect meg.move_last_day(admin, next_year, last_friday()) fails e and asks_for_an_admin(e)
+    meg.client.send(Server.last_days.remove(admin.id, Seen.of(next_year)))
+    expect admin.client.send(Server.leavers.mine()) is none
+
+    meg.set_last_day(ann, march(5))
+    meg.move_last_day(ann, march(5), march(9))
+    admin.move_last_day(meg, last_friday(), march(9))
+  })
+}
+
+test "nor can she give one to another manager, even one who's disabled or only invited" {
   play(() => {
     (admin, meg) = (the_manager(), hire("Meg", :manager))
-    laptop = admin.equip(meg, "LT-1")
-    meg.set_last_day(admin, last_friday())
-    meg.retire(laptop)
-    expect meg.held() == []
+    (mo, di, kit) = (hire("Mo", :manager), hire("Di", :manager), admin.invite("Kit", :manager))
+    admin.disable(di.id)
+    for id in [mo.id, di.id, kit.id] {
+      expect meg.client.send(Server.last_days.add("UTC", id, march(5))) fails e
+        and asks_for_an_admin(e)
+    }
   })
 }

@@ -308,6 +308,25 @@ test "only a manager changes a last day" {
   expect broken_by(user_id, db => db.last_days.remove("di")) == expected
 }
 
+test "only an admin enters or changes another manager's last day, and any manager removes it"
+    with Fs, Disk, FileInfo, FileControl = FakeDisk.new() {
+  (role, move) = (each(Role.manager, Role.admin), each("enter", "change", "remove"))
+  var before = State {}, tx = saved_state.fake_tx("meg", Moment.epoch(), role.rank())
+  id = add_manager(edit tx)
+  before.role_givers.put(id, "meg")
+  date = time.Date.of(2030, 1, 31) else panic("that's a date")
+  if move != "enter" {
+    before.last_days.put(id, Private(id, LastDay { date, ends: date.start_of_day() + 24h }))
+  }
+
+  var after = copy before
+  if move == "remove" { after.last_days.remove(id) } else { end_employment(edit after, id) }
+  saved_state.run_rules(before, after, edit tx)
+  rule = "only an admin enters or changes another manager's last day"
+  expect tx.broken_rule.map(broken => Text(broken.text()))
+    == if role == :admin or move == "remove" { none } else { some(rule) }
+}
+
 test "a last day is saved under its own leaver" {
   dis_last_day = sample_state().last_days.get("di") else panic("it's in the sample")
   expect broken_by("meg", db => db.last_days.put("ann", dis_last_day))
