@@ -5,9 +5,15 @@ import server/backend { Staff, Tx, User }
 import server/private_rows { Private }
 import ./access
 import ./account
-import ./state { LastDay, State }
+import ./state { database, LastDay, State }
 
 pub type WorkingDay = state.WorkingDay
+
+// The ids of the people whose last day this manager has to leave to an admin to enter or change.
+export query left_to_admins(manager: Staff) -> List<Text> {
+  (user, staff) = (User.of_staff(manager), database.members().list().items)
+  staff.filter(member => not access.may_set_last_day(user, member)).map(member => member.id)
+}
 
 // `zone` is the time zone of the manager's browser, which is taken to be the office's.
 export mutation add(

@@ -190,3 +190,25 @@ test "nor can she give one to another manager, even one who's disabled or only i
     }
   })
 }
+
+test "Leavers offers a manager only the last days that she may enter or change" {
+  play(() => {
+    (admin, meg, mo) = (the_manager(), hire("Meg", :manager), hire("Mo", :manager))
+    _ = hire("Ann")
+    admin.set_last_day(mo, march(5))
+    (megs, admins) = (meg.client.open_tab("/leavers"), admin.client.open_tab("/leavers"))
+    expect admins.is_visible("Change Mo's last day") and not megs.is_visible("Change Mo's last day")
+    expect megs.is_visible("Only an admin can change it.")
+    megs.click("Remove Mo's last day")
+    megs.click("Remove it")
+    expect becomes_true(5s, () => admins.count(css(".leaver")) == 0)
+
+    for tab in [megs, admins] {
+      tab.click("Enter a last day")
+      tab.type("Who is leaving?", "example")
+    }
+
+    expect megs.texts(css("[role=option]")) == ["Ann (ann@example.com)", "Meg (meg@example.com)"]
+    expect admins.count(css("[role=option]")) == 4
+  })
+}

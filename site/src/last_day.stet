@@ -1,8 +1,9 @@
-// Showing a last day, and the dialogs in which a manager enters and changes one.
+// Showing a last day, and the dialogs in which a manager enters, changes and removes one.
 import calls
 import editing { Draft }
 import locale
 import time
+import widgets/dialog
 import ../../src/colleagues { Colleague }
 import ../../src/last_days
 import ../../src/leavers { Leaver }
@@ -19,11 +20,11 @@ pub view LastDay(date: time.Date) {
 
 fn zone() -> Text { locale.zone_name() else "UTC" }
 
-pub view AddLeaverDialog(leaver_ids: List<Text>, on.close) {
+pub view AddLeaverDialog(except_ids: List<Text>, on.close) {
   live everyone = Server.people.list()
   live staying = @everyone.map(listed => {
     listed
-      .filter(person => not leaver_ids.has(person.id))
+      .filter(person => not except_ids.has(person.id))
       .map(person => Colleague { id: person.id, name: person.name, email: person.email })
   })
 
@@ -71,4 +72,22 @@ pub view ChangeLastDayDialog(leaver: Leaver, on.close) {
       <FormButtons submit="Save" on.cancel={on.close()}/>
     </form>
   </FormDialog>
+}
+
+// For a manager who may remove this last day, but not change it.
+pub view RemoveLastDayButton(leaver: Leaver) {
+  live decision = calls.deciding_on(leaver.last_day)
+
+  <button
+    class="link"
+    aria-label="Remove {leaver.name}'s last day"
+    on.click={
+      detail = "Only they or an admin can enter it again."
+      if await dialog.confirm("Remove {leaver.name}'s last day?", detail, accept: "Remove it") {
+        await Server.last_days.remove(leaver.id, @decision.seen)
+      }
+    }
+  >
+    "Remove"
+  </button>
 }

@@ -4,7 +4,7 @@ import icons { Icon }
 import ../../src/account { Me }
 import ../../src/holdings { Holdings }
 import ../../src/leavers { Leaver }
-import ./last_day { ChangeLastDayDialog, LastDay }
+import ./last_day { ChangeLastDayDialog, LastDay, RemoveLastDayButton }
 import ./offer_row { OfferList }
 import ./parts { AnotherManagerHasTo, ItemTitle, needs_another_manager }
 
@@ -21,7 +21,7 @@ pub fn standing_of(leaver: Leaver) -> Standing {
   if leaver.has_left { :overdue } else { :not_cleared }
 }
 
-pub view LeaverCard(leaver: Leaver, me: Me) {
+pub view LeaverCard(leaver: Leaver, me: Me, needs_admin: Bool) {
   live standing = standing_of(leaver)
   var is_changing = false
 
@@ -35,6 +35,10 @@ pub view LeaverCard(leaver: Leaver, me: Me) {
           " · "
           if needs_another_manager(me, leaver.id) {
             <AnotherManagerHasTo job="change or remove it"/>
+          } else if needs_admin {
+            <span>"Only an admin can change it."</span>
+            " "
+            <RemoveLastDayButton leaver={leaver}/>
           } else {
             <button
               class="link"

@@ -1,6 +1,7 @@
 // Everyone who has a last day, for a manager.
 import icons { Icon }
 import ../../src/account
+import ../../src/last_days
 import ../../src/leavers { Leaver }
 import ./last_day { AddLeaverDialog }
 import ./layout { Shell }
@@ -9,6 +10,7 @@ import ./leaver_card { LeaverCard, Standing, standing_of }
 view LeaversScreen() at "/leavers" in Shell {
   live me = await Server.account.me()
   live everyone = await Server.leavers.list()
+  live left_to_admins = await Server.last_days.left_to_admins()
   var is_adding = false
 
   <title>"Leavers"</title>
@@ -33,11 +35,13 @@ view LeaversScreen() at "/leavers" in Shell {
       }
     </dl>
     <div class="stack">
-      for leaver in most_urgent_first(@everyone) { <LeaverCard leaver={leaver} me={@me}/> }
+      for leaver in most_urgent_first(@everyone) {
+        <LeaverCard leaver={leaver} me={@me} needs_admin={@left_to_admins.has(leaver.id)}/>
+      }
     </div>
   }
   if @is_adding {
-    <AddLeaverDialog leaver_ids={@everyone.map(leaver => leaver.id)} on.close={@is_adding = false}/>
+    <AddLeaverDialog except_ids={@everyone.map(leaver => leaver.id) + @left_to_admins} on.close={@is_adding = false}/>
   }
 }
 
