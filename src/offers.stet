@@ -184,20 +184,53 @@ export mutation accept(user: User, edit db: State, edit tx: Tx, id: Text, seen: 
   claim if succeeds { db.offers.row(id)?.status == :accepted }
 
   offer = access.offer_to_answer(db, tx, user, id)
+  check_can_accept(db, offer, seen, tx.now)
   close(edit db, id, offer, :accepted)
-  if offer.receiver is :person(receiver_id) and db.has_left(receiver_id, tx.now) {
-    fail calls.invalid("Your last day is over, so you can't take on equipment. Please decline it.")
-  }
-
   if db.open_offer(offer.item_id) is not none { panic("an item had two open offers") }
   item = db.item(offer.item_id)
   if item.holder != offer.giver { panic("an open offer wasn't from the item's holder") }
-  seen.check_unchanged(
-    item.details,
-    message: "This item has been edited since you saw it. Check it, and try again.",
-  )
   db.items.put(offer.item_id, Item { ..item, holder: offer.receiver, since: tx.now })
   history.record(edit db, edit tx, offer.item_id, :accepted, offer.giver, offer.receiver)
+}
+
+// An offer's id, and its item as it was shown when she ticked it.
+pub data Tick { id: Text, details: Details }
+
+// Accepts all of them, or none.
+export mutation accept_together(user: User, edit db: State, edit tx: Tx, ticks: List<Tick>) {
+  if ticks.is_empty() { fail calls.invalid("Tick at least one offer.") }
+  refusals = ticks.filter_map(tick => refusal_of(db, tx, user, tick))
+  if not refusals.is_empty() {
+    fail calls.invalid("Nothing was accepted. {refusals.join(" ")}")
+  }
+
+  for tick in ticks {
+    accept(user, edit db, edit tx, tick.id, Seen.of(tick.details))
+  }
+}
+
+// This names the item by the tag that she sent, so a guessed id tells her nothing.
+fn refusal_of(db: State, tx: Tx, user: User, tick: Tick) -> Text? {
+  check_tick(db, tx, user, tick) catch refusal { return "{tick.details.tag}: {refusal.message}" }
+  none
+}
+
+fn check_tick(db: State, tx: Tx, user: User, tick: Tick) {
+  offer = access.offer_to_answer(db, tx, user, tick.id)
+  if offer.receiver == :office { fail calls.invalid("A return has to be answered by itself.") }
+  check_can_accept(db, offer, Seen.of(tick.details), tx.now)
+}
+
+fn check_can_accept(db: State, offer: Offer, seen: Seen<Details>, now: Moment) {
+  check_is_open(offer)
+  if offer.receiver is :person(receiver_id) and db.has_left(receiver_id, now) {
+    fail calls.invalid("Your last day is over, so you can't take on equipment. Please decline it.")
+  }
+
+  seen.check_unchanged(
+    db.item(offer.item_id).details,
+    message: "This item has been edited since you saw it. Check it, and try again.",
+  )
 }
 
 export mutation decline(user: User, edit db: State, edit tx: Tx, id: Text, note: Note) {

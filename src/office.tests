@@ -96,6 +96,11 @@ pub fn Worker.accept(self, offer: ShownOffer) {
   @client.send(Server.offers.accept(offer.id, Seen.of(offer.details)))
 }
 
+pub fn Worker.accept_together(self, ticked: [ShownOffer]) {
+  ticks = ticked.map(offer => offers.Tick { id: offer.id, details: offer.details })
+  @client.send(Server.offers.accept_together(ticks))
+}
+
 pub fn Worker.decline(self, offer: ShownOffer) { @client.send(Server.offers.decline(offer.id, "")) }
 pub fn Worker.withdraw(self, offer: ShownOffer) { @client.send(Server.offers.withdraw(offer.id)) }
 
