@@ -67,6 +67,7 @@ q { display: block; font-style: italic; overflow-wrap: anywhere }
 .offers { display: grid; gap: .6rem; padding: 0; list-style: none }
 .offers > li { display: flex; flex-wrap: wrap; align-items: center; gap: .6rem 1rem; padding: .8rem; border: 1px solid var(--waiting-edge); border-radius: var(--radius); background: var(--waiting) }
 .offers > li > .row { gap: .4rem; margin-inline-start: auto }
+.ticking { margin-block: .8rem .6rem; padding-inline: calc(.8rem + 1px) }
 .offers time { white-space: nowrap }
 .route { color: var(--foreground) }
 

@@ -1,13 +1,14 @@
 // Accepting several offers in one answer.
 import tasks
-import server/scenarios
+import test_tabs { css }
+import server/scenarios { becomes_true, wait }
 import ./main { play }
 import ./office { hire, last_friday, the_manager }
 import ./shown { ShownOffer }
 import ./state { Details }
 import ./history
 
-with scenarios
+with scenarios, test_tabs
 
 test "she gets just the items that she ticked, each with its own line of history" {
   play(() => {
@@ -76,5 +77,79 @@ test "when it races a withdrawal, she gets both items or neither" {
       expect refused[0] != refused[1]
       expect ann.held().size == if refused[accepts_at] { 0 } else { 2 }
     })
+  })
+}
+
+// ## At her screen
+
+test "ticks are for several offers, and none starts ticked, even after Tick all" {
+  play(() => {
+    (meg, ann) = (the_manager(), hire("Ann"))
+    _ = meg.issue(meg.buy("LT-1"), ann)
+    tab = ann.client.open_tab("/")
+    expect tab.count(css("[type=checkbox]")) == 0
+
+    _ = meg.issue(meg.buy("PH-1"), ann)
+    expect becomes_true(5s, () => tab.is_visible("Tick PH-1"))
+    expect not tab.is_checked("Tick LT-1") and not tab.is_checked("Tick PH-1")
+    expect tab.is_disabled("Accept the ticked items")
+    tab.click("Tick all")
+
+    _ = meg.issue(meg.buy("MN-1"), ann)
+    expect becomes_true(5s, () => tab.is_visible("Tick MN-1"))
+    expect tab.is_checked("Tick LT-1") and tab.is_checked("Tick PH-1")
+    expect not tab.is_checked("Tick MN-1") and not tab.is_checked("Tick all")
+    tab.set_network(each(:ok, :lost_reply(1)))
+    tab.click("Accept the ticked items")
+    expect becomes_true(15s, () => tab.is_visible("2 items are now on your list."))
+    expect ann.held() == ["LT-1", "PH-1"] and ann.offered() == ["MN-1"]
+  })
+}
+
+test "a ticked offer that's withdrawn or edited stops them all, whether or not her screen knows" {
+  play(() => {
+    (meg, ann, bo) = (the_manager(), hire("Ann"), hire("Bo"))
+    (_, phone) = (meg.issue(meg.buy("LT-1"), ann), meg.issue(meg.buy("PH-1"), ann))
+    tablet = bo.pass_on(meg.equip(bo, "TB-1"), ann)
+    tab = ann.client.open_tab("/")
+    tab.click("Tick all")
+
+    (changed, is_behind) = (each("TB-1", "PH-1"), each(true, false))
+    if is_behind {
+      tab.set_network(:late_request(2s))
+      tab.click("Accept the ticked items")
+    }
+
+    if changed == "TB-1" {
+      bo.withdraw(tablet)
+    } else {
+      meg.set_details(phone.item_id, Details { tag: "PH-1", name: "Pixel 9" })
+    }
+
+    wait(5s)
+    if not is_behind { tab.click("Accept the ticked items") }
+    expect tab.has_text(css("body"), "Nothing was accepted. {changed}: ") and ann.held() == []
+
+    tab.set_network(:ok)
+    tab.click("Tick LT-1")
+    tab.click("Tick PH-1")
+    _ = meg.issue(meg.buy("MN-1"), ann)
+    tab.click("Accept the ticked items")
+    expect ann.held() == ["LT-1", "PH-1"] and ann.offered().has("MN-1")
+    expect not tab.has_text(css("body"), "Nothing was accepted")
+  })
+}
+
+test "an offer that she unticks, or answers by itself, is no longer ticked" {
+  play(() => {
+    (meg, ann) = (the_manager(), hire("Ann"))
+    for number in 1..=4 { _ = meg.issue(meg.buy("LT-{number}"), ann) }
+    tab = ann.client.open_tab("/")
+    for target in ["Tick all", "Tick LT-1", "Accept LT-2", "Decline LT-3", "Decline it"] {
+      tab.click(target)
+    }
+
+    tab.click("Accept the ticked items")
+    expect ann.held() == ["LT-2", "LT-4"] and ann.offered() == ["LT-1"]
   })
 }

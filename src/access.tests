@@ -72,6 +72,7 @@ fn probe_with_offer(outsider: Worker, item_id: Str, receiver: Worker) {
   offer = outsider.pass_on(item_id, receiver)
   wait(24h)
   outsider.client.send(Server.offers.remind(offer.id))
+  expect outsider.accept_together([offer]) fails e and e.kind is :invalid
   outsider.withdraw(offer)
 }
 
@@ -89,6 +90,7 @@ fn set_up_users(name: Str) -> Customer {
   (manager, leaver) = (hire("manager-{name}", :manager), hire("left-{name}", :manager))
 
   _ = admin.equip(user, "{name}-1", "{name}'s laptop")
+  user.accept_together([admin.issue(admin.buy("{name}-6", "{name}'s headset"), user)])
   _ = user.pass_on(admin.equip(user, "{name}-2", "{name}'s phone"), manager, "From {name}")
   _ = admin.issue(admin.buy("{name}-3", "{name}'s tablet"), user)
   _ = admin.client.send(Server.spreadsheet.add_rows("{name}-5,Spare"))

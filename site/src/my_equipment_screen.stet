@@ -6,10 +6,11 @@ import ../../src/history
 import ../../src/holdings { Holdings }
 import ../../src/leavers { Leaver }
 import ../../src/shown { ShownItem }
+import ./incoming_offers { IncomingOffers }
 import ./last_day { LastDay }
 import ./layout { Shell }
 import ./offer_dialogs { GiveBackDialog, PassOnDialog }
-import ./offer_row { GiverButtons, OfferList }
+import ./offer_row { GiverButtons }
 import ./parts { ItemTitle }
 import ./timeline { Timeline }
 
@@ -28,7 +29,7 @@ view MyEquipmentScreen() at "/" in Shell {
         <h2>"Waiting for your answer"</h2>
         <p>"Accept an item once it's in your hands. From then on it's on your list."</p>
       </hgroup>
-      <OfferList open={@mine.incoming} me={@me}/>
+      <IncomingOffers open={@mine.incoming} me={@me}/>
     </section>
   }
   <section>

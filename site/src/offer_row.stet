@@ -20,8 +20,10 @@ pub fn awaits_another_manager(offer: ShownOffer, me: Me) -> Bool {
   offer.receiver.id is none and needs_another_manager(me, offer.giver.id)
 }
 
-view OfferRow(offer: ShownOffer, me: Me) {
+// `children` goes before the item, and `on.answer` hears a press of Accept or Decline.
+pub view OfferRow(offer: ShownOffer, me: Me, children: view(), on.answer) {
   <li>
+    children()
     <ItemTitle details={offer.details} link_id={if me.is_manager { offer.item_id } else { none }}>
       <small>
         <span class="route">
@@ -34,7 +36,7 @@ view OfferRow(offer: ShownOffer, me: Me) {
     </ItemTitle>
     <div class="row">
       if offer.may_answer and not awaits_another_manager(offer, me) {
-        <AnswerButtons offer={offer}/>
+        <AnswerButtons offer={offer} on.answer={on.answer()}/>
       } else if offer.may_withdraw {
         <GiverButtons offer={offer} me={me}/>
       }
@@ -42,17 +44,18 @@ view OfferRow(offer: ShownOffer, me: Me) {
   </li>
 }
 
-view AnswerButtons(offer: ShownOffer) {
+view AnswerButtons(offer: ShownOffer, on.answer) {
   live decision = calls.deciding_on(offer.details)
   var is_declining = false
 
-  <button aria-label="Decline {offer.details.tag}" on.click={@is_declining = true}>
+  <button aria-label="Decline {offer.details.tag}" on.click={on.answer(); @is_declining = true}>
     "Decline"
   </button>
   <button
     class="primary"
     aria-label="Accept {offer.details.tag}"
     on.click={
+      on.answer()
       place = if offer.receiver.id is none { "back in stock" } else { "now on your list" }
       done = "{offer.details.name} is {place}."
       await Server.offers.accept(offer.id, @decision.seen)
