@@ -1,19 +1,20 @@
 // Bringing equipment in from a spreadsheet, and taking the register out as one.
 import calls
 import csv
-import unicode
 import server/backend { Staff, Tx }
 import server/http { Request }
 import server/sheets
 import server/verbs { Verbs }
 import ../share/kinds { Kind }
+import ../share/paste { Choices }
 import ./items
 import ./shown
 import ./state { database, Details, ItemName, Serial, State, Tag }
 
 // Lists every pasted row, or none if one is wrong. Returns how many there were.
 export mutation add_rows(_manager: Staff, edit db: State, edit tx: Tx, pasted: Text) -> Int {
-  listed = read_rows(pasted)
+  entries = read_entries(pasted, paste.first_choices(paste.split(pasted)))
+  listed = entries.map(entry => entry.details())
   for details in listed {
     // An import leaves the existing items alone, so it owes their histories nothing.
     invariant every id: Text {
@@ -26,63 +27,52 @@ export mutation add_rows(_manager: Staff, edit db: State, edit tx: Tx, pasted: T
   listed.size
 }
 
-// The columns are the tag, the name, the kind and the serial number, and any others are ignored.
-fn read_rows(pasted: Str) -> List<Details> {
-  separator = separator_of(pasted)
-
-  // A spreadsheet copies a name such as `Dell 27"` without quoting it, which `repair` puts right.
-  repaired =
-    csv.repair(pasted, separator, csv.Leniency { quotes: :allow_bare, trim_around_quotes: true })
-  var reader = csv.reader(repaired, separator), listed = List<Details>(), is_first = true
-  while next_row(edit reader) {
-    if reader.row.all(text => text.is_blank()) { continue }
-    is_heading = is_first and unicode.name_key(cell(reader.row, 0)) is "tag" | "asset tag"
-    is_first = false
-    if not is_heading { listed.push(read_row(reader.row, reader.row_number)) }
-  }
-
-  if listed.is_empty() { fail calls.invalid("Paste at least one row.") }
-  listed
+// A pasted row's chosen cells, which have yet to be checked.
+pub data Entry {
+  number: Int,
+  tag: Text,
+  name: Text,
+  kind: Text,
+  serial: Text,
+  address: Text,
+  holder: Text,
+  has_line_break: Bool,
 }
 
-// Unless there are tabs, it's whatever ends the first cell. Counting them would be misled by a name
-// such as "Dell, 16 GB, black".
-fn separator_of(pasted: Str) -> csv.Separator {
-  if pasted.has('\t') { return '\t' }
+pub fn read_entries(pasted: Str, choices: Choices) -> List<Entry> {
+  var rows = paste.split(pasted)
+  if choices.has_heading and not rows.is_empty() { _ = rows.remove(0) }
+  if rows.is_empty() { fail calls.invalid("Paste at least one row.") }
 
-  var is_quoted = false
-  for byte in pasted.bytes {
-    if byte == '"' { is_quoted = not is_quoted }
-    if byte is ',' | ';' | '|' and not is_quoted { return byte }
+  var used = Set<Size>()
+  for column in choices.columns() {
+    if not used.add(column) { fail calls.invalid("Column {column + 1} is chosen twice.") }
   }
 
-  ','
+  rows.map(row => Entry {
+    number: row.number,
+    tag: row.cell(choices.tag),
+    name: row.cell(choices.name),
+    kind: row.cell(choices.kind),
+    serial: row.cell(choices.serial),
+    address: row.cell(choices.address),
+    holder: row.cell(choices.holder),
+    has_line_break: row.cells.any(text => text.has('\n')),
+  })
 }
 
-fn next_row(edit reader: csv.Reader) -> Bool {
-  reader.next() catch problem {
-    fail calls.invalid("Line {problem.line} can't be read. Check its quotation marks.")
-  }
-}
-
-fn read_row(cells: [Text], number: Int) -> Details {
+pub fn Entry.details(self) -> Details {
   // A quotation mark that's never closed would otherwise swallow the rows after it.
-  if cells.any(text => text.has('\n')) {
-    fail calls.invalid("Row {number} runs over several lines. Check its quotation marks.")
+  if @has_line_break {
+    fail calls.invalid("Row {@number} runs over several lines. Check its quotation marks.")
   }
 
-  tag = Tag.of(cell(cells, 0))
-    else fail calls.invalid("Row {number} needs a tag of up to 30 characters.")
-  name = ItemName.of(cell(cells, 1))
-    else fail calls.invalid("Row {number} needs a name of up to 80 characters.")
-  serial = Serial.of(cell(cells, 3))
-    else fail calls.invalid("Row {number} has a serial number of over 60 characters.")
-  Details { tag, name, kind: kind_called(cell(cells, 2)), serial }
-}
-
-// An exported sheet has a ' before a cell such as 007, which isn't part of it.
-fn cell(cells: [Text], column: Int) -> Text {
-  csv.unescape_formula(unicode.trim(cells.get(column) else ""))
+  tag = Tag.of(@tag) else fail calls.invalid("Row {@number} needs a tag of up to 30 characters.")
+  name =
+    ItemName.of(@name) else fail calls.invalid("Row {@number} needs a name of up to 80 characters.")
+  serial = Serial.of(@serial)
+    else fail calls.invalid("Row {@number} has a serial number of over 60 characters.")
+  Details { tag, name, kind: kind_called(@kind), serial }
 }
 
 fn kind_called(word: Str) -> Kind {

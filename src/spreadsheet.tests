@@ -3,6 +3,11 @@ import server/scenarios { anonymous }
 import ./main { play }
 import ./office { hire, the_manager }
 
+// The items in a paste whose choices the manager leaves alone.
+fn read_rows(pasted: Str) -> List<Details> {
+  read_entries(pasted, paste.first_choices(paste.split(pasted))).map(entry => entry.details())
+}
+
 test "rows are read as a spreadsheet copies them" {
   pasted = "Asset tag\tModel\tType\tSerial\r\nMN-1\tDell 27\", black\tmonitor\t 007 \r\n\t\t\t\r\nX-1\tDrill\tTool\t\r\n"
   expect read_rows(pasted) == [
@@ -45,6 +50,35 @@ test "a cell that's too long is refused, and not cut short" {
   expect read_rows("{tag}t,{name}") fails e and e.message.contains("needs a tag")
   expect read_rows("{tag},{name}n") fails e and e.message.contains("needs a name")
   expect read_rows("{tag},{name},Laptop,{serial}s") fails e and e.message.contains("serial number")
+}
+
+test "the choices start with no holder columns" {
+  expect paste.first_choices(paste.split("Tag,Name,Kind,Serial,Who has it,Offered to"))
+    == Choices { has_heading: true, tag: 0, name: 1, kind: 2, serial: 3 }
+  expect paste.first_choices(paste.split("User,Mail")) == Choices { tag: 0, name: 1 }
+}
+
+test "the chosen columns are read, in any order" {
+  choices = Choices { has_heading: true, holder: 0, address: 1, tag: 2, serial: 3, name: 5 }
+  pasted = "User,Mail,ID,S/N,Cost,Model\n Ann , ann@example.com ,LT-1,'007,900,Mac"
+  [entry] = read_entries(pasted, choices) else panic("there's one row")
+  expect entry.number == 2 and entry.holder == "Ann" and entry.address == "ann@example.com"
+  expect entry.details() == Details { tag: "LT-1", name: "Mac", kind: :other, serial: "007" }
+}
+
+// It's the manager who says whether there's a heading.
+expect read_entries("Tag,Luggage tag", Choices { tag: 0, name: 1 }).size == 1
+
+test "no column serves twice" {
+  plain = Choices { tag: 0, name: 1 }
+  for choices in [
+    Choices { ..plain, tag: 1 },
+    Choices { ..plain, kind: 1 },
+    Choices { ..plain, serial: 1 },
+    Choices { ..plain, name: 2, address: 1, holder: 1 },
+  ] {
+    expect read_entries("a,b,c", choices) fails e and e.message == "Column 2 is chosen twice."
+  }
 }
 
 table Piece | text: Str {

@@ -1,0 +1,79 @@
+// Splitting what's pasted from a spreadsheet into cells. The page does it to offer the columns, and
+// the server to import them.
+import calls
+import csv
+import unicode
+
+// `number` counts the empty rows above it, as a spreadsheet does.
+pub data Row { number: Int, cells: List<Text> }
+
+// What the manager says about a paste. Columns count from 0, and any others are ignored.
+pub data Choices {
+  has_heading: Bool = false,
+  tag: Size,
+  name: Size,
+  kind: Size? = none,
+  serial: Size? = none,
+  address: Size? = none,
+  holder: Size? = none,
+}
+
+pub fn Choices.columns(self) -> List<Size> {
+  [some(@tag), some(@name), @kind, @serial, @address, @holder].filter_map(column => column)
+}
+
+// How a paste is read until she says otherwise.
+pub fn first_choices(rows: [Row]) -> Choices {
+  width = column_count(rows)
+  Choices {
+    has_heading: rows.first() is some(row) and unicode.name_key(row.cell(0)) is "tag" | "asset tag",
+    tag: 0,
+    name: 1,
+    kind: if width > 2 { 2 } else { none },
+    serial: if width > 3 { 3 } else { none },
+  }
+}
+
+pub fn column_count(rows: [Row]) -> Size { rows.map(row => row.cells.size).max() else 0 }
+
+// An exported sheet has a ' before a cell such as 007, which isn't part of it.
+pub fn Row.cell(self, column: Size?) -> Text {
+  position = column else return ""
+  csv.unescape_formula(unicode.trim(@cells.get(position) else ""))
+}
+
+// Returns the rows that aren't empty.
+pub fn split(pasted: Str) -> List<Row> {
+  separator = separator_of(pasted)
+
+  // A spreadsheet copies a name such as `Dell 27"` without quoting it, which `repair` puts right.
+  repaired =
+    csv.repair(pasted, separator, csv.Leniency { quotes: :allow_bare, trim_around_quotes: true })
+  var reader = csv.reader(repaired, separator), rows = List<Row>()
+  while next_row(edit reader) {
+    if reader.row.all(text => text.is_blank()) { continue }
+    rows.push(Row { number: reader.row_number, cells: reader.row })
+  }
+
+  rows
+}
+
+// Unless there are tabs, it's whatever ends the first cell. Counting them would be misled by a name
+// such as "Dell, 16 GB, black".
+fn separator_of(pasted: Str) -> csv.Separator {
+  if pasted.has('\t') { return '\t' }
+
+  var is_quoted = false
+  for byte in pasted.bytes {
+    if byte == '"' { is_quoted = not is_quoted }
+    if byte is ',' | ';' | '|' and not is_quoted { return byte }
+  }
+
+  ','
+}
+
+fn next_row(edit reader: csv.Reader) -> Bool {
+  reader.next() catch problem {
+    fail calls.invalid("Line {problem.line} can't be read. Check its quotation marks.")
+  }
+}
