@@ -107,6 +107,7 @@ fn set_up_users(name: Str) -> Customer {
       "/_calls/items/*",
       "/_calls/offers/issue",
       "/_calls/offers/all_open",
+      "/_calls/imports/*",
       "/_calls/spreadsheet/*",
       "/register.csv",
       "/_calls/leavers/* except /_calls/leavers/mine",

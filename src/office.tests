@@ -3,8 +3,10 @@ import calls { Edit, Seen }
 import time
 import server/scenarios { TestClient, anonymous, checkpoint }
 import ../share/kinds { Kind }
+import ../share/paste { Choices }
 import ./account { address_of, mailed_code, signed_in }
 import ./holdings
+import ./imports { Preview }
 import ./items
 import ./offers
 import ./people { id_of, invited }
@@ -143,4 +145,10 @@ pub fn last_friday() -> WorkingDay { march(1).plus_days(-3) else panic("that's a
 
 pub fn Worker.set_last_day(self, leaver: Worker, date: WorkingDay) {
   @client.send(Server.last_days.add("UTC", leaver.id, date))
+}
+
+pub const with_holders = Choices { tag: 0, name: 1, address: 2, holder: 3 }
+
+pub fn Worker.preview(self, pasted: Str, choices: Choices = with_holders) -> Preview {
+  @client.send(Server.imports.preview(pasted, choices))
 }

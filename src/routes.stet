@@ -6,6 +6,7 @@ import ./account_mail
 import ./colleagues
 import ./history
 import ./holdings
+import ./imports
 import ./items
 import ./last_days
 import ./leavers
@@ -28,6 +29,7 @@ pub fn add(edit router: backend.Router) {
   colleagues.add_routes(edit router)
   history.add_routes(edit router)
   holdings.add_routes(edit router)
+  imports.add_routes(edit router)
   items.add_routes(edit router)
   last_days.add_routes(edit router)
   leavers.add_routes(edit router)

@@ -1,0 +1,126 @@
+// What a preview says of each row.
+import server/scenarios { wait }
+import ../share/paste { Choices }
+import ./imports { Counts }
+import ./main { play }
+import ./office { Worker, hire, last_friday, march, the_manager }
+
+with scenarios
+
+fn Worker.problems(self, pasted: Str) -> List<Text> {
+  @preview(pasted).plan.problems.map(problem => "{problem.number}: {problem.reason}")
+}
+
+fn Worker.outcomes(self, pasted: Str) -> List<Outcome> {
+  @preview(pasted).plan.rows.map(row => row.outcome)
+}
+
+test "each problem row has its number and its reason" {
+  play(() => {
+    (meg, ann, bo) = (hire("Meg", :manager), hire("Ann"), hire("Bo"))
+    _ = (meg.equip(ann, "LT-1"), meg.buy("LT-3"))
+    meg.retire(meg.buy("LT-2"))
+    meg.set_last_day(bo, last_friday())
+    expect meg.problems(nine_problems) == [
+      "1: Ann has it now.",
+      "2: It has been retired.",
+      "3: LT-3 is already the tag of ThinkPad.",
+      "4: Bo's last day is over.",
+      "5: This tag is on another row too.",
+      "6: This tag is on another row too.",
+      "7: This isn't a valid address.",
+      "8: A new person needs a name of up to 100 characters.",
+      "9: This holder needs an address.",
+    ]
+    expect meg.preview(nine_problems).counts
+      == Counts { listed: 1, offers: 1, invitations: 1, skipped: 0, problems: 9 }
+  })
+}
+
+const nine_problems = """
+  LT-1,ThinkPad,meg@example.com,
+  LT-2,ThinkPad,ann@example.com,
+  LT-3,MacBook,,
+  LT-4,ThinkPad,bo@example.com,
+  LT-5,ThinkPad,,
+  lt-5,ThinkPad,,
+  LT-6,ThinkPad,nonsense,Dee
+  LT-7,ThinkPad,eve@example.com,
+  LT-8,ThinkPad,,Ann
+  LT-9,ThinkPad,fay@example.com,Fay
+  """
+
+test "so has a bad cell, an item that's on offer, and a receiver who's disabled" {
+  play(() => {
+    (meg, ann, bo) = (the_manager(), hire("Ann"), hire("Bo"))
+    _ = (meg.issue(meg.buy("LT-1"), bo), meg.buy("LT-2"))
+    meg.disable(bo.id)
+    pasted = """
+      LT-1,ThinkPad,ann@example.com
+      LT-2,ThinkPad,bo@example.com
+
+      LT-3,
+      LT-3,ThinkPad
+      LT-4,ThinkPad,a%b@example.com,Al
+      LT-5,ThinkPad,,,"two
+      lines"
+      """
+    expect meg.problems(pasted) == [
+      "1: It's on offer to Bo.",
+      "2: Bo's account is disabled.",
+      "4: Row 4 needs a name of up to 80 characters.",
+      "5: This tag is on another row too.",
+      "6: This isn't a valid address.",
+      "7: Row 7 runs over several lines. Check its quotation marks.",
+    ]
+    expect ann.preview(pasted) fails e and e.kind is :forbidden
+  })
+}
+
+test "a row that asks for nothing new is skipped, even if its item is retired or its holder gone" {
+  play(() => {
+    (meg, ann) = (the_manager(), hire("Ann"))
+    _ = (meg.equip(ann, "LT-1"), meg.issue(meg.buy("LT-2"), ann), meg.equip(ann, "LT-3"))
+    meg.retire(meg.buy("LT-4"))
+    meg.set_last_day(ann, last_friday())
+    meg.disable(ann.id)
+    hers = Outcome.already_theirs(Receiver { name: "Ann", email: "ann@example.com", is_new: false })
+    pasted = "lt-1,THINKPAD,ANN@example.com\nLT-2,ThinkPad,ann@example.com\n"
+      + "LT-3,ThinkPad,,The Office\nLT-4,ThinkPad"
+    expect meg.outcomes(pasted) == [hers, hers, :already_listed, :already_listed]
+    expect meg.preview(pasted).plan.rows[0].details == Details { tag: "LT-1", name: "ThinkPad" }
+  })
+}
+
+test "a new person has the first name that goes with her address, which has to be valid" {
+  play(() => {
+    (meg, long_name) = (the_manager(), "n".repeat(101))
+    zoe = Outcome.listed_and_issued(Receiver {
+      name: "Zoë",
+      email: "zoë@example.com",
+      is_new: true,
+    })
+
+    expect meg.outcomes("1,Mac,zoë@example.com\n2,Mac,ZOË@example.com,Zoë\n3,Mac,Zoë@example.com,Z")
+      == [zoe, zoe, zoe]
+    expect meg.problems("1,Mac,cy@example.com,{long_name}\n2,Mac,cy@example.com,Cy").size == 2
+  })
+}
+
+test "a known address keeps its name, and shows a last day until that's over" {
+  play(() => {
+    meg = the_manager()
+    meg.set_last_day(meg, march(1))
+    pasted = "1,Mac,ADMIN@example.com,{"n".repeat(101)}"
+    admin = Receiver {
+      name: "Admin",
+      email: "admin@example.com",
+      is_new: false,
+      coming_last_day: march(1),
+    }
+
+    expect meg.outcomes(pasted) == [:listed_and_issued(admin)]
+    wait(15h)
+    expect meg.problems(pasted) == ["1: Admin's last day is over."]
+  })
+}
