@@ -1,6 +1,7 @@
 // Works out what an import would do with each row. A plan has just what its preview shows, and no
 // ids, so two plans differ only if the manager could see it.
 import calls
+import json { Json }
 import smtp
 import unicode
 import server/account as sign_in
@@ -24,6 +25,8 @@ pub type Outcome =
 pub data PlannedRow { number: Int, details: Details, outcome: Outcome }
 pub data Problem { number: Int, tag: Text, name: Text, holder: Text, address: Text, reason: Text }
 pub data Plan { problems: List<Problem> = [], rows: List<PlannedRow> = [] }
+
+pub Plan is Json
 
 pub fn PlannedRow.is_new_item(self) -> Bool { @outcome is :listed | :listed_and_issued(_) }
 

@@ -4,6 +4,8 @@ import ../share/paste { Choices }
 import ./imports { Counts }
 import ./main { play }
 import ./office { Worker, hire, last_friday, march, the_manager }
+import ./items
+import ./people
 
 with scenarios
 
@@ -34,6 +36,10 @@ test "each problem row has its number and its reason" {
     ]
     expect meg.preview(nine_problems).counts
       == Counts { listed: 1, offers: 1, invitations: 1, skipped: 0, problems: 9 }
+
+    expect meg.import_rows(nine_problems) fails e and e.message == "Correct the problem rows first."
+    expect meg.client.send(Server.items.list()).size == 3
+    expect meg.client.send(Server.people.list()).size == 4
   })
 }
 

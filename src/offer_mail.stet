@@ -1,8 +1,9 @@
 // Emails a receiver that an offer is waiting, and a giver that hers was declined. A job holds only
-// the offer's id, so a mail that's been held up is dropped if it's no longer true.
+// ids, so a mail that's been held up is dropped if it's no longer true.
 import error
+import json { Json }
 import smtp
-import server/backend
+import server/backend { Tx }
 import server/jobs
 import server/mail
 import ./account
@@ -16,11 +17,28 @@ pub Offered is jobs.Queue { name = "offered" }
 pub data Declined {}
 pub Declined is jobs.Queue { name = "declined" }
 
+data ImportedOffers { receiver_id: Text, offer_ids: List<Text> }
+ImportedOffers is Json { is_saved = true }
+
+data Imported {}
+
+Imported is jobs.Queue {
+  name = "imported"
+  Value = ImportedOffers
+}
+
+pub fn add_import(edit tx: Tx, receiver_id: Str, offer_ids: [Text]) {
+  Imported {}.add(edit tx, receiver_id, ImportedOffers { receiver_id, offer_ids })
+}
+
 pub fn add_senders(edit router: backend.Router) {
   router.background(
     () => Offered {}.run_calls(database, :one_peer, job => tell_receiver(job.value))
   )
   router.background(() => Declined {}.run_calls(database, :one_peer, job => tell_giver(job.value)))
+  router.background(
+    () => Imported {}.run_calls(database, :one_peer, job => tell_of_import(job.value))
+  )
 }
 
 fn tell_receiver(offer_id: Str) {
@@ -33,6 +51,20 @@ fn tell_receiver(offer_id: Str) {
     offer.receiver,
     "Equipment is waiting for your answer",
     "{news} Accept it once it's in your hands, or decline it.",
+  )
+}
+
+fn tell_of_import(imported: ImportedOffers) {
+  db = database.state()
+  offers = imported.offer_ids.map(id => db.offers.get(id) else panic("offers are never deleted"))
+  lines = offers.filter(offer => offer.status == :open).map(offer => "- {item_name(db, offer)}\n")
+  if lines.is_empty() { return }
+
+  news = "The office has offered you this equipment:\n\n{lines.join("")}"
+  send(
+    :person(imported.receiver_id),
+    "Equipment is waiting for your answer",
+    "{news}\nAccept what's in your hands, and decline the rest.",
   )
 }
 

@@ -72,7 +72,9 @@ export mutation pass_on(
   }
 
   check_can_receive(db, tx, person_id)
-  make(edit db, edit tx, item_id, item.holder, :person(person_id), note)
+  id = make(edit db, edit tx, item_id, item.holder, :person(person_id), note)
+  offer_mail.Offered {}.add(edit tx, item_id, id)
+  id
 }
 
 export mutation give_back(
@@ -101,6 +103,13 @@ export mutation issue(
     == (can_offer(old db, item_id, :office, tx.now) and works_here(old db, old tx, person_id))
   claim if succeeds { is_on_offer(db, result, item_id, :person(person_id)) }
 
+  id = issue_unmailed(edit db, edit tx, item_id, person_id, note)
+  offer_mail.Offered {}.add(edit tx, item_id, id)
+  id
+}
+
+// An import sends one mail for all of its offers to a person.
+pub fn issue_unmailed(edit db: State, edit tx: Tx, item_id: Str, person_id: Str, note: Note) -> Text {
   item = items.find(db, item_id)
   if item.is_retired { fail calls.invalid("That item has been retired.") }
   if item.holder != :office {
@@ -146,7 +155,6 @@ fn make(
   offer = Offer { item_id, giver, receiver, note, made_at: tx.now }
   db.offers.insert(id, offer)
   history.record(edit db, edit tx, item_id, :offered, giver, receiver, note)
-  offer_mail.Offered {}.add(edit tx, item_id, id)
   id
 }
 

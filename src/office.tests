@@ -152,3 +152,11 @@ pub const with_holders = Choices { tag: 0, name: 1, address: 2, holder: 3 }
 pub fn Worker.preview(self, pasted: Str, choices: Choices = with_holders) -> Preview {
   @client.send(Server.imports.preview(pasted, choices))
 }
+
+pub fn Worker.confirm(self, shown: Preview, pasted: Str, choices: Choices = with_holders) {
+  @client.send(Server.imports.confirm(pasted, choices, Seen.of(shown.fingerprint)))
+}
+
+pub fn Worker.import_rows(self, pasted: Str, choices: Choices = with_holders) {
+  @confirm(@preview(pasted, choices), pasted, choices)
+}
