@@ -26,7 +26,7 @@ pub fn Choices.columns(self) -> List<Size> {
 pub fn first_choices(rows: [Row]) -> Choices {
   width = column_count(rows)
   Choices {
-    has_heading: rows.first() is some(row) and unicode.name_key(row.cell(0)) is "tag" | "asset tag",
+    has_heading: rows.first() is some(row) and row.cell(0).lower_ascii() is "tag" | "asset tag",
     tag: 0,
     name: 1,
     kind: if width > 2 { 2 } else { none },

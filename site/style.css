@@ -89,6 +89,15 @@ dialog [role=combobox] { width: 100% }
 .with-picture .kind { font-size: .75rem }
 .under { display: block; color: var(--muted-foreground); font-weight: 400 }
 
+/* Importing */
+dialog:has(.import) { width: 56rem }
+.import-columns { display: grid; grid-template-columns: repeat(auto-fill, minmax(max(9rem, 30%), 1fr)); gap: .8rem 1rem }
+.import-columns select { width: 100%; min-width: 0 }
+.import-preview { display: grid; grid-template-columns: minmax(0, 1fr); gap: .8rem }
+.import-preview .stats { grid-template-columns: repeat(auto-fit, minmax(5rem, 1fr)); grid-auto-flow: row; gap: 1rem; margin: 0 }
+.import-preview td { overflow-wrap: anywhere }
+@media (max-width: 40rem) { .import-preview td { flex-basis: 100% } }
+
 /* The item or the person that a screen or a card is about */
 .subject { display: flex; flex: 1 1 auto; align-items: center; gap: .9rem; min-width: 0 }
 .subject > hgroup { flex: 1; min-width: 0; overflow-wrap: anywhere }

@@ -7,6 +7,7 @@ import ./office { hire, last_friday, the_manager }
 import ./shown { ShownOffer }
 import ./state { Details }
 import ./history
+import ./holdings
 
 with scenarios, test_tabs
 
@@ -109,7 +110,8 @@ test "ticks are for several offers, and none starts ticked, even after Tick all"
 test "a ticked offer that's withdrawn or edited stops them all, whether or not her screen knows" {
   play(() => {
     (meg, ann, bo) = (the_manager(), hire("Ann"), hire("Bo"))
-    (_, phone) = (meg.issue(meg.buy("LT-1"), ann), meg.issue(meg.buy("PH-1"), ann))
+    meg.import_rows("LT-1,ThinkPad,ann@example.com\nPH-1,Pixel,ann@example.com")
+    phone = copy ann.client.send(Server.holdings.mine()).incoming[1]
     tablet = bo.pass_on(meg.equip(bo, "TB-1"), ann)
     tab = ann.client.open_tab("/")
     tab.click("Tick all")

@@ -6,7 +6,6 @@ import ./office { Worker, hire, march, the_manager }
 import ./people { invited }
 import ./offers
 import ./last_days
-import ./spreadsheet
 
 // This fails if someone can see or change what's another's, or use what's only for managers. It
 // finds each export by itself.
@@ -93,7 +92,7 @@ fn set_up_users(name: Str) -> Customer {
   user.accept_together([admin.issue(admin.buy("{name}-6", "{name}'s headset"), user)])
   _ = user.pass_on(admin.equip(user, "{name}-2", "{name}'s phone"), manager, "From {name}")
   _ = admin.issue(admin.buy("{name}-3", "{name}'s tablet"), user)
-  _ = admin.client.send(Server.spreadsheet.add_rows("{name}-5,Spare"))
+  admin.import_rows("{name}-5,Spare")
   admin.set_last_day(user, march(10 + name.size))
   admin.retire(admin.equip(user, "{name}-4", "{name}'s camera"))
   admin.client.send(Server.people.invite("new-{name}", "new-{name}@example.com", :employee))
@@ -108,7 +107,6 @@ fn set_up_users(name: Str) -> Customer {
       "/_calls/offers/issue",
       "/_calls/offers/all_open",
       "/_calls/imports/*",
-      "/_calls/spreadsheet/*",
       "/register.csv",
       "/_calls/leavers/* except /_calls/leavers/mine",
       "/_calls/last_days/*",

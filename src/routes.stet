@@ -36,7 +36,6 @@ pub fn add(edit router: backend.Router) {
   offers.add_routes(edit router)
   people.add_routes(edit router)
   reset.add_routes(edit router)
-  spreadsheet.add_routes(edit router)
   spreadsheet.add_download(edit router)
   backend.add_sign_out(edit router, database)
   router.background(() => account_mail.send_links(database))

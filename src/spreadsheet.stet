@@ -1,31 +1,14 @@
-// Bringing equipment in from a spreadsheet, and taking the register out as one.
+// Reading the rows of a pasted spreadsheet, and taking the register out as one.
 import calls
 import csv
-import server/backend { Staff, Tx }
+import server/backend { Staff }
 import server/http { Request }
 import server/sheets
 import server/verbs { Verbs }
 import ../share/kinds { Kind }
 import ../share/paste { Choices }
-import ./items
 import ./shown
 import ./state { database, Details, ItemName, Serial, State, Tag }
-
-// Lists every pasted row, or none if one is wrong. Returns how many there were.
-export mutation add_rows(_manager: Staff, edit db: State, edit tx: Tx, pasted: Text) -> Int {
-  entries = read_entries(pasted, paste.first_choices(paste.split(pasted)))
-  listed = entries.map(entry => entry.details())
-  for details in listed {
-    // An import leaves the existing items alone, so it owes their histories nothing.
-    invariant every id: Text {
-      if (old db).items.row(id) is some(item) { db.items.row(id) == item }
-    }
-
-    _ = items.list_new(edit db, edit tx, details)
-  }
-
-  listed.size
-}
 
 // A pasted row's chosen cells, which have yet to be checked.
 pub data Entry {

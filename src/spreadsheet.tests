@@ -2,6 +2,7 @@ import test_tabs { css }
 import server/scenarios { anonymous }
 import ./main { play }
 import ./office { hire, the_manager }
+import ./items
 
 // The items in a paste whose choices the manager leaves alone.
 fn read_rows(pasted: Str) -> List<Details> {
@@ -148,13 +149,16 @@ test "a paste lists all of its rows, or none" with scenarios, test_tabs {
     tab = meg.client.open_tab("/register")
     tab.click("Import")
     tab.type("Rows", "LT-1\tThinkPad\nlt-1\tPixel")
-    tab.click("Add them all")
-    expect tab.has_text(css("dialog"), "LT-1 is already the tag of ThinkPad.")
+    tab.click("Preview")
+    expect tab.count(css("dialog small", text: "This tag is on another row too.")) == 2
+    expect tab.is_disabled("Confirm the import")
     expect meg.client.send(Server.items.list()).is_empty()
 
     tab.type("Rows", "LT-1\tThinkPad\nPH-1\tPixel")
-    tab.click("Add them all")
-    expect tab.is_visible("Added 2 items.") and tab.texts(css("td .tag")) == ["LT-1", "PH-1"]
+    tab.click("Preview")
+    tab.click("Confirm the import")
+    expect tab.is_visible("Listed 2 items, made 0 offers and invited 0 people.")
+    expect tab.texts(css("td .tag")) == ["LT-1", "PH-1"]
   })
 }
 

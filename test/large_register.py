@@ -51,7 +51,10 @@ with server():
     call("account/sign_in", **ADMIN)
     me = call("account/me")["id"]
     rows = "\n".join(f"LT-{n}\tThinkPad X1 Carbon\tLaptop\tPF{n:08}" for n in range(ITEM_COUNT))
-    assert call("spreadsheet/add_rows", pasted=rows) == ITEM_COUNT
+    choices = {"tag": 0, "name": 1, "kind": 2, "serial": 3}
+    preview = call("imports/preview", pasted=rows, choices=choices)
+    assert preview["counts"]["listed"] == ITEM_COUNT
+    call("imports/confirm", pasted=rows, choices=choices, fingerprint=preview["fingerprint"])
     for item in call("items/list")[:ISSUED_COUNT]:
         offer = call("offers/issue", item_id=item["id"], person_id=me, note="")
         call("offers/accept", id=offer, seen=item["details"])

@@ -2,11 +2,9 @@
 import calls
 import editing { Draft }
 import router
-import widgets/toasts
 import ../../share/kinds { Kind }
 import ../../src/items { Details, ItemRecord }
 import ../../src/shown { ShownItem }
-import ../../src/spreadsheet
 import ./parts { Field, FormButtons, FormDialog, ItemTitle, NoteField }
 
 pub view NewItemDialog(on.close) {
@@ -24,35 +22,6 @@ pub view NewItemDialog(on.close) {
       <h2>"New item"</h2>
       <DetailsFields details={edit @draft}/>
       <FormButtons submit="Add to the register" on.cancel={on.close()}/>
-    </form>
-  </FormDialog>
-}
-
-pub view ImportDialog(on.close) {
-  <FormDialog label="Import from a spreadsheet" on.close={on.close()}>
-    <form
-      on.submit={
-        count = await Server.spreadsheet.add_rows(form)
-        toasts.show("Added {count.with_noun("item", "items")}.", kind: :success)
-        await on.close()
-      }
-    >
-      <h2>"Import from a spreadsheet"</h2>
-      <p>
-        "Copy rows that have an asset tag, a name, a kind and a serial number, in that order. The last two can be left out."
-      </p>
-      <div>
-        <label>
-          "Rows"
-          <textarea
-            name="pasted"
-            class="pasted"
-            placeholder="LT-014, MacBook Air, Laptop, C02XK1"
-            required
-          ></textarea>
-        </label>
-      </div>
-      <FormButtons submit="Add them all" on.cancel={on.close()}/>
     </form>
   </FormDialog>
 }

@@ -6,7 +6,8 @@ import extra/data_table { DataTable, FilterOption, Query }
 import ../../share/kinds { Kind }
 import ../../src/items
 import ../../src/shown { ShownItem }
-import ./item_dialogs { ImportDialog, NewItemDialog }
+import ./import_dialog { ImportDialog }
+import ./item_dialogs { NewItemDialog }
 import ./item_status { Status, StatusBadge, status_of }
 import ./layout { Shell }
 import ./parts { KindIcon }

@@ -1,0 +1,136 @@
+// A manager imports a spreadsheet at her screen.
+import test_tabs { BrowserTab, css }
+import server/scenarios { becomes_true }
+import ./imports { office_sheet, two_rows }
+import ./items
+import ./leavers
+import ./main { play }
+import ./office { Worker, hire, march, the_manager }
+
+with scenarios, test_tabs
+
+const confirm = "Confirm the import"
+
+fn Worker.paste(self, rows: Str) -> BrowserTab {
+  tab = @client.open_tab("/register")
+  tab.click("Import")
+  tab.type("Rows", rows)
+  tab
+}
+
+// Chooses the tag, the name, the holder's address and the holder's name, in that order.
+fn preview_with_holders(tab: BrowserTab) {
+  tab.type("Kind of item", "None")
+  tab.type("Serial number", "None")
+  tab.type("Holder's address", "2")
+  tab.type("Holder's name", "3")
+  tab.click("Preview")
+}
+
+fn counts(tab: BrowserTab) -> Text { tab.texts(css("dialog .stats > div")).join(", ") }
+fn rows(tab: BrowserTab) -> List<Text> { tab.texts(css("dialog tbody tr")) }
+
+test "she names the columns, reads each row's outcome, and confirms" {
+  set_time_limit(2m)
+  play(() => {
+    (meg, ann) = (hire("Meg", :manager), hire("Ann"))
+    tab = meg.paste(office_sheet)
+    expect not tab.is_checked("The first row is a heading") and tab.is_disabled(confirm)
+    tab.click("The first row is a heading")
+    tab.type("Holder's name", "Column 1: User")
+    tab.type("Holder's address", "Column 2: Mail")
+    tab.type("Asset tag", "Column 3: Asset ID")
+    tab.type("Item name", "Column 4: Model")
+    tab.type("Kind of item", "Column 5: Type")
+    tab.click("Preview")
+    expect tab.has_text(css("dialog"), "Column 4 is chosen twice.")
+
+    tab.type("Serial number", "None")
+    tab.click("Preview")
+    expect counts(tab) == "Listed 4, Offers 3, Invitations 1, Skipped 0, Problems 0"
+    expect rows(tab) == [
+      "2 List and issue ThinkPad LT-1 Laptop Ann ann@example.com",
+      "3 List and issue ThinkPad LT-2 Laptop Cy Young New person cy@example.com",
+      "4 List and issue Pixel 9 PH-1 Phone Cy Young New person cy@example.com",
+      "5 List Dell 27 MN-1 Monitor",
+    ]
+    expect meg.client.send(Server.items.list()).is_empty()
+
+    tab.set_network(each(:ok, :lost_reply(1)))
+    tab.click(confirm)
+    expect becomes_true(
+      45s,
+      () => tab.is_visible("Listed 4 items, made 3 offers and invited 1 person."),
+    )
+    expect tab.texts(css("td .tag")) == ["LT-1", "LT-2", "MN-1", "PH-1"]
+    expect ann.offered() == ["LT-1"]
+  })
+}
+
+test "problems come first and block the import, and her paste and choices stay to correct" {
+  set_time_limit(2m)
+  play(() => {
+    (meg, ann) = (the_manager(), hire("Ann"))
+    _ = (meg.equip(ann, "LT-1"), meg.buy("LT-2"), meg.buy("LT-3"))
+    good = "LT-1,thinkpad,ann@example.com,\nLT-2,thinkpad,ann@example.com\nLT-3,thinkpad\n"
+      + List.filled_by(30, n => "MN-{n},Dell\n").join("")
+    tab = meg.paste("{good}PH-1,,,Al")
+    preview_with_holders(tab)
+    expect counts(tab) == "Listed 30, Offers 1, Invitations 0, Skipped 2, Problems 1"
+    expect rows(tab)[..4] == [
+      "34 Problem Row 34 needs a name of up to 80 characters. PH-1 Al",
+      "1 Skip They hold it, or are being offered it. ThinkPad LT-1 Laptop Ann ann@example.com",
+      "2 Issue ThinkPad LT-2 Laptop Ann ann@example.com",
+      "3 Skip It's already listed. ThinkPad LT-3 Laptop",
+    ]
+    expect tab.is_disabled(confirm) and tab.value("Rows") == "{good}PH-1,,,Al"
+    tab.click(css("dialog [aria-label='Next page']"))
+    expect rows(tab).size == 9 and rows(tab).last() == "33 List Dell MN-29 Other"
+
+    tab.type("Rows", "{good}PH-1,Pixel")
+    tab.click("Preview")
+    tab.click(confirm)
+    expect ann.offered() == ["LT-2"] and meg.client.send(Server.items.list()).size == 34
+  })
+}
+
+test "the first choices follow the paste, and a change to either needs a new preview" {
+  set_time_limit(2m)
+  play(() => {
+    tab = the_manager().paste("Tag\tName\tKind\tSerial\tWho\nLT-1\tMac\tlaptop\t007\tAnn")
+    tab.click("Preview")
+    expect rows(tab) == ["2 List Mac LT-1 Laptop · Serial 007"] and not tab.is_disabled(confirm)
+    if each(false, true) { tab.type("Rows", "LT-2,Mac") } else { tab.type("Serial number", "None") }
+    expect rows(tab) == [] and tab.is_disabled(confirm)
+  })
+}
+
+test "a paste with no rows, or nothing new, can't be confirmed" {
+  set_time_limit(2m)
+  play(() => {
+    meg = the_manager()
+    (_, tab) = (meg.buy("LT-1"), meg.paste("Tag,Name"))
+    tab.click("Preview")
+    expect tab.has_text(css("dialog"), "Paste at least one row.") and tab.is_disabled(confirm)
+    tab.type("Rows", "LT-1,ThinkPad")
+    tab.click("Preview")
+    expect tab.is_visible("There's nothing new to import.") and tab.is_disabled(confirm)
+  })
+}
+
+test "if the preview is out of date, she's told, and confirms the new one" {
+  set_time_limit(2m)
+  play(() => {
+    (admin, meg, ann) = (the_manager(), hire("Meg", :manager), hire("Ann"))
+    tab = meg.paste(two_rows)
+    preview_with_holders(tab)
+    admin.set_last_day(ann, march(31).plus_days(9) else panic("that's a date"))
+    tab.click(confirm)
+    expect tab.has_text(css("dialog"), "Something has changed since that preview")
+    expect tab.is_visible("Last day Apr 9, 2027") and ann.offered() == []
+    expect ann.client.send(Server.leavers.mine())?.is_cleared == true
+
+    tab.click(confirm)
+    expect ann.client.send(Server.leavers.mine())?.is_cleared == false
+  })
+}
