@@ -12,7 +12,9 @@ pub type Move =
   | pass_on
   | give_back
   | issue
+  | import_row
   | accept
+  | accept_together
   | decline
   | withdraw
   | remind
@@ -28,6 +30,11 @@ pub type Move =
 
 // A move uses only the fields that it needs. Days are counted from the start of the scene.
 pub data Step { move: Move, actor: Int, item: Int, person: Int, offer: Int, day: Int }
+
+// To accept together, she ticks that offer and the one that was made before it.
+pub fn Step.ticked(self) -> List<Int> {
+  if @offer == 0 { [0] } else { [@offer - 1, @offer] }
+}
 
 pub data Person { last_day: Int? = none, is_disabled: Bool = false }
 pub data Item { holder: Int = the_office, is_retired: Bool = false, edit_count: Int = 0 }
@@ -84,6 +91,8 @@ pub fn Model.apply(edit self, step: Step) -> Bool {
     :pass_on => @open(actor, item, actor, person)
     :give_back => @open(actor, item, actor, the_office)
     :issue => is_manager(actor) and @open(actor, item, the_office, person)
+    :import_row => is_manager(actor) and @open(actor, item, the_office, person)
+    :accept_together => @accept_together(actor, step.ticked())
     :accept => @is_receiver(step) and @accept(actor, step.offer)
     :decline => @is_receiver(step) and @close("declined", actor, step.offer)
     :withdraw => @may_withdraw(step) and @close("withdrawn", actor, step.offer)
@@ -133,6 +142,16 @@ fn Model.accept(edit self, actor: Int, position: Int) -> Bool {
   offer = copy @offers[position]
   if @has_left(offer.receiver) or not @close("accepted", actor, position) { return false }
   @items[offer.item].holder = offer.receiver
+  true
+}
+
+fn Model.accept_together(edit self, actor: Int, positions: [Int]) -> Bool {
+  var trial = copy self
+  for position in positions {
+    if @offers[position].receiver != actor or not trial.accept(actor, position) { return false }
+  }
+
+  self = trial
   true
 }
 

@@ -90,11 +90,15 @@ fn Scene.send(edit self, step: Step) {
     :pass_on => @shown_offers.push(actor.pass_on(item_id, person))
     :give_back => @shown_offers.push(actor.give_back(item_id))
     :issue => @shown_offers.push(actor.issue(item_id, person))
-    :accept => {
-      item = @model.offers[step.offer].item
-      todays = details(item, @model.items[item].edit_count)
-      actor.accept(ShownOffer { ..@shown_offers[step.offer], details: todays })
+    :import_row => {
+      edit_count = @model.items[step.item].edit_count
+      actor.import_rows("{step.item},{edit_count},{names[step.person]}@example.com")
+      @shown_offers.push(
+        client.send(Server.items.one(item_id)).item.offer else panic("it's issued")
+      )
     }
+    :accept => actor.accept(@as_shown_today(step.offer))
+    :accept_together => actor.accept_together(step.ticked().map(offer => @as_shown_today(offer)))
     :decline => actor.decline(@shown_offers[step.offer])
     :withdraw => actor.withdraw(@shown_offers[step.offer])
     :remind => client.send(Server.offers.remind(@shown_offers[step.offer].id))
@@ -118,6 +122,11 @@ fn Scene.send(edit self, step: Step) {
       }
     }
   }
+}
+
+fn Scene.as_shown_today(self, offer: Int) -> ShownOffer {
+  item = @model.offers[offer].item
+  ShownOffer { ..@shown_offers[offer], details: details(item, @model.items[item].edit_count) }
 }
 
 // ## Comparing every list

@@ -27,10 +27,11 @@ pub fn plan(seed: Int) -> List<List<Step>> {
 
 // The moves that get things going come up more often than those that stop them.
 table weight(move: Move) -> Int {
-  :pass_on or :issue or :accept => 8
+  :pass_on or :accept                       => 8
+  :issue or :import_row or :accept_together => 4
   :give_back or :restore or :enable or :remind or :edit_details => 4
   :decline or :withdraw or :add_last_day or :change_last_day or :remove_last_day or :take_back => 2
-  :retire or :disable           => 1
+  :retire or :disable                       => 1
 }
 
 // Half of the time it looks for a way in which the move is allowed, or is a manager's own.
@@ -50,7 +51,7 @@ fn draw_step(move: Move, so_far: Model, edit dice: random.Rng) -> Step {
   (item, offer) = (dice.below(item_count), max(0, so_far.offers.size - 1 - dice.below(3)))
   party = match move {
     :pass_on | :give_back => so_far.items[item].holder
-    :accept | :decline => so_far.offers[offer].receiver
+    :accept | :accept_together | :decline => so_far.offers[offer].receiver
     :withdraw | :remind => so_far.offers[offer].giver
     else => the_office
   }
@@ -80,6 +81,7 @@ test "the planned steps reach each rule" {
   var by_leaver = Set<Move>()
   var on_her_own = Set<(Move, Bool)>()
   var late_acceptances = 0
+  var pairs_accepted = 0
   var longest_history = 0
   for seed in 0..seed_count {
     var so_far = Model()
@@ -89,6 +91,7 @@ test "the planned steps reach each rule" {
         is_allowed = so_far.apply(step)
         if is_own { _ = on_her_own.add((step.move, is_allowed)) }
         _ = tried.add((step.move, is_allowed))
+        if is_allowed and step.move == :accept_together and step.offer > 0 { pairs_accepted += 1 }
         if not so_far.has_left(step.actor) or so_far.people[step.actor].is_disabled { continue }
         if is_allowed { _ = by_leaver.add(step.move) }
         offer = so_far.offers[step.offer]
@@ -107,5 +110,6 @@ test "the planned steps reach each rule" {
   expect Move.all.filter(move => not tried.has((move, true)) or not tried.has((move, false))) == []
   expect [Move.pass_on, :give_back, :decline].all(move => by_leaver.has(move))
   expect on_her_own.size == 7 * 2  // Each such move was both allowed and refused.
+  expect pairs_accepted > 0
   expect late_acceptances > 0 and longest_history > 20
 }
