@@ -14,7 +14,7 @@ const confirm = "Confirm the import"
 fn Worker.paste(self, rows: Str) -> BrowserTab {
   tab = @client.open_tab("/register")
   tab.click("Import")
-  tab.type("Rows", rows)
+  tab.paste("Rows", rows)
   tab
 }
 
@@ -132,5 +132,19 @@ test "if the preview is out of date, she's told, and confirms the new one" {
 
     tab.click(confirm)
     expect ann.client.send(Server.leavers.mine())?.is_cleared == false
+  })
+}
+
+test "a problem in row 4,990 of 5,000 is the first row that she's shown" {
+  set_time_limit(2m)
+  play(() => {
+    lines = List.filled_by(5000, n => {
+      "LT-{n + 1},{if n + 1 == 4990 { "" } else { "Mac" }},p{n / 10}@example.com,Pat"
+    })
+
+    tab = the_manager().paste(lines.join("\n"))
+    preview_with_holders(tab)
+    expect counts(tab) == "Listed 4,999, Offers 4,999, Invitations 500, Skipped 0, Problems 1"
+    expect rows(tab)[0].starts_with("4990 Problem Row 4990 needs a name")
   })
 }

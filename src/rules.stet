@@ -346,8 +346,9 @@ fn role_givers_are_saved(after: State, tx: Tx) -> Bool {
   })
 }
 
-// Whether this change adds such a line to the history. It reads only the change's own lines.
-inline fn adds_line(
+// Whether this change adds such a line to the history. It starts from the item's newest line, since
+// an import may add thousands of others, and the item may have thousands of older ones.
+fn adds_line(
   before: State,
   after: State,
   item_id: Str,
@@ -355,15 +356,13 @@ inline fn adds_line(
   giver: Party,
   receiver: Party,
 ) -> Bool {
-  added = after.events.total_change(before.events, event => {
-    is_match = event.item_id == item_id
-      and event.kind == kind
-      and event.giver == giver
-      and event.receiver == receiver
-    if is_match { 1 } else { 0 }
-  })
+  for row in after.events.all_with_key(it => it.item, item_id).reversed() {
+    event = row.value()
+    is_match = event.kind == kind and event.giver == giver and event.receiver == receiver
+    if is_match and not before.events.has(row.key()) { return true }
+  }
 
-  added > 0
+  false
 }
 
 fn can_give(giver: Party, stored: Item?) -> Bool {

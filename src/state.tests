@@ -228,6 +228,13 @@ test "an offer isn't made, declined or withdrawn without a line" {
   expect broken_by("ann", db => set_status(edit db, "second", :withdrawn)) == offer_lines_rule
 }
 
+test "an older line doesn't do in place of a new one" {
+  var before = sample_state()
+  record(edit before, line("ann", :offered, "phone", ann, bo))
+  expect broken_by("ann", db => db.offers.put("new", offer_to_bo("phone")), [], before)
+    == offer_lines_rule
+}
+
 test "a line can't blame someone else, be misdated or tell of a handover that didn't happen" {
   taking = line("meg", :taken_back, "phone", ann)
   for forged in [

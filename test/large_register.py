@@ -1,9 +1,11 @@
 #!/usr/bin/env python3
-"""Imports a large register into the built server, kills it, and reads the register back."""
+"""Imports a large register into the built server, kills it, and reads the register back. Then it
+moves in a large office with one paste."""
 import http.cookiejar
 import json
 import os
 import subprocess
+import tempfile
 import time
 import urllib.request
 import uuid
@@ -11,6 +13,7 @@ from contextlib import contextmanager
 
 ITEM_COUNT = 5_000
 ISSUED_COUNT = 100
+PERSON_COUNT = 500
 URL = os.environ["URL"].rstrip("/")
 ADMIN = {"email": "admin@example.com", "password": "a-long-test-password"}
 
@@ -26,6 +29,20 @@ def call(export, **arguments):
     return json.load(browser.open(request, timeout=60))
 
 
+def call_within_10_seconds(export, **arguments):
+    start = time.monotonic()
+    reply = call(export, **arguments)
+    assert time.monotonic() - start < 10, f"{export} was too slow"
+    return reply
+
+
+def mail_counts(log):
+    """Counts the invitations and the mails about offers in the server's log."""
+    with open(log.name) as file:
+        text = file.read()
+    return text.count("To choose a password"), text.count("The office has offered you")
+
+
 def wait_until_serving():
     for _ in range(300):
         try:
@@ -36,9 +53,9 @@ def wait_until_serving():
 
 
 @contextmanager
-def server():
-    settings = {"ADMIN_EMAIL": ADMIN["email"], "ADMIN_PASSWORD": ADMIN["password"]}
-    process = subprocess.Popen([os.environ["PROGRAM"]], env=os.environ | settings)
+def server(log=None):
+    settings = {"ADMIN_EMAIL": ADMIN["email"], "ADMIN_PASSWORD": ADMIN["password"], "SMTP": "log"}
+    process = subprocess.Popen([os.environ["PROGRAM"]], env=os.environ | settings, stderr=log)
     try:
         wait_until_serving()
         yield
@@ -68,3 +85,26 @@ with server():
     assert len(leaver["holdings"]["outgoing"]) == ISSUED_COUNT
     sheet = browser.open(f"{URL}/register.csv", timeout=60).read()
     assert len(sheet.splitlines()) == ITEM_COUNT + 1
+
+with tempfile.NamedTemporaryFile() as log, server(log):
+    rows = "\n".join(
+        f"PH-{n},Pixel 9,person{n % PERSON_COUNT}@example.com,Person {n % PERSON_COUNT}"
+        for n in range(1, ITEM_COUNT + 1)
+    )
+    choices = {"tag": 0, "name": 1, "address": 2, "holder": 3}
+    flawed = rows.replace("PH-4990,Pixel 9,", "PH-4990,,")
+    [problem] = call("imports/preview", pasted=flawed, choices=choices)["plan"]["problems"]
+    assert problem["number"] == 4_990
+
+    preview = call_within_10_seconds("imports/preview", pasted=rows, choices=choices)
+    call_within_10_seconds(
+        "imports/confirm", pasted=rows, choices=choices, fingerprint=preview["fingerprint"]
+    )
+    assert len(call("offers/all_open")) == ISSUED_COUNT + ITEM_COUNT
+    invitees = [person for person in call("people/list") if person["is_invited"]]
+    assert [person["incoming_count"] for person in invitees] == [10] * PERSON_COUNT
+
+    deadline = time.monotonic() + 40
+    while min(mail_counts(log)) < PERSON_COUNT and time.monotonic() < deadline:
+        time.sleep(0.2)
+    assert mail_counts(log) == (PERSON_COUNT, PERSON_COUNT), mail_counts(log)
