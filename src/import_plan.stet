@@ -37,8 +37,8 @@ pub fn PlannedRow.offered_to(self) -> Receiver? {
   }
 }
 
-// This ignores case as the accounts do.
-pub fn address_key(address: Str) -> Text { unicode.fold_simple(address) }
+// This tells addresses apart as the accounts do. Unlike in a tag, ß isn't ss.
+pub fn address_key(address: Str) -> Text { unicode.nfc(unicode.fold_simple(unicode.nfc(address))) }
 
 pub fn make(db: State, accounts: Members, user: User, now: Moment, entries: [Entry]) -> Plan {
   sheet = Sheet(entries)

@@ -52,7 +52,12 @@ Confirmation is backend.Change {
     if counts.problems > 0 { fail calls.invalid("Correct the problem rows first.") }
     if counts.skipped == plan.rows.size { fail calls.invalid("There's nothing new to import.") }
     if counts.invitations > 0 and not @can_mail { fail account_mail.cannot_send() }
+
+    name_count = db.names.size()
     carry_out(manager, edit db, edit tx, plan)
+    if db.names.size() - name_count != counts.invitations {
+      panic("the accounts and `address_key` disagree about which addresses are the same")
+    }
   }
 }
 

@@ -170,6 +170,24 @@ test "an invited manager keeps her name, her role and her link" {
   })
 }
 
+test "a preview counts two spellings as one person just when the accounts do" {
+  play(() => {
+    meg = the_manager()
+    (first, second, invitations) = each(
+      ("zoe\u{308}", "ZOË", 1),
+      ("ς", "Σ", 1),
+      ("weiß", "weiss", 2),
+      ("İpek", "ipek", 2),
+      ("İpek", "i\u{307}pek", 2),
+      ("J\u{30c}", "\u{1f0}", 1),
+    )
+    pasted = "1,Mac,{first}@example.com,Al\n2,Mac,{second}@example.com,Bo"
+    expect meg.preview(pasted).counts.invitations == invitations
+    meg.import_rows(pasted)
+    expect meg.staff().size == 1 + invitations
+  })
+}
+
 test "an import's mail lists only its own offers that are still open, and a reminder just one" {
   play(() => {
     (meg, ann, _) = (the_manager(), hire("Ann"), hire("Bo"))
