@@ -28,6 +28,8 @@ pub data Plan { problems: List<Problem> = [], rows: List<PlannedRow> = [] }
 
 pub Plan is Json
 
+pub data Issue { tag: Text, email: Text }
+
 pub fn PlannedRow.is_new_item(self) -> Bool { @outcome is :listed | :listed_and_issued(_) }
 
 pub fn PlannedRow.offered_to(self) -> Receiver? {
@@ -35,6 +37,20 @@ pub fn PlannedRow.offered_to(self) -> Receiver? {
     :listed_and_issued(receiver) | :issued(receiver) => receiver
     :listed | :already_listed | :already_theirs(_) => none
   }
+}
+
+// The preview counts these three lists, and the import carries them out.
+pub fn Plan.listings(self) -> List<Details> {
+  @rows.filter(row => row.is_new_item()).map(row => row.details)
+}
+
+pub fn Plan.issues(self) -> List<Issue> {
+  @rows.filter_map(row => some(Issue { tag: row.details.tag, email: (try row.offered_to()).email }))
+}
+
+pub fn Plan.new_people(self) -> List<Receiver> {
+  new = @rows.filter_map(row => row.offered_to()).filter(receiver => receiver.is_new)
+  Map.of(new, receiver => (receiver.email, receiver)).values()
 }
 
 // This tells addresses apart as the accounts do. Unlike in a tag, ß isn't ss.

@@ -8,12 +8,12 @@ import server/members
 import server/password_reset
 import ../share/paste { Choices }
 import ./account_mail
-import ./import_plan { Plan, Receiver }
+import ./import_plan { Issue, Plan }
 import ./items
 import ./offer_mail
 import ./offers
 import ./spreadsheet { Entry }
-import ./state { database, State }
+import ./state { database, Details, State }
 
 pub data Counts { listed: Int, offers: Int, invitations: Int, skipped: Int, problems: Int }
 
@@ -52,55 +52,48 @@ Confirmation is backend.Change {
     if counts.problems > 0 { fail calls.invalid("Correct the problem rows first.") }
     if counts.skipped == plan.rows.size { fail calls.invalid("There's nothing new to import.") }
     if counts.invitations > 0 and not @can_mail { fail account_mail.cannot_send() }
-
-    name_count = db.names.size()
     carry_out(manager, edit db, edit tx, plan)
-    if db.names.size() - name_count != counts.invitations {
-      panic("the accounts and `address_key` disagree about which addresses are the same")
-    }
   }
 }
 
 // This has only the plan to go by, and not the paste.
 fn carry_out(manager: Staff, edit db: State, edit tx: Tx, plan: Plan) {
-  var offer_ids = Map<Text, List<Text>>()  // by receiver
-  for row in plan.rows {
-    item_id = if row.is_new_item() {
-      items.list_new(edit db, edit tx, row.details)
-    } else {
-      id_of_tag(db, row.details.tag)
-    }
-
-    receiver = row.offered_to() else continue
-    person_id = find_or_invite(manager, edit db, edit tx, receiver)
-    offer_id = offers.issue_unmailed(edit db, edit tx, item_id, person_id, "")
-    offer_ids.get_or_insert(person_id, []).push(offer_id)
+  for person in plan.new_people() {
+    member = password_reset.invite(edit tx, person.email, members.as_staff(manager), database)
+    db.names.insert(member.id, person.name)  // Unlike `put`, this panics if the account isn't new.
   }
 
-  for person_id, ids in offer_ids { offer_mail.add_import(edit tx, person_id, ids) }
+  list_all(edit db, edit tx, plan.listings())
+  for person_id, offer_ids in issue_all(edit db, edit tx, plan.issues()) {
+    offer_mail.add_import(edit tx, person_id, offer_ids)
+  }
 }
 
-fn id_of_tag(db: State, tag: Str) -> Text {
-  (id, _) = db.items.find(it => it.tag, state.tag_key(tag)) else panic("the plan found this item")
-  id
+fn list_all(edit db: State, edit tx: Tx, listings: [Details]) {
+  for details in listings { _ = items.list_new(edit db, edit tx, details) }
 }
 
-fn find_or_invite(manager: Staff, edit db: State, edit tx: Tx, receiver: Receiver) -> Text {
-  if tx.members.by_name(receiver.email) is some(known) { return known.id }
+// Returns the new offers' ids, by their receiver's.
+fn issue_all(edit db: State, edit tx: Tx, issues: [Issue]) -> Map<Text, List<Text>> {
+  var offer_ids = Map<Text, List<Text>>()
+  for issue in issues {
+    (item_id, _) =
+      db.items.find(it => it.tag, state.tag_key(issue.tag)) else panic("it's listed by now")
+    receiver = tx.members.by_name(issue.email) else panic("they're invited by now")
+    offer_id = offers.issue_unmailed(edit db, edit tx, item_id, receiver.id, "")
+    offer_ids.get_or_insert(receiver.id, []).push(offer_id)
+  }
 
-  member = password_reset.invite(edit tx, receiver.email, members.as_staff(manager), database)
-  db.names.insert(member.id, receiver.name)  // Unlike `put`, this panics if the account isn't new.
-  member.id
+  offer_ids
 }
 
 fn fingerprint_of(plan: Plan) -> Text { codec.hex(sha256.sha256(json.encode(plan))) }
 
 fn count(plan: Plan) -> Counts {
-  receivers = plan.rows.filter_map(row => row.offered_to())
   Counts {
-    listed: plan.rows.count(row => row.is_new_item()),
-    offers: receivers.size,
-    invitations: Set.of(receivers.filter(it => it.is_new).map(it => it.email)).size,
+    listed: plan.listings().size,
+    offers: plan.issues().size,
+    invitations: plan.new_people().size,
     skipped: plan.rows.count(row => row.outcome is :already_listed | :already_theirs(_)),
     problems: plan.problems.size,
   }
