@@ -47,12 +47,13 @@ pub fn check_may_rename(user: User, member: Member) {
 }
 
 // Her own also has to pass `check_may_settle`, once she has one. Removing one doesn't need this.
-pub fn may_set_last_day(user: User, member: Member) -> Bool {
-  member.id == user.id or member.role < Role.manager.rank() or user.role >= Role.admin.rank()
+pub fn may_set_last_day(user_id: Str, rank: Int, member: Member) -> Bool {
+  member.id == user_id or member.role < Role.manager.rank() or rank >= Role.admin.rank()
 }
 
-pub fn check_may_set_last_day(tx: Tx, user: User, person_id: Str) {
-  if tx.members.get(person_id) is some(member) and not may_set_last_day(user, member) {
+pub fn check_may_set_last_day(tx: Tx, person_id: Str) {
+  member = tx.members.get(person_id) else return
+  if not may_set_last_day(tx.user_id, tx.role, member) {
     fail calls.forbidden("Only an admin can enter or change another manager's last day.")
   }
 }

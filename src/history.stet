@@ -95,3 +95,13 @@ pub spec fn has_saved_details(db: State, lines: [ShownEvent]) -> Bool {
       and (saved.details is none or saved.details == line.details)
   }
 }
+
+// What `record` says in a line that isn't an edit's.
+pub spec fn is_recorded_now(db: State, tx: Tx, event: Event, kind: EventKind) -> Bool {
+  item = db.items.row(event.item_id) else return false
+  event.kind == kind
+    and event.actor_id == tx.user_id
+    and event.at == tx.now
+    and event.details == item.details
+    and event.edited_to is none
+}

@@ -1,6 +1,5 @@
 // What a preview says of each row.
 import server/scenarios { wait }
-import ../share/paste { Choices }
 import ./imports { Counts }
 import ./main { play }
 import ./office { Worker, hire, last_friday, march, the_manager }

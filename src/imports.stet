@@ -8,6 +8,7 @@ import server/members
 import server/password_reset
 import ../share/paste { Choices }
 import ./account_mail
+import ./history
 import ./import_plan { Issue, Plan }
 import ./items
 import ./offer_mail
@@ -70,13 +71,23 @@ fn carry_out(manager: Staff, edit db: State, edit tx: Tx, plan: Plan) {
 }
 
 fn list_all(edit db: State, edit tx: Tx, listings: [Details]) {
-  for details in listings { _ = items.list_new(edit db, edit tx, details) }
+  claim if succeeds { has_only_listed(old db, db, tx) }
+
+  for details in listings {
+    invariant has_only_listed(old db, db, tx)
+
+    _ = items.list_new(edit db, edit tx, details)
+  }
 }
 
 // Returns the new offers' ids, by their receiver's.
 fn issue_all(edit db: State, edit tx: Tx, issues: [Issue]) -> Map<Text, List<Text>> {
+  claim if succeeds { has_only_issued(old db, db, tx) }
+
   var offer_ids = Map<Text, List<Text>>()
   for issue in issues {
+    invariant has_only_issued(old db, db, tx)
+
     (item_id, _) =
       db.items.find(it => it.tag, state.tag_key(issue.tag)) else panic("it's listed by now")
     receiver = tx.members.by_name(issue.email) else panic("they're invited by now")
@@ -97,4 +108,43 @@ fn count(plan: Plan) -> Counts {
     skipped: plan.rows.count(row => row.outcome is :already_listed | :already_theirs(_)),
     problems: plan.problems.size,
   }
+}
+
+// ## What rules.stet needs to know of the loops
+
+spec fn has_only_listed(before: State, after: State, tx: Tx) -> Bool {
+  (every id: Text {
+    after.items.row(id) == before.items.row(id)
+      or (before.items.row(id) is none and after.items.row(id)?.holder == :office)
+  })
+    and every id: Text {
+      after.events.row(id) == before.events.row(id)
+        or (before.events.row(id) is none
+          and after.events.row(id) is some(event)
+          and history.is_recorded_now(after, tx, event, :listed)
+          and before.items.row(event.item_id) is none)
+    }
+}
+
+spec fn has_only_issued(before: State, after: State, tx: Tx) -> Bool {
+  (every id: Text {
+    after.offers.row(id) == before.offers.row(id)
+      or (before.offers.row(id) is none
+        and after.offers.row(id) is some(offer)
+        and offer.status == :open
+        and offer.giver == :office
+        and offers.has_no_other_open_offer(after, offer.item_id, id)
+        and state.has_new_line(before, after, offer.item_id, :offered, :office, offer.receiver))
+  })
+    and every id: Text {
+      after.events.row(id) == before.events.row(id)
+        or (before.events.row(id) is none
+          and after.events.row(id) is some(event)
+          and history.is_recorded_now(after, tx, event, :offered)
+          and event.giver == :office
+          and any offer_id: Text {
+            before.offers.row(offer_id) is none
+              and offers.is_on_offer(after, offer_id, event.item_id, event.receiver)
+          })
+    }
 }

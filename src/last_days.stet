@@ -11,8 +11,8 @@ pub type WorkingDay = state.WorkingDay
 
 // The ids of the people whose last day this manager has to leave to an admin to enter or change.
 export query left_to_admins(manager: Staff) -> List<Text> {
-  (user, staff) = (User.of_staff(manager), database.members().list().items)
-  staff.filter(member => not access.may_set_last_day(user, member)).map(member => member.id)
+  staff = database.members().list().items
+  staff.filter(it => not access.may_set_last_day(manager.id, manager.role, it)).map(it => it.id)
 }
 
 // `zone` is the time zone of the manager's browser, which is taken to be the office's.
@@ -32,7 +32,7 @@ export mutation add(
     fail calls.invalid("That person isn't on the staff list.")
   }
 
-  access.check_may_set_last_day(tx, User.of_staff(manager), person_id)
+  access.check_may_set_last_day(tx, person_id)
   if db.last_days.has(person_id) {
     fail calls.invalid(
       "{account.name_of(db, person_id)} already has a last day. You can change it under Leavers."
@@ -55,7 +55,7 @@ export mutation change(
   }
 
   access.check_may_settle(db, tx, :person(person_id))
-  access.check_may_set_last_day(tx, User.of_staff(manager), person_id)
+  access.check_may_set_last_day(tx, person_id)
   new_date = date.over(saved_date(db, manager, person_id))
   save(edit db, person_id, new_date, zone)
   new_date

@@ -103,7 +103,10 @@ pub fn Model.apply(edit self, step: Step) -> Bool {
     :retire => @may_settle(actor, holder) and not is_retired and @call_in(actor, item, true)
     :restore => is_manager(actor) and @restore(actor, item)
     :add_last_day => may_date(actor, person) and not is_leaving and @set_last_day(person, day)
-    :change_last_day => may_date(actor, person) and @may_settle(actor, person) and is_leaving and @set_last_day(person, day)
+    :change_last_day => may_date(actor, person)
+      and @may_settle(actor, person)
+      and is_leaving
+      and @set_last_day(person, day)
     :remove_last_day => @may_settle(actor, person) and is_leaving and @set_last_day(person, none)
     :disable | :enable => is_manager(actor)
       and person != actor

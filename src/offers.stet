@@ -109,7 +109,13 @@ export mutation issue(
 }
 
 // An import sends one mail for all of its offers to a person.
-pub fn issue_unmailed(edit db: State, edit tx: Tx, item_id: Str, person_id: Str, note: Note) -> Text {
+pub fn issue_unmailed(
+  edit db: State,
+  edit tx: Tx,
+  item_id: Str,
+  person_id: Str,
+  note: Note,
+) -> Text {
   item = items.find(db, item_id)
   if item.is_retired { fail calls.invalid("That item has been retired.") }
   if item.holder != :office {
@@ -206,13 +212,33 @@ pub data Tick { id: Text, details: Details }
 
 // Accepts all of them, or none.
 export mutation accept_together(user: User, edit db: State, edit tx: Tx, ticks: List<Tick>) {
+  // She gets each item that she ticked, as she saw it, and no other item changes.
+  claim if succeeds {
+    every tick in ticks { has_taken_on(db, user, tick) }
+  }
+
+  claim if succeeds {
+    every id: Text {
+      db.items.row(id) == (old db).items.row(id)
+        or any tick in ticks { db.offers.row(tick.id)?.item_id == id }
+    }
+  }
+
   if ticks.is_empty() { fail calls.invalid("Tick at least one offer.") }
   refusals = ticks.filter_map(tick => refusal_of(db, tx, user, tick))
   if not refusals.is_empty() {
     fail calls.invalid("Nothing was accepted. {refusals.join(" ")}")
   }
 
-  for tick in ticks {
+  for done, tick in ticks {
+    invariant has_only_accepted(old db, db, :person(user.id))
+    invariant has_only_moved(old db, db, :person(user.id))
+    invariant has_only_recorded(old db, db, tx, :person(user.id))
+    invariant every i in 0..done { has_taken_on(db, user, ticks[i]) }
+    invariant every id: Text {
+      db.offers.row(id) == (old db).offers.row(id) or any i in 0..done { ticks[i].id == id }
+    }
+
     accept(user, edit db, edit tx, tick.id, Seen.of(tick.details))
   }
 }
@@ -296,7 +322,7 @@ spec fn works_here(db: State, tx: Tx, person_id: Text) -> Bool {
   tx.members.get(person_id)?.disabled == false and not db.has_left(person_id, tx.now)
 }
 
-spec fn is_on_offer(db: State, id: Text, item_id: Text, receiver: Party) -> Bool {
+pub spec fn is_on_offer(db: State, id: Text, item_id: Text, receiver: Party) -> Bool {
   offer = db.offers.row(id) else return false
   offer.status == :open and offer.item_id == item_id and offer.receiver == receiver
 }
@@ -307,4 +333,62 @@ spec fn awaits_answer(db: State, tx: Tx, offer: Offer, user: User) -> Bool {
       or (offer.receiver == :office and user.role >= Role.manager.rank()))
     and not (offer.giver == :person(tx.user_id)
       and db.has_second_manager(tx.members, tx.user_id, tx.now))
+}
+
+spec fn has_taken_on(db: State, user: User, tick: Tick) -> Bool {
+  offer = db.offers.row(tick.id) else return false
+  item = db.items.row(offer.item_id) else return false
+  offer.status == :accepted and item.holder == :person(user.id) and item.details == tick.details
+}
+
+// ## What rules.stet needs to know of several acceptances
+
+spec fn has_only_accepted(before: State, after: State, receiver: Party) -> Bool {
+  every id: Text {
+    after.offers.row(id) == before.offers.row(id)
+      or (before.offers.row(id) is some(offer)
+        and offer.status == :open
+        and offer.receiver == receiver
+        and after.offers.row(id) == Offer { ..offer, status: :accepted }
+        and before.items.row(offer.item_id)?.holder == offer.giver
+        and after.items.row(offer.item_id)?.holder == receiver
+        and state.has_new_line(before, after, offer.item_id, :accepted, offer.giver, receiver)
+        and has_no_other_open_offer(before, offer.item_id, id))
+  }
+}
+
+spec fn has_only_moved(before: State, after: State, receiver: Party) -> Bool {
+  every id: Text {
+    after.items.row(id) == before.items.row(id)
+      or (before.items.row(id) is some(item)
+        and after.items.row(id) is some(moved)
+        and moved.details == item.details
+        and moved.is_retired == item.is_retired
+        and moved.holder == receiver
+        and any offer_id: Text {
+          is_open_offer_of(before, offer_id, id) and after.offers.row(offer_id)?.status == :accepted
+        })
+  }
+}
+
+spec fn has_only_recorded(before: State, after: State, tx: Tx, receiver: Party) -> Bool {
+  every id: Text {
+    after.events.row(id) == before.events.row(id)
+      or (before.events.row(id) is none
+        and after.events.row(id) is some(event)
+        and history.is_recorded_now(before, tx, event, :accepted)
+        and event.receiver == receiver
+        and event.giver != receiver
+        and before.items.row(event.item_id)?.holder == event.giver
+        and after.items.row(event.item_id)?.holder == receiver)
+  }
+}
+
+spec fn is_open_offer_of(db: State, id: Text, item_id: Text) -> Bool {
+  db.offers.row(id) is some(offer) and offer.status == :open and offer.item_id == item_id
+}
+
+// The index sees to this, but a proof doesn't know that.
+pub spec fn has_no_other_open_offer(db: State, item_id: Text, offer_id: Text) -> Bool {
+  every id: Text { id == offer_id or not is_open_offer_of(db, id, item_id) }
 }

@@ -356,6 +356,8 @@ fn adds_line(
   giver: Party,
   receiver: Party,
 ) -> Bool {
+  claim result == has_new_line(before, after, item_id, kind, giver, receiver)
+
   for row in after.events.all_with_key(it => it.item, item_id).reversed() {
     event = row.value()
     is_match = event.kind == kind and event.giver == giver and event.receiver == receiver
@@ -363,6 +365,24 @@ fn adds_line(
   }
 
   false
+}
+
+pub spec fn has_new_line(
+  before: State,
+  after: State,
+  item_id: Text,
+  kind: EventKind,
+  giver: Party,
+  receiver: Party,
+) -> Bool {
+  any id: Text {
+    before.events.row(id) is none
+      and after.events.row(id) is some(event)
+      and event.item_id == item_id
+      and event.kind == kind
+      and event.giver == giver
+      and event.receiver == receiver
+  }
 }
 
 fn can_give(giver: Party, stored: Item?) -> Bool {

@@ -66,7 +66,9 @@ pub view ImportDialog(on.close) {
         <button
           type="button"
           class.primary={@is_previewed}
-          disabled={not (@is_previewed and @latest is some(shown) and may_confirm(shown.preview.counts))}
+          disabled={
+            not (@is_previewed and @latest is some(shown) and may_confirm(shown.preview.counts))
+          }
           on.click={if copy @latest is some(shown) { await confirm(shown) }}
         >
           "Confirm the import"
@@ -98,18 +100,44 @@ view ChoiceFields(rows: List<paste.Row>, choices: Choices, on.change: Choices) {
     "The first row is a heading"
   </label>
   <div class="import-columns">
-    <ColumnField label="Asset tag" names={@names} column={choices.tag} is_required={true}
-      on.choose={if value is some(tag) { on.change(Choices { ..choices, tag }) }}/>
-    <ColumnField label="Item name" names={@names} column={choices.name} is_required={true}
-      on.choose={if value is some(name) { on.change(Choices { ..choices, name }) }}/>
-    <ColumnField label="Kind of item" names={@names} column={choices.kind}
-      on.choose={on.change(Choices { ..choices, kind: value })}/>
-    <ColumnField label="Serial number" names={@names} column={choices.serial}
-      on.choose={on.change(Choices { ..choices, serial: value })}/>
-    <ColumnField label="Holder's address" names={@names} column={choices.address}
-      on.choose={on.change(Choices { ..choices, address: value })}/>
-    <ColumnField label="Holder's name" names={@names} column={choices.holder}
-      on.choose={on.change(Choices { ..choices, holder: value })}/>
+    <ColumnField
+      label="Asset tag"
+      names={@names}
+      column={choices.tag}
+      is_required={true}
+      on.choose={if value is some(tag) { on.change(Choices { ..choices, tag }) }}
+    />
+    <ColumnField
+      label="Item name"
+      names={@names}
+      column={choices.name}
+      is_required={true}
+      on.choose={if value is some(name) { on.change(Choices { ..choices, name }) }}
+    />
+    <ColumnField
+      label="Kind of item"
+      names={@names}
+      column={choices.kind}
+      on.choose={on.change(Choices { ..choices, kind: value })}
+    />
+    <ColumnField
+      label="Serial number"
+      names={@names}
+      column={choices.serial}
+      on.choose={on.change(Choices { ..choices, serial: value })}
+    />
+    <ColumnField
+      label="Holder's address"
+      names={@names}
+      column={choices.address}
+      on.choose={on.change(Choices { ..choices, address: value })}
+    />
+    <ColumnField
+      label="Holder's name"
+      names={@names}
+      column={choices.holder}
+      on.choose={on.change(Choices { ..choices, holder: value })}
+    />
   </div>
 }
 
@@ -118,7 +146,11 @@ fn column_names(rows: [paste.Row], choices: Choices) -> List<Text> {
   count = max(paste.column_count(rows), (choices.columns().max() else 0) + 1)
   List.filled_by(count, column => {
     sample = rows.first()?.cell(column) else ""
-    if sample.is_blank() { "Column {column + 1}" } else { "Column {column + 1}: {sample.first_bytes(40)}" }
+    if sample.is_blank() {
+      "Column {column + 1}"
+    } else {
+      "Column {column + 1}: {sample.first_bytes(40)}"
+    }
   })
 }
 

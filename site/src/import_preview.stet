@@ -23,7 +23,16 @@ Row is fields.Fields
 
 fn problem_row(problem: Problem) -> Row {
   Problem { number, tag, name, holder, address, reason } = problem
-  Row { number, outcome: "Problem", reason, is_problem: true, tag, name, person: holder, email: address }
+  Row {
+    number,
+    outcome: "Problem",
+    reason,
+    is_problem: true,
+    tag,
+    name,
+    person: holder,
+    email: address,
+  }
 }
 
 fn planned_row(planned: PlannedRow) -> Row {
@@ -43,16 +52,16 @@ fn planned_row(planned: PlannedRow) -> Row {
 }
 
 table label_of(outcome: Outcome) -> Str {
-  :listed => "List"
-  :listed_and_issued(_) => "List and issue"
-  :issued(_) => "Issue"
+  :listed                               => "List"
+  :listed_and_issued(_)                 => "List and issue"
+  :issued(_)                            => "Issue"
   :already_listed or :already_theirs(_) => "Skip"
 }
 
 table reason_for(outcome: Outcome) -> Str {
-  :already_listed => "It's already listed."
+  :already_listed    => "It's already listed."
   :already_theirs(_) => "They hold it, or are being offered it."
-  else => ""
+  else               => ""
 }
 
 fn receiver_in(outcome: Outcome) -> Receiver? {

@@ -41,7 +41,10 @@ view LeaversScreen() at "/leavers" in Shell {
     </div>
   }
   if @is_adding {
-    <AddLeaverDialog except_ids={@everyone.map(leaver => leaver.id) + @left_to_admins} on.close={@is_adding = false}/>
+    <AddLeaverDialog
+      except_ids={@everyone.map(leaver => leaver.id) + @left_to_admins}
+      on.close={@is_adding = false}
+    />
   }
 }
 

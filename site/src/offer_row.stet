@@ -48,7 +48,13 @@ view AnswerButtons(offer: ShownOffer, on.answer) {
   live decision = calls.deciding_on(offer.details)
   var is_declining = false
 
-  <button aria-label="Decline {offer.details.tag}" on.click={on.answer(); @is_declining = true}>
+  <button
+    aria-label="Decline {offer.details.tag}"
+    on.click={
+      on.answer()
+      @is_declining = true
+    }
+  >
     "Decline"
   </button>
   <button
