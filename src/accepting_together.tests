@@ -37,7 +37,7 @@ test "if any can't be accepted, none is, and each of those is named" {
           + "TB-1: That offer has been withdrawn, so nothing has changed hands."
 
     expect ann.accept_together([]) fails e and e.message == "Tick at least one offer."
-    expect ann.accept_together([laptop, laptop]) fails e and e.kind is :invalid
+    expect ann.accept_together([laptop, laptop]) fails e and e.message.contains("ticked once")
     meg.set_last_day(ann, last_friday())
     expect ann.accept_together([laptop]) fails e
       and e.message.contains("LT-1: Your last day is over")

@@ -73,6 +73,10 @@ fn probe_with_offer(outsider: Worker, item_id: Str, receiver: Worker) {
   outsider.client.send(Server.offers.remind(offer.id))
   expect outsider.accept_together([offer]) fails e and e.kind is :invalid
   outsider.withdraw(offer)
+
+  // The test tries its own variations on a call only if one has worked.
+  meg = the_manager()
+  outsider.accept_together([meg.issue(meg.buy("HS-1"), outsider)])
 }
 
 // List what a lower role may use after `except`, so that a route that's added later is refused too.

@@ -4,12 +4,12 @@ import codec
 import json
 import sha256
 import server/backend { After, Now, Staff, Tx, User }
-import server/members
+import server/members { Members }
 import server/password_reset
 import ../share/paste { Choices }
 import ./account_mail
 import ./history
-import ./import_plan { Issue, Plan }
+import ./import_plan { Issue, Plan, Receiver }
 import ./items
 import ./offer_mail
 import ./offers
@@ -39,7 +39,7 @@ export mutation confirm(
   After(Confirmation { entries, fingerprint, can_mail: account_mail.can_send() })
 }
 
-data Confirmation { entries: List<Entry>, fingerprint: Seen<Text>, can_mail: Bool }
+pub data Confirmation { entries: List<Entry>, fingerprint: Seen<Text>, can_mail: Bool }
 
 Confirmation is backend.Change {
   fn save(self, manager: Staff, edit db: State, edit tx: Tx) {
@@ -59,21 +59,26 @@ Confirmation is backend.Change {
 
 // This has only the plan to go by, and not the paste.
 fn carry_out(manager: Staff, edit db: State, edit tx: Tx, plan: Plan) {
-  for person in plan.new_people() {
-    member = password_reset.invite(edit tx, person.email, members.as_staff(manager), database)
-    db.names.insert(member.id, person.name)  // Unlike `put`, this panics if the account isn't new.
-  }
-
+  invite_all(manager, edit db, edit tx, plan.new_people())
   list_all(edit db, edit tx, plan.listings())
   for person_id, offer_ids in issue_all(edit db, edit tx, plan.issues()) {
     offer_mail.add_import(edit tx, person_id, offer_ids)
   }
 }
 
-fn list_all(edit db: State, edit tx: Tx, listings: [Details]) {
-  claim if succeeds { has_only_listed(old db, db, tx) }
+// These three are inline and have no claims, so that the proofs in rules.stet follow their loops.
+inline fn invite_all(manager: Staff, edit db: State, edit tx: Tx, people: [Receiver]) {
+  for person in people {
+    invariant keeps_names(old db, db)
 
-  for details in listings {
+    member = password_reset.invite(edit tx, person.email, members.as_staff(manager), database)
+    db.names.insert(member.id, person.name)  // Unlike `put`, this panics if the account isn't new.
+  }
+}
+
+inline fn list_all(edit db: State, edit tx: Tx, listings: [Details]) {
+  for done, details in listings {
+    invariant lists_just(old db, db, listings[..done])
     invariant has_only_listed(old db, db, tx)
 
     _ = items.list_new(edit db, edit tx, details)
@@ -81,11 +86,10 @@ fn list_all(edit db: State, edit tx: Tx, listings: [Details]) {
 }
 
 // Returns the new offers' ids, by their receiver's.
-fn issue_all(edit db: State, edit tx: Tx, issues: [Issue]) -> Map<Text, List<Text>> {
-  claim if succeeds { has_only_issued(old db, db, tx) }
-
+inline fn issue_all(edit db: State, edit tx: Tx, issues: [Issue]) -> Map<Text, List<Text>> {
   var offer_ids = Map<Text, List<Text>>()
-  for issue in issues {
+  for done, issue in issues {
+    invariant issues_just(old db, db, tx.members, issues[..done])
     invariant has_only_issued(old db, db, tx)
 
     (item_id, _) =
@@ -107,6 +111,91 @@ fn count(plan: Plan) -> Counts {
     invitations: plan.new_people().size,
     skipped: plan.rows.count(row => row.outcome is :already_listed | :already_theirs(_)),
     problems: plan.problems.size,
+  }
+}
+
+// ## What an import does
+// Nothing calls these three. If the code above had their claims, the proofs in rules.stet would
+// know no more of it than those say.
+
+pub fn confirming_only_adds(
+  confirmation: Confirmation,
+  manager: Staff,
+  edit db: State,
+  edit tx: Tx,
+) {
+  claim if succeeds { only_adds(old db, db) }
+  claim if succeeds { carry_out.calls.size == 1 }
+  claim before carry_out(_, _, _, plan) {
+    fingerprint_of(plan) == confirmation.fingerprint.value and plan.problems.is_empty()
+  }
+
+  confirmation.save(manager, edit db, edit tx)
+}
+
+pub fn does_just_its_plan(manager: Staff, edit db: State, edit tx: Tx, plan: Plan) {
+  claim if succeeds { lists_just(old db, db, plan.listings()) }
+  claim if succeeds { issue_all.calls.size == 1 }
+  claim before issue_all(_, _, issues) { issues == plan.issues() }
+
+  carry_out(manager, edit db, edit tx, plan)
+}
+
+pub fn issues_just_those(edit db: State, edit tx: Tx, issues: [Issue]) {
+  claim if succeeds { issues_just(old db, db, tx.members, issues) }
+
+  _ = issue_all(edit db, edit tx, issues)
+}
+
+// The new items are those in `listings`.
+spec fn lists_just(before: State, after: State, listings: [Details]) -> Bool {
+  (every id: Text {
+    after.items.row(id) == before.items.row(id)
+      or any details in listings { after.items.row(id)?.details == details }
+  })
+    and every details in listings {
+      any id: Text {
+        before.items.row(id) is none and after.items.row(id)?.details == details
+      }
+    }
+}
+
+// The new offers are those in `issues`.
+spec fn issues_just(before: State, after: State, accounts: Members, issues: [Issue]) -> Bool {
+  (every id: Text {
+    after.offers.row(id) == before.offers.row(id)
+      or any issue in issues { is_offer_for(after, accounts, id, issue) }
+  })
+    and every issue in issues {
+      any id: Text {
+        before.offers.row(id) is none and is_offer_for(after, accounts, id, issue)
+      }
+    }
+}
+
+spec fn is_offer_for(db: State, accounts: Members, id: Text, issue: Issue) -> Bool {
+  offer = db.offers.row(id) else return false
+  item = db.items.row(offer.item_id) else return false
+  receiver = accounts.by_name(issue.email) else return false
+  offer.receiver == :person(receiver.id)
+    and state.tag_key(item.details.tag) == state.tag_key(issue.tag)
+}
+
+// Whatever the plan says, nothing that was there changes, and nothing gets onto anyone's list.
+spec fn only_adds(before: State, after: State) -> Bool {
+  keeps_names(before, after)
+    and identical(after.last_days, before.last_days)
+    and identical(after.role_givers, before.role_givers)
+    and every id: Text {
+      (before.offers.row(id) is none or after.offers.row(id) == before.offers.row(id))
+        and (after.items.row(id) == before.items.row(id)
+          or (before.items.row(id) is none and after.items.row(id)?.holder == :office))
+    }
+}
+
+spec fn keeps_names(before: State, after: State) -> Bool {
+  every id: Text {
+    before.names.row(id) is none or after.names.row(id) == before.names.row(id)
   }
 }
 
@@ -133,6 +222,9 @@ spec fn has_only_issued(before: State, after: State, tx: Tx) -> Bool {
         and after.offers.row(id) is some(offer)
         and offer.status == :open
         and offer.giver == :office
+        and state.can_give(:office, after.items.row(offer.item_id))
+        and offer.receiver is :person(receiver_id)
+        and not before.has_left(receiver_id, tx.now)
         and offers.has_no_other_open_offer(after, offer.item_id, id)
         and state.has_new_line(before, after, offer.item_id, :offered, :office, offer.receiver))
   })

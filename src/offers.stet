@@ -224,16 +224,14 @@ export mutation accept_together(user: User, edit db: State, edit tx: Tx, ticks: 
     }
   }
 
-  if ticks.is_empty() { fail calls.invalid("Tick at least one offer.") }
-  refusals = ticks.filter_map(tick => refusal_of(db, tx, user, tick))
-  if not refusals.is_empty() {
-    fail calls.invalid("Nothing was accepted. {refusals.join(" ")}")
-  }
+  claim succeeds == can_accept_together(old db, old tx, user, ticks)
 
+  check_ticks(db, tx, user, ticks)
   for done, tick in ticks {
     invariant has_only_accepted(old db, db, :person(user.id))
     invariant has_only_moved(old db, db, :person(user.id))
     invariant has_only_recorded(old db, db, tx, :person(user.id))
+    invariant every i in done..ticks.size { can_take_on(db, tx, user, ticks[i]) }
     invariant every i in 0..done { has_taken_on(db, user, ticks[i]) }
     invariant every id: Text {
       db.offers.row(id) == (old db).offers.row(id) or any i in 0..done { ticks[i].id == id }
@@ -243,8 +241,35 @@ export mutation accept_together(user: User, edit db: State, edit tx: Tx, ticks: 
   }
 }
 
+pub fn check_ticks(db: State, tx: Tx, user: User, ticks: [Tick]) {
+  claim succeeds == can_accept_together(db, tx, user, ticks)
+
+  if ticks.is_empty() { fail calls.invalid("Tick at least one offer.") }
+  if has_repeats(ticks) { fail calls.invalid("An offer can only be ticked once.") }
+  refusals = ticks.filter_map(tick => refusal_of(db, tx, user, tick))
+  if not refusals.is_empty() {
+    fail calls.invalid("Nothing was accepted. {refusals.join(" ")}")
+  }
+}
+
+fn has_repeats(ticks: [Tick]) -> Bool {
+  claim result == not are_distinct(ticks)
+
+  var ids = Set<Text>()
+  for done, tick in ticks {
+    invariant are_distinct(ticks[..done])
+    invariant every id: Text {
+      ids.has(id) == any i in 0..done { ticks[i].id == id }
+    }
+
+    if not ids.add(tick.id) { return true }
+  }
+
+  false
+}
+
 // This names the item by the tag that she sent, so a guessed id tells her nothing.
-fn refusal_of(db: State, tx: Tx, user: User, tick: Tick) -> Text? {
+pub fn refusal_of(db: State, tx: Tx, user: User, tick: Tick) -> Text? {
   check_tick(db, tx, user, tick) catch refusal { return "{tick.details.tag}: {refusal.message}" }
   none
 }
@@ -333,6 +358,26 @@ spec fn awaits_answer(db: State, tx: Tx, offer: Offer, user: User) -> Bool {
       or (offer.receiver == :office and user.role >= Role.manager.rank()))
     and not (offer.giver == :person(tx.user_id)
       and db.has_second_manager(tx.members, tx.user_id, tx.now))
+}
+
+spec fn can_accept_together(db: State, tx: Tx, user: User, ticks: [Tick]) -> Bool {
+  not ticks.is_empty()
+    and are_distinct(ticks)
+    and every tick in ticks { can_take_on(db, tx, user, tick) }
+}
+
+spec fn are_distinct(ticks: [Tick]) -> Bool {
+  every i in 0..ticks.size {
+    every j in 0..i { ticks[i].id != ticks[j].id }
+  }
+}
+
+spec fn can_take_on(db: State, tx: Tx, user: User, tick: Tick) -> Bool {
+  offer = db.offers.row(tick.id) else return false
+  offer.receiver == :person(user.id)
+    and awaits_answer(db, tx, offer, user)
+    and db.items.row(offer.item_id)?.details == tick.details
+    and not db.has_left(user.id, tx.now)
 }
 
 spec fn has_taken_on(db: State, user: User, tick: Tick) -> Bool {

@@ -140,6 +140,24 @@ pub fn accept_doesnt_tell(trial: Trial, id: Text, seen: Seen<Details>) -> ProofO
   trial.ends_alike((db, tx) => offers.accept(trial.user, edit db, edit tx, id, seen))
 }
 
+// `accept_together` is proved to be refused only by `check_ticks`.
+pub fn accept_together_doesnt_tell(trial: Trial, ticks: List<offers.Tick>) -> ProofOnly<Bool>
+    fails nothing {
+  claim result
+
+  Trial { db, secret, user, tx } = trial
+  if not secret.is_kept_from(user, tx.now) { return proof_only(true) }
+  (first, second) = secret.both_states(db)
+  prove every id: Text { first.has_left(id, tx.now) == second.has_left(id, tx.now) }
+  prove every tick in ticks {
+    offers.refusal_of(first, tx, user, tick) == offers.refusal_of(second, tx, user, tick)
+  }
+
+  prove ticks.filter_map(tick => offers.refusal_of(first, tx, user, tick))
+    == ticks.filter_map(tick => offers.refusal_of(second, tx, user, tick))
+  agree(first, second, it => offers.check_ticks(it, tx, user, ticks))
+}
+
 pub fn decline_doesnt_tell(trial: Trial, id: Text, note: Note) -> ProofOnly<Bool> fails nothing {
   claim result
 

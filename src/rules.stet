@@ -385,7 +385,7 @@ pub spec fn has_new_line(
   }
 }
 
-fn can_give(giver: Party, stored: Item?) -> Bool {
+pub fn can_give(giver: Party, stored: Item?) -> Bool {
   stored is some(item) and item.holder == giver and not item.is_retired
 }
 
