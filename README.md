@@ -2,11 +2,11 @@
 
 A staff equipment register. Laptops and phones pass directly between colleagues, and each stays on the giver's list until the receiver accepts it.
 
-- **Everyone** sees what they hold and what awaits their answer, and is emailed when they're offered something.
+- **Everyone** sees what they hold and what awaits their answer, and is emailed when they're offered something. They can tick several offers and accept them together.
 - **Office managers** list or import equipment, issue it, confirm returns and see each item's history. They enter last working days, and see what each leaver must still hand back or confirm.
-- **Admins** also give roles, and can demote or disable each other. That also disables anyone whom that admin made a manager or an admin, and who hasn't used their invitation. Roles that were given in the first release are left alone.
+- **Admins** also give roles, enter and change other managers' last days, and can demote or disable each other. That also disables anyone whom that admin made a manager or an admin, and who hasn't used their invitation. Roles that were given in the first release are left alone.
 
-A manager or an admin leaves her own items, returns and last day to a second manager. With no second manager she may settle them herself, so that a small office still works. **An admin can arrange that by disabling the other managers and admins,** and so can any manager, by giving them all a last day that's over.
+A manager or an admin leaves her own items, returns and last day to a second manager. With no second manager she may settle them herself, so that a small office still works. **An admin can arrange that by disabling the other managers and admins,** or by giving them all a last day that's over.
 
 **Lines of history that the first release saved don't have the item's details.** They show today's, so an edit still changes how they read. An edit from that time has the old details in its note, and isn't in the holder's own history.
 
@@ -16,7 +16,7 @@ NOTES.md has the rules, and what was decided where the brief is silent.
 
     ADMIN_EMAIL=you@example.com ADMIN_PASSWORD=choose-a-password stet run --watch
 
-Open the address that it prints, sign in, and invite your colleagues under People. With no mail settings, each mail is printed, with its link. This and the tests need Node 22.15 or later.
+Open the address that it prints, sign in, and invite your colleagues under People. Or paste your spreadsheet under Register, Import: say which columns are which, check the preview, and confirm. That lists the items, invites their holders, and offers each of them what the sheet says they have. With no mail settings, each mail is printed, with its link. This and the tests need Node 22.15 or later.
 
     stet prove --thorough
     stet test --thorough --scripts
@@ -26,6 +26,7 @@ Open the address that it prints, sign in, and invite your colleagues under Peopl
 These hold for every mutation, including any that's added later (src/rules.stet). Each is also checked as a change is saved.
 - An item gets onto someone's list only when that person accepts an offer of it that's still open, and whoever accepts an item then holds it. It otherwise leaves a list only by a manager moving it to the office.
 - While there's a second manager, nothing leaves a manager's list by her own act alone. Nor does she edit an item on it, answer her own return, or change or remove her last day. Who counts as a second manager is only tested.
+- Only an admin enters or changes another manager's or admin's last day.
 - An offer is made by the item's holder, or by a manager for the office, and the item stays with that holder while the offer is open. A retired item can't be offered.
 - An offer that's been withdrawn or answered never changes again.
 - Only its receiver answers an offer, and only its giver or a manager withdraws it.
@@ -42,35 +43,38 @@ These are about the exports that there are today. A new one needs its own claim.
 - A person's lists have all the items that she holds and all her open offers, and nobody else's (src/holdings.stet). The register has every item, each with its true holder (src/items.stet). Her own history has no handover that she wasn't a side of.
 - Every history that's sent has each line's saved details, so no edit changes what it says that someone accepted, apart from the first release's lines (src/history.stet). Putting those details into words is only tested.
 - A call to make, accept, decline or withdraw an offer is refused exactly when the rules forbid it, and otherwise does what was asked. So a withdrawn offer can't be accepted, and a valid one can. Whoever accepts gets an item with exactly the details that her page sent (src/offers.stet).
+- Accepting together gives her each item that her page sent, with exactly those details, and changes no other item. It's refused exactly when none is sent, one is sent twice, or one isn't an offer to her that she could accept singly (src/offers.stet). That the page sends just what she ticked is only tested.
+- An import changes nobody's list, name or last day, and no existing item or offer. It goes ahead only with a plan that has no problem rows, and has the fingerprint that she sent. It then lists each item and makes each offer that the plan asks for, and no different one (src/imports.stet). Working out those items and offers from the paste, and that the preview shows them, are only tested.
 - Taking an item back or retiring it moves just that item, and only from the holder whom the manager saw. An edit moves nothing (src/items.stet). Entering, changing or removing a last day touches nobody else's (src/last_days.stet). When these calls have to succeed is only tested.
 - A colleague's last day that isn't yet over makes no difference to any query that an employee may call, or to whether and how any of her handovers or reminders is refused (src/privacy.stet).
 
 Where the proofs stop:
-- They take Stet's store and sign-in on trust, including that only managers get into an export that takes `Staff`.
+- They take Stet's store and sign-in on trust, including that a refused call saves nothing, and that only managers get into an export that takes `Staff`. Two previews with the same SHA-256 fingerprint are taken to be the same.
 - They're about calls that return. A call can still panic, or fail to be saved.
 - They don't cover accounts and roles, and can't tell whether two accounts are one person's.
 - They end at the server's reply, and go by ids. The names, dates, order and counts in a reply aren't proved, and nor is it proved that no row comes twice.
 - The proof about last days compares one call at a time. It doesn't cover timing, mail, signing in, or what a mutation saves for a later reply.
 
 ## What's checked at run time
-An item has exactly one holder because its type has room for no other number. That tags are unique, that an item has at most one open offer, that a retired item is on nobody's list, and that whoever makes someone a manager or an admin is saved as the giver, are checked on every change. Lengths, and a last day's year, are checked as they come in.
+An item has exactly one holder because its type has room for no other number. That tags are unique, that an item has at most one open offer, that a retired item is on nobody's list, and that whoever makes someone a manager or an admin is saved as the giver, are checked on every change. That an import invites nobody who already has an account is checked on every import. Lengths, and a last day's year, are checked as they come in.
 
 ## What's only tested
-- The rest of what's allowed, and of each reply. The server is compared with a plain model over random handovers, reminders, edits, take-backs, retirements, last days that pass and accounts that are disabled. Other tests cover races, old screens, lost replies and crashes.
+- The rest of what's allowed, and of each reply. The server is compared with a plain model over random handovers, one-row imports, acceptances together, reminders, edits, take-backs, retirements, last days that pass and accounts that are disabled. Other tests cover races, old screens, lost replies and crashes.
 - That a take-back, a retirement or a restore is refused after any change that its screen hasn't shown, and that an invitation isn't withdrawn while something is on offer to the invitee.
 - That a disabled or demoted admin's unused invitations let nobody in. Accounts are compared with a plain model over random invitations, changes of role, disabling and enabling.
-- Working out the moment at which a last day ends, and which tags count as the same.
+- What an import makes of each row, whom it invites, and that it leaves roles and links alone. Previews of random pastes are compared with a plain model, and what's then saved with the preview.
+- Working out the moment at which a last day ends, and which tags or addresses count as the same.
 - That a person's history shows her latest 20 events, and an item's shows them all, each with its actor's work address.
 - That an employee can't learn of other people's equipment from a count or a refusal, or of their last days over several calls. Last days are also private rows, which the compiler lets only two functions read.
-- What the screens show, mail, import, export and accounts. The largest register that's tested has 5,000 items.
+- What the screens show, mail, export and accounts. The largest import that's tested has 5,000 items for 500 new people. One that's too large for a request, which may have 2 MB and use 256 MiB of memory, is refused whole.
 
 ## Reading the code
-Start with src/state.stet, src/rules.stet and src/access.stet, and then src/offers.stet and src/leavers.stet. Each screen is a file in site/src/. src/office.tests has the tests' helpers, and src/model.tests has the plain model.
+Start with src/state.stet, src/rules.stet and src/access.stet, and then src/offers.stet and src/leavers.stet. An import goes through share/paste.stet, src/spreadsheet.stet, src/import_plan.stet and src/imports.stet. Each screen is a file in site/src/. src/office.tests has the tests' helpers, and src/model.tests has the plain model.
 
-The page uses Stet's look, data table, dialogs, combobox, menus, toasts, avatars and icons. It doesn't use `uploads`, since an import is pasted, which works from any spreadsheet without saving a file. Nor does it use tabs or shortcuts, since each screen has one job and few actions.
+The page uses Stet's look, data table, dialogs, combobox, menus, toasts, avatars and icons. It doesn't use `uploads`, since an import is pasted, which works from any spreadsheet without saving a file. Nor does it use tabs or shortcuts, since each screen has one job and few actions. Offers are ticked in their usual list and not in a data table, since a tick has to outlast its row.
 
 ## Putting it online
-For a hosting service, run `stet release --verify --target x86_64-linux-gnu` and then `stet deploy docker`, which adds a Dockerfile and out/backup. Ship everything in out/, and give it these settings. `stet doc DEPLOY BACKUPS` has the rest. Take a backup before upgrading from the first release, which can't read what this one saves.
+For a hosting service, run `stet release --verify --target x86_64-linux-gnu` and then `stet deploy docker`, which adds a Dockerfile and out/backup. Ship everything in out/, and give it these settings. `stet doc DEPLOY BACKUPS` has the rest. Take a backup before upgrading from the first release, which can't read what this one saves. If you go back to a release that has no preview, it won't send an import's waiting mails about offers.
 - HOST=0.0.0.0 serves other machines, and PORT is 8080 by default. HOSTS lists the names that people call it by, separated by commas, such as notes.example.com or a router's nas.lan or nas.fritz.box. The server refuses any other, apart from an address or a local name such as localhost.
 - STET_BEHIND_PROXY=https says that a proxy in front of it handles TLS. With no proxy, as on a local network, set it to `none`. Passwords and cookies then travel unencrypted.
 - DATA is the folder that it saves in, which has to be on a disk that lasts. After the first start, set DATA_THERE=1, so that it won't start empty if that disk is missing. Back it up with `out/backup --from FOLDER --to NEW_FOLDER`, and never with cp.
