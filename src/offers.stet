@@ -257,7 +257,6 @@ fn has_repeats(ticks: [Tick]) -> Bool {
 
   var ids = Set<Text>()
   for done, tick in ticks {
-    invariant are_distinct(ticks[..done])
     invariant every id: Text {
       ids.has(id) == any i in 0..done { ticks[i].id == id }
     }
