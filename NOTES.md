@@ -1,7 +1,7 @@
 # Notes
 
 ## Open questions
-1. **Is "the office" a valid name for a new person?** The ticket gives those words a meaning only on a row with no address. Beside an unknown address they're a name like any other, so the import invites someone called "the office", as its preview shows. The alternative is to make that row a problem.
+1. **Should an employee be warned too?** The ticket asks for the date under "Pass to a colleague", which employees also use, but colleagues can't find out a last day before it's over. That rule stands, so only managers and admins get the date and the warning, and an employee's dialog is as it was. Even a warning with no date would tell her who's leaving. To warn employees, that rule would have to go, along with the promise under "Someone is leaving" that only the leaver and the managers see the date.
 
 ## Rules that always hold
 Who may see and do what:
@@ -46,12 +46,15 @@ Leavers:
 - A leaver shows as cleared exactly when she holds nothing and has no open offers in either direction.
 - Nobody is offered or accepts equipment once her last day is over. She can still pass on, return and decline.
 - Colleagues can't find out my last day before it's over.
+- A warning that a receiver is leaving soon never stops or changes an offer.
+- A date that's shown is that person's saved last day, and never a namesake's.
 
 ## Other rules
 - A manager can take an item back or retire it without an offer, as when its holder has gone. That needs a reason, which its holder can read, and withdraws any open offer of it. A retired item can be put back in stock. All three are refused if anything has happened to the item since the manager's screen showed it.
 - Asset tags that differ only in case, or in spaces at their ends, are the same tag.
 - A person's own history shows her latest 20 events, edits included. An item's shows them all.
 - A last day ends at midnight in the time zone of the manager who entered it, or in UTC if her browser's zone isn't known. It may be in the past, in any year from 2000 to 2099.
+- Someone is **leaving soon** if her last day isn't over, and will be within 720 hours, the 720th included. When a manager issues or passes on an item, such a person's suggestion ends with her date, which typing doesn't match, and choosing her shows a warning above the buttons. Both follow her last day while the dialog is open.
 - A person is emailed when she's offered something, and when her offer is declined. The giver or a manager can send a reminder once the last mail is a day old. The office gets no mail about a return, which shows under Handovers.
 - An import sends each receiver one mail besides any invitation. It lists that import's offers to her that are still open when it's sent, and isn't sent if none is.
 - No offer starts ticked. A tick is for the offer as it was then, so if it's withdrawn or edited afterward, accepting together is refused even if the screen has caught up. A refusal clears the ticks, and pressing an offer's own Accept or Decline clears its tick.
@@ -65,6 +68,6 @@ Leavers:
 - An import leaves out empty rows, even above the heading, but they count in a row's number, as the heading does. A kind that the app doesn't know becomes Other.
 - A row with a new tag lists it in stock, and with an address also issues it, as an ordinary offer from the office.
 - A row whose tag is in the register needs that item's name, ignoring case. It's skipped if it has no address, or that person holds the item or is being offered it, even if she has left. Otherwise it's issued, if it's in stock with no open offer. An import whose rows are all skipped can't be confirmed.
-- Addresses ignore case. An unknown one is invited once, as an employee, as it's first spelled, and under the first nonblank holder's name beside it. If that name is too long, a later one doesn't take its place. Names beside a known address are ignored.
+- Addresses ignore case. An unknown one is invited once, as an employee, as it's first spelled, and under the first nonblank holder's name beside it. That name isn't valid if it's too long, or is "the office" in any case, and a later one doesn't take its place. Names beside a known address are ignored.
 - Any other row is a problem, and so is a cell that's missing or too long, each row of a repeated tag, an invalid address, an unknown one with no valid name, a holder's name with no address (except "the office", in any case), and issuing to someone who's disabled or whose last day is over. A row shows one reason at a time.
 - An import is split at tabs if it has any, and otherwise at the comma, semicolon or bar that ends its first cell. No cell may have a line break, even in a column that's ignored.
