@@ -144,7 +144,7 @@ fn colleague(db: State, user: User, now: Moment, member: Member) -> Receiver {
 // For a row that has nobody's address. Returns none if it has no address at all.
 fn newcomer(sheet: Sheet, entry: Entry) -> Receiver? {
   if entry.address.is_blank() {
-    if entry.holder.is_blank() or unicode.name_key(entry.holder) == "the office" { return none }
+    if entry.holder.is_blank() or is_the_office(entry.holder) { return none }
     fail calls.invalid("This holder needs an address.")
   }
 
@@ -157,8 +157,14 @@ fn newcomer(sheet: Sheet, entry: Entry) -> Receiver? {
 
   name = UserName.of(sheet.first_names.get(key) else "")
     else fail calls.invalid("A new person needs a name of up to 100 characters.")
+  if is_the_office(name) {
+    fail calls.invalid("The office isn't a person. Remove the address, or give a person's name.")
+  }
+
   Receiver { name, email, is_new: true }
 }
+
+fn is_the_office(holder: Str) -> Bool { unicode.name_key(holder) == "the office" }
 
 fn has_or_is_offered(db: State, person_id: Str, item_id: Str, item: Item) -> Bool {
   item.holder == :person(person_id)

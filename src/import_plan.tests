@@ -112,6 +112,29 @@ test "a new person has the first name that goes with her address, which has to b
   })
 }
 
+test "the office can't be a new person's name, and is ignored beside a known address or none" {
+  play(() => {
+    (meg, _) = (hire("Meg", :manager), hire("Ann"))
+    pasted = """
+      MN-1,Dell 27,desk@example.com,The Office
+      MN-2,Dell 27,desk@example.com,Dee
+      MN-3,Dell 27,ann@example.com,the office
+      MN-4,Dell 27,,the office
+      """
+    reason = "The office isn't a person. Remove the address, or give a person's name."
+    ann = Receiver { name: "Ann", email: "ann@example.com", is_new: false }
+    expect meg.problems(pasted) == ["1: {reason}", "2: {reason}"]
+    expect meg.outcomes(pasted) == [:listed_and_issued(ann), :listed]
+    expect meg.import_rows(pasted) fails e and e.message == "Correct the problem rows first."
+    expect meg.client.send(Server.items.list()).is_empty()
+
+    // Only the first name that's beside the address counts, whichever row it's on.
+    expect meg.problems("1,Mac,desk@example.com\n2,Mac,DESK@example.com, THE OFFICE ")
+      == ["1: {reason}", "2: {reason}"]
+    expect meg.problems("1,Mac,dee@example.com,Dee\n2,Mac,dee@example.com,the office") == []
+  })
+}
+
 test "a known address keeps its name, and shows a last day until that's over" {
   play(() => {
     meg = the_manager()

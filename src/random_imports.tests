@@ -71,6 +71,7 @@ fn Office.outcome(self, lines: [Line], line: Line) -> Text? {
 
   if line.address.has(' ') { return none }
   named = try lines.first_where(it => same(it.address, line.address) and it.holder != "")
+  if same(named.holder, "the office") { return none }
   "{deed} to {named.holder}"
 }
 
