@@ -71,6 +71,12 @@ pub fn Model.can_be_offered(self, party: Int) -> Bool {
   party == the_office or not (@has_left(party) or @people[party].is_disabled)
 }
 
+// The last day that `reader` is told of when she chooses a receiver. It's always morning here.
+pub fn Model.leaving_on(self, reader: Int, person: Int) -> Int? {
+  day = try @people[person].last_day
+  if (is_manager(reader) or reader == person) and @today <= day < @today + 30 { day } else { none }
+}
+
 pub fn Model.has_second_manager(self, actor: Int) -> Bool {
   is_manager(actor) and @can_be_offered(if actor == admin { manager } else { admin })
 }

@@ -98,7 +98,7 @@ pub fn colleagues_dont_tell(
     first.has_left(member.id, now) == second.has_left(member.id, now)
   }
 
-  colleagues.among(staff, first, now) == colleagues.among(staff, second, now)
+  colleagues.among(staff, first, user, now) == colleagues.among(staff, second, user, now)
 }
 
 // ## Mutations

@@ -189,9 +189,13 @@ fn Scene.compare_own_screen(self, person: Int) {
     ).size,
   }
 
-  receivers = client.send(Server.colleagues.list()).map(colleague => colleague.id)
+  receivers = client.send(Server.colleagues.list())
   for other, worker in @workers {
-    expect receivers.has(worker.id) == @model.can_be_offered(other)
+    receiver = receivers.first_where(colleague => colleague.id == worker.id)
+    expect (receiver is not none) == @model.can_be_offered(other)
+    if receiver is some(listed) {
+      expect listed.leaving_on == @model.leaving_on(person, other).map(date)
+    }
   }
 }
 
