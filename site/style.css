@@ -83,6 +83,7 @@ q { display: block; font-style: italic; overflow-wrap: anywhere }
 
 /* Forms and tables */
 dialog [role=combobox] { width: 100% }
+.receiver { min-width: 0; white-space: normal; overflow-wrap: anywhere }
 .pasted { min-height: 9rem; max-height: 40dvh; font-family: ui-monospace, monospace; font-size: .85rem }
 .field-pair { display: grid; grid-template-columns: 1fr 1fr; gap: 1rem; align-items: start }
 .with-picture { display: flex; align-items: center; gap: .7rem; font-weight: 600 }

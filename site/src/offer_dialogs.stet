@@ -1,9 +1,8 @@
 // The dialogs that make an offer or decline one.
-import ../../src/colleagues
 import ../../src/offers
 import ../../src/shown { ShownItem, ShownOffer }
 import ./parts { FormButtons, FormDialog, ItemTitle, NoteField }
-import ./person_picker { PersonPicker }
+import ./receiver_picker { ReceiverPicker }
 
 pub view PassOnDialog(item: ShownItem, on.close) {
   <FormDialog label="Pass to a colleague" on.close={on.close()}>
@@ -76,11 +75,4 @@ pub view DeclineDialog(offer: ShownOffer, on.close) {
       <FormButtons submit="Decline it" on.cancel={on.close()}/>
     </form>
   </FormDialog>
-}
-
-view ReceiverPicker(except_id: Text?) {
-  live everyone = Server.colleagues.list()
-  live others = @everyone.map(listed => listed.filter(person => person.id != except_id))
-
-  <PersonPicker label="Who gets it?" people={@others}/>
 }

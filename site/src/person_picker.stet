@@ -5,6 +5,7 @@ import widgets/combobox { Option }
 import ../../src/colleagues { Colleague }
 
 const max_suggestions = 100
+pub const not_listed = "Choose someone from the list."
 
 // `people` is none until they've loaded.
 pub view PersonPicker(label: Str, people: List<Colleague>?) {
@@ -18,7 +19,7 @@ pub view PersonPicker(label: Str, people: List<Colleague>?) {
         name="person_id"
         options={@options}
         on.search={@typed = value}
-        not_an_option="Choose someone from the list."
+        not_an_option={not_listed}
         placeholder="Start typing a name"
         required
       />
@@ -26,7 +27,7 @@ pub view PersonPicker(label: Str, people: List<Colleague>?) {
   </div>
 }
 
-fn suggestions(people: [Colleague], typed: Str) -> List<Option> {
+pub fn suggestions(people: [Colleague], typed: Str) -> List<Option> {
   var options =
     people.map(person => Option { value: person.id, label: "{person.name} ({person.email})" })
   options.retain(option => text_search.contains(option.label, typed))

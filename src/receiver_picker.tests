@@ -1,0 +1,142 @@
+// Choosing who gets an item, when some people are leaving soon.
+import calls { Edit }
+import test_tabs { BrowserTab, css }
+import server/scenarios { wait }
+import ./main { play }
+import ./office { Worker, hire, last_friday, march, the_manager }
+import ./people
+
+with scenarios, test_tabs
+
+const who = "Who gets it?"
+
+fn Worker.start_issuing(self) -> BrowserTab {
+  tab = @client.open_tab("/register/{@buy("LT-1")}")
+  tab.click("Issue")
+  tab
+}
+
+fn suggestions(tab: BrowserTab, typed: Str) -> List<Text> {
+  tab.type(who, typed)
+  tab.texts(css("[role=option]"))
+}
+
+test "a date shows once the last day will be over within 30 days" {
+  set_time_limit(2m)
+  play(() => {
+    (meg, ann, bo) = (hire("Meg", :manager), hire("Ann"), hire("Bo"))
+    meg.set_last_day(ann, march(30))
+    meg.set_last_day(bo, march(31))
+    tab = meg.start_issuing()
+    expect suggestions(tab, "example") == [
+      "Admin (admin@example.com)",
+      "Ann (ann@example.com) Last day Mar 30, 2027",
+      "Bo (bo@example.com)",
+      "Meg (meg@example.com)",
+    ]
+
+    wait(24h)
+    expect suggestions(tab, "example")[1..3] == [
+      "Ann (ann@example.com) Last day Mar 30, 2027",
+      "Bo (bo@example.com) Last day Mar 31, 2027",
+    ]
+  })
+}
+
+test "a date shows on the last day itself, and after that she isn't suggested" {
+  set_time_limit(2m)
+  play(() => {
+    (meg, ann, bo) = (hire("Meg", :manager), hire("Ann"), hire("Bo"))
+    meg.set_last_day(ann, march(1))
+    meg.set_last_day(bo, last_friday())
+    tab = meg.start_issuing()
+    expect suggestions(tab, "example") == [
+      "Admin (admin@example.com)",
+      "Ann (ann@example.com) Last day Mar 1, 2027",
+      "Meg (meg@example.com)",
+    ]
+
+    wait(24h)
+    expect suggestions(tab, "example") == ["Admin (admin@example.com)", "Meg (meg@example.com)"]
+  })
+}
+
+test "a namesake has no date, and typing doesn't match one" {
+  set_time_limit(2m)
+  play(() => {
+    (meg, ann, namesake) = (hire("Meg", :manager), hire("Ann"), hire("Ann2"))
+    _ = meg.client.send(Server.people.rename(namesake.id, Edit.of("Ann2", "Ann")))
+    meg.set_last_day(ann, march(5))
+    tab = meg.start_issuing()
+    expect suggestions(tab, "ann")
+      == ["Ann (ann@example.com) Last day Mar 5, 2027", "Ann (ann2@example.com)"]
+    expect suggestions(tab, "Last day") == [] and suggestions(tab, "Mar 5") == []
+  })
+}
+
+test "an employee's dialog is the same whether or not her colleague is leaving" {
+  set_time_limit(2m)
+  is_leaving = each(false, true)
+  play(() => {
+    (meg, ann, bo) = (hire("Meg", :manager), hire("Ann"), hire("Bo"))
+    _ = meg.equip(ann, "PH-1", "Pixel")
+    if is_leaving { meg.set_last_day(bo, march(5)) }
+    tab = ann.client.open_tab("/")
+    tab.click("Pass on PH-1")
+    expect suggestions(tab, "bo") == ["Bo (bo@example.com)"]
+    tab.click("Bo (bo@example.com)")
+    expect tab.texts(css("dialog")) == [
+      "Pass to a colleague Pixel PH-1 It stays on your list until they accept. Who gets it? Note (optional) Cancel Send offer",
+    ]
+    tab.click("Send offer")
+    expect bo.offered() == ["PH-1"] and not tab.received_text().contains("2027-03-05")
+  })
+}
+
+type Step = enter(Str) | press(Str) | click_field | click_first
+
+const steps: List<Step> = [
+  :click_field, :enter("an"), :click_first, :click_field, :press("escape"),
+  :enter("zz"), :press("enter"), :press("escape"),
+  :enter("b"), :press("enter"), :click_field, :click_first,
+  :enter("ann (ANN@example.com)"), :enter("Ann (ann@example.com) "), :press("escape"),
+  :press("escape"),
+  :enter(" "), :press("enter"), :enter("a"), :press("down"), :press("down"), :press("enter"),
+  :enter(""), :press("escape"), :press("escape"),
+]
+
+// What the field has, would send, suggests and complains of after each step.
+fn transcript(tab: BrowserTab, field: Str) -> List<Text> {
+  var lines = List<Text>()
+  for step in steps {
+    match step {
+      :enter(text) => tab.type(field, text)
+      :press(key) => tab.press_in(field, key)
+      :click_field => tab.click(field)
+      :click_first => tab.click(css("[role=option]", text: tab.texts(css("[role=option]"))[0]))
+    }
+
+    shown = tab.texts(css("form > div:has([role=combobox]) :is([role=option], .field-error)"))
+    lines.push(
+      "{tab.value(field)}; {tab.attribute(field, "form-value") else ""}; {shown.join("; ")}"
+    )
+  }
+
+  tab.press("escape")
+  expect tab.count(css("dialog[open]")) == 0
+  lines
+}
+
+test "the field works as the SearchableSelect under Leavers does" {
+  set_time_limit(2m)
+  play(() => {
+    (meg, ann, _) = (the_manager(), hire("Ann"), hire("Bo"))
+    tab = meg.start_issuing()
+    lines = transcript(tab, who)
+    expect lines.last() == "Ann (ann@example.com); {ann.id}; "
+    expect lines.has("zz; zz; Choose someone from the list.")
+    tab.visit("/leavers")
+    tab.click("Enter a last day")
+    expect transcript(tab, "Who is leaving?") == lines
+  })
+}
