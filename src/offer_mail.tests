@@ -9,12 +9,12 @@ import ./items
 
 with scenarios
 
-fn mail_count(name: Str, since: Checkpoint) -> Int {
+pub fn mail_count(name: Str, since: Checkpoint) -> Int {
   wait(20s)
   since.outgoing_calls("MAIL {address_of(name)}").size
 }
 
-fn last_mail(name: Str, since: Checkpoint) -> Text {
+pub fn last_mail(name: Str, since: Checkpoint) -> Text {
   Text(last_as_reply(since.outgoing_calls("MAIL {address_of(name)}")).body)
 }
 

@@ -1,10 +1,14 @@
 // Choosing who gets an item, when some people are leaving soon.
-import calls { Edit }
+import calls { Edit, Seen }
 import test_tabs { BrowserTab, css }
-import server/scenarios { wait }
+import server/scenarios { becomes_true, checkpoint, wait }
+import ./last_days
+import ./leavers
 import ./main { play }
+import ./offer_mail { last_mail, mail_count }
 import ./office { Worker, hire, last_friday, march, the_manager }
 import ./people
+import ./holdings
 
 with scenarios, test_tabs
 
@@ -21,6 +25,79 @@ fn suggestions(tab: BrowserTab, typed: Str) -> List<Text> {
   tab.texts(css("[role=option]"))
 }
 
+fn warnings(tab: BrowserTab) -> List<Text> { tab.texts(css("dialog .alert")) }
+
+// Picks the one suggestion that has this mailbox, and returns the warnings that then show.
+fn choose(tab: BrowserTab, mailbox: Str) -> List<Text> {
+  tab.type(who, "{mailbox}@")
+  tab.click(css("[role=option]"))
+  warnings(tab)
+}
+
+fn warning(name: Str, date: Str) -> List<Text> {
+  ["{name}'s last day is {date}. This item would have to come back by then."]
+}
+
+test "the warning follows the choice, and one press makes the usual offer" {
+  set_time_limit(2m)
+  play(() => {
+    (meg, ann, _) = (hire("Meg", :manager), hire("Ann"), hire("Bo"))
+    meg.set_last_day(ann, march(5))
+    expect ann.client.send(Server.leavers.mine())?.is_cleared == true
+    (tab, since) = (meg.start_issuing(), checkpoint())
+    expect suggestions(tab, "ann") == ["Ann (ann@example.com) Last day Mar 5, 2027"]
+    expect warnings(tab) == [] and suggestions(tab, "bo") == ["Bo (bo@example.com)"]
+    expect choose(tab, "ann") == warning("Ann", "Mar 5, 2027")
+    expect tab.count(css("dialog .alert + footer")) == 1
+    expect choose(tab, "bo") == []
+
+    // Typing her whole label chooses her too.
+    tab.type(who, "Ann (ann@example.com)")
+    expect warnings(tab) == warning("Ann", "Mar 5, 2027")
+    tab.type(who, "")
+    expect warnings(tab) == []
+
+    expect choose(tab, "ann") == warning("Ann", "Mar 5, 2027")
+    tab.click("Issue it")
+    expect ann.offered() == ["LT-1"] and ann.client.send(Server.leavers.mine())?.is_cleared == false
+    expect tab.texts(css(".timeline p"))
+      == ["You (meg@example.com) issued it to Ann", "You (meg@example.com) listed it"]
+    expect mail_count("Ann", since) == 1
+    expect last_mail("Ann", since)
+      .starts_with("ThinkPad (LT-1) has been offered to you by the office.")
+  })
+}
+
+test "the date follows a last day that's entered, changed and removed, and her entries stay" {
+  set_time_limit(2m)
+  play(() => {
+    (admin, meg, bo) = (the_manager(), hire("Meg", :manager), hire("Bo"))
+    _ = admin.equip(meg, "PH-1", "Pixel")
+    tab = meg.client.open_tab("/")
+    tab.click("Pass on PH-1")
+    expect choose(tab, "bo") == []
+    tab.type("Note (optional)", "Just for the demo")
+    tab.click(who)
+
+    admin.set_last_day(bo, march(9))
+    expect becomes_true(5s, () => warnings(tab) == warning("Bo", "Mar 9, 2027"))
+    expect tab.texts(css("[role=option]"))[1] == "Bo (bo@example.com) Last day Mar 9, 2027"
+    _ = admin.client.send(Server.last_days.change("UTC", bo.id, Edit.of(march(9), march(12))))
+    expect becomes_true(5s, () => warnings(tab) == warning("Bo", "Mar 12, 2027"))
+    expect tab.texts(css("[role=option]"))[1] == "Bo (bo@example.com) Last day Mar 12, 2027"
+    admin.client.send(Server.last_days.remove(bo.id, Seen.of(march(12))))
+    expect becomes_true(5s, () => warnings(tab) == [])
+    expect tab.texts(css("[role=option]"))[1] == "Bo (bo@example.com)"
+
+    expect tab.value(who) == "Bo (bo@example.com)"
+    expect tab.value("Note (optional)") == "Just for the demo"
+    tab.press("escape")
+    tab.click("Send offer")
+    expect bo.client.send(Server.holdings.mine()).incoming.map(it => it.note)
+      == ["Just for the demo"]
+  })
+}
+
 test "a date shows once the last day will be over within 30 days" {
   set_time_limit(2m)
   play(() => {
@@ -34,8 +111,11 @@ test "a date shows once the last day will be over within 30 days" {
       "Bo (bo@example.com)",
       "Meg (meg@example.com)",
     ]
+    expect choose(tab, "ann") == warning("Ann", "Mar 30, 2027") and choose(tab, "bo") == []
 
     wait(24h)
+    expect warnings(tab) == warning("Bo", "Mar 31, 2027")
+    expect choose(tab, "ann") == warning("Ann", "Mar 30, 2027")
     expect suggestions(tab, "example")[1..3] == [
       "Ann (ann@example.com) Last day Mar 30, 2027",
       "Bo (bo@example.com) Last day Mar 31, 2027",
@@ -55,8 +135,10 @@ test "a date shows on the last day itself, and after that she isn't suggested" {
       "Ann (ann@example.com) Last day Mar 1, 2027",
       "Meg (meg@example.com)",
     ]
+    expect choose(tab, "ann") == warning("Ann", "Mar 1, 2027")
 
     wait(24h)
+    expect warnings(tab) == []
     expect suggestions(tab, "example") == ["Admin (admin@example.com)", "Meg (meg@example.com)"]
   })
 }
@@ -71,6 +153,28 @@ test "a namesake has no date, and typing doesn't match one" {
     expect suggestions(tab, "ann")
       == ["Ann (ann@example.com) Last day Mar 5, 2027", "Ann (ann2@example.com)"]
     expect suggestions(tab, "Last day") == [] and suggestions(tab, "Mar 5") == []
+    expect choose(tab, "ann") == warning("Ann", "Mar 5, 2027") and choose(tab, "ann2") == []
+  })
+}
+
+fn fits_phone(tab: BrowserTab, target: Str) -> Bool {
+  box = tab.bounding_box(target)
+  box.x >= 0.0 and box.x + box.width <= 390.0 and not tab.overflows_horizontally(target)
+}
+
+test "the whole date can be read on a phone, even after the longest name" {
+  set_time_limit(2m)
+  name = each(Text("Ann"), "Ann".repeat(33))
+  play(() => {
+    (meg, ann) = (hire("Meg", :manager), hire("Ann"))
+    _ = meg.client.send(Server.people.rename(ann.id, Edit.of("Ann", name)))
+    meg.set_last_day(ann, march(5))
+    tab = meg.start_issuing()
+    tab.resize(390, 800)
+    expect suggestions(tab, "ann") == ["{name} (ann@example.com) Last day Mar 5, 2027"]
+    expect fits_phone(tab, css("[role=option]")) and fits_phone(tab, css("[role=option] .badge"))
+    expect choose(tab, "ann") == warning(name, "Mar 5, 2027")
+    expect fits_phone(tab, css("dialog")) and fits_phone(tab, css("dialog .alert"))
   })
 }
 

@@ -17,8 +17,9 @@ pub view PassOnDialog(item: ShownItem, on.close) {
       <ItemTitle details={item.details}>
         <small>"It stays on your list until they accept."</small>
       </ItemTitle>
-      <ReceiverPicker except_id={item.holder.id}/>
-      <NoteField label="Note (optional)" placeholder="It's on your desk, with the charger."/>
+      <ReceiverPicker except_id={item.holder.id}>
+        <NoteField label="Note (optional)" placeholder="It's on your desk, with the charger."/>
+      </ReceiverPicker>
       <FormButtons submit="Send offer" on.cancel={on.close()}/>
     </form>
   </FormDialog>
@@ -37,8 +38,9 @@ pub view IssueDialog(item: ShownItem, on.close) {
       <ItemTitle details={item.details}>
         <small>"It stays with the office until they accept."</small>
       </ItemTitle>
-      <ReceiverPicker except_id={none}/>
-      <NoteField label="Note (optional)" placeholder="Collect it from reception."/>
+      <ReceiverPicker except_id={none}>
+        <NoteField label="Note (optional)" placeholder="Collect it from reception."/>
+      </ReceiverPicker>
       <FormButtons submit="Issue it" on.cancel={on.close()}/>
     </form>
   </FormDialog>

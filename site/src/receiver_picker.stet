@@ -2,13 +2,15 @@
 //
 // It works as a PersonPicker does, but that one's SearchableSelect can only show an option's label.
 // A date can't go in the label, or changing the date would undo the choice.
+import icons { Icon }
 import locale
 import text_search
 import widgets/combobox { Option }
 import ../../src/colleagues
 import ./person_picker { not_listed, suggestions }
 
-pub view ReceiverPicker(except_id: Text?) {
+// `children` are the form's other fields, which go between this one and its warning.
+pub view ReceiverPicker(except_id: Text?, children: view()) {
   var text = ""
   var search = ""  // This is blank after a pick, so that the list has everyone again.
   var picked: Option? = none
@@ -72,4 +74,15 @@ pub view ReceiverPicker(except_id: Text?) {
       </combobox.Combobox>
     </label>
   </div>
+  children()
+  if @chosen is some(option)
+      and @by_id.get(option.value) is some(person)
+      and person.leaving_on is some(date) {
+    <div class="alert warning" role="alert">
+      <Icon name={icons.door_open}/>
+      <p class="receiver">
+        "{person.name}'s last day is {locale.date(date)}. This item would have to come back by then."
+      </p>
+    </div>
+  }
 }
