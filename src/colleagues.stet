@@ -1,10 +1,12 @@
 // The people to whom equipment can be offered.
 import server/backend { Now, User }
 import server/members { Member }
+import server/private_rows { Private }
 import server/saved_state { Database }
 import ./access
 import ./account
-import ./state { database, State, WorkingDay }
+import ./roles { Role }
+import ./state { database, LastDay, State, WorkingDay }
 
 pub data Colleague {
   key id: Text,
@@ -28,6 +30,28 @@ export query list(user: User, now: Now) -> List<Colleague> {
 
 // This uses no port, so that privacy.stet can prove that it gives away no last day.
 pub fn among(staff: [Member], db: State, user: User, now: Moment) -> List<Colleague> {
+  // A date is never made up, or put beside another person's address.
+  claim every person in result {
+    any member in staff { member.id == person.id and member.name == person.email }
+  }
+
+  claim every person in result {
+    if person.leaving_on is some(date) {
+      any day: LastDay { is_saved_for(db, person.id, day) and day.date == date }
+    }
+  }
+
+  // A manager is told of exactly those who are leaving soon.
+  claim if user.role >= Role.manager.rank() {
+    every person in result {
+      every day: LastDay {
+        if is_saved_for(db, person.id, day) {
+          (person.leaving_on == day.date) == (now < day.ends and day.ends - now <= 720h)
+        }
+      }
+    }
+  }
+
   present = staff.filter(member => not member.disabled and not db.has_left(member.id, now))
   present.map(member => Colleague {
     id: member.id,
@@ -40,4 +64,8 @@ pub fn among(staff: [Member], db: State, user: User, now: Moment) -> List<Collea
 fn last_day_if_soon(db: State, user: User, person_id: Str, now: Moment) -> WorkingDay? {
   last_day = try access.last_day(db, user, person_id)
   if now < last_day.ends and last_day.ends - now <= soon { last_day.date } else { none }
+}
+
+spec fn is_saved_for(db: State, person_id: Text, day: LastDay) -> Bool {
+  identical(db.last_days.row(person_id), some(Private(person_id, day)))
 }
