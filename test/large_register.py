@@ -1,6 +1,7 @@
 #!/usr/bin/env python3
 """Imports a large register into the built server, kills it, and reads the register back. Then it
-moves in a large office with one paste."""
+moves in a large office with one paste, and has them all leave."""
+import datetime
 import http.cookiejar
 import json
 import os
@@ -108,3 +109,9 @@ with tempfile.NamedTemporaryFile() as log, server(log):
     while min(mail_counts(log)) < PERSON_COUNT and time.monotonic() < deadline:
         time.sleep(0.2)
     assert mail_counts(log) == (PERSON_COUNT, PERSON_COUNT), mail_counts(log)
+
+    last_day = str(datetime.date.today() + datetime.timedelta(days=7))
+    for person in invitees:
+        call("last_days/add", zone="UTC", person_id=person["id"], date=last_day)
+    dates = [person.get("leaving_on") for person in call_within_10_seconds("colleagues/list")]
+    assert dates.count(last_day) == PERSON_COUNT and dates.count(None) == 1
