@@ -3,7 +3,7 @@
 A staff equipment register. Laptops and phones pass directly between colleagues, and each stays on the giver's list until the receiver accepts it.
 
 - **Everyone** sees what they hold and what awaits their answer, and is emailed when they're offered something. They can tick several offers and accept them together.
-- **Office managers** list or import equipment, issue it, confirm returns and see each item's history. They enter last working days, and see what each leaver must still hand back or confirm.
+- **Office managers** list or import equipment, issue it, confirm returns and see each item's history. They enter last working days, and see what each leaver must still hand back or confirm. They're warned when they issue or pass an item to someone who leaves within 30 days. Employees aren't, since a colleague's last day is private.
 - **Admins** also give roles, enter and change other managers' last days, and can demote or disable each other. That also disables anyone whom that admin made a manager or an admin, and who hasn't used their invitation. Roles that were given in the first release are left alone.
 
 A manager or an admin leaves her own items, returns and last day to a second manager. With no second manager she may settle them herself, so that a small office still works. **An admin can arrange that by disabling the other managers and admins,** or by giving them all a last day that's over.
@@ -46,13 +46,14 @@ These are about the exports that there are today. A new one needs its own claim.
 - Accepting together gives her each item that her page sent, with exactly those details, and changes no other item. It's refused exactly when none is sent, one is sent twice, or one isn't an offer to her that she could accept singly (src/offers.stet). That the page sends just what she ticked is only tested.
 - An import changes nobody's list, name or last day, and no existing item or offer. It goes ahead only with a plan that has no problem rows, and has the fingerprint that she sent. It then lists each item and makes each offer that the plan asks for, and no different one (src/imports.stet). Working out those items and offers from the paste, and that the preview shows them, are only tested.
 - Taking an item back or retiring it moves just that item, and only from the holder whom the manager saw. An edit moves nothing (src/items.stet). Entering, changing or removing a last day touches nobody else's (src/last_days.stet). When these calls have to succeed is only tested.
+- In the list of receivers that's sent to a manager, a person has a date exactly when her last day isn't over and will be within 720 hours. Whoever asks, a date in that list is the saved last day of the account whose address it's beside (src/colleagues.stet). Who is in the list, and that the suggestion and the warning show that date and leave the offer alone, are only tested.
 - A colleague's last day that isn't yet over makes no difference to any query that an employee may call, or to whether and how any of her handovers or reminders is refused (src/privacy.stet).
 
 Where the proofs stop:
 - They take Stet's store and sign-in on trust, including that a refused call saves nothing, and that only managers get into an export that takes `Staff`. Two previews with the same SHA-256 fingerprint are taken to be the same.
 - They're about calls that return. A call can still panic, or fail to be saved.
 - They don't cover accounts and roles, and can't tell whether two accounts are one person's.
-- They end at the server's reply, and go by ids. The names, dates, order and counts in a reply aren't proved, and nor is it proved that no row comes twice.
+- They end at the server's reply, and go by ids. Apart from a receiver's last day, the names, dates, order and counts in a reply aren't proved, and nor is it proved that no row comes twice.
 - The proof about last days compares one call at a time. It doesn't cover timing, mail, signing in, or what a mutation saves for a later reply.
 
 ## What's checked at run time
@@ -71,7 +72,7 @@ An item has exactly one holder because its type has room for no other number. Th
 ## Reading the code
 Start with src/state.stet, src/rules.stet and src/access.stet, and then src/offers.stet and src/leavers.stet. An import goes through share/paste.stet, src/spreadsheet.stet, src/import_plan.stet and src/imports.stet. Each screen is a file in site/src/. src/office.tests has the tests' helpers, and src/model.tests has the plain model.
 
-The page uses Stet's look, data table, dialogs, combobox, menus, toasts, avatars and icons. It doesn't use `uploads`, since an import is pasted, which works from any spreadsheet without saving a file. Nor does it use tabs or shortcuts, since each screen has one job and few actions. Offers are ticked in their usual list and not in a data table, since a tick has to outlast its row.
+The page uses Stet's look, data table, dialogs, combobox, menus, toasts, avatars and icons. It doesn't use `uploads`, since an import is pasted, which works from any spreadsheet without saving a file. Nor does it use tabs or shortcuts, since each screen has one job and few actions. Offers are ticked in their usual list and not in a data table, since a tick has to outlast its row. "Who gets it?" uses the plain combobox and not its `SearchableSelect`, which can't draw a date beside a label.
 
 ## Putting it online
 For a hosting service, run `stet release --verify --target x86_64-linux-gnu` and then `stet deploy docker`, which adds a Dockerfile and out/backup. Ship everything in out/, and give it these settings. `stet doc DEPLOY BACKUPS` has the rest. Take a backup before upgrading from the first release, which can't read what this one saves. If you go back to a release that has no preview, it won't send an import's waiting mails about offers.
