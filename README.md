@@ -23,38 +23,38 @@ Open the address that it prints, sign in, and invite your colleagues under Peopl
     stet accept    # after changing a saved type
 
 ## What's proved
-These hold for every mutation, including any that's added later (src/rules.stet). Each is also checked as a change is saved.
+These hold for every call that changes data, including any that's added later (src/rules.stet). Each is also checked as a change is saved.
 - An item gets onto someone's list only when that person accepts an offer of it that's still open, and whoever accepts an item then holds it. It otherwise leaves a list only by a manager moving it to the office.
-- While there's a second manager, nothing leaves a manager's list by her own act alone. Nor does she edit an item on it, answer her own return, or change or remove her last day. Who counts as a second manager is only tested.
+- While there's a second manager, a manager can't use her own account to take an item off her list, edit one on it, answer her own return, or change or remove her last day. Who counts as a second manager is only tested.
 - Only an admin enters or changes another manager's or admin's last day.
 - An offer is made by the item's holder, or by a manager for the office, and the item stays with that holder while the offer is open. A retired item can't be offered.
 - An offer that's been withdrawn or answered never changes again.
 - Only its receiver answers an offer, and only its giver or a manager withdraws it.
 - Nobody is offered anything, or accepts it onto their own list, from the moment that's saved as the end of their last day. A manager can still accept for the office.
-- A person can't offer an item once 20 of her offers of it are counted in the last 24 hours. Counting them is only tested.
+- A person can offer any one item at most 20 times in 24 hours. Counting those times is only tested.
 - Only managers list, edit and retire items, and change names and last days.
 - No item or offer is deleted, and no line of history is changed.
-- An item's history gets a line whenever it changes hands or is listed, edited, retired or restored, and whenever an offer of it is made or closed. Each line says who acted and when, and what it tells of did happen. One about an offer or a change of hands names the right two sides. Its note isn't covered.
+- An item's history gets a line whenever it changes hands or is listed, edited, retired or restored, and whenever an offer of it is made or closed. Each saved line tells of something that did happen, and says who did it and when. For an offer or a change of hands, it names the right giver and receiver.
 - Each new line keeps the item's tag, name, kind and serial number as they were then. An edit's line has the new ones too, and names the item's holder and no other person.
 - An item isn't taken back or retired with a blank reason.
 
-These are about the exports that there are today. A new one needs its own claim.
+These hold for the calls that the server has today. A new call needs its own proof.
 - A leaver is called cleared exactly when she holds nothing and has no open offers in either direction. That's proved of all three replies that say so: the list of leavers, her page under People, and her own. The list leaves no leaver out (src/leavers.stet).
 - A person's lists have all the items that she holds and all her open offers, and nobody else's (src/holdings.stet). The register has every item, each with its true holder (src/items.stet). Her own history has no handover that she wasn't a side of.
-- Every history that's sent has each line's saved details, so no edit changes what it says that someone accepted, apart from the first release's lines (src/history.stet). Putting those details into words is only tested.
-- A call to make, accept, decline or withdraw an offer is refused exactly when the rules forbid it, and otherwise does what was asked. So a withdrawn offer can't be accepted, and a valid one can. Whoever accepts gets an item with exactly the details that her page sent (src/offers.stet).
-- Accepting together gives her each item that her page sent, with exactly those details, and changes no other item. It's refused exactly when none is sent, one is sent twice, or one isn't an offer to her that she could accept singly (src/offers.stet). That the page sends just what she ticked is only tested.
-- An import changes nobody's list, name or last day, and no existing item or offer. It goes ahead only with a plan that has no problem rows, and has the fingerprint that she sent. It then lists each item and makes each offer that the plan asks for, and no different one (src/imports.stet). Working out those items and offers from the paste, and that the preview shows them, are only tested.
-- Taking an item back or retiring it moves just that item, and only from the holder whom the manager saw. An edit moves nothing (src/items.stet). Entering, changing or removing a last day touches nobody else's (src/last_days.stet). When these calls have to succeed is only tested.
+- A history shows each item as it was at the time, so no edit changes what it says that someone accepted, apart from the first release's lines (src/history.stet). That it shows the saved people and time, and how it's worded, are only tested.
+- Making, accepting, declining or withdrawing an offer is refused exactly when the rules in NOTES.md forbid it. Otherwise that offer is made, accepted, declined or withdrawn. So a withdrawn offer can't be accepted, and a valid one can. Whoever accepts gets an item with exactly the details that her page sent (src/offers.stet). That such a call leaves other offers alone is only tested.
+- Accepting together gives her each item that her page sent, with exactly those details, and changes no other item. It's refused exactly when the page sends no offer, the same one twice, or one that isn't to her or that she couldn't accept singly (src/offers.stet). That the page sends just what she ticked is only tested.
+- An import changes nobody's list, name or last day, and no existing item or offer. It works from a plan of items and offers, and goes ahead only if that's the plan that she confirmed, with no problem rows. It then lists each of those items and makes each of those offers (src/imports.stet). That the plan matches the paste and the preview, that nothing else is added, and that a good import goes through, are only tested.
+- Taking an item back or retiring it moves just that item, and only from the holder whom the manager saw. An edit moves nothing (src/items.stet). Entering, changing or removing a last day touches nobody else's (src/last_days.stet). That these go through when they should is only tested.
 - In the list of receivers that's sent to a manager, a person has a date exactly when her last day isn't over and will be within 720 hours. Whoever asks, a date in that list is the saved last day of the account whose address it's beside (src/colleagues.stet). Who is in the list, and that the suggestion and the warning show that date and leave the offer alone, are only tested.
-- A colleague's last day that isn't yet over makes no difference to any query that an employee may call, or to whether and how any of her handovers or reminders is refused (src/privacy.stet).
+- Until a colleague's last day is over, it makes no difference to anything that an employee can look up, or to whether and how her handovers and reminders are refused (src/privacy.stet).
 
 Where the proofs stop:
 - They take Stet's store and sign-in on trust, including that a refused call saves nothing, and that only managers get into an export that takes `Staff`. Two previews with the same SHA-256 fingerprint are taken to be the same.
 - They're about calls that return. A call can still panic, or fail to be saved.
-- They don't cover accounts and roles, and can't tell whether two accounts are one person's.
-- They end at the server's reply, and go by ids. Apart from a receiver's last day, the names, dates, order and counts in a reply aren't proved, and nor is it proved that no row comes twice.
-- The proof about last days compares one call at a time. It doesn't cover timing, mail, signing in, or what a mutation saves for a later reply.
+- They don't cover accounts and roles, and can't tell whether two accounts are one person's. **So a manager can clear herself by inviting a second address of her own, and passing her items to it.**
+- They end at the server's reply, and say which items, offers and people are in it. Except where a rule above says so, they don't cover its names, item details, dates, order or counts, or that no row comes twice. Nor do they cover what a note says.
+- The proof that last days are private looks at one call at a time. It doesn't cover timing, mail, signing in, or what one call saves for a later reply.
 
 ## What's checked at run time
 An item has exactly one holder because its type has room for no other number. That tags are unique, that an item has at most one open offer, that a retired item is on nobody's list, and that whoever makes someone a manager or an admin is saved as the giver, are checked on every change. That an import invites nobody who already has an account is checked on every import. Lengths, and a last day's year, are checked as they come in.
