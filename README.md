@@ -53,7 +53,7 @@ Where the proofs stop:
 - They take Stet's store and sign-in on trust, including that a refused call saves nothing, and that only managers get into an export that takes `Staff`. Two previews with the same SHA-256 fingerprint are taken to be the same.
 - They're about calls that return. A call can still panic, or fail to be saved.
 - They don't cover accounts and roles, and can't tell whether two accounts are one person's. **So a manager can clear herself by inviting a second address of her own, and passing her items to it.**
-- They end at the server's reply, and say which items, offers and people are in it. Except where a rule above says so, they don't cover its names, item details, dates, order or counts, or that no row comes twice. Nor do they cover what a note says.
+- They end at the server's reply. Except where a rule above says so, they don't cover a reply's names, item details, dates, order or counts, or that no row comes twice. Nor do they cover what a note says.
 - The proof that last days are private looks at one call at a time. It doesn't cover timing, mail, signing in, or what one call saves for a later reply.
 
 ## What's checked at run time
