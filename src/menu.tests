@@ -2,7 +2,8 @@
 import test_tabs { BrowserTab, css }
 import server/scenarios
 import ./main { play }
-import ./office { hire }
+import ./office { hire, the_manager }
+import ./roles { Role }
 
 with scenarios, test_tabs
 
@@ -22,5 +23,30 @@ test "Ann gets from her account to her equipment, by mouse or keyboard, and on a
     if each(false, true) { tab.press_in(entry, "enter") } else { tab.click(entry) }
     expect tab.texts(css(".held .item-name")) == ["Pixel PH-1"] and tab.is_visible("Accept LT-1")
     expect current_entries(tab) == ["My equipment 1"]
+  })
+}
+
+// The entries are read from the page, so a new one is pressed too.
+test "every entry opens its screen, from every screen, for everyone who sees it" {
+  set_time_limit(2m)
+  role = Role.all[each(0..Role.all.size)]
+  play(() => {
+    (admin, user) = (the_manager(), hire("Ann", role))
+    var screens: List<Text> = ["/", "/account"]
+    if role != :employee {
+      screens.extend(["/register", "/handovers", "/leavers", "/people"])
+      screens.extend(["/register/{admin.buy("LT-1")}", "/people/{admin.id}"])
+    }
+
+    tab = user.client.open_tab("/")
+    entries = tab.texts(css("header nav a"))
+    expect entries.first() == "My equipment"
+    for screen in screens {
+      for entry in entries {
+        tab.visit(screen)
+        tab.click(css("header nav a", text: entry))
+        expect tab.texts(css("h1")) == [entry] and current_entries(tab) == [entry]
+      }
+    }
   })
 }
