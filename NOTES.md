@@ -9,6 +9,7 @@ Who may see and do what:
 - An **employee** sees what she holds, the offers to and from her, her own history, her own last day, and her colleagues' names and work addresses. She can offer what she holds to a colleague or back to the office, withdraw her offer, and accept or decline one that's made to her.
 - An **office manager** also sees every item, handover and last day. She lists, edits, issues, takes back and retires equipment, answers for the office, and can withdraw anyone's offer. She enters last days, and invites and disables employees. She can't accept or decline for anyone else.
 - An **admin** is an office manager who also gives roles, and can demote or disable other managers and admins.
+- Every entry in the menu opens its screen, for everyone who sees it.
 
 A manager's own affairs:
 - A **second manager** is any other manager or admin who has used her invitation (or needed none), isn't disabled, and whose last day isn't over.

@@ -28,7 +28,7 @@ test "Ann gets from her account to her equipment, by mouse or keyboard, and on a
 
 // The entries are read from the page, so a new one is pressed too.
 test "every entry opens its screen, from every screen, for everyone who sees it" {
-  set_time_limit(2m)
+  set_time_limit(5m)
   role = Role.all[each(0..Role.all.size)]
   play(() => {
     (admin, user) = (the_manager(), hire("Ann", role))

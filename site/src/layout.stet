@@ -39,17 +39,17 @@ pub view Shell(children: view()) in Layout {
         "Who Has It Now"
       </a>
       <nav>
-        <NavLink section="" icon={icons.backpack} label="My equipment" waiting={@waiting.for_me}/>
+        <NavLink to="/" icon={icons.backpack} label="My equipment" waiting={@waiting.for_me}/>
         if @me.is_manager {
-          <NavLink section="register" icon={icons.laptop} label="Register"/>
+          <NavLink to="/register" icon={icons.laptop} label="Register"/>
           <NavLink
-            section="handovers"
+            to="/handovers"
             icon={icons.handshake}
             label="Handovers"
             waiting={@waiting.for_office}
           />
-          <NavLink section="leavers" icon={icons.door_open} label="Leavers"/>
-          <NavLink section="people" icon={icons.users} label="People"/>
+          <NavLink to="/leavers" icon={icons.door_open} label="Leavers"/>
+          <NavLink to="/people" icon={icons.users} label="People"/>
         }
       </nav>
       <div class="row signed-in">
@@ -75,10 +75,10 @@ pub view Shell(children: view()) in Layout {
 }
 
 // `waiting` is how many things in that section need this person's attention.
-view NavLink(section: Str, icon: icons.Drawing, label: Str, waiting: Int = 0) {
-  live is_current = (router.segments().first() else "") == section
+view NavLink(to: Href, icon: icons.Drawing, label: Str, waiting: Int = 0) {
+  live is_current = to.text() == "/{router.segments().first() else ""}"
 
-  <a href="/{section}" aria-current={if @is_current { "page" }}>
+  <a href={to} aria-current={if @is_current { "page" }}>
     <Icon name={icon}/>
     {label}
     if waiting > 0 { <span class="count">"{waiting}"</span> }
