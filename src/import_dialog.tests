@@ -118,6 +118,34 @@ test "a paste with no rows, or nothing new, can't be confirmed" {
   })
 }
 
+test "a quotation mark that joins the heading to later rows stops the import until it's removed" {
+  set_time_limit(2m)
+  play(() => {
+    meg = hire("Meg", :manager)
+    pasted = """
+      Tag,Name,Kind,"Serial
+      LT-21,ThinkPad,Laptop,S1
+      LT-22,MacBook,Laptop,S2
+      MN-21,Dell 27",Monitor,S3
+      PH-21,Pixel,Phone,S4
+      """
+    tab = meg.paste(pasted)
+    tab.click("Preview")
+    expect tab.is_visible("Row 1 runs over several lines. Check its quotation marks.")
+    expect tab.is_disabled(confirm) and meg.client.send(Server.items.list()).is_empty()
+
+    tab.type("Rows", pasted.replace(`"Serial`, "Serial"))
+    tab.click("Preview")
+    expect counts(tab) == "Listed 4, Offers 0, Invitations 0, Skipped 0, Problems 0"
+    expect rows(tab) == [
+      "2 List ThinkPad LT-21 Laptop · Serial S1",
+      "3 List MacBook LT-22 Laptop · Serial S2",
+      `4 List Dell 27" MN-21 Monitor · Serial S3`,
+      "5 List Pixel PH-21 Phone · Serial S4",
+    ]
+  })
+}
+
 test "if the preview is out of date, she's told, and confirms the new one" {
   set_time_limit(2m)
   play(() => {

@@ -40,6 +40,30 @@ test "a heading under an empty row isn't listed as an item" {
     == [Details { tag: "LT-1", name: "Mac" }]
 }
 
+test "a column that's headed by an inch mark doesn't hide the first item" {
+  sizes = "MN-1\tDell P24\tMonitor\tS1\t24\"\nMN-2\tDell P27\tMonitor\tS2\t27\""
+  expect read_rows("Tag\tName\tKind\tSerial\t\"\n{sizes}") fails e
+    and e.message == "Row 1 runs over several lines. Check its quotation marks."
+  expect read_rows("Tag\tName\tKind\tSerial\tSize\n{sizes}") == [
+    Details { tag: "MN-1", name: "Dell P24", kind: :monitor, serial: "S1" },
+    Details { tag: "MN-2", name: "Dell P27", kind: :monitor, serial: "S2" },
+  ]
+}
+
+test "a heading has one line, even if it was meant to have two, or is all that's left" {
+  pasted = each(
+    "\nTag,\"Item\nname\"\nLT-1,Mac",
+    "\rTag,\"Item\rname\"\rLT-1,Mac",
+    "\nTag,\"Name\nMN-1,Dell 27\"",
+  )
+  expect read_rows(pasted) fails e
+    and e.message == "Row 2 runs over several lines. Check its quotation marks."
+}
+
+// The mark to check is in the heading, though it's only on line 3 that the reading goes wrong.
+expect read_rows("Tag,\"Name\nLT-1,Mac\nLT-2,\"Mac\"") fails e
+  and e.message == "Row 1 can't be read. Check its quotation marks."
+
 test "a name isn't split at its own commas" {
   expect read_rows(each("LT-1;Dell, 16 GB, black", `LT-1, "Dell, 16 GB, black"`))
     == [Details { tag: "LT-1", name: "Dell, 16 GB, black", kind: :other }]
