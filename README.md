@@ -10,6 +10,8 @@ A manager or an admin leaves her own items, returns and last day to a second man
 
 **Lines of history that the first release saved don't have the item's details.** They show today's, so an edit still changes how they read. An edit from that time has the old details in its note, and isn't in the holder's own history.
 
+**No cell of an import may have a line break,** even in the heading or a column that's ignored, since that can't be told from a stray quotation mark. Put a two-line heading on one line before you paste it.
+
 NOTES.md has the rules, and what was decided where the brief is silent.
 
 ## Starting it

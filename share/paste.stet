@@ -42,6 +42,16 @@ pub fn Row.cell(self, column: Size?) -> Text {
   csv.unescape_formula(unicode.trim(@cells.get(position) else ""))
 }
 
+// A stray quotation mark swallows whatever comes before the next one. If that may have happened,
+// this returns what to tell the manager.
+pub fn Row.quote_problem(self) -> Text? {
+  if @cells.any(text => text.has('\n') or text.has('\r')) {
+    return "Row {@number} runs over several lines. Check its quotation marks."
+  }
+
+  none
+}
+
 // Returns the rows that aren't empty.
 pub fn split(pasted: Str) -> List<Row> {
   separator = separator_of(pasted)
@@ -51,8 +61,9 @@ pub fn split(pasted: Str) -> List<Row> {
     csv.repair(pasted, separator, csv.Leniency { quotes: :allow_bare, trim_around_quotes: true })
   var reader = csv.reader(repaired, separator), rows = List<Row>()
   while next_row(edit reader) {
-    if reader.row.all(text => text.is_blank()) { continue }
-    rows.push(Row { number: reader.row_number, cells: reader.row })
+    row = Row { number: reader.row_number, cells: reader.row }
+    if row.cells.all(text => text.is_blank()) and row.quote_problem() is none { continue }
+    rows.push(row)
   }
 
   rows
@@ -73,7 +84,7 @@ fn separator_of(pasted: Str) -> csv.Separator {
 }
 
 fn next_row(edit reader: csv.Reader) -> Bool {
-  reader.next() catch problem {
-    fail calls.invalid("Line {problem.line} can't be read. Check its quotation marks.")
+  reader.next() catch _ {
+    fail calls.invalid("Row {reader.row_number} can't be read. Check its quotation marks.")
   }
 }

@@ -19,12 +19,16 @@ pub data Entry {
   serial: Text,
   address: Text,
   holder: Text,
-  has_line_break: Bool,
+  quote_problem: Text?,
 }
 
 pub fn read_entries(pasted: Str, choices: Choices) -> List<Entry> {
   var rows = paste.split(pasted)
-  if choices.has_heading and not rows.is_empty() { _ = rows.remove(0) }
+  if choices.has_heading and not rows.is_empty() {
+    heading = rows.remove(0)
+    if heading.quote_problem() is some(reason) { fail calls.invalid(reason) }
+  }
+
   if rows.is_empty() { fail calls.invalid("Paste at least one row.") }
 
   var used = Set<Size>()
@@ -40,15 +44,12 @@ pub fn read_entries(pasted: Str, choices: Choices) -> List<Entry> {
     serial: row.cell(choices.serial),
     address: row.cell(choices.address),
     holder: row.cell(choices.holder),
-    has_line_break: row.cells.any(text => text.has('\n')),
+    quote_problem: row.quote_problem(),
   })
 }
 
 pub fn Entry.details(self) -> Details {
-  // A quotation mark that's never closed would otherwise swallow the rows after it.
-  if @has_line_break {
-    fail calls.invalid("Row {@number} runs over several lines. Check its quotation marks.")
-  }
+  if @quote_problem is some(reason) { fail calls.invalid(reason) }
 
   tag = Tag.of(@tag) else fail calls.invalid("Row {@number} needs a tag of up to 30 characters.")
   name =

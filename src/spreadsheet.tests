@@ -60,6 +60,9 @@ test "a heading has one line, even if it was meant to have two, or is all that's
     and e.message == "Row 2 runs over several lines. Check its quotation marks."
 }
 
+// Two lines that have only a ditto mark aren't an empty row.
+expect read_rows("LT-1,Mac\n\"\n\"") fails e and e.message.starts_with("Row 2 runs over")
+
 // The mark to check is in the heading, though it's only on line 3 that the reading goes wrong.
 expect read_rows("Tag,\"Name\nLT-1,Mac\nLT-2,\"Mac\"") fails e
   and e.message == "Row 1 can't be read. Check its quotation marks."
