@@ -146,6 +146,27 @@ test "a quotation mark that joins the heading to later rows stops the import unt
   })
 }
 
+test "rows with ditto marks are problems, and don't get another column's serial number" {
+  set_time_limit(2m)
+  play(() => {
+    pasted = """
+      Tag⇥Name⇥Kind⇥Site⇥Serial⇥Bought⇥Supplier
+      LT-31⇥ThinkPad⇥Laptop⇥Leeds⇥S1⇥2024⇥CDW
+      LT-32⇥ThinkPad⇥"⇥"⇥S2⇥2025⇥CDW
+      LT-33⇥ThinkPad⇥Laptop⇥"⇥S3⇥"⇥CDW
+      """
+    tab = hire("Meg", :manager).paste(pasted.replace("⇥", "\t"))
+    tab.type("Serial number", "Column 5: Serial")
+    tab.click("Preview")
+    expect rows(tab) == [
+      "3 Problem Row 3 has a tab inside a cell. Check its quotation marks. ThinkPad LT-32",
+      "4 Problem Row 4 has a tab inside a cell. Check its quotation marks. ThinkPad LT-33",
+      "2 List ThinkPad LT-31 Laptop · Serial S1",
+    ]
+    expect tab.is_disabled(confirm)
+  })
+}
+
 test "if the preview is out of date, she's told, and confirms the new one" {
   set_time_limit(2m)
   play(() => {

@@ -1,5 +1,6 @@
 // What a preview says of each row.
 import server/scenarios { wait }
+import ../share/paste { Choices }
 import ./imports { Counts }
 import ./main { play }
 import ./office { Worker, hire, last_friday, march, the_manager }
@@ -79,6 +80,21 @@ test "so has a bad cell, an item that's on offer, and a receiver who's disabled"
       "7: Row 7 runs over several lines. Check its quotation marks.",
     ]
     expect ann.preview(pasted) fails e and e.kind is :forbidden
+  })
+}
+
+test "ditto marks don't turn a holder's address into a serial number" {
+  play(() => {
+    (meg, ann) = (hire("Meg", :manager), hire("Ann"))
+    choices = Choices { tag: 0, name: 1, kind: 2, serial: 3, address: 4 }
+    dittoed = "LT-2\tDell\t\"\t\"\tann@example.com"
+    expect meg.preview(dittoed, choices).plan.problems.map(problem => problem.reason)
+      == ["Row 1 has a tab inside a cell. Check its quotation marks."]
+    expect meg.import_rows(dittoed, choices) fails e
+      and e.message == "Correct the problem rows first."
+
+    meg.import_rows("LT-2\tDell\tLaptop\tS2\tann@example.com", choices)
+    expect ann.offered() == ["LT-2"]
   })
 }
 

@@ -67,6 +67,20 @@ expect read_rows("LT-1,Mac\n\"\n\"") fails e and e.message.starts_with("Row 2 ru
 expect read_rows("Tag,\"Name\nLT-1,Mac\nLT-2,\"Mac\"") fails e
   and e.message == "Row 1 can't be read. Check its quotation marks."
 
+test "no cell has a tab, even in the heading, an ignored column or a row of just ditto marks" {
+  pasted = each(
+    "\nTag\tName\t\"\t\"\tSerial\nLT-1\tMac",
+    "LT-1\tMac\nLT-2\tMac\tLaptop\tS2\t\"Leeds\tYork\"",
+    "LT-1\tMac\n\"\t\"",
+  )
+  expect read_rows(pasted) fails e
+    and e.message == "Row 2 has a tab inside a cell. Check its quotation marks."
+}
+
+// The third ditto mark is never closed.
+expect read_rows("LT-1\tMac\nLT-2\t\"\t\"\t\"\tS2") fails e
+  and e.message == "Row 2 can't be read. Check its quotation marks."
+
 test "a name isn't split at its own commas" {
   expect read_rows(each("LT-1;Dell, 16 GB, black", `LT-1, "Dell, 16 GB, black"`))
     == [Details { tag: "LT-1", name: "Dell, 16 GB, black", kind: :other }]
