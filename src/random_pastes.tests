@@ -36,8 +36,8 @@ fn confirmable(pasted: Str, has_heading: Bool) -> List<Entry>? {
   entries
 }
 
-test "a paste that can be confirmed shows each of its lines as a row" {
-  (separator, ending, has_heading) = (",", each("\n", "\r\n", "\r"), each(false, true))
+test "a paste that can be confirmed has a row for each line, and a cell for each tab" {
+  (separator, ending, has_heading) = (each(",", "\t"), each("\n", "\r\n", "\r"), each(false, true))
   var dice = random.new(1)
   for _ in 0..5000 {
     var lines = List<Line>()
@@ -55,5 +55,12 @@ test "a paste that can be confirmed shows each of its lines as a row" {
     }
 
     expect entries.map(entry => entry.number) == rows.map(row => row.number)
+
+    // Between quotation marks, a comma is part of its cell.
+    if separator == "," { continue }
+    for index, entry in entries {
+      cells: List<Text> = [entry.tag, entry.name, entry.kind, entry.serial, entry.address]
+      expect cells == List.filled_by(5, column => Text(rows[index].meant(column)))
+    }
   }
 }
