@@ -39,7 +39,7 @@ Equipment:
 Imports:
 - An import does exactly what its confirmed preview showed, or nothing at all. A preview saves and mails nothing, and one with a problem row can't be confirmed.
 - If anything that the preview showed would be different, the manager is told, and has to confirm the new one. Other changes don't stop her.
-- An import that can be confirmed shows every pasted line, apart from empty rows and a one-line heading, as a row of its own.
+- An import that can be confirmed shows every pasted line, apart from empty rows and a one-line heading, as a row of its own. If the paste has tabs, each tab ends a cell.
 - An import never changes anyone's list, an existing account, or an existing item's details.
 
 Leavers:
@@ -73,4 +73,4 @@ Leavers:
 - Addresses ignore case. An unknown one is invited once, as an employee, as it's first spelled, and under the first nonblank holder's name beside it. That name isn't valid if it's too long, or is "the office" in any case, and a later one doesn't take its place. Names beside a known address are ignored.
 - Any other row is a problem, and so is a cell that's missing or too long, each row of a repeated tag, an invalid address, an unknown one with no valid name, a holder's name with no address (except "the office", in any case), and issuing to someone who's disabled or whose last day is over. A row shows one reason at a time.
 - An import is split at tabs if it has any, and otherwise at the comma, semicolon or bar that ends its first cell.
-- No cell may have a line break, even in the heading or a column that's ignored. Such a row is a problem, even if it's otherwise blank, and such a heading stops the preview. So does a row with a quotation mark that opens a cell and doesn't close it. Each time, she's told the row's number and to check its quotation marks.
+- No cell may have a line break or a tab, even in the heading or a column that's ignored. Such a row is a problem, even if it's otherwise blank, and such a heading stops the preview. So does a row with a quotation mark that opens a cell and doesn't close it, as a third ditto mark does. Each time, she's told the row's number and to check its quotation marks.

@@ -10,7 +10,7 @@ A manager or an admin leaves her own items, returns and last day to a second man
 
 **Lines of history that the first release saved don't have the item's details.** They show today's, so an edit still changes how they read. An edit from that time has the old details in its note, and isn't in the holder's own history.
 
-**No cell of an import may have a line break,** even in the heading or a column that's ignored, since that can't be told from a stray quotation mark. Put a two-line heading on one line before you paste it.
+**No cell of an import may have a line break or a tab,** even in the heading or a column that's ignored, since that can't be told from a stray quotation mark. Put a two-line heading on one line before you paste it. **Ditto marks (") can't be noticed in a paste that's split at commas, semicolons or bars.** Between quotation marks those are part of a cell, so two ditto marks in one row join their cells and shift the later ones, and no problem is shown. Fill such cells in, or paste with tabs, where that row is a problem.
 
 NOTES.md has the rules, and what was decided where the brief is silent.
 

@@ -49,6 +49,10 @@ pub fn Row.quote_problem(self) -> Text? {
     return "Row {@number} runs over several lines. Check its quotation marks."
   }
 
+  if @cells.any(text => text.has('\t')) {
+    return "Row {@number} has a tab inside a cell. Check its quotation marks."
+  }
+
   none
 }
 
