@@ -108,6 +108,28 @@ test "the chosen columns are read, in any order" {
   expect entry.details() == Details { tag: "LT-1", name: "Mac", kind: :other, serial: "007" }
 }
 
+fn read_names_first(pasted: Str) -> List<(Text, Text)> {
+  read_entries(pasted, Choices { tag: 1, name: 0 }).map(entry => {
+    details = entry.details()
+    (Text(details.tag), Text(details.name))
+  })
+}
+
+test "an inch mark in the first cell doesn't stop a paste being split" {
+  pasted = each("Dell 27\";MN-1;199,00\nThinkPad;LT-51;899,50", "Dell 27\";MN-1\nThinkPad;LT-51")
+  expect read_names_first(pasted.replace(";", each(";", "|")))
+    == [("MN-1", `Dell 27"`), ("LT-51", "ThinkPad")]
+}
+
+test "a quoted cell keeps its inch mark and its comma, even as the first" {
+  expect read_rows("MN-1\t\"Dell 27\"\"\"\tMonitor")
+    == [Details { tag: "MN-1", name: `Dell 27"`, kind: :monitor }]
+  expect read_rows(`MN-2,"Dell 27"", black",Monitor`)
+    == [Details { tag: "MN-2", name: `Dell 27", black`, kind: :monitor }]
+  expect read_names_first(each("", " ", "\u{feff}", "\r\n") + `"Dell 27"", black";MN-3`)
+    == [("MN-3", `Dell 27", black`)]
+}
+
 // It's the manager who says whether there's a heading.
 expect read_entries("Tag,Luggage tag", Choices { tag: 0, name: 1 }).size == 1
 
