@@ -177,12 +177,15 @@ fn quoted_if_it_has(marks: Str, text: Str) -> Text {
   }
 }
 
-// A tag is quoted if it has any separator, since "A;1,Dell" could mean two things.
+// A tag is quoted if it has any separator, since "A;1,Dell" could mean two things. Only some
+// spreadsheets quote a cell for the sake of an inch mark.
 test "a sheet is read as exactly its items" (
   format: Format,
   has_heading: Bool,
+  quotes_inch_marks: Bool,
   rows: List<DrawnRow>,
 ) {
+  inch_mark = if quotes_inch_marks { `"` } else { "" }
   var lines = List<Text>(), expected = List<Details>()
   for index, row in rows {
     (tag, name) = ("{spell(row.tag, 10)}{index}", spell(row.name, 70))
@@ -191,8 +194,8 @@ test "a sheet is read as exactly its items" (
     if row.follows_gap { lines.push(format.separator) }
     if index == 0 and has_heading { lines.push("Tag{format.separator}Name") }
     var cells: List<Text> = [
-      quoted_if_it_has(`",;|`, tag),
-      quoted_if_it_has(`"` + format.separator.trim(), name),
+      quoted_if_it_has(inch_mark + ",;|", tag),
+      quoted_if_it_has(inch_mark + format.separator.trim(), name),
     ]
     if row.kind is some(kind) { cells.push(kind.label) }
     lines.push(cells.join(format.separator))
