@@ -72,5 +72,5 @@ Leavers:
 - A row whose tag is in the register needs that item's name, ignoring case. It's skipped if it has no address, or that person holds the item or is being offered it, even if she has left. Otherwise it's issued, if it's in stock with no open offer. An import whose rows are all skipped can't be confirmed.
 - Addresses ignore case. An unknown one is invited once, as an employee, as it's first spelled, and under the first nonblank holder's name beside it. That name isn't valid if it's too long, or is "the office" in any case, and a later one doesn't take its place. Names beside a known address are ignored.
 - Any other row is a problem, and so is a cell that's missing or too long, each row of a repeated tag, an invalid address, an unknown one with no valid name, a holder's name with no address (except "the office", in any case), and issuing to someone who's disabled or whose last day is over. A row shows one reason at a time.
-- An import is split at tabs if it has any, and otherwise at the comma, semicolon or bar that ends its first cell.
+- An import is split at tabs if it has any, and otherwise at the comma, semicolon or bar that ends its first cell. In a cell that doesn't begin with a quotation mark, one is an ordinary character.
 - No cell may have a line break or a tab, even in the heading or a column that's ignored. Such a row is a problem, even if it's otherwise blank, and such a heading stops the preview. So does a row with a quotation mark that opens a cell and doesn't close it, as a third ditto mark does. Each time, she's told the row's number and to check its quotation marks.

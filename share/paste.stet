@@ -78,10 +78,16 @@ pub fn split(pasted: Str) -> List<Row> {
 fn separator_of(pasted: Str) -> csv.Separator {
   if pasted.has('\t') { return '\t' }
 
-  var is_quoted = false
-  for byte in pasted.bytes {
-    if byte == '"' { is_quoted = not is_quoted }
-    if byte is ',' | ';' | '|' and not is_quoted { return byte }
+  // Once a cell has text outside quotation marks, a mark is an ordinary character.
+  var is_quoted = false, has_bare_text = false
+  for byte in unicode.trim(pasted).bytes {
+    match byte {
+      '"' if not has_bare_text => is_quoted = not is_quoted
+      _ if is_quoted => continue
+      ',' | ';' | '|' => return byte
+      '\n' | '\r' => has_bare_text = false
+      else => if byte != ' ' { has_bare_text = true }
+    }
   }
 
   ','

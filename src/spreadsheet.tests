@@ -130,6 +130,9 @@ test "a quoted cell keeps its inch mark and its comma, even as the first" {
     == [("MN-3", `Dell 27", black`)]
 }
 
+// If the first row has just one cell, the next row's first cell decides.
+expect paste.split("Size in \"\n \"Dell, black\";MN-3")[1].cells == ["Dell, black", "MN-3"]
+
 // It's the manager who says whether there's a heading.
 expect read_entries("Tag,Luggage tag", Choices { tag: 0, name: 1 }).size == 1
 
