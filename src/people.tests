@@ -47,6 +47,27 @@ test "an admin invites a manager, demotes them, and disables them" with scenario
   })
 }
 
+test "an address that can't be mailed is refused, and stays in the dialog to correct"
+    with scenarios, test_tabs {
+  play(() => {
+    meg = hire("Meg", :manager).client
+    (tab, since) = (meg.open_tab("/people"), checkpoint())
+    tab.click("Invite someone")
+    tab.type("Their name", "Dee")
+    tab.type("Their email", "a%2f?#@example.com")
+    tab.click("Invite")
+    expect tab.is_visible("This isn't a valid address.")
+    expect tab.value("Their name") == "Dee" and tab.value("Their email") == "a%2f?#@example.com"
+    expect meg.send(Server.people.list()).size == 2
+
+    tab.type("Their email", "o'neil+it@example.com")
+    tab.click("Invite")
+    wait(20s)
+    expect tab.count(css("a[aria-label=Dee]")) == 1
+    expect since.outgoing_calls("MAIL o'neil+it@example.com").size == 1
+  })
+}
+
 test "a manager can't give a role, or change their equals or an admin" with scenarios {
   play(() => {
     ((ann, _), _) = (invited("ann", :manager), invited("bo", :manager))
