@@ -17,6 +17,7 @@ A manager's own affairs:
 - She can always withdraw her return, and enter a last day if she has none. With no second manager, she may do all of the above.
 
 Invitations:
+- Nobody new is invited at an address that the app can't mail. People and an import refuse the same addresses. An account that already has such an address is left as it is.
 - A disabled or demoted admin's unused invitations let nobody in as a manager or an admin, until an admin enables them. Each invitee whose present role of manager or admin was last given by her is disabled in the same step, and whoever did it is told their names.
 - Enabling her, or making her an admin again, doesn't enable them. Once enabled, they need a new link.
 

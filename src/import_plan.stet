@@ -2,13 +2,12 @@
 // ids, so two plans differ only if the manager could see it.
 import calls
 import json { Json }
-import smtp
 import unicode
-import server/account as sign_in
 import server/backend { User }
 import server/members { Member, Members }
 import ./access
 import ./account
+import ./account_mail
 import ./shown
 import ./spreadsheet { Entry }
 import ./state { Details, Item, State, UserName, WorkingDay }
@@ -148,12 +147,9 @@ fn newcomer(sheet: Sheet, entry: Entry) -> Receiver? {
     fail calls.invalid("This holder needs an address.")
   }
 
-  // The accounts take some addresses that can't be mailed.
   key = address_key(entry.address)
   email = sheet.first_spellings.get(key) else panic("the sheet has every entry")
-  if not sign_in.is_email(email) or smtp.Address.parse_international(email) is none {
-    fail calls.invalid("This isn't a valid address.")
-  }
+  account_mail.check_address(email)
 
   name = UserName.of(sheet.first_names.get(key) else "")
     else fail calls.invalid("A new person needs a name of up to 100 characters.")

@@ -5,7 +5,6 @@ import json
 import sha256
 import server/backend { After, Now, Staff, Tx, User }
 import server/members { Members }
-import server/password_reset
 import ../share/paste { Choices }
 import ./account_mail
 import ./history
@@ -71,7 +70,7 @@ inline fn invite_all(manager: Staff, edit db: State, edit tx: Tx, people: [Recei
   for person in people {
     invariant keeps_names(old db, db)
 
-    member = password_reset.invite(edit tx, person.email, members.as_staff(manager), database)
+    member = account_mail.invite(manager, edit tx, person.email)
     db.names.insert(member.id, person.name)  // Unlike `put`, this panics if the account isn't new.
   }
 }

@@ -7,7 +7,6 @@
 import calls { Edit }
 import server/backend { After, Now, Staff, Tx, User }
 import server/members
-import server/password_reset
 import server/saved_state { Database }
 import ./access
 import ./account { UserName }
@@ -116,7 +115,7 @@ data Invitation { name: UserName, email: Text, role: Role }
 Invitation is backend.Change {
   fn save(self, staff: Staff, edit db: State, edit tx: Tx) {
     if @role is not :employee { roles.check_at_least(staff.role, :admin) }
-    member = password_reset.invite(edit tx, @email, members.as_staff(staff), database)
+    member = account_mail.invite(staff, edit tx, @email)
     give_role(staff, edit db, edit tx, member.id, @role)
     db.names.put(member.id, @name)
   }
@@ -135,7 +134,7 @@ NewLink is backend.Change {
   fn save(self, staff: Staff, edit _db: State, edit tx: Tx) {
     member = tx.members.get(@id) else fail calls.not_found("That person isn't on the staff list.")
     if not member.invited { fail calls.invalid("They've already used their invitation.") }
-    _ = password_reset.invite(edit tx, member.name, members.as_staff(staff), database)
+    _ = account_mail.invite(staff, edit tx, member.name)
   }
 }
 

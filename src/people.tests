@@ -68,6 +68,17 @@ test "an address that can't be mailed is refused, and stays in the dialog to cor
   })
 }
 
+test "only a new address has to be one that can be mailed" with scenarios {
+  settings: [Str] = ["ADMIN_EMAIL=a%b@example.com", "ADMIN_PASSWORD=a-password", "SMTP=log"]
+  scenarios.run(main.main, settings: settings, () => {
+    admin = signed_in("a%b")
+    expect admin.send(Server.people.invite("Al", "A%B@example.com", :employee)) fails e
+      and e.code == "taken"
+    expect admin.send(Server.people.invite("Al", "a%c@example.com", :employee)) fails e
+      and e.message == "This isn't a valid address."
+  })
+}
+
 test "a manager can't give a role, or change their equals or an admin" with scenarios {
   play(() => {
     ((ann, _), _) = (invited("ann", :manager), invited("bo", :manager))
