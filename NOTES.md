@@ -1,7 +1,7 @@
 # Notes
 
 ## Open questions
-1. **Should an employee be warned too?** The ticket asks for the date under "Pass to a colleague", which employees also use, but colleagues can't find out a last day before it's over. That rule stands, so only managers and admins get the date and the warning, and an employee's dialog is as it was. Even a warning with no date would tell her who's leaving. To warn employees, that rule would have to go, along with the promise under "Someone is leaving" that only the leaver and the managers see the date.
+There are none.
 
 ## Rules that always hold
 Who may see and do what:
@@ -48,7 +48,7 @@ Leavers:
 - Only an admin enters or changes another manager's or admin's last day, even if that person is disabled or only invited. Any manager can remove it.
 - A leaver shows as cleared exactly when she holds nothing and has no open offers in either direction.
 - Nobody is offered or accepts equipment once her last day is over. She can still pass on, return and decline.
-- Colleagues can't find out my last day before it's over.
+- Colleagues can't find out my last day before it's over. So an employee gets no date or warning when she passes an item to me.
 - A warning that a receiver is leaving soon never stops or changes an offer.
 - A date that's shown is that person's saved last day, and never a namesake's.
 

@@ -59,16 +59,19 @@ Where the proofs stop:
 - The proof that last days are private looks at one call at a time. It doesn't cover timing, mail, signing in, or what one call saves for a later reply.
 
 ## What's checked at run time
-An item has exactly one holder because its type has room for no other number. That tags are unique, that an item has at most one open offer, that a retired item is on nobody's list, and that whoever makes someone a manager or an admin is saved as the giver, are checked on every change. That an import invites nobody who already has an account is checked on every import. Lengths, and a last day's year, are checked as they come in.
+An item has exactly one holder because its type has room for no other number. That tags are unique, that an item has at most one open offer, that a retired item is on nobody's list, and that whoever makes someone a manager or an admin is saved as the giver, are checked on every change. That an import invites nobody who already has an account is checked on every import. That a new address can be mailed is checked on every invitation, and the compiler lets only that one function invite. Lengths, and a last day's year, are checked as they come in.
 
 ## What's only tested
 - The rest of what's allowed, and of each reply. The server is compared with a plain model over random handovers, one-row imports, acceptances together, reminders, edits, take-backs, retirements, last days that pass and accounts that are disabled. Other tests cover races, old screens, lost replies and crashes.
 - That a take-back, a retirement or a restore is refused after any change that its screen hasn't shown, and that an invitation isn't withdrawn while something is on offer to the invitee.
 - That a disabled or demoted admin's unused invitations let nobody in. Accounts are compared with a plain model over random invitations, changes of role, disabling and enabling.
 - What an import makes of each row, whom it invites, and that it leaves roles and links alone. Previews of random pastes are compared with a plain model, and what's then saved with the preview.
+- That an import which can be confirmed has a row for each pasted line, and a cell for each tab. Random sheets with stray quotation marks are either stopped or read as they look.
+- Which addresses can be mailed. People and imports are tried with random ones, and whoever is added has to get one invitation. A relay can still refuse an address.
 - Working out the moment at which a last day ends, and which tags or addresses count as the same.
 - That a person's history shows her latest 20 events, and an item's shows them all, each with its actor's work address.
 - That an employee can't learn of other people's equipment from a count or a refusal, or of their last days over several calls. Last days are also private rows, which the compiler lets only two functions read.
+- That every entry in the menu opens its screen, from every screen and for each role.
 - What the screens show, mail, export and accounts. The largest import that's tested has 5,000 items for 500 new people. One that's too large for a request, which may have 2 MB and use 256 MiB of memory, is refused whole.
 
 ## Reading the code
