@@ -1,7 +1,7 @@
 # Notes
 
 ## Open questions
-There are none.
+1. **Should an address such as zoë@example.com be allowed?** An import invites it, and the mail is sent, but the browser's email field refuses the ë, so she can't sign in, and can't be invited under People. Either imports refuse such addresses, or the forms take them. The second changes how everyone signs in, since that field can also respell a domain such as müller.de, and the accounts count the two spellings as two people.
 
 ## Rules that always hold
 Who may see and do what:
@@ -17,7 +17,7 @@ A manager's own affairs:
 - She can always withdraw her return, and enter a last day if she has none. With no second manager, she may do all of the above.
 
 Invitations:
-- Nobody new is invited at an address that the app can't mail. People and an import refuse the same addresses. An account that already has such an address is left as it is.
+- Nobody new is invited at an address that the app can't mail. People refuses every new address that an import would. An account that already has such an address is left as it is.
 - A disabled or demoted admin's unused invitations let nobody in as a manager or an admin, until an admin enables them. Each invitee whose present role of manager or admin was last given by her is disabled in the same step, and whoever did it is told their names.
 - Enabling her, or making her an admin again, doesn't enable them. Once enabled, they need a new link.
 
@@ -74,4 +74,4 @@ Leavers:
 - Addresses ignore case. An unknown one is invited once, as an employee, as it's first spelled, and under the first nonblank holder's name beside it. That name isn't valid if it's too long, or is "the office" in any case, and a later one doesn't take its place. Names beside a known address are ignored.
 - Any other row is a problem, and so is a cell that's missing or too long, each row of a repeated tag, an invalid address, an unknown one with no valid name, a holder's name with no address (except "the office", in any case), and issuing to someone who's disabled or whose last day is over. A row shows one reason at a time.
 - An import is split at tabs if it has any, and otherwise at the comma, semicolon or bar that ends its first cell. In a cell that doesn't begin with a quotation mark, one is an ordinary character.
-- No cell may have a line break or a tab, even in the heading or a column that's ignored. Such a row is a problem, even if it's otherwise blank, and such a heading stops the preview. So does a row with a quotation mark that opens a cell and doesn't close it, as a third ditto mark does. Each time, she's told the row's number and to check its quotation marks.
+- No cell may have a line break or a tab, even in the heading or a column that's ignored. Such a row is a problem, even if it's otherwise blank, and such a heading stops the preview. A quotation mark that opens a cell and is never properly closed, such as a third ditto mark, stops the preview too. Each time, she's told the row's number and to check its quotation marks.

@@ -66,7 +66,7 @@ An item has exactly one holder because its type has room for no other number. Th
 - That a take-back, a retirement or a restore is refused after any change that its screen hasn't shown, and that an invitation isn't withdrawn while something is on offer to the invitee.
 - That a disabled or demoted admin's unused invitations let nobody in. Accounts are compared with a plain model over random invitations, changes of role, disabling and enabling.
 - What an import makes of each row, whom it invites, and that it leaves roles and links alone. Previews of random pastes are compared with a plain model, and what's then saved with the preview.
-- That an import which can be confirmed has a row for each pasted line, and a cell for each tab. Random sheets with stray quotation marks are either stopped or read as they look.
+- That an import which can be confirmed has a row for each pasted line, and a cell for each tab. Random sheets with stray quotation marks have to be read that way, or stopped.
 - Which addresses can be mailed. People and imports are tried with random ones, and whoever is added has to get one invitation. A relay can still refuse an address.
 - Working out the moment at which a last day ends, and which tags or addresses count as the same.
 - That a person's history shows her latest 20 events, and an item's shows them all, each with its actor's work address.
