@@ -69,7 +69,7 @@ An item has exactly one holder because its type has room for no other number. Th
 - That an import which can be confirmed has a row for each pasted line, and a cell for each tab. Random sheets with stray quotation marks have to be read that way, or stopped.
 - Which addresses can be mailed. People and imports are tried with random ones, and whoever is added has to get one invitation. A relay can still refuse an address.
 - Working out the moment at which a last day ends, and which tags or addresses count as the same.
-- That a person's history shows her latest 20 events, and an item's shows them all, each with its actor's work address.
+- That a person's history shows her latest 20 events, edits included, and an item's shows them all, each with its actor's work address.
 - That an employee can't learn of other people's equipment from a count or a refusal, or of their last days over several calls. Last days are also private rows, which the compiler lets only two functions read.
 - That every entry in the menu opens its screen, from every screen and for each role.
 - What the screens show, mail, export and accounts. The largest import that's tested has 5,000 items for 500 new people. One that's too large for a request, which may have 2 MB and use 256 MiB of memory, is refused whole.
