@@ -2,7 +2,7 @@ import server/access_test { Customer }
 import server/scenarios { anonymous, wait }
 import server/two_worlds
 import ./main { play }
-import ./office { Worker, hire, march, the_manager }
+import ./office { Worker, hire, march, the_admin }
 import ./people { invited }
 import ./offers
 import ./last_days
@@ -24,13 +24,14 @@ test "each route keeps users apart" with scenarios {
 test "colleagues can't tell what someone has been issued" with scenarios {
   set_time_limit(5m)
   two_worlds.run(play, worlds => {
-    (meg, ann, bo) = (the_manager(), hire("Ann"), hire("Bo"))
-    (laptop, phone, bos_laptop) = (meg.buy("LT-1"), meg.buy("PH-1", "Pixel"), meg.equip(bo, "LT-2"))
+    (admin, ann, bo) = (the_admin(), hire("Ann"), hire("Bo"))
+    (laptop, phone, bos_laptop) =
+      (admin.buy("LT-1"), admin.buy("PH-1", "Pixel"), admin.equip(bo, "LT-2"))
     _ = worlds.secretly_either(
       owner: ann.client,
       outsiders: [bo.client, anonymous()],
-      () => meg.client.post_call(Server.offers.issue(laptop, ann.id, "")),
-      () => meg.client.post_call(Server.offers.issue(phone, ann.id, "")),
+      () => admin.client.post_call(Server.offers.issue(laptop, ann.id, "")),
+      () => admin.client.post_call(Server.offers.issue(phone, ann.id, "")),
     )
     probe_with_offer(bo, bos_laptop, ann)
   })
@@ -40,13 +41,13 @@ test "colleagues can't tell what someone has been issued" with scenarios {
 test "colleagues can't tell whether someone is returning an item or passing it on" with scenarios {
   set_time_limit(5m)
   two_worlds.run(play, worlds => {
-    (meg, ann, bo) = (the_manager(), hire("Ann"), hire("Bo"))
-    (laptop, bos_laptop) = (meg.equip(ann, "LT-1"), meg.equip(bo, "LT-2"))
+    (admin, ann, bo) = (the_admin(), hire("Ann"), hire("Bo"))
+    (laptop, bos_laptop) = (admin.equip(ann, "LT-1"), admin.equip(bo, "LT-2"))
     _ = worlds.secretly_either(
       owner: ann.client,
       outsiders: [bo.client, anonymous()],
       () => ann.client.post_call(Server.offers.give_back(laptop, "")),
-      () => ann.client.post_call(Server.offers.pass_on(laptop, meg.id, "")),
+      () => ann.client.post_call(Server.offers.pass_on(laptop, admin.id, "")),
     )
     probe_with_offer(bo, bos_laptop, ann)
   })
@@ -55,12 +56,12 @@ test "colleagues can't tell whether someone is returning an item or passing it o
 test "colleagues can't tell that someone is leaving" with scenarios {
   set_time_limit(5m)
   two_worlds.run(play, worlds => {
-    (meg, ann, bo) = (the_manager(), hire("Ann"), hire("Bo"))
-    laptop = meg.equip(bo, "LT-1")
+    (admin, ann, bo) = (the_admin(), hire("Ann"), hire("Bo"))
+    laptop = admin.equip(bo, "LT-1")
     _ = worlds.secretly(
       owner: ann.client,
       outsiders: [bo.client, anonymous()],
-      () => meg.client.post_call(Server.last_days.add("UTC", ann.id, march(19))),
+      () => admin.client.post_call(Server.last_days.add("UTC", ann.id, march(19))),
     )
     probe_with_offer(bo, laptop, ann)
   })
@@ -75,8 +76,8 @@ fn probe_with_offer(outsider: Worker, item_id: Str, receiver: Worker) {
   outsider.withdraw(offer)
 
   // The test tries its own variations on a call only if one has worked.
-  meg = the_manager()
-  outsider.accept_together([meg.issue(meg.buy("HS-1"), outsider)])
+  admin = the_admin()
+  outsider.accept_together([admin.issue(admin.buy("HS-1"), outsider)])
 }
 
 // List what a lower role may use after `except`, so that a route that's added later is refused too.
@@ -88,7 +89,7 @@ const only_for_admins = """
 // This is called for each of two employees, on one server. Each holds items, and has an open offer
 // in each direction.
 fn set_up_users(name: Str) -> Customer {
-  (admin, user, signed_out) = (the_manager(), hire(name), hire("old-{name}").client)
+  (admin, user, signed_out) = (the_admin(), hire(name), hire("old-{name}").client)
   expect signed_out.post("/_calls/sign_out", "").status() == 204
   (manager, leaver) = (hire("manager-{name}", :manager), hire("left-{name}", :manager))
 

@@ -1,7 +1,7 @@
 // Whose last day comes with the list of receivers, and for whom.
 import server/scenarios { wait }
 import ./main { play }
-import ./office { Worker, hire, last_friday, march, the_manager }
+import ./office { Worker, hire, last_friday, march, the_admin }
 import ./last_days
 
 with scenarios
@@ -15,23 +15,23 @@ fn Worker.receivers(self) -> List<Text> {
 
 test "someone is leaving soon from 720 hours before her last day is over, wherever it ends" {
   play(() => {
-    (meg, ann, bo) = (the_manager(), hire("Ann"), hire("Bo"))
-    meg.set_last_day(ann, march(31))
-    meg.client.send(Server.last_days.add("Asia/Tokyo", bo.id, march(31)))
+    (admin, ann, bo) = (the_admin(), hire("Ann"), hire("Bo"))
+    admin.set_last_day(ann, march(31))
+    admin.client.send(Server.last_days.add("Asia/Tokyo", bo.id, march(31)))
     wait(5h + 55m)
-    expect meg.receivers() == ["Admin", "Ann", "Bo"]
+    expect admin.receivers() == ["Admin", "Ann", "Bo"]
     wait(10m)  // It's now just past midnight in Tokyo.
-    expect meg.receivers() == ["Admin", "Ann", "Bo 2027-03-31"]
+    expect admin.receivers() == ["Admin", "Ann", "Bo 2027-03-31"]
     wait(8h + 50m)
-    expect meg.receivers() == ["Admin", "Ann", "Bo 2027-03-31"]
+    expect admin.receivers() == ["Admin", "Ann", "Bo 2027-03-31"]
     wait(10m)
-    expect meg.receivers() == ["Admin", "Ann 2027-03-31", "Bo 2027-03-31"]
+    expect admin.receivers() == ["Admin", "Ann 2027-03-31", "Bo 2027-03-31"]
   })
 }
 
 test "managers and admins get everyone's date, and an employee only her own" {
   play(() => {
-    (admin, meg) = (the_manager(), hire("Meg", :manager))
+    (admin, meg) = (the_admin(), hire("Meg", :manager))
     (ann, bo, cy) = (hire("Ann"), hire("Bo"), hire("Cy"))
     admin.set_last_day(ann, march(5))
     admin.set_last_day(meg, march(9))

@@ -2,25 +2,25 @@
 import test_tabs { css }
 import server/scenarios
 import ./main { play }
-import ./office { hire, march, the_manager }
+import ./office { hire, march, the_admin }
 
 with scenarios, test_tabs
 
 test "a stray click beside a dialog doesn't throw away what was typed in it" {
   set_time_limit(2m)
   play(() => {
-    (meg, ann) = (the_manager(), hire("Ann"))
-    laptop = meg.equip(meg, "LT-1")
-    _ = meg.issue(meg.buy("LT-2"), meg)
-    meg.set_last_day(ann, march(5))
-    tab = meg.client.open_tab("/")
+    (admin, ann) = (the_admin(), hire("Ann"))
+    laptop = admin.equip(admin, "LT-1")
+    _ = admin.issue(admin.buy("LT-2"), admin)
+    admin.set_last_day(ann, march(5))
+    tab = admin.client.open_tab("/")
     forms: List<(Text, Text, Text)> = [
       ("/register", "Import", "Rows"),
       ("/register", "Add an item", "Asset tag"),
       ("/register/{laptop}", "Edit", "Asset tag"),
       ("/register/{laptop}", "Take back", "Reason"),
       ("/register/{laptop}", "Retire", "Reason"),
-      ("/register/{meg.buy("LT-3")}", "Issue", "Note (optional)"),
+      ("/register/{admin.buy("LT-3")}", "Issue", "Note (optional)"),
       ("/", "Pass on LT-1", "Note (optional)"),
       ("/", "Return LT-1", "Note (optional)"),
       ("/", "Decline LT-2", "Reason (optional)"),

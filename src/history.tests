@@ -3,7 +3,7 @@ import test_tabs { css }
 import server/scenarios { checkpoint, kill, start, wait }
 import ./account { address_of }
 import ./main { play }
-import ./office { Worker, hire, the_manager }
+import ./office { Worker, hire, the_admin }
 import ./people
 import ./items
 
@@ -13,10 +13,10 @@ fn summary(worker: Worker) -> List<Text> {
 
 test "each person's history has their own handovers, newest first" with scenarios {
   play(() => {
-    (meg, ann, bo, cy) = (the_manager(), hire("Ann"), hire("Bo"), hire("Cy"))
-    laptop = meg.equip(ann, "LT-1")
+    (admin, ann, bo, cy) = (the_admin(), hire("Ann"), hire("Bo"), hire("Cy"))
+    laptop = admin.equip(ann, "LT-1")
     bo.decline(ann.pass_on(laptop, bo))
-    meg.withdraw(ann.pass_on(laptop, cy))
+    admin.withdraw(ann.pass_on(laptop, cy))
     expect summary(bo) == ["Bo declined", "Ann offered"]
     expect summary(cy) == ["Admin withdrawn", "Ann offered"]
     expect summary(ann) == summary(cy) + summary(bo) + ["Ann accepted", "Admin offered"]
@@ -25,21 +25,21 @@ test "each person's history has their own handovers, newest first" with scenario
 
 test "a person's history has her latest 20 events, and an item's has them all" with scenarios {
   play(() => {
-    (meg, ann, bo) = (the_manager(), hire("Ann"), hire("Bo"))
-    laptop = meg.equip(ann, "LT-1")
+    (admin, ann, bo) = (the_admin(), hire("Ann"), hire("Bo"))
+    laptop = admin.equip(ann, "LT-1")
     for n in 1..=11 { bo.decline(ann.pass_on(laptop, bo, "Try {n}")) }
 
     recent = bo.client.send(Server.history.mine())
     expect recent.size == 20 and recent[1].note == "Try 11" and recent[19].note == "Try 2"
-    expect meg.client.send(Server.people.one(bo.id)).events == recent
-    expect meg.client.send(Server.items.one(laptop)).events.size == 25
+    expect admin.client.send(Server.people.one(bo.id)).events == recent
+    expect admin.client.send(Server.items.one(laptop)).events.size == 25
   })
 }
 
 test "a manager who takes a colleague's name is still known by her address"
     with scenarios, test_tabs {
   play(() => {
-    (admin, meg, _) = (the_manager(), hire("Meg", :manager), hire("Bo"))
+    (admin, meg, _) = (the_admin(), hire("Meg", :manager), hire("Bo"))
     laptop = admin.buy("LT-4")
     meg.retire(laptop)
     _ = meg.client.send(Server.people.rename(meg.id, Edit.of("Meg", "Bo")))
@@ -51,7 +51,7 @@ test "a manager who takes a colleague's name is still known by her address"
 test "every kind of line has its actor's address, even if all are called alike and have gone"
     with scenarios, test_tabs {
   play(() => {
-    (admin, meg, ann, bo) = (the_manager(), hire("Meg", :manager), hire("Ann"), hire("Bo"))
+    (admin, meg, ann, bo) = (the_admin(), hire("Meg", :manager), hire("Ann"), hire("Bo"))
     laptop = meg.equip(ann, "LT-1")
     bo.decline(ann.pass_on(laptop, bo))
     meg.withdraw(ann.give_back(laptop))
@@ -109,12 +109,12 @@ test "an edit doesn't change what anyone accepted, and only the holder is shown 
 
 test "an edit's line has just what changed, and no mail is sent" with scenarios, test_tabs {
   play(() => {
-    (meg, ann) = (the_manager(), hire("Ann"))
-    item_id = meg.equip(ann, "HS-1", "Jabra", :headset)
+    (admin, ann) = (the_admin(), hire("Ann"))
+    item_id = admin.equip(ann, "HS-1", "Jabra", :headset)
     wait(1m)
     since = checkpoint()
-    meg.set_details(item_id, Details { tag: "PH-1", name: "Pixel", kind: :phone, serial: "X9" })
-    meg.set_details(item_id, Details { tag: "PH-1", name: "Pixel", kind: :phone })
+    admin.set_details(item_id, Details { tag: "PH-1", name: "Pixel", kind: :phone, serial: "X9" })
+    admin.set_details(item_id, Details { tag: "PH-1", name: "Pixel", kind: :phone })
     expect own_lines(ann)[0..2] == [
       "Pixel (PH-1): Admin changed the serial number from X9 to (blank)",
       "Jabra (HS-1): Admin changed the tag from HS-1 to PH-1, the name from Jabra to Pixel, the kind from Headset to Phone and the serial number from (blank) to X9",

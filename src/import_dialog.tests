@@ -5,7 +5,7 @@ import ./imports { office_sheet, two_rows }
 import ./items
 import ./leavers
 import ./main { play }
-import ./office { Worker, hire, march, the_manager }
+import ./office { Worker, hire, march, the_admin }
 
 with scenarios, test_tabs
 
@@ -70,11 +70,11 @@ test "she names the columns, reads each row's outcome, and confirms" {
 test "problems come first and block the import, and her paste and choices stay to correct" {
   set_time_limit(2m)
   play(() => {
-    (meg, ann) = (the_manager(), hire("Ann"))
-    _ = (meg.equip(ann, "LT-1"), meg.buy("LT-2"), meg.buy("LT-3"))
+    (admin, ann) = (the_admin(), hire("Ann"))
+    _ = (admin.equip(ann, "LT-1"), admin.buy("LT-2"), admin.buy("LT-3"))
     good = "LT-1,thinkpad,ann@example.com,\nLT-2,thinkpad,ann@example.com\nLT-3,thinkpad\n"
       + List.filled_by(30, n => "MN-{n},Dell\n").join("")
-    tab = meg.paste("{good}PH-1,,,Al")
+    tab = admin.paste("{good}PH-1,,,Al")
     preview_with_holders(tab)
     expect counts(tab) == "Listed 30, Offers 1, Invitations 0, Skipped 2, Problems 1"
     expect rows(tab)[..4] == [
@@ -90,14 +90,14 @@ test "problems come first and block the import, and her paste and choices stay t
     tab.type("Rows", "{good}PH-1,Pixel")
     tab.click("Preview")
     tab.click(confirm)
-    expect ann.offered() == ["LT-2"] and meg.client.send(Server.items.list()).size == 34
+    expect ann.offered() == ["LT-2"] and admin.client.send(Server.items.list()).size == 34
   })
 }
 
 test "the first choices follow the paste, and a change to either needs a new preview" {
   set_time_limit(2m)
   play(() => {
-    tab = the_manager().paste("Tag\tName\tKind\tSerial\tWho\nLT-1\tMac\tlaptop\t007\tAnn")
+    tab = the_admin().paste("Tag\tName\tKind\tSerial\tWho\nLT-1\tMac\tlaptop\t007\tAnn")
     tab.click("Preview")
     expect rows(tab) == ["2 List Mac LT-1 Laptop · Serial 007"] and not tab.is_disabled(confirm)
     if each(false, true) { tab.type("Rows", "LT-2,Mac") } else { tab.type("Serial number", "None") }
@@ -108,8 +108,8 @@ test "the first choices follow the paste, and a change to either needs a new pre
 test "a paste with no rows, or nothing new, can't be confirmed" {
   set_time_limit(2m)
   play(() => {
-    meg = the_manager()
-    (_, tab) = (meg.buy("LT-1"), meg.paste("Tag,Name"))
+    admin = the_admin()
+    (_, tab) = (admin.buy("LT-1"), admin.paste("Tag,Name"))
     tab.click("Preview")
     expect tab.has_text(css("dialog"), "Paste at least one row.") and tab.is_disabled(confirm)
     tab.type("Rows", "LT-1,ThinkPad")
@@ -170,7 +170,7 @@ test "rows with ditto marks are problems, and don't get another column's serial 
 test "if the preview is out of date, she's told, and confirms the new one" {
   set_time_limit(2m)
   play(() => {
-    (admin, meg, ann) = (the_manager(), hire("Meg", :manager), hire("Ann"))
+    (admin, meg, ann) = (the_admin(), hire("Meg", :manager), hire("Ann"))
     tab = meg.paste(two_rows)
     preview_with_holders(tab)
     admin.set_last_day(ann, march(31).plus_days(9) else panic("that's a date"))
@@ -191,7 +191,7 @@ test "a problem in row 4,990 of 5,000 is the first row that she's shown" {
       "LT-{n + 1},{if n + 1 == 4990 { "" } else { "Mac" }},p{n / 10}@example.com,Pat"
     })
 
-    tab = the_manager().paste(lines.join("\n"))
+    tab = the_admin().paste(lines.join("\n"))
     preview_with_holders(tab)
     expect counts(tab) == "Listed 4,999, Offers 4,999, Invitations 500, Skipped 0, Problems 1"
     expect rows(tab)[0].starts_with("4990 Problem Row 4990 needs a name")

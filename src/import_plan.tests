@@ -3,7 +3,7 @@ import server/scenarios { wait }
 import ../share/paste { Choices }
 import ./imports { Counts }
 import ./main { play }
-import ./office { Worker, hire, last_friday, march, the_manager }
+import ./office { Worker, hire, last_friday, march, the_admin }
 import ./items
 import ./people
 
@@ -58,9 +58,9 @@ const nine_problems = """
 
 test "so has a bad cell, an item that's on offer, and a receiver who's disabled" {
   play(() => {
-    (meg, ann, bo) = (the_manager(), hire("Ann"), hire("Bo"))
-    _ = (meg.issue(meg.buy("LT-1"), bo), meg.buy("LT-2"))
-    meg.disable(bo.id)
+    (admin, ann, bo) = (the_admin(), hire("Ann"), hire("Bo"))
+    _ = (admin.issue(admin.buy("LT-1"), bo), admin.buy("LT-2"))
+    admin.disable(bo.id)
     pasted = """
       LT-1,ThinkPad,ann@example.com
       LT-2,ThinkPad,bo@example.com
@@ -71,7 +71,7 @@ test "so has a bad cell, an item that's on offer, and a receiver who's disabled"
       LT-5,ThinkPad,,,"two
       lines"
       """
-    expect meg.problems(pasted) == [
+    expect admin.problems(pasted) == [
       "1: It's on offer to Bo.",
       "2: Bo's account is disabled.",
       "4: Row 4 needs a name of up to 80 characters.",
@@ -100,31 +100,32 @@ test "ditto marks don't turn a holder's address into a serial number" {
 
 test "a row that asks for nothing new is skipped, even if its item is retired or its holder gone" {
   play(() => {
-    (meg, ann) = (the_manager(), hire("Ann"))
-    _ = (meg.equip(ann, "LT-1"), meg.issue(meg.buy("LT-2"), ann), meg.equip(ann, "LT-3"))
-    meg.retire(meg.buy("LT-4"))
-    meg.set_last_day(ann, last_friday())
-    meg.disable(ann.id)
+    (admin, ann) = (the_admin(), hire("Ann"))
+    _ = (admin.equip(ann, "LT-1"), admin.issue(admin.buy("LT-2"), ann), admin.equip(ann, "LT-3"))
+    admin.retire(admin.buy("LT-4"))
+    admin.set_last_day(ann, last_friday())
+    admin.disable(ann.id)
     hers = Outcome.already_theirs(Receiver { name: "Ann", email: "ann@example.com", is_new: false })
     pasted = "lt-1,THINKPAD,ANN@example.com\nLT-2,ThinkPad,ann@example.com\n"
       + "LT-3,ThinkPad,,The Office\nLT-4,ThinkPad"
-    expect meg.outcomes(pasted) == [hers, hers, :already_listed, :already_listed]
-    expect meg.preview(pasted).plan.rows[0].details == Details { tag: "LT-1", name: "ThinkPad" }
+    expect admin.outcomes(pasted) == [hers, hers, :already_listed, :already_listed]
+    expect admin.preview(pasted).plan.rows[0].details == Details { tag: "LT-1", name: "ThinkPad" }
   })
 }
 
 test "a new person has the first name that goes with her address, which has to be valid" {
   play(() => {
-    (meg, long_name) = (the_manager(), "n".repeat(101))
+    (admin, long_name) = (the_admin(), "n".repeat(101))
     zoe = Outcome.listed_and_issued(Receiver {
       name: "Zoë",
       email: "zoë@example.com",
       is_new: true,
     })
 
-    expect meg.outcomes("1,Mac,zoë@example.com\n2,Mac,ZOË@example.com,Zoë\n3,Mac,Zoë@example.com,Z")
-      == [zoe, zoe, zoe]
-    expect meg.problems("1,Mac,cy@example.com,{long_name}\n2,Mac,cy@example.com,Cy").size == 2
+    expect admin.outcomes(
+      "1,Mac,zoë@example.com\n2,Mac,ZOË@example.com,Zoë\n3,Mac,Zoë@example.com,Z"
+    ) == [zoe, zoe, zoe]
+    expect admin.problems("1,Mac,cy@example.com,{long_name}\n2,Mac,cy@example.com,Cy").size == 2
   })
 }
 
@@ -153,18 +154,18 @@ test "the office can't be a new person's name, and is ignored beside a known add
 
 test "a known address keeps its name, and shows a last day until that's over" {
   play(() => {
-    meg = the_manager()
-    meg.set_last_day(meg, march(1))
+    admin = the_admin()
+    admin.set_last_day(admin, march(1))
     pasted = "1,Mac,ADMIN@example.com,{"n".repeat(101)}"
-    admin = Receiver {
+    receiver = Receiver {
       name: "Admin",
       email: "admin@example.com",
       is_new: false,
       coming_last_day: march(1),
     }
 
-    expect meg.outcomes(pasted) == [:listed_and_issued(admin)]
+    expect admin.outcomes(pasted) == [:listed_and_issued(receiver)]
     wait(15h)
-    expect meg.problems(pasted) == ["1: Admin's last day is over."]
+    expect admin.problems(pasted) == ["1: Admin's last day is over."]
   })
 }

@@ -3,7 +3,7 @@ import tasks
 import server/scenarios { Checkpoint, checkpoint, kill, last_as_reply, set_peer, start, wait }
 import ./account { address_of }
 import ./main { play }
-import ./office { Invitee, Worker, hire, march, the_manager, with_holders }
+import ./office { Invitee, Worker, hire, march, the_admin, with_holders }
 import ./people { id_of }
 import ./state { Details }
 import ./holdings
@@ -113,7 +113,7 @@ test "the same paste again does nothing, and with one row changed does just that
 
 test "a confirmation does nothing if its preview would now be different" {
   play(() => {
-    (admin, meg, ann) = (the_manager(), hire("Meg", :manager), hire("Ann"))
+    (admin, meg, ann) = (the_admin(), hire("Meg", :manager), hire("Ann"))
     shown = meg.preview(two_rows)
     match each("list", "invite", "disable", "last day", "rename") {
       "list" => _ = admin.buy("LT-1", "ThinkPad", :other)
@@ -131,7 +131,7 @@ test "a confirmation does nothing if its preview would now be different" {
 
 test "other changes don't stop it, and it counts once, whatever crashes or is lost" {
   play(() => {
-    (admin, meg, ann) = (the_manager(), hire("Meg", :manager), hire("Ann"))
+    (admin, meg, ann) = (the_admin(), hire("Meg", :manager), hire("Ann"))
     fingerprint = Seen.of(meg.preview(two_rows).fingerprint)
     _ = admin.issue(admin.buy("MN-9"), ann)
     confirming = Server.imports.confirm(two_rows, with_holders, fingerprint)
@@ -147,7 +147,7 @@ test "other changes don't stop it, and it counts once, whatever crashes or is lo
 
 test "when two managers confirm the same paste at once, one of them imports it" {
   play(() => {
-    (managers, _) = ([the_manager(), hire("Meg", :manager)], hire("Ann"))
+    (managers, _) = ([the_admin(), hire("Meg", :manager)], hire("Ann"))
     (shown, since) = (managers[0].preview(two_rows), after_earlier_mail())
     simulate(only: [], () => {
       refused = tasks.map_index(2, i => managers[i].confirm(shown, two_rows) fails _)
@@ -160,7 +160,7 @@ test "when two managers confirm the same paste at once, one of them imports it" 
 
 test "an invited manager keeps her name, her role and her link" {
   play(() => {
-    (admin, meg) = (the_manager(), hire("Meg", :manager))
+    (admin, meg) = (the_admin(), hire("Meg", :manager))
     (invitee, pasted) = (admin.invite("Kit", :manager), "LT-1,ThinkPad,kit@example.com,Kitty")
     expect meg.preview(pasted).counts
       == Counts { listed: 1, offers: 1, invitations: 0, skipped: 0, problems: 0 }
@@ -172,7 +172,7 @@ test "an invited manager keeps her name, her role and her link" {
 
 test "a preview counts two spellings as one person just when the accounts do" {
   play(() => {
-    meg = the_manager()
+    admin = the_admin()
     (first, second, invitations) = each(
       ("zoe\u{308}", "ZOË", 1),
       ("ς", "Σ", 1),
@@ -182,24 +182,24 @@ test "a preview counts two spellings as one person just when the accounts do" {
       ("J\u{30c}", "\u{1f0}", 1),
     )
     pasted = "1,Mac,{first}@example.com,Al\n2,Mac,{second}@example.com,Bo"
-    expect meg.preview(pasted).counts.invitations == invitations
-    meg.import_rows(pasted)
-    expect meg.staff().size == 1 + invitations
+    expect admin.preview(pasted).counts.invitations == invitations
+    admin.import_rows(pasted)
+    expect admin.staff().size == 1 + invitations
   })
 }
 
 test "an import's mail lists only its own offers that are still open, and a reminder just one" {
   play(() => {
-    (meg, ann, _) = (the_manager(), hire("Ann"), hire("Bo"))
+    (admin, ann, _) = (the_admin(), hire("Ann"), hire("Bo"))
     wait(20s)
     set_peer("smtp", :down)
-    meg.import_rows(
+    admin.import_rows(
       "1,Mac,ann@example.com\n2,Mac,ann@example.com\n3,Mac,ann@example.com\n4,Mac,bo@example.com"
     )
-    meg.import_rows("5,Mac,ann@example.com")
-    open = meg.client.send(Server.offers.all_open())
+    admin.import_rows("5,Mac,ann@example.com")
+    open = admin.client.send(Server.offers.all_open())
     ann.accept(open[1])
-    meg.withdraw(open[3])
+    admin.withdraw(open[3])
 
     since = after_earlier_mail()
     set_peer("smtp", :ok)
@@ -209,9 +209,9 @@ test "an import's mail lists only its own offers that are still open, and a remi
       == ["Mac (1), Mac (3)", "Mac (5)"]
 
     reminding = Server.offers.remind(open[0].id)
-    expect meg.client.send(reminding) fails e and e.message.contains("less than a day ago")
+    expect admin.client.send(reminding) fails e and e.message.contains("less than a day ago")
     wait(23h)
-    meg.client.send(reminding)
+    admin.client.send(reminding)
     expect mails("Ann", since)[2].starts_with("Mac (1) has been offered to you by the office.")
   })
 }
@@ -219,10 +219,10 @@ test "an import's mail lists only its own offers that are still open, and a remi
 test "only an import that invites someone needs the mail settings" {
   settings: [Str] = ["ADMIN_EMAIL=admin@example.com", "ADMIN_PASSWORD=a-password", "MAIL_FROM=?"]
   scenarios.run(main.main, settings: settings, () => {
-    meg = the_manager()
-    meg.import_rows("LT-1,ThinkPad,admin@example.com")
-    expect meg.import_rows("LT-2,ThinkPad,cy@example.com,Cy") fails e
+    admin = the_admin()
+    admin.import_rows("LT-1,ThinkPad,admin@example.com")
+    expect admin.import_rows("LT-2,ThinkPad,cy@example.com,Cy") fails e
       and e.message == "This site can't send email yet."
-    expect meg.register() == ["LT-1, the office, Admin"]
+    expect admin.register() == ["LT-1, the office, Admin"]
   })
 }

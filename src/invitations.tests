@@ -6,7 +6,7 @@ import ./account { address_of, mailed_code }
 import ./holdings
 import ./main { play }
 import ./offers
-import ./office { Invitee, Worker, hire, the_manager }
+import ./office { Invitee, Worker, hire, the_admin }
 import ./people
 import ./reset
 
@@ -16,7 +16,7 @@ data Cast { admin: Worker, ola: Worker, zed: Invitee, eve: Invitee, yan: Invitee
 
 // Ola gave Zed and Yan their roles.
 fn Cast.new() -> Cast {
-  (admin, ola) = (the_manager(), hire("Ola", :admin))
+  (admin, ola) = (the_admin(), hire("Ola", :admin))
   (zed, eve) = (ola.invite("Zed", :admin), ola.invite("Eve", :employee))
   (yan, kit) = (admin.invite("Yan", :employee), admin.invite("Kit", :manager))
   ola.set_role(yan.id, :manager)
@@ -78,7 +78,7 @@ test "demoting her does too, and each stays disabled until an admin enables them
 
 test "an invitation that races its sender's removal is refused or disabled" {
   play(() => {
-    (admin, ola) = (the_manager(), hire("Ola", :admin))
+    (admin, ola) = (the_admin(), hire("Ola", :admin))
     (invites_at, is_demoting, since) = (each(0, 1), each(true, false), checkpoint())
     simulate(only: [], () => {
       refused = tasks.map_index(2, i => {

@@ -3,32 +3,32 @@ import server/scenarios
 import ./account { signed_in }
 import ./leavers
 import ./main { play }
-import ./office { Worker, hire, march, the_manager }
+import ./office { Worker, hire, march, the_admin }
 
 with scenarios
 
 test "no two items have the same tag, however it's typed" {
   play(() => {
-    manager = signed_in("admin")
-    _ = manager.send(Server.items.add(Details { tag: "LT-1", name: "ThinkPad" }))
+    admin = signed_in("admin")
+    _ = admin.send(Server.items.add(Details { tag: "LT-1", name: "ThinkPad" }))
     for tag in ["LT-1", "lt-1", " LT-1 "] {
-      expect manager.send(Server.items.add(Details { tag, name: "Pixel" })) fails e
+      expect admin.send(Server.items.add(Details { tag, name: "Pixel" })) fails e
         and e.message == "LT-1 is already the tag of ThinkPad."
     }
 
-    expect manager.send(Server.items.list()).size == 1
+    expect admin.send(Server.items.list()).size == 1
   })
 }
 
 test "an edit keeps an item's holder, and can't take another's tag or undo a newer edit" {
   play(() => {
-    (meg, ann) = (the_manager(), hire("Ann"))
-    (laptop, _) = (meg.equip(ann, "LT-1"), meg.buy("LT-2"))
+    (admin, ann) = (the_admin(), hire("Ann"))
+    (laptop, _) = (admin.equip(ann, "LT-1"), admin.buy("LT-2"))
     original = Details { tag: "LT-1", name: "ThinkPad" }
-    expect meg.client.send(Server.items.update(laptop, retagged(original, "lt-2"))) fails e
+    expect admin.client.send(Server.items.update(laptop, retagged(original, "lt-2"))) fails e
       and e.message.contains("already the tag")
-    _ = meg.client.send(Server.items.update(laptop, retagged(original, "LT-3")))
-    expect meg.client.send(Server.items.update(laptop, retagged(original, "LT-4"))) fails e
+    _ = admin.client.send(Server.items.update(laptop, retagged(original, "LT-3")))
+    expect admin.client.send(Server.items.update(laptop, retagged(original, "LT-4"))) fails e
       and e.code == "changed_elsewhere"
     expect ann.held() == ["LT-3"]
   })
@@ -40,10 +40,10 @@ fn retagged(details: Details, tag: Str) -> Edit<Details> {
 
 test "taking an item back or retiring it withdraws its offer" {
   play(() => {
-    (meg, ann, bo) = (the_manager(), hire("Ann"), hire("Bo"))
-    laptop = meg.equip(ann, "LT-1")
+    (admin, ann, bo) = (the_admin(), hire("Ann"), hire("Bo"))
+    laptop = admin.equip(ann, "LT-1")
     offer = ann.pass_on(laptop, bo)
-    if each(true, false) { meg.take_back(laptop) } else { meg.retire(laptop) }
+    if each(true, false) { admin.take_back(laptop) } else { admin.retire(laptop) }
     expect bo.accept(offer) fails e and e.message.contains("has been withdrawn")
     expect ann.held() == [] and bo.held() == [] and bo.offered() == []
   })
@@ -51,15 +51,15 @@ test "taking an item back or retiring it withdraws its offer" {
 
 test "an item that has changed hands isn't taken back or retired from an old screen" {
   play(() => {
-    (meg, ann, bo) = (the_manager(), hire("Ann"), hire("Bo"))
-    laptop = meg.equip(ann, "LT-1")
-    seen = meg.look_at(laptop)
+    (admin, ann, bo) = (the_admin(), hire("Ann"), hire("Bo"))
+    laptop = admin.equip(ann, "LT-1")
+    seen = admin.look_at(laptop)
     expect ann.client.send(Server.items.take_back(seen, "Done")) fails e and e.kind is :forbidden
     expect ann.client.send(Server.items.retire(seen, "Lost")) fails e and e.kind is :forbidden
     bo.accept(ann.pass_on(laptop, bo))
-    expect meg.client.send(Server.items.take_back(seen, "Found")) fails e
+    expect admin.client.send(Server.items.take_back(seen, "Found")) fails e
       and e.message.contains("since you saw it")
-    expect meg.client.send(Server.items.retire(seen, "Lost")) fails e
+    expect admin.client.send(Server.items.retire(seen, "Lost")) fails e
       and e.message.contains("since you saw it")
     expect bo.held() == ["LT-1"]
   })
@@ -67,13 +67,13 @@ test "an item that has changed hands isn't taken back or retired from an old scr
 
 test "an item that has since been offered isn't taken back or retired from an old screen" {
   play(() => {
-    (meg, ann, bo) = (the_manager(), hire("Ann"), hire("Bo"))
-    laptop = meg.equip(ann, "LT-1")
-    seen = meg.look_at(laptop)
+    (admin, ann, bo) = (the_admin(), hire("Ann"), hire("Bo"))
+    laptop = admin.equip(ann, "LT-1")
+    seen = admin.look_at(laptop)
     _ = ann.pass_on(laptop, bo)
-    expect meg.client.send(Server.items.take_back(seen, "Found")) fails e
+    expect admin.client.send(Server.items.take_back(seen, "Found")) fails e
       and e.message.contains("since you saw it")
-    expect meg.client.send(Server.items.retire(seen, "Lost")) fails e
+    expect admin.client.send(Server.items.retire(seen, "Lost")) fails e
       and e.message.contains("since you saw it")
     expect ann.held() == ["LT-1"] and bo.offered() == ["LT-1"]
   })
@@ -81,14 +81,14 @@ test "an item that has since been offered isn't taken back or retired from an ol
 
 test "an item that has been issued to the same person again isn't taken back from an old screen" {
   play(() => {
-    (meg, mo, ann) = (the_manager(), hire("Mo", :manager), hire("Ann"))
-    laptop = meg.equip(ann, "LT-1")
-    meg.set_last_day(ann, march(19))
-    taking_back = Server.items.take_back(meg.look_at(laptop), "Left on a desk")
+    (admin, mo, ann) = (the_admin(), hire("Mo", :manager), hire("Ann"))
+    laptop = admin.equip(ann, "LT-1")
+    admin.set_last_day(ann, march(19))
+    taking_back = Server.items.take_back(admin.look_at(laptop), "Left on a desk")
     mo.take_back(laptop)
     ann.accept(mo.issue(laptop, ann))
 
-    expect meg.client.send(taking_back) fails e and e.message.contains("since you saw it")
+    expect admin.client.send(taking_back) fails e and e.message.contains("since you saw it")
     expect ann.client.send(Server.leavers.mine())?.is_cleared == false
   })
 }
@@ -96,37 +96,39 @@ test "an item that has been issued to the same person again isn't taken back fro
 type Happening = edit_details | issue | give_back | accept | withdraw | take_back | retire | restore
 
 // Fails if it can't happen to the item as it stands.
-fn Happening.happen(self, meg: Worker, id: Str) {
-  item = copy meg.client.send(Server.items.one(id)).item
+fn Happening.happen(self, admin: Worker, id: Str) {
+  item = copy admin.client.send(Server.items.one(id)).item
   other_tag = if item.details.tag == "LT-1" { "LT-2" } else { "LT-1" }
   match self {
-    :edit_details => _ = meg.client.send(Server.items.update(id, retagged(item.details, other_tag)))
-    :issue => _ = meg.issue(id, meg)
-    :give_back => _ = meg.give_back(id)
-    :accept => meg.accept(item.offer else fail calls.not_found())
-    :withdraw => meg.withdraw(item.offer else fail calls.not_found())
-    :take_back => meg.take_back(id)
-    :retire => meg.retire(id)
-    :restore => meg.restore(id)
+    :edit_details =>
+      _ = admin.client.send(Server.items.update(id, retagged(item.details, other_tag)))
+    :issue => _ = admin.issue(id, admin)
+    :give_back => _ = admin.give_back(id)
+    :accept => admin.accept(item.offer else fail calls.not_found())
+    :withdraw => admin.withdraw(item.offer else fail calls.not_found())
+    :take_back => admin.take_back(id)
+    :retire => admin.retire(id)
+    :restore => admin.restore(id)
   }
 }
 
 test "once anything has happened to an item, no earlier screen can decide about it" {
   seed = each(0..4)
   play(() => {
-    meg = the_manager()
-    laptop = meg.buy("LT-1")
+    admin = the_admin()
+    laptop = admin.buy("LT-1")
     var dice = random.new(seed), old_screens = List<Seen<Whereabouts>>()
     for _ in 0..30 {
-      latest = meg.look_at(laptop)
-      Happening.all[dice.below(Happening.all.size)].happen(meg, laptop) catch _ { continue }
+      latest = admin.look_at(laptop)
+      Happening.all[dice.below(Happening.all.size)].happen(admin, laptop) catch _ { continue }
       old_screens.push(latest)
       for seen in old_screens {
-        expect meg.client.send(Server.items.take_back(seen, "Found")) fails e
+        expect admin.client.send(Server.items.take_back(seen, "Found")) fails e
           and e.code == "changed_elsewhere"
-        expect meg.client.send(Server.items.retire(seen, "Lost")) fails e
+        expect admin.client.send(Server.items.retire(seen, "Lost")) fails e
           and e.code == "changed_elsewhere"
-        expect meg.client.send(Server.items.restore(seen)) fails e and e.code == "changed_elsewhere"
+        expect admin.client.send(Server.items.restore(seen)) fails e
+          and e.code == "changed_elsewhere"
       }
     }
 
@@ -141,13 +143,13 @@ test "a reason isn't blank, and has up to 300 characters" {
 
 test "a retired item can't be issued until it's restored" {
   play(() => {
-    (meg, ann) = (the_manager(), hire("Ann"))
-    laptop = meg.buy("LT-1")
-    meg.retire(laptop)
-    expect meg.issue(laptop, ann) fails e and e.message == "That item has been retired."
-    meg.restore(laptop)
-    ann.accept(meg.issue(laptop, ann))
-    expect meg.restore(laptop) fails e and e.message.contains("already back")
+    (admin, ann) = (the_admin(), hire("Ann"))
+    laptop = admin.buy("LT-1")
+    admin.retire(laptop)
+    expect admin.issue(laptop, ann) fails e and e.message == "That item has been retired."
+    admin.restore(laptop)
+    ann.accept(admin.issue(laptop, ann))
+    expect admin.restore(laptop) fails e and e.message.contains("already back")
     expect ann.held() == ["LT-1"]
   })
 }

@@ -4,7 +4,7 @@ import server/scenarios { wait }
 import ./account { sign_in_by_form }
 import ./leavers
 import ./main { play }
-import ./office { Worker, hire, march, the_manager }
+import ./office { Worker, hire, march, the_admin }
 
 fn day(text: Str) -> WorkingDay? {
   WorkingDay.of(time.Date.parse(text) else panic("that's a date"))
@@ -34,8 +34,8 @@ fn has_left(leaver: Worker) -> Bool { leaver.client.send(Server.leavers.mine())?
 test "a last day ends in the zone of the manager's browser, whether she enters or moves it"
     with scenarios, test_tabs {
   play(() => {
-    (meg, ann, bo) = (the_manager(), hire("Ann"), hire("Bo"))
-    meg.set_last_day(bo, march(9))
+    (admin, ann, bo) = (the_admin(), hire("Ann"), hire("Bo"))
+    admin.set_last_day(bo, march(9))
     tab = open_blank_tab()
     tab.set_time_zone("Asia/Tokyo")
     tab.visit("/leavers")
@@ -61,7 +61,7 @@ test "a last day ends in the zone of the manager's browser, whether she enters o
 
 test "only someone on the staff list has a last day" with scenarios {
   play(() => {
-    expect the_manager().client.send(Server.last_days.add("UTC", "nobody", march(5))) fails e
+    expect the_admin().client.send(Server.last_days.add("UTC", "nobody", march(5))) fails e
       and e.message == "That person isn't on the staff list."
   })
 }

@@ -1,7 +1,7 @@
 import calls { Edit, Seen }
 import server/scenarios { kill, start, wait }
 import ./main { play }
-import ./office { Worker, hire, march, the_manager }
+import ./office { Worker, hire, march, the_admin }
 import ./last_days
 import ./colleagues
 import ./people
@@ -16,26 +16,26 @@ fn cleared_names(manager: Worker) -> List<Text> {
 
 test "a leaver is cleared just while she holds nothing and has no open offers" {
   play(() => {
-    (meg, ann, bo) = (the_manager(), hire("Ann"), hire("Bo"))
-    laptop = meg.equip(ann, "LT-1")
-    meg.set_last_day(ann, march(5))
-    expect cleared_names(meg) == []
+    (admin, ann, bo) = (the_admin(), hire("Ann"), hire("Bo"))
+    laptop = admin.equip(ann, "LT-1")
+    admin.set_last_day(ann, march(5))
+    expect cleared_names(admin) == []
     outgoing = ann.pass_on(laptop, bo)
-    expect cleared_names(meg) == []
+    expect cleared_names(admin) == []
     bo.accept(outgoing)
-    expect cleared_names(meg) == ["Ann"]
+    expect cleared_names(admin) == ["Ann"]
 
     incoming = if each(true, false) {
       bo.pass_on(laptop, ann)
     } else {
-      meg.issue(meg.buy("LT-2"), ann)
+      admin.issue(admin.buy("LT-2"), ann)
     }
 
     kill()
     start([])
-    expect cleared_names(meg) == []
-    if each(true, false) { ann.decline(incoming) } else { meg.withdraw(incoming) }
-    expect cleared_names(meg) == ["Ann"]
+    expect cleared_names(admin) == []
+    if each(true, false) { ann.decline(incoming) } else { admin.withdraw(incoming) }
+    expect cleared_names(admin) == ["Ann"]
   })
 }
 
@@ -50,54 +50,55 @@ fn verdicts(manager: Worker, leaver: Worker) -> List<Bool?> {
 
 test "every screen gives the same verdict, before her last day and after it" {
   play(() => {
-    (meg, ann, bo, cy) = (the_manager(), hire("Ann"), hire("Bo"), hire("Cy"))
-    _ = (meg.equip(ann, "LT-1"), meg.issue(meg.buy("LT-2"), bo))
-    for leaver in [ann, bo, cy] { meg.set_last_day(leaver, march(1)) }
+    (admin, ann, bo, cy) = (the_admin(), hire("Ann"), hire("Bo"), hire("Cy"))
+    _ = (admin.equip(ann, "LT-1"), admin.issue(admin.buy("LT-2"), bo))
+    for leaver in [ann, bo, cy] { admin.set_last_day(leaver, march(1)) }
     wait(each(0h, 24h))
-    expect verdicts(meg, ann) == [false, false, false]
-    expect verdicts(meg, bo) == [false, false, false]
-    expect verdicts(meg, cy) == [true, true, true]
-    expect verdicts(meg, meg) == [none, none, none]
+    expect verdicts(admin, ann) == [false, false, false]
+    expect verdicts(admin, bo) == [false, false, false]
+    expect verdicts(admin, cy) == [true, true, true]
+    expect verdicts(admin, admin) == [none, none, none]
   })
 }
 
 test "from midnight after her last day, a leaver can give equipment up but not take it on" {
   play(() => {
-    (meg, ann, bo) = (the_manager(), hire("Ann"), hire("Bo"))
-    (laptop, phone, tablet) = (meg.buy("LT-1"), meg.equip(bo, "PH-1"), meg.equip(bo, "TB-1"))
-    meg.client.send(Server.last_days.add("America/New_York", ann.id, march(1)))
+    (admin, ann, bo) = (the_admin(), hire("Ann"), hire("Bo"))
+    (laptop, phone, tablet) = (admin.buy("LT-1"), admin.equip(bo, "PH-1"), admin.equip(bo, "TB-1"))
+    admin.client.send(Server.last_days.add("America/New_York", ann.id, march(1)))
 
     // The scene starts at four in the morning there.
     wait(19h + 50m)
-    ann.accept(meg.issue(laptop, ann))
+    ann.accept(admin.issue(laptop, ann))
     late_offer = bo.pass_on(phone, ann)
     wait(20m)
     expect ann.accept(late_offer) fails e and e.message.contains("Your last day is over")
     expect bo.pass_on(tablet, ann) fails e
       and e.message == "Ann has left, and can't take on equipment."
-    expect meg.issue(meg.buy("LT-2"), ann) fails e and e.message.starts_with("Ann has left")
+    expect admin.issue(admin.buy("LT-2"), ann) fails e and e.message.starts_with("Ann has left")
     expect bo.client.send(Server.colleagues.list()).map(person => person.name) == ["Admin", "Bo"]
 
     ann.decline(late_offer)
     bo.accept(ann.pass_on(laptop, bo))
-    expect cleared_names(meg) == ["Ann"]
+    expect cleared_names(admin) == ["Ann"]
   })
 }
 
 test "only a manager changes a last day, and not from an old screen" {
   play(() => {
-    (meg, ann) = (the_manager(), hire("Ann"))
+    (admin, ann) = (the_admin(), hire("Ann"))
     expect ann.set_last_day(ann, march(5)) fails e and e.kind is :forbidden
-    meg.set_last_day(ann, march(5))
-    expect meg.set_last_day(ann, march(6)) fails e and e.message.contains("already has a last day")
+    admin.set_last_day(ann, march(5))
+    expect admin.set_last_day(ann, march(6)) fails e
+      and e.message.contains("already has a last day")
 
     moving = Server.last_days.change("UTC", ann.id, Edit.of(march(5), march(12)))
     removing = Server.last_days.remove(ann.id, Seen.of(march(5)))
     expect ann.client.send(moving) fails e and e.kind is :forbidden
     expect ann.client.send(removing) fails e and e.kind is :forbidden
-    _ = meg.client.send(Server.last_days.change("Nowhere", ann.id, Edit.of(march(5), march(9))))
-    expect meg.client.send(moving) fails e and e.code == "changed_elsewhere"
-    expect meg.client.send(removing) fails e and e.code == "changed_elsewhere"
+    _ = admin.client.send(Server.last_days.change("Nowhere", ann.id, Edit.of(march(5), march(9))))
+    expect admin.client.send(moving) fails e and e.code == "changed_elsewhere"
+    expect admin.client.send(removing) fails e and e.code == "changed_elsewhere"
     expect ann.client.send(Server.leavers.mine())?.last_day == march(9)
   })
 }

@@ -2,18 +2,18 @@
 import test_tabs { css }
 import server/scenarios { becomes_true, wait }
 import ./main { play }
-import ./office { hire, march, the_manager }
+import ./office { hire, march, the_admin }
 
 with scenarios, test_tabs
 
 test "a manager enters a last day, and watches the leaver's list empty" {
   play(() => {
-    (meg, ann, bo) = (the_manager(), hire("Ann"), hire("Bo"))
-    (laptop, phone) = (meg.equip(ann, "LT-1"), meg.equip(ann, "PH-1"))
-    (outgoing, incoming) = (ann.pass_on(laptop, bo), bo.pass_on(meg.equip(bo, "TB-1"), ann))
-    _ = bo.give_back(meg.equip(bo, "LT-2"))
+    (admin, ann, bo) = (the_admin(), hire("Ann"), hire("Bo"))
+    (laptop, phone) = (admin.equip(ann, "LT-1"), admin.equip(ann, "PH-1"))
+    (outgoing, incoming) = (ann.pass_on(laptop, bo), bo.pass_on(admin.equip(bo, "TB-1"), ann))
+    _ = bo.give_back(admin.equip(bo, "LT-2"))
 
-    tab = meg.client.open_tab("/leavers")
+    tab = admin.client.open_tab("/leavers")
     expect tab.has_text(css("main"), "Nobody is leaving.")
     tab.click("Enter a last day")
     tab.type("Who is leaving?", "ann")
@@ -39,18 +39,18 @@ test "a manager enters a last day, and watches the leaver's list empty" {
 
 test "leavers are counted, and listed with the most urgent first" {
   play(() => {
-    meg = the_manager()
+    admin = the_admin()
     for (name, day, holds_item) in [
       ("Ann", 9, true), ("Bo", 1, false), ("Cy", 2, true), ("Di", 3, true), ("Ed", 4, false),
       ("Flo", 2, false),
     ] {
       leaver = hire(name)
-      if holds_item { _ = meg.equip(leaver, "LT-{name}") }
-      meg.set_last_day(leaver, march(day))
+      if holds_item { _ = admin.equip(leaver, "LT-{name}") }
+      admin.set_last_day(leaver, march(day))
     }
 
     wait(48h)
-    tab = meg.client.open_tab("/leavers")
+    tab = admin.client.open_tab("/leavers")
     expect tab.texts(css(".stats dt")) == ["Overdue", "Not cleared yet", "Cleared"]
     expect tab.texts(css(".stats dd")) == ["1", "2", "3"]
     expect tab.texts(css(".leaver h2")) == ["Cy", "Di", "Ann", "Ed", "Flo", "Bo"]
@@ -61,9 +61,9 @@ test "leavers are counted, and listed with the most urgent first" {
 
 test "a manager moves a last day, and then removes it" {
   play(() => {
-    (meg, ann) = (the_manager(), hire("Ann"))
-    meg.set_last_day(ann, march(5))
-    tab = meg.client.open_tab("/leavers")
+    (admin, ann) = (the_admin(), hire("Ann"))
+    admin.set_last_day(ann, march(5))
+    tab = admin.client.open_tab("/leavers")
     tab.click("Change Ann's last day")
     tab.type("Last working day", "1027-03-02")
     tab.click("Save")
@@ -79,29 +79,29 @@ test "a manager moves a last day, and then removes it" {
 
 test "a leaver is told her last day, and when she's cleared" {
   play(() => {
-    (meg, ann) = (the_manager(), hire("Ann"))
-    offer = meg.issue(meg.buy("LT-1"), ann)
-    meg.set_last_day(ann, march(5))
+    (admin, ann) = (the_admin(), hire("Ann"))
+    offer = admin.issue(admin.buy("LT-1"), ann)
+    admin.set_last_day(ann, march(5))
     tab = ann.client.open_tab("/")
     expect tab.has_text(css(".alert"), "Your last working day: Mar 5, 2027 (in 4 days)")
     expect tab.has_text(css(".alert"), "You aren't cleared yet.")
-    meg.withdraw(offer)
+    admin.withdraw(offer)
     expect becomes_true(15s, () => tab.has_text(css(".alert"), "You're cleared."))
   })
 }
 
 test "a leaver whose last day is over isn't shown as cleared while she holds a laptop" {
   play(() => {
-    (meg, ann) = (the_manager(), hire("Ann"))
-    laptop = meg.equip(ann, "LT-1")
-    meg.set_last_day(ann, march(1))
+    (admin, ann) = (the_admin(), hire("Ann"))
+    laptop = admin.equip(ann, "LT-1")
+    admin.set_last_day(ann, march(1))
     wait(24h)
-    (anns, megs) = (ann.client.open_tab("/"), meg.client.open_tab("/people/{ann.id}"))
+    (anns, admins) = (ann.client.open_tab("/"), admin.client.open_tab("/people/{ann.id}"))
     expect anns.has_text(css(".alert"), "You aren't cleared yet.")
-    expect megs.texts(css(".alert strong")) == ["Overdue."]
+    expect admins.texts(css(".alert strong")) == ["Overdue."]
 
-    meg.accept(ann.give_back(laptop))
+    admin.accept(ann.give_back(laptop))
     expect becomes_true(15s, () => anns.has_text(css(".alert"), "You're cleared."))
-    expect becomes_true(15s, () => megs.texts(css(".alert strong")) == ["Cleared."])
+    expect becomes_true(15s, () => admins.texts(css(".alert strong")) == ["Cleared."])
   })
 }

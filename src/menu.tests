@@ -2,7 +2,7 @@
 import test_tabs { BrowserTab, css }
 import server/scenarios
 import ./main { play }
-import ./office { hire, the_manager }
+import ./office { hire, the_admin }
 import ./roles { Role }
 
 with scenarios, test_tabs
@@ -31,7 +31,7 @@ test "every entry opens its screen, from every screen, for everyone who sees it"
   set_time_limit(5m)
   role = Role.all[each(0..Role.all.size)]
   play(() => {
-    (admin, user) = (the_manager(), hire("Ann", role))
+    (admin, user) = (the_admin(), hire("Ann", role))
     var screens: List<Text> = ["/", "/account"]
     if role != :employee {
       screens.extend(["/register", "/handovers", "/leavers", "/people"])

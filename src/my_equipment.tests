@@ -2,7 +2,7 @@
 import test_tabs { BrowserTab, css }
 import server/scenarios { becomes_true, wait }
 import ./main { play }
-import ./office { hire, the_manager }
+import ./office { hire, the_admin }
 import ./state { Details }
 
 with scenarios, test_tabs
@@ -11,8 +11,8 @@ fn held(tab: BrowserTab) -> List<Text> { tab.texts(css(".held .item-name")) }
 
 test "Ann passes her laptop to Bo, and both screens follow" {
   play(() => {
-    (meg, ann, bo) = (the_manager(), hire("Ann"), hire("Bo"))
-    _ = (meg.equip(ann, "LT-1"), meg.equip(ann, "PH-1", "Pixel"))
+    (admin, ann, bo) = (the_admin(), hire("Ann"), hire("Bo"))
+    _ = (admin.equip(ann, "LT-1"), admin.equip(ann, "PH-1", "Pixel"))
     (anns, bos) = (ann.client.open_tab("/"), bo.client.open_tab("/"))
     expect bos.is_visible("You don't hold any company equipment.")
 
@@ -40,8 +40,8 @@ test "Ann passes her laptop to Bo, and both screens follow" {
 
 test "an item is someone's from the day they accept it" {
   play(() => {
-    (meg, ann) = (the_manager(), hire("Ann"))
-    offer = meg.issue(meg.buy("LT-1"), ann)
+    (admin, ann) = (the_admin(), hire("Ann"))
+    offer = admin.issue(admin.buy("LT-1"), ann)
     wait(48h)
     ann.accept(offer)
     expect ann.client.open_tab("/").is_visible("Yours since Mar 3, 2027")
@@ -50,8 +50,8 @@ test "an item is someone's from the day they accept it" {
 
 test "Ann sees why Bo declined, returns the item, and changes her mind" {
   play(() => {
-    (meg, ann, bo) = (the_manager(), hire("Ann"), hire("Bo"))
-    _ = ann.pass_on(meg.equip(ann, "LT-1"), bo)
+    (admin, ann, bo) = (the_admin(), hire("Ann"), hire("Bo"))
+    _ = ann.pass_on(admin.equip(ann, "LT-1"), bo)
     bos = bo.client.open_tab("/")
     bos.click("Decline LT-1")
     bos.type("Reason (optional)", "It never came")
@@ -71,8 +71,8 @@ test "Ann sees why Bo declined, returns the item, and changes her mind" {
 
 test "a name that's nobody's isn't guessed at" {
   play(() => {
-    (meg, ann) = (the_manager(), hire("Ann"))
-    _ = meg.equip(ann, "LT-1")
+    (admin, ann) = (the_admin(), hire("Ann"))
+    _ = admin.equip(ann, "LT-1")
     tab = ann.client.open_tab("/")
     tab.click("Pass on LT-1")
     tab.type("Who gets it?", "Zed")
@@ -83,8 +83,8 @@ test "a name that's nobody's isn't guessed at" {
 
 test "Accept on an old screen says that the offer was withdrawn" {
   play(() => {
-    (meg, ann, bo) = (the_manager(), hire("Ann"), hire("Bo"))
-    laptop = meg.equip(ann, "LT-1")
+    (admin, ann, bo) = (the_admin(), hire("Ann"), hire("Bo"))
+    laptop = admin.equip(ann, "LT-1")
     offer = ann.pass_on(laptop, bo)
     tab = bo.client.open_tab("/")
     tab.set_network(:late_request(2s))
@@ -101,13 +101,13 @@ test "Accept on an old screen says that the offer was withdrawn" {
 
 test "Accept on an old screen doesn't take on an item that has been edited into another" {
   play(() => {
-    (meg, ann) = (the_manager(), hire("Ann"))
-    item_id = meg.buy("HS-1", "Jabra", :headset)
-    _ = meg.issue(item_id, ann)
+    (admin, ann) = (the_admin(), hire("Ann"))
+    item_id = admin.buy("HS-1", "Jabra", :headset)
+    _ = admin.issue(item_id, ann)
     tab = ann.client.open_tab("/")
     tab.set_network(:late_request(2s))
     tab.click("Accept HS-1")
-    meg.set_details(item_id, Details { tag: "LT-9", name: "MacBook" })
+    admin.set_details(item_id, Details { tag: "LT-9", name: "MacBook" })
     wait(5s)
     expect ann.held() == [] and ann.offered() == ["LT-9"]
     expect tab.has_text(css("body"), "This item has been edited since you saw it.")
@@ -120,8 +120,8 @@ test "Accept on an old screen doesn't take on an item that has been edited into 
 
 test "an acceptance counts once, whatever the network does" {
   play(() => {
-    (meg, ann) = (the_manager(), hire("Ann"))
-    _ = meg.issue(meg.buy("LT-1"), ann)
+    (admin, ann) = (the_admin(), hire("Ann"))
+    _ = admin.issue(admin.buy("LT-1"), ann)
     tab = ann.client.open_tab("/")
     tab.set_network(each(:lost_request(1), :lost_reply(1), :repeat(5s)))
     tab.click("Accept LT-1")
@@ -133,10 +133,10 @@ test "an acceptance counts once, whatever the network does" {
 
 test "a holder is told why an item came off her list" {
   play(() => {
-    (meg, ann) = (the_manager(), hire("Ann"))
-    (laptop, phone) = (meg.equip(ann, "LT-1"), meg.equip(ann, "PH-1", "Pixel"))
-    meg.take_back(laptop)
-    meg.retire(phone)
+    (admin, ann) = (the_admin(), hire("Ann"))
+    (laptop, phone) = (admin.equip(ann, "LT-1"), admin.equip(ann, "PH-1", "Pixel"))
+    admin.take_back(laptop)
+    admin.retire(phone)
     tab = ann.client.open_tab("/")
     expect tab.texts(css(".timeline p"))[0..2] == [
       "Admin retired Pixel (PH-1) while you held it",

@@ -2,7 +2,7 @@ import test_tabs
 import server/scenarios { Checkpoint, checkpoint, last_as_reply, set_peer, wait }
 import ./account { address_of }
 import ./main { play }
-import ./office { hire, march, the_manager }
+import ./office { hire, march, the_admin }
 import ./offers
 import ./people
 import ./items
@@ -20,8 +20,8 @@ pub fn last_mail(name: Str, since: Checkpoint) -> Text {
 
 test "the receiver is emailed about an offer, and the giver if it's declined" {
   play(() => {
-    (meg, ann, bo) = (the_manager(), hire("Ann"), hire("Bo"))
-    laptop = meg.equip(ann, "LT-1")
+    (admin, ann, bo) = (the_admin(), hire("Ann"), hire("Bo"))
+    laptop = admin.equip(ann, "LT-1")
     wait(20s)
     since = checkpoint()
     offer = ann.pass_on(laptop, bo)
@@ -37,9 +37,9 @@ test "the receiver is emailed about an offer, and the giver if it's declined" {
 
 test "a receiver can be reminded once a day, while they could still accept" with test_tabs {
   play(() => {
-    (meg, ann, bo, mal) = (the_manager(), hire("Ann"), hire("Bo"), hire("Mal"))
+    (admin, ann, bo, mal) = (the_admin(), hire("Ann"), hire("Bo"), hire("Mal"))
     since = checkpoint()
-    offer = ann.pass_on(meg.equip(ann, "LT-1"), bo)
+    offer = ann.pass_on(admin.equip(ann, "LT-1"), bo)
     reminding = Server.offers.remind(offer.id)
     expect ann.client.send(reminding) fails e and e.message.contains("less than a day ago")
 
@@ -51,11 +51,11 @@ test "a receiver can be reminded once a day, while they could still accept" with
     tab = ann.client.open_tab("/")
     tab.click("Send a reminder about LT-1")
     expect mail_count("Bo", since) == 2 and not tab.is_visible("Send a reminder about LT-1")
-    expect meg.client.send(reminding) fails e and e.message.contains("less than a day ago")
+    expect admin.client.send(reminding) fails e and e.message.contains("less than a day ago")
     tab.close()
 
     wait(24h)
-    meg.set_last_day(bo, march(2))
+    admin.set_last_day(bo, march(2))
     expect ann.client.send(reminding) fails e and e.message.starts_with("Bo has left")
     ann.withdraw(offer)
     expect ann.client.send(reminding) fails e and e.message.contains("has been withdrawn")
@@ -64,8 +64,8 @@ test "a receiver can be reminded once a day, while they could still accept" with
 
 test "offering and withdrawing over and over doesn't flood a colleague, or the item's history" {
   play(() => {
-    (meg, ann, bo) = (the_manager(), hire("Ann"), hire("Bo"))
-    (laptop, since) = (meg.equip(ann, "LT-1"), checkpoint())
+    (admin, ann, bo) = (the_admin(), hire("Ann"), hire("Bo"))
+    (laptop, since) = (admin.equip(ann, "LT-1"), checkpoint())
     for _ in 0..50 {
       offer = ann.pass_on(laptop, bo) catch refusal {
         expect refusal.message.starts_with("You've offered this item 20 times")
@@ -77,15 +77,15 @@ test "offering and withdrawing over and over doesn't flood a colleague, or the i
     }
 
     expect mail_count("Bo", since) == 20
-    expect meg.client.send(Server.items.one(laptop)).events.size == 43
+    expect admin.client.send(Server.items.one(laptop)).events.size == 43
   })
 }
 
 test "a disabled account gets no mail" {
   play(() => {
-    (meg, ann, bo) = (the_manager(), hire("Ann"), hire("Bo"))
-    offer = ann.pass_on(meg.equip(ann, "LT-1"), bo)
-    _ = meg.client.send(Server.people.set_disabled(ann.id, true))
+    (admin, ann, bo) = (the_admin(), hire("Ann"), hire("Bo"))
+    offer = ann.pass_on(admin.equip(ann, "LT-1"), bo)
+    _ = admin.client.send(Server.people.set_disabled(ann.id, true))
     wait(20s)
     since = checkpoint()
     bo.decline(offer)
@@ -95,25 +95,25 @@ test "a disabled account gets no mail" {
 
 test "a return sends no mail" {
   play(() => {
-    (meg, ann) = (the_manager(), hire("Ann"))
-    laptop = meg.equip(ann, "LT-1")
+    (admin, ann) = (the_admin(), hire("Ann"))
+    laptop = admin.equip(ann, "LT-1")
     wait(20s)
     since = checkpoint()
     returning = ann.give_back(laptop)
     wait(20s)
-    meg.accept(returning)
+    admin.accept(returning)
     expect mail_count("Admin", since) == 0 and mail_count("Ann", since) == 0
   })
 }
 
 test "a mail that was held up is sent only if it's still true" {
   play(() => {
-    (meg, ann, bo, cy) = (the_manager(), hire("Ann"), hire("Bo"), hire("Cy"))
-    (laptop, phone) = (meg.equip(ann, "LT-1"), meg.equip(ann, "PH-1", "Pixel"))
+    (admin, ann, bo, cy) = (the_admin(), hire("Ann"), hire("Bo"), hire("Cy"))
+    (laptop, phone) = (admin.equip(ann, "LT-1"), admin.equip(ann, "PH-1", "Pixel"))
     wait(20s)
     set_peer("smtp", :down)
     bo.decline(ann.pass_on(laptop, bo))
-    meg.take_back(laptop)
+    admin.take_back(laptop)
     _ = ann.pass_on(phone, cy)
     wait(1m)
 

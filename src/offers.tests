@@ -2,15 +2,15 @@
 import tasks
 import server/scenarios { anonymous, kill, start, wait }
 import ./main { play }
-import ./office { hire, the_manager }
+import ./office { hire, the_admin }
 import ./people
 
 with scenarios
 
 test "an item stays on the giver's list until the receiver accepts it" {
   play(() => {
-    (meg, ann, bo) = (the_manager(), hire("Ann"), hire("Bo"))
-    laptop = meg.equip(ann, "LT-1")
+    (admin, ann, bo) = (the_admin(), hire("Ann"), hire("Bo"))
+    laptop = admin.equip(ann, "LT-1")
     bo.decline(ann.pass_on(laptop, bo))
     expect ann.held() == ["LT-1"] and bo.held() == [] and bo.offered() == []
 
@@ -24,15 +24,15 @@ test "an item stays on the giver's list until the receiver accepts it" {
     returning = bo.give_back(laptop)
     expect bo.accept(returning) fails e and e.kind is :forbidden
     expect bo.held() == ["LT-1"]
-    meg.accept(returning)
-    expect bo.held() == [] and meg.held() == []
+    admin.accept(returning)
+    expect bo.held() == [] and admin.held() == []
   })
 }
 
 test "a withdrawn offer can't be accepted, even after a new one and a restart" {
   play(() => {
-    (meg, ann, bo) = (the_manager(), hire("Ann"), hire("Bo"))
-    laptop = meg.equip(ann, "LT-1")
+    (admin, ann, bo) = (the_admin(), hire("Ann"), hire("Bo"))
+    laptop = admin.equip(ann, "LT-1")
     first = ann.pass_on(laptop, bo)
     ann.withdraw(first)
     second = ann.pass_on(laptop, bo)
@@ -47,47 +47,47 @@ test "a withdrawn offer can't be accepted, even after a new one and a restart" {
 
 test "an item is on offer to one receiver at a time, who has to work here" {
   play(() => {
-    (meg, ann, bo, cy) = (the_manager(), hire("Ann"), hire("Bo"), hire("Cy"))
-    laptop = meg.equip(ann, "LT-1")
-    _ = meg.client.send(Server.people.set_disabled(cy.id, true))
+    (admin, ann, bo, cy) = (the_admin(), hire("Ann"), hire("Bo"), hire("Cy"))
+    laptop = admin.equip(ann, "LT-1")
+    _ = admin.client.send(Server.people.set_disabled(cy.id, true))
     expect ann.pass_on(laptop, cy) fails e
       and e.message == "Cy has left, and can't take on equipment."
     expect ann.pass_on(laptop, ann) fails e and e.message == "You already have it."
     expect ann.client.send(Server.offers.pass_on(laptop, "nobody", "")) fails e
       and e.message == "That person isn't on the staff list."
-    expect meg.issue(laptop, bo) fails e and e.message.starts_with("Ann has it now")
+    expect admin.issue(laptop, bo) fails e and e.message.starts_with("Ann has it now")
 
     _ = ann.pass_on(laptop, bo)
-    expect ann.pass_on(laptop, meg) fails e and e.message.contains("already on offer to Bo")
+    expect ann.pass_on(laptop, admin) fails e and e.message.contains("already on offer to Bo")
     expect ann.give_back(laptop) fails e and e.message.contains("already on offer to Bo")
   })
 }
 
 test "the daily limit holds up just that giver and that item, and only for 24 hours" {
   play(() => {
-    (meg, ann, bo) = (the_manager(), hire("Ann"), hire("Bo"))
-    (laptop, phone) = (meg.buy("LT-1"), meg.equip(ann, "PH-1"))
-    for _ in 0..20 { meg.withdraw(meg.issue(laptop, ann)) }
-    ann.accept(meg.issue(laptop, ann))
+    (admin, ann, bo) = (the_admin(), hire("Ann"), hire("Bo"))
+    (laptop, phone) = (admin.buy("LT-1"), admin.equip(ann, "PH-1"))
+    for _ in 0..20 { admin.withdraw(admin.issue(laptop, ann)) }
+    ann.accept(admin.issue(laptop, ann))
     for _ in 0..19 { ann.withdraw(ann.give_back(laptop)) }
     bo.accept(ann.pass_on(laptop, bo))
     ann.accept(bo.pass_on(laptop, ann))
 
     wait(23h + 59m)
     expect ann.give_back(laptop) fails e and e.message.contains("20 times in a day")
-    meg.accept(ann.give_back(phone))
+    admin.accept(ann.give_back(phone))
     wait(1m)
-    meg.accept(ann.give_back(laptop))
+    admin.accept(ann.give_back(laptop))
     expect ann.held() == []
   })
 }
 
 test "nobody offers, answers or withdraws for someone else" {
   play(() => {
-    (meg, ann, bo, mal) = (the_manager(), hire("Ann"), hire("Bo"), hire("Mal"))
-    (laptop, spare) = (meg.equip(ann, "LT-1"), meg.buy("LT-2"))
+    (admin, ann, bo, mal) = (the_admin(), hire("Ann"), hire("Bo"), hire("Mal"))
+    (laptop, spare) = (admin.equip(ann, "LT-1"), admin.buy("LT-2"))
     expect mal.pass_on(laptop, bo) fails e and e.kind is :not_found
-    expect meg.pass_on(laptop, bo) fails e and e.kind is :not_found
+    expect admin.pass_on(laptop, bo) fails e and e.kind is :not_found
     expect mal.issue(spare, mal) fails e and e.kind is :forbidden
 
     offer = ann.pass_on(laptop, bo)
@@ -95,8 +95,8 @@ test "nobody offers, answers or withdraws for someone else" {
     expect mal.decline(offer) fails e and e.kind is :not_found
     expect mal.withdraw(offer) fails e and e.kind is :not_found
     expect ann.accept(offer) fails e and e.kind is :forbidden
-    expect meg.accept(offer) fails e and e.kind is :forbidden
-    expect meg.decline(offer) fails e and e.kind is :forbidden
+    expect admin.accept(offer) fails e and e.kind is :forbidden
+    expect admin.decline(offer) fails e and e.kind is :forbidden
     expect bo.withdraw(offer) fails e and e.kind is :forbidden
     expect anonymous().send(Server.offers.accept(offer.id, Seen.of(offer.details))) fails e
       and e.kind is :signed_out
@@ -106,8 +106,8 @@ test "nobody offers, answers or withdraws for someone else" {
 
 test "when an acceptance races a withdrawal, one wins, and the lists agree with it" {
   play(() => {
-    (meg, ann, bo) = (the_manager(), hire("Ann"), hire("Bo"))
-    offer = ann.pass_on(meg.equip(ann, "LT-1"), bo)
+    (admin, ann, bo) = (the_admin(), hire("Ann"), hire("Bo"))
+    offer = ann.pass_on(admin.equip(ann, "LT-1"), bo)
     accepts_at = each(0, 1)
     simulate(only: [], () => {
       succeeded = tasks.map_index(2, i => {
@@ -127,16 +127,16 @@ test "when an acceptance races a withdrawal, one wins, and the lists agree with 
 
 test "when an acceptance races a take-back, one wins, and the lists agree with it" {
   play(() => {
-    (meg, ann, bo) = (the_manager(), hire("Ann"), hire("Bo"))
-    offer = ann.pass_on(meg.equip(ann, "LT-1"), bo)
+    (admin, ann, bo) = (the_admin(), hire("Ann"), hire("Bo"))
+    offer = ann.pass_on(admin.equip(ann, "LT-1"), bo)
     (taking_back, accepts_at) =
-      (Server.items.take_back(meg.look_at(offer.item_id), "Found"), each(0, 1))
+      (Server.items.take_back(admin.look_at(offer.item_id), "Found"), each(0, 1))
     simulate(only: [], () => {
       refused = tasks.map_index(2, i => {
         if i == accepts_at {
           bo.accept(offer) fails _
         } else {
-          meg.client.send(taking_back) fails _
+          admin.client.send(taking_back) fails _
         }
       })
 
@@ -148,7 +148,7 @@ test "when an acceptance races a take-back, one wins, and the lists agree with i
 
 test "when two managers issue the same item at once, one person is offered it" {
   play(() => {
-    (managers, staff) = ([the_manager(), hire("Max", :manager)], [hire("Ann"), hire("Bo")])
+    (managers, staff) = ([the_admin(), hire("Max", :manager)], [hire("Ann"), hire("Bo")])
     laptop = managers[0].buy("LT-1")
     simulate(only: [], () => {
       refused = tasks.map_index(2, i => managers[i].issue(laptop, staff[i]) fails _)
@@ -160,8 +160,8 @@ test "when two managers issue the same item at once, one person is offered it" {
 
 test "an item is on exactly one list, even if the server crashes while it's accepted" {
   play(() => {
-    (meg, ann, bo) = (the_manager(), hire("Ann"), hire("Bo"))
-    offer = ann.pass_on(meg.equip(ann, "LT-1"), bo)
+    (admin, ann, bo) = (the_admin(), hire("Ann"), hire("Bo"))
+    offer = ann.pass_on(admin.equip(ann, "LT-1"), bo)
     accepting = Server.offers.accept(offer.id, Seen.of(offer.details))
     same_call = bo.client.with_header("idempotency-key", "accepting")
     _ = simulate(() => same_call.post_call(accepting))

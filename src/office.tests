@@ -18,8 +18,8 @@ import ./last_days
 
 pub data Worker { client: TestClient, id: Text }
 
-// The first admin, who is also a manager.
-pub fn the_manager() -> Worker {
+// The first admin, who is called Admin. For just a manager's powers, `hire("Meg", :manager)`.
+pub fn the_admin() -> Worker {
   client = signed_in("admin")
   Worker { client, id: client.send(Server.account.me()).id }
 }

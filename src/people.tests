@@ -3,7 +3,7 @@ import test_tabs { BrowserTab, css }
 import server/scenarios { TestClient, anonymous, checkpoint, wait }
 import ./account { address_of, mailed_code, signed_in }
 import ./main { play }
-import ./office { hire, march, the_manager }
+import ./office { hire, march, the_admin }
 import ./people
 import ./reset
 import ./roles { Role }
@@ -101,7 +101,7 @@ test "an admin can disable another, even the first, but not themselves" with sce
 
 test "when two admins demote or disable each other at once, one is left" with scenarios {
   play(() => {
-    (admins, is_demoting) = ([the_manager(), hire("Bea", :admin)], each(true, false))
+    (admins, is_demoting) = ([the_admin(), hire("Bea", :admin)], each(true, false))
     simulate(only: [], () => {
       refused = tasks.map_index(2, i => {
         if is_demoting {
@@ -118,13 +118,13 @@ test "when two admins demote or disable each other at once, one is left" with sc
 
 test "an item isn't issued to someone whose invitation is being withdrawn" with scenarios {
   play(() => {
-    (meg, mo) = (the_manager(), hire("Mo", :manager))
-    meg.client.send(Server.people.invite("Cy", "cy@example.com", :employee))
-    (id, laptop, issues_at) = (id_of(meg.client, "Cy"), meg.buy("LT-1"), each(0, 1))
+    (admin, mo) = (the_admin(), hire("Mo", :manager))
+    admin.client.send(Server.people.invite("Cy", "cy@example.com", :employee))
+    (id, laptop, issues_at) = (id_of(admin.client, "Cy"), admin.buy("LT-1"), each(0, 1))
     simulate(only: [], () => {
       refused = tasks.map_index(2, i => {
         if i == issues_at {
-          meg.client.send(Server.offers.issue(laptop, id, "")) fails _
+          admin.client.send(Server.offers.issue(laptop, id, "")) fails _
         } else {
           mo.client.send(Server.people.withdraw(id)) fails _
         }
@@ -137,10 +137,10 @@ test "an item isn't issued to someone whose invitation is being withdrawn" with 
 
 test "a manager sees how much each person holds, and corrects a name" with scenarios, test_tabs {
   play(() => {
-    (meg, ann, bo) = (the_manager(), hire("Ann"), hire("Bo"))
-    _ = (meg.equip(ann, "LT-1"), ann.pass_on(meg.equip(ann, "PH-1"), bo))
-    meg.set_last_day(ann, march(1).plus_days(-3) else panic("that's a date"))
-    tab = meg.client.open_tab("/people")
+    (admin, ann, bo) = (the_admin(), hire("Ann"), hire("Bo"))
+    _ = (admin.equip(ann, "LT-1"), ann.pass_on(admin.equip(ann, "PH-1"), bo))
+    admin.set_last_day(ann, march(1).plus_days(-3) else panic("that's a date"))
+    tab = admin.client.open_tab("/people")
     expect tab.texts(css("td:nth-child(3)")) == ["Active", "Left, but can sign in", "Active"]
     expect tab.texts(css("td:nth-child(4)")) == ["0", "2", "0"]
     expect tab.texts(css("td:nth-child(5)")) == ["0", "0", "1"]
@@ -158,7 +158,7 @@ test "a manager sees how much each person holds, and corrects a name" with scena
 
 test "an employee can't rename anyone, and a manager can't rename an admin" with scenarios {
   play(() => {
-    (admin, meg, ann) = (the_manager(), hire("Meg", :manager), hire("Ann"))
+    (admin, meg, ann) = (the_admin(), hire("Meg", :manager), hire("Ann"))
     expect ann.client.send(Server.people.rename(ann.id, Edit.of("Ann", "Meg"))) fails e
       and e.kind is :forbidden
     expect meg.client.send(Server.people.rename(admin.id, Edit.of("Admin", "Meg"))) fails e
@@ -169,13 +169,13 @@ test "an employee can't rename anyone, and a manager can't rename an admin" with
 test "an invitation isn't withdrawn while equipment is on offer to the invitee"
     with scenarios, test_tabs {
   play(() => {
-    meg = the_manager()
-    meg.client.send(Server.people.invite("Ann", "ann@example.com", :employee))
-    id = id_of(meg.client, "Ann")
-    _ = meg.client.send(Server.offers.issue(meg.buy("LT-1"), id, ""))
-    meg.client.send(Server.last_days.add("UTC", id, march(5)))
+    admin = the_admin()
+    admin.client.send(Server.people.invite("Ann", "ann@example.com", :employee))
+    id = id_of(admin.client, "Ann")
+    _ = admin.client.send(Server.offers.issue(admin.buy("LT-1"), id, ""))
+    admin.client.send(Server.last_days.add("UTC", id, march(5)))
 
-    tab = meg.client.open_tab("/people/{id}")
+    tab = admin.client.open_tab("/people/{id}")
     tab.click("Manage account")
     tab.click("Withdraw invitation")
     expect tab.is_visible("Equipment is on offer to them. Withdraw those offers first.")
@@ -183,7 +183,7 @@ test "an invitation isn't withdrawn while equipment is on offer to the invitee"
     tab.click("Manage account")
     tab.click("Withdraw invitation")
     expect tab.address() == "/people" and tab.count(css("tbody tr")) == 1
-    expect meg.client.send(Server.leavers.list()).is_empty()
+    expect admin.client.send(Server.leavers.list()).is_empty()
   })
 }
 
@@ -196,7 +196,7 @@ test "a manager renames herself and employees, but not another manager" with sce
       and e.kind is :forbidden
 
     // Inviting someone again sets their name and their role too.
-    the_manager().client.send(Server.people.invite("Cy", "cy@example.com", :manager))
+    the_admin().client.send(Server.people.invite("Cy", "cy@example.com", :manager))
     expect meg.client.send(Server.people.invite("Sy", "cy@example.com", :employee)) fails e
       and e.kind is :forbidden
     expect meg.client.send(Server.people.list()).map(person => Text(person.name))
@@ -222,7 +222,7 @@ test "a manager invites and disables employees, who then can't sign in" with sce
 test "a new invitation from an old screen doesn't make someone an admin again"
     with scenarios, test_tabs {
   play(() => {
-    (admin, other_admin) = (the_manager().client, hire("Bea", :admin).client)
+    (admin, other_admin) = (the_admin().client, hire("Bea", :admin).client)
     admin.send(Server.people.invite("Cy", "cy@example.com", :admin))
     id = id_of(admin, "Cy")
     tab = admin.open_tab("/people/{id}")
@@ -241,7 +241,7 @@ test "a new invitation from an old screen doesn't make someone an admin again"
 test "a new link ends the old one, and only goes to an invitee whom the sender outranks"
     with scenarios {
   play(() => {
-    (admin, meg, since) = (the_manager().client, hire("Meg", :manager).client, checkpoint())
+    (admin, meg, since) = (the_admin().client, hire("Meg", :manager).client, checkpoint())
     admin.send(Server.people.invite("Bo", "bo@example.com", :manager))
     expect meg.send(Server.people.send_new_link(id_of(meg, "Bo"))) fails e and e.kind is :forbidden
 
@@ -289,7 +289,7 @@ test "each item of an account's menu does just what it says, whatever has change
   late = AccountChange.all[each(0..AccountChange.all.size)]
   meanwhile = AccountChange.all[each(0..AccountChange.all.size)]
   play(() => {
-    (admin, other_admin) = (the_manager().client, hire("Bea", :admin).client)
+    (admin, other_admin) = (the_admin().client, hire("Bea", :admin).client)
     admin.send(Server.people.invite("Cy", "cy@example.com", :manager))
     id = id_of(admin, "Cy")
     (slow_tab, other_tab) = (admin.open_tab("/people/{id}"), other_admin.open_tab("/people/{id}"))

@@ -4,7 +4,7 @@ import random
 import server/scenarios
 import ./account { UserName, signed_in }
 import ./main { play }
-import ./office { Invitee, Worker, the_manager }
+import ./office { Invitee, Worker, the_admin }
 import ./people
 import ./roles { Role }
 
@@ -32,7 +32,7 @@ test "nobody joins on the word of an admin who has been disabled or demoted" wit
   seed = each(0..12)
   play(() => {
     var scene = Scene {}, dice = random.new(seed)
-    invitee = Invitee { name: "Admin", id: the_manager().id, code: "" }
+    invitee = Invitee { name: "Admin", id: the_admin().id, code: "" }
     scene.accounts["Admin"] = Account { invitee, role: :admin, role_giver: "", has_joined: true }
     for (name, invitee_name) in [("Ola", "Yan"), ("Zed", "Kit")] {
       scene.apply(:invite, "Admin", name, :admin)

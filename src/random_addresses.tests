@@ -2,7 +2,7 @@
 import random
 import server/scenarios { checkpoint, wait }
 import ./main { play }
-import ./office { the_manager }
+import ./office { the_admin }
 import ./people
 
 const pieces: List<Text> = [
@@ -24,16 +24,16 @@ test "People and an import take the same addresses, and whoever they add gets on
   (is_by_import, count) = (each(false, true), 80)
   var dice = random.new(1)
   play(() => {
-    meg = the_manager()
+    admin = the_admin()
     var added = 0
     for number in 0..count {
       (address, since) = (draw_address(edit dice, number), checkpoint())
       row = "LT-{number},Mac,{address},Dee"
-      is_valid = meg.preview(row).counts.problems == 0
+      is_valid = admin.preview(row).counts.problems == 0
       is_added = if is_by_import {
-        meg.import_rows(row) succeeds
+        admin.import_rows(row) succeeds
       } else {
-        meg.client.send(Server.people.invite("Dee", address, :employee)) succeeds
+        admin.client.send(Server.people.invite("Dee", address, :employee)) succeeds
       }
 
       wait(20s)
@@ -41,7 +41,7 @@ test "People and an import take the same addresses, and whoever they add gets on
       expect invitations == if is_added { 1 } else { 0 }
       expect is_added == is_valid
       if is_added { added += 1 }
-      expect meg.client.send(Server.people.list()).size == 1 + added
+      expect admin.client.send(Server.people.list()).size == 1 + added
     }
 
     expect count / 4 <= added <= count * 3 / 4

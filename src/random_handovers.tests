@@ -12,7 +12,7 @@ import ./leavers { Leaver }
 import ./main { play }
 import ./model { Line, Model, Step, admin, item_count, the_office }
 import ./offers
-import ./office { Worker, hire, march, the_manager }
+import ./office { Worker, hire, march, the_admin }
 import ./people
 import ./random_steps { plan, seed_count }
 import ./shown { ShownOffer, Who }
@@ -40,12 +40,7 @@ test "the server agrees with a plain model" with scenarios {
   set_time_limit(5m)
   seed = each(0..seed_count)
   play(() => {
-    workers: List<Worker> = [
-      the_manager(),
-      hire(names[1]),
-      hire(names[2]),
-      hire(names[3], :manager),
-    ]
+    workers: List<Worker> = [the_admin(), hire(names[1]), hire(names[2]), hire(names[3], :manager)]
     item_ids = List.filled_by(item_count, item => workers[admin].buy("{item}", "0"))
     var scene = Scene { workers, item_ids }
     for steps in plan(seed) {

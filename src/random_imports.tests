@@ -5,7 +5,7 @@ import server/scenarios
 import ./import_plan { Plan }
 import ./items
 import ./main { play }
-import ./office { Worker, hire, last_friday, the_manager }
+import ./office { Worker, hire, last_friday, the_admin }
 import ./people { Person }
 import ./shown { ShownItem }
 
@@ -123,12 +123,12 @@ test "a preview follows the rules, and an import does just what it showed" with 
   set_time_limit(2m)
   var dice = random.new(each(0..8))
   play(() => {
-    (meg, ann) = (the_manager(), hire("Ann"))
-    meg.set_last_day(hire("Left"), last_friday())
-    meg.disable(hire("Shut").id)
-    meg.retire(meg.buy("retired"))
-    _ = (meg.invite("Kit", :manager), meg.buy("stock"), meg.equip(ann, "held"))
-    _ = (meg.issue(meg.buy("offered"), ann), ann.pass_on(meg.equip(ann, "passed"), meg))
+    (admin, ann) = (the_admin(), hire("Ann"))
+    admin.set_last_day(hire("Left"), last_friday())
+    admin.disable(hire("Shut").id)
+    admin.retire(admin.buy("retired"))
+    _ = (admin.invite("Kit", :manager), admin.buy("stock"), admin.equip(ann, "held"))
+    _ = (admin.issue(admin.buy("offered"), ann), ann.pass_on(admin.equip(ann, "passed"), admin))
 
     var import_count = 0
     for round in 0..60 {
@@ -141,14 +141,14 @@ test "a preview follows the rules, and an import does just what it showed" with 
       }
 
       pasted = lines.map(it => "{it.tag},{it.name},{it.address},{it.holder}").join("\n")
-      (before, shown) = (Office(meg), meg.preview(pasted))
+      (before, shown) = (Office(admin), admin.preview(pasted))
       expected = lines.map(line => before.outcome(lines, line))
       expect List.filled_by(lines.size, index => outcome_in(shown.plan, index + 1)) == expected
       expect shown.counts.problems == expected.count(outcome => outcome is none)
 
       promised: List<Text> = if shown.counts.problems == 0 { promises(shown.plan) } else { [] }
-      expect (meg.confirm(shown, pasted) fails e and e.kind is :invalid) == promised.is_empty()
-      expect Office(meg).facts() == (before.facts() + promised).sorted()
+      expect (admin.confirm(shown, pasted) fails e and e.kind is :invalid) == promised.is_empty()
+      expect Office(admin).facts() == (before.facts() + promised).sorted()
       if not promised.is_empty() { import_count += 1 }
     }
 

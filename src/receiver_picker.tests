@@ -6,7 +6,7 @@ import ./last_days
 import ./leavers
 import ./main { play }
 import ./offer_mail { last_mail, mail_count }
-import ./office { Worker, hire, last_friday, march, the_manager }
+import ./office { Worker, hire, last_friday, march, the_admin }
 import ./people
 import ./holdings
 
@@ -71,7 +71,7 @@ test "the warning follows the choice, and one press makes the usual offer" {
 test "the date follows a last day that's entered, changed and removed, and her entries stay" {
   set_time_limit(2m)
   play(() => {
-    (admin, meg, bo) = (the_manager(), hire("Meg", :manager), hire("Bo"))
+    (admin, meg, bo) = (the_admin(), hire("Meg", :manager), hire("Bo"))
     _ = admin.equip(meg, "PH-1", "Pixel")
     tab = meg.client.open_tab("/")
     tab.click("Pass on PH-1")
@@ -234,8 +234,8 @@ fn transcript(tab: BrowserTab, field: Str) -> List<Text> {
 test "the field works as the SearchableSelect under Leavers does" {
   set_time_limit(2m)
   play(() => {
-    (meg, ann, _) = (the_manager(), hire("Ann"), hire("Bo"))
-    tab = meg.start_issuing()
+    (admin, ann, _) = (the_admin(), hire("Ann"), hire("Bo"))
+    tab = admin.start_issuing()
     lines = transcript(tab, who)
     expect lines.last() == "Ann (ann@example.com); {ann.id}; "
     expect lines.has("zz; zz; Choose someone from the list.")

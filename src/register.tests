@@ -3,21 +3,21 @@ import test_tabs { css }
 import server/scenarios { becomes_true }
 import ./items
 import ./main { play }
-import ./office { hire, the_manager }
+import ./office { hire, the_admin }
 import ./holdings
 
 with scenarios, test_tabs
 
 test "the register counts each status, and shows the giver as the holder of what's on offer" {
   play(() => {
-    (meg, ann, bo) = (the_manager(), hire("Ann"), hire("Bo"))
-    _ = ann.pass_on(meg.equip(ann, "A-1"), bo)
-    _ = meg.issue(meg.buy("A-2"), ann)
-    for n in 1..=3 { _ = meg.equip(bo, "B-{n}") }
-    for n in 1..=4 { _ = meg.buy("C-{n}") }
-    meg.retire(meg.equip(ann, "D-1"))
+    (admin, ann, bo) = (the_admin(), hire("Ann"), hire("Bo"))
+    _ = ann.pass_on(admin.equip(ann, "A-1"), bo)
+    _ = admin.issue(admin.buy("A-2"), ann)
+    for n in 1..=3 { _ = admin.equip(bo, "B-{n}") }
+    for n in 1..=4 { _ = admin.buy("C-{n}") }
+    admin.retire(admin.equip(ann, "D-1"))
 
-    tab = meg.client.open_tab("/register")
+    tab = admin.client.open_tab("/register")
     expect tab.texts(css(".stats dt")) == ["Issued", "On offer", "In stock", "Retired"]
     expect tab.texts(css(".stats dd")) == ["3", "2", "4", "1"]
     tab.type(css("input[type=search]"), "Ann")
@@ -30,10 +30,10 @@ test "the register counts each status, and shows the giver as the holder of what
 
 test "a manager adds an item, once she has corrected a tag that's in use" {
   play(() => {
-    meg = the_manager()
-    tab = meg.client.open_tab("/register")
+    admin = the_admin()
+    tab = admin.client.open_tab("/register")
     expect tab.is_visible("Nothing is listed yet. Add your first item.")
-    _ = meg.buy("LT-1")
+    _ = admin.buy("LT-1")
     tab.click("Add an item")
     tab.type("Make and model", "Pixel")
     tab.type("Asset tag", "lt-1")
@@ -44,7 +44,7 @@ test "a manager adds an item, once she has corrected a tag that's in use" {
     tab.type("Asset tag", "PH-1")
     tab.click("Add to the register")
 
-    added = copy meg.client.send(Server.items.list())[1]
+    added = copy admin.client.send(Server.items.list())[1]
     expect added.details
       == items.Details { tag: "PH-1", name: "Pixel", kind: :phone, serial: "X99" }
     expect tab.address() == "/register/{added.id}"
@@ -53,7 +53,7 @@ test "a manager adds an item, once she has corrected a tag that's in use" {
 
 test "an employee can't open the register" {
   play(() => {
-    _ = the_manager().buy("LT-1")
+    _ = the_admin().buy("LT-1")
     tab = hire("Ann").client.open_tab("/")
     expect tab.texts(css("nav a")) == ["My equipment"]
     tab.visit("/register")
@@ -63,9 +63,9 @@ test "an employee can't open the register" {
 
 test "an item's screen says who has it, and tells its whole story" {
   play(() => {
-    (meg, ann, bo) = (the_manager(), hire("Ann"), hire("Bo"))
-    (laptop, _) = (meg.buy("LT-1"), meg.equip(bo, "LT-2"))
-    tab = meg.client.open_tab("/register/{laptop}")
+    (admin, ann, bo) = (the_admin(), hire("Ann"), hire("Bo"))
+    (laptop, _) = (admin.buy("LT-1"), admin.equip(bo, "LT-2"))
+    tab = admin.client.open_tab("/register/{laptop}")
     tab.click("Edit")
     tab.type("Make and model", "ThinkPad X1")
     tab.click("Save")
@@ -104,9 +104,9 @@ test "an item's screen says who has it, and tells its whole story" {
 
 test "Take back is stopped if the item changes hands while its dialog is open" {
   play(() => {
-    (meg, ann, bo) = (the_manager(), hire("Ann"), hire("Bo"))
-    laptop = meg.equip(ann, "LT-1")
-    tab = meg.client.open_tab("/register/{laptop}")
+    (admin, ann, bo) = (the_admin(), hire("Ann"), hire("Bo"))
+    laptop = admin.equip(ann, "LT-1")
+    tab = admin.client.open_tab("/register/{laptop}")
     tab.click("Take back")
     tab.type("Reason", "Ann has left")
     bo.accept(ann.pass_on(laptop, bo))
@@ -118,8 +118,8 @@ test "Take back is stopped if the item changes hands while its dialog is open" {
 
 test "an item isn't taken back or retired until a reason is given" {
   play(() => {
-    (meg, ann) = (the_manager(), hire("Ann"))
-    tab = meg.client.open_tab("/register/{meg.equip(ann, "LT-1")}")
+    (admin, ann) = (the_admin(), hire("Ann"))
+    tab = admin.client.open_tab("/register/{admin.equip(ann, "LT-1")}")
     (opener, button) = each(("Take back", "Take it back"), ("Retire", "Retire it"))
     tab.click(opener)
     tab.type("Reason", "  ")
@@ -133,12 +133,12 @@ test "an item isn't taken back or retired until a reason is given" {
 
 test "a manager sees open offers oldest first, and confirms a return" {
   play(() => {
-    (meg, ann, bo) = (the_manager(), hire("Ann"), hire("Bo"))
-    ids = [1, 2, 3, 4].map(n => meg.equip(ann, "LT-{n}"))
+    (admin, ann, bo) = (the_admin(), hire("Ann"), hire("Bo"))
+    ids = [1, 2, 3, 4].map(n => admin.equip(ann, "LT-{n}"))
     _ = (ann.pass_on(ids[1], bo), ann.pass_on(ids[0], bo), ann.give_back(ids[2]))
     ann.withdraw(ann.give_back(ids[3]))
 
-    tab = meg.client.open_tab("/handovers")
+    tab = admin.client.open_tab("/handovers")
     expect tab.texts(css("#returns .tag")) == ["LT-3"] and tab.texts(css("nav .count")) == ["1"]
     expect tab.texts(css("#others .tag")) == ["LT-2", "LT-1"] and not tab.is_visible("Accept LT-1")
     tab.click("Accept LT-3")

@@ -6,7 +6,7 @@ import ./last_days
 import ./leavers
 import ./main { play }
 import ./offers
-import ./office { Invitee, Worker, hire, last_friday, march, the_manager }
+import ./office { Invitee, Worker, hire, last_friday, march, the_admin }
 import ./state { Details, WorkingDay }
 
 with scenarios, test_tabs
@@ -19,7 +19,7 @@ fn Worker.returns_to_confirm(self) -> Int { @client.send(Server.offers.waiting()
 
 test "a manager who has left can't clear herself, and another manager can clear her" {
   play(() => {
-    (admin, meg) = (the_manager(), hire("Meg", :manager))
+    (admin, meg) = (the_admin(), hire("Meg", :manager))
     (first, second) = (admin.equip(meg, "LT-1"), admin.equip(meg, "LT-2"))
     meg.set_last_day(meg, last_friday())
     returning = meg.give_back(first)
@@ -53,7 +53,7 @@ fn add_absent_managers(admin: Worker) -> Invitee {
 
 test "with no second manager, a manager confirms her own return" {
   play(() => {
-    (admin, _) = (the_manager(), hire("Ann"))
+    (admin, _) = (the_admin(), hire("Ann"))
     _ = add_absent_managers(admin)
     returning = admin.give_back(admin.equip(admin, "LT-3"))
     expect admin.returns_to_confirm() == 1
@@ -64,7 +64,7 @@ test "with no second manager, a manager confirms her own return" {
 
 test "Accept is refused if a second manager has joined since it was shown" {
   play(() => {
-    admin = the_manager()
+    admin = the_admin()
     invitee = add_absent_managers(admin)
     returning = admin.give_back(admin.equip(admin, "LT-3"))
     tab = admin.client.open_tab("/handovers")
@@ -81,7 +81,7 @@ test "Accept is refused if a second manager has joined since it was shown" {
 
 test "a second manager counts until her last day is over, and an own return can be withdrawn" {
   play(() => {
-    (admin, meg) = (the_manager(), hire("Meg", :manager))
+    (admin, meg) = (the_admin(), hire("Meg", :manager))
     laptop = admin.equip(admin, "LT-1")
     admin.set_last_day(meg, march(1))
     wait(14h + 59m)
@@ -95,7 +95,7 @@ test "a second manager counts until her last day is over, and an own return can 
 
 test "her screens say that another manager has to, in place of each button, while there is one" {
   play(() => {
-    (admin, meg, ann) = (the_manager(), hire("Meg", :manager), hire("Ann"))
+    (admin, meg, ann) = (the_admin(), hire("Meg", :manager), hire("Ann"))
     laptop = admin.equip(meg, "LT-1")
     _ = (meg.give_back(laptop), ann.give_back(admin.equip(ann, "LT-2")))
     for leaver in [meg, ann] { admin.set_last_day(leaver, march(5)) }
@@ -135,7 +135,7 @@ test "her screens say that another manager has to, in place of each button, whil
 
 test "her own return isn't among those for her to confirm" {
   play(() => {
-    (admin, meg, ann) = (the_manager(), hire("Meg", :manager), hire("Ann"))
+    (admin, meg, ann) = (the_admin(), hire("Meg", :manager), hire("Ann"))
     _ = (meg.give_back(admin.equip(meg, "LT-1")), ann.give_back(admin.equip(ann, "LT-2")))
     tab = meg.client.open_tab("/handovers")
     expect tab.texts(css("#returns .tag")) == ["LT-2"] and tab.texts(css("nav .count")) == ["1"]
@@ -158,7 +158,7 @@ fn Worker.move_last_day(self, leaver: Worker, from: WorkingDay, to: WorkingDay) 
 
 test "a manager can't be rid of her second manager by giving her a last day" {
   play(() => {
-    (admin, meg, ann) = (the_manager(), hire("Meg", :manager), hire("Ann"))
+    (admin, meg, ann) = (the_admin(), hire("Meg", :manager), hire("Ann"))
     returning = meg.give_back(admin.equip(meg, "LT-1"))
     meg.set_last_day(meg, last_friday())
     next_year: WorkingDay = march(1).plus_days(366) else panic("that's a date")
@@ -181,7 +181,7 @@ test "a manager can't be rid of her second manager by giving her a last day" {
 
 test "nor can she give one to another manager, even one who's disabled or only invited" {
   play(() => {
-    (admin, meg) = (the_manager(), hire("Meg", :manager))
+    (admin, meg) = (the_admin(), hire("Meg", :manager))
     (mo, di, kit) = (hire("Mo", :manager), hire("Di", :manager), admin.invite("Kit", :manager))
     admin.disable(di.id)
     for id in [mo.id, di.id, kit.id] {
@@ -193,7 +193,7 @@ test "nor can she give one to another manager, even one who's disabled or only i
 
 test "Leavers offers a manager only the last days that she may enter or change" {
   play(() => {
-    (admin, meg, mo) = (the_manager(), hire("Meg", :manager), hire("Mo", :manager))
+    (admin, meg, mo) = (the_admin(), hire("Meg", :manager), hire("Mo", :manager))
     _ = hire("Ann")
     admin.set_last_day(mo, march(5))
     (megs, admins) = (meg.client.open_tab("/leavers"), admin.client.open_tab("/leavers"))

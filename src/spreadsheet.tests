@@ -1,7 +1,7 @@
 import test_tabs { css }
 import server/scenarios { anonymous }
 import ./main { play }
-import ./office { hire, the_manager }
+import ./office { hire, the_admin }
 import ./items
 
 // The items in a paste whose choices the manager leaves alone.
@@ -214,14 +214,14 @@ test "any text is either read or refused" (pasted: Text) {
 
 test "a paste lists all of its rows, or none" with scenarios, test_tabs {
   play(() => {
-    meg = the_manager()
-    tab = meg.client.open_tab("/register")
+    admin = the_admin()
+    tab = admin.client.open_tab("/register")
     tab.click("Import")
     tab.type("Rows", "LT-1\tThinkPad\nlt-1\tPixel")
     tab.click("Preview")
     expect tab.count(css("dialog small", text: "This tag is on another row too.")) == 2
     expect tab.is_disabled("Confirm the import")
-    expect meg.client.send(Server.items.list()).is_empty()
+    expect admin.client.send(Server.items.list()).is_empty()
 
     tab.type("Rows", "LT-1\tThinkPad\nPH-1\tPixel")
     tab.click("Preview")
@@ -233,15 +233,15 @@ test "a paste lists all of its rows, or none" with scenarios, test_tabs {
 
 test "only a manager downloads the register" with scenarios, test_tabs {
   play(() => {
-    (meg, ann, bo) = (the_manager(), hire("Ann"), hire("Bo"))
-    meg.retire(meg.buy("PH-1", "Pixel", :phone))
-    _ = ann.pass_on(meg.equip(ann, "LT-1"), bo)
-    sheet = meg.client.get("/register.csv")
+    (admin, ann, bo) = (the_admin(), hire("Ann"), hire("Bo"))
+    admin.retire(admin.buy("PH-1", "Pixel", :phone))
+    _ = ann.pass_on(admin.equip(ann, "LT-1"), bo)
+    sheet = admin.client.get("/register.csv")
     expect sheet.contains("LT-1,ThinkPad,Laptop,,Ann,Bo\r\nPH-1,Pixel,Phone,,retired,\r\n")
     expect ann.client.get("/register.csv").status() == 403
     expect anonymous().get("/register.csv").status() == 401
 
-    tab = meg.client.open_tab("/register")
+    tab = admin.client.open_tab("/register")
 
     // A test tab does not follow a download link, so this checks where it leads.
     tab.click("Export")
