@@ -1,21 +1,9 @@
 // Scenes get their users from `signed_in`, and from `invited` in people.tests.
 import test_tabs { BrowserTab, open_tab }
-import server/scenarios {
-  Checkpoint, Reply, TestClient, anonymous, as_user, becomes_true, checkpoint, last_as_reply,
-}
+import server/scenarios { TestClient, anonymous, as_user }
+import ./mailbox { address_of }
 import ./main { play }
 import ./people { invited }
-
-// Ann Lee is ann@example.com.
-pub fn address_of(name: Str) -> Text { "{name.cut(' ').0.lower_ascii()}@example.com" }
-
-// Returns the code in the newest mail to them, which starts with a link that ends in it.
-pub fn mailed_code(name: Str, since: Checkpoint) -> Text {
-  to_them: Text = "MAIL {address_of(name)}"
-  expect becomes_true(20s, () => not since.outgoing_calls(to_them).is_empty())
-  line = copy last_as_reply(since.outgoing_calls(to_them)).body.lines()[0]
-  Text(line.cut('#').1 else line)
-}
 
 // The settings in `play` add an admin, who is `signed_in("admin")`.
 pub fn signed_in(name: Str) -> TestClient {

@@ -1,7 +1,7 @@
 import calls { Edit }
 import test_tabs { css }
 import server/scenarios { checkpoint, kill, start, wait }
-import ./account { address_of }
+import ./mailbox { address_of, mails }
 import ./main { play }
 import ./office { Worker, hire, the_admin }
 import ./people
@@ -120,7 +120,7 @@ test "an edit's line has just what changed, and no mail is sent" with scenarios,
       "Jabra (HS-1): Admin changed the tag from HS-1 to PH-1, the name from Jabra to Pixel, the kind from Headset to Phone and the serial number from (blank) to X9",
     ]
     wait(1m)
-    expect since.outgoing_calls("MAIL ann@example.com").is_empty()
+    expect mails("Ann", since) == []
   })
 }
 

@@ -1,7 +1,7 @@
 // What confirming an import saves and mails.
 import tasks
-import server/scenarios { Checkpoint, checkpoint, kill, last_as_reply, set_peer, start, wait }
-import ./account { address_of }
+import server/scenarios { Checkpoint, kill, set_peer, start, wait }
+import ./mailbox { after_earlier_mail, code_in, mails }
 import ./main { play }
 import ./office { Invitee, Worker, hire, march, the_admin, with_holders }
 import ./people { id_of }
@@ -21,17 +21,6 @@ pub const office_sheet = """
 const its_columns = Choices { has_heading: true, holder: 0, address: 1, tag: 2, name: 3, kind: 4 }
 
 pub const two_rows = "LT-1,ThinkPad,ann@example.com,\nLT-2,ThinkPad,cy@example.com,Cy"
-
-// Lets the mail so far go out, so that it isn't counted.
-fn after_earlier_mail() -> Checkpoint {
-  wait(20s)
-  checkpoint()
-}
-
-fn mails(name: Str, since: Checkpoint) -> List<Text> {
-  wait(20s)
-  since.outgoing_calls("MAIL {address_of(name)}").map(call => Text(last_as_reply([call]).body))
-}
 
 fn mail_counts(since: Checkpoint) -> List<Int> {
   ["Ann", "Bo", "Cy"].map(name => Int(mails(name, since).size))
@@ -71,8 +60,7 @@ test "one paste lists, invites and issues, and each person answers once" {
     [about_offers, invitation] = mails("Cy", since).sorted() else panic("there are two")
     expect listed_in(about_offers) == ["ThinkPad (LT-2)", "Pixel 9 (PH-1)"]
 
-    code = invitation.lines()[0].cut('#').1 else panic("it starts with a link")
-    cy = Invitee { name: "Cy", id: id_of(meg.client, "Cy"), code }.join()
+    cy = Invitee { name: "Cy", id: id_of(meg.client, "Cy"), code: code_in(invitation) }.join()
     waiting = copy cy.client.send(Server.holdings.mine()).incoming
     cy.accept_together(waiting)
     if each(false, true) {

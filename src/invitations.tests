@@ -2,13 +2,14 @@
 import tasks
 import test_tabs { css }
 import server/scenarios { anonymous, checkpoint, wait }
-import ./account { address_of, mailed_code }
 import ./holdings
+import ./mailbox { address_of, mailed_code, mails }
 import ./main { play }
 import ./offers
 import ./office { Invitee, Worker, hire, the_admin }
 import ./people
 import ./reset
+import ./account
 
 with scenarios, test_tabs
 
@@ -44,9 +45,7 @@ test "disabling an admin shuts out the invitees whom she made managers or admins
     since = checkpoint()
     for name in ["Zed", "Yan"] { anonymous().send(Server.reset.send_link(address_of(name))) }
     wait(1m)
-    for name in ["Zed", "Yan"] {
-      expect since.outgoing_calls("MAIL {address_of(name)}").is_empty()
-    }
+    expect mails("Zed", since) == [] and mails("Yan", since) == []
 
     expect admin.disabled_names() == ["Ola", "Zed", "Yan"]
     expect not eve.join().client.send(Server.account.me()).is_manager
@@ -93,8 +92,7 @@ test "an invitation that races its sender's removal is refused or disabled" {
 
       expect not refused[1 - invites_at]
       expect admin.disabled_names().has("Zed") != refused[invites_at]
-      wait(20s)
-      if not since.outgoing_calls("MAIL zed@example.com").is_empty() {
+      if not mails("Zed", since).is_empty() {
         expect anonymous()
           .send(Server.reset.set_password(mailed_code("Zed", since), "a-password")) fails _
       }

@@ -1,6 +1,6 @@
 import test_tabs
-import server/scenarios { Checkpoint, checkpoint, last_as_reply, set_peer, wait }
-import ./account { address_of }
+import server/scenarios { checkpoint, set_peer, wait }
+import ./mailbox { after_earlier_mail, mails }
 import ./main { play }
 import ./office { hire, march, the_admin }
 import ./offers
@@ -9,29 +9,20 @@ import ./items
 
 with scenarios
 
-pub fn mail_count(name: Str, since: Checkpoint) -> Int {
-  wait(20s)
-  since.outgoing_calls("MAIL {address_of(name)}").size
-}
-
-pub fn last_mail(name: Str, since: Checkpoint) -> Text {
-  Text(last_as_reply(since.outgoing_calls("MAIL {address_of(name)}")).body)
-}
-
 test "the receiver is emailed about an offer, and the giver if it's declined" {
   play(() => {
     (admin, ann, bo) = (the_admin(), hire("Ann"), hire("Bo"))
     laptop = admin.equip(ann, "LT-1")
-    wait(20s)
-    since = checkpoint()
+    since = after_earlier_mail()
     offer = ann.pass_on(laptop, bo)
-    expect mail_count("Bo", since) == 1 and mail_count("Ann", since) == 0
-    expect last_mail("Bo", since).starts_with("ThinkPad (LT-1) has been offered to you by Ann.")
-    expect last_mail("Bo", since).contains("https://app.example")
+    to_bo = mails("Bo", since)
+    expect to_bo.size == 1 and mails("Ann", since) == []
+    expect to_bo[0].starts_with("ThinkPad (LT-1) has been offered to you by Ann.")
+    expect to_bo[0].contains("https://app.example")
 
     bo.decline(offer)
-    expect mail_count("Bo", since) == 1 and mail_count("Ann", since) == 1
-    expect last_mail("Ann", since).starts_with("ThinkPad (LT-1) was declined by Bo.")
+    expect mails("Bo", since).size == 1 and mails("Ann", since).size == 1
+    expect mails("Ann", since)[0].starts_with("ThinkPad (LT-1) was declined by Bo.")
   })
 }
 
@@ -50,7 +41,7 @@ test "a receiver can be reminded once a day, while they could still accept" with
     expect mal.client.send(reminding) fails e and e.kind is :not_found
     tab = ann.client.open_tab("/")
     tab.click("Send a reminder about LT-1")
-    expect mail_count("Bo", since) == 2 and not tab.is_visible("Send a reminder about LT-1")
+    expect mails("Bo", since).size == 2 and not tab.is_visible("Send a reminder about LT-1")
     expect admin.client.send(reminding) fails e and e.message.contains("less than a day ago")
     tab.close()
 
@@ -76,7 +67,7 @@ test "offering and withdrawing over and over doesn't flood a colleague, or the i
       ann.withdraw(offer)
     }
 
-    expect mail_count("Bo", since) == 20
+    expect mails("Bo", since).size == 20
     expect admin.client.send(Server.items.one(laptop)).events.size == 43
   })
 }
@@ -86,10 +77,9 @@ test "a disabled account gets no mail" {
     (admin, ann, bo) = (the_admin(), hire("Ann"), hire("Bo"))
     offer = ann.pass_on(admin.equip(ann, "LT-1"), bo)
     _ = admin.client.send(Server.people.set_disabled(ann.id, true))
-    wait(20s)
-    since = checkpoint()
+    since = after_earlier_mail()
     bo.decline(offer)
-    expect mail_count("Ann", since) == 0
+    expect mails("Ann", since) == []
   })
 }
 
@@ -97,12 +87,11 @@ test "a return sends no mail" {
   play(() => {
     (admin, ann) = (the_admin(), hire("Ann"))
     laptop = admin.equip(ann, "LT-1")
-    wait(20s)
-    since = checkpoint()
+    since = after_earlier_mail()
     returning = ann.give_back(laptop)
     wait(20s)
     admin.accept(returning)
-    expect mail_count("Admin", since) == 0 and mail_count("Ann", since) == 0
+    expect mails("Admin", since) == [] and mails("Ann", since) == []
   })
 }
 
@@ -120,7 +109,7 @@ test "a mail that was held up is sent only if it's still true" {
     since = checkpoint()
     set_peer("smtp", :ok)
     wait(1h)
-    expect mail_count("Ann", since) == 0 and mail_count("Bo", since) == 0
-    expect mail_count("Cy", since) == 1
+    expect mails("Ann", since) == [] and mails("Bo", since) == []
+    expect mails("Cy", since).size == 1
   })
 }

@@ -4,10 +4,11 @@ import time
 import server/scenarios { TestClient, anonymous, checkpoint }
 import ../share/kinds { Kind }
 import ../share/paste { Choices }
-import ./account { address_of, mailed_code, signed_in }
+import ./account { signed_in }
 import ./holdings
 import ./imports { Preview }
 import ./items
+import ./mailbox { address_of, mailed_code }
 import ./offers
 import ./people { id_of, invited }
 import ./reset

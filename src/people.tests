@@ -1,7 +1,8 @@
 import tasks
 import test_tabs { BrowserTab, css }
 import server/scenarios { TestClient, anonymous, checkpoint, wait }
-import ./account { address_of, mailed_code, signed_in }
+import ./account { signed_in }
+import ./mailbox { address_of, mailed_code, mails }
 import ./main { play }
 import ./office { hire, march, the_admin }
 import ./people
@@ -62,9 +63,8 @@ test "an address that can't be mailed is refused, and stays in the dialog to cor
 
     tab.type("Their email", "o'neil+it@example.com")
     tab.click("Invite")
-    wait(20s)
+    expect mails("o'neil+it", since).size == 1
     expect tab.count(css("a[aria-label=Dee]")) == 1
-    expect since.outgoing_calls("MAIL o'neil+it@example.com").size == 1
   })
 }
 

@@ -1,6 +1,7 @@
 // Invites people at random addresses, and looks at the mail that then goes out.
 import random
-import server/scenarios { checkpoint, wait }
+import server/scenarios { checkpoint }
+import ./mailbox { count_with_subject }
 import ./main { play }
 import ./office { the_admin }
 import ./people
@@ -36,9 +37,7 @@ test "People and an import take the same addresses, and whoever they add gets on
         admin.client.send(Server.people.invite("Dee", address, :employee)) succeeds
       }
 
-      wait(20s)
-      invitations = since.outgoing_calls("MAIL").count(mail => mail.contains("You're invited"))
-      expect invitations == if is_added { 1 } else { 0 }
+      expect count_with_subject("You're invited", since) == if is_added { 1 } else { 0 }
       expect is_added == is_valid
       if is_added { added += 1 }
       expect admin.client.send(Server.people.list()).size == 1 + added

@@ -4,8 +4,8 @@ import test_tabs { BrowserTab, css }
 import server/scenarios { becomes_true, checkpoint, wait }
 import ./last_days
 import ./leavers
+import ./mailbox { mails }
 import ./main { play }
-import ./offer_mail { last_mail, mail_count }
 import ./office { Worker, hire, last_friday, march, the_admin }
 import ./people
 import ./holdings
@@ -62,8 +62,8 @@ test "the warning follows the choice, and one press makes the usual offer" {
     expect ann.offered() == ["LT-1"] and ann.client.send(Server.leavers.mine())?.is_cleared == false
     expect tab.texts(css(".timeline p"))
       == ["You (meg@example.com) issued it to Ann", "You (meg@example.com) listed it"]
-    expect mail_count("Ann", since) == 1
-    expect last_mail("Ann", since)
+    expect mails("Ann", since).size == 1
+    expect mails("Ann", since)[0]
       .starts_with("ThinkPad (LT-1) has been offered to you by the office.")
   })
 }
