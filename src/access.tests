@@ -3,7 +3,7 @@ import server/scenarios { anonymous, wait }
 import server/two_worlds
 import ./main { play }
 import ./office { Worker, hire, march, the_admin }
-import ./people { invited }
+import ./people
 import ./offers
 import ./last_days
 
@@ -100,7 +100,7 @@ fn set_up_users(name: Str) -> Customer {
   admin.import_rows("{name}-5,Spare")
   admin.set_last_day(user, march(10 + name.size))
   admin.retire(admin.equip(user, "{name}-4", "{name}'s camera"))
-  admin.client.send(Server.people.invite("new-{name}", "new-{name}@example.com", :employee))
+  _ = admin.invite("new-{name}", :employee)
   wait(24h)  // The offers are then old enough for a reminder.
 
   Customer {

@@ -1,25 +1,11 @@
-// Scenes get their users from `signed_in`, and from `invited` in people.tests.
-import test_tabs { BrowserTab, open_tab }
-import server/scenarios { TestClient, anonymous, as_user }
-import ./mailbox { address_of }
+import test_tabs { open_tab }
+import server/scenarios { anonymous }
 import ./main { play }
-import ./people { invited }
-
-// The settings in `play` add an admin, who is `signed_in("admin")`.
-pub fn signed_in(name: Str) -> TestClient {
-  signing_in = Server.account.sign_in(address_of(name), "a-password")
-  as_user(name).with_login(anonymous().post_call(signing_in))
-}
-
-pub fn sign_in_by_form(tab: BrowserTab, name: Str, password: Str) {
-  tab.type("Email", address_of(name))
-  tab.type("Password", password)
-  tab.click("Sign in")
-}
+import ./office { hire, sign_in_by_form }
 
 test "signing in takes the right password, which its owner can change" with scenarios, test_tabs {
   play(() => {
-    (_, tab) = (invited("ann"), open_tab("/"))
+    (_, tab) = (hire("ann"), open_tab("/"))
     sign_in_by_form(tab, "ann", "a-wrong-one")
     expect tab.is_visible("Those details don't match an account.")
     sign_in_by_form(tab, "ann", "a-password")

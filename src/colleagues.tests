@@ -2,7 +2,6 @@
 import server/scenarios { wait }
 import ./main { play }
 import ./office { Worker, hire, last_friday, march, the_admin }
-import ./last_days
 
 with scenarios
 
@@ -17,7 +16,7 @@ test "someone is leaving soon from 720 hours before her last day is over, wherev
   play(() => {
     (admin, ann, bo) = (the_admin(), hire("Ann"), hire("Bo"))
     admin.set_last_day(ann, march(31))
-    admin.client.send(Server.last_days.add("Asia/Tokyo", bo.id, march(31)))
+    admin.set_last_day(bo, march(31), zone: "Asia/Tokyo")
     wait(5h + 55m)
     expect admin.receivers() == ["Admin", "Ann", "Bo"]
     wait(10m)  // It's now just past midnight in Tokyo.

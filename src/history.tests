@@ -1,4 +1,3 @@
-import calls { Edit }
 import test_tabs { css }
 import server/scenarios { checkpoint, kill, start, wait }
 import ./mailbox { address_of, mails }
@@ -42,7 +41,7 @@ test "a manager who takes a colleague's name is still known by her address"
     (admin, meg, _) = (the_admin(), hire("Meg", :manager), hire("Bo"))
     laptop = admin.buy("LT-4")
     meg.retire(laptop)
-    _ = meg.client.send(Server.people.rename(meg.id, Edit.of("Meg", "Bo")))
+    meg.rename(meg.id, "Meg", "Bo")
     expect admin.client.open_tab("/register/{laptop}").texts(css(".timeline p"))
       == ["Bo (meg@example.com) retired it", "You (admin@example.com) listed it"]
   })
@@ -62,7 +61,7 @@ test "every kind of line has its actor's address, even if all are called alike a
 
     var addresses = Map<Text?, Text>()
     for (worker, name) in [(meg, "Meg"), (ann, "Ann"), (bo, "Bo")] {
-      _ = admin.client.send(Server.people.rename(worker.id, Edit.of(name, "Sam")))
+      admin.rename(worker.id, name, "Sam")
       admin.disable(worker.id)
       addresses[worker.id] = address_of(name)
     }

@@ -4,7 +4,7 @@ import server/scenarios { Checkpoint, kill, set_peer, start, wait }
 import ./mailbox { after_earlier_mail, code_in, mails }
 import ./main { play }
 import ./office { Invitee, Worker, hire, march, the_admin, with_holders }
-import ./people { id_of }
+import ./people
 import ./state { Details }
 import ./holdings
 
@@ -60,7 +60,7 @@ test "one paste lists, invites and issues, and each person answers once" {
     [about_offers, invitation] = mails("Cy", since).sorted() else panic("there are two")
     expect listed_in(about_offers) == ["ThinkPad (LT-2)", "Pixel 9 (PH-1)"]
 
-    cy = Invitee { name: "Cy", id: id_of(meg.client, "Cy"), code: code_in(invitation) }.join()
+    cy = Invitee { name: "Cy", id: meg.id_of("Cy"), code: code_in(invitation) }.join()
     waiting = copy cy.client.send(Server.holdings.mine()).incoming
     cy.accept_together(waiting)
     if each(false, true) {
@@ -108,7 +108,7 @@ test "a confirmation does nothing if its preview would now be different" {
       "invite" => _ = admin.invite("Cy", :employee)
       "disable" => admin.disable(ann.id)
       "last day" => admin.set_last_day(ann, march(31))
-      else => _ = admin.client.send(Server.people.rename(ann.id, calls.Edit.of("Ann", "Anne")))
+      else => admin.rename(ann.id, "Ann", "Anne")
     }
 
     (register, staff, since) = (meg.register(), meg.staff(), after_earlier_mail())

@@ -1,6 +1,5 @@
 import random
 import server/scenarios
-import ./account { signed_in }
 import ./leavers
 import ./main { play }
 import ./office { Worker, hire, march, the_admin }
@@ -9,14 +8,13 @@ with scenarios
 
 test "no two items have the same tag, however it's typed" {
   play(() => {
-    admin = signed_in("admin")
-    _ = admin.send(Server.items.add(Details { tag: "LT-1", name: "ThinkPad" }))
+    admin = the_admin()
+    _ = admin.buy("LT-1")
     for tag in ["LT-1", "lt-1", " LT-1 "] {
-      expect admin.send(Server.items.add(Details { tag, name: "Pixel" })) fails e
-        and e.message == "LT-1 is already the tag of ThinkPad."
+      expect admin.buy(tag, "Pixel") fails e and e.message == "LT-1 is already the tag of ThinkPad."
     }
 
-    expect admin.send(Server.items.list()).size == 1
+    expect admin.client.send(Server.items.list()).size == 1
   })
 }
 

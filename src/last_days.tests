@@ -1,10 +1,9 @@
 import test_tabs { open_blank_tab }
 import time
 import server/scenarios { wait }
-import ./account { sign_in_by_form }
 import ./leavers
 import ./main { play }
-import ./office { Worker, hire, march, the_admin }
+import ./office { Worker, hire, march, sign_in_by_form, the_admin }
 
 fn day(text: Str) -> WorkingDay? {
   WorkingDay.of(time.Date.parse(text) else panic("that's a date"))

@@ -1,4 +1,4 @@
-import calls { Edit, Seen }
+import calls { Edit }
 import server/scenarios { kill, start, wait }
 import ./main { play }
 import ./office { Worker, hire, march, the_admin }
@@ -65,7 +65,7 @@ test "from midnight after her last day, a leaver can give equipment up but not t
   play(() => {
     (admin, ann, bo) = (the_admin(), hire("Ann"), hire("Bo"))
     (laptop, phone, tablet) = (admin.buy("LT-1"), admin.equip(bo, "PH-1"), admin.equip(bo, "TB-1"))
-    admin.client.send(Server.last_days.add("America/New_York", ann.id, march(1)))
+    admin.set_last_day(ann, march(1), zone: "America/New_York")
 
     // The scene starts at four in the morning there.
     wait(19h + 50m)
@@ -92,13 +92,11 @@ test "only a manager changes a last day, and not from an old screen" {
     expect admin.set_last_day(ann, march(6)) fails e
       and e.message.contains("already has a last day")
 
-    moving = Server.last_days.change("UTC", ann.id, Edit.of(march(5), march(12)))
-    removing = Server.last_days.remove(ann.id, Seen.of(march(5)))
-    expect ann.client.send(moving) fails e and e.kind is :forbidden
-    expect ann.client.send(removing) fails e and e.kind is :forbidden
+    expect ann.move_last_day(ann, march(5), march(12)) fails e and e.kind is :forbidden
+    expect ann.remove_last_day(ann, march(5)) fails e and e.kind is :forbidden
     _ = admin.client.send(Server.last_days.change("Nowhere", ann.id, Edit.of(march(5), march(9))))
-    expect admin.client.send(moving) fails e and e.code == "changed_elsewhere"
-    expect admin.client.send(removing) fails e and e.code == "changed_elsewhere"
+    expect admin.move_last_day(ann, march(5), march(12)) fails e and e.code == "changed_elsewhere"
+    expect admin.remove_last_day(ann, march(5)) fails e and e.code == "changed_elsewhere"
     expect ann.client.send(Server.leavers.mine())?.last_day == march(9)
   })
 }

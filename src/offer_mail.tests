@@ -4,7 +4,6 @@ import ./mailbox { after_earlier_mail, mails }
 import ./main { play }
 import ./office { hire, march, the_admin }
 import ./offers
-import ./people
 import ./items
 
 with scenarios
@@ -76,7 +75,7 @@ test "a disabled account gets no mail" {
   play(() => {
     (admin, ann, bo) = (the_admin(), hire("Ann"), hire("Bo"))
     offer = ann.pass_on(admin.equip(ann, "LT-1"), bo)
-    _ = admin.client.send(Server.people.set_disabled(ann.id, true))
+    admin.disable(ann.id)
     since = after_earlier_mail()
     bo.decline(offer)
     expect mails("Ann", since) == []

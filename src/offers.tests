@@ -3,7 +3,6 @@ import tasks
 import server/scenarios { anonymous, kill, start, wait }
 import ./main { play }
 import ./office { hire, the_admin }
-import ./people
 
 with scenarios
 
@@ -49,7 +48,7 @@ test "an item is on offer to one receiver at a time, who has to work here" {
   play(() => {
     (admin, ann, bo, cy) = (the_admin(), hire("Ann"), hire("Bo"), hire("Cy"))
     laptop = admin.equip(ann, "LT-1")
-    _ = admin.client.send(Server.people.set_disabled(cy.id, true))
+    admin.disable(cy.id)
     expect ann.pass_on(laptop, cy) fails e
       and e.message == "Cy has left, and can't take on equipment."
     expect ann.pass_on(laptop, ann) fails e and e.message == "You already have it."

@@ -1,33 +1,50 @@
 // The small office that the scenes share.
 import calls { Edit, Seen }
+import test_tabs { BrowserTab }
 import time
-import server/scenarios { TestClient, anonymous, checkpoint }
+import server/scenarios { TestClient, anonymous, as_user, checkpoint }
 import ../share/kinds { Kind }
 import ../share/paste { Choices }
-import ./account { signed_in }
+import ./account
 import ./holdings
 import ./imports { Preview }
 import ./items
 import ./mailbox { address_of, mailed_code }
 import ./offers
-import ./people { id_of, invited }
+import ./people
 import ./reset
 import ./roles { Role }
 import ./shown { ShownOffer }
-import ./state { Details, WorkingDay }
+import ./state { Details, UserName, WorkingDay }
 import ./last_days
+
+pub fn signed_in(name: Str) -> TestClient {
+  signing_in = Server.account.sign_in(address_of(name), "a-password")
+  as_user(name).with_login(anonymous().post_call(signing_in))
+}
+
+pub fn sign_in_by_form(tab: BrowserTab, name: Str, password: Str) {
+  tab.type("Email", address_of(name))
+  tab.type("Password", password)
+  tab.click("Sign in")
+}
 
 pub data Worker { client: TestClient, id: Text }
 
-// The first admin, who is called Admin. For just a manager's powers, `hire("Meg", :manager)`.
+// The first admin, whom `play` adds, and who is called Admin. To try just a manager's powers, use
+// `hire("Meg", :manager)`.
 pub fn the_admin() -> Worker {
   client = signed_in("admin")
   Worker { client, id: client.send(Server.account.me()).id }
 }
 
-pub fn hire(name: Str, role: Role = :employee) -> Worker {
-  (client, id) = invited(name, role)
-  Worker { client, id }
+pub fn hire(name: Str, role: Role = :employee) -> Worker { the_admin().invite(name, role).join() }
+
+// ## Accounts
+
+pub fn Worker.id_of(self, name: Str) -> Text {
+  everyone = @client.send(Server.people.list())
+  copy (everyone.first_where(it => it.email == address_of(name)) else panic("not listed")).id
 }
 
 // Someone who has been mailed a link, and hasn't used it yet.
@@ -36,7 +53,7 @@ pub data Invitee { name: Text, id: Text, code: Text }
 pub fn Worker.invite(self, name: Str, role: Role) -> Invitee {
   since = checkpoint()
   @client.send(Server.people.invite(name, address_of(name), role))
-  Invitee { name, id: id_of(@client, name), code: mailed_code(name, since) }
+  Invitee { name, id: @id_of(name), code: mailed_code(name, since) }
 }
 
 pub fn Worker.send_new_link(self, invitee: Invitee) -> Invitee {
@@ -56,6 +73,12 @@ pub fn Worker.enable(self, id: Str) { _ = @client.send(Server.people.set_disable
 pub fn Worker.set_role(self, id: Str, role: Role) {
   _ = @client.send(Server.people.set_role(id, role))
 }
+
+pub fn Worker.rename(self, id: Str, from: UserName, to: UserName) {
+  _ = @client.send(Server.people.rename(id, Edit.of(from, to)))
+}
+
+// ## Equipment
 
 // Lists an item, and returns its id.
 pub fn Worker.buy(self, tag: Str, name: Str = "ThinkPad", kind: Kind = :laptop) -> Text {
@@ -137,6 +160,8 @@ pub fn Worker.retire(self, item_id: Str) {
 
 pub fn Worker.restore(self, item_id: Str) { @client.send(Server.items.restore(@look_at(item_id))) }
 
+// ## Last days
+
 // A scene starts on Monday, March 1, 2027.
 pub fn march(day: Int) -> WorkingDay {
   time.Date.of(2027, 3, day) else panic("March has no such day")
@@ -144,9 +169,20 @@ pub fn march(day: Int) -> WorkingDay {
 
 pub fn last_friday() -> WorkingDay { march(1).plus_days(-3) else panic("that's a date") }
 
-pub fn Worker.set_last_day(self, leaver: Worker, date: WorkingDay) {
-  @client.send(Server.last_days.add("UTC", leaver.id, date))
+pub fn Worker.set_last_day(self, leaver: Worker, date: WorkingDay, zone: Str = "UTC") {
+  @client.send(Server.last_days.add(zone, leaver.id, date))
 }
+
+// In these two, `seen` is the last day that her screen shows.
+pub fn Worker.move_last_day(self, leaver: Worker, seen: WorkingDay, to: WorkingDay) {
+  _ = @client.send(Server.last_days.change("UTC", leaver.id, Edit.of(seen, to)))
+}
+
+pub fn Worker.remove_last_day(self, leaver: Worker, seen: WorkingDay) {
+  @client.send(Server.last_days.remove(leaver.id, Seen.of(seen)))
+}
+
+// ## Imports
 
 pub const with_holders = Choices { tag: 0, name: 1, address: 2, holder: 3 }
 

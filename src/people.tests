@@ -1,32 +1,19 @@
 import tasks
 import test_tabs { BrowserTab, css }
-import server/scenarios { TestClient, anonymous, checkpoint, wait }
-import ./account { signed_in }
-import ./mailbox { address_of, mailed_code, mails }
+import server/scenarios { anonymous, checkpoint, wait }
+import ./account
+import ./mailbox { mailed_code, mails }
 import ./main { play }
-import ./office { hire, march, the_admin }
+import ./office { Invitee, hire, last_friday, march, signed_in, the_admin }
 import ./people
 import ./reset
 import ./roles { Role }
 import ./offers
 import ./last_days
 
-// Returns someone whom the admin has invited, and their account's id.
-pub fn invited(name: Str, role: Role = :employee) -> (TestClient, Text) {
-  (admin, since) = (signed_in("admin"), checkpoint())
-  admin.send(Server.people.invite(name, address_of(name), role))
-  anonymous().send(Server.reset.set_password(mailed_code(name, since), "a-password"))
-  (signed_in(name), id_of(admin, name))
-}
-
-pub fn id_of(staff: TestClient, name: Str) -> Text {
-  everyone = staff.send(Server.people.list())
-  copy (everyone.first_where(it => it.email == address_of(name)) else panic("not listed")).id
-}
-
 test "an admin invites a manager, demotes them, and disables them" with scenarios, test_tabs {
   play(() => {
-    (office, since) = (signed_in("admin").open_tab("/account"), checkpoint())
+    (office, since) = (the_admin().client.open_tab("/account"), checkpoint())
     office.click("People")
     office.click("Invite someone")
     office.type("Their name", "ann")
@@ -81,21 +68,20 @@ test "only a new address has to be one that can be mailed" with scenarios {
 
 test "a manager can't give a role, or change their equals or an admin" with scenarios {
   play(() => {
-    ((ann, _), _) = (invited("ann", :manager), invited("bo", :manager))
-    inviting = Server.people.invite("cy", "cy@example.com", :manager)
-    expect ann.send(inviting) fails e and e.kind is :forbidden
-    for person in ann.send(Server.people.list()) {
-      expect ann.send(Server.people.set_disabled(person.id, true)) fails e and e.kind is :forbidden
+    (meg, _) = (hire("Meg", :manager), hire("Mo", :manager))
+    expect meg.invite("Cy", :manager) fails e and e.kind is :forbidden
+    for person in meg.client.send(Server.people.list()) {
+      expect meg.disable(person.id) fails e and e.kind is :forbidden
     }
   })
 }
 
 test "an admin can disable another, even the first, but not themselves" with scenarios {
   play(() => {
-    ((ann, ann_id), first) = (invited("ann", :admin), signed_in("admin"))
-    _ = ann.send(Server.people.set_disabled(id_of(ann, "admin"), true))
-    expect first.send(Server.people.list()) fails e and e.kind is :signed_out
-    expect ann.send(Server.people.set_disabled(ann_id, true)) fails e and e.kind is :forbidden
+    (first, bea) = (the_admin(), hire("Bea", :admin))
+    bea.disable(first.id)
+    expect first.client.send(Server.people.list()) fails e and e.kind is :signed_out
+    expect bea.disable(bea.id) fails e and e.kind is :forbidden
   })
 }
 
@@ -105,9 +91,9 @@ test "when two admins demote or disable each other at once, one is left" with sc
     simulate(only: [], () => {
       refused = tasks.map_index(2, i => {
         if is_demoting {
-          admins[i].client.send(Server.people.set_role(admins[1 - i].id, :manager)) fails _
+          admins[i].set_role(admins[1 - i].id, :manager) fails _
         } else {
-          admins[i].client.send(Server.people.set_disabled(admins[1 - i].id, true)) fails _
+          admins[i].disable(admins[1 - i].id) fails _
         }
       })
 
@@ -119,8 +105,7 @@ test "when two admins demote or disable each other at once, one is left" with sc
 test "an item isn't issued to someone whose invitation is being withdrawn" with scenarios {
   play(() => {
     (admin, mo) = (the_admin(), hire("Mo", :manager))
-    admin.client.send(Server.people.invite("Cy", "cy@example.com", :employee))
-    (id, laptop, issues_at) = (id_of(admin.client, "Cy"), admin.buy("LT-1"), each(0, 1))
+    (id, laptop, issues_at) = (admin.invite("Cy", :employee).id, admin.buy("LT-1"), each(0, 1))
     simulate(only: [], () => {
       refused = tasks.map_index(2, i => {
         if i == issues_at {
@@ -139,7 +124,7 @@ test "a manager sees how much each person holds, and corrects a name" with scena
   play(() => {
     (admin, ann, bo) = (the_admin(), hire("Ann"), hire("Bo"))
     _ = (admin.equip(ann, "LT-1"), ann.pass_on(admin.equip(ann, "PH-1"), bo))
-    admin.set_last_day(ann, march(1).plus_days(-3) else panic("that's a date"))
+    admin.set_last_day(ann, last_friday())
     tab = admin.client.open_tab("/people")
     expect tab.texts(css("td:nth-child(3)")) == ["Active", "Left, but can sign in", "Active"]
     expect tab.texts(css("td:nth-child(4)")) == ["0", "2", "0"]
@@ -159,10 +144,8 @@ test "a manager sees how much each person holds, and corrects a name" with scena
 test "an employee can't rename anyone, and a manager can't rename an admin" with scenarios {
   play(() => {
     (admin, meg, ann) = (the_admin(), hire("Meg", :manager), hire("Ann"))
-    expect ann.client.send(Server.people.rename(ann.id, Edit.of("Ann", "Meg"))) fails e
-      and e.kind is :forbidden
-    expect meg.client.send(Server.people.rename(admin.id, Edit.of("Admin", "Meg"))) fails e
-      and e.kind is :forbidden
+    expect ann.rename(ann.id, "Ann", "Meg") fails e and e.kind is :forbidden
+    expect meg.rename(admin.id, "Admin", "Meg") fails e and e.kind is :forbidden
   })
 }
 
@@ -170,8 +153,7 @@ test "an invitation isn't withdrawn while equipment is on offer to the invitee"
     with scenarios, test_tabs {
   play(() => {
     admin = the_admin()
-    admin.client.send(Server.people.invite("Ann", "ann@example.com", :employee))
-    id = id_of(admin.client, "Ann")
+    id = admin.invite("Ann", :employee).id
     _ = admin.client.send(Server.offers.issue(admin.buy("LT-1"), id, ""))
     admin.client.send(Server.last_days.add("UTC", id, march(5)))
 
@@ -190,13 +172,12 @@ test "an invitation isn't withdrawn while equipment is on offer to the invitee"
 test "a manager renames herself and employees, but not another manager" with scenarios {
   play(() => {
     (meg, mo, ann) = (hire("Meg", :manager), hire("Mo", :manager), hire("Ann"))
-    _ = meg.client.send(Server.people.rename(meg.id, Edit.of("Meg", "Megan")))
-    _ = meg.client.send(Server.people.rename(ann.id, Edit.of("Ann", "Anne")))
-    expect meg.client.send(Server.people.rename(mo.id, Edit.of("Mo", "Moe"))) fails e
-      and e.kind is :forbidden
+    meg.rename(meg.id, "Meg", "Megan")
+    meg.rename(ann.id, "Ann", "Anne")
+    expect meg.rename(mo.id, "Mo", "Moe") fails e and e.kind is :forbidden
 
     // Inviting someone again sets their name and their role too.
-    the_admin().client.send(Server.people.invite("Cy", "cy@example.com", :manager))
+    _ = the_admin().invite("Cy", :manager)
     expect meg.client.send(Server.people.invite("Sy", "cy@example.com", :employee)) fails e
       and e.kind is :forbidden
     expect meg.client.send(Server.people.list()).map(person => Text(person.name))
@@ -206,15 +187,13 @@ test "a manager renames herself and employees, but not another manager" with sce
 
 test "a manager invites and disables employees, who then can't sign in" with scenarios {
   play(() => {
-    (meg, since) = (hire("Meg", :manager), checkpoint())
-    meg.client.send(Server.people.invite("Ann", "ann@example.com", :employee))
-    anonymous().send(Server.reset.set_password(mailed_code("Ann", since), "a-password"))
-    (id, signing_in) =
-      (id_of(meg.client, "Ann"), Server.account.sign_in("ann@example.com", "a-password"))
+    meg = hire("Meg", :manager)
+    id = meg.invite("Ann", :employee).join().id
+    signing_in = Server.account.sign_in("ann@example.com", "a-password")
 
-    _ = meg.client.send(Server.people.set_disabled(id, true))
+    meg.disable(id)
     expect anonymous().send(signing_in) fails e and e.message == "That account has been disabled."
-    _ = meg.client.send(Server.people.set_disabled(id, false))
+    meg.enable(id)
     expect signed_in("Ann").send(Server.account.me()).id == id
   })
 }
@@ -222,36 +201,34 @@ test "a manager invites and disables employees, who then can't sign in" with sce
 test "a new invitation from an old screen doesn't make someone an admin again"
     with scenarios, test_tabs {
   play(() => {
-    (admin, other_admin) = (the_admin().client, hire("Bea", :admin).client)
-    admin.send(Server.people.invite("Cy", "cy@example.com", :admin))
-    id = id_of(admin, "Cy")
-    tab = admin.open_tab("/people/{id}")
+    (admin, other_admin) = (the_admin(), hire("Bea", :admin))
+    cy = admin.invite("Cy", :admin)
+    tab = admin.client.open_tab("/people/{cy.id}")
     tab.click("Manage account")
     tab.set_network(:late_request(2s))
     since = checkpoint()
     tab.click("Send a new invitation")
-    _ = other_admin.send(Server.people.set_role(id, :employee))
+    other_admin.set_role(cy.id, :employee)
     wait(20s)
 
-    anonymous().send(Server.reset.set_password(mailed_code("Cy", since), "a-password"))
-    expect not signed_in("Cy").send(Server.account.me()).is_manager
+    joined = Invitee { ..cy, code: mailed_code("Cy", since) }.join()
+    expect not joined.client.send(Server.account.me()).is_manager
   })
 }
 
 test "a new link ends the old one, and only goes to an invitee whom the sender outranks"
     with scenarios {
   play(() => {
-    (admin, meg, since) = (the_admin().client, hire("Meg", :manager).client, checkpoint())
-    admin.send(Server.people.invite("Bo", "bo@example.com", :manager))
-    expect meg.send(Server.people.send_new_link(id_of(meg, "Bo"))) fails e and e.kind is :forbidden
+    (admin, meg) = (the_admin(), hire("Meg", :manager))
+    bo = admin.invite("Bo", :manager)
+    expect meg.send_new_link(bo) fails e and e.kind is :forbidden
 
-    admin.send(Server.people.invite("Cy", "cy@example.com", :employee))
-    (old_code, sending) = (mailed_code("Cy", since), Server.people.send_new_link(id_of(meg, "Cy")))
-    since_first = checkpoint()
-    meg.send(sending)
-    expect anonymous().send(Server.reset.set_password(old_code, "a-password")) fails _
-    anonymous().send(Server.reset.set_password(mailed_code("Cy", since_first), "a-password"))
-    expect meg.send(sending) fails e and e.message == "They've already used their invitation."
+    with_old_link = admin.invite("Cy", :employee)
+    with_new_link = meg.send_new_link(with_old_link)
+    expect anonymous().send(Server.reset.set_password(with_old_link.code, "a-password")) fails _
+    _ = with_new_link.join()
+    expect meg.send_new_link(with_new_link) fails e
+      and e.message == "They've already used their invitation."
   })
 }
 
@@ -289,17 +266,17 @@ test "each item of an account's menu does just what it says, whatever has change
   late = AccountChange.all[each(0..AccountChange.all.size)]
   meanwhile = AccountChange.all[each(0..AccountChange.all.size)]
   play(() => {
-    (admin, other_admin) = (the_admin().client, hire("Bea", :admin).client)
-    admin.send(Server.people.invite("Cy", "cy@example.com", :manager))
-    id = id_of(admin, "Cy")
-    (slow_tab, other_tab) = (admin.open_tab("/people/{id}"), other_admin.open_tab("/people/{id}"))
+    (admin, other_admin) = (the_admin(), hire("Bea", :admin))
+    id = admin.invite("Cy", :manager).id
+    slow_tab = admin.client.open_tab("/people/{id}")
+    other_tab = other_admin.client.open_tab("/people/{id}")
     slow_tab.set_network(:late_request(1s))
     late.choose(slow_tab)
-    _ = other_admin.send(Server.people.rename(id, Edit.of("Cy", "Cyd")))
+    other_admin.rename(id, "Cy", "Cyd")
     meanwhile.choose(other_tab)
     wait(5s)
 
-    listed = admin.send(Server.people.list()).first_where(it => it.email == "cy@example.com")
+    listed = admin.client.send(Server.people.list()).first_where(it => it.email == "cy@example.com")
     expect listed.map(it => Account { name: it.name, role: it.role, is_disabled: it.is_disabled })
       == late.promised(meanwhile.promised(Account { name: "Cyd", role: :manager }))
   })

@@ -2,9 +2,9 @@
 // accounts have to agree with a plain model of NOTES.md, and so does whether a link lets anyone in.
 import random
 import server/scenarios
-import ./account { UserName, signed_in }
+import ./account { UserName }
 import ./main { play }
-import ./office { Invitee, Worker, the_admin }
+import ./office { Invitee, Worker, signed_in, the_admin }
 import ./people
 import ./roles { Role }
 

@@ -1,18 +1,16 @@
 // Four people try things at random, allowed or not, and often on offers that are long closed,
 // while the days go by. After each step, the server has to agree with model.tests.
-import calls { Edit, Seen }
+import calls { Edit }
 import server/scenarios { wait }
-import ./account { signed_in }
 import ./colleagues
 import ./history { ShownEvent }
 import ./holdings { Holdings }
 import ./items
-import ./last_days
 import ./leavers { Leaver }
 import ./main { play }
 import ./model { Line, Model, Step, admin, item_count, the_office }
 import ./offers
-import ./office { Worker, hire, march, the_admin }
+import ./office { Worker, hire, march, signed_in, the_admin }
 import ./people
 import ./random_steps { plan, seed_count }
 import ./shown { ShownOffer, Who }
@@ -106,12 +104,11 @@ fn Scene.send(edit self, step: Step) {
     :retire => client.send(Server.items.retire(@workers[admin].look_at(item_id), "Lost"))
     :restore => client.send(Server.items.restore(@workers[admin].look_at(item_id)))
     :add_last_day => actor.set_last_day(person, date(step.day))
-    :change_last_day =>
-      _ = client.send(Server.last_days.change("UTC", person.id, Edit.of(old_date, date(step.day))))
-    :remove_last_day => client.send(Server.last_days.remove(person.id, Seen.of(old_date)))
-    :disable => _ = client.send(Server.people.set_disabled(person.id, true))
+    :change_last_day => actor.move_last_day(person, old_date, date(step.day))
+    :remove_last_day => actor.remove_last_day(person, old_date)
+    :disable => actor.disable(person.id)
     :enable => {
-      _ = client.send(Server.people.set_disabled(person.id, false))
+      actor.enable(person.id)
       if @model.people[step.person].is_disabled {
         @workers[step.person].client = signed_in(names[step.person])
       }

@@ -1,13 +1,10 @@
 // Choosing who gets an item, when some people are leaving soon.
-import calls { Edit, Seen }
 import test_tabs { BrowserTab, css }
 import server/scenarios { becomes_true, checkpoint, wait }
-import ./last_days
 import ./leavers
 import ./mailbox { mails }
 import ./main { play }
 import ./office { Worker, hire, last_friday, march, the_admin }
-import ./people
 import ./holdings
 
 with scenarios, test_tabs
@@ -82,10 +79,10 @@ test "the date follows a last day that's entered, changed and removed, and her e
     admin.set_last_day(bo, march(9))
     expect becomes_true(5s, () => warnings(tab) == warning("Bo", "Mar 9, 2027"))
     expect tab.texts(css("[role=option]"))[1] == "Bo (bo@example.com) Last day Mar 9, 2027"
-    _ = admin.client.send(Server.last_days.change("UTC", bo.id, Edit.of(march(9), march(12))))
+    admin.move_last_day(bo, march(9), march(12))
     expect becomes_true(5s, () => warnings(tab) == warning("Bo", "Mar 12, 2027"))
     expect tab.texts(css("[role=option]"))[1] == "Bo (bo@example.com) Last day Mar 12, 2027"
-    admin.client.send(Server.last_days.remove(bo.id, Seen.of(march(12))))
+    admin.remove_last_day(bo, march(12))
     expect becomes_true(5s, () => warnings(tab) == [])
     expect tab.texts(css("[role=option]"))[1] == "Bo (bo@example.com)"
 
@@ -147,7 +144,7 @@ test "a namesake has no date, and typing doesn't match one" {
   set_time_limit(2m)
   play(() => {
     (meg, ann, namesake) = (hire("Meg", :manager), hire("Ann"), hire("Ann2"))
-    _ = meg.client.send(Server.people.rename(namesake.id, Edit.of("Ann2", "Ann")))
+    meg.rename(namesake.id, "Ann2", "Ann")
     meg.set_last_day(ann, march(5))
     tab = meg.start_issuing()
     expect suggestions(tab, "ann")
@@ -167,7 +164,7 @@ test "the whole date can be read on a phone, even after the longest name" {
   name = each(Text("Ann"), "Ann".repeat(33))
   play(() => {
     (meg, ann) = (hire("Meg", :manager), hire("Ann"))
-    _ = meg.client.send(Server.people.rename(ann.id, Edit.of("Ann", name)))
+    meg.rename(ann.id, "Ann", name)
     meg.set_last_day(ann, march(5))
     tab = meg.start_issuing()
     tab.resize(390, 800)

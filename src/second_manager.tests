@@ -1,5 +1,5 @@
 // What a manager has to leave to another manager, whenever there is one.
-import calls { Edit, Seen }
+import calls
 import test_tabs { css }
 import server/scenarios { becomes_true, wait }
 import ./last_days
@@ -30,10 +30,8 @@ test "a manager who has left can't clear herself, and another manager can clear 
     expect meg.retire(second) fails e and asks_for_another(e)
     expect meg.set_details(second, Details { tag: "X", name: "Pen" }) fails e
       and asks_for_another(e)
-    moving = Server.last_days.change("UTC", meg.id, Edit.of(last_friday(), march(9)))
-    expect meg.client.send(moving) fails e and asks_for_another(e)
-    removing = Server.last_days.remove(meg.id, Seen.of(last_friday()))
-    expect meg.client.send(removing) fails e and asks_for_another(e)
+    expect meg.move_last_day(meg, last_friday(), march(9)) fails e and asks_for_another(e)
+    expect meg.remove_last_day(meg, last_friday()) fails e and asks_for_another(e)
 
     expect meg.held() == ["LT-1", "LT-2"]
     expect meg.client.send(Server.leavers.mine())?.last_day == last_friday()
@@ -152,10 +150,6 @@ fn asks_for_an_admin(refusal: calls.CallError) -> Bool {
   refusal.kind is :forbidden and refusal.message.starts_with("Only an admin can enter or change")
 }
 
-fn Worker.move_last_day(self, leaver: Worker, from: WorkingDay, to: WorkingDay) {
-  _ = @client.send(Server.last_days.change("UTC", leaver.id, Edit.of(from, to)))
-}
-
 test "a manager can't be rid of her second manager by giving her a last day" {
   play(() => {
     (admin, meg, ann) = (the_admin(), hire("Meg", :manager), hire("Ann"))
@@ -170,7 +164,7 @@ test "a manager can't be rid of her second manager by giving her a last day" {
 
     admin.set_last_day(admin, next_year)
     expect meg.move_last_day(admin, next_year, last_friday()) fails e and asks_for_an_admin(e)
-    meg.client.send(Server.last_days.remove(admin.id, Seen.of(next_year)))
+    meg.remove_last_day(admin, next_year)
     expect admin.client.send(Server.leavers.mine()) is none
 
     meg.set_last_day(ann, march(5))
