@@ -1,11 +1,13 @@
 // A manager imports a spreadsheet at her screen.
 import test_tabs { BrowserTab, css }
 import server/scenarios { becomes_true }
+import ../share/paste
 import ./imports { office_sheet, two_rows }
 import ./items
 import ./leavers
 import ./main { play }
 import ./office { Worker, hire, march, the_admin }
+import ./state { Details }
 
 with scenarios, test_tabs
 
@@ -195,5 +197,32 @@ test "a problem in row 4,990 of 5,000 is the first row that she's shown" {
     preview_with_holders(tab)
     expect counts(tab) == "Listed 4,999, Offers 4,999, Invitations 500, Skipped 0, Problems 1"
     expect rows(tab)[0].starts_with("4990 Problem Row 4990 needs a name")
+  })
+}
+
+test "an apostrophe before a number is dropped, so the register's own export has nothing new" {
+  set_time_limit(2m)
+  play(() => {
+    (meg, ann) = (hire("Meg", :manager), hire("Ann"))
+    tab = meg.paste("007,'19 MacBook Pro,Laptop\nK-1,Front door,key or pass\nK-2,Back door,Pass")
+    tab.click("Preview")
+    tab.click(confirm)
+    listed = meg.client.send(Server.items.list())
+    expect listed.map(item => item.details) == [
+      Details { tag: "007", name: "19 MacBook Pro", kind: :laptop },
+      Details { tag: "K-1", name: "Front door", kind: :pass },
+      Details { tag: "K-2", name: "Back door", kind: :other },
+    ]
+
+    ann.accept(meg.issue(listed[0].id, ann))
+    meg.retire(listed[2].id)
+    exported = Text(meg.client.get("/register.csv").body)
+    expect paste.split(exported)[1].cells[0] == "'007"
+    again = meg.paste(exported)
+    again.click("Preview")
+    expect counts(again) == "Listed 0, Offers 0, Invitations 0, Skipped 3, Problems 0"
+    expect again.is_visible("There's nothing new to import.") and again.is_disabled(confirm)
+    expect meg.import_rows(exported, paste.first_choices(paste.split(exported))) fails e
+      and e.message == "There's nothing new to import."
   })
 }

@@ -169,3 +169,16 @@ test "a known address keeps its name, and shows a last day until that's over" {
     expect admin.problems(pasted) == ["1: Admin's last day is over."]
   })
 }
+
+test "a row with a stray quotation mark is a problem first, and its tag still counts as repeated" {
+  play(() => {
+    pasted = "LT-1\tMac\t\"\t\"\nLT-1\tMac\nLT-2\t\t\"\t\""
+    meg = hire("Meg", :manager)
+    shown = meg.preview(pasted, paste.first_choices(paste.split(pasted)))
+    expect shown.plan.problems.map(problem => "{problem.number}: {problem.reason}") == [
+      "1: Row 1 has a tab inside a cell. Check its quotation marks.",
+      "2: This tag is on another row too.",
+      "3: Row 3 has a tab inside a cell. Check its quotation marks.",
+    ]
+  })
+}

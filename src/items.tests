@@ -91,6 +91,18 @@ test "an item that has been issued to the same person again isn't taken back fro
   })
 }
 
+test "what's in stock isn't taken back, and what's retired isn't retired again" {
+  play(() => {
+    meg = hire("Meg", :manager)
+    (in_stock, retired) = (meg.buy("LT-1"), meg.buy("LT-2"))
+    meg.retire(retired)
+    expect meg.take_back(in_stock) fails e and e.message == "The office already has it."
+    expect meg.retire(retired) fails e and e.message == "That item has already been retired."
+    expect meg.client.send(Server.items.one(in_stock)).events.size == 1
+    expect meg.client.send(Server.items.one(retired)).events.size == 2
+  })
+}
+
 type Happening = edit_details | issue | give_back | accept | withdraw | take_back | retire | restore
 
 // Fails if it can't happen to the item as it stands.

@@ -1,32 +1,20 @@
 // Choosing who gets an item, when some people are leaving soon.
 import test_tabs { BrowserTab, css }
 import server/scenarios { becomes_true, checkpoint, wait }
+import ./holdings
 import ./leavers
 import ./mailbox { mails }
 import ./main { play }
-import ./office { Worker, hire, last_friday, march, the_admin }
-import ./holdings
+import ./office { hire, last_friday, march, the_admin }
+import ./person_picker { start_issuing, suggestions, who_gets_it }
 
 with scenarios, test_tabs
-
-const who = "Who gets it?"
-
-fn Worker.start_issuing(self) -> BrowserTab {
-  tab = @client.open_tab("/register/{@buy("LT-1")}")
-  tab.click("Issue")
-  tab
-}
-
-fn suggestions(tab: BrowserTab, typed: Str) -> List<Text> {
-  tab.type(who, typed)
-  tab.texts(css("[role=option]"))
-}
 
 fn warnings(tab: BrowserTab) -> List<Text> { tab.texts(css("dialog .alert")) }
 
 // Picks the one suggestion that has this mailbox, and returns the warnings that then show.
 fn choose(tab: BrowserTab, mailbox: Str) -> List<Text> {
-  tab.type(who, "{mailbox}@")
+  tab.type(who_gets_it, "{mailbox}@")
   tab.click(css("[role=option]"))
   warnings(tab)
 }
@@ -41,7 +29,7 @@ test "the warning follows the choice, and one press makes the usual offer" {
     (meg, ann, _) = (hire("Meg", :manager), hire("Ann"), hire("Bo"))
     meg.set_last_day(ann, march(5))
     expect ann.client.send(Server.leavers.mine())?.is_cleared == true
-    (tab, since) = (meg.start_issuing(), checkpoint())
+    (tab, since) = (start_issuing(meg), checkpoint())
     expect suggestions(tab, "ann") == ["Ann (ann@example.com) Last day Mar 5, 2027"]
     expect warnings(tab) == [] and suggestions(tab, "bo") == ["Bo (bo@example.com)"]
     expect choose(tab, "ann") == warning("Ann", "Mar 5, 2027")
@@ -49,9 +37,9 @@ test "the warning follows the choice, and one press makes the usual offer" {
     expect choose(tab, "bo") == []
 
     // Typing her whole label chooses her too.
-    tab.type(who, "Ann (ann@example.com)")
+    tab.type(who_gets_it, "Ann (ann@example.com)")
     expect warnings(tab) == warning("Ann", "Mar 5, 2027")
-    tab.type(who, "")
+    tab.type(who_gets_it, "")
     expect warnings(tab) == []
 
     expect choose(tab, "ann") == warning("Ann", "Mar 5, 2027")
@@ -74,7 +62,7 @@ test "the date follows a last day that's entered, changed and removed, and her e
     tab.click("Pass on PH-1")
     expect choose(tab, "bo") == []
     tab.type("Note (optional)", "Just for the demo")
-    tab.click(who)
+    tab.click(who_gets_it)
 
     admin.set_last_day(bo, march(9))
     expect becomes_true(5s, () => warnings(tab) == warning("Bo", "Mar 9, 2027"))
@@ -86,7 +74,7 @@ test "the date follows a last day that's entered, changed and removed, and her e
     expect becomes_true(5s, () => warnings(tab) == [])
     expect tab.texts(css("[role=option]"))[1] == "Bo (bo@example.com)"
 
-    expect tab.value(who) == "Bo (bo@example.com)"
+    expect tab.value(who_gets_it) == "Bo (bo@example.com)"
     expect tab.value("Note (optional)") == "Just for the demo"
     tab.press("escape")
     tab.click("Send offer")
@@ -101,7 +89,7 @@ test "a date shows once the last day will be over within 30 days" {
     (meg, ann, bo) = (hire("Meg", :manager), hire("Ann"), hire("Bo"))
     meg.set_last_day(ann, march(30))
     meg.set_last_day(bo, march(31))
-    tab = meg.start_issuing()
+    tab = start_issuing(meg)
     expect suggestions(tab, "example") == [
       "Admin (admin@example.com)",
       "Ann (ann@example.com) Last day Mar 30, 2027",
@@ -126,7 +114,7 @@ test "a date shows on the last day itself, and after that she isn't suggested" {
     (meg, ann, bo) = (hire("Meg", :manager), hire("Ann"), hire("Bo"))
     meg.set_last_day(ann, march(1))
     meg.set_last_day(bo, last_friday())
-    tab = meg.start_issuing()
+    tab = start_issuing(meg)
     expect suggestions(tab, "example") == [
       "Admin (admin@example.com)",
       "Ann (ann@example.com) Last day Mar 1, 2027",
@@ -146,7 +134,7 @@ test "a namesake has no date, and typing doesn't match one" {
     (meg, ann, namesake) = (hire("Meg", :manager), hire("Ann"), hire("Ann2"))
     meg.rename(namesake.id, "Ann2", "Ann")
     meg.set_last_day(ann, march(5))
-    tab = meg.start_issuing()
+    tab = start_issuing(meg)
     expect suggestions(tab, "ann")
       == ["Ann (ann@example.com) Last day Mar 5, 2027", "Ann (ann2@example.com)"]
     expect suggestions(tab, "Last day") == [] and suggestions(tab, "Mar 5") == []
@@ -166,7 +154,7 @@ test "the whole date can be read on a phone, even after the longest name" {
     (meg, ann) = (hire("Meg", :manager), hire("Ann"))
     meg.rename(ann.id, "Ann", name)
     meg.set_last_day(ann, march(5))
-    tab = meg.start_issuing()
+    tab = start_issuing(meg)
     tab.resize(390, 800)
     expect suggestions(tab, "ann") == ["{name} (ann@example.com) Last day Mar 5, 2027"]
     expect fits_phone(tab, css("[role=option]")) and fits_phone(tab, css("[role=option] .badge"))
@@ -232,8 +220,8 @@ test "the field works as the SearchableSelect under Leavers does" {
   set_time_limit(2m)
   play(() => {
     (admin, ann, _) = (the_admin(), hire("Ann"), hire("Bo"))
-    tab = admin.start_issuing()
-    lines = transcript(tab, who)
+    tab = start_issuing(admin)
+    lines = transcript(tab, who_gets_it)
     expect lines.last() == "Ann (ann@example.com); {ann.id}; "
     expect lines.has("zz; zz; Choose someone from the list.")
     tab.visit("/leavers")

@@ -102,6 +102,17 @@ test "an item's screen says who has it, and tells its whole story" {
   })
 }
 
+test "an edit that changes nothing closes its dialog, and adds no line" {
+  play(() => {
+    meg = hire("Meg", :manager)
+    tab = meg.client.open_tab("/register/{meg.buy("LT-1")}")
+    tab.click("Edit")
+    tab.click("Save")
+    expect tab.count(css("dialog[open]")) == 0
+    expect tab.texts(css(".timeline p")) == ["You (meg@example.com) listed it"]
+  })
+}
+
 test "Take back is stopped if the item changes hands while its dialog is open" {
   play(() => {
     (admin, ann, bo) = (the_admin(), hire("Ann"), hire("Bo"))

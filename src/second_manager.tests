@@ -60,6 +60,17 @@ test "with no second manager, a manager confirms her own return" {
   })
 }
 
+test "an admin can confirm her own return once she has demoted the other managers" {
+  play(() => {
+    (admin, meg, _) = (the_admin(), hire("Meg", :manager), hire("Ann"))
+    returning = admin.give_back(admin.equip(admin, "LT-1"))
+    expect admin.accept(returning) fails e and asks_for_another(e)
+    admin.set_role(meg.id, :employee)
+    admin.accept(returning)
+    expect admin.held() == []
+  })
+}
+
 test "Accept is refused if a second manager has joined since it was shown" {
   play(() => {
     admin = the_admin()
