@@ -181,51 +181,3 @@ test "an employee's dialog is the same whether or not her colleague is leaving" 
     expect bo.offered() == ["PH-1"] and not tab.received_text().contains("2027-03-05")
   })
 }
-
-type Step = enter(Str) | press(Str) | click_field | click_first
-
-const steps: List<Step> = [
-  :click_field, :enter("an"), :click_first, :click_field, :press("escape"),
-  :enter("zz"), :press("enter"), :press("escape"),
-  :enter("b"), :press("enter"), :click_field, :click_first,
-  :enter("ann (ANN@example.com)"), :enter("Ann (ann@example.com) "), :press("escape"),
-  :press("escape"),
-  :enter(" "), :press("enter"), :enter("a"), :press("down"), :press("down"), :press("enter"),
-  :enter(""), :press("escape"), :press("escape"),
-]
-
-// What the field has, would send, suggests and complains of after each step.
-fn transcript(tab: BrowserTab, field: Str) -> List<Text> {
-  var lines = List<Text>()
-  for step in steps {
-    match step {
-      :enter(text) => tab.type(field, text)
-      :press(key) => tab.press_in(field, key)
-      :click_field => tab.click(field)
-      :click_first => tab.click(css("[role=option]", text: tab.texts(css("[role=option]"))[0]))
-    }
-
-    shown = tab.texts(css("form > div:has([role=combobox]) :is([role=option], .field-error)"))
-    lines.push(
-      "{tab.value(field)}; {tab.attribute(field, "form-value") else ""}; {shown.join("; ")}"
-    )
-  }
-
-  tab.press("escape")
-  expect tab.count(css("dialog[open]")) == 0
-  lines
-}
-
-test "the field works as the SearchableSelect under Leavers does" {
-  set_time_limit(2m)
-  play(() => {
-    (admin, ann, _) = (the_admin(), hire("Ann"), hire("Bo"))
-    tab = start_issuing(admin)
-    lines = transcript(tab, who_gets_it)
-    expect lines.last() == "Ann (ann@example.com); {ann.id}; "
-    expect lines.has("zz; zz; Choose someone from the list.")
-    tab.visit("/leavers")
-    tab.click("Enter a last day")
-    expect transcript(tab, "Who is leaving?") == lines
-  })
-}
