@@ -77,7 +77,7 @@ An item has exactly one holder because its type has room for no other number. Th
 ## Reading the code
 Start with src/state.stet, src/rules.stet and src/access.stet, and then src/offers.stet and src/leavers.stet. An import goes through share/paste.stet, src/spreadsheet.stet, src/import_plan.stet and src/imports.stet. Each screen is a file in site/src/. src/office.tests has the tests' helpers, and src/model.tests has the plain model.
 
-The page uses Stet's look, data table, dialogs, combobox, menus, toasts, avatars and icons. It doesn't use `uploads`, since an import is pasted, which works from any spreadsheet without saving a file. Nor does it use tabs or shortcuts, since each screen has one job and few actions. Offers are ticked in their usual list and not in a data table, since a tick has to outlast its row. "Who gets it?" uses the plain combobox and not its `SearchableSelect`, which can't draw a date beside a label.
+The page uses Stet's look, data table, dialogs, combobox, menus, toasts, avatars and icons. It doesn't use `uploads`, since an import is pasted, which works from any spreadsheet without saving a file. Nor does it use tabs or shortcuts, since each screen has one job and few actions. Offers are ticked in their usual list and not in a data table, since a tick has to outlast its row. The field for choosing someone uses the plain combobox and not its `SearchableSelect`, which can't draw a date beside a label.
 
 ## Putting it online
 For a hosting service, run `stet release --verify --target x86_64-linux-gnu` and then `stet deploy docker`, which adds a Dockerfile and out/backup. Ship everything in out/, and give it these settings. `stet doc DEPLOY BACKUPS` has the rest. Take a backup before upgrading from the first release, which can't read what this one saves. If you go back to a release that has no preview, it won't send an import's waiting mails about offers.

@@ -4,13 +4,12 @@ import editing { Draft }
 import locale
 import time
 import widgets/dialog
-import ../../src/colleagues { Colleague }
 import ../../src/last_days
 import ../../src/leavers { Leaver }
 import ../../src/people
 import ./clock
 import ./parts { Field, FormButtons, FormDialog }
-import ./person_picker { PersonPicker }
+import ./person_picker { PersonPicker, option_for }
 
 // As in "Mar 5, 2027 (in 4 days)".
 pub view LastDay(date: time.Date) {
@@ -23,9 +22,7 @@ fn zone() -> Text { locale.zone_name() else "UTC" }
 pub view AddLeaverDialog(except_ids: List<Text>, on.close) {
   live everyone = Server.people.list()
   live staying = @everyone.map(listed => {
-    listed
-      .filter(person => not except_ids.has(person.id))
-      .map(person => Colleague { id: person.id, name: person.name, email: person.email })
+    listed.filter(it => not except_ids.has(it.id)).map(it => option_for(it.id, it.name, it.email))
   })
 
   <FormDialog label="Someone is leaving" on.close={on.close()}>
@@ -38,7 +35,7 @@ pub view AddLeaverDialog(except_ids: List<Text>, on.close) {
     >
       <h2>"Someone is leaving"</h2>
       <p class="muted">"Only they and the managers will see this date."</p>
-      <PersonPicker label="Who is leaving?" people={@staying}/>
+      <PersonPicker label="Who is leaving?" people={@staying} forgets_when_emptied={true}/>
       <Field label="Last working day" name="date" type="date" required/>
       <FormButtons submit="Save" on.cancel={on.close()}/>
     </form>
