@@ -158,6 +158,7 @@ pub fn State.open_offer(self, item_id: Str) -> (Text, Offer)? {
 
 // Each offer sends a mail and is kept for good, so one person mustn't be able to make any number.
 // The limit is for each item, so that a leaver can hand over all that she holds in a day.
+// `offers.can_offer` has its own copy of the number, which the proofs check this one against.
 pub const max_daily_offers = 20
 
 // How often `giver` has offered the item in the last 24 hours.
