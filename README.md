@@ -75,7 +75,7 @@ An item has exactly one holder because its type has room for no other number. Th
 - What the screens show, mail, export and accounts. The largest import that's tested has 5,000 items for 500 new people. One that's too large for a request, which may have 2 MB and use 256 MiB of memory, is refused whole.
 
 ## Reading the code
-Start with src/state.stet, src/rules.stet and src/access.stet, and then src/offers.stet and src/leavers.stet. An import goes through share/paste.stet, src/spreadsheet.stet, src/import_plan.stet and src/imports.stet. Each screen is a file in site/src/. src/office.tests has the tests' helpers, and src/model.tests has the plain model.
+Start with src/state.stet, src/rules.stet and src/access.stet, and then src/offers.stet and src/leavers.stet. An import goes through share/paste.stet, src/import_entries.stet, src/import_plan.stet and src/imports.stet. Each screen is a file in site/src/. src/office.tests has the tests' helpers, and src/model.tests has the plain model.
 
 The page uses Stet's look, data table, dialogs, combobox, menus, toasts, avatars and icons. It doesn't use `uploads`, since an import is pasted, which works from any spreadsheet without saving a file. Nor does it use tabs or shortcuts, since each screen has one job and few actions. Offers are ticked in their usual list and not in a data table, since a tick has to outlast its row. The field for choosing someone uses the plain combobox and not its `SearchableSelect`, which can't draw a date beside a label.
 

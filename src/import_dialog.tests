@@ -96,6 +96,24 @@ test "problems come first and block the import, and her paste and choices stay t
   })
 }
 
+test "a paste lists all of its rows, or none" {
+  set_time_limit(2m)
+  play(() => {
+    admin = the_admin()
+    tab = admin.paste("LT-1\tThinkPad\nlt-1\tPixel")
+    tab.click("Preview")
+    expect tab.count(css("dialog small", text: "This tag is on another row too.")) == 2
+    expect tab.is_disabled(confirm)
+    expect admin.client.send(Server.items.list()).is_empty()
+
+    tab.type("Rows", "LT-1\tThinkPad\nPH-1\tPixel")
+    tab.click("Preview")
+    tab.click(confirm)
+    expect tab.is_visible("Listed 2 items, made 0 offers and invited 0 people.")
+    expect tab.texts(css("td .tag")) == ["LT-1", "PH-1"]
+  })
+}
+
 test "the first choices follow the paste, and a change to either needs a new preview" {
   set_time_limit(2m)
   play(() => {

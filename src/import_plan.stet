@@ -9,7 +9,7 @@ import ./access
 import ./account
 import ./account_mail
 import ./shown
-import ./spreadsheet { Entry }
+import ./import_entries { Entry }
 import ./state { Details, Item, State, UserName, WorkingDay }
 
 pub data Receiver { name: UserName, email: Text, is_new: Bool, coming_last_day: WorkingDay? = none }

@@ -12,7 +12,7 @@ import ./import_plan { Issue, Plan, Receiver }
 import ./items
 import ./offer_mail
 import ./offers
-import ./spreadsheet { Entry }
+import ./import_entries { Entry }
 import ./state { database, Details, State }
 
 pub data Counts { listed: Int, offers: Int, invitations: Int, skipped: Int, problems: Int }
@@ -21,7 +21,7 @@ pub data Counts { listed: Int, offers: Int, invitations: Int, skipped: Int, prob
 pub data Preview { plan: Plan, counts: Counts, fingerprint: Text }
 
 export query preview(manager: Staff, now: Now, pasted: Text, choices: Choices) -> Preview {
-  entries = spreadsheet.read_entries(pasted, choices)
+  entries = import_entries.read_entries(pasted, choices)
   (db, accounts) = (database.state(), database.members())
   plan = import_plan.make(db, accounts, User.of_staff(manager), now, entries)
   Preview { counts: count(plan), fingerprint: fingerprint_of(plan), plan }
@@ -34,7 +34,7 @@ export mutation confirm(
   choices: Choices,
   fingerprint: Seen<Text>,
 ) -> After<Confirmation, ()> {
-  entries = spreadsheet.read_entries(pasted, choices)
+  entries = import_entries.read_entries(pasted, choices)
   After(Confirmation { entries, fingerprint, can_mail: account_mail.can_send() })
 }
 

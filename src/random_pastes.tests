@@ -2,7 +2,7 @@
 // stopped, or else be read just as it looks.
 import random
 import ../share/paste { Choices }
-import ./spreadsheet { Entry }
+import ./import_entries { Entry }
 
 table Cell | typed: Str | meant: Str | is_stray: Bool {
   word     | "Dell"     | "Dell"     | false
@@ -28,7 +28,7 @@ fn Line.meant(self, column: Int) -> Str { @cells.get(column)?.meant else "" }
 // Returns none if the preview would be refused, or would have a problem row.
 fn confirmable(pasted: Str, has_heading: Bool) -> List<Entry>? {
   choices = Choices { has_heading, tag: 0, name: 1, kind: 2, serial: 3, address: 4 }
-  entries = spreadsheet.read_entries(pasted, choices) catch _ { return none }
+  entries = import_entries.read_entries(pasted, choices) catch _ { return none }
   for entry in entries {
     _ = entry.details() catch _ { return none }
   }

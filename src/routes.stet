@@ -13,8 +13,8 @@ import ./leavers
 import ./offer_mail
 import ./offers
 import ./people
+import ./register_export
 import ./reset
-import ./spreadsheet
 import ./state { database }
 
 pub fn config() -> http.Config {
@@ -36,7 +36,7 @@ pub fn add(edit router: backend.Router) {
   offers.add_routes(edit router)
   people.add_routes(edit router)
   reset.add_routes(edit router)
-  spreadsheet.add_download(edit router)
+  register_export.add_download(edit router)
   backend.add_sign_out(edit router, database)
   router.background(() => account_mail.send_links(database))
   offer_mail.add_senders(edit router)

@@ -1,14 +1,8 @@
-// Reading the rows of a pasted spreadsheet, and taking the register out as one.
+// Reads each row of a pasted spreadsheet by itself, in the columns that the manager chose.
 import calls
-import csv
-import server/backend { Staff }
-import server/http { Request }
-import server/sheets
-import server/verbs { Verbs }
 import ../share/kinds { Kind }
 import ../share/paste { Choices }
-import ./shown
-import ./state { database, Details, ItemName, Serial, State, Tag }
+import ./state { Details, ItemName, Serial, Tag }
 
 // A pasted row's chosen cells, which have yet to be checked.
 pub data Entry {
@@ -61,24 +55,4 @@ pub fn Entry.details(self) -> Details {
 
 fn kind_called(word: Str) -> Kind {
   Kind.all.first_where(kind => kind.label.equals_no_case_ascii(word)) else :other
-}
-
-pub fn add_download(edit router: backend.Router) {
-  router.read("GET /register.csv", (_manager: Staff, request: Request) => {
-    database.read(request, db => sheets.download("register.csv", register_sheet(db)))
-  })
-}
-
-fn register_sheet(db: State) -> csv.Writer {
-  var sheet = csv.Writer.for_people(',', List.filled(6, csv.ColumnFormat.words))
-  sheet.write_row(["Tag", "Name", "Kind", "Serial", "Who has it", "Offered to"])
-  for row in db.items.all_by(it => it.tag) {
-    item = row.value()
-    Details { tag, name, kind, serial } = item.details
-    holder: Text = if item.is_retired { "retired" } else { shown.who(db, item.holder).name }
-    receiver = db.open_offer(row.key()).map(((_, offer)) => shown.who(db, offer.receiver).name)
-    sheet.write_row([tag, name, kind.label, serial, holder, receiver else ""])
-  }
-
-  sheet
 }

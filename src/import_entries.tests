@@ -1,9 +1,3 @@
-import test_tabs { css }
-import server/scenarios { anonymous }
-import ./main { play }
-import ./office { hire, the_admin }
-import ./items
-
 // The items in a paste whose choices the manager leaves alone.
 fn read_rows(pasted: Str) -> List<Details> {
   read_entries(pasted, paste.first_choices(paste.split(pasted))).map(entry => entry.details())
@@ -210,41 +204,4 @@ test "a sheet is read as exactly its items" (
 test "any text is either read or refused" (pasted: Text) {
   listed = read_rows(pasted) catch _ { return }
   expect not listed.is_empty()
-}
-
-test "a paste lists all of its rows, or none" with scenarios, test_tabs {
-  play(() => {
-    admin = the_admin()
-    tab = admin.client.open_tab("/register")
-    tab.click("Import")
-    tab.type("Rows", "LT-1\tThinkPad\nlt-1\tPixel")
-    tab.click("Preview")
-    expect tab.count(css("dialog small", text: "This tag is on another row too.")) == 2
-    expect tab.is_disabled("Confirm the import")
-    expect admin.client.send(Server.items.list()).is_empty()
-
-    tab.type("Rows", "LT-1\tThinkPad\nPH-1\tPixel")
-    tab.click("Preview")
-    tab.click("Confirm the import")
-    expect tab.is_visible("Listed 2 items, made 0 offers and invited 0 people.")
-    expect tab.texts(css("td .tag")) == ["LT-1", "PH-1"]
-  })
-}
-
-test "only a manager downloads the register" with scenarios, test_tabs {
-  play(() => {
-    (admin, ann, bo) = (the_admin(), hire("Ann"), hire("Bo"))
-    admin.retire(admin.buy("PH-1", "Pixel", :phone))
-    _ = ann.pass_on(admin.equip(ann, "LT-1"), bo)
-    sheet = admin.client.get("/register.csv")
-    expect sheet.contains("LT-1,ThinkPad,Laptop,,Ann,Bo\r\nPH-1,Pixel,Phone,,retired,\r\n")
-    expect ann.client.get("/register.csv").status() == 403
-    expect anonymous().get("/register.csv").status() == 401
-
-    tab = admin.client.open_tab("/register")
-
-    // A test tab does not follow a download link, so this checks where it leads.
-    tab.click("Export")
-    expect tab.address() == "/register" and tab.attribute("Export", "href") == "/register.csv"
-  })
 }
