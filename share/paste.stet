@@ -42,18 +42,23 @@ pub fn Row.cell(self, column: Size?) -> Text {
   csv.unescape_formula(unicode.trim(@cells.get(position) else ""))
 }
 
-// A stray quotation mark swallows whatever comes before the next one. If that may have happened,
-// this returns what to tell the manager.
-pub fn Row.quote_problem(self) -> Text? {
+// A stray quotation mark swallows whatever comes before the next one. This fails if that may have
+// happened.
+pub fn Row.check_quotes(self) {
   if @cells.any(text => text.has('\n') or text.has('\r')) {
-    return "Row {@number} runs over several lines. Check its quotation marks."
+    fail calls.invalid("Row {@number} runs over several lines. Check its quotation marks.")
   }
 
   if @cells.any(text => text.has('\t')) {
-    return "Row {@number} has a tab inside a cell. Check its quotation marks."
+    fail calls.invalid("Row {@number} has a tab inside a cell. Check its quotation marks.")
   }
+}
 
-  none
+// Two ditto marks look like one blank cell, and mustn't vanish as an empty row does.
+fn Row.is_empty(self) -> Bool {
+  if @cells.any(text => not text.is_blank()) { return false }
+  @check_quotes() catch _ { return false }
+  true
 }
 
 // Returns the rows that aren't empty.
@@ -66,8 +71,7 @@ pub fn split(pasted: Str) -> List<Row> {
   var reader = csv.reader(repaired, separator), rows = List<Row>()
   while next_row(edit reader) {
     row = Row { number: reader.row_number, cells: reader.row }
-    if row.cells.all(text => text.is_blank()) and row.quote_problem() is none { continue }
-    rows.push(row)
+    if not row.is_empty() { rows.push(row) }
   }
 
   rows

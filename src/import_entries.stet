@@ -1,28 +1,27 @@
 // Reads each row of a pasted spreadsheet by itself, in the columns that the manager chose.
 import calls
 import ../share/kinds { Kind }
-import ../share/paste { Choices }
+import ../share/paste { Choices, Row }
 import ./state { Details, ItemName, Serial, Tag }
 
-// A pasted row's chosen cells, which have yet to be checked.
-pub data Entry {
-  number: Int,
-  tag: Text,
-  name: Text,
-  kind: Text,
-  serial: Text,
-  address: Text,
-  holder: Text,
-  quote_problem: Text?,
+// Every row has its cells as they were typed, since one that's a problem is still shown, and its
+// tag and its holder still count for the other rows.
+pub data Entry { number: Int, tag: Text, name: Text, address: Text, holder: Text, item: Reading }
+
+// The item that a row describes, or why it doesn't describe one.
+pub type Reading = valid(Details) | invalid(reason: Text)
+
+pub fn Entry.details(self) -> Details {
+  match @item {
+    :valid(details) => details
+    :invalid(reason) => fail calls.invalid(reason)
+  }
 }
 
+// This fails only for what stops the whole preview.
 pub fn read_entries(pasted: Str, choices: Choices) -> List<Entry> {
   var rows = paste.split(pasted)
-  if choices.has_heading and not rows.is_empty() {
-    heading = rows.remove(0)
-    if heading.quote_problem() is some(reason) { fail calls.invalid(reason) }
-  }
-
+  if choices.has_heading and not rows.is_empty() { rows.remove(0).check_quotes() }
   if rows.is_empty() { fail calls.invalid("Paste at least one row.") }
 
   var used = Set<Size>()
@@ -30,27 +29,30 @@ pub fn read_entries(pasted: Str, choices: Choices) -> List<Entry> {
     if not used.add(column) { fail calls.invalid("Column {column + 1} is chosen twice.") }
   }
 
-  rows.map(row => Entry {
+  rows.map(row => read_entry(row, choices))
+}
+
+fn read_entry(row: Row, choices: Choices) -> Entry {
+  Entry {
     number: row.number,
     tag: row.cell(choices.tag),
     name: row.cell(choices.name),
-    kind: row.cell(choices.kind),
-    serial: row.cell(choices.serial),
     address: row.cell(choices.address),
     holder: row.cell(choices.holder),
-    quote_problem: row.quote_problem(),
-  })
+    item: Reading.valid(read_details(row, choices)) catch refusal { :invalid(refusal.message) },
+  }
 }
 
-pub fn Entry.details(self) -> Details {
-  if @quote_problem is some(reason) { fail calls.invalid(reason) }
-
-  tag = Tag.of(@tag) else fail calls.invalid("Row {@number} needs a tag of up to 30 characters.")
-  name =
-    ItemName.of(@name) else fail calls.invalid("Row {@number} needs a name of up to 80 characters.")
-  serial = Serial.of(@serial)
-    else fail calls.invalid("Row {@number} has a serial number of over 60 characters.")
-  Details { tag, name, kind: kind_called(@kind), serial }
+// Fails with the first thing that's wrong with the row's cells.
+fn read_details(row: Row, choices: Choices) -> Details {
+  row.check_quotes()
+  tag = Tag.of(row.cell(choices.tag))
+    else fail calls.invalid("Row {row.number} needs a tag of up to 30 characters.")
+  name = ItemName.of(row.cell(choices.name))
+    else fail calls.invalid("Row {row.number} needs a name of up to 80 characters.")
+  serial = Serial.of(row.cell(choices.serial))
+    else fail calls.invalid("Row {row.number} has a serial number of over 60 characters.")
+  Details { tag, name, kind: kind_called(row.cell(choices.kind)), serial }
 }
 
 fn kind_called(word: Str) -> Kind {

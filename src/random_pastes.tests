@@ -27,7 +27,7 @@ fn Line.meant(self, column: Int) -> Str { @cells.get(column)?.meant else "" }
 
 // Returns none if the preview would be refused, or would have a problem row.
 fn confirmable(pasted: Str, has_heading: Bool) -> List<Entry>? {
-  choices = Choices { has_heading, tag: 0, name: 1, kind: 2, serial: 3, address: 4 }
+  choices = Choices { has_heading, tag: 0, name: 1, holder: 2, serial: 3, address: 4 }
   entries = import_entries.read_entries(pasted, choices) catch _ { return none }
   for entry in entries {
     _ = entry.details() catch _ { return none }
@@ -59,7 +59,8 @@ test "a paste that can be confirmed has a row for each line, and a cell for each
     // Between quotation marks, a comma is part of its cell.
     if separator == "," { continue }
     for index, entry in entries {
-      cells: List<Text> = [entry.tag, entry.name, entry.kind, entry.serial, entry.address]
+      serial = entry.details().serial
+      cells: List<Text> = [entry.tag, entry.name, entry.holder, serial, entry.address]
       expect cells == List.filled_by(5, column => Text(rows[index].meant(column)))
     }
   }
