@@ -1,7 +1,7 @@
 // What a preview says of each row.
 import server/scenarios { wait }
+import ../share/import_counts { Counts }
 import ../share/paste { Choices }
-import ./imports { Counts }
 import ./main { play }
 import ./office { Worker, hire, last_friday, march, the_admin }
 import ./items

@@ -5,17 +5,16 @@ import json
 import sha256
 import server/backend { After, Now, Staff, Tx, User }
 import server/members { Members }
+import ../share/import_counts { Counts }
 import ../share/paste { Choices }
 import ./account_mail
 import ./history
+import ./import_entries { Entry }
 import ./import_plan { Issue, Plan, Receiver }
 import ./items
 import ./offer_mail
 import ./offers
-import ./import_entries { Entry }
 import ./state { database, Details, State }
-
-pub data Counts { listed: Int, offers: Int, invitations: Int, skipped: Int, problems: Int }
 
 // To confirm, the page sends back the fingerprint, since a whole plan may not fit in a request.
 pub data Preview { plan: Plan, counts: Counts, fingerprint: Text }
@@ -49,8 +48,12 @@ Confirmation is backend.Change {
     )
 
     counts = count(plan)
-    if counts.problems > 0 { fail calls.invalid("Correct the problem rows first.") }
-    if counts.skipped == plan.rows.size { fail calls.invalid("There's nothing new to import.") }
+    match counts.verdict() {
+      :has_problems => fail calls.invalid("Correct the problem rows first.")
+      :nothing_new => fail calls.invalid("There's nothing new to import.")
+      :ready => {}
+    }
+
     if counts.invitations > 0 and not @can_mail { fail account_mail.cannot_send() }
     carry_out(manager, edit db, edit tx, plan)
   }

@@ -1,8 +1,9 @@
 // The dialog in which a manager pastes a spreadsheet, names its columns and confirms a preview.
 import calls { Seen }
 import widgets/toasts
+import ../../share/import_counts { Counts }
 import ../../share/paste { Choices }
-import ../../src/imports { Counts, Preview }
+import ../../src/imports { Preview }
 import ./import_preview { ImportPreview }
 import ./parts { FormDialog }
 
@@ -19,6 +20,7 @@ pub view ImportDialog(on.close) {
   live rows = paste.split(@pasted) catch _ { [] }
   live choices = @chosen else paste.first_choices(@rows)
   live is_previewed = @latest?.pasted == @pasted and @latest?.choices == @choices
+  live may_confirm = @is_previewed and @latest?.preview.counts.verdict() == :ready
 
   fn load_preview() {
     (text, columns) = (copy @pasted, copy @choices)
@@ -66,9 +68,7 @@ pub view ImportDialog(on.close) {
         <button
           type="button"
           class.primary={@is_previewed}
-          disabled={
-            not (@is_previewed and @latest is some(shown) and may_confirm(shown.preview.counts))
-          }
+          disabled={not @may_confirm}
           on.click={if copy @latest is some(shown) { await confirm(shown) }}
         >
           "Confirm the import"
@@ -76,10 +76,6 @@ pub view ImportDialog(on.close) {
       </footer>
     </form>
   </FormDialog>
-}
-
-fn may_confirm(counts: Counts) -> Bool {
-  counts.problems == 0 and (counts.listed > 0 or counts.offers > 0)
 }
 
 fn summary(counts: Counts) -> Text {

@@ -99,10 +99,12 @@ pub view ImportPreview(preview: Preview) {
       <div><dt>"Skipped"</dt><dd>{@counts.skipped.with_commas()}</dd></div>
       <div><dt>"Problems"</dt><dd>{@counts.problems.with_commas()}</dd></div>
     </dl>
-    if @counts.problems > 0 {
-      <div class="alert danger">"Correct the problem rows in your paste, and preview again."</div>
-    } else if @counts.skipped == @rows.size {
-      <div class="alert">"There's nothing new to import."</div>
+    match @counts.verdict() {
+      :has_problems => <div class="alert danger">
+        "Correct the problem rows in your paste, and preview again."
+      </div>
+      :nothing_new => <div class="alert">"There's nothing new to import."</div>
+      :ready => {}
     }
     <data_table.Table table={@table} label="Rows to import">
       view cell(row, field) { <Cell row={row} field={field}/> }
