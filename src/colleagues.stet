@@ -52,7 +52,7 @@ pub fn among(staff: [Member], db: State, user: User, now: Moment) -> List<Collea
     }
   }
 
-  present = staff.filter(member => not member.disabled and not db.has_left(member.id, now))
+  present = staff.filter(member => db.can_receive(member, now))
   present.map(member => Colleague {
     id: member.id,
     name: account.name_of(db, member.id),

@@ -111,7 +111,7 @@ fn plan_row(
 
   (item_id, item) = db.items.find(it => it.tag, tag_key) else {
     person = receiver else return PlannedRow { number, details, outcome: :listed }
-    check_can_receive(db, member, now)
+    check_row_receiver(db, member, now)
     return PlannedRow { number, details, outcome: :listed_and_issued(person) }
   }
 
@@ -126,7 +126,7 @@ fn plan_row(
   }
 
   check_is_in_stock(db, item_id, item)
-  check_can_receive(db, member, now)
+  check_row_receiver(db, member, now)
   PlannedRow { ..skipped, outcome: :issued(person) }
 }
 
@@ -178,10 +178,12 @@ fn check_is_in_stock(db: State, item_id: Str, item: Item) {
   }
 }
 
-// A new person has no account, and always can.
-fn check_can_receive(db: State, member: Member?, now: Moment) {
+// This shows in the preview whom `offers.check_can_receive` would refuse, and tells the manager
+// why. A new person has no account yet, and is never refused.
+fn check_row_receiver(db: State, member: Member?, now: Moment) {
   known = member else return
-  name = account.name_of(db, known.id)
-  if known.disabled { fail calls.invalid("{name}'s account is disabled.") }
-  if db.has_left(known.id, now) { fail calls.invalid("{name}'s last day is over.") }
+  if db.can_receive(known, now) { return }
+
+  reason = if known.disabled { "account is disabled" } else { "last day is over" }
+  fail calls.invalid("{account.name_of(db, known.id)}'s {reason}.")
 }

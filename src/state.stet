@@ -3,7 +3,7 @@ part rules
 
 import time
 import unicode
-import server/members { Members }
+import server/members { Member, Members }
 import server/private_rows { Private }
 import server/saved_state { Tx }
 import server/store
@@ -181,6 +181,11 @@ pub fn leaves_as_last_day_ends(edit db: State, id: Str, last_day: LastDay, now: 
   if db.has_left(id, now) { return false }
   db.last_days.put(id, Private(id, last_day))
   db.has_left(id, now) == (now >= last_day.ends)
+}
+
+// An offer, an import's row and the list of colleagues all go by this.
+pub fn State.can_receive(self, member: Member, now: Moment) -> Bool {
+  not member.disabled and not @has_left(member.id, now)
 }
 
 // Whether someone besides `manager_id` could act for the office now.

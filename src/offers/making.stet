@@ -77,9 +77,11 @@ pub fn issue_unmailed(
   make(edit db, edit tx, item_id, :office, :person(person_id), note)
 }
 
+// An import's preview gives the same refusal ahead of time, with the exact reason, in
+// `import_plan.check_row_receiver`.
 fn check_can_receive(db: State, tx: Tx, person_id: Str) {
   member = tx.members.get(person_id) else fail calls.invalid("That person isn't on the staff list.")
-  if member.disabled or db.has_left(person_id, tx.now) {
+  if not db.can_receive(member, tx.now) {
     fail calls.invalid(
       "{shown.who(db, :person(person_id)).name} has left, and can't take on equipment."
     )
