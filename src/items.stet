@@ -5,7 +5,7 @@ import server/saved_state { Database }
 import ./access
 import ./history { ShownEvent }
 import ./shown { ShownItem }
-import ./state { database, Item, Offer, Party, State }
+import ./state { database, EventKind, Item, Offer, Party, State }
 
 pub type Details = state.Details
 
@@ -95,13 +95,9 @@ export mutation take_back(
 ) {
   claim if succeeds { calls_in_just(old db, db, seen.value, is_retired: false) }
 
-  access.check_may_settle(db, tx, find(db, seen.value.id).holder)
-  (id, item) = (copy seen.value.id, as_seen(db, seen))
+  item = item_to_call_in(db, tx, seen)
   if item.holder == :office { fail calls.invalid("The office already has it.") }
-
-  withdraw_any_offer(edit db, edit tx, id)
-  db.items.put(id, Item { details: item.details, since: tx.now })
-  history.record(edit db, edit tx, id, :taken_back, giver: item.holder, note: note)
+  call_in(edit db, edit tx, seen.value.id, item, note, is_retired: false)
 }
 
 // For an item that's lost, broken or sold. It comes off its holder's list.
@@ -114,17 +110,29 @@ export mutation retire(
 ) {
   claim if succeeds { calls_in_just(old db, db, seen.value, is_retired: true) }
 
-  access.check_may_settle(db, tx, find(db, seen.value.id).holder)
-  (id, item) = (copy seen.value.id, as_seen(db, seen))
+  item = item_to_call_in(db, tx, seen)
   if item.is_retired { fail calls.invalid("That item has already been retired.") }
+  call_in(edit db, edit tx, seen.value.id, item, note, is_retired: true)
+}
 
+fn item_to_call_in(db: State, tx: Tx, seen: Seen<Whereabouts>) -> Item {
+  item = find(db, seen.value.id)
+  access.check_may_settle(db, tx, item.holder)
+  check_is_as_seen(db, item, seen)
+  item
+}
+
+// Moves an item to the office without an offer.
+fn call_in(edit db: State, edit tx: Tx, id: Str, item: Item, note: Reason, is_retired: Bool) {
   withdraw_any_offer(edit db, edit tx, id)
-  db.items.put(id, Item { details: item.details, since: tx.now, is_retired: true })
-  history.record(edit db, edit tx, id, :retired, giver: item.holder, note: note)
+  db.items.put(id, Item { details: item.details, since: tx.now, is_retired })
+  kind: EventKind = if is_retired { :retired } else { :taken_back }
+  history.record(edit db, edit tx, id, kind, giver: item.holder, note: note)
 }
 
 export mutation restore(_manager: Staff, edit db: State, edit tx: Tx, seen: Seen<Whereabouts>) {
-  (id, item) = (copy seen.value.id, as_seen(db, seen))
+  (id, item) = (copy seen.value.id, find(db, seen.value.id))
+  check_is_as_seen(db, item, seen)
   if not item.is_retired { fail calls.invalid("That item is already back in use.") }
 
   db.items.put(id, Item { ..item, since: tx.now, is_retired: false })
@@ -139,13 +147,11 @@ fn whereabouts(db: State, id: Str, item: Item) -> Whereabouts {
   Whereabouts { id, holder: item.holder, event_count: db.events.count_by(it => it.item, id) }
 }
 
-fn as_seen(db: State, seen: Seen<Whereabouts>) -> Item {
-  item = find(db, seen.value.id)
+fn check_is_as_seen(db: State, item: Item, seen: Seen<Whereabouts>) {
   seen.check_unchanged(
     whereabouts(db, seen.value.id, item),
     message: "This item has changed since you saw it. Check it, and try again.",
   )
-  item
 }
 
 fn withdraw_any_offer(edit db: State, edit tx: Tx, item_id: Str) {

@@ -45,40 +45,36 @@ pub view EditItemDialog(item: ShownItem, on.close) {
   </FormDialog>
 }
 
-pub view TakeBackDialog(record: ItemRecord, on.close) {
-  live decision = calls.deciding_on(record.whereabouts)
-
-  <FormDialog label="Take this item back" on.close={on.close()}>
-    <form
-      on.submit={
-        await Server.items.take_back(@decision.seen, form)
-        await on.close()
-      }
-    >
-      <h2>"Take this item back"</h2>
-      <p>"Only do this if the item is in your hands."</p>
-      <Consequences item={record.item}/>
-      <NoteField label="Reason" placeholder="Left on her desk." required/>
-      <FormButtons submit="Take it back" on.cancel={on.close()}/>
-    </form>
-  </FormDialog>
+// The two ways to move an item to the office without an offer.
+pub table CallIn | title: Str            | submit: Str    | sample_reason: Str {
+  take_back      | "Take this item back" | "Take it back" | "Left on her desk."
+  retire         | "Retire this item"    | "Retire it"    | "Lost on a train."
 }
 
-pub view RetireDialog(record: ItemRecord, on.close) {
+table CallIn.advice(self) -> Str {
+  :take_back => "Only do this if the item is in your hands."
+  :retire    => "This is for equipment that's lost, broken or sold. Its history is kept."
+}
+
+pub view CallInDialog(way: CallIn, record: ItemRecord, on.close) {
   live decision = calls.deciding_on(record.whereabouts)
 
-  <FormDialog label="Retire this item" on.close={on.close()}>
+  <FormDialog label={way.title} on.close={on.close()}>
     <form
       on.submit={
-        await Server.items.retire(@decision.seen, form)
+        match way {
+          :take_back => await Server.items.take_back(@decision.seen, form)
+          :retire => await Server.items.retire(@decision.seen, form)
+        }
+
         await on.close()
       }
     >
-      <h2>"Retire this item"</h2>
-      <p>"This is for equipment that's lost, broken or sold. Its history is kept."</p>
+      <h2>{way.title}</h2>
+      <p>{way.advice()}</p>
       <Consequences item={record.item}/>
-      <NoteField label="Reason" placeholder="Lost on a train." required/>
-      <FormButtons submit="Retire it" on.cancel={on.close()}/>
+      <NoteField label="Reason" placeholder={way.sample_reason} required/>
+      <FormButtons submit={way.submit} on.cancel={on.close()}/>
     </form>
   </FormDialog>
 }

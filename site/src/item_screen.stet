@@ -6,7 +6,7 @@ import locale
 import ../../src/account { Me }
 import ../../src/items { ItemRecord }
 import ../../src/shown { ShownItem }
-import ./item_dialogs { EditItemDialog, RetireDialog, TakeBackDialog }
+import ./item_dialogs { CallInDialog, EditItemDialog }
 import ./item_status { StatusBadge, status_of }
 import ./layout { Shell }
 import ./offer_dialogs { IssueDialog }
@@ -100,8 +100,8 @@ view ItemButtons(record: ItemRecord, me: Me) {
   match @open {
     some(:editing) => <EditItemDialog item={@item} on.close={@open = none}/>
     some(:issuing) => <IssueDialog item={@item} on.close={@open = none}/>
-    some(:taking_back) => <TakeBackDialog record={record} on.close={@open = none}/>
-    some(:retiring) => <RetireDialog record={record} on.close={@open = none}/>
+    some(:taking_back) => <CallInDialog way={:take_back} record={record} on.close={@open = none}/>
+    some(:retiring) => <CallInDialog way={:retire} record={record} on.close={@open = none}/>
     none => {}
   }
 }
