@@ -1,14 +1,10 @@
 // The mail that carries a link to choose a password, for an invitation or a reset.
 import calls
 import logging
-import smtp
-import server/account as sign_in
-import server/backend { Staff, Tx }
 import server/mail
-import server/members { Member }
+import server/members
 import server/password_reset
 import ./mail_settings { Mailer }
-import ./state
 
 // Keeps someone from waiting for a mail that can't come.
 pub fn check_can_send() {
@@ -21,19 +17,6 @@ pub fn can_send() -> Bool {
 }
 
 pub fn cannot_send() -> calls.CallError { calls.forbidden("This site can't send email yet.") }
-
-// The accounts take some addresses that can't be mailed.
-pub fn check_address(address: Str) {
-  if not sign_in.is_email(address) or smtp.Address.parse_international(address) is none {
-    fail calls.invalid("This isn't a valid address.", field: "email")
-  }
-}
-
-// Adds a member and queues their link, or replaces the link of one who's already invited.
-pub fn invite(staff: Staff, edit tx: Tx, address: Str) -> Member {
-  if tx.members.by_name(address) is none { check_address(address) }
-  password_reset.invite(edit tx, address, members.as_staff(staff), state.database)
-}
 
 fn read_settings() -> (Mailer, Href) { (mail_settings.mailer(), mail_settings.site_url()) }
 

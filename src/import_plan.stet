@@ -7,9 +7,9 @@ import server/backend { User }
 import server/members { Member, Members }
 import ./access
 import ./account
-import ./account_mail
-import ./shown
 import ./import_entries { Entry }
+import ./invitations
+import ./shown
 import ./state { Details, Item, State, UserName, WorkingDay }
 
 pub data Receiver { name: UserName, email: Text, is_new: Bool, coming_last_day: WorkingDay? = none }
@@ -149,7 +149,7 @@ fn newcomer(sheet: Sheet, entry: Entry) -> Receiver? {
 
   key = address_key(entry.address)
   email = sheet.first_spellings.get(key) else panic("the sheet has every entry")
-  account_mail.check_address(email)
+  invitations.check_address(email)
 
   name = UserName.of(sheet.first_names.get(key) else "")
     else fail calls.invalid("A new person needs a name of up to 100 characters.")

@@ -11,6 +11,7 @@ import ./account_mail
 import ./history
 import ./import_entries { Entry }
 import ./import_plan { Issue, Plan, Receiver }
+import ./invitations
 import ./items
 import ./offer_mail
 import ./offers
@@ -73,7 +74,7 @@ inline fn invite_all(manager: Staff, edit db: State, edit tx: Tx, people: [Recei
   for person in people {
     invariant keeps_names(old db, db)
 
-    member = account_mail.invite(manager, edit tx, person.email)
+    member = invitations.invite(manager, edit tx, person.email)
     db.names.insert(member.id, person.name)  // Unlike `put`, this panics if the account isn't new.
   }
 }

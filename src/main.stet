@@ -14,7 +14,7 @@ import server/password_reset
 import server/private_rows
 import server/saved_state
 import ./access
-import ./account_mail
+import ./invitations
 import ./people
 import ./privacy
 import ./routes
@@ -24,7 +24,7 @@ import ./state { database }
 claim never uses private_rows.read_as except [access.last_day, state.State.has_left]
 
 // Every invitation goes through the one function that checks a new address.
-claim never uses password_reset.invite except [account_mail.invite]
+claim never uses password_reset.invite except [invitations.invite]
 
 fn main() {
   system.private_file_modes()  // so that this machine's other users can't read what it saves

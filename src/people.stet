@@ -13,6 +13,7 @@ import ./account { UserName }
 import ./account_mail
 import ./history { ShownEvent }
 import ./holdings { Holdings }
+import ./invitations
 import ./leavers { Leaver }
 import ./roles { Role }
 import ./state { database, State }
@@ -115,7 +116,7 @@ data Invitation { name: UserName, email: Text, role: Role }
 Invitation is backend.Change {
   fn save(self, staff: Staff, edit db: State, edit tx: Tx) {
     if @role is not :employee { roles.check_at_least(staff.role, :admin) }
-    member = account_mail.invite(staff, edit tx, @email)
+    member = invitations.invite(staff, edit tx, @email)
     give_role(staff, edit db, edit tx, member.id, @role)
     db.names.put(member.id, @name)
   }
@@ -134,7 +135,7 @@ NewLink is backend.Change {
   fn save(self, staff: Staff, edit _db: State, edit tx: Tx) {
     member = tx.members.get(@id) else fail calls.not_found("That person isn't on the staff list.")
     if not member.invited { fail calls.invalid("They've already used their invitation.") }
-    _ = account_mail.invite(staff, edit tx, member.name)
+    _ = invitations.invite(staff, edit tx, member.name)
   }
 }
 

@@ -2,6 +2,7 @@
 import tasks
 import test_tabs { css }
 import server/scenarios { anonymous, checkpoint, wait }
+import ./account
 import ./holdings
 import ./mailbox { address_of, mailed_code, mails }
 import ./main { play }
@@ -9,7 +10,6 @@ import ./offers
 import ./office { Invitee, Worker, hire, the_admin }
 import ./people
 import ./reset
-import ./account
 
 with scenarios, test_tabs
 
