@@ -2,7 +2,8 @@
 import ../../src/account
 import ../../src/offers
 import ./layout { Shell }
-import ./offer_row { OfferList, awaits_another_manager }
+import ./offer_row { OfferList }
+import ./own_affairs { awaits_another_manager }
 
 view HandoversScreen() at "/handovers" in Shell {
   live me = await Server.account.me()

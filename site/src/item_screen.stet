@@ -11,7 +11,8 @@ import ./item_status { StatusBadge, status_of }
 import ./layout { Shell }
 import ./offer_dialogs { IssueDialog }
 import ./offer_row { OfferList }
-import ./parts { AnotherManagerHasTo, KindIcon, needs_another_manager }
+import ./own_affairs { AnotherManagerHasTo, needs_another_manager }
+import ./parts { KindIcon }
 import ./timeline { Timeline }
 
 view ItemScreen(id: Text) at "/register/{id}" in Shell {

@@ -6,7 +6,8 @@ import ../../src/holdings { Holdings }
 import ../../src/leavers { Leaver }
 import ./last_day { ChangeLastDayDialog, LastDay, RemoveLastDayButton }
 import ./offer_row { OfferList }
-import ./parts { AnotherManagerHasTo, ItemTitle, needs_another_manager }
+import ./own_affairs { AnotherManagerHasTo, needs_another_manager }
+import ./parts { ItemTitle }
 
 pub table Standing | label: Str        | tone: Literal {
   overdue          | "Overdue"         | "danger"

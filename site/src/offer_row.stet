@@ -8,16 +8,14 @@ import ../../src/offers
 import ../../src/shown { ShownOffer }
 import ./clock
 import ./offer_dialogs { DeclineDialog }
-import ./parts { AnotherManagerHasTo, ItemTitle, called, needs_another_manager }
+import ./own_affairs { AnotherManagerHasTo, awaits_another_manager }
+import ./parts { ItemTitle }
+import ./wording { called }
 
 pub view OfferList(open: List<ShownOffer>, me: Me) {
   <ul class="offers">
     for offer in open { <OfferRow offer={offer} me={me}/> }
   </ul>
-}
-
-pub fn awaits_another_manager(offer: ShownOffer, me: Me) -> Bool {
-  offer.receiver.id is none and needs_another_manager(me, offer.giver.id)
 }
 
 // `children` goes before the item, and `on.answer` hears a press of Accept or Decline.

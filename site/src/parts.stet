@@ -2,9 +2,7 @@
 import icons { Icon }
 import widgets/dialog
 import ../../share/kinds { Kind }
-import ../../src/account { Me }
 import ../../src/items { Details }
-import ../../src/shown { Who }
 
 // An input and its label. If what's typed is refused, Stet puts the reason after the label, inside
 // the div.
@@ -60,35 +58,4 @@ pub view ItemTitle(details: Details, link_id: Text? = none, children: view()) {
       children()
     </div>
   </div>
-}
-
-// Whether the reader has to leave this person's items, returns and last day to another manager.
-pub fn needs_another_manager(me: Me, owner_id: Text?) -> Bool {
-  me.has_second_manager and owner_id == me.id
-}
-
-// Stands in for the buttons that she'd otherwise have.
-pub view AnotherManagerHasTo(job: Str) {
-  <small class="another-manager">"Another manager has to {job}."</small>
-}
-
-// Their name in the middle of a sentence that the person with `reader_id` reads.
-pub fn called(who: Who, reader_id: Str) -> Text {
-  if who.id == reader_id { "you" } else { who.name }
-}
-
-// The same, at the start of a sentence.
-pub fn subject(who: Who, reader_id: Str) -> Text {
-  if who.id == reader_id { "You" } else { heading(who) }
-}
-
-// Their name by itself.
-pub fn heading(who: Who) -> Text {
-  if who.id is none { "The office" } else { who.name }
-}
-
-// As in "Ann, Bo and Cy".
-pub fn joined_by_and(phrases: [Text]) -> Text {
-  if phrases.size < 2 { return phrases.join("") }
-  "{phrases[..phrases.size - 1].join(", ")} and {phrases[phrases.size - 1]}"
 }

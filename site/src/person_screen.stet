@@ -8,13 +8,14 @@ import widgets/menus { Menu, MenuItem }
 import widgets/toasts
 import ../../src/account { UserName }
 import ../../src/people { Person }
+import ../../src/roles { Role }
 import ./last_day { LastDay }
 import ./layout { Shell }
 import ./leaver_card { HoldingsColumns, standing_of }
-import ./parts { Field, FormButtons, FormDialog, joined_by_and }
+import ./parts { Field, FormButtons, FormDialog }
 import ./people_screen { account_label, role_label }
 import ./timeline { Timeline }
-import ../../src/roles { Role }
+import ./wording { joined_by_and }
 
 view PersonScreen(id: Text) at "/people/{id}" in Shell {
   live me = await Server.account.me()

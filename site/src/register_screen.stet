@@ -11,6 +11,7 @@ import ./item_dialogs { NewItemDialog }
 import ./item_status { Status, StatusBadge, status_of }
 import ./layout { Shell }
 import ./parts { KindIcon }
+import ./wording
 
 data Row {
   id: Text,
@@ -33,7 +34,7 @@ fn Row.new(item: ShownItem) -> Row {
     tag: item.details.tag,
     serial: item.details.serial,
     kind: item.details.kind,
-    holder: if item.is_retired { "" } else { parts.heading(item.holder) },
+    holder: if item.is_retired { "" } else { wording.heading(item.holder) },
     receiver: item.offer?.receiver.name else "",
     status: status_of(item),
     since: item.since,

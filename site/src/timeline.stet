@@ -2,7 +2,7 @@
 import locale
 import ../../src/history { ShownEvent }
 import ../../src/items { Details }
-import ./parts { called, joined_by_and, subject }
+import ./wording { called, joined_by_and, subject }
 
 pub view Timeline(events: List<ShownEvent>, reader_id: Str, names_items: Bool = true) {
   if events.is_empty() { <p class="muted">"Nothing has changed hands yet."</p> }
