@@ -21,8 +21,9 @@ pub fn check_may_settle(db: State, tx: Tx, owner: Party) {
   }
 }
 
-// A manager's own return also has to pass `check_may_settle`.
-pub fn may_answer(user: User, offer: Offer) -> Bool {
+// Any manager receives for the office. To answer her own return, she also has to pass
+// `check_may_settle`.
+pub fn is_receiver(user: User, offer: Offer) -> Bool {
   // Not even a manager can put something on another person's list.
   claim if offer.receiver is :person(id) { result == (id == user.id) }
 
@@ -79,7 +80,7 @@ pub fn own_item(db: State, user: User, id: Str) -> Item {
 
 pub fn offer_to_answer(db: State, tx: Tx, user: User, id: Str) -> Offer {
   offer = visible_offer(db, user, id)
-  if not may_answer(user, offer) {
+  if not is_receiver(user, offer) {
     fail calls.forbidden("Only its receiver can answer an offer.")
   }
 
@@ -97,7 +98,7 @@ pub fn offer_to_withdraw(db: State, user: User, id: Str) -> Offer {
 }
 
 fn visible_offer(db: State, user: User, id: Str) -> Offer {
-  if db.offers.get(id) is some(offer) and (may_answer(user, offer) or may_withdraw(user, offer)) {
+  if db.offers.get(id) is some(offer) and (is_receiver(user, offer) or may_withdraw(user, offer)) {
     return offer
   }
 

@@ -1,4 +1,5 @@
 // Items and offers as the page gets them, with people's names filled in.
+import json { Json }
 import server/backend { User }
 import ./access
 import ./account
@@ -16,9 +17,12 @@ pub data ShownOffer {
   note: Text,
   made_at: Moment,
   mailed_at: Moment,
-  may_answer: Bool,  // For her own return, a manager also goes by `Me.has_second_manager`.
+  is_to_reader: Bool,  // It's to her, or to the office if she's a manager, even as her own return.
   may_withdraw: Bool,
 }
+
+// A tab that stays open across a deploy knows the field by its earlier name.
+pub ShownOffer is Json { is_to_reader as "may_answer" }
 
 pub data ShownItem {
   key id: Text,
@@ -46,7 +50,7 @@ pub fn offer(db: State, user: User, id: Str, saved: Offer) -> ShownOffer {
     note: saved.note,
     made_at: saved.made_at,
     mailed_at: saved.mailed_at(),
-    may_answer: access.may_answer(user, saved),
+    is_to_reader: access.is_receiver(user, saved),
     may_withdraw: access.may_withdraw(user, saved),
   }
 }

@@ -1,4 +1,5 @@
-// An open offer, with the buttons that the server allows this person.
+// An open offer. Its receiver gets the buttons to answer it, unless it's her own return and another
+// manager has to. Otherwise whoever may withdraw it gets the giver's.
 import calls
 import widgets/relative_time { RelativeTime }
 import widgets/toasts
@@ -33,7 +34,7 @@ pub view OfferRow(offer: ShownOffer, me: Me, children: view(), on.answer) {
       if not offer.note.is_blank() { <q>{offer.note}</q> }
     </ItemTitle>
     <div class="row">
-      if offer.may_answer and not awaits_another_manager(offer, me) {
+      if offer.is_to_reader and not awaits_another_manager(offer, me) {
         <AnswerButtons offer={offer} on.answer={on.answer()}/>
       } else if offer.may_withdraw {
         <GiverButtons offer={offer} me={me}/>
