@@ -16,7 +16,7 @@ import server/saved_state
 import ./access
 import ./invitations
 import ./people
-import ./privacy
+import ./privacy  // Nothing calls it, but `stet prove` only proves the files that main imports.
 import ./routes
 import ./state { database }
 
