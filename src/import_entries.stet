@@ -33,26 +33,22 @@ pub fn read_entries(pasted: Str, choices: Choices) -> List<Entry> {
 }
 
 fn read_entry(row: Row, choices: Choices) -> Entry {
-  Entry {
-    number: row.number,
-    tag: row.cell(choices.tag),
-    name: row.cell(choices.name),
-    address: row.cell(choices.address),
-    holder: row.cell(choices.holder),
-    item: Reading.valid(read_details(row, choices)) catch refusal { :invalid(refusal.message) },
-  }
+  (tag, name) = (row.cell(choices.tag), row.cell(choices.name))
+  (address, holder) = (row.cell(choices.address), row.cell(choices.holder))
+  item = read_item(row, choices, tag, name)
+  Entry { number: row.number, tag, name, address, holder, item }
 }
 
-// Fails with the first thing that's wrong with the row's cells.
-fn read_details(row: Row, choices: Choices) -> Details {
-  row.check_quotes()
-  tag = Tag.of(row.cell(choices.tag))
-    else fail calls.invalid("Row {row.number} needs a tag of up to 30 characters.")
-  name = ItemName.of(row.cell(choices.name))
-    else fail calls.invalid("Row {row.number} needs a name of up to 80 characters.")
+// If several things are wrong with a row, this gives the first.
+fn read_item(row: Row, choices: Choices, tag_cell: Str, name_cell: Str) -> Reading {
+  row.check_quotes() catch refusal { return :invalid(refusal.message) }
+  tag = Tag.of(tag_cell)
+    else return :invalid("Row {row.number} needs a tag of up to 30 characters.")
+  name = ItemName.of(name_cell)
+    else return :invalid("Row {row.number} needs a name of up to 80 characters.")
   serial = Serial.of(row.cell(choices.serial))
-    else fail calls.invalid("Row {row.number} has a serial number of over 60 characters.")
-  Details { tag, name, kind: kind_called(row.cell(choices.kind)), serial }
+    else return :invalid("Row {row.number} has a serial number of over 60 characters.")
+  :valid(Details { tag, name, kind: kind_called(row.cell(choices.kind)), serial })
 }
 
 fn kind_called(word: Str) -> Kind {
